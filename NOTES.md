@@ -1,0 +1,37 @@
+# Notes
+
+## Open questions
+The brief is silent on these. Each says what the app does today.
+
+1. **When does an example stop being open?** When it has as many grades as its defect's *panel*, which is three unless the chief asks for more. It closes whether or not they agree, since staying open only after a disagreement would give the grades away.
+2. **May an inspector grade her own example?** No. The brief has colleagues grade it, and she knows more about it than the wording says. So she waits for it to close before she sees its grades, and a firm needs at least four people.
+3. **Does a rewrite hide the earlier grades again?** Yes. The example is open again, so all of its grades are hidden from anyone who hasn't graded it under the new wording. People may remember what they saw, and nothing can help that.
+4. **What is "the most disagreement"?** The most closed examples with grades on both sides of one boundary of one defect, under its current wording. Between equal counts, the larger share of that defect's closed examples comes first.
+
+## Rules that always hold
+1. Nobody sees the grades on an open example before giving her own. That includes the chief and the example's author, and any total that would give them away.
+2. A grade is final. Nobody can change it or remove it, and nobody grades an example twice under one wording.
+3. Nobody grades in someone else's name, or grades her own example.
+4. A grade is only given to an open example, under the current wording. It's refused if the example or the wording isn't the one that was on her screen.
+5. An example is an illustration only when at least three inspectors have graded it under the current wording and all of them agree.
+6. An example closes only with at least three grades, and only a new wording opens it again.
+7. Nobody changes an example once it has been graded, or writes one in someone else's name.
+8. Only the chief changes the guide. A changed wording always gets a new number, and the earlier ones are kept as they were.
+
+## Who may do what
+- **A visitor** sees only the forms to sign in and to reset a password. Nobody joins without an invitation, since a second account would be a way to see grades early.
+- **An inspector** reads the guide and its earlier wordings, writes examples, and grades her colleagues'. She may correct or withdraw her own example until its first grade.
+- **A chief inspector** does all of that, and also adds, rewrites and archives defects, withdraws any example, sees which boundaries cause disagreement, and invites and disables people. There may be several, and each can demote or disable the others.
+
+## Other rules that a user would notice
+- Everyone can see how many grades an open example has. Who wrote it, who graded it and their reasons are shown only with the grades.
+- The grading screen shows the wording without its illustrations.
+- A rewrite sends all of that defect's examples back for grading, and its illustrations leave the guide until they're agreed again. A rewrite that changes nothing but spacing is refused.
+- Minor against critical counts as a disagreement at both boundaries.
+- The chief's figures count only closed examples. A rewrite is judged on those that have closed under it and had at least three grades under the wording before it.
+- The examples that are nearest to closing are offered for grading first, and then the oldest.
+- A panel is three to nine inspectors. Lowering it closes the examples that already have enough grades, and raising it reopens none.
+- A withdrawn example leaves the guide, the lists and the figures for good.
+- An archived defect and its examples leave the guide, the lists and the figures, and can't be graded, until the chief restores it.
+- Two defects can't have the same name, whatever its capitals. Renaming one isn't a new wording.
+- The grades of someone who has been disabled still count.
