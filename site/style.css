@@ -1,8 +1,40 @@
 @import "stet/look";
 
-/* The build works out the page's colors from this one. `stet doc PAGE-PARTS.look` has the other settings, and the classes. */
-@palette { color: #1d4e89 }
+/* Blueprint blue, on the warm gray of concrete. */
+@palette { color: #1d4e89; gray: warm }
 
+:root { --radius: 6px }
+
+/* Whatever has a grade's class is drawn in that grade's colors. Its name is always there too. */
+.grade-minor { --ink: light-dark(#1f6a55, #7fd4b8); --mark: #35a081; --tint: light-dark(#edf7f3, #172924) }
+.grade-serious { --ink: light-dark(#875200, #f2c069); --mark: #e39a17; --tint: light-dark(#fdf5e4, #2d2414) }
+.grade-critical { --ink: light-dark(#a8261f, #ff9f97); --mark: #d4433a; --tint: light-dark(#fdefed, #311b19) }
+
+/* The three definitions, side by side. */
+.wording { display: grid; grid-template-columns: repeat(3, minmax(0, 1fr)); gap: 0.75rem }
+.wording > * {
+  display: flex;
+  flex-direction: column;
+  gap: 0.5rem;
+  padding: 0.875rem 1rem 1rem;
+  border-top: 4px solid var(--mark);
+  border-radius: 0 0 var(--radius) var(--radius);
+  background: var(--tint);
+}
+.wording h3, .wording label { color: var(--ink); font-size: 1rem; font-weight: 650 }
+.wording textarea { min-height: 8rem; color: var(--foreground); font-weight: normal }
+.definition { white-space: pre-line; overflow-wrap: anywhere }
+
+@media screen and (max-width: 48rem) {
+  .wording { grid-template-columns: minmax(0, 1fr) }
+}
+
+@media print {
+  .screen-only { display: none }
+  .entry { break-inside: avoid }
+}
+
+/* Signing in. */
 .sign-in { width: 100%; max-width: 24rem; margin-inline: auto }
 .signed-out { visibility: hidden }
 .sign-in-again { width: 26rem; border: 0; background: none; box-shadow: none }

@@ -1,5 +1,6 @@
 // What the server saves, and the rules that it follows. Rows are held in memory, and each change is
 // synced to a log on disk before the reply is sent.
+import unicode
 import server/members
 import server/saved_state
 import server/store
@@ -18,10 +19,18 @@ pub data Wording { number: Int, definitions: Definitions, author_id: Text, writt
 
 pub data Defect { name: DefectName, panel: Panel, wording: Wording }
 
+pub data DefectIndexes { name: store.Index<Text> }
+
+pub DefectIndexes is store.Indexes<Text, Defect> {
+  fn add_keys(edit self, _id: Text, defect: Defect) {
+    @name.add_unique(unicode.name_key(defect.name))
+  }
+}
+
 pub type State {
   // By user id. Show these to others, and not email addresses.
   pub names: store.Table<Text, UserName> = store.Table(),
-  pub defects: store.Table<Text, Defect> = store.Table(),  // by id
+  pub defects: store.Table<Text, Defect, store.InMemory, DefectIndexes> = store.Table(),  // by id
 }
 
 pub State is store.Tables

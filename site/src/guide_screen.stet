@@ -1,23 +1,54 @@
 // The first screen is the guide itself.
+import icons { Icon }
+import text_search
 import ../../share/grades { Grade }
+import ../../src/account
 import ../../src/guide { Entry }
-import ./layout { Shell }
+import ./layout { Empty, Shell }
+import ./wording { WordingColumns }
 
-view GuideScreen() at "/" in Shell {
+view GuideScreen(edit search: Text = "") at "/" in Shell {
+  live me = await Server.account.me()
   live entries = await Server.guide.entries()
+  live found = @entries.filter(entry => mentions(entry, @search.trim()))
 
   <title>"Defect guide"</title>
-  <h1>"Defect guide"</h1>
-  if @entries.is_empty() { <p class="empty">"The guide is empty"</p> }
-  for entry in @entries { <GuideEntry entry={entry}/> }
+  <header>
+    <hgroup>
+      <h1>"Defect guide"</h1>
+      <p>"What makes each defect minor, serious or critical."</p>
+    </hgroup>
+    <div class="row screen-only">
+      <input
+        type="search"
+        aria-label="Search the guide"
+        placeholder="Search the guide"
+        value={edit @search}
+      />
+      if @me.is_chief {
+        <a class="button" href="/defects/new"><Icon name={icons.plus}/>"Add a defect"</a>
+      }
+    </div>
+  </header>
+  if @entries.is_empty() {
+    <Empty title="The guide is empty">"The chief inspector adds the defects."</Empty>
+  } else if @found.is_empty() {
+    <Empty title="Nothing matches">"No defect mentions “{@search}”."</Empty>
+  }
+  for entry in @found { <GuideEntry entry={entry}/> }
+}
+
+fn mentions(entry: Entry, search: Str) -> Bool {
+  text_search.contains(entry.name, search)
+    or Grade.all.any(grade => text_search.contains(entry.definitions.of_grade(grade), search))
 }
 
 view GuideEntry(entry: Entry) {
-  <section>
-    <h2>{entry.name}</h2>
-    for grade in Grade.all {
-      <h3>{grade.label}</h3>
-      <p>{entry.definitions.of_grade(grade)}</p>
-    }
+  <section class="entry">
+    <header>
+      <h2>{entry.name}</h2>
+      <small class="muted">"Wording {entry.wording_number}"</small>
+    </header>
+    <WordingColumns definitions={entry.definitions}/>
   </section>
 }

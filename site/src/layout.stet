@@ -63,3 +63,8 @@ pub view Shell(children: view()) in Layout {
 // An input and its label. If what's typed is refused, Stet puts the reason after the label, inside
 // the div.
 pub view Field(label: Str, ...input) {<div><label>{label} <input .../></label></div>}
+
+// Stands in for a list that has nothing in it.
+pub view Empty(title: Str, children: view()) {
+  <div class="empty"><h3>{title}</h3><p>children()</p></div>
+}
