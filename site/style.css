@@ -25,6 +25,10 @@
 .wording textarea { min-height: 8rem; color: var(--foreground); font-weight: normal }
 .definition { white-space: pre-line; overflow-wrap: anywhere }
 
+/* Examples. */
+.example-text { white-space: pre-line; overflow-wrap: anywhere }
+.example-field { min-height: 7rem }
+
 @media screen and (max-width: 48rem) {
   .wording { grid-template-columns: minmax(0, 1fr) }
 }

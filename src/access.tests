@@ -2,8 +2,10 @@ import server/access_test { Customer }
 import server/scenarios { anonymous }
 import server/two_worlds
 import ./account { joined, signed_in }
+import ./firm { add_defect }
 import ./main { play }
 import ./people { invited }
+import ./examples
 
 // This fails if an inspector can change what's another's, or use what's only for the chief. It
 // finds each export by itself. What the whole firm is meant to share is listed here.
@@ -13,6 +15,8 @@ test "each route keeps users apart" with scenarios {
     :shared("/_calls/account/join"),
     :shared("/_calls/reset/*"),
     :shared("/_calls/guide/*"),
+    :shared("/_calls/examples/of_defect"),
+    :shared("/_calls/examples/add"),
   ])
 }
 
@@ -37,6 +41,8 @@ fn set_up_users(name: Str) -> Customer {
   (user, signed_out, chief) = (joined(name), joined("old-{name}"), signed_in("chief"))
   expect signed_out.post("/_calls/sign_out", "").status() == 204
   (leaver, leaver_id) = invited("left-{name}", :chief)
+  defect_id = add_defect(chief, "Cracks of {name}", panel: 4)
+  _ = user.send(Server.examples.add(defect_id, "A crack by {name}."))
   Customer {
     people: [user],
     staff: [copy chief],

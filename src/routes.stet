@@ -4,6 +4,7 @@ import server/http
 import ./account
 import ./account_mail
 import ./defects
+import ./examples
 import ./guide
 import ./people
 import ./reset
@@ -20,6 +21,7 @@ pub fn config() -> http.Config {
 pub fn add(edit router: backend.Router) {
   account.add_routes(edit router)
   defects.add_routes(edit router)
+  examples.add_routes(edit router)
   guide.add_routes(edit router)
   people.add_routes(edit router)
   reset.add_routes(edit router)

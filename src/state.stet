@@ -14,6 +14,10 @@ pub type UserName = Text
 pub type DefectName = Text
   where not it.is_blank() and it.char_count() <= 80, "Name the defect in up to 80 characters."
 
+pub type ExampleText = Text
+  where not it.is_blank() and it.char_count() <= 500,
+    "Describe the example in up to 500 characters."
+
 // One version of a defect's definitions. The first is number 1.
 pub data Wording { number: Int, definitions: Definitions, author_id: Text, written: Moment }
 
@@ -27,10 +31,20 @@ pub DefectIndexes is store.Indexes<Text, Defect> {
   }
 }
 
+pub data Example { defect_id: Text, author_id: Text, text: ExampleText, written: Moment }
+
+pub data ExampleIndexes { defect: store.Index<Text> }
+
+pub ExampleIndexes is store.Indexes<Text, Example> {
+  fn add_keys(edit self, _id: Text, example: Example) { @defect.add(example.defect_id) }
+}
+
 pub type State {
   // By user id. Show these to others, and not email addresses.
   pub names: store.Table<Text, UserName> = store.Table(),
   pub defects: store.Table<Text, Defect, store.InMemory, DefectIndexes> = store.Table(),  // by id
+  // by id
+  pub examples: store.Table<Text, Example, store.InMemory, ExampleIndexes> = store.Table(),
 }
 
 pub State is store.Tables
@@ -55,7 +69,7 @@ pub State is saved_state.Stored {
   // This runs after every change, whichever mutation, job or sign-up made it. If a rule is broken,
   // nothing is saved. Each `proved require` has `stet prove` show that no mutation can break one.
   fn rules(before: State, after: State, edit tx: saved_state.Tx) {
-    State { names, defects } = after
+    State { names, defects, examples } = after
     is_chief = tx.role >= Role.chief.rank()
 
     only_own_name = names.all_changes(before.names, (member_id, _, _) => member_id == tx.user_id)
@@ -64,5 +78,10 @@ pub State is saved_state.Stored {
     guide_is_unchanged = defects.all_changes(before.defects, (_, _, _) => false)
     kept_guide = tx.keeps_rule("only the chief changes the guide", guide_is_unchanged or is_chief)
     proved require kept_guide
+
+    is_own_example =
+      examples.all_new_values(before.examples, example => example.author_id, id => id == tx.user_id)
+    kept_authors = tx.keeps_rule("nobody writes an example in someone else's name", is_own_example)
+    proved require kept_authors
   }
 }

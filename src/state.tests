@@ -6,6 +6,10 @@ fn wording(number: Int, minor: Str = "Hairline") -> Wording {
   Wording { number, definitions, author_id: "chief", written: Moment.epoch() }
 }
 
+fn example_by(author_id: Str) -> Example {
+  Example { defect_id: "cracks", author_id, text: "A crack.", written: Moment.epoch() }
+}
+
 fn sample_state() -> State {
   var sample = State {}
   sample.defects.insert("cracks", Defect { name: "Cracks", panel: 3, wording: wording(1) })
@@ -34,4 +38,10 @@ test "only the chief changes the guide" {
   id = each("cracks", "damp")
   expect broken_rule("chief", db => db.defects.put(id, defect)) is none
   expect broken_rule("ann", db => db.defects.put(id, defect)) == rule
+}
+
+test "nobody writes an example in someone else's name" {
+  expect broken_rule("ann", db => db.examples.put("new", example_by("ann"))) is none
+  expect broken_rule(each("bo", "chief"), db => db.examples.put("new", example_by("ann")))
+    == "nobody writes an example in someone else's name"
 }

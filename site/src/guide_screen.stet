@@ -46,7 +46,7 @@ fn mentions(entry: Entry, search: Str) -> Bool {
 view GuideEntry(entry: Entry) {
   <section class="entry">
     <header>
-      <h2>{entry.name}</h2>
+      <h2><a href="/defects/{entry.id}">{entry.name}</a></h2>
       <small class="muted">"Wording {entry.wording_number}"</small>
     </header>
     <WordingColumns definitions={entry.definitions}/>

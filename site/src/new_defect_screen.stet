@@ -23,8 +23,8 @@ view NewDefectScreen() at "/defects/new" in Shell {
 view NewDefectForm() {
   <form
     on.submit={
-      _ = await Server.defects.add(form)
-      router.push("/")
+      id = await Server.defects.add(form)
+      router.push("/defects/{id}")
     }
   >
     <div class="columns">

@@ -1,0 +1,53 @@
+// One defect: its wording, and the examples that test it.
+import widgets/toasts
+import ../../src/examples
+import ../../src/guide
+import ./example_list { ExampleList }
+import ./layout { Empty, Shell }
+import ./wording { WordingColumns }
+
+view DefectScreen(id: Text) at "/defects/{id}" in Shell {
+  live entry = await Server.guide.entry(id)
+  live summaries = await Server.examples.of_defect(id)
+
+  <title>{@entry.name}</title>
+  <header>
+    <hgroup>
+      <h1>{@entry.name}</h1>
+      <p>"Wording {@entry.wording_number}"</p>
+    </hgroup>
+  </header>
+  <WordingColumns definitions={@entry.definitions}/>
+  <div class="columns">
+    <section class="wide">
+      <h2>"Examples"</h2>
+      if @summaries.is_empty() {
+        <Empty title="No examples yet">"Write the first, and see whether the wording holds."</Empty>
+      }
+      <ExampleList summaries={@summaries}/>
+    </section>
+    <section class="screen-only">
+      <h2>"Write an example"</h2>
+      <NewExampleForm defect_id={id}/>
+    </section>
+  </div>
+}
+
+view NewExampleForm(defect_id: Text) {
+  <form
+    on.submit={
+      _ = await Server.examples.add(defect_id, form)
+      form.reset()
+      toasts.show("Your example is with your colleagues.", kind: :success)
+    }
+  >
+    <label>
+      "What would the inspector find?"
+      <textarea name="text" class="example-field" required></textarea>
+    </label>
+    <p class="muted">
+      "Invent a case, and give its size, place and signs without hinting at a grade. One that's close to a boundary teaches the most."
+    </p>
+    <footer><button class="primary">"Send for grading"</button></footer>
+  </form>
+}
