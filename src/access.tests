@@ -2,10 +2,9 @@ import server/access_test { Customer }
 import server/scenarios { anonymous }
 import server/two_worlds
 import ./account { joined, signed_in }
-import ./firm { add_defect }
+import ./firm { add_defect, add_example }
 import ./main { play }
 import ./people { invited }
-import ./examples
 
 // This fails if an inspector can change what's another's, or use what's only for the chief. It
 // finds each export by itself. What the whole firm is meant to share is listed here.
@@ -16,7 +15,9 @@ test "each route keeps users apart" with scenarios {
     :shared("/_calls/reset/*"),
     :shared("/_calls/guide/*"),
     :shared("/_calls/examples/of_defect"),
+    :shared("/_calls/examples/one"),
     :shared("/_calls/examples/add"),
+    :shared("/_calls/grading/*"),
   ])
 }
 
@@ -42,7 +43,8 @@ fn set_up_users(name: Str) -> Customer {
   expect signed_out.post("/_calls/sign_out", "").status() == 204
   (leaver, leaver_id) = invited("left-{name}", :chief)
   defect_id = add_defect(chief, "Cracks of {name}", panel: 4)
-  _ = user.send(Server.examples.add(defect_id, "A crack by {name}."))
+  _ = add_example(user, defect_id, "A crack by {name}.")
+  _ = add_example(chief, defect_id, "A crack for {name} to grade.")
   Customer {
     people: [user],
     staff: [copy chief],

@@ -1,6 +1,7 @@
 // The invented examples that inspectors write.
 import server/backend { Tx, User }
 import ./access
+import ./grading { Question }
 import ./state { Example, State }
 
 pub type ExampleText = state.ExampleText
@@ -16,6 +17,13 @@ export query of_defect(user: User, db: State, defect_id: Text) -> List<Summary> 
 
 fn summary(user: User, id: Str, example: Example) -> Summary {
   Summary { id, text: example.text, is_mine: access.is_author(user, example) }
+}
+
+// An example as its own screen shows it to one inspector.
+pub data Detail { question: Question }
+
+export query one(_user: User, db: State, id: Text) -> Detail {
+  Detail { question: grading.question_for(access.trial(db, id)) }
 }
 
 // Returns the new example's id.

@@ -1,7 +1,11 @@
 // Helpers that set up a firm for the scenes.
+import calls { Seen }
 import server/scenarios { TestClient }
-import ../share/grades { Definitions, Panel }
+import ../share/grades { Definitions, Grade, Panel }
+import ./account { joined, signed_in }
 import ./defects { Settings }
+import ./examples
+import ./grading { Question }
 
 pub const first_wording = Definitions {
   minor: "A hairline crack.",
@@ -12,4 +16,33 @@ pub const first_wording = Definitions {
 // Returns the defect's id.
 pub fn add_defect(chief: TestClient, name: Str, panel: Panel = 3) -> Text {
   chief.send(Server.defects.add(Settings { name, panel }, first_wording))
+}
+
+// A chief and four inspectors, whose guide has one defect. `cracks` is its id.
+pub data Firm {
+  chief: TestClient,
+  ann: TestClient,
+  bo: TestClient,
+  cy: TestClient,
+  di: TestClient,
+  cracks: Text,
+}
+
+pub fn new_firm(panel: Panel = 3) -> Firm {
+  chief = signed_in("chief")
+  cracks = add_defect(chief, "Cracks", panel)
+  Firm { chief, ann: joined("Ann"), bo: joined("Bo"), cy: joined("Cy"), di: joined("Di"), cracks }
+}
+
+// Returns the example's id.
+pub fn add_example(author: TestClient, defect_id: Str, text: Str = "A crack over a door.") -> Text {
+  author.send(Server.examples.add(defect_id, text))
+}
+
+pub fn question(reader: TestClient, id: Str) -> Question {
+  reader.send(Server.examples.one(id)).question
+}
+
+pub fn give(grader: TestClient, id: Str, grade: Grade, reason: Str = "") {
+  grader.send(Server.grading.give(Seen.of(question(grader, id)), grade, reason))
 }

@@ -9,9 +9,10 @@ import ./roles { Role }
 // Returns someone whom the chief has invited, and their account's id.
 pub fn invited(name: Str, role: Role = :inspector) -> (TestClient, Text) {
   (chief, since) = (signed_in("chief"), checkpoint())
-  chief.send(Server.people.invite(name, "{name}@example.com", role))
+  login = name.lower_ascii()
+  chief.send(Server.people.invite(name, "{login}@example.com", role))
   anonymous().send(Server.reset.set_password(mailed_code(name, since), "a-password"))
-  (signed_in(name), id_of(chief, name))
+  (signed_in(login), id_of(chief, login))
 }
 
 fn id_of(staff: TestClient, name: Str) -> Text {

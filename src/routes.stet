@@ -5,6 +5,7 @@ import ./account
 import ./account_mail
 import ./defects
 import ./examples
+import ./grading
 import ./guide
 import ./people
 import ./reset
@@ -22,6 +23,7 @@ pub fn add(edit router: backend.Router) {
   account.add_routes(edit router)
   defects.add_routes(edit router)
   examples.add_routes(edit router)
+  grading.add_routes(edit router)
   guide.add_routes(edit router)
   people.add_routes(edit router)
   reset.add_routes(edit router)

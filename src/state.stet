@@ -1,10 +1,13 @@
 // What the server saves, and the rules that it follows. Rows are held in memory, and each change is
 // synced to a log on disk before the reply is sent.
+part rules
+
 import unicode
 import server/members
+import server/private_rows { Private }
 import server/saved_state
 import server/store
-import ../share/grades { Definitions, Panel }
+import ../share/grades { Definitions, Grade, Panel }
 import ./roles { Role }
 
 // A form shows the message that follows each `where`.
@@ -17,6 +20,8 @@ pub type DefectName = Text
 pub type ExampleText = Text
   where not it.is_blank() and it.char_count() <= 500,
     "Describe the example in up to 500 characters."
+
+pub type Reason = Text where it.char_count() <= 300, "Keep your reason to 300 characters."
 
 // One version of a defect's definitions. The first is number 1.
 pub data Wording { number: Int, definitions: Definitions, author_id: Text, written: Moment }
@@ -31,7 +36,16 @@ pub DefectIndexes is store.Indexes<Text, Defect> {
   }
 }
 
-pub data Example { defect_id: Text, author_id: Text, text: ExampleText, written: Moment }
+pub data Example {
+  defect_id: Text,
+  author_id: Text,
+  text: ExampleText,
+  written: Moment,
+
+  // The number of the last wording under which its grading closed, or 0. It's open whenever that
+  // isn't the current number, so a rewrite reopens a defect's examples without touching them.
+  closed_under: Int = 0,
+}
 
 pub data ExampleIndexes { defect: store.Index<Text> }
 
@@ -39,12 +53,18 @@ pub ExampleIndexes is store.Indexes<Text, Example> {
   fn add_keys(edit self, _id: Text, example: Example) { @defect.add(example.defect_id) }
 }
 
+// The grade that one inspector gave one example under one wording.
+pub data Vote { grade: Grade, reason: Reason }
+
 pub type State {
   // By user id. Show these to others, and not email addresses.
   pub names: store.Table<Text, UserName> = store.Table(),
   pub defects: store.Table<Text, Defect, store.InMemory, DefectIndexes> = store.Table(),  // by id
   // by id
   pub examples: store.Table<Text, Example, store.InMemory, ExampleIndexes> = store.Table(),
+
+  // By example, wording number and grader, so nobody can have two. A vote's owner is its example.
+  pub votes: store.Table<(Text, Int, Text), Private<Vote>> = store.Table(),
 }
 
 pub State is store.Tables
@@ -69,7 +89,7 @@ pub State is saved_state.Stored {
   // This runs after every change, whichever mutation, job or sign-up made it. If a rule is broken,
   // nothing is saved. Each `proved require` has `stet prove` show that no mutation can break one.
   fn rules(before: State, after: State, edit tx: saved_state.Tx) {
-    State { names, defects, examples } = after
+    State { names, defects, examples, votes } = after
     is_chief = tx.role >= Role.chief.rank()
 
     only_own_name = names.all_changes(before.names, (member_id, _, _) => member_id == tx.user_id)
@@ -83,5 +103,20 @@ pub State is saved_state.Stored {
       examples.all_new_values(before.examples, example => example.author_id, id => id == tx.user_id)
     kept_authors = tx.keeps_rule("nobody writes an example in someone else's name", is_own_example)
     proved require kept_authors
+
+    kept_final = tx.keeps_rule("a grade is final", votes.all_old_rows(before.votes, _ => false))
+    proved require kept_final
+
+    kept_fair_votes = tx.keeps_rule(
+      "a grade is one's own, on a colleague's open example, under the current wording",
+      are_new_votes_fair(before, after, tx.user_id),
+    )
+    proved require kept_fair_votes
+
+    kept_closings = tx.keeps_rule(
+      "an example closes only with three grades, and only a new wording opens it again",
+      are_closings_in_order(before, after),
+    )
+    proved require kept_closings
   }
 }

@@ -10,9 +10,29 @@ fn example_by(author_id: Str) -> Example {
   Example { defect_id: "cracks", author_id, text: "A crack.", written: Moment.epoch() }
 }
 
+fn put_vote(
+  edit db: State,
+  example_id: Str,
+  grader_id: Str,
+  number: Int = 2,
+  grade: Grade = :minor,
+) {
+  db.votes.put((example_id, number, grader_id), Private(example_id, Vote { grade, reason: "" }))
+}
+
+fn set_closed_under(edit db: State, id: Str, number: Int) {
+  _ = db.examples.update(id, example => { example.closed_under = number })
+}
+
+// Cracks is in its second wording. Ann has written three examples: "fresh" has no grades, "open"
+// has Bo's and Cy's, and "closed" has Di's too.
 fn sample_state() -> State {
   var sample = State {}
-  sample.defects.insert("cracks", Defect { name: "Cracks", panel: 3, wording: wording(1) })
+  sample.defects.insert("cracks", Defect { name: "Cracks", panel: 3, wording: wording(2) })
+  for id in ["fresh", "open", "closed"] { sample.examples.insert(id, example_by("ann")) }
+  for grader_id in ["bo", "cy"] { put_vote(edit sample, "open", grader_id) }
+  for grader_id in ["bo", "cy", "di"] { put_vote(edit sample, "closed", grader_id) }
+  set_closed_under(edit sample, "closed", 2)
   sample
 }
 
@@ -44,4 +64,33 @@ test "nobody writes an example in someone else's name" {
   expect broken_rule("ann", db => db.examples.put("new", example_by("ann"))) is none
   expect broken_rule(each("bo", "chief"), db => db.examples.put("new", example_by("ann")))
     == "nobody writes an example in someone else's name"
+}
+
+test "a grade is final" {
+  (rule, user_id) = ("a grade is final", each("bo", "chief"))
+  expect broken_rule(user_id, db => put_vote(edit db, "open", "bo", grade: :serious)) == rule
+  expect broken_rule(user_id, db => db.votes.remove(("open", 2, "bo"))) == rule
+}
+
+test "a grade is one's own, on a colleague's open example, under the current wording" {
+  rule = "a grade is one's own, on a colleague's open example, under the current wording"
+  expect broken_rule("di", db => put_vote(edit db, "open", "di")) is none
+  expect broken_rule("chief", db => put_vote(edit db, "open", "di")) == rule
+  expect broken_rule("ann", db => put_vote(edit db, "open", "ann")) == rule
+  expect broken_rule("eve", db => put_vote(edit db, each("closed", "missing"), "eve")) == rule
+  expect broken_rule("di", db => put_vote(edit db, "open", "di", number: each(1, 3))) == rule
+
+  // Whoever may see the closed example's grades could read this one.
+  misfiled = Private("closed", Vote { grade: :minor, reason: "" })
+  expect broken_rule("di", db => db.votes.put(("open", 2, "di"), misfiled)) == rule
+}
+
+test "an example closes only with three grades, and only a new wording opens it again" {
+  rule = "an example closes only with three grades, and only a new wording opens it again"
+  expect broken_rule("chief", db => set_closed_under(edit db, "open", 2)) == rule
+  expect broken_rule("chief", db => set_closed_under(edit db, "closed", each(0, 1, 3))) == rule
+  expect broken_rule("di", db => {
+    put_vote(edit db, "open", "di")
+    set_closed_under(edit db, "open", 2)
+  }) is none
 }

@@ -1,0 +1,43 @@
+// Giving a grade.
+import calls { Seen }
+import server/backend { Tx, User }
+import server/private_rows { Private }
+import ../share/grades { Definitions, Grade }
+import ./access
+import ./state { State, Vote }
+import ./trials { Trial }
+
+pub type Reason = state.Reason
+
+// All that an inspector reads in order to grade an example.
+pub data Question { example_id: Text, text: Text, wording_number: Int, definitions: Definitions }
+
+pub fn question_for(trial: Trial) -> Question {
+  Question {
+    example_id: trial.id,
+    text: trial.example.text,
+    wording_number: trial.wording_number(),
+    definitions: trial.defect.wording.definitions,
+  }
+}
+
+// A grade is final, so it mustn't be attached to words that she hasn't read. `seen` is the question
+// that was on her screen.
+export mutation give(
+  _user: User,
+  edit db: State,
+  edit tx: Tx,
+  seen: Seen<Question>,
+  grade: Grade,
+  reason: Reason = "",
+) {
+  trial = access.trial_to_grade(db, tx.user_id, seen.value.example_id)
+  seen.check_unchanged(
+    question_for(trial),
+    message: "The example or its wording has changed. Read it again before you grade it.",
+  )
+
+  vote = Private(trial.id, Vote { grade, reason })
+  db.votes.insert((trial.id, trial.wording_number(), tx.user_id), vote)
+  trial.close_if_full(edit db)
+}

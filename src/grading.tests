@@ -1,0 +1,57 @@
+import calls { Seen }
+import tasks
+import server/scenarios { anonymous, kill, start }
+import ./account { joined }
+import ./firm { add_example, give, new_firm, question }
+import ./main { play }
+
+with scenarios
+
+test "a grade is final, even after a restart" {
+  play(() => {
+    firm = new_firm()
+    id = add_example(firm.ann, firm.cracks)
+    give(firm.bo, id, :minor)
+    kill()
+    start([])
+    expect give(firm.bo, id, each(:minor, :critical)) fails e
+      and e.message == "You've already graded this example, and a grade is final."
+  })
+}
+
+test "neither its author nor a stranger can grade an example" {
+  play(() => {
+    firm = new_firm()
+    id = add_example(firm.ann, firm.cracks)
+    expect give(firm.ann, id, :minor) fails e
+      and e.message == "You wrote this example, so your colleagues grade it."
+    giving = Server.grading.give(Seen.of(question(firm.bo, id)), :minor, "")
+    expect anonymous().send(giving) fails e and e.kind is :signed_out
+  })
+}
+
+test "an example closes at its third grade, whether or not they agree" {
+  play(() => {
+    firm = new_firm()
+    id = add_example(firm.ann, firm.cracks)
+    give(firm.bo, id, :minor)
+    give(firm.cy, id, :minor)
+    give(firm.di, id, each(:minor, :serious))
+    expect give(firm.chief, id, :minor) fails e
+      and e.message == "This example has closed, since it has all the grades that it needs."
+  })
+}
+
+test "five inspectors grade at once, and exactly three are counted" {
+  play(() => {
+    firm = new_firm()
+    graders = [firm.bo, firm.cy, firm.di, firm.chief, joined("eve")]
+    simulate(only: [], () => {
+      id = add_example(firm.ann, firm.cracks)
+      giving = Server.grading.give(Seen.of(question(firm.bo, id)), :minor, "")
+      replies = tasks.map_index(graders.size, i => graders[i].post_call(giving))
+      expect replies.count(reply => reply.status() == 200) == 3
+      expect replies.count(reply => reply.status() == 403) == 2
+    })
+  })
+}

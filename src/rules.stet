@@ -1,0 +1,32 @@
+// The rules that every change has to follow, whichever mutation made it. `State.rules` names each
+// of them. They go by the saved rows, and use none of the code that they judge.
+part of state
+
+// Returns 0, which is no wording's number, if there's no such defect.
+fn State.wording_number(self, defect_id: Str) -> Int {
+  @defects.get(defect_id)?.wording.number else 0
+}
+
+fn are_new_votes_fair(before: State, after: State, user_id: Str) -> Bool {
+  after.votes.all_changes(before.votes, (key, _, vote) => {
+    (example_id, number, grader_id) = key
+    example = before.examples.get(example_id) else return false
+    grader_id == user_id
+      and example.author_id != user_id
+      and number == before.wording_number(example.defect_id)
+      and example.closed_under != number
+      and vote?.owner == example_id
+  })
+}
+
+// Since `closed_under` can only become the current number, an example can't be reopened for people
+// who have seen its grades.
+fn are_closings_in_order(before: State, after: State) -> Bool {
+  after.examples.all_changes(before.examples, (id, old_example, new_example) => {
+    example = new_example else return true
+    number = example.closed_under
+    number == (old_example?.closed_under else 0)
+      or (number == after.wording_number(example.defect_id)
+        and after.votes.count_under((id, number)) >= 3)
+  })
+}

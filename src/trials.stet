@@ -1,0 +1,28 @@
+// A trial is an example under its defect's current wording. Nothing here looks inside a vote, so
+// anyone may know all of it.
+import ./state { Defect, Example, State }
+
+pub data Trial { id: Text, example: Example, defect: Defect }
+
+pub fn find(db: State, id: Str) -> Trial? {
+  example = try db.examples.get(id)
+  Trial { id, defect: try db.defects.get(example.defect_id), example }
+}
+
+pub fn Trial.wording_number(self) -> Int { @defect.wording.number }
+
+pub fn Trial.is_open(self) -> Bool { @example.closed_under != @wording_number() }
+
+pub fn Trial.vote_count(self, db: State) -> Int { db.votes.count_under((@id, @wording_number())) }
+
+pub fn Trial.has_vote_by(self, db: State, user_id: Str) -> Bool {
+  db.votes.has((@id, @wording_number(), user_id))
+}
+
+// Whether the votes agree makes no difference. If it did, an example that stayed open would tell
+// everyone that they don't.
+pub fn Trial.close_if_full(self, edit db: State) {
+  if @is_open() and @vote_count(db) >= @defect.panel {
+    db.examples.put(@id, Example { ..@example, closed_under: @wording_number() })
+  }
+}
