@@ -22,3 +22,13 @@ pub fn Definitions.of_grade(self, grade: Grade) -> Text {
 
 // How many inspectors grade an example before it closes.
 pub type Panel = Int where 3 <= it <= 9, "Choose from 3 to 9 inspectors."
+
+// Returns the grade that they all gave, if there are at least three.
+pub fn agreed_grade(given: [Grade]) -> Grade? {
+  claim every grade: Grade {
+    (result == some(grade)) == (given.size >= 3 and every other in given { other == grade })
+  }
+
+  first = try given.first()
+  if given.size >= 3 and given.all(grade => grade == first) { first } else { none }
+}

@@ -2,6 +2,7 @@
 // test the user themselves. An export that only a chief may call takes `Staff`.
 import calls
 import server/backend { User }
+import server/private_rows { Reader }
 import ./roles
 import ./state { Defect, Example, State }
 import ./trials { Trial }
@@ -42,4 +43,20 @@ pub fn trial_to_grade(db: State, user_id: Str, id: Str) -> Trial {
   found = trial(db, id)
   if grading_refusal(db, user_id, found) is some(reason) { fail calls.forbidden(reason) }
   found
+}
+
+// Returns what's needed to look inside an example's votes, under any wording, or none if they're
+// hidden from her. main.stet claims that there's no other way to get one.
+pub fn vote_reader(db: State, user: User, example_id: Str) -> Reader? {
+  // She sees them just when the example has closed or she has graded it, under the current wording.
+  claim (result is not none)
+    == (db.examples.row(example_id) is some(example)
+      and db.defects.row(example.defect_id) is some(graded_defect)
+      and (example.closed_under == graded_defect.wording.number
+        or db.votes.row((example_id, graded_defect.wording.number, user.id)) is not none))
+  claim if result is some(reader) { reader.owner == example_id }
+
+  found = try trials.find(db, example_id)
+  if found.is_open() and not found.has_vote_by(db, user.id) { return none }
+  private_rows.read_as(example_id)
 }

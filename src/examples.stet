@@ -2,6 +2,7 @@
 import server/backend { Tx, User }
 import ./access
 import ./grading { Question }
+import ./results { Results }
 import ./state { Example, State }
 
 pub type ExampleText = state.ExampleText
@@ -20,10 +21,11 @@ fn summary(user: User, id: Str, example: Example) -> Summary {
 }
 
 // An example as its own screen shows it to one inspector.
-pub data Detail { question: Question }
+pub data Detail { question: Question, results: Results? }
 
-export query one(_user: User, db: State, id: Text) -> Detail {
-  Detail { question: grading.question_for(access.trial(db, id)) }
+export query one(user: User, db: State, id: Text) -> Detail {
+  trial = access.trial(db, id)
+  Detail { question: grading.question_for(trial), results: results.in_full(db, user, trial) }
 }
 
 // Returns the new example's id.

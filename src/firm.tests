@@ -1,5 +1,5 @@
 // Helpers that set up a firm for the scenes.
-import calls { Seen }
+import calls { ExportCall, Seen }
 import server/scenarios { TestClient }
 import ../share/grades { Definitions, Grade, Panel }
 import ./account { joined, signed_in }
@@ -43,6 +43,11 @@ pub fn question(reader: TestClient, id: Str) -> Question {
   reader.send(Server.examples.one(id)).question
 }
 
+// Has her read the example, and returns the call that would grade it.
+pub fn giving(grader: TestClient, id: Str, grade: Grade, reason: Str = "") -> ExportCall<()> {
+  Server.grading.give(Seen.of(question(grader, id)), grade, reason)
+}
+
 pub fn give(grader: TestClient, id: Str, grade: Grade, reason: Str = "") {
-  grader.send(Server.grading.give(Seen.of(question(grader, id)), grade, reason))
+  grader.send(giving(grader, id, grade, reason))
 }

@@ -1,8 +1,7 @@
-import calls { Seen }
 import tasks
 import server/scenarios { anonymous, kill, start }
 import ./account { joined }
-import ./firm { add_example, give, new_firm, question }
+import ./firm { add_example, give, giving, new_firm }
 import ./main { play }
 
 with scenarios
@@ -25,8 +24,8 @@ test "neither its author nor a stranger can grade an example" {
     id = add_example(firm.ann, firm.cracks)
     expect give(firm.ann, id, :minor) fails e
       and e.message == "You wrote this example, so your colleagues grade it."
-    giving = Server.grading.give(Seen.of(question(firm.bo, id)), :minor, "")
-    expect anonymous().send(giving) fails e and e.kind is :signed_out
+    call = giving(firm.bo, id, :minor)
+    expect anonymous().send(call) fails e and e.kind is :signed_out
   })
 }
 
@@ -48,8 +47,8 @@ test "five inspectors grade at once, and exactly three are counted" {
     graders = [firm.bo, firm.cy, firm.di, firm.chief, joined("eve")]
     simulate(only: [], () => {
       id = add_example(firm.ann, firm.cracks)
-      giving = Server.grading.give(Seen.of(question(firm.bo, id)), :minor, "")
-      replies = tasks.map_index(graders.size, i => graders[i].post_call(giving))
+      call = giving(firm.bo, id, :minor)
+      replies = tasks.map_index(graders.size, i => graders[i].post_call(call))
       expect replies.count(reply => reply.status() == 200) == 3
       expect replies.count(reply => reply.status() == 403) == 2
     })

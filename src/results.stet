@@ -1,0 +1,74 @@
+// What an example's grades come to. Each of these takes the user, and gives nothing away while the
+// grades are hidden from her.
+import server/backend { User }
+import server/private_rows { Reader }
+import ../share/grades { Grade, agreed_grade }
+import ./access
+import ./account
+import ./state { State }
+import ./trials { Trial }
+
+// Returns the grades that an example was given under one wording.
+pub fn grades_under(db: State, reader: Reader, number: Int) -> List<Grade> {
+  stored_votes = db.votes.all().under((reader.owner, number)).values()
+  stored_votes.map(stored => stored.read(reader)?.grade else panic("a vote's owner is its example"))
+}
+
+// Returns the grades under the current wording, or an empty list while they're hidden.
+pub fn visible_grades(db: State, user: User, trial: Trial) -> List<Grade> {
+  reader = access.vote_reader(db, user, trial.id) else return []
+  grades_under(db, reader, trial.wording_number())
+}
+
+// Returns the grade that this example illustrates in the guide, if it's an illustration. That's
+// worked out each time, so there's no saved answer that a rewrite could leave behind.
+pub fn illustrated_grade(db: State, user: User, trial: Trial) -> Grade? {
+  claim if result is some(grade) {
+    db.votes.count_in(:under((trial.id, trial.defect.wording.number))) >= 3
+      and every grader_id: Text {
+        if db.votes.row((trial.id, trial.defect.wording.number, grader_id)) is some(stored) {
+          stored.read(private_rows.read_as(trial.id))?.grade == some(grade)
+        }
+      }
+  }
+
+  if trial.is_open() { return none }
+  agreed_grade(visible_grades(db, user, trial))
+}
+
+pub data ShownVote { key grader_id: Text, grader: Text, is_mine: Bool, grade: Grade, reason: Text }
+
+// The votes under one wording.
+pub data Round { key wording_number: Int, votes: List<ShownVote> }
+
+// Knowing who wrote an example could sway its graders, so that's hidden along with the grades.
+// `rounds` has the newest wording first.
+pub data Results { author: Text, rounds: List<Round> }
+
+pub fn in_full(db: State, user: User, trial: Trial) -> Results? {
+  reader = try access.vote_reader(db, user, trial.id)
+  var rounds = List<Round>()
+  for number in reverse 1..=trial.wording_number() {
+    votes = shown_votes(db, user, reader, number)
+    if not votes.is_empty() { rounds.push(Round { wording_number: number, votes }) }
+  }
+
+  Results { author: account.name_of(db, trial.example.author_id), rounds }
+}
+
+fn shown_votes(db: State, user: User, reader: Reader, number: Int) -> List<ShownVote> {
+  votes = db.votes.all().under((reader.owner, number)).map(row => {
+    ((_, _, grader_id), stored) = (row.key(), row.value())
+    vote = stored.read(reader) else panic("a vote's owner is its example")
+    grader = account.name_of(db, grader_id)
+    ShownVote {
+      grader_id,
+      grader,
+      is_mine: grader_id == user.id,
+      grade: vote.grade,
+      reason: vote.reason,
+    }
+  })
+
+  votes.sorted_by(vote => vote.grader)
+}
