@@ -28,6 +28,31 @@
 /* Examples. */
 .example-text { white-space: pre-line; overflow-wrap: anywhere }
 .example-field { min-height: 7rem }
+.examples { margin: 0; padding: 0; list-style: none }
+.examples > li { position: relative; display: grid; gap: 0.5rem; padding: 0.875rem 0.5rem; margin: 0 -0.5rem }
+.examples > li + li { border-top: 1px solid var(--border) }
+.examples > li:hover { background: var(--muted) }
+.examples a { color: inherit; text-decoration: none }
+.examples a::after { content: ""; position: absolute; inset: 0 }
+.case { margin: 0; padding: 1.25rem 1.5rem; border: 1px solid var(--border); border-radius: var(--radius); background: var(--muted) }
+.case blockquote { max-width: 52rem; margin: 0 0 1rem; padding: 0; border: 0; color: var(--foreground); font: 1.3rem/1.5 Charter, Georgia, serif }
+.case figcaption { --gap: 1rem; color: var(--muted-foreground) }
+.sealed { display: inline-flex; align-items: center; gap: 0.375rem; color: var(--muted-foreground); font-size: 0.8125rem }
+.strip { display: inline-grid; grid-template-columns: repeat(3, 4.5rem); gap: 2px; font-size: 0.75rem; font-weight: 600; text-align: center; vertical-align: middle }
+.strip > * { height: 1.5rem; border-bottom: 2px solid var(--border); line-height: 1.4rem }
+.strip > .chosen { border-color: var(--mark); background: var(--tint); color: var(--ink) }
+
+/* Grading, and the votes that it reveals. */
+.grade-form { max-width: none }
+.grade-form fieldset { padding: 0; border: 0 }
+.grade-form legend { margin-bottom: 0.75rem; padding: 0; font-size: 1rem }
+.choice { align-items: stretch; cursor: pointer }
+.choice:hover { box-shadow: 0 0 0 1px var(--mark) }
+.choice:has(:checked) { box-shadow: 0 0 0 3px var(--mark) }
+.choice .definition { color: var(--foreground); font-size: var(--font-size); font-weight: normal }
+.votes { display: grid; gap: 0.5rem; margin: 0.5rem 0 0; padding: 0; list-style: none }
+.votes li { display: flex; align-items: baseline; gap: 0.625rem; margin: 0; padding: 0.5rem 0.625rem; border-radius: var(--radius); background: var(--card); overflow-wrap: anywhere }
+.votes p { color: var(--muted-foreground) }
 
 @media screen and (max-width: 48rem) {
   .wording { grid-template-columns: minmax(0, 1fr) }

@@ -1,31 +1,65 @@
 // The invented examples that inspectors write.
 import server/backend { Tx, User }
+import ../share/grades { Grade }
 import ./access
 import ./grading { Question }
 import ./results { Results }
 import ./state { Example, State }
+import ./trials { Trial }
 
 pub type ExampleText = state.ExampleText
 
-// An example as a list shows it to one inspector.
-pub data Summary { key id: Text, text: Text, is_mine: Bool }
+// An open example is `to_grade` for those who may grade it, and `waiting` for everyone else.
+pub type Status = to_grade | waiting | illustration | disputed
+
+// An example as a list shows it to one inspector. `grades` is empty while they're hidden from her.
+pub data Summary {
+  key id: Text,
+  text: Text,
+  defect_id: Text,
+  defect: Text,
+  status: Status,
+  is_mine: Bool,
+  grade_count: Int,
+  panel: Int,
+  grades: List<Grade>,
+}
+
+pub fn summary_of(db: State, user: User, trial: Trial) -> Summary {
+  Summary {
+    id: trial.id,
+    text: trial.example.text,
+    defect_id: trial.example.defect_id,
+    defect: trial.defect.name,
+    status: status_of(db, user, trial),
+    is_mine: access.is_author(user, trial.example),
+    grade_count: trial.vote_count(db),
+    panel: trial.defect.panel,
+    grades: results.visible_grades(db, user, trial),
+  }
+}
+
+fn status_of(db: State, user: User, trial: Trial) -> Status {
+  if access.grading_refusal(db, user.id, trial) is none { return :to_grade }
+  if trial.is_open() { return :waiting }
+  if results.illustrated_grade(db, user, trial) is none { :disputed } else { :illustration }
+}
 
 // Returns a defect's examples, newest first.
 export query of_defect(user: User, db: State, defect_id: Text) -> List<Summary> {
-  newest_first = db.examples.all_with_key(it => it.defect, defect_id).reversed()
-  newest_first.map(row => summary(user, row.key(), row.value()))
-}
-
-fn summary(user: User, id: Str, example: Example) -> Summary {
-  Summary { id, text: example.text, is_mine: access.is_author(user, example) }
+  trials.of_defect(db, defect_id).reversed().map(trial => summary_of(db, user, trial))
 }
 
 // An example as its own screen shows it to one inspector.
-pub data Detail { question: Question, results: Results? }
+pub data Detail { summary: Summary, question: Question, results: Results? }
 
 export query one(user: User, db: State, id: Text) -> Detail {
   trial = access.trial(db, id)
-  Detail { question: grading.question_for(trial), results: results.in_full(db, user, trial) }
+  Detail {
+    summary: summary_of(db, user, trial),
+    question: grading.question_for(trial),
+    results: results.in_full(db, user, trial),
+  }
 }
 
 // Returns the new example's id.

@@ -1,5 +1,7 @@
-import server/scenarios { TestClient, anonymous }
+import test_tabs { css }
+import server/scenarios { TestClient, anonymous, wait }
 import server/two_worlds
+import ../share/grades { Grade }
 import ./firm { add_example, give, giving, new_firm }
 import ./main { play }
 import ./examples
@@ -51,4 +53,76 @@ test "nothing tells those who haven't graded an open example whether its graders
     },
     except: ["POST /_calls/grading/give"],
   )
+}
+
+// ## Through the page
+
+test "an inspector sees no grade or author until she has graded, and then sees them all"
+    with test_tabs {
+  play(() => {
+    firm = new_firm()
+    id = add_example(firm.ann, firm.cracks)
+    give(firm.bo, id, :serious, "Rain would get in.")
+    tab = firm.cy.open_tab("/examples/{id}")
+    expect tab.texts(css("figcaption span")) == ["Needs your grade", "1 of 3 grades in"]
+    expect not tab.received_text().contains("Rain would")
+
+    tab.click("Give my final grade")
+    expect votes_seen_by(firm.cy, id) is none
+    tab.click("Minor")
+    tab.type("Which words decided it? (optional)", "It says hairline.")
+    tab.click("Give my final grade")
+    expect tab.texts(css(".grade-minor .votes strong")) == ["You"]
+    expect tab.texts(css(".grade-serious .votes strong")) == ["Bo"]
+    expect tab.texts(css(".votes p")) == ["It says hairline.", "Rain would get in."]
+    expect tab.is_visible("Written by Ann") and not tab.is_visible("Give my final grade")
+    expect tab.has_text(css(".outcome"), "This needs 1 more grade,")
+  })
+}
+
+test "an author waits for her example to close, and then sees how it came out" with test_tabs {
+  play(() => {
+    firm = new_firm()
+    id = add_example(firm.ann, firm.cracks)
+    for grader in [firm.bo, firm.cy] { give(grader, id, :serious) }
+    tab = firm.ann.open_tab("/examples/{id}")
+    expect tab.is_visible("You'll see the grades once 3 colleagues have given theirs.")
+    expect tab.count(css(".votes")) == 0 and not tab.is_visible("Give my final grade")
+
+    (last_grade, outcome) = each(
+      (Grade.serious, "All 3 graded this serious, so it's an illustration in the guide."),
+      (Grade.minor, "The same words led to different grades: 1 minor, 2 serious."),
+    )
+    give(firm.di, id, last_grade)
+    wait(15s)
+    expect tab.texts(css(".outcome")) == [outcome]
+  })
+}
+
+test "an inspector whose grade arrives after the last one is told so" with test_tabs {
+  play(() => {
+    firm = new_firm()
+    id = add_example(firm.ann, firm.cracks)
+    for grader in [firm.bo, firm.cy] { give(grader, id, :minor) }
+    tab = firm.chief.open_tab("/examples/{id}")
+    tab.click("Critical")
+    tab.set_network(:late_request(2s))
+    tab.click("Give my final grade")
+    give(firm.di, id, :minor)
+    wait(15s)
+    expect tab.has_text(css("body"), "This example has closed")
+    expect tab.texts(css(".votes strong")) == ["Bo", "Cy", "Di"]
+  })
+}
+
+test "a grade counts once, whatever the network does" with test_tabs {
+  play(() => {
+    firm = new_firm()
+    tab = firm.bo.open_tab("/examples/{add_example(firm.ann, firm.cracks)}")
+    tab.click("Serious")
+    tab.set_network(each(:lost_request(1), :lost_reply(1), :repeat(5s)))
+    tab.click("Give my final grade")
+    wait(45s)
+    expect tab.is_visible("1 of 3 grades in") and not tab.has_text(css("body"), "already graded")
+  })
 }

@@ -9,6 +9,11 @@ pub fn find(db: State, id: Str) -> Trial? {
   Trial { id, defect: try db.defects.get(example.defect_id), example }
 }
 
+// Returns a defect's trials, oldest first.
+pub fn of_defect(db: State, defect_id: Str) -> List<Trial> {
+  db.examples.all_with_key(it => it.defect, defect_id).keys().filter_map(id => find(db, id))
+}
+
 pub fn Trial.wording_number(self) -> Int { @defect.wording.number }
 
 pub fn Trial.is_open(self) -> Bool { @example.closed_under != @wording_number() }

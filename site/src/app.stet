@@ -5,6 +5,7 @@ import site
 import ./layout { Layout }
 import ./account_screen
 import ./defect_screen
+import ./example_screen
 import ./guide_screen
 import ./new_defect_screen
 import ./people_screen

@@ -1,13 +1,16 @@
 // How examples are listed.
 import ../../src/examples { Summary }
+import ./tally { StatusBadge, Tally }
 
 pub view ExampleList(summaries: List<Summary>) {
-  <ul class="list examples">
+  <ul class="examples">
     for summary in summaries {
       <li>
-        <div>
-          <span class="example-text">{summary.text}</span>
-          if summary.is_mine { <small>"Yours"</small> }
+        <a class="example-text" href="/examples/{summary.id}">{summary.text}</a>
+        <div class="row">
+          <StatusBadge status={summary.status}/>
+          if summary.is_mine { <small class="muted">"Yours"</small> }
+          <span class="end"><Tally summary={summary}/></span>
         </div>
       </li>
     }

@@ -1,0 +1,70 @@
+// One example. An inspector grades it here, and then sees how her colleagues did.
+import ../../src/examples { Detail, Summary }
+import ./grade_form { GradeForm }
+import ./layout { Shell }
+import ./tally { StatusBadge, in_words, progress }
+import ./votes { VoteList }
+import ./wording { WordingColumns }
+
+view ExampleScreen(id: Text) at "/examples/{id}" in Shell {
+  live detail = await Server.examples.one(id)
+  live summary = @detail.summary
+
+  <title>"An example of {@summary.defect}"</title>
+  <header>
+    <hgroup>
+      <h1><a href="/defects/{@summary.defect_id}">{@summary.defect}</a></h1>
+      <p>"An invented example, under wording {@detail.question.wording_number}"</p>
+    </hgroup>
+  </header>
+  <figure class="case">
+    <blockquote class="example-text">{@summary.text}</blockquote>
+    <figcaption class="row">
+      <StatusBadge status={@summary.status}/>
+      if @summary.status is :to_grade | :waiting { <span>{progress(@summary)}</span> }
+      if @summary.is_mine {
+        <span>"Written by you"</span>
+      } else if @detail.results is some(results) {
+        <span>"Written by {results.author}"</span>
+      }
+    </figcaption>
+  </figure>
+  if @summary.status is :to_grade {
+    <GradeForm question={@detail.question}/>
+  } else {
+    <Outcome detail={@detail}/>
+  }
+}
+
+view Outcome(detail: Detail) {
+  live status = detail.summary.status
+  live votes = detail.results?.rounds.first()?.votes else []
+
+  <p
+    class="alert outcome"
+    role="status"
+    class.success={@status is :illustration}
+    class.warning={@status is :disputed}
+  >
+    {outcome_text(detail.summary)}
+  </p>
+  <WordingColumns definitions={detail.question.definitions}>
+    view below(grade) {
+      <VoteList votes={@votes.filter(vote => vote.grade == grade)}/>
+    }
+  </WordingColumns>
+}
+
+fn outcome_text(summary: Summary) -> Text {
+  first = summary.grades.first()
+    else return "You'll see the grades once {summary.panel} colleagues have given theirs."
+  match summary.status {
+    :illustration =>
+      "All {summary.grade_count} graded this {first.name}, so it's an illustration in the guide."
+    :disputed => "The same words led to different grades: {in_words(summary.grades)}."
+    else => {
+      missing = (summary.panel - summary.grade_count).with_noun("more grade", "more grades")
+      "Your grade is in. This needs {missing}, so keep what you see here to yourself."
+    }
+  }
+}
