@@ -24,6 +24,10 @@
 .wording h3, .wording label { color: var(--ink); font-size: 1rem; font-weight: 650 }
 .wording textarea { min-height: 8rem; color: var(--foreground); font-weight: normal }
 .definition { white-space: pre-line; overflow-wrap: anywhere }
+.illustration { display: grid; gap: 0.375rem; padding: 0.625rem 0.75rem; border-radius: var(--radius); background: var(--card); color: inherit; text-decoration: none }
+.illustration:hover { box-shadow: 0 0 0 1px var(--mark) }
+.illustration .example-text { font: 0.9375rem/1.45 Charter, Georgia, serif }
+.illustration small { display: flex; align-items: center; gap: 0.25rem; color: var(--ink) }
 
 /* Examples. */
 .example-text { white-space: pre-line; overflow-wrap: anywhere }

@@ -51,3 +51,16 @@ pub fn giving(grader: TestClient, id: Str, grade: Grade, reason: Str = "") -> Ex
 pub fn give(grader: TestClient, id: Str, grade: Grade, reason: Str = "") {
   grader.send(giving(grader, id, grade, reason))
 }
+
+// Has Bo, Cy, Di and then the chief give these grades, as far as there are any.
+pub fn Firm.grade(self, id: Str, given: [Grade]) {
+  graders = [copy @bo, copy @cy, copy @di, copy @chief]
+  for i, grade in given { give(graders[i], id, grade) }
+}
+
+// Has Ann write an example and the others grade it, and returns its id.
+pub fn Firm.try_example(self, defect_id: Str, text: Str, given: [Grade]) -> Text {
+  id = add_example(@ann, defect_id, text)
+  @grade(id, given)
+  id
+}

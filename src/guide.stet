@@ -1,28 +1,49 @@
 // The guide as inspectors read it.
 import unicode
 import server/backend { User }
-import ../share/grades { Definitions }
+import ../share/grades { Definitions, Grade }
 import ./access
+import ./results
 import ./state { Defect, State }
+import ./trials { Trial }
+
+pub data Illustration { key example_id: Text, text: Text, grade: Grade, grade_count: Int }
 
 // A defect, in its current wording.
-pub data Entry { key id: Text, name: Text, wording_number: Int, definitions: Definitions }
+pub data Entry {
+  key id: Text,
+  name: Text,
+  wording_number: Int,
+  definitions: Definitions,
+  illustrations: List<Illustration>,
+}
 
 // Returns the defects in the order of their names.
-export query entries(_user: User, db: State) -> List<Entry> {
-  all_entries = db.defects.all().map(row => entry_for(row.key(), row.value()))
+export query entries(user: User, db: State) -> List<Entry> {
+  all_entries = db.defects.all().map(row => entry_for(db, user, row.key(), row.value()))
   all_entries.sorted_by(it => unicode.name_key(it.name))
 }
 
-export query entry(_user: User, db: State, id: Text) -> Entry {
-  entry_for(id, access.defect(db, id))
+export query entry(user: User, db: State, id: Text) -> Entry {
+  entry_for(db, user, id, access.defect(db, id))
 }
 
-fn entry_for(id: Str, defect: Defect) -> Entry {
+fn entry_for(db: State, user: User, id: Str, defect: Defect) -> Entry {
   Entry {
     id,
     name: defect.name,
     wording_number: defect.wording.number,
     definitions: defect.wording.definitions,
+    illustrations: trials.of_defect(db, id).filter_map(trial => as_illustration(db, user, trial)),
+  }
+}
+
+fn as_illustration(db: State, user: User, trial: Trial) -> Illustration? {
+  grade = try results.illustrated_grade(db, user, trial)
+  Illustration {
+    example_id: trial.id,
+    text: trial.example.text,
+    grade,
+    grade_count: trial.vote_count(db),
   }
 }

@@ -1,7 +1,7 @@
 import test_tabs { css, open_tab }
-import server/scenarios { anonymous }
+import server/scenarios { anonymous, wait }
 import ./account { joined, sign_in_by_form, signed_in }
-import ./firm { add_defect }
+import ./firm { add_defect, give, new_firm }
 import ./main { play }
 
 test "only someone who has signed in sees the guide, and a sign-out clears every tab"
@@ -28,5 +28,48 @@ test "the guide is in the order of its names, and can be searched" with scenario
     expect tab.count(css(".entry")) == 3
     tab.type("Search the guide", "mould")
     expect tab.is_visible("No defect mentions “mould”.")
+  })
+}
+
+test "only the examples that three or more graded alike illustrate the guide"
+    with scenarios, test_tabs {
+  play(() => {
+    firm = new_firm()
+    _ = firm.try_example(firm.cracks, "Thin.", [:minor, :minor, :minor])
+    _ = firm.try_example(firm.cracks, "Growing.", [:critical, :critical, :critical])
+    _ = firm.try_example(firm.cracks, "Two so far.", [:serious, :serious])
+    _ = firm.try_example(firm.cracks, "Two to one.", [:serious, :serious, :minor])
+
+    // Bo has seen all of these grades.
+    tab = firm.bo.open_tab("/")
+    expect tab.texts(css(".grade-minor .example-text")) == ["Thin."]
+    expect tab.count(css(".grade-serious .example-text")) == 0
+    expect tab.texts(css(".grade-critical .example-text")) == ["Growing."]
+    tab.type("Search the guide", "growing")
+    expect tab.count(css(".entry")) == 1
+
+    tab.click("Cracks")
+    expect tab.texts(css(".examples .badge"))
+      == ["Disputed", "With colleagues", "Illustration", "Illustration"]
+    expect tab.texts(css(".strip .chosen"))
+      == ["1 minor", "2 serious", "2 serious", "3 critical", "3 minor"]
+  })
+}
+
+test "with a panel of four, three who agree aren't enough" with scenarios, test_tabs {
+  play(() => {
+    firm = new_firm(panel: 4)
+    id = firm.try_example(firm.cracks, "Thin.", [:minor, :minor, :minor])
+    tab = firm.bo.open_tab("/")
+    expect tab.count(css(".illustration")) == 0
+
+    last_grade = each(:minor, Grade.serious)
+    give(firm.chief, id, last_grade)
+    wait(15s)
+    if last_grade is :minor {
+      expect tab.texts(css(".illustration small")) == ["All 4 agreed"]
+    } else {
+      expect tab.count(css(".illustration")) == 0
+    }
   })
 }

@@ -23,6 +23,7 @@ pub fn visible_grades(db: State, user: User, trial: Trial) -> List<Grade> {
 // Returns the grade that this example illustrates in the guide, if it's an illustration. That's
 // worked out each time, so there's no saved answer that a rewrite could leave behind.
 pub fn illustrated_grade(db: State, user: User, trial: Trial) -> Grade? {
+  // An illustration has at least three votes under the current wording, and each is for that grade.
   claim if result is some(grade) {
     db.votes.count_in(:under((trial.id, trial.defect.wording.number))) >= 3
       and every grader_id: Text {

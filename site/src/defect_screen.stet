@@ -4,7 +4,7 @@ import ../../src/examples
 import ../../src/guide
 import ./example_list { ExampleList }
 import ./layout { Empty, Shell }
-import ./wording { WordingColumns }
+import ./wording { IllustratedWording }
 
 view DefectScreen(id: Text) at "/defects/{id}" in Shell {
   live entry = await Server.guide.entry(id)
@@ -17,7 +17,7 @@ view DefectScreen(id: Text) at "/defects/{id}" in Shell {
       <p>"Wording {@entry.wording_number}"</p>
     </hgroup>
   </header>
-  <WordingColumns definitions={@entry.definitions}/>
+  <IllustratedWording entry={@entry}/>
   <div class="columns">
     <section class="wide">
       <h2>"Examples"</h2>

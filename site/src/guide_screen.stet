@@ -5,7 +5,7 @@ import ../../share/grades { Grade }
 import ../../src/account
 import ../../src/guide { Entry }
 import ./layout { Empty, Shell }
-import ./wording { WordingColumns }
+import ./wording { IllustratedWording }
 
 view GuideScreen(edit search: Text = "") at "/" in Shell {
   live me = await Server.account.me()
@@ -16,7 +16,9 @@ view GuideScreen(edit search: Text = "") at "/" in Shell {
   <header>
     <hgroup>
       <h1>"Defect guide"</h1>
-      <p>"What makes each defect minor, serious or critical."</p>
+      <p>
+        "What makes each defect minor, serious or critical, with the examples that we all grade alike."
+      </p>
     </hgroup>
     <div class="row screen-only">
       <input
@@ -41,6 +43,7 @@ view GuideScreen(edit search: Text = "") at "/" in Shell {
 fn mentions(entry: Entry, search: Str) -> Bool {
   text_search.contains(entry.name, search)
     or Grade.all.any(grade => text_search.contains(entry.definitions.of_grade(grade), search))
+    or entry.illustrations.any(illustration => text_search.contains(illustration.text, search))
 }
 
 view GuideEntry(entry: Entry) {
@@ -49,6 +52,6 @@ view GuideEntry(entry: Entry) {
       <h2><a href="/defects/{entry.id}">{entry.name}</a></h2>
       <small class="muted">"Wording {entry.wording_number}"</small>
     </header>
-    <WordingColumns definitions={entry.definitions}/>
+    <IllustratedWording entry={entry}/>
   </section>
 }
