@@ -18,6 +18,7 @@ test "each route keeps users apart" with scenarios {
     :shared("/_calls/examples/one"),
     :shared("/_calls/examples/add"),
     :shared("/_calls/grading/*"),
+    :shared("/_calls/queue/*"),
   ])
 }
 

@@ -9,6 +9,9 @@ pub fn find(db: State, id: Str) -> Trial? {
   Trial { id, defect: try db.defects.get(example.defect_id), example }
 }
 
+// Returns every trial, oldest first.
+pub fn all(db: State) -> List<Trial> { db.examples.all().keys().filter_map(id => find(db, id)) }
+
 // Returns a defect's trials, oldest first.
 pub fn of_defect(db: State, defect_id: Str) -> List<Trial> {
   db.examples.all_with_key(it => it.defect, defect_id).keys().filter_map(id => find(db, id))

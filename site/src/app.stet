@@ -9,6 +9,7 @@ import ./example_screen
 import ./guide_screen
 import ./new_defect_screen
 import ./people_screen
+import ./queue_screen
 import ./reset_screens
 import ./sign_in { SignInForm }
 

@@ -1,5 +1,7 @@
 // One example. An inspector grades it here, and then sees how her colleagues did.
+import icons { Icon }
 import ../../src/examples { Detail, Summary }
+import ../../src/queue { Backlog }
 import ./grade_form { GradeForm }
 import ./layout { Shell }
 import ./tally { StatusBadge, in_words, progress }
@@ -8,6 +10,7 @@ import ./wording { WordingColumns }
 
 view ExampleScreen(id: Text) at "/examples/{id}" in Shell {
   live detail = await Server.examples.one(id)
+  live backlog = await Server.queue.backlog()
   live summary = @detail.summary
 
   <title>"An example of {@summary.defect}"</title>
@@ -33,7 +36,22 @@ view ExampleScreen(id: Text) at "/examples/{id}" in Shell {
     <GradeForm question={@detail.question}/>
   } else {
     <Outcome detail={@detail}/>
+    <NextStep backlog={@backlog}/>
   }
+}
+
+view NextStep(backlog: Backlog) {
+  <div class="row">
+    if backlog.next_id is some(next_id) {
+      <a class="button primary" href="/examples/{next_id}">
+        "Next example" <Icon name={icons.arrow_right}/>
+      </a>
+      <span class="muted">"{backlog.count.with_noun("more is", "more are")} waiting for you."</span>
+    } else {
+      <a class="button" href="/">"Back to the guide"</a>
+      <span class="muted">"Nothing else is waiting for you."</span>
+    }
+  </div>
 }
 
 view Outcome(detail: Detail) {

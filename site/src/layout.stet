@@ -4,6 +4,7 @@ import icons { Icon }
 import router
 import widgets/toasts
 import ../../src/account
+import ../../src/queue
 import ./sign_in { SignInAgain }
 
 // Goes around every screen.
@@ -24,6 +25,7 @@ pub view NarrowLayout(children: view()) in Layout { <main class="flow narrow">ch
 // Goes around the screens that need an account.
 pub view Shell(children: view()) in Layout {
   live me = await Server.account.me()
+  live backlog = await Server.queue.backlog()
   live section = router.segments().first() else ""
 
   // This shows what colleagues have done meanwhile.
@@ -36,6 +38,13 @@ pub view Shell(children: view()) in Layout {
         <a href="/" aria-current={if @section is "" | "defects" { "page" }}>
           <Icon name={icons.book_open}/>
           "Guide"
+        </a>
+        <a href="/grade" aria-current={if @section == "grade" { "page" }}>
+          <Icon name={icons.clipboard_check}/>
+          <span>
+            "To grade "
+            if @backlog.count > 0 { <span class="badge primary">"{@backlog.count}"</span> }
+          </span>
         </a>
         if @me.is_chief {
           <a href="/people" aria-current={if @section == "people" { "page" }}>

@@ -1,0 +1,40 @@
+// The examples that are waiting for this inspector's grade.
+import icons { Icon }
+import ../../src/queue
+import ./layout { Empty, Shell }
+import ./tally { Tally }
+
+view QueueScreen() at "/grade" in Shell {
+  live waiting = await Server.queue.list()
+
+  <title>"To grade"</title>
+  <header>
+    <hgroup>
+      <h1>"To grade"</h1>
+      <p>"It's the wording that's being tested, not you. Go by what it says, and don't confer."</p>
+    </hgroup>
+    if @waiting.first() is some(first) {
+      <a class="button primary" href="/examples/{first.id}">
+        "Start grading" <Icon name={icons.arrow_right}/>
+      </a>
+    }
+  </header>
+  if @waiting.is_empty() {
+    <Empty title="Nothing is waiting for you">
+      "Have you met a case that was hard to grade? "
+      <a href="/">"Pick its defect"</a>
+      " and invent one like it."
+    </Empty>
+  }
+  <ul class="examples">
+    for summary in @waiting {
+      <li>
+        <a class="example-text" href="/examples/{summary.id}">{summary.text}</a>
+        <div class="row">
+          <small class="muted">{summary.defect}</small>
+          <span class="end"><Tally summary={summary}/></span>
+        </div>
+      </li>
+    }
+  </ul>
+}
