@@ -3,7 +3,8 @@ import calls
 import unicode
 import server/backend { Staff, Tx }
 import ../share/grades { Definitions, Panel }
-import ./state { Defect, State, Wording }
+import ./sample_guide { sample_defects }
+import ./state { Defect, Example, State, Wording }
 
 pub type DefectName = state.DefectName
 
@@ -12,6 +13,34 @@ pub data Settings { name: DefectName, panel: Panel = 3 }
 // Returns the new defect's id.
 export mutation add(
   _chief: Staff,
+  edit db: State,
+  edit tx: Tx,
+  settings: Settings,
+  definitions: Definitions,
+) -> Text {
+  insert_defect(edit db, edit tx, settings, definitions)
+}
+
+// The chief is the author of the sample's examples, so it's her inspectors who grade them.
+export mutation load_sample(_chief: Staff, edit db: State, edit tx: Tx) {
+  if db.defects.size() > 0 {
+    fail calls.invalid("The sample can only be loaded into an empty guide.")
+  }
+
+  for sample in sample_defects {
+    defect_id = insert_defect(edit db, edit tx, Settings { name: sample.name }, sample.definitions)
+    for text in sample.examples {
+      db.examples.insert(tx.new_id(), Example {
+        defect_id,
+        author_id: tx.user_id,
+        text,
+        written: tx.now,
+      })
+    }
+  }
+}
+
+fn insert_defect(
   edit db: State,
   edit tx: Tx,
   settings: Settings,

@@ -3,6 +3,7 @@ import server/scenarios { wait }
 import ./account { joined, signed_in }
 import ./firm { add_defect, first_wording }
 import ./main { play }
+import ./queue
 
 test "the chief adds a defect, and inspectors see it at once" with scenarios, test_tabs {
   play(() => {
@@ -40,5 +41,21 @@ test "an inspector can't add a defect" with scenarios, test_tabs {
     tab.visit("/defects/new")
     expect tab.is_visible("Only the chief inspector can change the guide.")
     expect add_defect(ann, "Damp") fails e and e.kind is :forbidden
+  })
+}
+
+test "only the chief loads the sample, and only into an empty guide" with scenarios, test_tabs {
+  play(() => {
+    (chief, ann) = (signed_in("chief"), joined("ann"))
+    expect not ann.open_tab("/").is_visible("Load the sample guide")
+    expect ann.send(Server.defects.load_sample()) fails e and e.kind is :forbidden
+
+    tab = chief.open_tab("/")
+    tab.click("Load the sample guide")
+    expect tab.texts(css(".entry h2"))
+      == ["Cracks in masonry", "Honeycombing in concrete", "Water ingress"]
+    expect ann.send(Server.queue.backlog()).count == 12
+    expect chief.send(Server.defects.load_sample()) fails e
+      and e.message == "The sample can only be loaded into an empty guide."
   })
 }

@@ -3,6 +3,7 @@ import icons { Icon }
 import text_search
 import ../../share/grades { Grade }
 import ../../src/account
+import ../../src/defects
 import ../../src/guide { Entry }
 import ./layout { Empty, Shell }
 import ./wording { IllustratedWording }
@@ -33,7 +34,7 @@ view GuideScreen(edit search: Text = "") at "/" in Shell {
     </div>
   </header>
   if @entries.is_empty() {
-    <Empty title="The guide is empty">"The chief inspector adds the defects."</Empty>
+    <EmptyGuide is_chief={@me.is_chief}/>
   } else if @found.is_empty() {
     <Empty title="Nothing matches">"No defect mentions “{@search}”."</Empty>
   }
@@ -54,4 +55,22 @@ view GuideEntry(entry: Entry) {
     </header>
     <IllustratedWording entry={entry}/>
   </section>
+}
+
+view EmptyGuide(is_chief: Bool) {
+  if is_chief {
+    <div class="empty">
+      <h3>"The guide is empty"</h3>
+      <p>
+        "Add your first defect, or try the app on a sample of three. Then "
+        <a href="/people">"invite at least three inspectors"</a>
+        " to grade the examples."
+      </p>
+      <button class="primary" on.click={await Server.defects.load_sample()}>
+        "Load the sample guide"
+      </button>
+    </div>
+  } else {
+    <Empty title="The guide is empty">"The chief inspector hasn't added any defects yet."</Empty>
+  }
 }
