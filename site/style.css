@@ -3,7 +3,19 @@
 /* Blueprint blue, on the warm gray of concrete. */
 @palette { color: #1d4e89; gray: warm }
 
-:root { --radius: 6px }
+:root {
+  --radius: 6px;
+  --font-size: 15px;
+  --font-example: Charter, Georgia, serif;
+
+  /* Green, amber and red mean grades here, so a dispute has a color of its own. */
+  --dispute: light-dark(#6b3fa0, #c9aef2);
+  --dispute-tint: light-dark(#f1eafa, #2a2139);
+}
+
+:is(h1, h2) > a { color: inherit; text-decoration: none }
+:is(h1, h2) > a:hover { text-decoration: underline }
+nav .badge { padding-inline: 0.4rem; border-radius: 1rem; background: var(--primary); color: var(--primary-foreground) }
 
 /* Whatever has a grade's class is drawn in that grade's colors. Its name is always there too. */
 .grade-minor { --ink: light-dark(#1f6a55, #7fd4b8); --mark: #35a081; --tint: light-dark(#edf7f3, #172924) }
@@ -26,8 +38,9 @@
 .definition { white-space: pre-line; overflow-wrap: anywhere }
 .illustration { display: grid; gap: 0.375rem; padding: 0.625rem 0.75rem; border-radius: var(--radius); background: var(--card); color: inherit; text-decoration: none }
 .illustration:hover { box-shadow: 0 0 0 1px var(--mark) }
-.illustration .example-text { font: 0.9375rem/1.45 Charter, Georgia, serif }
+.illustration .example-text { font: 1rem/1.45 var(--font-example) }
 .illustration small { display: flex; align-items: center; gap: 0.25rem; color: var(--ink) }
+.entry h2 { font-size: 1.25rem }
 
 /* Examples. */
 .example-text { white-space: pre-line; overflow-wrap: anywhere }
@@ -38,9 +51,13 @@
 .examples > li:hover { background: var(--muted) }
 .examples a { color: inherit; text-decoration: none }
 .examples a::after { content: ""; position: absolute; inset: 0 }
-.case { margin: 0; padding: 1.25rem 1.5rem; border: 1px solid var(--border); border-radius: var(--radius); background: var(--muted) }
-.case blockquote { max-width: 52rem; margin: 0 0 1rem; padding: 0; border: 0; color: var(--foreground); font: 1.3rem/1.5 Charter, Georgia, serif }
+.case { margin: 0 0 1.5rem; padding: 1.25rem 1.5rem; border: 1px solid var(--border); border-radius: var(--radius); background: var(--muted) }
+.case blockquote { max-width: 52rem; margin: 0 0 1rem; padding: 0; border: 0; color: var(--foreground); font: 1.375rem/1.5 var(--font-example) }
 .case figcaption { --gap: 1rem; color: var(--muted-foreground) }
+.outcome { max-width: none; font-size: 1.0625rem; font-weight: 550 }
+.status-to_grade { background: var(--primary); color: var(--primary-foreground) }
+.status-illustration { background: var(--selected); color: var(--primary-text) }
+.status-disputed { background: var(--dispute-tint); color: var(--dispute) }
 .sealed { display: inline-flex; align-items: center; gap: 0.375rem; color: var(--muted-foreground); font-size: 0.8125rem }
 .strip { display: inline-grid; grid-template-columns: repeat(3, 4.5rem); gap: 2px; font-size: 0.75rem; font-weight: 600; text-align: center; vertical-align: middle }
 .strip > * { height: 1.5rem; border-bottom: 2px solid var(--border); line-height: 1.4rem }
@@ -55,7 +72,8 @@
 .choice:has(:checked) { box-shadow: 0 0 0 3px var(--mark) }
 .choice .definition { color: var(--foreground); font-size: var(--font-size); font-weight: normal }
 .votes { display: grid; gap: 0.5rem; margin: 0.5rem 0 0; padding: 0; list-style: none }
-.votes li { display: flex; align-items: baseline; gap: 0.625rem; margin: 0; padding: 0.5rem 0.625rem; border-radius: var(--radius); background: var(--card); overflow-wrap: anywhere }
+.votes li { display: flex; align-items: flex-start; gap: 0.625rem; margin: 0; padding: 0.5rem 0.625rem; border-radius: var(--radius); background: var(--card); overflow-wrap: anywhere }
+.votes li > div { align-self: center }
 .votes p { color: var(--muted-foreground) }
 
 @media screen and (max-width: 48rem) {

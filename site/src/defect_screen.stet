@@ -18,7 +18,7 @@ view DefectScreen(id: Text) at "/defects/{id}" in Shell {
     </hgroup>
   </header>
   <IllustratedWording entry={@entry}/>
-  <div class="columns">
+  <div class="columns" style.--column-width="20rem">
     <section class="wide">
       <h2>"Examples"</h2>
       if @summaries.is_empty() {
@@ -26,7 +26,7 @@ view DefectScreen(id: Text) at "/defects/{id}" in Shell {
       }
       <ExampleList summaries={@summaries}/>
     </section>
-    <section class="screen-only">
+    <section id="write" class="screen-only">
       <h2>"Write an example"</h2>
       <NewExampleForm defect_id={id}/>
     </section>

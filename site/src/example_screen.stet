@@ -55,17 +55,9 @@ view NextStep(backlog: Backlog) {
 }
 
 view Outcome(detail: Detail) {
-  live status = detail.summary.status
   live votes = detail.results?.rounds.first()?.votes else []
 
-  <p
-    class="alert outcome"
-    role="status"
-    class.success={@status is :illustration}
-    class.warning={@status is :disputed}
-  >
-    {outcome_text(detail.summary)}
-  </p>
+  <p class="outcome" role="status">{outcome_text(detail.summary)}</p>
   <WordingColumns definitions={detail.question.definitions}>
     view below(grade) {
       <VoteList votes={@votes.filter(vote => vote.grade == grade)}/>

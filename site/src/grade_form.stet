@@ -41,11 +41,11 @@ pub view GradeForm(question: Question) {
       />
     </label>
     <footer>
-      <button class="primary">"Give my final grade"</button>
       <span class="sealed">
         <Icon name={icons.lock}/>
         "You'll then see your colleagues' grades, and can't change yours."
       </span>
+      <button class="primary">"Give my final grade"</button>
     </footer>
   </form>
 }

@@ -52,6 +52,14 @@ view GuideEntry(entry: Entry) {
     <header>
       <h2><a href="/defects/{entry.id}">{entry.name}</a></h2>
       <small class="muted">"Wording {entry.wording_number}"</small>
+      <a
+        class="button ghost small screen-only"
+        href="/defects/{entry.id}#write"
+        aria-label="Write an example of {entry.name}"
+      >
+        <Icon name={icons.pencil_line}/>
+        "Write an example"
+      </a>
     </header>
     <IllustratedWording entry={entry}/>
   </section>

@@ -11,14 +11,7 @@ pub table status_label(status: Status) -> Str {
 }
 
 pub view StatusBadge(status: Status) {
-  <span
-    class="badge"
-    class.primary={status is :to_grade}
-    class.success={status is :illustration}
-    class.warning={status is :disputed}
-  >
-    {status_label(status)}
-  </span>
+  <span class="badge status-{status.name}">{status_label(status)}</span>
 }
 
 // The grades if she may see them, and otherwise how many there are.
