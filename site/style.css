@@ -41,6 +41,11 @@ nav .badge { padding-inline: 0.4rem; border-radius: 1rem; background: var(--prim
 .illustration .example-text { font: 1rem/1.45 var(--font-example) }
 .illustration small { display: flex; align-items: center; gap: 0.25rem; color: var(--ink) }
 .entry h2 { font-size: 1.25rem }
+.full-width { max-width: none }
+.changes { display: grid; grid-template-columns: minmax(0, 1fr); gap: 0.5rem; margin: 0 }
+.changes > div { display: grid; grid-template-columns: 4.5rem minmax(0, 1fr); align-items: baseline }
+.changes dt { color: var(--ink); font-weight: 650 }
+.changes dd { margin: 0 }
 
 /* Examples. */
 .example-text { white-space: pre-line; overflow-wrap: anywhere }
@@ -64,7 +69,6 @@ nav .badge { padding-inline: 0.4rem; border-radius: 1rem; background: var(--prim
 .strip > .chosen { border-color: var(--mark); background: var(--tint); color: var(--ink) }
 
 /* Grading, and the votes that it reveals. */
-.grade-form { max-width: none }
 .grade-form fieldset { padding: 0; border: 0 }
 .grade-form legend { margin-bottom: 0.75rem; padding: 0; font-size: 1rem }
 .choice { align-items: stretch; cursor: pointer }

@@ -1,11 +1,13 @@
 // Helpers that set up a firm for the scenes.
-import calls { ExportCall, Seen }
+import calls { Edit, ExportCall, Seen }
 import server/scenarios { TestClient }
 import ../share/grades { Definitions, Grade, Panel }
 import ./account { joined, signed_in }
 import ./defects { Settings }
 import ./examples
 import ./grading { Question }
+import ./guide
+import ./rewrites
 
 pub const first_wording = Definitions {
   minor: "A hairline crack.",
@@ -63,4 +65,13 @@ pub fn Firm.try_example(self, defect_id: Str, text: Str, given: [Grade]) -> Text
   id = add_example(@ann, defect_id, text)
   @grade(id, given)
   id
+}
+
+// Publishes a wording that has a new definition of minor.
+pub fn rewrite(chief: TestClient, defect_id: Str, minor: Str) {
+  current = chief.send(Server.guide.entry(defect_id)).definitions
+  _ = chief.send(Server.rewrites.publish(defect_id, Edit.of(current, Definitions {
+    ..current,
+    minor,
+  })))
 }

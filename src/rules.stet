@@ -7,6 +7,18 @@ fn State.wording_number(self, defect_id: Str) -> Int {
   @defects.get(defect_id)?.wording.number else 0
 }
 
+// Votes go by the wording's number, so this is what makes "under the current wording" mean the
+// words that are in the guide now.
+fn are_wordings_in_order(before: State, after: State) -> Bool {
+  after.defects.all_changes(before.defects, (id, old_defect, new_defect) => {
+    current = new_defect?.wording else return false
+    previous = old_defect?.wording else return current.number == 1
+    current == previous
+      or (current.number == previous.number + 1
+        and after.past_wordings.get((id, previous.number)) == previous)
+  })
+}
+
 fn are_new_votes_fair(before: State, after: State, user_id: Str) -> Bool {
   after.votes.all_changes(before.votes, (key, _, vote) => {
     (example_id, number, grader_id) = key

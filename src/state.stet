@@ -63,6 +63,9 @@ pub type State {
   // by id
   pub examples: store.Table<Text, Example, store.InMemory, ExampleIndexes> = store.Table(),
 
+  // The wordings that have been replaced, by defect and number.
+  pub past_wordings: store.Table<(Text, Int), Wording> = store.Table(),
+
   // By example, wording number and grader, so nobody can have two. A vote's owner is its example.
   pub votes: store.Table<(Text, Int, Text), Private<Vote>> = store.Table(),
 }
@@ -89,15 +92,23 @@ pub State is saved_state.Stored {
   // This runs after every change, whichever mutation, job or sign-up made it. If a rule is broken,
   // nothing is saved. Each `proved require` has `stet prove` show that no mutation can break one.
   fn rules(before: State, after: State, edit tx: saved_state.Tx) {
-    State { names, defects, examples, votes } = after
+    State { names, defects, examples, past_wordings, votes } = after
     is_chief = tx.role >= Role.chief.rank()
 
     only_own_name = names.all_changes(before.names, (member_id, _, _) => member_id == tx.user_id)
     tx.guard_rule("only the chief can set someone else's name", only_own_name or is_chief)
 
     guide_is_unchanged = defects.all_changes(before.defects, (_, _, _) => false)
+      and past_wordings.all_changes(before.past_wordings, (_, _, _) => false)
     kept_guide = tx.keeps_rule("only the chief changes the guide", guide_is_unchanged or is_chief)
     proved require kept_guide
+
+    kept_wordings = tx.keeps_rule(
+      "a changed wording gets the next number, and the earlier ones are kept",
+      are_wordings_in_order(before, after)
+        and past_wordings.all_old_rows(before.past_wordings, _ => false),
+    )
+    proved require kept_wordings
 
     is_own_example =
       examples.all_new_values(before.examples, example => example.author_id, id => id == tx.user_id)

@@ -29,6 +29,7 @@ fn set_closed_under(edit db: State, id: Str, number: Int) {
 fn sample_state() -> State {
   var sample = State {}
   sample.defects.insert("cracks", Defect { name: "Cracks", panel: 3, wording: wording(2) })
+  sample.past_wordings.insert(("cracks", 1), wording(1))
   for id in ["fresh", "open", "closed"] { sample.examples.insert(id, example_by("ann")) }
   for grader_id in ["bo", "cy"] { put_vote(edit sample, "open", grader_id) }
   for grader_id in ["bo", "cy", "di"] { put_vote(edit sample, "closed", grader_id) }
@@ -54,8 +55,8 @@ test "only the chief can set someone else's name" {
 
 test "only the chief changes the guide" {
   rule = "only the chief changes the guide"
-  defect = Defect { name: "Damp", panel: 3, wording: wording(1) }
-  id = each("cracks", "damp")
+  (id, number) = each(("cracks", 2), ("damp", 1))
+  defect = Defect { name: "Damp", panel: 3, wording: wording(number) }
   expect broken_rule("chief", db => db.defects.put(id, defect)) is none
   expect broken_rule("ann", db => db.defects.put(id, defect)) == rule
 }
@@ -93,4 +94,21 @@ test "an example closes only with three grades, and only a new wording opens it 
     put_vote(edit db, "open", "di")
     set_closed_under(edit db, "open", 2)
   }) is none
+}
+
+test "a changed wording gets the next number, and the earlier ones are kept" {
+  rule = "a changed wording gets the next number, and the earlier ones are kept"
+  expect broken_rule("chief", db => reword(edit db, 3)) is none
+  expect broken_rule("chief", db => reword(edit db, each(1, 2, 4))) == rule
+  expect broken_rule("chief", db => {
+    reword(edit db, 3)
+    db.past_wordings.remove(("cracks", each(1, 2)))
+  }) == rule
+
+  expect broken_rule("chief", db => db.defects.remove("cracks")) == rule
+}
+
+fn reword(edit db: State, number: Int) {
+  db.past_wordings.put(("cracks", 2), wording(2))
+  _ = db.defects.update("cracks", defect => { defect.wording = wording(number, minor: "Narrow") })
 }

@@ -11,6 +11,7 @@ import ./new_defect_screen
 import ./people_screen
 import ./queue_screen
 import ./reset_screens
+import ./rewrite_screen
 import ./sign_in { SignInForm }
 
 // The page's settings, which an ordinary app leaves as they are.

@@ -1,5 +1,7 @@
 // One defect: its wording, and the examples that test it.
+import icons { Icon }
 import widgets/toasts
+import ../../src/account
 import ../../src/examples
 import ../../src/guide
 import ./example_list { ExampleList }
@@ -7,6 +9,7 @@ import ./layout { Empty, Shell }
 import ./wording { IllustratedWording }
 
 view DefectScreen(id: Text) at "/defects/{id}" in Shell {
+  live me = await Server.account.me()
   live entry = await Server.guide.entry(id)
   live summaries = await Server.examples.of_defect(id)
 
@@ -16,6 +19,11 @@ view DefectScreen(id: Text) at "/defects/{id}" in Shell {
       <h1>{@entry.name}</h1>
       <p>"Wording {@entry.wording_number}"</p>
     </hgroup>
+    if @me.is_chief {
+      <div class="row screen-only">
+        <a class="button" href="/defects/{id}/rewrite"><Icon name={icons.pencil}/>"Rewrite"</a>
+      </div>
+    }
   </header>
   <IllustratedWording entry={@entry}/>
   <div class="columns" style.--column-width="20rem">

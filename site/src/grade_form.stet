@@ -8,7 +8,7 @@ pub view GradeForm(question: Question) {
   // If the example or its wording changes while she's here, her next press is stopped.
   live decision = calls.deciding_on(question)
 
-  <form class="grade-form" on.submit={await Server.grading.give(@decision.seen, form)}>
+  <form class="grade-form full-width" on.submit={await Server.grading.give(@decision.seen, form)}>
     <fieldset name="grade">
       <legend>"Going only by this wording, which grade is it?"</legend>
       <div class="wording">

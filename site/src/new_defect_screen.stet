@@ -22,6 +22,7 @@ view NewDefectScreen() at "/defects/new" in Shell {
 
 view NewDefectForm() {
   <form
+    class="full-width"
     on.submit={
       id = await Server.defects.add(form)
       router.push("/defects/{id}")

@@ -1,5 +1,7 @@
 // How grades and their definitions are drawn, wherever they appear.
 import icons { Icon }
+import extra/diff_view
+import extra/prose_diff
 import ../../share/grades { Definitions, Grade }
 import ../../src/guide { Entry }
 
@@ -28,4 +30,24 @@ pub view IllustratedWording(entry: Entry) {
       }
     }
   </WordingColumns>
+}
+
+// The definitions that differ, with the changed words marked.
+pub view WordingChanges(before: Definitions, after: Definitions) {
+  if before != after {
+    <dl class="changes">
+      for grade in Grade.all if before.of_grade(grade) != after.of_grade(grade) {
+        <div class="grade-{grade.name}">
+          <dt>{grade.label}</dt>
+          <dd>
+            <diff_view.Prose
+              before={prose_diff.from_text(before.of_grade(grade))}
+              after={prose_diff.from_text(after.of_grade(grade))}
+              whole_text={true}
+            />
+          </dd>
+        </div>
+      }
+    </dl>
+  }
 }

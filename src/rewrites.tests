@@ -1,0 +1,101 @@
+import tasks
+import test_tabs { css }
+import server/scenarios { wait }
+import ./firm { add_defect, add_example, first_wording, give, giving, new_firm, rewrite }
+import ./main { play }
+import ./examples
+import ./guide
+
+with scenarios
+
+test "a rewrite takes one defect's illustrations out of the guide until they're agreed again"
+    with test_tabs {
+  play(() => {
+    firm = new_firm()
+    thin = firm.try_example(firm.cracks, "Thin.", [:minor, :minor, :minor])
+    _ = firm.try_example(firm.cracks, "Wider.", [:minor, :serious, :serious])
+    _ = firm.try_example(add_defect(firm.chief, "Damp"), "Wet.", [:serious, :serious, :serious])
+
+    office = firm.chief.open_tab("/defects/{firm.cracks}")
+    office.click("Rewrite")
+    expect office.texts(css(".consequence")) == [
+      "2 examples will go back for grading, and 1 illustration will leave the guide until agreed again.",
+    ]
+    office.type("Minor", "A narrow crack.")
+    expect office.texts(css("del")) == ["hairline"] and office.texts(css("ins")) == ["narrow"]
+    office.click("Publish and try again")
+    expect office.texts(css(".examples .sealed")) == ["0 of 3 grades in", "0 of 3 grades in"]
+
+    site = firm.ann.open_tab("/")
+    expect site.is_visible("A narrow crack.")
+    expect site.texts(css(".illustration .example-text")) == ["Wet."]
+    firm.grade(thin, [:serious, :serious, :serious])
+    wait(15s)
+    expect site.texts(css(".grade-serious .example-text")) == ["Thin.", "Wet."]
+  })
+}
+
+test "grades under an earlier wording don't count toward an illustration" {
+  play(() => {
+    firm = new_firm()
+    id = firm.try_example(firm.cracks, "Thin.", [:minor, :minor])
+    rewrite(firm.chief, firm.cracks, "A narrow crack.")
+    give(firm.di, id, :minor)
+    summary = firm.di.send(Server.examples.one(id)).summary
+    expect summary.status is :waiting and summary.grades == [:minor]
+  })
+}
+
+test "a grade that was chosen under the old wording is refused, and she's told why" with test_tabs {
+  play(() => {
+    firm = new_firm()
+    id = add_example(firm.ann, firm.cracks)
+    (late_call, tab) = (giving(firm.bo, id, :minor), firm.cy.open_tab("/examples/{id}"))
+    tab.click("Minor")
+    rewrite(firm.chief, firm.cracks, "A narrow crack.")
+    expect firm.bo.send(late_call) fails e and e.message.contains("its wording has changed")
+
+    wait(15s)
+    tab.click("Give my final grade")
+    expect tab.has_text(css("body"), "has changed since") and tab.is_visible("0 of 3 grades in")
+    tab.click("Give my final grade")
+    expect tab.is_visible("1 of 3 grades in")
+  })
+}
+
+test "a rewrite is refused if it changes no word, is out of date, or isn't the chief's" {
+  play(() => {
+    firm = new_firm()
+    expect rewrite(firm.chief, firm.cracks, " A  hairline crack.\n") fails e
+      and e.message.starts_with("That's the same wording.")
+    expect rewrite(firm.ann, firm.cracks, "A narrow crack.") fails e and e.kind is :forbidden
+
+    rewrite(firm.chief, firm.cracks, "A narrow crack.")
+    stale = Edit.of(first_wording, Definitions { ..first_wording, serious: "A wet crack." })
+    expect firm.chief.send(Server.rewrites.publish(firm.cracks, stale)) fails e
+      and e.code == "changed_elsewhere"
+    expect firm.ann.send(Server.guide.entry(firm.cracks)).wording_number == 2
+  })
+}
+
+test "a last grade that races a rewrite never makes an illustration of the new wording" {
+  play(() => {
+    firm = new_firm()
+    id = firm.try_example(firm.cracks, "Thin.", [:minor, :minor])
+    last_grade = giving(firm.di, id, :minor)
+    change = Edit.of(first_wording, Definitions { ..first_wording, minor: "A narrow crack." })
+    simulate(only: [], () => {
+      _ = tasks.map_index(2, i => {
+        if i == 0 {
+          firm.di.post_call(last_grade)
+        } else {
+          firm.chief.post_call(Server.rewrites.publish(firm.cracks, change))
+        }
+      })
+    })
+
+    entry = firm.ann.send(Server.guide.entry(firm.cracks))
+    expect entry.wording_number == 2 and entry.illustrations.is_empty()
+    expect firm.di.send(Server.examples.one(id)).summary.grade_count == 0
+  })
+}
