@@ -46,6 +46,9 @@ nav .badge { padding-inline: 0.4rem; border-radius: 1rem; background: var(--prim
 .changes > div { display: grid; grid-template-columns: 4.5rem minmax(0, 1fr); align-items: baseline }
 .changes dt { color: var(--ink); font-weight: 650 }
 .changes dd { margin: 0 }
+.history { display: grid; gap: 1.75rem; margin: 0; padding: 0; list-style: none }
+.history > li { display: grid; grid-template-columns: minmax(0, 1fr); gap: 0.375rem }
+#write { align-self: start }
 
 /* Examples. */
 .example-text { white-space: pre-line; overflow-wrap: anywhere }
@@ -79,6 +82,9 @@ nav .badge { padding-inline: 0.4rem; border-radius: 1rem; background: var(--prim
 .votes li { display: flex; align-items: flex-start; gap: 0.625rem; margin: 0; padding: 0.5rem 0.625rem; border-radius: var(--radius); background: var(--card); overflow-wrap: anywhere }
 .votes li > div { align-self: center }
 .votes p { color: var(--muted-foreground) }
+.vote-lines { display: grid; gap: 0.25rem; margin: 0; padding: 0; list-style: none }
+.vote-lines li { display: grid; grid-template-columns: 4.5rem minmax(0, 1fr); margin: 0; overflow-wrap: anywhere }
+.vote-lines strong { color: var(--ink) }
 
 @media screen and (max-width: 48rem) {
   .wording { grid-template-columns: minmax(0, 1fr) }

@@ -3,6 +3,7 @@ import unicode
 import server/backend { User }
 import ../share/grades { Definitions, Grade }
 import ./access
+import ./account
 import ./results
 import ./state { Defect, State }
 import ./trials { Trial }
@@ -46,4 +47,18 @@ fn as_illustration(db: State, user: User, trial: Trial) -> Illustration? {
     grade,
     grade_count: trial.vote_count(db),
   }
+}
+
+pub data Revision { key number: Int, definitions: Definitions, author: Text, written: Moment }
+
+// Returns a defect's wordings, newest first.
+export query history(_user: User, db: State, id: Text) -> List<Revision> {
+  var wordings = db.past_wordings.all().under(id).values()
+  wordings.push(access.defect(db, id).wording)
+  wordings.reversed().map(wording => Revision {
+    number: wording.number,
+    definitions: wording.definitions,
+    author: account.name_of(db, wording.author_id),
+    written: wording.written,
+  })
 }

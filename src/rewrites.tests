@@ -1,7 +1,8 @@
 import tasks
 import test_tabs { css }
-import server/scenarios { wait }
-import ./firm { add_defect, add_example, first_wording, give, giving, new_firm, rewrite }
+import server/scenarios { Reply, wait }
+import server/two_worlds
+import ./firm { Firm, add_defect, add_example, first_wording, give, giving, new_firm, rewrite }
 import ./main { play }
 import ./examples
 import ./guide
@@ -98,4 +99,64 @@ test "a last grade that races a rewrite never makes an illustration of the new w
     expect entry.wording_number == 2 and entry.illustrations.is_empty()
     expect firm.di.send(Server.examples.one(id)).summary.grade_count == 0
   })
+}
+
+test "the history shows what each wording changed from the one before" with test_tabs {
+  play(() => {
+    firm = new_firm()
+    rewrite(firm.chief, firm.cracks, "A narrow crack.")
+    wait(48h)
+    rewrite(firm.chief, firm.cracks, "A dry crack.")
+    tab = firm.ann.open_tab("/defects/{firm.cracks}")
+    tab.click("History of the wording")
+    expect tab.texts(css(".history > li > h3")) == ["Wording 3", "Wording 2", "Wording 1"]
+    expect tab.texts(css(".history small"))[..2]
+      == ["Chief inspector, Mar 3, 2027", "Chief inspector, Mar 1, 2027"]
+    expect tab.texts(css("del")) == ["narrow", "hairline"]
+      and tab.texts(css("ins")) == ["dry", "narrow"]
+    expect tab.texts(css(".history .grade-minor .definition")) == ["A hairline crack."]
+  })
+}
+
+test "a reopened example's earlier grades are hidden until she has graded it again" with test_tabs {
+  play(() => {
+    firm = new_firm()
+    id = firm.try_example(firm.cracks, "Thin.", [:serious, :minor, :minor])
+    rewrite(firm.chief, firm.cracks, "A narrow crack.")
+    tab = firm.bo.open_tab("/examples/{id}")
+    expect tab.count(css(".earlier-round")) == 0
+    tab.click("Critical")
+    tab.click("Give my final grade")
+    expect tab.texts(css(".grade-critical .votes strong")) == ["You"]
+      and tab.count(css(".votes li")) == 1
+    expect tab.texts(css(".earlier-round h2")) == ["Under wording 1"]
+    expect tab.texts(css(".vote-lines strong")) == ["Minor", "Minor", "Serious"]
+    expect tab.texts(css(".vote-lines li > span")) == ["Cy", "Di", "You"]
+  })
+}
+
+// Di's vote decides whether the example was an illustration under the first wording.
+test "nothing tells those who haven't graded a reopened example how it came out before" {
+  set_time_limit(5m)
+  two_worlds.run(
+    play,
+    worlds => {
+      firm = new_firm()
+      id = firm.try_example(firm.cracks, "Thin.", [:minor, :minor])
+      _ = worlds.secretly_either(
+        owner: firm.di,
+        outsiders: [firm.ann, firm.bo, firm.chief],
+        () => close_and_reopen(firm, id, :minor),
+        () => close_and_reopen(firm, id, :critical),
+      )
+    },
+    except: ["POST /_calls/grading/give"],
+  )
+}
+
+// The grades are public between these steps, so all of them are part of the secret.
+fn close_and_reopen(firm: Firm, id: Str, last_grade: Grade) -> Reply {
+  give(firm.di, id, last_grade)
+  rewrite(firm.chief, firm.cracks, "A narrow crack.")
+  firm.di.post_call(giving(firm.di, id, :minor))
 }

@@ -1,17 +1,25 @@
 // One defect: its wording, and the examples that test it.
 import icons { Icon }
+import widgets/tabs
 import widgets/toasts
 import ../../src/account
-import ../../src/examples
+import ../../src/examples { Summary }
 import ../../src/guide
 import ./example_list { ExampleList }
 import ./layout { Empty, Shell }
 import ./wording { IllustratedWording }
+import ./wording_history { WordingHistory }
 
-view DefectScreen(id: Text) at "/defects/{id}" in Shell {
+table Tab  | title: Str {
+  examples | "Examples"
+  history  | "History of the wording"
+}
+
+view DefectScreen(id: Text, edit tab: Tab = :examples) at "/defects/{id}" in Shell {
   live me = await Server.account.me()
   live entry = await Server.guide.entry(id)
   live summaries = await Server.examples.of_defect(id)
+  live revisions = await Server.guide.history(id)
 
   <title>{@entry.name}</title>
   <header>
@@ -26,18 +34,35 @@ view DefectScreen(id: Text) at "/defects/{id}" in Shell {
     }
   </header>
   <IllustratedWording entry={@entry}/>
+  <tabs.Tabs
+    id="about"
+    aria-label="About this defect"
+    items={Tab.all}
+    selected={@tab}
+    on.select={@tab = value}
+  >
+    view label(item) { {item.title} }
+  </tabs.Tabs>
+  <tabs.Panel id="about">
+    match @tab {
+      :examples => <Examples defect_id={id} summaries={@summaries}/>
+      :history => <WordingHistory revisions={@revisions}/>
+    }
+  </tabs.Panel>
+}
+
+view Examples(defect_id: Text, summaries: List<Summary>) {
   <div class="columns" style.--column-width="20rem">
-    <section class="wide">
-      <h2>"Examples"</h2>
-      if @summaries.is_empty() {
+    <div class="wide">
+      if summaries.is_empty() {
         <Empty title="No examples yet">"Write the first, and see whether the wording holds."</Empty>
       }
-      <ExampleList summaries={@summaries}/>
-    </section>
-    <section id="write" class="screen-only">
+      <ExampleList summaries={summaries}/>
+    </div>
+    <div id="write" class="card stack screen-only">
       <h2>"Write an example"</h2>
-      <NewExampleForm defect_id={id}/>
-    </section>
+      <NewExampleForm defect_id={defect_id}/>
+    </div>
   </div>
 }
 

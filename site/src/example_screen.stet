@@ -5,7 +5,7 @@ import ../../src/queue { Backlog }
 import ./grade_form { GradeForm }
 import ./layout { Shell }
 import ./tally { StatusBadge, in_words, progress }
-import ./votes { VoteList }
+import ./votes { VoteLines, VoteList }
 import ./wording { WordingColumns }
 
 view ExampleScreen(id: Text) at "/examples/{id}" in Shell {
@@ -37,6 +37,14 @@ view ExampleScreen(id: Text) at "/examples/{id}" in Shell {
   } else {
     <Outcome detail={@detail}/>
     <NextStep backlog={@backlog}/>
+  }
+  if @detail.results is some(results) {
+    for round in results.rounds if round.wording_number != @detail.question.wording_number {
+      <section class="earlier-round">
+        <h2>"Under wording {round.wording_number}"</h2>
+        <VoteLines votes={round.votes}/>
+      </section>
+    }
   }
 }
 
