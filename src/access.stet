@@ -9,6 +9,12 @@ import ./trials { Trial }
 
 pub fn is_chief(user: User) -> Bool { roles.with_rank(user.role) is :chief }
 
+pub fn check_may_see_report(user: User) {
+  if not is_chief(user) {
+    fail calls.forbidden("This is only for the chief inspector.")
+  }
+}
+
 pub fn is_author(user: User, example: Example) -> Bool { example.author_id == user.id }
 
 // Every inspector may read every defect.

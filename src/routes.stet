@@ -9,6 +9,7 @@ import ./grading
 import ./guide
 import ./people
 import ./queue
+import ./report
 import ./reset
 import ./rewrites
 import ./state { database }
@@ -29,6 +30,7 @@ pub fn add(edit router: backend.Router) {
   guide.add_routes(edit router)
   people.add_routes(edit router)
   queue.add_routes(edit router)
+  report.add_routes(edit router)
   reset.add_routes(edit router)
   rewrites.add_routes(edit router)
   backend.add_sign_out(edit router, database)

@@ -4,6 +4,7 @@ import calls { CallError }
 import site
 import ./layout { Layout }
 import ./account_screen
+import ./boundaries_screen
 import ./defect_screen
 import ./example_screen
 import ./guide_screen

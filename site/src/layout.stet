@@ -47,6 +47,10 @@ pub view Shell(children: view()) in Layout {
           </span>
         </a>
         if @me.is_chief {
+          <a href="/boundaries" aria-current={if @section == "boundaries" { "page" }}>
+            <Icon name={icons.split}/>
+            "Boundaries"
+          </a>
           <a href="/people" aria-current={if @section == "people" { "page" }}>
             <Icon name={icons.users}/>
             "People"

@@ -1,0 +1,74 @@
+import test_tabs { css }
+import server/scenarios
+import ./firm { add_defect, new_firm, rewrite }
+import ./main { play }
+
+with scenarios, test_tabs
+
+test "the chief is shown the boundary that splits the most examples, and then the others" {
+  play(() => {
+    firm = new_firm()
+    damp = add_defect(firm.chief, "Damp")
+    _ = firm.try_example(firm.cracks, "Low split.", [:minor, :serious, :minor])
+    _ = firm.try_example(firm.cracks, "Agreed.", [:minor, :minor, :minor])
+    _ = firm.try_example(firm.cracks, "Agreed too.", [:serious, :serious, :serious])
+    _ = firm.try_example(damp, "High split.", [:serious, :critical, :critical])
+    _ = firm.try_example(damp, "Both split.", [:minor, :critical, :critical])
+
+    tab = firm.chief.open_tab("/")
+    tab.click("Boundaries")
+    expect tab.texts(css(".stats dd")) == ["2", "3", "0"]
+    expect tab.texts(css(".worst h2")) == ["Damp: between serious and critical"]
+    expect tab.texts(css(".evidence"))
+      == ["Inspectors came down on both sides in 2 of 2 closed examples."]
+    expect tab.texts(css(".worst .definition"))
+      == ["A crack that lets water in.", "A crack that is still moving."]
+
+    // Damp's lower boundary splits as many as Cracks' does, but out of fewer.
+    expect tab.texts(css(".ranking a")) == ["Damp", "Damp", "Cracks"]
+    expect tab.texts(css(".ranking small"))
+      == ["Between serious and critical", "Between minor and serious", "Between minor and serious"]
+    expect tab.texts(css(".ranking .number")) == ["2 of 2", "1 of 2", "1 of 3"]
+    for i, width in ["100%", "50%", "50%"] {
+      expect (tab.attribute(css(".ranking li:nth-child({i + 1}) .bar"), "style") else "").contains(
+        width
+      )
+    }
+  })
+}
+
+test "an open example isn't counted, even if the chief has seen its grades" {
+  play(() => {
+    firm = new_firm(panel: 5)
+    _ = firm.try_example(firm.cracks, "Split so far.", [:minor, :serious, :minor, :critical])
+    tab = firm.chief.open_tab("/boundaries")
+    expect tab.texts(css(".stats dd")) == ["0", "0", "1"]
+    expect tab.is_visible("No example has closed yet")
+  })
+}
+
+test "a tie is called a tie, and a rewrite clears the old wording's disputes" {
+  play(() => {
+    firm = new_firm()
+    id = firm.try_example(firm.cracks, "All three.", [:minor, :serious, :critical])
+    tab = firm.chief.open_tab("/boundaries")
+    expect tab.has_text(
+      css(".evidence"),
+      "1 of 1 closed example. It's level with 1 other boundary.",
+    )
+
+    rewrite(firm.chief, firm.cracks, "A narrow crack.")
+    firm.grade(id, [:serious, :serious, :serious])
+    tab.reload()
+    expect tab.is_visible("No boundary is in dispute") and tab.count(css(".ranking")) == 0
+  })
+}
+
+test "an inspector isn't shown the chief's figures" {
+  play(() => {
+    tab = new_firm().ann.open_tab("/")
+    expect not tab.is_visible("Boundaries")
+    tab.visit("/boundaries")
+    expect tab.is_visible("This is only for the chief inspector.")
+  })
+}
