@@ -52,6 +52,7 @@ nav .badge { padding-inline: 0.4rem; border-radius: 1rem; background: var(--prim
 
 /* Examples. */
 .example-text { white-space: pre-line; overflow-wrap: anywhere }
+.disputes .example-text { font: 1.0625rem/1.45 var(--font-example) }
 .example-field { min-height: 7rem }
 .examples { margin: 0; padding: 0; list-style: none }
 .examples > li { position: relative; display: grid; gap: 0.5rem; padding: 0.875rem 0.5rem; margin: 0 -0.5rem }

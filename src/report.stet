@@ -4,9 +4,9 @@ import server/backend { User }
 import ../share/boundaries { Boundary }
 import ../share/grades { Definitions, Grade, agreed_grade }
 import ./access
-import ./results
+import ./results { ShownVote }
 import ./state { Defect, State }
-import ./trials
+import ./trials { Trial }
 
 // One boundary of one defect. It splits `split_count` of the defect's `closed_count` examples.
 pub data Finding {
@@ -63,4 +63,19 @@ fn worst_first(findings: [Finding]) -> List<Finding> {
   claim every finding in findings { finding.split_count <= result[0].split_count }
 
   findings.sorted_by(finding => (-finding.split_count, finding.closed_count))
+}
+
+// A closed example whose graders disagreed.
+pub data Dispute { key example_id: Text, text: Text, votes: List<ShownVote> }
+
+export query disputes(user: User, db: State, defect_id: Text) -> List<Dispute> {
+  access.check_may_see_report(user)
+  trials.of_defect(db, defect_id).filter_map(trial => as_dispute(db, user, trial))
+}
+
+fn as_dispute(db: State, user: User, trial: Trial) -> Dispute? {
+  if trial.is_open() or results.illustrated_grade(db, user, trial) is not none { return none }
+  reader = try access.vote_reader(db, user, trial.id)
+  votes = results.shown_votes(db, user, reader, trial.wording_number())
+  Dispute { example_id: trial.id, text: trial.example.text, votes }
 }

@@ -1,6 +1,6 @@
 import test_tabs { css }
 import server/scenarios
-import ./firm { add_defect, new_firm, rewrite }
+import ./firm { add_defect, give, new_firm, rewrite }
 import ./main { play }
 
 with scenarios, test_tabs
@@ -66,9 +66,28 @@ test "a tie is called a tie, and a rewrite clears the old wording's disputes" {
 
 test "an inspector isn't shown the chief's figures" {
   play(() => {
-    tab = new_firm().ann.open_tab("/")
+    firm = new_firm()
+    tab = firm.ann.open_tab("/")
     expect not tab.is_visible("Boundaries")
-    tab.visit("/boundaries")
+    tab.visit(each("/boundaries", "/defects/{firm.cracks}/rewrite"))
     expect tab.is_visible("This is only for the chief inspector.")
+  })
+}
+
+test "as she rewrites, the chief sees each boundary's disputes and the graders' reasons" {
+  play(() => {
+    firm = new_firm()
+    low = firm.try_example(firm.cracks, "Low split.", [:serious, :minor])
+    give(firm.di, low, :minor, "How thin is a hair?")
+    _ = firm.try_example(firm.cracks, "Both split.", [:minor, :critical, :critical])
+    _ = firm.try_example(firm.cracks, "Agreed.", [:minor, :minor, :minor])
+    give(firm.chief, firm.try_example(firm.cracks, "Open.", [:minor]), :serious)
+
+    tab = firm.chief.open_tab("/boundaries")
+    tab.click("See why, and rewrite it")
+    expect tab.texts(css(".minor_serious .example-text")) == ["Low split.", "Both split."]
+    expect tab.texts(css(".serious_critical .example-text")) == ["Both split."]
+    expect tab.texts(css(".minor_serious li > span"))[..3]
+      == ["Cy", "Di: How thin is a hair?", "Bo"]
   })
 }

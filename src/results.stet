@@ -57,7 +57,7 @@ pub fn in_full(db: State, user: User, trial: Trial) -> Results? {
   Results { author: account.name_of(db, trial.example.author_id), rounds }
 }
 
-fn shown_votes(db: State, user: User, reader: Reader, number: Int) -> List<ShownVote> {
+pub fn shown_votes(db: State, user: User, reader: Reader, number: Int) -> List<ShownVote> {
   votes = db.votes.all().under((reader.owner, number)).map(row => {
     ((_, _, grader_id), stored) = (row.key(), row.value())
     vote = stored.read(reader) else panic("a vote's owner is its example")

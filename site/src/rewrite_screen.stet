@@ -3,15 +3,16 @@ import editing { Draft }
 import router
 import widgets/toasts
 import ../../share/grades { Definition, Grade }
-import ../../src/account
 import ../../src/examples
 import ../../src/guide { Entry }
+import ../../src/report
 import ../../src/rewrites
+import ./dispute_list { DisputeList }
 import ./layout { Shell }
 import ./wording { WordingChanges }
 
 view RewriteScreen(id: Text) at "/defects/{id}/rewrite" in Shell {
-  live me = await Server.account.me()
+  live disputes = await Server.report.disputes(id)
   live entry = await Server.guide.entry(id)
   live summaries = await Server.examples.of_defect(id)
 
@@ -22,11 +23,8 @@ view RewriteScreen(id: Text) at "/defects/{id}/rewrite" in Shell {
       <p>"This will be wording {@entry.wording_number + 1}."</p>
     </hgroup>
   </header>
-  if @me.is_chief {
-    <RewriteForm entry={@entry} example_count={@summaries.size}/>
-  } else {
-    <p class="alert">"Only the chief inspector can change the guide."</p>
-  }
+  <RewriteForm entry={@entry} example_count={@summaries.size}/>
+  <DisputeList disputes={@disputes}/>
 }
 
 view RewriteForm(entry: Entry, example_count: Int) {
