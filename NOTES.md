@@ -28,7 +28,7 @@ The brief is silent on these. Each says what the app does today.
 - The grading screen shows the wording without its illustrations.
 - A rewrite sends all of that defect's examples back for grading, and its illustrations leave the guide until they're agreed again. A rewrite that changes nothing but spacing is refused.
 - Minor against critical counts as a disagreement at both boundaries.
-- The chief's figures count only closed examples. A rewrite is judged on those that have closed under it and had at least three grades under the wording before it.
+- The chief's figures count only closed examples. A rewrite is judged on those that have closed under it, and each is compared with the last earlier wording under which it had at least three grades.
 - The examples that are nearest to closing are offered for grading first, and then the oldest.
 - A panel is three to nine inspectors. Lowering it closes the examples that already have enough grades, and raising it reopens none.
 - A withdrawn example leaves the guide, the lists and the figures for good.

@@ -49,7 +49,10 @@ fn set_up_users(name: Str) -> Customer {
   Customer {
     people: [user],
     staff: [copy chief],
-    staff_only: ["/_calls/people/*", "/_calls/defects/*", "/_calls/report/*", "/_calls/rewrites/*"],
+    staff_only: [
+      "/_calls/people/*", "/_calls/defects/*", "/_calls/report/*", "/_calls/retrials/*",
+      "/_calls/rewrites/*",
+    ],
     refused: [(signed_out, "/_calls/account/me")],
     leavers: [(leaver, chief.new_call(Server.people.set_disabled(leaver_id, true)))],
   }

@@ -11,6 +11,7 @@ import ./people
 import ./queue
 import ./report
 import ./reset
+import ./retrials
 import ./rewrites
 import ./state { database }
 
@@ -32,6 +33,7 @@ pub fn add(edit router: backend.Router) {
   queue.add_routes(edit router)
   report.add_routes(edit router)
   reset.add_routes(edit router)
+  retrials.add_routes(edit router)
   rewrites.add_routes(edit router)
   backend.add_sign_out(edit router, database)
   router.background(() => account_mail.send_codes(database))

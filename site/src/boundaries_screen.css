@@ -10,6 +10,8 @@
 .track { border-radius: 3px; background: var(--muted) }
 .bar { height: 1.125rem; border-radius: 3px; background: var(--dispute) }
 
+.retrials { display: grid; grid-template-columns: repeat(auto-fill, minmax(min(22rem, 100%), 1fr)); align-items: start; gap: 1rem }
+
 @media (max-width: 48rem) {
   .ranking li { grid-template-columns: minmax(0, 1fr) 4.5rem; gap: 0.25rem 1rem }
   .ranking li > :first-child { grid-column: 1 / -1 }

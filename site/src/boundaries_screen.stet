@@ -1,10 +1,13 @@
 // Shows the chief where the wording is failing, and what to rewrite next.
 import icons { Icon }
 import ../../src/report { Finding, Overview }
+import ../../src/retrials
 import ./layout { Empty, Shell }
+import ./retrial_card { RetrialCard }
 
 view BoundariesScreen() at "/boundaries" in Shell {
   live overview = await Server.report.overview()
+  live rewritten = await Server.retrials.list()
 
   <title>"Boundaries"</title>
   <header>
@@ -37,6 +40,14 @@ view BoundariesScreen() at "/boundaries" in Shell {
     <Empty title="No example has closed yet">
       "Disagreements will show here as the grades come in."
     </Empty>
+  }
+  if not @rewritten.is_empty() {
+    <section>
+      <h2>"Have the rewrites helped?"</h2>
+      <div class="retrials">
+        for retrial in @rewritten { <RetrialCard retrial={retrial}/> }
+      </div>
+    </section>
   }
 }
 

@@ -1,0 +1,42 @@
+// How one defect's rewrite is doing.
+import ../../src/retrials { Retrial, Shift }
+
+pub view RetrialCard(retrial: Retrial) {
+  <div class="card stack retrial">
+    <hgroup>
+      <h3>
+        <a href="/defects/{retrial.defect_id}?tab=history">
+          "{retrial.defect}, wording {retrial.wording_number}"
+        </a>
+      </h3>
+      <p>
+        "{retrial.compared_count.with_noun("example has", "examples have")} been tried again"
+        if retrial.open_count > 0 {
+          ", and {retrial.open_count.with_noun("is", "are")} still open"
+        }
+        "."
+      </p>
+    </hgroup>
+    if retrial.compared_count > 0 {
+      <ul class="list">
+        for shift in retrial.shifts { <ShiftRow shift={shift}/> }
+      </ul>
+    }
+  </div>
+}
+
+view ShiftRow(shift: Shift) {
+  <li>
+    <div>
+      "Between {shift.boundary.label}"
+      <small>"{shift.before} split before, {shift.now} now"</small>
+    </div>
+    if shift.now < shift.before {
+      <span class="badge status-illustration">"Clearer"</span>
+    } else if shift.now > shift.before {
+      <span class="badge status-disputed">"Less clear"</span>
+    } else {
+      <span class="badge">"No change"</span>
+    }
+  </li>
+}

@@ -1,0 +1,48 @@
+import test_tabs { css }
+import server/scenarios
+import ./firm { add_defect, give, new_firm, rewrite }
+import ./main { play }
+
+with scenarios, test_tabs
+
+test "a rewrite is judged only on the examples that have been tried under both wordings" {
+  play(() => {
+    firm = new_firm()
+    _ = add_defect(firm.chief, "Never rewritten")
+    mended = firm.try_example(firm.cracks, "Mended.", [:minor, :serious, :minor])
+    moved = firm.try_example(firm.cracks, "Moved up.", [:minor, :serious, :serious])
+    not_back = firm.try_example(firm.cracks, "Not back yet.", [:minor, :serious, :serious])
+    cut_short = firm.try_example(firm.cracks, "Cut short.", [:minor, :critical])
+    rewrite(firm.chief, firm.cracks, "A narrow crack.")
+    tab = firm.chief.open_tab("/boundaries")
+    expect tab.texts(css(".retrial p"))
+      == ["0 examples have been tried again, and 4 are still open."]
+    expect tab.count(css(".retrial li")) == 0
+
+    firm.grade(mended, [:minor, :minor, :minor])
+    firm.grade(moved, [:serious, :serious, :critical])
+    firm.grade(cut_short, [:minor, :minor, :minor])
+    give(firm.chief, not_back, :minor)
+    _ = firm.try_example(firm.cracks, "New.", [:minor, :serious, :serious])
+    tab.reload()
+    expect tab.texts(css(".retrial h3")) == ["Cracks, wording 2"]
+    expect tab.texts(css(".retrial p"))
+      == ["2 examples have been tried again, and 1 is still open."]
+    expect tab.texts(css(".retrial small")) == ["2 split before, 0 now", "0 split before, 1 now"]
+    expect tab.texts(css(".retrial .badge")) == ["Clearer", "Less clear"]
+  })
+}
+
+test "an example is compared with the last wording under which it had three grades" {
+  play(() => {
+    firm = new_firm()
+    id = firm.try_example(firm.cracks, "Thin.", [:serious, :critical, :critical])
+    rewrite(firm.chief, firm.cracks, "A narrow crack.")
+    firm.grade(id, [:minor, :serious, :serious])
+    for minor in ["A dyr crack.", "A dry crack."] { rewrite(firm.chief, firm.cracks, minor) }
+    firm.grade(id, [:minor, :minor, :minor])
+    tab = firm.chief.open_tab("/boundaries")
+    expect tab.texts(css(".retrial small")) == ["1 split before, 0 now", "0 split before, 0 now"]
+    expect tab.texts(css(".retrial .badge")) == ["Clearer", "No change"]
+  })
+}
