@@ -24,15 +24,16 @@ pub fn defect(db: State, id: Str) -> Defect {
 
 // Every inspector may read every example.
 pub fn trial(db: State, id: Str) -> Trial {
-  trials.find(db, id) else fail calls.not_found("There's no such example.")
+  trials.find(db, id)
+    else fail calls.not_found("That example isn't here. It may have been withdrawn.")
 }
 
 // Returns why she may not grade this example, or none if she may. Lists ask this too, so the page
 // offers only what the server would allow.
-pub fn grading_refusal(db: State, user_id: Str, found: Trial) -> Str? {
+pub fn grading_refusal(db: State, user: User, found: Trial) -> Str? {
   grading_rules(
-    is_author: found.example.author_id == user_id,
-    has_graded: found.has_vote_by(db, user_id),
+    is_author: is_author(user, found.example),
+    has_graded: found.has_vote_by(db, user.id),
     is_open: found.is_open(),
   )
 }
@@ -45,9 +46,40 @@ table grading_rules(is_author: Bool, has_graded: Bool, is_open: Bool) -> Str? {
   _    | _    | true  => none
 }
 
-pub fn trial_to_grade(db: State, user_id: Str, id: Str) -> Trial {
+pub fn trial_to_grade(db: State, user: User, id: Str) -> Trial {
   found = trial(db, id)
-  if grading_refusal(db, user_id, found) is some(reason) { fail calls.forbidden(reason) }
+  if grading_refusal(db, user, found) is some(reason) { fail calls.forbidden(reason) }
+  found
+}
+
+pub type Amendment = correct | withdraw
+
+// Returns why she may not do that to this example, or none if she may.
+pub fn amendment_refusal(db: State, user: User, found: Trial, amendment: Amendment) -> Str? {
+  amendment_rules(
+    amendment,
+    by_chief: is_chief(user),
+    by_author: is_author(user, found.example),
+    is_graded: db.votes.count_under(found.id) > 0,
+  )
+}
+
+table amendment_rules(
+  amendment: Amendment,
+  by_chief: Bool,
+  by_author: Bool,
+  is_graded: Bool,
+) -> Str? {
+  :withdraw | true  | _     | _     => none
+  _         | _     | false | _     => "That isn't your example."
+  _         | _     | true  | false => none
+  :correct  | _     | true  | true  => "This example has been graded, so its words can't change."
+  :withdraw | false | true  | true  => "This example has been graded, so only the chief can withdraw it."
+}
+
+pub fn trial_to_amend(db: State, user: User, id: Str, amendment: Amendment) -> Trial {
+  found = trial(db, id)
+  if amendment_refusal(db, user, found, amendment) is some(reason) { fail calls.forbidden(reason) }
   found
 }
 
@@ -57,6 +89,7 @@ pub fn vote_reader(db: State, user: User, example_id: Str) -> Reader? {
   // She sees them just when the example has closed or she has graded it, under the current wording.
   claim (result is not none)
     == (db.examples.row(example_id) is some(example)
+      and not example.is_withdrawn
       and db.defects.row(example.defect_id) is some(graded_defect)
       and (example.closed_under == graded_defect.wording.number
         or db.votes.row((example_id, graded_defect.wording.number, user.id)) is not none))

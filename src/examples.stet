@@ -40,7 +40,7 @@ pub fn summary_of(db: State, user: User, trial: Trial) -> Summary {
 }
 
 fn status_of(db: State, user: User, trial: Trial) -> Status {
-  if access.grading_refusal(db, user.id, trial) is none { return :to_grade }
+  if access.grading_refusal(db, user, trial) is none { return :to_grade }
   if trial.is_open() { return :waiting }
   if results.illustrated_grade(db, user, trial) is none { :disputed } else { :illustration }
 }
@@ -51,7 +51,13 @@ export query of_defect(user: User, db: State, defect_id: Text) -> List<Summary> 
 }
 
 // An example as its own screen shows it to one inspector.
-pub data Detail { summary: Summary, question: Question, results: Results? }
+pub data Detail {
+  summary: Summary,
+  question: Question,
+  results: Results?,
+  may_correct: Bool,
+  may_withdraw: Bool,
+}
 
 export query one(user: User, db: State, id: Text) -> Detail {
   trial = access.trial(db, id)
@@ -59,6 +65,8 @@ export query one(user: User, db: State, id: Text) -> Detail {
     summary: summary_of(db, user, trial),
     question: grading.question_for(trial),
     results: results.in_full(db, user, trial),
+    may_correct: access.amendment_refusal(db, user, trial, :correct) is none,
+    may_withdraw: access.amendment_refusal(db, user, trial, :withdraw) is none,
   }
 }
 

@@ -1,6 +1,6 @@
 // Giving a grade.
 import calls { Seen }
-import server/backend { Tx, User }
+import server/backend { User }
 import server/private_rows { Private }
 import ../share/grades { Definitions, Grade }
 import ./access
@@ -24,20 +24,19 @@ pub fn question_for(trial: Trial) -> Question {
 // A grade is final, so it mustn't be attached to words that she hasn't read. `seen` is the question
 // that was on her screen.
 export mutation give(
-  _user: User,
+  user: User,
   edit db: State,
-  edit tx: Tx,
   seen: Seen<Question>,
   grade: Grade,
   reason: Reason = "",
 ) {
-  trial = access.trial_to_grade(db, tx.user_id, seen.value.example_id)
+  trial = access.trial_to_grade(db, user, seen.value.example_id)
   seen.check_unchanged(
     question_for(trial),
     message: "The example or its wording has changed. Read it again before you grade it.",
   )
 
   vote = Private(trial.id, Vote { grade, reason })
-  db.votes.insert((trial.id, trial.wording_number(), tx.user_id), vote)
+  db.votes.insert((trial.id, trial.wording_number(), user.id), vote)
   trial.close_if_full(edit db)
 }

@@ -7,7 +7,7 @@ import ./trials { Trial }
 
 // Those that are nearest to closing come first, and then the oldest.
 fn waiting_for(db: State, user: User) -> List<Trial> {
-  gradable = trials.all(db).filter(trial => access.grading_refusal(db, user.id, trial) is none)
+  gradable = trials.all(db).filter(trial => access.grading_refusal(db, user, trial) is none)
   gradable.sorted_by(trial => trial.defect.panel - trial.vote_count(db))
 }
 

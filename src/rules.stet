@@ -19,12 +19,26 @@ fn are_wordings_in_order(before: State, after: State) -> Bool {
   })
 }
 
+fn are_amendments_allowed(before: State, after: State, user_id: Str, is_chief: Bool) -> Bool {
+  after.examples.all_changes(before.examples, (id, old_example, new_example) => {
+    previous = old_example else return true
+    current = new_example else return false
+    is_own_and_ungraded = previous.author_id == user_id and after.votes.count_under(id) == 0
+    may_withdraw = is_own_and_ungraded or is_chief
+    current.defect_id == previous.defect_id
+      and current.author_id == previous.author_id
+      and (current.text == previous.text or is_own_and_ungraded)
+      and (current.is_withdrawn == previous.is_withdrawn or (current.is_withdrawn and may_withdraw))
+  })
+}
+
 fn are_new_votes_fair(before: State, after: State, user_id: Str) -> Bool {
   after.votes.all_changes(before.votes, (key, _, vote) => {
     (example_id, number, grader_id) = key
     example = before.examples.get(example_id) else return false
     grader_id == user_id
       and example.author_id != user_id
+      and not example.is_withdrawn
       and number == before.wording_number(example.defect_id)
       and example.closed_under != number
       and vote?.owner == example_id

@@ -41,6 +41,7 @@ pub data Example {
   author_id: Text,
   text: ExampleText,
   written: Moment,
+  is_withdrawn: Bool = false,
 
   // The number of the last wording under which its grading closed, or 0. It's open whenever that
   // isn't the current number, so a rewrite reopens a defect's examples without touching them.
@@ -114,6 +115,12 @@ pub State is saved_state.Stored {
       examples.all_new_values(before.examples, example => example.author_id, id => id == tx.user_id)
     kept_authors = tx.keeps_rule("nobody writes an example in someone else's name", is_own_example)
     proved require kept_authors
+
+    kept_examples = tx.keeps_rule(
+      "only its author changes an example, before it's graded, though the chief may withdraw it",
+      are_amendments_allowed(before, after, tx.user_id, is_chief),
+    )
+    proved require kept_examples
 
     kept_final = tx.keeps_rule("a grade is final", votes.all_old_rows(before.votes, _ => false))
     proved require kept_final

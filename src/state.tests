@@ -25,7 +25,7 @@ fn set_closed_under(edit db: State, id: Str, number: Int) {
 }
 
 // Cracks is in its second wording. Ann has written three examples: "fresh" has no grades, "open"
-// has Bo's and Cy's, and "closed" has Di's too.
+// has Bo's and Cy's, and "closed" has Di's too. A fourth is "withdrawn".
 fn sample_state() -> State {
   var sample = State {}
   sample.defects.insert("cracks", Defect { name: "Cracks", panel: 3, wording: wording(2) })
@@ -34,6 +34,7 @@ fn sample_state() -> State {
   for grader_id in ["bo", "cy"] { put_vote(edit sample, "open", grader_id) }
   for grader_id in ["bo", "cy", "di"] { put_vote(edit sample, "closed", grader_id) }
   set_closed_under(edit sample, "closed", 2)
+  sample.examples.insert("withdrawn", Example { ..example_by("ann"), is_withdrawn: true })
   sample
 }
 
@@ -78,7 +79,8 @@ test "a grade is one's own, on a colleague's open example, under the current wor
   expect broken_rule("di", db => put_vote(edit db, "open", "di")) is none
   expect broken_rule("chief", db => put_vote(edit db, "open", "di")) == rule
   expect broken_rule("ann", db => put_vote(edit db, "open", "ann")) == rule
-  expect broken_rule("eve", db => put_vote(edit db, each("closed", "missing"), "eve")) == rule
+  expect broken_rule("eve", db => put_vote(edit db, each("closed", "withdrawn", "missing"), "eve"))
+    == rule
   expect broken_rule("di", db => put_vote(edit db, "open", "di", number: each(1, 3))) == rule
 
   // Whoever may see the closed example's grades could read this one.
@@ -111,4 +113,27 @@ test "a changed wording gets the next number, and the earlier ones are kept" {
 fn reword(edit db: State, number: Int) {
   db.past_wordings.put(("cracks", 2), wording(2))
   _ = db.defects.update("cracks", defect => { defect.wording = wording(number, minor: "Narrow") })
+}
+
+test "only its author changes an example, before it's graded, though the chief may withdraw it" {
+  rule = "only its author changes an example, before it's graded, though the chief may withdraw it"
+  corrected = Example { ..example_by("ann"), text: "A gap." }
+  withdrawn = Example { ..example_by("ann"), is_withdrawn: true }
+  expect broken_rule("ann", db => db.examples.put("fresh", corrected)) is none
+  expect broken_rule("ann", db => db.examples.put("fresh", withdrawn)) is none
+  expect broken_rule("chief", db => db.examples.put("open", withdrawn)) is none
+
+  for (user_id, id, example) in [
+    ("ann", "open", copy corrected),
+    ("ann", "open", copy withdrawn),
+    ("bo", "fresh", copy withdrawn),
+    ("chief", "fresh", copy corrected),
+    ("bo", "fresh", example_by("bo")),
+    ("chief", "withdrawn", example_by("ann")),
+    ("ann", "open", Example { ..example_by("ann"), defect_id: "damp" }),
+  ] {
+    expect broken_rule(user_id, db => db.examples.put(id, example)) == rule
+  }
+
+  expect broken_rule("chief", db => db.examples.remove("open")) == rule
 }

@@ -4,8 +4,10 @@ import ./state { Defect, Example, State }
 
 pub data Trial { id: Text, example: Example, defect: Defect }
 
+// Returns none for an example that has been withdrawn, which leaves it out of everything.
 pub fn find(db: State, id: Str) -> Trial? {
   example = try db.examples.get(id)
+  if example.is_withdrawn { return none }
   Trial { id, defect: try db.defects.get(example.defect_id), example }
 }
 

@@ -2,6 +2,7 @@
 import icons { Icon }
 import ../../src/examples { Detail, Summary }
 import ../../src/queue { Backlog }
+import ./example_actions { ExampleActions }
 import ./grade_form { GradeForm }
 import ./layout { Shell }
 import ./tally { StatusBadge, in_words, progress }
@@ -19,6 +20,7 @@ view ExampleScreen(id: Text) at "/examples/{id}" in Shell {
       <h1><a href="/defects/{@summary.defect_id}">{@summary.defect}</a></h1>
       <p>"An invented example, under wording {@detail.question.wording_number}"</p>
     </hgroup>
+    <ExampleActions detail={@detail}/>
   </header>
   <figure class="case">
     <blockquote class="example-text">{@summary.text}</blockquote>
