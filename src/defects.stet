@@ -1,10 +1,12 @@
 // What the chief does to the guide.
-import calls
+import calls { Edit }
 import unicode
 import server/backend { Staff, Tx }
 import ../share/grades { Definitions, Panel }
+import ./access
 import ./sample_guide { sample_defects }
 import ./state { Defect, Example, State, Wording }
+import ./trials
 
 pub type DefectName = state.DefectName
 
@@ -38,6 +40,25 @@ export mutation load_sample(_chief: Staff, edit db: State, edit tx: Tx) {
       })
     }
   }
+}
+
+export mutation configure(
+  _chief: Staff,
+  edit db: State,
+  id: Text,
+  change: Edit<Settings>,
+) -> Settings {
+  defect = access.defect(db, id)
+  settings = change.over(Settings { name: defect.name, panel: defect.panel })
+  check_name_is_free(db, id, settings.name)
+  db.defects.put(id, Defect { ..defect, name: settings.name, panel: settings.panel })
+
+  // A smaller panel may already be full.
+  for example_id in db.examples.all_with_key(it => it.defect, id).keys() {
+    if trials.find(db, example_id) is some(trial) { trial.close_if_full(edit db) }
+  }
+
+  settings
 }
 
 fn insert_defect(

@@ -1,7 +1,7 @@
-import test_tabs { css }
+import test_tabs { BrowserTab, css }
 import server/scenarios { wait }
 import ./account { joined, signed_in }
-import ./firm { add_defect, first_wording }
+import ./firm { add_defect, give, new_firm }
 import ./main { play }
 import ./queue
 
@@ -57,5 +57,53 @@ test "only the chief loads the sample, and only into an empty guide" with scenar
     expect ann.send(Server.queue.backlog()).count == 12
     expect chief.send(Server.defects.load_sample()) fails e
       and e.message == "The sample can only be loaded into an empty guide."
+  })
+}
+
+test "a smaller panel closes the examples that have enough grades, and a larger one reopens none"
+    with scenarios, test_tabs {
+  play(() => {
+    firm = new_firm(panel: 5)
+    _ = firm.try_example(firm.cracks, "Agreed.", [:minor, :minor, :minor, :minor])
+    split = firm.try_example(firm.cracks, "Split.", [:minor, :serious, :minor])
+    _ = firm.try_example(firm.cracks, "Two so far.", [:minor, :minor])
+    tab = firm.chief.open_tab("/defects/{firm.cracks}")
+    tab.click("Settings")
+    save_panel(tab, "2")
+    expect tab.is_visible("Choose from 3 to 9 inspectors.")
+    save_panel(tab, "3")
+    tab.click("Settings")
+    save_panel(tab, "9")
+
+    expect tab.texts(css(".examples .badge")) == ["Needs your grade", "Disputed", "Illustration"]
+    expect tab.texts(css(".examples .sealed")) == ["2 of 9 grades in"]
+    expect tab.texts(css(".illustration small")) == ["All 4 agreed"]
+    expect give(firm.chief, split, :minor) fails e and e.message.contains("has closed")
+  })
+}
+
+fn save_panel(tab: BrowserTab, panel: Str) {
+  tab.type("Grades needed on each example", panel)
+  tab.click("Save")
+}
+
+test "renaming a defect keeps its illustrations, and only the chief can" with scenarios, test_tabs {
+  play(() => {
+    firm = new_firm()
+    _ = add_defect(firm.chief, "Damp")
+    _ = firm.try_example(firm.cracks, "Agreed.", [:minor, :minor, :minor])
+    tab = firm.chief.open_tab("/defects/{firm.cracks}")
+    tab.click("Settings")
+    tab.type("Name", "damp")
+    tab.click("Save")
+    expect tab.has_text(css("dialog"), "There's already a defect with that name.")
+    tab.type("Name", "Cracking")
+    tab.click("Save")
+    expect tab.texts(css("h1")) == ["Cracking"] and tab.count(css(".illustration")) == 1
+
+    expect not firm.ann.open_tab("/defects/{firm.cracks}").is_visible("Settings")
+    change = Edit.of(Settings { name: "Cracking" }, Settings { name: "Mine" })
+    expect firm.ann.send(Server.defects.configure(firm.cracks, change)) fails e
+      and e.kind is :forbidden
   })
 }

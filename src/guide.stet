@@ -1,11 +1,11 @@
 // The guide as inspectors read it.
 import unicode
 import server/backend { User }
-import ../share/grades { Definitions, Grade }
+import ../share/grades { Definitions, Grade, Panel }
 import ./access
 import ./account
 import ./results
-import ./state { Defect, State }
+import ./state { Defect, DefectName, State }
 import ./trials { Trial }
 
 pub data Illustration { key example_id: Text, text: Text, grade: Grade, grade_count: Int }
@@ -13,7 +13,8 @@ pub data Illustration { key example_id: Text, text: Text, grade: Grade, grade_co
 // A defect, in its current wording.
 pub data Entry {
   key id: Text,
-  name: Text,
+  name: DefectName,
+  panel: Panel,
   wording_number: Int,
   definitions: Definitions,
   illustrations: List<Illustration>,
@@ -33,6 +34,7 @@ fn entry_for(db: State, user: User, id: Str, defect: Defect) -> Entry {
   Entry {
     id,
     name: defect.name,
+    panel: defect.panel,
     wording_number: defect.wording.number,
     definitions: defect.wording.definitions,
     illustrations: trials.of_defect(db, id).filter_map(trial => as_illustration(db, user, trial)),

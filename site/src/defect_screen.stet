@@ -4,7 +4,8 @@ import widgets/tabs
 import widgets/toasts
 import ../../src/account
 import ../../src/examples { Summary }
-import ../../src/guide
+import ../../src/guide { Entry }
+import ./defect_settings { SettingsDialog }
 import ./example_list { ExampleList }
 import ./layout { Empty, Shell }
 import ./wording { IllustratedWording }
@@ -25,13 +26,9 @@ view DefectScreen(id: Text, edit tab: Tab = :examples) at "/defects/{id}" in She
   <header>
     <hgroup>
       <h1>{@entry.name}</h1>
-      <p>"Wording {@entry.wording_number}"</p>
+      <p>"Wording {@entry.wording_number}. Each example needs {@entry.panel} grades."</p>
     </hgroup>
-    if @me.is_chief {
-      <div class="row screen-only">
-        <a class="button" href="/defects/{id}/rewrite"><Icon name={icons.pencil}/>"Rewrite"</a>
-      </div>
-    }
+    if @me.is_chief { <ChiefActions entry={@entry}/> }
   </header>
   <IllustratedWording entry={@entry}/>
   <tabs.Tabs
@@ -49,6 +46,20 @@ view DefectScreen(id: Text, edit tab: Tab = :examples) at "/defects/{id}" in She
       :history => <WordingHistory revisions={@revisions}/>
     }
   </tabs.Panel>
+}
+
+view ChiefActions(entry: Entry) {
+  var is_configuring = false
+
+  <div class="row screen-only">
+    <button class="ghost" on.click={@is_configuring = true}>
+      <Icon name={icons.settings}/>"Settings"
+    </button>
+    <a class="button" href="/defects/{entry.id}/rewrite"><Icon name={icons.pencil}/>"Rewrite"</a>
+  </div>
+  if @is_configuring {
+    <SettingsDialog entry={entry} on.close={@is_configuring = false}/>
+  }
 }
 
 view Examples(defect_id: Text, summaries: List<Summary>) {
