@@ -52,12 +52,7 @@ export mutation configure(
   settings = change.over(Settings { name: defect.name, panel: defect.panel })
   check_name_is_free(db, id, settings.name)
   db.defects.put(id, Defect { ..defect, name: settings.name, panel: settings.panel })
-
-  // A smaller panel may already be full.
-  for example_id in db.examples.all_with_key(it => it.defect, id).keys() {
-    if trials.find(db, example_id) is some(trial) { trial.close_if_full(edit db) }
-  }
-
+  trials.close_all_full(edit db, id)  // A smaller panel may already be full.
   settings
 }
 
