@@ -17,15 +17,27 @@ pub fn check_may_see_report(user: User) {
 
 pub fn is_author(user: User, example: Example) -> Bool { example.author_id == user.id }
 
-// Every inspector may read every defect.
+// Every inspector may read every defect that's in the guide.
 pub fn defect(db: State, id: Str) -> Defect {
-  db.defects.get(id) else fail calls.not_found("That defect isn't in the guide.")
+  if db.defects.get(id) is some(found) and not found.is_archived { return found }
+  fail calls.not_found("That defect isn't in the guide.")
+}
+
+// Returns the defects that are in the guide, each with its id.
+pub fn defects(db: State) -> List<(Text, Defect)> {
+  db.defects.all().to_list().filter(((_, found)) => not found.is_archived)
+}
+
+pub fn archived_defects(db: State, user: User) -> List<(Text, Defect)> {
+  if not is_chief(user) { return [] }
+  db.defects.all().to_list().filter(((_, found)) => found.is_archived)
 }
 
 // Every inspector may read every example.
 pub fn trial(db: State, id: Str) -> Trial {
-  trials.find(db, id)
-    else fail calls.not_found("That example isn't here. It may have been withdrawn.")
+  trials.find(db, id) else fail calls.not_found(
+    "That example isn't here. It may have been withdrawn, or its defect archived."
+  )
 }
 
 // Returns why she may not grade this example, or none if she may. Lists ask this too, so the page
@@ -91,6 +103,7 @@ pub fn vote_reader(db: State, user: User, example_id: Str) -> Reader? {
     == (db.examples.row(example_id) is some(example)
       and not example.is_withdrawn
       and db.defects.row(example.defect_id) is some(graded_defect)
+      and not graded_defect.is_archived
       and (example.closed_under == graded_defect.wording.number
         or db.votes.row((example_id, graded_defect.wording.number, user.id)) is not none))
   claim if result is some(reader) { reader.owner == example_id }

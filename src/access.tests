@@ -50,8 +50,8 @@ fn set_up_users(name: Str) -> Customer {
     people: [user],
     staff: [copy chief],
     staff_only: [
-      "/_calls/people/*", "/_calls/defects/*", "/_calls/report/*", "/_calls/retrials/*",
-      "/_calls/rewrites/*",
+      "/_calls/people/*", "/_calls/defects/*", "/_calls/archive/set_archived", "/_calls/report/*",
+      "/_calls/retrials/*", "/_calls/rewrites/*",
     ],
     refused: [(signed_out, "/_calls/account/me")],
     leavers: [(leaver, chief.new_call(Server.people.set_disabled(leaver_id, true)))],

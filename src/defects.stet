@@ -70,8 +70,8 @@ fn insert_defect(
 }
 
 fn check_name_is_free(db: State, id: Str, name: Str) {
-  (holder_id, _) = db.defects.find(it => it.name, unicode.name_key(name)) else return
-  if holder_id != id {
-    fail calls.invalid("There's already a defect with that name.", field: "name")
-  }
+  (holder_id, holder) = db.defects.find(it => it.name, unicode.name_key(name)) else return
+  if holder_id == id { return }
+  kind = if holder.is_archived { "an archived defect" } else { "a defect" }
+  fail calls.invalid("There's already {kind} with that name.", field: "name")
 }

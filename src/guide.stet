@@ -22,7 +22,7 @@ pub data Entry {
 
 // Returns the defects in the order of their names.
 export query entries(user: User, db: State) -> List<Entry> {
-  all_entries = db.defects.all().map(row => entry_for(db, user, row.key(), row.value()))
+  all_entries = access.defects(db).map(((id, defect)) => entry_for(db, user, id, defect))
   all_entries.sorted_by(it => unicode.name_key(it.name))
 }
 

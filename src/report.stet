@@ -29,8 +29,7 @@ pub data Overview {
 export query overview(user: User, db: State) -> Overview {
   access.check_may_see_report(user)
   var findings = List<Finding>(), open_count = 0, agreed_count = 0, disputed_count = 0
-  for row in db.defects.all() {
-    (defect_id, defect) = (row.key(), row.value())
+  for (defect_id, defect) in access.defects(db) {
     all_trials = trials.of_defect(db, defect_id)
     closed = all_trials.filter(trial => not trial.is_open())
     outcomes = closed.map(trial => results.visible_grades(db, user, trial))

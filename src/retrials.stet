@@ -26,8 +26,7 @@ data Comparison { before: List<Grade>, now: List<Grade> }
 // Returns the defects that have been rewritten, with the latest rewrite first.
 export query list(user: User, db: State) -> List<Retrial> {
   access.check_may_see_report(user)
-  defects = db.defects.all().map(row => (row.key(), row.value()))
-  rewritten = defects.filter(((_, defect)) => defect.wording.number > 1)
+  rewritten = access.defects(db).filter(((_, defect)) => defect.wording.number > 1)
   latest_first = rewritten.sorted_by(((_, defect)) => defect.wording.written).reversed()
   latest_first.map(((id, defect)) => retrial_of(db, user, id, defect))
 }

@@ -3,6 +3,7 @@ import server/backend
 import server/http
 import ./account
 import ./account_mail
+import ./archive
 import ./corrections
 import ./defects
 import ./examples
@@ -26,6 +27,7 @@ pub fn config() -> http.Config {
 // A file's add_routes serves its queries and mutations.
 pub fn add(edit router: backend.Router) {
   account.add_routes(edit router)
+  archive.add_routes(edit router)
   corrections.add_routes(edit router)
   defects.add_routes(edit router)
   examples.add_routes(edit router)

@@ -26,7 +26,7 @@ pub type Reason = Text where it.char_count() <= 300, "Keep your reason to 300 ch
 // One version of a defect's definitions. The first is number 1.
 pub data Wording { number: Int, definitions: Definitions, author_id: Text, written: Moment }
 
-pub data Defect { name: DefectName, panel: Panel, wording: Wording }
+pub data Defect { name: DefectName, panel: Panel, wording: Wording, is_archived: Bool = false }
 
 pub data DefectIndexes { name: store.Index<Text> }
 

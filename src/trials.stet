@@ -4,11 +4,12 @@ import ./state { Defect, Example, State }
 
 pub data Trial { id: Text, example: Example, defect: Defect }
 
-// Returns none for an example that has been withdrawn, which leaves it out of everything.
+// Returns none if the example is withdrawn or its defect is archived, which leaves it out of
+// everything.
 pub fn find(db: State, id: Str) -> Trial? {
   example = try db.examples.get(id)
-  if example.is_withdrawn { return none }
-  Trial { id, defect: try db.defects.get(example.defect_id), example }
+  defect = try db.defects.get(example.defect_id)
+  if example.is_withdrawn or defect.is_archived { none } else { Trial { id, example, defect } }
 }
 
 // Returns every trial, oldest first.

@@ -1,8 +1,10 @@
 // One defect: its wording, and the examples that test it.
 import icons { Icon }
+import router
 import widgets/tabs
 import widgets/toasts
 import ../../src/account
+import ../../src/archive
 import ../../src/examples { Summary }
 import ../../src/guide { Entry }
 import ./defect_settings { SettingsDialog }
@@ -51,7 +53,16 @@ view DefectScreen(id: Text, edit tab: Tab = :examples) at "/defects/{id}" in She
 view ChiefActions(entry: Entry) {
   var is_configuring = false
 
+  fn archive_defect() {
+    await Server.archive.set_archived(entry.id, true)
+    toasts.show("{entry.name} is archived. You can restore it at the end of the guide.")
+    router.replace("/")
+  }
+
   <div class="row screen-only">
+    <button class="ghost" on.click={await archive_defect()}>
+      <Icon name={icons.archive}/>"Archive"
+    </button>
     <button class="ghost" on.click={@is_configuring = true}>
       <Icon name={icons.settings}/>"Settings"
     </button>

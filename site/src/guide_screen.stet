@@ -3,6 +3,7 @@ import icons { Icon }
 import text_search
 import ../../share/grades { Grade }
 import ../../src/account
+import ../../src/archive { Archived }
 import ../../src/defects
 import ../../src/guide { Entry }
 import ./layout { Empty, Shell }
@@ -11,6 +12,7 @@ import ./wording { IllustratedWording }
 view GuideScreen(edit search: Text = "") at "/" in Shell {
   live me = await Server.account.me()
   live entries = await Server.guide.entries()
+  live archived = await Server.archive.list()
   live found = @entries.filter(entry => mentions(entry, @search.trim()))
 
   <title>"Defect guide"</title>
@@ -34,11 +36,12 @@ view GuideScreen(edit search: Text = "") at "/" in Shell {
     </div>
   </header>
   if @entries.is_empty() {
-    <EmptyGuide is_chief={@me.is_chief}/>
+    <EmptyGuide may_load_sample={@me.is_chief and @archived.is_empty()}/>
   } else if @found.is_empty() {
     <Empty title="Nothing matches">"No defect mentions “{@search}”."</Empty>
   }
   for entry in @found { <GuideEntry entry={entry}/> }
+  if not @archived.is_empty() { <ArchiveList archived={@archived}/> }
 }
 
 fn mentions(entry: Entry, search: Str) -> Bool {
@@ -65,8 +68,8 @@ view GuideEntry(entry: Entry) {
   </section>
 }
 
-view EmptyGuide(is_chief: Bool) {
-  if is_chief {
+view EmptyGuide(may_load_sample: Bool) {
+  if may_load_sample {
     <div class="empty">
       <h3>"The guide is empty"</h3>
       <p>
@@ -79,6 +82,27 @@ view EmptyGuide(is_chief: Bool) {
       </button>
     </div>
   } else {
-    <Empty title="The guide is empty">"The chief inspector hasn't added any defects yet."</Empty>
+    <Empty title="The guide is empty">
+      "Defects will show here as the chief inspector adds them."
+    </Empty>
   }
+}
+
+view ArchiveList(archived: List<Archived>) {
+  <section class="screen-only">
+    <h2>"Archived"</h2>
+    <ul class="list">
+      for defect in archived {
+        <li>
+          <div>{defect.name}</div>
+          <button
+            aria-label="Restore {defect.name}"
+            on.click={await Server.archive.set_archived(defect.id, false)}
+          >
+            "Restore"
+          </button>
+        </li>
+      }
+    </ul>
+  </section>
 }
