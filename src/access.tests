@@ -14,6 +14,8 @@ test "each route keeps users apart" with scenarios {
     :shared("/_calls/account/join"),
     :shared("/_calls/reset/*"),
     :shared("/_calls/guide/*"),
+    :shared("/_calls/archive/list"),
+    :shared("/_calls/examples/list"),
     :shared("/_calls/examples/of_defect"),
     :shared("/_calls/examples/one"),
     :shared("/_calls/examples/add"),

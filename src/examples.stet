@@ -1,4 +1,5 @@
 // The invented examples that inspectors write.
+import fields
 import server/backend { Tx, User }
 import ../share/grades { Grade }
 import ./access
@@ -25,6 +26,8 @@ pub data Summary {
   grades: List<Grade>,
 }
 
+pub Summary is fields.Fields
+
 pub fn summary_of(db: State, user: User, trial: Trial) -> Summary {
   Summary {
     id: trial.id,
@@ -43,6 +46,11 @@ fn status_of(db: State, user: User, trial: Trial) -> Status {
   if access.grading_refusal(db, user, trial) is none { return :to_grade }
   if trial.is_open() { return :waiting }
   if results.illustrated_grade(db, user, trial) is none { :disputed } else { :illustration }
+}
+
+// Returns every example, newest first.
+export query list(user: User, db: State) -> List<Summary> {
+  trials.all(db).reversed().map(trial => summary_of(db, user, trial))
 }
 
 // Returns a defect's examples, newest first.

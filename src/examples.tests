@@ -1,7 +1,7 @@
 import test_tabs { css }
 import server/scenarios { kill, start, wait }
 import ./account { joined, signed_in }
-import ./firm { add_defect }
+import ./firm { add_defect, add_example, new_firm }
 import ./main { play }
 
 test "an inspector writes examples, which are listed under their own defect, newest first"
@@ -51,5 +51,32 @@ test "an example has to be about a defect in the guide" with scenarios {
   play(() => {
     expect joined("ann").send(Server.examples.add("no-such-id", "A crack.")) fails e
       and e.message == "That defect isn't in the guide."
+  })
+}
+
+test "the table shows where each example stands for her, and can be narrowed"
+    with scenarios, test_tabs {
+  play(() => {
+    firm = new_firm()
+    damp = add_defect(firm.chief, "Damp")
+    _ = firm.try_example(firm.cracks, "Thin.", [:minor, :minor, :minor])
+    _ = firm.try_example(damp, "Wet.", [:critical, :serious, :critical])
+    _ = firm.try_example(damp, "Dry.", [:minor, :minor])
+    _ = add_example(firm.di, firm.cracks, "Wide.")
+
+    tab = firm.di.open_tab("/examples")
+    expect tab.texts(css("td .example-text")) == ["Wide.", "Dry.", "Wet.", "Thin."]
+    expect tab.texts(css("td .badge"))
+      == ["With colleagues", "Needs your grade", "Disputed", "Illustration"]
+    expect tab.texts(css("td .sealed")) == ["0 of 3 grades in", "2 of 3 grades in"]
+    expect tab.texts(css("td .chosen")) == ["1 serious", "2 critical", "3 minor"]
+
+    (narrowing, expected) = each(
+      ("filter=status:disputed", "Wet."),
+      ("filter=is_mine:true", "Wide."),
+      ("filter=defect:Cracks&search=thin", "Thin."),
+    )
+    tab.visit("/examples?{narrowing}")
+    expect tab.texts(css("td .example-text")) == [expected]
   })
 }

@@ -7,6 +7,7 @@ import ./account_screen
 import ./boundaries_screen
 import ./defect_screen
 import ./example_screen
+import ./examples_screen
 import ./guide_screen
 import ./new_defect_screen
 import ./people_screen

@@ -27,7 +27,6 @@ pub view NarrowLayout(children: view()) in Layout { <main class="flow narrow">ch
 pub view Shell(children: view()) in Layout {
   live me = await Server.account.me()
   live backlog = await Server.queue.backlog()
-  live section = router.segments().first() else ""
 
   // This shows what colleagues have done meanwhile.
   task live { await Server.follow_changes() }
@@ -36,26 +35,18 @@ pub view Shell(children: view()) in Layout {
     <header>
       <a class="brand" href="/"><Icon name={icons.hard_hat}/>"Defects We Grade Alike"</a>
       <nav>
-        <a href="/" aria-current={if @section is "" | "defects" { "page" }}>
-          <Icon name={icons.book_open}/>
-          "Guide"
-        </a>
-        <a href="/grade" aria-current={if @section == "grade" { "page" }}>
-          <Icon name={icons.clipboard_check}/>
-          <span>
-            "To grade "
-            if @backlog.count > 0 { <span class="badge primary">"{@backlog.count}"</span> }
-          </span>
-        </a>
+        <NavLink href="/" section="" label="Guide" icon={icons.book_open}/>
+        <NavLink
+          href="/grade"
+          section="grade"
+          label="To grade"
+          icon={icons.clipboard_check}
+          count={@backlog.count}
+        />
+        <NavLink href="/examples" section="examples" label="Examples" icon={icons.list}/>
         if @me.is_chief {
-          <a href="/boundaries" aria-current={if @section == "boundaries" { "page" }}>
-            <Icon name={icons.split}/>
-            "Boundaries"
-          </a>
-          <a href="/people" aria-current={if @section == "people" { "page" }}>
-            <Icon name={icons.users}/>
-            "People"
-          </a>
+          <NavLink href="/boundaries" section="boundaries" label="Boundaries" icon={icons.split}/>
+          <NavLink href="/people" section="people" label="People" icon={icons.users}/>
         }
       </nav>
       <div class="row">
@@ -75,6 +66,18 @@ pub view Shell(children: view()) in Layout {
   </div>
   <dialog.ConfirmDialog/>
   <toasts.ToastList/>
+}
+
+// `section` is the first part of the path. A defect's screens are part of the guide.
+view NavLink(href: Href, section: Str, label: Str, icon: icons.Drawing, count: Int = 0) {
+  live current = router.segments().first() else ""
+  live is_current = @current == section or (@current == "defects" and section.is_empty())
+
+  <a href={href} aria-current={if @is_current { "page" }}>
+    <Icon name={icon}/>
+    {label}
+    if count > 0 { <span class="badge">"{count}"</span> }
+  </a>
 }
 
 // An input and its label. If what's typed is refused, Stet puts the reason after the label, inside
