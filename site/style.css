@@ -48,7 +48,7 @@ nav .badge { padding-inline: 0.4rem; border-radius: 1rem; background: var(--prim
 .changes dd { margin: 0 }
 .history { display: grid; gap: 1.75rem; margin: 0; padding: 0; list-style: none }
 .history > li { display: grid; grid-template-columns: minmax(0, 1fr); gap: 0.375rem }
-#write { align-self: start }
+.side-card { align-self: start }
 
 /* Examples. */
 .example-text { white-space: pre-line; overflow-wrap: anywhere }

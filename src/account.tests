@@ -64,3 +64,13 @@ test "nobody joins without the code that was mailed to their address" with scena
     expect anonymous().send(Server.account.sign_in("bo@example.com", "a-password")) fails _
   })
 }
+
+test "the first chief puts her own name to her work" with scenarios, test_tabs {
+  play(() => {
+    chief = signed_in("chief")
+    tab = chief.open_tab("/account")
+    tab.type("The name beside your grades", "Marit Olsen")
+    tab.click("Change name")
+    expect chief.send(Server.account.me()).name == "Marit Olsen"
+  })
+}

@@ -81,7 +81,7 @@ view Examples(defect_id: Text, summaries: List<Summary>) {
       }
       <ExampleList summaries={summaries}/>
     </div>
-    <div id="write" class="card stack screen-only">
+    <div id="write" class="card stack side-card screen-only">
       <h2>"Write an example"</h2>
       <NewExampleForm defect_id={defect_id}/>
     </div>
