@@ -42,17 +42,20 @@ nav .badge { padding-inline: 0.4rem; border-radius: 1rem; background: var(--prim
 .illustration small { display: flex; align-items: center; gap: 0.25rem; color: var(--ink) }
 .entry h2 { font-size: 1.25rem }
 .full-width { max-width: none }
+.full-width > footer { align-items: center }
 .changes { display: grid; grid-template-columns: minmax(0, 1fr); gap: 0.5rem; margin: 0 }
 .changes > div { display: grid; grid-template-columns: 4.5rem minmax(0, 1fr); align-items: baseline }
 .changes dt { color: var(--ink); font-weight: 650 }
 .changes dd { margin: 0 }
 .history { display: grid; gap: 1.75rem; margin: 0; padding: 0; list-style: none }
+.wording > * > h3, .history h3 { margin: 0 }
 .history > li { display: grid; grid-template-columns: minmax(0, 1fr); gap: 0.375rem }
 .side-card { align-self: start }
 
 /* Examples. */
 .example-text { white-space: pre-line; overflow-wrap: anywhere }
 .disputes .example-text { font: 1.0625rem/1.45 var(--font-example) }
+td .example-text { display: block; padding-block: 0.375rem }
 .example-field { min-height: 7rem }
 .examples { margin: 0; padding: 0; list-style: none }
 .examples > li { position: relative; display: grid; gap: 0.5rem; padding: 0.875rem 0.5rem; margin: 0 -0.5rem }
@@ -67,7 +70,7 @@ nav .badge { padding-inline: 0.4rem; border-radius: 1rem; background: var(--prim
 .status-to_grade { background: var(--primary); color: var(--primary-foreground) }
 .status-illustration { background: var(--selected); color: var(--primary-text) }
 .status-disputed { background: var(--dispute-tint); color: var(--dispute) }
-.sealed { display: inline-flex; align-items: center; gap: 0.375rem; color: var(--muted-foreground); font-size: 0.8125rem }
+.sealed { display: inline-flex; align-items: center; gap: 0.375rem; color: var(--muted-foreground); font-size: 0.8125rem; vertical-align: middle }
 .strip { display: inline-grid; grid-template-columns: repeat(3, 4.5rem); gap: 2px; font-size: 0.75rem; font-weight: 600; text-align: center; vertical-align: middle }
 .strip > * { height: 1.5rem; border-bottom: 2px solid var(--border); line-height: 1.4rem }
 .strip > .chosen { border-color: var(--mark); background: var(--tint); color: var(--ink) }

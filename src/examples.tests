@@ -68,6 +68,7 @@ test "the table shows where each example stands for her, and can be narrowed"
     expect tab.texts(css("td .example-text")) == ["Wide.", "Dry.", "Wet.", "Thin."]
     expect tab.texts(css("td .badge"))
       == ["With colleagues", "Needs your grade", "Disputed", "Illustration"]
+    expect tab.count(css("td", text: "You")) == 1 and tab.count(css("td", text: "A colleague")) == 3
     expect tab.texts(css("td .sealed")) == ["0 of 3 grades in", "2 of 3 grades in"]
     expect tab.texts(css("td .chosen")) == ["1 serious", "2 critical", "3 minor"]
 

@@ -1,4 +1,4 @@
-import test_tabs { css }
+import test_tabs { BrowserTab, css }
 import server/scenarios
 import ./firm { add_defect, give, new_firm, rewrite }
 import ./main { play }
@@ -29,11 +29,16 @@ test "the chief is shown the boundary that splits the most examples, and then th
     expect tab.texts(css(".ranking small"))
       == ["Between serious and critical", "Between minor and serious", "Between minor and serious"]
     expect tab.texts(css(".ranking .number")) == ["2 of 2", "1 of 2", "1 of 3"]
-    for i, width in ["100%", "50%", "50%"] {
-      expect (tab.attribute(css(".ranking li:nth-child({i + 1}) .bar"), "style") else "").contains(
-        width
-      )
-    }
+    expect widths(tab, ".track") == ["66%", "66%", "100%"]
+    expect widths(tab, ".bar") == ["100%", "50%", "33%"]
+  })
+}
+
+// Returns the width of that part of each row in the ranking.
+fn widths(tab: BrowserTab, part: Str) -> List<Text> {
+  List.filled_by(tab.count(css(".ranking li")), i => {
+    style = tab.attribute(css(".ranking li:nth-child({i + 1}) {part}"), "style") else ""
+    Text(style.replace("width:", "").replace(";", "").trim())
   })
 }
 

@@ -7,7 +7,7 @@
 .ranking li { display: grid; grid-template-columns: minmax(0, 2fr) minmax(0, 3fr) 4.5rem; align-items: center; gap: 1rem; margin: 0 }
 .ranking small { display: block }
 .ranking .number { text-align: end }
-.track { border-radius: 3px; background: var(--muted) }
+.track { border-radius: 3px; background: var(--accent) }
 .bar { height: 1.125rem; border-radius: 3px; background: var(--dispute) }
 
 .retrials { display: grid; grid-template-columns: repeat(auto-fill, minmax(min(22rem, 100%), 1fr)); align-items: start; gap: 1rem }

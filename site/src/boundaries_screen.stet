@@ -7,6 +7,7 @@ import ./retrial_card { RetrialCard }
 
 view BoundariesScreen() at "/boundaries" in Shell {
   live overview = await Server.report.overview()
+  live most_closed = @overview.findings.map(finding => finding.closed_count).max() else 1
   live rewritten = await Server.retrials.list()
 
   <title>"Boundaries"</title>
@@ -30,7 +31,7 @@ view BoundariesScreen() at "/boundaries" in Shell {
       <h2>"Boundaries by the examples that they split"</h2>
       <ol class="ranking">
         for finding in @overview.findings key (finding.defect_id, finding.boundary) {
-          <RankingRow finding={finding} most={worst.split_count}/>
+          <RankingRow finding={finding} scale={@most_closed}/>
         }
       </ol>
     </section>
@@ -84,15 +85,16 @@ view WorstBoundary(worst: Finding, level_count: Int) {
   </div>
 }
 
-// `most` is the count that fills the bar.
-view RankingRow(finding: Finding, most: Int) {
+// The track is the defect's closed examples, and the bar is those that are split. `scale` is the
+// count that fills the row.
+view RankingRow(finding: Finding, scale: Int) {
   <li>
     <div>
       <a href="/defects/{finding.defect_id}/rewrite">{finding.defect}</a>
       <small class="muted">"Between {finding.boundary.label}"</small>
     </div>
-    <div class="track" aria-hidden="true">
-      <div class="bar" style.width="{finding.split_count * 100 / most}%"></div>
+    <div class="track" style.width="{finding.closed_count * 100 / scale}%" aria-hidden="true">
+      <div class="bar" style.width="{finding.split_count * 100 / finding.closed_count}%"></div>
     </div>
     <span class="number">"{finding.split_count} of {finding.closed_count}"</span>
   </li>

@@ -17,8 +17,11 @@ view ExampleScreen(id: Text) at "/examples/{id}" in Shell {
   <title>"An example of {@summary.defect}"</title>
   <header>
     <hgroup>
-      <h1><a href="/defects/{@summary.defect_id}">{@summary.defect}</a></h1>
-      <p>"An invented example, under wording {@detail.question.wording_number}"</p>
+      <h1>{@summary.defect}</h1>
+      <p>
+        "An invented example, under "
+        <a href="/defects/{@summary.defect_id}">"wording {@detail.question.wording_number}"</a>
+      </p>
     </hgroup>
     <ExampleActions detail={@detail}/>
   </header>

@@ -59,6 +59,7 @@ view ExamplesScreen(
     view cell(summary, field) {
       match field {
         "text" => <a class="row-link example-text" href="/examples/{summary.id}">{summary.text}</a>
+        "is_mine" => if summary.is_mine { "You" } else { "A colleague" }
         "status" => <StatusBadge status={summary.status}/>
         "grades" => <Tally summary={summary}/>
         else => "{@table.cell_text(summary, field)}"
