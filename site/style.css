@@ -37,6 +37,7 @@ nav .badge { padding-inline: 0.4rem; border-radius: 1rem; background: var(--prim
 .wording textarea { min-height: 8rem; color: var(--foreground); font-weight: normal }
 .definition { white-space: pre-line; overflow-wrap: anywhere }
 .illustration { display: grid; gap: 0.375rem; padding: 0.625rem 0.75rem; border-radius: var(--radius); background: var(--card); color: inherit; text-decoration: none }
+details .illustration { margin-top: 0.5rem }
 .illustration:hover { box-shadow: 0 0 0 1px var(--mark) }
 .illustration .example-text { font: 1rem/1.45 var(--font-example) }
 .illustration small { display: flex; align-items: center; gap: 0.25rem; color: var(--ink) }

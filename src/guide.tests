@@ -73,3 +73,17 @@ test "with a panel of four, three who agree aren't enough" with scenarios, test_
     }
   })
 }
+
+test "a grade's illustrations after the first two are folded away" with scenarios, test_tabs {
+  play(() => {
+    firm = new_firm()
+    for text in ["One.", "Two.", "Three."] {
+      _ = firm.try_example(firm.cracks, text, [:minor, :minor, :minor])
+    }
+
+    tab = firm.ann.open_tab("/")
+    expect tab.is_visible("Two.") and not tab.is_visible("Three.")
+    tab.click("1 more")
+    expect tab.texts(css(".grade-minor .example-text")) == ["One.", "Two.", "Three."]
+  })
+}

@@ -3,7 +3,7 @@ import icons { Icon }
 import extra/diff_view
 import extra/prose_diff
 import ../../share/grades { Definitions, Grade }
-import ../../src/guide { Entry }
+import ../../src/guide { Entry, Illustration }
 
 // The three definitions side by side. `below` draws whatever goes under each.
 pub view WordingColumns(definitions: Definitions, below: view(Grade)) {
@@ -22,14 +22,36 @@ pub view WordingColumns(definitions: Definitions, below: view(Grade)) {
 pub view IllustratedWording(entry: Entry) {
   <WordingColumns definitions={entry.definitions}>
     view below(grade) {
-      for illustration in entry.illustrations if illustration.grade == grade {
-        <a class="illustration" href="/examples/{illustration.example_id}">
-          <span class="example-text">{illustration.text}</span>
-          <small><Icon name={icons.check_check}/>"All {illustration.grade_count} agreed"</small>
-        </a>
-      }
+      <Illustrations all={entry.illustrations.filter(it => it.grade == grade)}/>
     }
   </WordingColumns>
+}
+
+// Any beyond this many are folded away, so that a well-tried guide stays quick to read on site.
+const unfolded_count = 2
+
+view Illustrations(all: List<Illustration>) {
+  if all.is_empty() {
+    <small class="muted screen-only">"No example has been agreed yet."</small>
+  }
+  for i, illustration in all if i < unfolded_count {
+    <IllustrationCard illustration={illustration}/>
+  }
+  if all.size > unfolded_count {
+    <details class="screen-only">
+      <summary>"{all.size - unfolded_count} more"</summary>
+      for i, illustration in all if i >= unfolded_count {
+        <IllustrationCard illustration={illustration}/>
+      }
+    </details>
+  }
+}
+
+view IllustrationCard(illustration: Illustration) {
+  <a class="illustration" href="/examples/{illustration.example_id}">
+    <span class="example-text">{illustration.text}</span>
+    <small><Icon name={icons.check_check}/>"All {illustration.grade_count} agreed"</small>
+  </a>
 }
 
 // The definitions that differ, with the changed words marked.
