@@ -34,11 +34,7 @@ pub view GradeForm(question: Question) {
     </fieldset>
     <label>
       "Which words decided it? (optional)"
-      <input
-        name="reason"
-        autocomplete="off"
-        placeholder="If you had to guess what a word means, say which"
-      />
+      <input name="reason" autocomplete="off" placeholder="Say if you had to guess at a word"/>
     </label>
     <footer>
       <span class="sealed">

@@ -33,7 +33,9 @@ pub view Shell(children: view()) in Layout {
 
   <div class="shell">
     <header>
-      <a class="brand" href="/"><Icon name={icons.hard_hat}/>"Defects We Grade Alike"</a>
+      <a class="brand" href="/" aria-label="Defects We Grade Alike">
+        <Icon name={icons.hard_hat}/><span>"Defects We Grade Alike"</span>
+      </a>
       <nav>
         <NavLink href="/" section="" label="Guide" icon={icons.book_open}/>
         <NavLink

@@ -9,10 +9,12 @@ view NewDefectScreen() at "/defects/new" in Shell {
   live me = await Server.account.me()
 
   <title>"Add a defect"</title>
-  <hgroup>
-    <h1>"Add a defect"</h1>
-    <p>"Describe each grade so that a colleague could apply it without asking you."</p>
-  </hgroup>
+  <header>
+    <hgroup>
+      <h1>"Add a defect"</h1>
+      <p>"Describe each grade so that a colleague could apply it without asking you."</p>
+    </hgroup>
+  </header>
   if @me.is_chief {
     <NewDefectForm/>
   } else {
@@ -40,8 +42,8 @@ view NewDefectForm() {
       }
     </div>
     <footer>
-      <button class="primary">"Add to the guide"</button>
       <button type="button" on.click={router.push("/")}>"Cancel"</button>
+      <button class="primary">"Add to the guide"</button>
     </footer>
   </form>
 }
