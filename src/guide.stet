@@ -31,6 +31,10 @@ export query entry(user: User, db: State, id: Text) -> Entry {
 }
 
 fn entry_for(db: State, user: User, id: Str, defect: Defect) -> Entry {
+  claim every shown in result.illustrations {
+    results.has_closed_in_agreement(db, shown.example_id, shown.grade)
+  }
+
   Entry {
     id,
     name: defect.name,

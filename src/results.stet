@@ -10,8 +10,26 @@ import ./trials { Trial }
 
 // Returns the grades that an example was given under one wording.
 pub fn grades_under(db: State, reader: Reader, number: Int) -> List<Grade> {
-  stored_votes = db.votes.all().under((reader.owner, number)).values()
-  stored_votes.map(stored => stored.read(reader)?.grade else panic("a vote's owner is its example"))
+  claim result.size == db.votes.count_in(:under((reader.owner, number)))
+  claim every grade: Grade {
+    (every given in result { given == grade }) == are_all_for(db, reader.owner, number, grade)
+  }
+
+  rows = db.votes.all().under((reader.owner, number)).to_list()
+  prove every row in rows { row.0.0 == reader.owner and row.0.1 == number }
+  prove every row in rows {
+    identical(db.votes.row((reader.owner, number, row.0.2)), some(row.1))
+  }
+
+  rows.map(((_, stored)) => stored.read(reader)?.grade else panic("a vote's owner is its example"))
+}
+
+spec fn are_all_for(db: State, example_id: Text, number: Int, grade: Grade) -> Bool {
+  every grader_id: Text {
+    if db.votes.row((example_id, number, grader_id)) is some(stored) {
+      stored.read(private_rows.read_as(example_id))?.grade == some(grade)
+    }
+  }
 }
 
 // Returns the grades under the current wording, or an empty list while they're hidden.
@@ -23,18 +41,24 @@ pub fn visible_grades(db: State, user: User, trial: Trial) -> List<Grade> {
 // Returns the grade that this example illustrates in the guide, if it's an illustration. That's
 // worked out each time, so there's no saved answer that a rewrite could leave behind.
 pub fn illustrated_grade(db: State, user: User, trial: Trial) -> Grade? {
-  // An illustration has at least three votes under the current wording, and each is for that grade.
-  claim if result is some(grade) {
-    db.votes.count_in(:under((trial.id, trial.defect.wording.number))) >= 3
-      and every grader_id: Text {
-        if db.votes.row((trial.id, trial.defect.wording.number, grader_id)) is some(stored) {
-          stored.read(private_rows.read_as(trial.id))?.grade == some(grade)
-        }
-      }
+  claim if trials.is_as_saved(db, trial) {
+    every grade: Grade {
+      (result == some(grade)) == has_closed_in_agreement(db, trial.id, grade)
+    }
   }
 
   if trial.is_open() { return none }
   agreed_grade(visible_grades(db, user, trial))
+}
+
+// The brief's rule, in terms of the saved rows. The example has closed under the current wording,
+// with at least three votes, and each of those is for `grade`.
+pub spec fn has_closed_in_agreement(db: State, example_id: Text, grade: Grade) -> Bool {
+  db.examples.row(example_id) is some(example)
+    and db.defects.row(example.defect_id) is some(defect)
+    and example.closed_under == defect.wording.number
+    and db.votes.count_in(:under((example_id, defect.wording.number))) >= 3
+    and are_all_for(db, example_id, defect.wording.number, grade)
 }
 
 pub data ShownVote { key grader_id: Text, grader: Text, is_mine: Bool, grade: Grade, reason: Text }

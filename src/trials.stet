@@ -12,6 +12,13 @@ pub fn find(db: State, id: Str) -> Trial? {
   if example.is_withdrawn or defect.is_archived { none } else { Trial { id, example, defect } }
 }
 
+pub spec fn is_as_saved(db: State, trial: Trial) -> Bool {
+  identical(db.examples.row(trial.id), some(trial.example))
+    and identical(db.defects.row(trial.example.defect_id), some(trial.defect))
+    and not trial.example.is_withdrawn
+    and not trial.defect.is_archived
+}
+
 // Returns every trial, oldest first.
 pub fn all(db: State) -> List<Trial> { db.examples.all().keys().filter_map(id => find(db, id)) }
 
