@@ -3,6 +3,7 @@ import server/scenarios { anonymous, kill, start }
 import ./account { joined }
 import ./firm { add_example, give, giving, new_firm }
 import ./main { play }
+import ./examples
 
 with scenarios
 
@@ -52,5 +53,17 @@ test "five inspectors grade at once, and exactly three are counted" {
       expect replies.count(reply => reply.status() == 200) == 3
       expect replies.count(reply => reply.status() == 403) == 2
     })
+  })
+}
+
+test "a last grade is saved once, with its closing, even if the server crashes or its disk fails" {
+  play(() => {
+    firm = new_firm()
+    id = firm.try_example(firm.cracks, "Thin.", [:minor, :minor])
+    (di, call) = (firm.di.with_header("idempotency-key", "last-grade"), giving(firm.di, id, :minor))
+    _ = simulate(() => di.post_call(call))
+    di.send(call)
+    summary = firm.ann.send(Server.examples.one(id)).summary
+    expect summary.status is :illustration and summary.grade_count == 3
   })
 }
