@@ -11,7 +11,7 @@ test "an inspector writes examples, which are listed under their own defect, new
     (_, damp) = (add_defect(chief, "Cracks"), add_defect(chief, "Damp"))
     _ = chief.send(Server.examples.add(damp, "A wet sill."))
     tab = joined("ann").open_tab("/")
-    tab.click("Cracks")
+    tab.click("Write an example of Cracks")
     expect tab.is_visible("No examples yet")
     for text in ["A crack over a door.", "A crack under a sill.", " "] {
       tab.type("What would the inspector find?", text)
@@ -20,6 +20,7 @@ test "an inspector writes examples, which are listed under their own defect, new
 
     expect tab.is_visible("Describe the example in up to 500 characters.")
     expect tab.texts(css(".example-text")) == ["A crack under a sill.", "A crack over a door."]
+    expect tab.texts(css(".examples small")) == ["Yours", "Yours"]
   })
 }
 

@@ -42,6 +42,20 @@ fn widths(tab: BrowserTab, part: Str) -> List<Text> {
   })
 }
 
+test "two splits out of three rank above one out of one" {
+  play(() => {
+    firm = new_firm()
+    damp = add_defect(firm.chief, "Damp")
+    _ = firm.try_example(firm.cracks, "Split.", [:minor, :serious, :minor])
+    for last_grade in [Grade.minor, :serious, :serious] {
+      _ = firm.try_example(damp, "Wet.", [:minor, :minor, last_grade])
+    }
+
+    tab = firm.chief.open_tab("/boundaries")
+    expect tab.texts(css(".ranking .number")) == ["2 of 3", "1 of 1"]
+  })
+}
+
 test "an open example isn't counted, even if the chief has seen its grades" {
   play(() => {
     firm = new_firm(panel: 5)

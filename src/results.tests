@@ -60,11 +60,11 @@ test "nothing tells those who haven't graded an open example whether its graders
 test "an inspector sees no grade or author until she has graded, and then sees them all"
     with test_tabs {
   play(() => {
-    firm = new_firm()
+    firm = new_firm(panel: 4)
     id = add_example(firm.ann, firm.cracks)
     give(firm.bo, id, :serious, "Rain would get in.")
     tab = firm.cy.open_tab("/examples/{id}")
-    expect tab.texts(css("figcaption span")) == ["Needs your grade", "1 of 3 grades in"]
+    expect tab.texts(css("figcaption span")) == ["Needs your grade", "1 of 4 grades in"]
     expect not tab.received_text().contains("Rain would")
 
     tab.click("Give my final grade")
@@ -76,7 +76,7 @@ test "an inspector sees no grade or author until she has graded, and then sees t
     expect tab.texts(css(".grade-serious .votes strong")) == ["Bo"]
     expect tab.texts(css(".votes p")) == ["It says hairline.", "Rain would get in."]
     expect tab.is_visible("Written by Ann") and not tab.is_visible("Give my final grade")
-    expect tab.has_text(css(".outcome"), "This needs 1 more grade,")
+    expect tab.has_text(css(".outcome"), "This needs 2 more grades,")
   })
 }
 

@@ -1,5 +1,5 @@
 import test_tabs { css }
-import server/scenarios
+import server/scenarios { wait }
 import ./firm { add_defect, give, new_firm, rewrite }
 import ./main { play }
 
@@ -44,5 +44,20 @@ test "an example is compared with the last wording under which it had three grad
     tab = firm.chief.open_tab("/boundaries")
     expect tab.texts(css(".retrial small")) == ["1 split before, 0 now", "0 split before, 0 now"]
     expect tab.texts(css(".retrial .badge")) == ["Clearer", "No change"]
+  })
+}
+
+test "the latest rewrite is listed first" {
+  play(() => {
+    firm = new_firm()
+    (damp, rust) = (add_defect(firm.chief, "Damp"), add_defect(firm.chief, "Rust"))
+    for id in [damp, rust, firm.cracks] {
+      rewrite(firm.chief, id, "Small.")
+      wait(1h)
+    }
+
+    tab = firm.chief.open_tab("/boundaries")
+    expect tab.texts(css(".retrial h3"))
+      == ["Cracks, wording 2", "Rust, wording 2", "Damp, wording 2"]
   })
 }

@@ -19,6 +19,7 @@ test "a rewrite takes one defect's illustrations out of the guide until they're 
 
     office = firm.chief.open_tab("/defects/{firm.cracks}")
     office.click("Rewrite")
+    expect office.is_visible("This will be wording 2.")
     expect office.texts(css(".consequence")) == [
       "2 examples will go back for grading, and 1 illustration will leave the guide until agreed again.",
     ]
@@ -26,6 +27,8 @@ test "a rewrite takes one defect's illustrations out of the guide until they're 
     expect office.texts(css("del")) == ["hairline"] and office.texts(css("ins")) == ["narrow"]
     office.click("Publish and try again")
     expect office.texts(css(".examples .sealed")) == ["0 of 3 grades in", "0 of 3 grades in"]
+
+    expect office.is_visible("Wording 2. Each example needs 3 grades.")
 
     site = firm.ann.open_tab("/")
     expect site.is_visible("A narrow crack.")
