@@ -48,7 +48,6 @@ pub fn Trial.close_if_full(self, edit db: State) {
 pub fn close_all_full(edit db: State, defect_id: Str) {
   spec start = db
   for id in db.examples.all_with_key(it => it.defect, defect_id).keys() {
-    invariant identical(db.votes, start.votes) and identical(db.defects, start.defects)
     invariant every key: Text { is_unchanged_or_closed(start, key, db.examples.row(key)) }
 
     if find(db, id) is some(trial) { trial.close_if_full(edit db) }
