@@ -1,5 +1,5 @@
-// What an example's grades come to. Each of these takes the user, and gives nothing away while the
-// grades are hidden from her.
+// What an example's grades come to. Each of these takes the user or her Reader, so it gives nothing
+// away while the grades are hidden from her.
 import server/backend { User }
 import server/private_rows { Reader }
 import ../share/grades { Grade, agreed_grade }

@@ -60,8 +60,9 @@ pub data Vote { grade: Grade, reason: Reason }
 pub type State {
   // By user id. Show these to others, and not email addresses.
   pub names: store.Table<Text, UserName> = store.Table(),
-  pub defects: store.Table<Text, Defect, store.InMemory, DefectIndexes> = store.Table(),  // by id
-  // by id
+
+  // These two are by id.
+  pub defects: store.Table<Text, Defect, store.InMemory, DefectIndexes> = store.Table(),
   pub examples: store.Table<Text, Example, store.InMemory, ExampleIndexes> = store.Table(),
 
   // The wordings that have been replaced, by defect and number.
