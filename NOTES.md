@@ -15,7 +15,7 @@ The brief is silent on these. Each says what the app does today.
 4. A grade is only given to an open example, under the current wording. It's refused if the example or the wording isn't the one that was on her screen.
 5. An example is an illustration only when at least three inspectors have graded it under the current wording and all of them agree.
 6. An example closes only with at least three grades, and only a new wording opens it again.
-7. Nobody changes an example once it has been graded, or writes one in someone else's name.
+7. Nobody changes an example's words once it has been graded, or writes one in someone else's name.
 8. Only the chief changes the guide. A changed wording always gets a new number, and the earlier ones are kept as they were.
 
 ## Who may do what
