@@ -1,9 +1,11 @@
+import calls { Edit }
 import test_tabs { css }
 import server/scenarios { TestClient, anonymous, wait }
 import server/two_worlds
 import ../share/grades { Grade }
 import ./firm { add_example, give, giving, new_firm }
 import ./main { play }
+import ./defects { Settings }
 import ./examples
 
 with scenarios
@@ -50,6 +52,13 @@ test "nothing tells those who haven't graded an open example whether its graders
         () => firm.di.post_call(giving(firm.di, id, :minor, "It's thin.")),
         () => firm.di.post_call(giving(firm.di, id, :critical, "It has grown since May.")),
       )
+
+      // The test can't make up this call. With a panel of four, the example is still open.
+      smaller =
+        Edit.of(Settings { name: "Cracks", panel: 5 }, Settings { name: "Cracks", panel: 4 })
+      for outsider in [firm.ann, firm.chief] {
+        _ = outsider.post_call(Server.defects.configure(firm.cracks, smaller))
+      }
     },
     except: ["POST /_calls/grading/give"],
   )
