@@ -52,7 +52,7 @@ export mutation configure(
   settings = change.over(Settings { name: defect.name, panel: defect.panel })
   check_name_is_free(db, id, settings.name)
   db.defects.put(id, Defect { ..defect, name: settings.name, panel: settings.panel })
-  trials.close_all_full(edit db, id)  // A smaller panel may already be full.
+  if settings.panel < defect.panel { trials.close_all_full(edit db, id) }
   settings
 }
 

@@ -2,11 +2,6 @@
 // of them. They go by the saved rows, and use none of the code that they judge.
 part of state
 
-// Returns 0, which is no wording's number, if there's no such defect.
-fn State.wording_number(self, defect_id: Str) -> Int {
-  @defects.get(defect_id)?.wording.number else 0
-}
-
 // Votes go by the wording's number, so this is what makes "under the current wording" mean the
 // words that are in the guide now.
 fn are_wordings_in_order(before: State, after: State) -> Bool {
@@ -36,10 +31,12 @@ fn are_new_votes_fair(before: State, after: State, user_id: Str) -> Bool {
   after.votes.all_changes(before.votes, (key, _, vote) => {
     (example_id, number, grader_id) = key
     example = before.examples.get(example_id) else return false
+    defect = before.defects.get(example.defect_id) else return false
     grader_id == user_id
       and example.author_id != user_id
       and not example.is_withdrawn
-      and number == before.wording_number(example.defect_id)
+      and not defect.is_archived
+      and number == defect.wording.number
       and example.closed_under != number
       and vote?.owner == example_id
   })
@@ -51,8 +48,26 @@ fn are_closings_in_order(before: State, after: State) -> Bool {
   after.examples.all_changes(before.examples, (id, old_example, new_example) => {
     example = new_example else return true
     number = example.closed_under
-    number == (old_example?.closed_under else 0)
-      or (number == after.wording_number(example.defect_id)
-        and after.votes.count_under((id, number)) >= 3)
+    if number == (old_example?.closed_under else 0) { return true }
+    defect = after.defects.get(example.defect_id) else return false
+    vote_count = after.votes.count_under((id, number))
+    number == defect.wording.number and vote_count >= defect.panel and vote_count >= 3
   })
+}
+
+// Closing an example shows its grades to everyone.
+fn are_closers_entitled(before: State, after: State, user_id: Str, is_chief: Bool) -> Bool {
+  after.examples.all_changes(before.examples, (id, old_example, new_example) => {
+    example = new_example else return true
+    if example.closed_under == (old_example?.closed_under else 0) { return true }
+    own_key = (Text(id), example.closed_under, Text(user_id))
+    has_just_graded = after.votes.has(own_key) and not before.votes.has(own_key)
+    has_just_graded or (is_chief and is_panel_lowered(before, after, example.defect_id))
+  })
+}
+
+fn is_panel_lowered(before: State, after: State, defect_id: Str) -> Bool {
+  previous = before.defects.get(defect_id) else return false
+  current = after.defects.get(defect_id) else return false
+  current.panel < previous.panel
 }

@@ -133,9 +133,15 @@ pub State is saved_state.Stored {
     proved require kept_fair_votes
 
     kept_closings = tx.keeps_rule(
-      "an example closes only with three grades, and only a new wording opens it again",
+      "an example closes only with a full panel, and only a new wording opens it again",
       are_closings_in_order(before, after),
     )
     proved require kept_closings
+
+    kept_closers = tx.keeps_rule(
+      "only its last grader, or a chief who lowers its panel, closes an example",
+      are_closers_entitled(before, after, tx.user_id, is_chief),
+    )
+    proved require kept_closers
   }
 }

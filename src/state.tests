@@ -24,6 +24,10 @@ fn set_closed_under(edit db: State, id: Str, number: Int) {
   _ = db.examples.update(id, example => { example.closed_under = number })
 }
 
+fn set_panel(edit db: State, panel: Panel) {
+  _ = db.defects.update("cracks", defect => { defect.panel = panel })
+}
+
 // Cracks is in its second wording. Ann has written three examples: "fresh" has no grades, "open"
 // has Bo's and Cy's, and "closed" has Di's too. A fourth is "withdrawn".
 fn sample_state() -> State {
@@ -38,9 +42,20 @@ fn sample_state() -> State {
   sample
 }
 
+// Here "open" has a third grade, which is Di's, and needs more.
+fn sample_with_panel(panel: Panel) -> State {
+  var sample = sample_state()
+  set_panel(edit sample, panel)
+  put_vote(edit sample, "open", "di")
+  sample
+}
+
 // Returns the name of the rule that refuses this edit of the sample, if one does.
 fn broken_rule(user_id: Str, make_edit: fn(edit State)) -> Text? {
-  before = sample_state()
+  broken_rule_from(sample_state(), user_id, make_edit)
+}
+
+fn broken_rule_from(before: State, user_id: Str, make_edit: fn(edit State)) -> Text? {
   role = if user_id == "chief" { Role.chief } else { Role.inspector }
   var after = copy before, tx = saved_state.fake_tx(user_id, Moment.epoch(), role.rank())
   make_edit(edit after)
@@ -86,16 +101,47 @@ test "a grade is one's own, on a colleague's open example, under the current wor
   // Whoever may see the closed example's grades could read this one.
   misfiled = Private("closed", Vote { grade: :minor, reason: "" })
   expect broken_rule("di", db => db.votes.put(("open", 2, "di"), misfiled)) == rule
+
+  var archived = sample_state()
+  _ = archived.defects.update("cracks", defect => { defect.is_archived = true })
+  expect broken_rule_from(archived, "di", db => put_vote(edit db, "fresh", "di")) == rule
 }
 
-test "an example closes only with three grades, and only a new wording opens it again" {
-  rule = "an example closes only with three grades, and only a new wording opens it again"
+test "an example closes only with a full panel, and only a new wording opens it again" {
+  rule = "an example closes only with a full panel, and only a new wording opens it again"
   expect broken_rule("chief", db => set_closed_under(edit db, "open", 2)) == rule
   expect broken_rule("chief", db => set_closed_under(edit db, "closed", each(0, 1, 3))) == rule
   expect broken_rule("di", db => {
     put_vote(edit db, "open", "di")
     set_closed_under(edit db, "open", 2)
   }) is none
+
+  expect broken_rule_from(sample_with_panel(5), "eve", db => {
+    put_vote(edit db, "open", "eve")
+    set_closed_under(edit db, "open", 2)
+  }) == rule
+
+  expect broken_rule_from(sample_with_panel(5), "chief", db => {
+    set_panel(edit db, 4)
+    set_closed_under(edit db, "open", 2)
+  }) == rule
+}
+
+test "only its last grader, or a chief who lowers its panel, closes an example" {
+  rule = "only its last grader, or a chief who lowers its panel, closes an example"
+  expect broken_rule_from(sample_with_panel(4), "chief", db => {
+    set_panel(edit db, 3)
+    set_closed_under(edit db, "open", 2)
+  }) is none
+
+  // No mutation leaves an example like this one, which is full and still open.
+  user_id = each("ann", "di", "eve", "chief")
+  expect broken_rule_from(sample_with_panel(3), user_id, db => set_closed_under(edit db, "open", 2))
+    == rule
+  expect broken_rule_from(sample_with_panel(3), "eve", db => {
+    put_vote(edit db, "fresh", "eve")
+    set_closed_under(edit db, "open", 2)
+  }) == rule
 }
 
 test "a changed wording gets the next number, and the earlier ones are kept" {

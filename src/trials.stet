@@ -48,17 +48,20 @@ pub fn Trial.close_if_full(self, edit db: State) {
 pub fn close_all_full(edit db: State, defect_id: Str) {
   spec start = db
   for id in db.examples.all_with_key(it => it.defect, defect_id).keys() {
-    invariant every key: Text { is_unchanged_or_closed(start, key, db.examples.row(key)) }
+    invariant every key: Text {
+      is_unchanged_or_closed(start, defect_id, key, db.examples.row(key))
+    }
 
     if find(db, id) is some(trial) { trial.close_if_full(edit db) }
   }
 }
 
 // This is all that the loop above does to an example, which the proofs of `State.rules` rely on.
-spec fn is_unchanged_or_closed(start: State, id: Text, now: Example?) -> Bool {
+spec fn is_unchanged_or_closed(start: State, defect_id: Text, id: Text, now: Example?) -> Bool {
   identical(now, start.examples.row(id))
     or (start.examples.row(id) is some(example)
       and start.defects.row(example.defect_id) is some(defect)
-      and start.votes.count_in(:under((id, defect.wording.number))) >= 3
+      and start.votes.count_in(:under((id, defect.wording.number))) >= defect.panel
+      and example.defect_id == defect_id
       and identical(now, some(Example { ..example, closed_under: defect.wording.number })))
 }
