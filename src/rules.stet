@@ -71,3 +71,22 @@ fn is_panel_lowered(before: State, after: State, defect_id: Str) -> Bool {
   current = after.defects.get(defect_id) else return false
   current.panel < previous.panel
 }
+
+// An example that could stay open with a full panel might do so only when its grades differ, and so
+// give them away.
+fn are_full_panels_closed(before: State, after: State) -> Bool {
+  after.votes.all_changes(before.votes, (key, _, _) => not is_full_and_open(after, key.0))
+    and after.defects.all_changes(before.defects, (defect_id, _, _) => {
+      if not is_panel_lowered(before, after, defect_id) { return true }
+      ids = after.examples.all_with_key(it => it.defect, defect_id).keys()
+      ids.all(id => not is_full_and_open(after, id))
+    })
+}
+
+fn is_full_and_open(db: State, id: Str) -> Bool {
+  example = db.examples.get(id) else return false
+  defect = db.defects.get(example.defect_id) else return false
+  not example.is_withdrawn
+    and example.closed_under != defect.wording.number
+    and db.votes.count_under((id, defect.wording.number)) >= defect.panel
+}

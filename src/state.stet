@@ -143,5 +143,11 @@ pub State is saved_state.Stored {
       are_closers_entitled(before, after, tx.user_id, is_chief),
     )
     proved require kept_closers
+
+    kept_prompt = tx.keeps_rule(
+      "an example closes as soon as its panel is full",
+      are_full_panels_closed(before, after),
+    )
+    proved require kept_prompt
   }
 }

@@ -91,7 +91,7 @@ test "a grade is final" {
 
 test "a grade is one's own, on a colleague's open example, under the current wording" {
   rule = "a grade is one's own, on a colleague's open example, under the current wording"
-  expect broken_rule("di", db => put_vote(edit db, "open", "di")) is none
+  expect broken_rule("di", db => put_vote(edit db, "fresh", "di")) is none
   expect broken_rule("chief", db => put_vote(edit db, "open", "di")) == rule
   expect broken_rule("ann", db => put_vote(edit db, "open", "ann")) == rule
   expect broken_rule("eve", db => put_vote(edit db, each("closed", "withdrawn", "missing"), "eve"))
@@ -142,6 +142,15 @@ test "only its last grader, or a chief who lowers its panel, closes an example" 
     put_vote(edit db, "fresh", "eve")
     set_closed_under(edit db, "open", 2)
   }) == rule
+}
+
+test "an example closes as soon as its panel is full" {
+  rule = "an example closes as soon as its panel is full"
+  expect broken_rule("di", db => put_vote(edit db, "open", "di")) == rule
+  expect broken_rule_from(sample_with_panel(5), "chief", db => set_panel(edit db, 3)) == rule
+  expect broken_rule_from(sample_with_panel(5), "chief", db => set_panel(edit db, 4)) is none
+  expect broken_rule_from(sample_with_panel(5), "eve", db => put_vote(edit db, "open", "eve"))
+    is none
 }
 
 test "a changed wording gets the next number, and the earlier ones are kept" {

@@ -46,14 +46,30 @@ pub fn Trial.close_if_full(self, edit db: State) {
 }
 
 pub fn close_all_full(edit db: State, defect_id: Str) {
+  claim every id: Text {
+    if (old db).examples.row(id)?.defect_id == some(defect_id) { not is_overdue(db, id) }
+  }
+
   spec start = db
-  for id in db.examples.all_with_key(it => it.defect, defect_id).keys() {
+  ids = db.examples.all_with_key(it => it.defect, defect_id).keys()
+  for done, id in ids {
+    invariant every i in 0..done { not is_overdue(db, ids[i]) }
     invariant every key: Text {
       is_unchanged_or_closed(start, defect_id, key, db.examples.row(key))
     }
 
     if find(db, id) is some(trial) { trial.close_if_full(edit db) }
   }
+}
+
+// Its panel is full, and yet it's open.
+spec fn is_overdue(db: State, id: Text) -> Bool {
+  db.examples.row(id) is some(example)
+    and db.defects.row(example.defect_id) is some(defect)
+    and not example.is_withdrawn
+    and not defect.is_archived
+    and example.closed_under != defect.wording.number
+    and db.votes.count_in(:under((id, defect.wording.number))) >= defect.panel
 }
 
 // This is all that the loop above does to an example, which the proofs of `State.rules` rely on.
