@@ -14,6 +14,18 @@ fn are_wordings_in_order(before: State, after: State) -> Bool {
   })
 }
 
+// The history has only the wordings that were really in the guide.
+fn is_history_true(before: State, after: State) -> Bool {
+  after.past_wordings.all_changes(before.past_wordings, (key, old_wording, new_wording) => {
+    (defect_id, number) = key
+    replaced = before.defects.get(defect_id)?.wording else return false
+    old_wording is none
+      and new_wording == replaced
+      and number == replaced.number
+      and after.defects.get(defect_id)?.wording != replaced
+  })
+}
+
 fn are_amendments_allowed(before: State, after: State, user_id: Str, is_chief: Bool) -> Bool {
   after.examples.all_changes(before.examples, (id, old_example, new_example) => {
     previous = old_example else return true

@@ -107,8 +107,7 @@ pub State is saved_state.Stored {
 
     kept_wordings = tx.keeps_rule(
       "a changed wording gets the next number, and the earlier ones are kept",
-      are_wordings_in_order(before, after)
-        and past_wordings.all_old_rows(before.past_wordings, _ => false),
+      are_wordings_in_order(before, after) and is_history_true(before, after),
     )
     proved require kept_wordings
 

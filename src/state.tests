@@ -163,6 +163,12 @@ test "a changed wording gets the next number, and the earlier ones are kept" {
   }) == rule
 
   expect broken_rule("chief", db => db.defects.remove("cracks")) == rule
+  expect broken_rule("chief", db => db.past_wordings.put(("cracks", 1), wording(1, "Faint")))
+    == rule
+
+  // None of these has been replaced.
+  key = each(("cracks", 0), ("cracks", 2), ("damp", 1))
+  expect broken_rule("chief", db => db.past_wordings.put(key, wording(key.1))) == rule
 }
 
 fn reword(edit db: State, number: Int) {
