@@ -30,6 +30,15 @@ export mutation give(
   grade: Grade,
   reason: Reason = "",
 ) {
+  spec asked = seen.value
+  claim succeeds == may_answer(old db, user.id, asked)
+  claim if succeeds {
+    db.votes.row((asked.example_id, asked.wording_number, user.id))
+      == some(Private(asked.example_id, Vote { grade, reason }))
+  }
+
+  claim db.votes.differs_only_at((old db).votes, (asked.example_id, asked.wording_number, user.id))
+
   trial = access.trial_to_grade(db, user, seen.value.example_id)
   seen.check_unchanged(
     question_for(trial),
@@ -39,4 +48,19 @@ export mutation give(
   vote = Private(trial.id, Vote { grade, reason })
   db.votes.insert((trial.id, trial.wording_number(), user.id), vote)
   trial.close_if_full(edit db)
+}
+
+// It's a colleague's open example that she hasn't graded, and its words and the wording are still
+// the ones that she read.
+spec fn may_answer(db: State, user_id: Text, asked: Question) -> Bool {
+  db.examples.row(asked.example_id) is some(example)
+    and db.defects.row(example.defect_id) is some(defect)
+    and not example.is_withdrawn
+    and not defect.is_archived
+    and example.author_id != user_id
+    and example.closed_under != defect.wording.number
+    and db.votes.row((asked.example_id, defect.wording.number, user_id)) is none
+    and asked.text == example.text
+    and asked.wording_number == defect.wording.number
+    and asked.definitions == defect.wording.definitions
 }

@@ -22,17 +22,62 @@ pub data Entry {
 
 // Returns the defects in the order of their names.
 export query entries(user: User, db: State) -> List<Entry> {
+  claim succeeds and every listed in result { is_true_entry(db, listed) }
+  claim succeeds and every id: Text {
+    if db.defects.row(id)?.is_archived == some(false) {
+      any listed in result { listed.id == id }
+    }
+  }
+
   all_entries = access.defects(db).map(((id, defect)) => entry_for(db, user, id, defect))
   all_entries.sorted_by(it => unicode.name_key(it.name))
 }
 
 export query entry(user: User, db: State, id: Text) -> Entry {
+  claim succeeds == (db.defects.row(id)?.is_archived == some(false))
+  claim if succeeds { result.id == id and is_true_entry(db, result) }
+
   entry_for(db, user, id, access.defect(db, id))
 }
 
+// It has the defect's current wording, and all of its illustrations and no others.
+spec fn is_true_entry(db: State, shown: Entry) -> Bool {
+  db.defects.row(shown.id) is some(defect)
+    and not defect.is_archived
+    and shown.name == defect.name
+    and shown.panel == defect.panel
+    and shown.wording_number == defect.wording.number
+    and shown.definitions == defect.wording.definitions
+    and (every it in shown.illustrations { is_true_illustration(db, shown.id, it) })
+    and has_every_illustration(db, shown.id, shown.illustrations)
+}
+
+spec fn has_every_illustration(db: State, defect_id: Text, shown: [Illustration]) -> Bool {
+  every example_id: Text {
+    every grade: Grade {
+      if illustrates(db, defect_id, example_id, grade) {
+        any it in shown { it.example_id == example_id }
+      }
+    }
+  }
+}
+
+spec fn is_true_illustration(db: State, defect_id: Text, shown: Illustration) -> Bool {
+  illustrates(db, defect_id, shown.example_id, shown.grade)
+    and db.examples.row(shown.example_id) is some(example)
+    and shown.text == example.text
+    and shown.grade_count == db.votes.count_in(:under((shown.example_id, example.closed_under)))
+}
+
+spec fn illustrates(db: State, defect_id: Text, example_id: Text, grade: Grade) -> Bool {
+  trials.is_current_example(db, defect_id, example_id)
+    and results.has_closed_in_agreement(db, example_id, grade)
+}
+
 fn entry_for(db: State, user: User, id: Str, defect: Defect) -> Entry {
-  claim every shown in result.illustrations {
-    results.has_closed_in_agreement(db, shown.example_id, shown.grade)
+  claim result.id == id
+  claim if identical(db.defects.row(id), some(defect)) and not defect.is_archived {
+    is_true_entry(db, result)
   }
 
   Entry {
@@ -41,11 +86,26 @@ fn entry_for(db: State, user: User, id: Str, defect: Defect) -> Entry {
     panel: defect.panel,
     wording_number: defect.wording.number,
     definitions: defect.wording.definitions,
-    illustrations: trials.of_defect(db, id).filter_map(trial => as_illustration(db, user, trial)),
+    illustrations: illustrations_of(db, user, id),
   }
 }
 
+fn illustrations_of(db: State, user: User, defect_id: Str) -> List<Illustration> {
+  claim every shown in result { is_true_illustration(db, defect_id, shown) }
+  claim has_every_illustration(db, defect_id, result)
+
+  trials.of_defect(db, defect_id).filter_map(trial => as_illustration(db, user, trial))
+}
+
 fn as_illustration(db: State, user: User, trial: Trial) -> Illustration? {
+  claim if trials.is_as_saved(db, trial) {
+    if result is some(shown) {
+      shown.example_id == trial.id and is_true_illustration(db, trial.example.defect_id, shown)
+    } else {
+      every grade: Grade { not results.has_closed_in_agreement(db, trial.id, grade) }
+    }
+  }
+
   grade = try results.illustrated_grade(db, user, trial)
   Illustration {
     example_id: trial.id,

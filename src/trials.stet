@@ -24,7 +24,33 @@ pub fn all(db: State) -> List<Trial> { db.examples.all().keys().filter_map(id =>
 
 // Returns a defect's trials, oldest first.
 pub fn of_defect(db: State, defect_id: Str) -> List<Trial> {
-  db.examples.all_with_key(it => it.defect, defect_id).keys().filter_map(id => find(db, id))
+  claim every trial in result {
+    is_as_saved(db, trial) and trial.example.defect_id == defect_id
+  }
+
+  claim every id: Text {
+    if is_current_example(db, defect_id, id) {
+      any trial in result { trial.id == id }
+    }
+  }
+
+  claim result.all_distinct(trial => trial.id)
+
+  ids = db.examples.all_with_key(it => it.defect, defect_id).keys()
+  prove every id: Text {
+    ids.has(id) == (db.examples.row(id)?.defect_id == some(defect_id))
+  }
+
+  prove ids.all_distinct(id => id)
+  ids.filter_map(id => find(db, id))
+}
+
+// It's an example of that defect, which is in the guide, and it hasn't been withdrawn.
+pub spec fn is_current_example(db: State, defect_id: Text, id: Text) -> Bool {
+  db.examples.row(id) is some(example)
+    and example.defect_id == defect_id
+    and not example.is_withdrawn
+    and db.defects.row(defect_id)?.is_archived == some(false)
 }
 
 pub fn Trial.wording_number(self) -> Int { @defect.wording.number }
