@@ -25,6 +25,8 @@ pub fn defect(db: State, id: Str) -> Defect {
 
 // Returns the defects that are in the guide, each with its id.
 pub fn defects(db: State) -> List<(Text, Defect)> {
+  claim identical(result, db.defects.entries().filter(((_, found)) => not found.is_archived))
+
   db.defects.all().to_list().filter(((_, found)) => not found.is_archived)
 }
 

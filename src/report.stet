@@ -4,9 +4,10 @@ import server/backend { User }
 import ../share/boundaries { Boundary }
 import ../share/grades { Definitions, Grade, agreed_grade }
 import ./access
-import ./results { ShownVote }
+import ./results { ShownVote, is_agreed, is_split_now }
+import ./roles { Role }
 import ./state { Defect, State }
-import ./trials { Trial }
+import ./trials { Trial, is_closed }
 
 // One boundary of one defect. It splits `split_count` of the defect's `closed_count` examples.
 pub data Finding {
@@ -27,22 +28,93 @@ pub data Overview {
 }
 
 export query overview(user: User, db: State) -> Overview {
-  access.check_may_see_report(user)
-  var findings = List<Finding>(), open_count = 0, agreed_count = 0, disputed_count = 0
-  for (defect_id, defect) in access.defects(db) {
-    all_trials = trials.of_defect(db, defect_id)
-    closed = all_trials.filter(trial => not trial.is_open())
-    outcomes = closed.map(trial => results.visible_grades(db, user, trial))
-    open_count += all_trials.size - closed.size
-    agreed_count += outcomes.count(given => agreed_grade(given) is not none)
-    disputed_count += outcomes.count(given => agreed_grade(given) is none)
-    findings.append(findings_for(defect_id, defect, outcomes))
+  claim succeeds == (user.role >= Role.chief.rank())
+  claim if succeeds {
+    result.open_count == access.defects(db).sum(((id, _)) => open_total(db, id))
+      and result.agreed_count == access.defects(db).sum(((id, _)) => agreed_total(db, id))
+      and result.disputed_count == access.defects(db).sum(((id, _)) => disputed_total(db, id))
   }
 
-  Overview { open_count, agreed_count, disputed_count, findings: worst_first(findings) }
+  claim if succeeds {
+    every finding in result.findings { is_true_finding(db, finding) }
+  }
+
+  claim if succeeds {
+    every (id, _) in access.defects(db) { has_findings_of(db, id, result.findings) }
+  }
+
+  claim if succeeds { is_ranked(result.findings) }
+
+  access.check_may_see_report(user)
+  tallies = access.defects(db).map(((id, defect)) => tally_of(db, user, id, defect))
+  findings = tallies.flat_map(tally => tally.findings)
+  prove every (id, defect) in access.defects(db) { identical(db.defects.row(id), some(defect)) }
+  prove every tally in tallies {
+    every finding in tally.findings { is_true_finding(db, finding) }
+  }
+
+  prove every finding in findings { is_true_finding(db, finding) }
+  prove every i in 0..tallies.size {
+    has_findings_of(db, access.defects(db)[i].0, tallies[i].findings)
+  }
+
+  prove every tally in tallies {
+    every finding in tally.findings { findings.has(finding) }
+  }
+
+  prove every (id, _) in access.defects(db) { has_findings_of(db, id, findings) }
+  Overview {
+    open_count: tallies.sum(tally => tally.open_count),
+    agreed_count: tallies.sum(tally => tally.agreed_count),
+    disputed_count: tallies.sum(tally => tally.disputed_count),
+    findings: worst_first(findings),
+  }
 }
 
-// `outcomes` has the grades of each closed example.
+// Returns the figures for one defect.
+fn tally_of(db: State, user: User, defect_id: Str, defect: Defect) -> Overview {
+  claim result.open_count == open_total(db, defect_id)
+  claim result.agreed_count == agreed_total(db, defect_id)
+  claim result.disputed_count == disputed_total(db, defect_id)
+  claim if identical(db.defects.row(defect_id), some(defect)) {
+    every finding in result.findings { is_true_finding(db, finding) }
+  }
+
+  claim has_findings_of(db, defect_id, result.findings)
+
+  all_trials = trials.of_defect(db, defect_id)
+  closed = all_trials.filter(trial => not trial.is_open())
+  prove identical(closed, closed_trials(db, defect_id))
+  prove every trial in closed { trials.is_as_saved(db, trial) and is_closed(trial) }
+  outcomes = outcomes_of(db, user, closed)
+  agreed_count = outcomes.count(given => agreed_grade(given) is not none)
+  Overview {
+    open_count: all_trials.size - closed.size,
+    agreed_count,
+    disputed_count: closed.size - agreed_count,
+    findings: findings_for(defect_id, defect, outcomes),
+  }
+}
+
+// Returns the grades of each closed example.
+fn outcomes_of(db: State, user: User, closed: [Trial]) -> List<List<Grade>> {
+  spec are_closed = every trial in closed { trials.is_as_saved(db, trial) and is_closed(trial) }
+  claim result.size == closed.size
+  claim if are_closed {
+    result.count(given => agreed_grade(given) is not none)
+      == closed.count(trial => is_agreed(db, trial))
+  }
+
+  claim if are_closed {
+    every boundary: Boundary {
+      result.count(given => boundary.splits(given))
+        == closed.count(trial => is_split_now(db, trial, boundary))
+    }
+  }
+
+  closed.map(trial => results.visible_grades(db, user, trial))
+}
+
 fn findings_for(defect_id: Str, defect: Defect, outcomes: [List<Grade>]) -> List<Finding> {
   findings = Boundary.all.map(boundary => Finding {
     defect_id,
@@ -60,6 +132,7 @@ fn findings_for(defect_id: Str, defect: Defect, outcomes: [List<Grade>]) -> List
 fn worst_first(findings: [Finding]) -> List<Finding> {
   claim is_permutation(result, findings)
   claim every finding in findings { finding.split_count <= result[0].split_count }
+  claim is_ranked(result)
 
   findings.sorted_by(finding => (-finding.split_count, finding.closed_count))
 }
@@ -77,4 +150,58 @@ fn as_dispute(db: State, user: User, trial: Trial) -> Dispute? {
   reader = try access.vote_reader(db, user, trial.id)
   votes = results.shown_votes(db, user, reader, trial.wording_number())
   Dispute { example_id: trial.id, text: trial.example.text, votes }
+}
+
+// ## What the figures mean, in terms of the saved rows
+
+spec fn open_total(db: State, defect_id: Text) -> Int {
+  trials.of_defect(db, defect_id).count(trial => not is_closed(trial))
+}
+
+spec fn closed_trials(db: State, defect_id: Text) -> [Trial] {
+  trials.of_defect(db, defect_id).filter(trial => is_closed(trial))
+}
+
+spec fn agreed_total(db: State, defect_id: Text) -> Int {
+  closed_trials(db, defect_id).count(trial => is_agreed(db, trial))
+}
+
+spec fn disputed_total(db: State, defect_id: Text) -> Int {
+  closed_trials(db, defect_id).size - agreed_total(db, defect_id)
+}
+
+spec fn split_total(db: State, defect_id: Text, boundary: Boundary) -> Int {
+  closed_trials(db, defect_id).count(trial => is_split_now(db, trial, boundary))
+}
+
+spec fn is_true_finding(db: State, finding: Finding) -> Bool {
+  db.defects.row(finding.defect_id) is some(defect)
+    and finding.defect == defect.name
+    and finding.definitions == defect.wording.definitions
+    and finding.split_count == split_total(db, finding.defect_id, finding.boundary)
+    and finding.split_count > 0
+    and finding.closed_count == closed_trials(db, finding.defect_id).size
+}
+
+spec fn has_findings_of(db: State, defect_id: Text, findings: [Finding]) -> Bool {
+  every boundary: Boundary {
+    if split_total(db, defect_id, boundary) > 0 {
+      any finding in findings {
+        finding.defect_id == defect_id and finding.boundary == boundary
+      }
+    }
+  }
+}
+
+// More splits come first, and between equal counts, the larger share.
+spec fn is_ranked(findings: [Finding]) -> Bool {
+  every later in 0..findings.size {
+    every earlier in 0..later { not is_worse(findings[later], findings[earlier]) }
+  }
+}
+
+spec fn is_worse(a: Finding, b: Finding) -> Bool {
+  a.split_count > b.split_count
+    or (a.split_count == b.split_count
+      and a.split_count * b.closed_count > b.split_count * a.closed_count)
 }

@@ -2,6 +2,7 @@
 // away while the grades are hidden from her.
 import server/backend { User }
 import server/private_rows { Reader }
+import ../share/boundaries { Boundary }
 import ../share/grades { Grade, agreed_grade }
 import ./access
 import ./account
@@ -15,13 +16,36 @@ pub fn grades_under(db: State, reader: Reader, number: Int) -> List<Grade> {
     (every given in result { given == grade }) == are_all_for(db, reader.owner, number, grade)
   }
 
+  claim every grade: Grade {
+    result.has(grade) == is_any_for(db, reader.owner, number, grade)
+  }
+
   rows = db.votes.all().under((reader.owner, number)).to_list()
   prove every row in rows { row.0.0 == reader.owner and row.0.1 == number }
   prove every row in rows {
     identical(db.votes.row((reader.owner, number, row.0.2)), some(row.1))
   }
 
-  rows.map(((_, stored)) => stored.read(reader)?.grade else panic("a vote's owner is its example"))
+  given = rows.map(
+    ((_, stored)) => stored.read(reader)?.grade else panic("a vote's owner is its example")
+  )
+  prove every i in 0..rows.size {
+    rows[i].1.read(private_rows.read_as(reader.owner))?.grade == some(given[i])
+  }
+
+  prove every grader_id: Text {
+    if db.votes.row((reader.owner, number, grader_id)) is some(stored) {
+      any i in 0..rows.size { identical(rows[i].1, stored) }
+    }
+  }
+
+  prove every grader_id: Text {
+    if db.votes.row((reader.owner, number, grader_id)) is some(stored) {
+      stored.read(private_rows.read_as(reader.owner)) is some(vote) and given.has(vote.grade)
+    }
+  }
+
+  given
 }
 
 spec fn are_all_for(db: State, example_id: Text, number: Int, grade: Grade) -> Bool {
@@ -32,8 +56,42 @@ spec fn are_all_for(db: State, example_id: Text, number: Int, grade: Grade) -> B
   }
 }
 
+spec fn is_any_for(db: State, example_id: Text, number: Int, grade: Grade) -> Bool {
+  any grader_id: Text {
+    db.votes.row((example_id, number, grader_id)) is some(stored)
+      and stored.read(private_rows.read_as(example_id))?.grade == some(grade)
+  }
+}
+
+// Under that wording, the example has saved votes on both sides of the boundary.
+pub spec fn is_split(db: State, example_id: Text, number: Int, boundary: Boundary) -> Bool {
+  has_minor = is_any_for(db, example_id, number, :minor)
+  has_serious = is_any_for(db, example_id, number, :serious)
+  has_critical = is_any_for(db, example_id, number, :critical)
+  match boundary {
+    :minor_serious => has_minor and (has_serious or has_critical)
+    :serious_critical => has_critical and (has_minor or has_serious)
+  }
+}
+
+pub spec fn is_split_now(db: State, trial: Trial, boundary: Boundary) -> Bool {
+  is_split(db, trial.id, trial.defect.wording.number, boundary)
+}
+
+pub spec fn is_agreed(db: State, trial: Trial) -> Bool {
+  any grade: Grade { has_closed_in_agreement(db, trial.id, grade) }
+}
+
 // Returns the grades under the current wording, or an empty list while they're hidden.
 pub fn visible_grades(db: State, user: User, trial: Trial) -> List<Grade> {
+  claim if trials.is_as_saved(db, trial) and trials.is_closed(trial) {
+    (agreed_grade(result) is not none) == is_agreed(db, trial)
+  }
+
+  claim if trials.is_as_saved(db, trial) and trials.is_closed(trial) {
+    every boundary: Boundary { boundary.splits(result) == is_split_now(db, trial, boundary) }
+  }
+
   reader = access.vote_reader(db, user, trial.id) else return []
   grades_under(db, reader, trial.wording_number())
 }

@@ -19,6 +19,10 @@ pub spec fn is_as_saved(db: State, trial: Trial) -> Bool {
     and not trial.defect.is_archived
 }
 
+pub spec fn is_closed(trial: Trial) -> Bool {
+  trial.example.closed_under == trial.defect.wording.number
+}
+
 // Returns every trial, oldest first.
 pub fn all(db: State) -> List<Trial> { db.examples.all().keys().filter_map(id => find(db, id)) }
 
