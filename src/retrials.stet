@@ -4,7 +4,8 @@ import server/backend { User }
 import ../share/boundaries { Boundary }
 import ../share/grades { Grade }
 import ./access
-import ./results
+import ./results { is_split_now }
+import ./roles { Role }
 import ./state { Defect, State }
 import ./trials { Trial }
 
@@ -25,15 +26,42 @@ data Comparison { before: List<Grade>, now: List<Grade> }
 
 // Returns the defects that have been rewritten, with the latest rewrite first.
 export query list(user: User, db: State) -> List<Retrial> {
+  claim succeeds == (user.role >= Role.chief.rank())
+  claim if succeeds {
+    every retrial in result { is_true_retrial(db, retrial) }
+  }
+
+  claim if succeeds {
+    result.map(retrial => retrial.defect_id) == latest_rewritten_first(db).map(((id, _)) => id)
+  }
+
   access.check_may_see_report(user)
+  latest_rewritten_first(db).map(((id, defect)) => retrial_of(db, user, id, defect))
+}
+
+fn latest_rewritten_first(db: State) -> List<(Text, Defect)> {
+  claim is_permutation(
+    result,
+    access.defects(db).filter(((_, defect)) => defect.wording.number > 1),
+  )
+  claim every i in 1..result.size {
+    result[i - 1].1.wording.written >= result[i].1.wording.written
+  }
+
   rewritten = access.defects(db).filter(((_, defect)) => defect.wording.number > 1)
-  latest_first = rewritten.sorted_by(((_, defect)) => defect.wording.written).reversed()
-  latest_first.map(((id, defect)) => retrial_of(db, user, id, defect))
+  rewritten.sorted_by(((_, defect)) => defect.wording.written).reversed()
 }
 
 fn retrial_of(db: State, user: User, defect_id: Str, defect: Defect) -> Retrial {
+  claim result.defect_id == defect_id
+  claim if identical(db.defects.row(defect_id), some(defect))
+      and defect.wording.number > 1
+      and not defect.is_archived {
+    is_true_retrial(db, result)
+  }
+
   all_trials = trials.of_defect(db, defect_id)
-  comparisons = all_trials.filter_map(trial => compare(db, user, trial))
+  comparisons = compare_all(db, user, all_trials)
   Retrial {
     defect_id,
     defect: defect.name,
@@ -48,11 +76,51 @@ fn retrial_of(db: State, user: User, defect_id: Str, defect: Defect) -> Retrial 
   }
 }
 
+fn compare_all(db: State, user: User, all_trials: [Trial]) -> List<Comparison> {
+  spec are_saved = every trial in all_trials { trials.is_as_saved(db, trial) }
+  claim if are_saved {
+    result.size == all_trials.count(trial => is_retried(db, trial))
+  }
+
+  claim if are_saved {
+    every boundary: Boundary {
+      result.count(comparison => boundary.splits(comparison.before))
+        == all_trials.count(trial => is_retried(db, trial) and was_split(db, trial, boundary))
+    }
+  }
+
+  claim if are_saved {
+    every boundary: Boundary {
+      result.count(comparison => boundary.splits(comparison.now))
+        == all_trials.count(trial => is_retried(db, trial) and is_split_now(db, trial, boundary))
+    }
+  }
+
+  all_trials.filter_map(trial => compare(db, user, trial))
+}
+
 // This skips a wording that was replaced before it had three grades, as one with a typo might be.
 fn compare(db: State, user: User, trial: Trial) -> Comparison? {
+  claim if trials.is_as_saved(db, trial) { (result is not none) == is_retried(db, trial) }
+  claim if trials.is_as_saved(db, trial) and result is some(comparison) {
+    every boundary: Boundary {
+      boundary.splits(comparison.before) == was_split(db, trial, boundary)
+    }
+  }
+
+  claim if trials.is_as_saved(db, trial) and result is some(comparison) {
+    every boundary: Boundary {
+      boundary.splits(comparison.now) == is_split_now(db, trial, boundary)
+    }
+  }
+
   if trial.is_open() { return none }
   reader = try access.vote_reader(db, user, trial.id)
   for number in reverse 1..trial.wording_number() {
+    invariant every later in number..trial.wording_number() {
+      not has_three_votes(db, trial, later)
+    }
+
     before = results.grades_under(db, reader, number)
     if before.size >= 3 {
       return Comparison { before, now: results.grades_under(db, reader, trial.wording_number()) }
@@ -60,4 +128,48 @@ fn compare(db: State, user: User, trial: Trial) -> Comparison? {
   }
 
   none
+}
+
+// ## What the figures mean, in terms of the saved rows
+
+spec fn is_true_retrial(db: State, retrial: Retrial) -> Bool {
+  all_trials = trials.of_defect(db, retrial.defect_id)
+  db.defects.row(retrial.defect_id) is some(defect)
+    and not defect.is_archived
+    and defect.wording.number > 1
+    and retrial.defect == defect.name
+    and retrial.wording_number == defect.wording.number
+    and retrial.compared_count == all_trials.count(trial => is_retried(db, trial))
+    and retrial.open_count == all_trials.count(trial => not trials.is_closed(trial))
+    and retrial.shifts.size == 2
+    and is_true_shift(db, all_trials, :minor_serious, retrial.shifts[0])
+    and is_true_shift(db, all_trials, :serious_critical, retrial.shifts[1])
+}
+
+// Both counts are of the same examples.
+spec fn is_true_shift(db: State, all_trials: [Trial], boundary: Boundary, shift: Shift) -> Bool {
+  shift.boundary == boundary
+    and shift.before
+      == all_trials.count(trial => is_retried(db, trial) and was_split(db, trial, boundary))
+    and shift.now
+      == all_trials.count(trial => is_retried(db, trial) and is_split_now(db, trial, boundary))
+}
+
+spec fn is_retried(db: State, trial: Trial) -> Bool {
+  trials.is_closed(trial)
+    and any number in 1..trial.defect.wording.number { has_three_votes(db, trial, number) }
+}
+
+// The boundary split it under the last earlier wording under which it had three grades.
+spec fn was_split(db: State, trial: Trial, boundary: Boundary) -> Bool {
+  current = trial.defect.wording.number
+  any number in 1..current {
+    has_three_votes(db, trial, number)
+      and (every later in number + 1..current { not has_three_votes(db, trial, later) })
+      and results.is_split(db, trial.id, number, boundary)
+  }
+}
+
+spec fn has_three_votes(db: State, trial: Trial, number: Int) -> Bool {
+  db.votes.count_in(:under((trial.id, number))) >= 3
 }
