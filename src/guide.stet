@@ -74,7 +74,7 @@ spec fn illustrates(db: State, defect_id: Text, example_id: Text, grade: Grade) 
     and results.has_closed_in_agreement(db, example_id, grade)
 }
 
-fn entry_for(db: State, user: User, id: Str, defect: Defect) -> Entry {
+pub fn entry_for(db: State, user: User, id: Str, defect: Defect) -> Entry {
   claim result.id == id
   claim if identical(db.defects.row(id), some(defect)) and not defect.is_archived {
     is_true_entry(db, result)
@@ -90,14 +90,16 @@ fn entry_for(db: State, user: User, id: Str, defect: Defect) -> Entry {
   }
 }
 
-fn illustrations_of(db: State, user: User, defect_id: Str) -> List<Illustration> {
+pub fn illustrations_of(db: State, user: User, defect_id: Str) -> List<Illustration> {
   claim every shown in result { is_true_illustration(db, defect_id, shown) }
   claim has_every_illustration(db, defect_id, result)
 
-  trials.of_defect(db, defect_id).filter_map(trial => as_illustration(db, user, trial))
+  // secrecy.stet's proof can follow this in two steps, but not as one `filter_map`.
+  candidates = trials.of_defect(db, defect_id).map(trial => as_illustration(db, user, trial))
+  candidates.filter_map(candidate => candidate)
 }
 
-fn as_illustration(db: State, user: User, trial: Trial) -> Illustration? {
+pub fn as_illustration(db: State, user: User, trial: Trial) -> Illustration? {
   claim if trials.is_as_saved(db, trial) {
     if result is some(shown) {
       shown.example_id == trial.id and is_true_illustration(db, trial.example.defect_id, shown)

@@ -6,9 +6,12 @@ import ./state { State }
 import ./trials { Trial }
 
 // Those that are nearest to closing come first, and then the oldest.
-fn waiting_for(db: State, user: User) -> List<Trial> {
+pub fn waiting_for(db: State, user: User) -> List<Trial> {
   gradable = trials.all(db).filter(trial => access.grading_refusal(db, user, trial) is none)
-  gradable.sorted_by(trial => trial.defect.panel - trial.vote_count(db))
+
+  // The votes are counted before the sort, which lets secrecy.stet's proof follow it.
+  with_shortfalls = gradable.map(trial => (trial.defect.panel - trial.vote_count(db), copy trial))
+  with_shortfalls.sorted_by(((shortfall, _)) => shortfall).map(((_, trial)) => trial)
 }
 
 export query list(user: User, db: State) -> List<Summary> {

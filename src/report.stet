@@ -72,7 +72,7 @@ export query overview(user: User, db: State) -> Overview {
 }
 
 // Returns the figures for one defect.
-fn tally_of(db: State, user: User, defect_id: Str, defect: Defect) -> Overview {
+pub fn tally_of(db: State, user: User, defect_id: Str, defect: Defect) -> Overview {
   claim result.open_count == open_total(db, defect_id)
   claim result.agreed_count == agreed_total(db, defect_id)
   claim result.disputed_count == disputed_total(db, defect_id)
@@ -145,7 +145,7 @@ export query disputes(user: User, db: State, defect_id: Text) -> List<Dispute> {
   trials.of_defect(db, defect_id).filter_map(trial => as_dispute(db, user, trial))
 }
 
-fn as_dispute(db: State, user: User, trial: Trial) -> Dispute? {
+pub fn as_dispute(db: State, user: User, trial: Trial) -> Dispute? {
   if trial.is_open() or results.illustrated_grade(db, user, trial) is not none { return none }
   reader = try access.vote_reader(db, user, trial.id)
   votes = results.shown_votes(db, user, reader, trial.wording_number())

@@ -1,13 +1,37 @@
 // What an example's grades come to. Each of these takes the user or her Reader, so it gives nothing
 // away while the grades are hidden from her.
 import server/backend { User }
-import server/private_rows { Reader }
+import server/private_rows { Private, Reader }
 import ../share/boundaries { Boundary }
 import ../share/grades { Grade, agreed_grade }
 import ./access
 import ./account
-import ./state { State }
+import ./state { State, Vote }
 import ./trials { Trial }
+
+// Returns an example's votes under one wording, still sealed.
+pub fn rows_under(
+  db: State,
+  example_id: Str,
+  number: Int,
+) -> List<((Text, Int, Text), Private<Vote>)> {
+  claim result.size == db.votes.count_in(:under((example_id, number)))
+  claim every row in result {
+    row.0.0 == example_id
+      and row.0.1 == number
+      and identical(db.votes.row((example_id, number, row.0.2)), some(row.1))
+  }
+
+  claim every grader_id: Text {
+    if db.votes.row((example_id, number, grader_id)) is some(stored) {
+      any row in result { row.0.2 == grader_id and identical(row.1, stored) }
+    }
+  }
+
+  claim result.strictly_sorted((a, b) => a.0.2 < b.0.2)
+
+  db.votes.all().under((example_id, number)).to_list()
+}
 
 // Returns the grades that an example was given under one wording.
 pub fn grades_under(db: State, reader: Reader, number: Int) -> List<Grade> {
@@ -20,24 +44,10 @@ pub fn grades_under(db: State, reader: Reader, number: Int) -> List<Grade> {
     result.has(grade) == is_any_for(db, reader.owner, number, grade)
   }
 
-  rows = db.votes.all().under((reader.owner, number)).to_list()
-  prove every row in rows { row.0.0 == reader.owner and row.0.1 == number }
-  prove every row in rows {
-    identical(db.votes.row((reader.owner, number, row.0.2)), some(row.1))
-  }
-
+  rows = rows_under(db, reader.owner, number)
   given = rows.map(
     ((_, stored)) => stored.read(reader)?.grade else panic("a vote's owner is its example")
   )
-  prove every i in 0..rows.size {
-    rows[i].1.read(private_rows.read_as(reader.owner))?.grade == some(given[i])
-  }
-
-  prove every grader_id: Text {
-    if db.votes.row((reader.owner, number, grader_id)) is some(stored) {
-      any i in 0..rows.size { identical(rows[i].1, stored) }
-    }
-  }
 
   prove every grader_id: Text {
     if db.votes.row((reader.owner, number, grader_id)) is some(stored) {
@@ -140,8 +150,7 @@ pub fn in_full(db: State, user: User, trial: Trial) -> Results? {
 }
 
 pub fn shown_votes(db: State, user: User, reader: Reader, number: Int) -> List<ShownVote> {
-  votes = db.votes.all().under((reader.owner, number)).map(row => {
-    ((_, _, grader_id), stored) = (row.key(), row.value())
+  votes = rows_under(db, reader.owner, number).map((((_, _, grader_id), stored)) => {
     vote = stored.read(reader) else panic("a vote's owner is its example")
     grader = account.name_of(db, grader_id)
     ShownVote {

@@ -22,7 +22,7 @@ pub data Retrial {
 }
 
 // One example's grades under an earlier wording, and under the current one.
-data Comparison { before: List<Grade>, now: List<Grade> }
+pub data Comparison { before: List<Grade>, now: List<Grade> }
 
 // Returns the defects that have been rewritten, with the latest rewrite first.
 export query list(user: User, db: State) -> List<Retrial> {
@@ -39,7 +39,7 @@ export query list(user: User, db: State) -> List<Retrial> {
   latest_rewritten_first(db).map(((id, defect)) => retrial_of(db, user, id, defect))
 }
 
-fn latest_rewritten_first(db: State) -> List<(Text, Defect)> {
+pub fn latest_rewritten_first(db: State) -> List<(Text, Defect)> {
   claim is_permutation(
     result,
     access.defects(db).filter(((_, defect)) => defect.wording.number > 1),
@@ -52,7 +52,7 @@ fn latest_rewritten_first(db: State) -> List<(Text, Defect)> {
   rewritten.sorted_by(((_, defect)) => defect.wording.written).reversed()
 }
 
-fn retrial_of(db: State, user: User, defect_id: Str, defect: Defect) -> Retrial {
+pub fn retrial_of(db: State, user: User, defect_id: Str, defect: Defect) -> Retrial {
   claim result.defect_id == defect_id
   claim if identical(db.defects.row(defect_id), some(defect))
       and defect.wording.number > 1
@@ -99,8 +99,7 @@ fn compare_all(db: State, user: User, all_trials: [Trial]) -> List<Comparison> {
   all_trials.filter_map(trial => compare(db, user, trial))
 }
 
-// This skips a wording that was replaced before it had three grades, as one with a typo might be.
-fn compare(db: State, user: User, trial: Trial) -> Comparison? {
+pub fn compare(db: State, user: User, trial: Trial) -> Comparison? {
   claim if trials.is_as_saved(db, trial) { (result is not none) == is_retried(db, trial) }
   claim if trials.is_as_saved(db, trial) and result is some(comparison) {
     every boundary: Boundary {
@@ -116,15 +115,21 @@ fn compare(db: State, user: User, trial: Trial) -> Comparison? {
 
   if trial.is_open() { return none }
   reader = try access.vote_reader(db, user, trial.id)
-  for number in reverse 1..trial.wording_number() {
-    invariant every later in number..trial.wording_number() {
-      not has_three_votes(db, trial, later)
-    }
+  earlier = try last_tried_number(db, trial)
+  Comparison {
+    before: results.grades_under(db, reader, earlier),
+    now: results.grades_under(db, reader, trial.wording_number()),
+  }
+}
 
-    before = results.grades_under(db, reader, number)
-    if before.size >= 3 {
-      return Comparison { before, now: results.grades_under(db, reader, trial.wording_number()) }
-    }
+// This skips a wording that was replaced before it had three grades, as one with a typo might be.
+pub fn last_tried_number(db: State, trial: Trial) -> Int? {
+  spec current = trial.defect.wording.number
+  claim if result is some(number) { 1 <= number < current and has_three_votes(db, trial, number) }
+  claim every later in (result else 0) + 1..current { not has_three_votes(db, trial, later) }
+
+  for number in reverse 1..trial.wording_number() {
+    if db.votes.count_under((trial.id, number)) >= 3 { return number }
   }
 
   none

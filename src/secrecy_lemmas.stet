@@ -1,0 +1,319 @@
+// The steps of secrecy.stet's proof. Each says that one function gives the same result in both
+// States, from the stored votes up to the queries.
+part of secrecy
+
+proof fn same_rows(a: State, b: State, user: User, id: Text, number: Int) {
+  require look_alike(a, b, user.id), may_see(a, user.id, id)
+  claim identical(results.rows_under(a, id, number), results.rows_under(b, id, number))
+
+  same_members_sorted(
+    results.rows_under(a, id, number),
+    results.rows_under(b, id, number),
+    (x, y) => x.0.2 < y.0.2,
+  )
+}
+
+proof fn same_grades(a: State, b: State, user: User, reader: Reader, number: Int) {
+  require look_alike(a, b, user.id), may_see(a, user.id, reader.owner)
+  claim if results.grades_under(a, reader, number) returns x
+      and results.grades_under(b, reader, number) returns y {
+    identical(x, y)
+  }
+
+  same_rows(a, b, user, reader.owner, number)
+}
+
+proof fn same_votes(a: State, b: State, user: User, reader: Reader, number: Int) {
+  require look_alike(a, b, user.id), may_see(a, user.id, reader.owner)
+  claim if results.shown_votes(a, user, reader, number) returns x
+      and results.shown_votes(b, user, reader, number) returns y {
+    identical(x, y)
+  }
+
+  same_rows(a, b, user, reader.owner, number)
+}
+
+proof fn same_visible(a: State, b: State, user: User, trial: Trial) {
+  require look_alike(a, b, user.id)
+  claim if results.visible_grades(a, user, trial) returns x
+      and results.visible_grades(b, user, trial) returns y {
+    identical(x, y)
+  }
+
+  if access.vote_reader(a, user, trial.id) is some(reader) {
+    same_grades(a, b, user, reader, trial.wording_number())
+  }
+}
+
+proof fn same_results(a: State, b: State, user: User, trial: Trial) {
+  require look_alike(a, b, user.id)
+  claim if results.in_full(a, user, trial) returns x and results.in_full(b, user, trial) returns y {
+    identical(x, y)
+  }
+
+  if access.vote_reader(a, user, trial.id) is some(reader) {
+    prove every number: Int {
+      if results.shown_votes(a, user, reader, number) returns x
+          and results.shown_votes(b, user, reader, number) returns y {
+        identical(x, y)
+      }
+    } by {
+      same_votes(a, b, user, reader, number)
+    }
+  }
+}
+
+// ## Examples and the queue
+
+proof fn same_summaries(a: State, b: State, user: User) {
+  require look_alike(a, b, user.id)
+  claim every trial: Trial {
+    if examples.summary_of(a, user, trial) returns x
+        and examples.summary_of(b, user, trial) returns y {
+      identical(x, y)
+    }
+  } by {
+    same_visible(a, b, user, trial)
+  }
+}
+
+proof fn same_examples(a: State, b: State, user: User) {
+  require look_alike(a, b, user.id)
+  claim if examples.list(user, a) returns x and examples.list(user, b) returns y { identical(x, y) }
+
+  same_summaries(a, b, user)
+}
+
+proof fn same_examples_of(a: State, b: State, user: User, id: Text) {
+  require look_alike(a, b, user.id)
+  claim if examples.of_defect(user, a, id) returns x and examples.of_defect(user, b, id) returns y {
+    identical(x, y)
+  }
+
+  same_summaries(a, b, user)
+}
+
+proof fn same_example(a: State, b: State, user: User, id: Text) {
+  require look_alike(a, b, user.id)
+  claim if examples.one(user, a, id) returns x and examples.one(user, b, id) returns y {
+    identical(x, y)
+  }
+
+  same_summaries(a, b, user)
+  if trials.find(a, id) is some(trial) { same_results(a, b, user, trial) }
+}
+
+proof fn same_waiting(a: State, b: State, user: User) {
+  require look_alike(a, b, user.id)
+  claim if queue.waiting_for(a, user) returns x and queue.waiting_for(b, user) returns y {
+    identical(x, y)
+  }
+
+  filter_same(
+    trials.all(a),
+    trial => access.grading_refusal(a, user, trial) is none,
+    trial => access.grading_refusal(b, user, trial) is none,
+  )
+  prove every trial: Trial { trial.vote_count(a) == trial.vote_count(b) }
+}
+
+proof fn same_queue(a: State, b: State, user: User) {
+  require look_alike(a, b, user.id)
+  claim if queue.list(user, a) returns x and queue.list(user, b) returns y { identical(x, y) }
+
+  same_waiting(a, b, user)
+  same_summaries(a, b, user)
+}
+
+// ## The guide
+
+proof fn same_illustration(a: State, b: State, user: User, trial: Trial) {
+  require look_alike(a, b, user.id)
+  claim if guide.as_illustration(a, user, trial) returns x
+      and guide.as_illustration(b, user, trial) returns y {
+    identical(x, y)
+  }
+
+  same_visible(a, b, user, trial)
+}
+
+proof fn same_illustrations(a: State, b: State, user: User, id: Text) {
+  require look_alike(a, b, user.id)
+  claim if guide.illustrations_of(a, user, id) returns x
+      and guide.illustrations_of(b, user, id) returns y {
+    identical(x, y)
+  }
+
+  prove every trial: Trial {
+    if guide.as_illustration(a, user, trial) returns x
+        and guide.as_illustration(b, user, trial) returns y {
+      identical(x, y)
+    }
+  } by {
+    same_illustration(a, b, user, trial)
+  }
+}
+
+proof fn same_entry(a: State, b: State, user: User, id: Text, defect: Defect) {
+  require look_alike(a, b, user.id)
+  claim if guide.entry_for(a, user, id, defect) returns x
+      and guide.entry_for(b, user, id, defect) returns y {
+    identical(x, y)
+  }
+
+  same_illustrations(a, b, user, id)
+}
+
+proof fn same_entry_by_id(a: State, b: State, user: User, id: Text) {
+  require look_alike(a, b, user.id)
+  claim if guide.entry(user, a, id) returns x and guide.entry(user, b, id) returns y {
+    identical(x, y)
+  }
+
+  if a.defects.row(id) is some(defect) { same_entry(a, b, user, id, defect) }
+}
+
+proof fn same_entries(a: State, b: State, user: User) {
+  require look_alike(a, b, user.id)
+  claim if guide.entries(user, a) returns x and guide.entries(user, b) returns y { identical(x, y) }
+
+  prove every (id, defect) in access.defects(a) {
+    if guide.entry_for(a, user, id, defect) returns x
+        and guide.entry_for(b, user, id, defect) returns y {
+      identical(x, y)
+    }
+  } by {
+    same_entry(a, b, user, id, defect)
+  }
+}
+
+// ## The chief's figures
+
+proof fn same_tally(a: State, b: State, user: User, id: Text, defect: Defect) {
+  require look_alike(a, b, user.id)
+  claim if report.tally_of(a, user, id, defect) returns x
+      and report.tally_of(b, user, id, defect) returns y {
+    identical(x, y)
+  }
+
+  prove every trial: Trial {
+    if results.visible_grades(a, user, trial) returns x
+        and results.visible_grades(b, user, trial) returns y {
+      identical(x, y)
+    }
+  } by {
+    same_visible(a, b, user, trial)
+  }
+}
+
+proof fn same_overview(a: State, b: State, user: User) {
+  require look_alike(a, b, user.id)
+  claim if report.overview(user, a) returns x and report.overview(user, b) returns y {
+    identical(x, y)
+  }
+
+  prove every (id, defect) in access.defects(a) {
+    if report.tally_of(a, user, id, defect) returns x
+        and report.tally_of(b, user, id, defect) returns y {
+      identical(x, y)
+    }
+  } by {
+    same_tally(a, b, user, id, defect)
+  }
+}
+
+proof fn same_dispute(a: State, b: State, user: User, trial: Trial) {
+  require look_alike(a, b, user.id)
+  claim if report.as_dispute(a, user, trial) returns x
+      and report.as_dispute(b, user, trial) returns y {
+    identical(x, y)
+  }
+
+  same_visible(a, b, user, trial)
+  if access.vote_reader(a, user, trial.id) is some(reader) {
+    same_votes(a, b, user, reader, trial.wording_number())
+  }
+}
+
+proof fn same_disputes(a: State, b: State, user: User, id: Text) {
+  require look_alike(a, b, user.id)
+  claim if report.disputes(user, a, id) returns x and report.disputes(user, b, id) returns y {
+    identical(x, y)
+  }
+
+  if report.disputes(user, a, id) returns _ and report.disputes(user, b, id) returns _ {
+    prove every trial in trials.of_defect(a, id) {
+      identical(report.as_dispute(a, user, trial), report.as_dispute(b, user, trial))
+    } by {
+      same_dispute(a, b, user, trial)
+    }
+
+    filter_map_same(
+      trials.of_defect(a, id),
+      trial => report.as_dispute(a, user, trial),
+      trial => report.as_dispute(b, user, trial),
+    )
+  }
+}
+
+proof fn same_comparison(a: State, b: State, user: User, trial: Trial) {
+  require look_alike(a, b, user.id)
+  claim if retrials.compare(a, user, trial) returns x
+      and retrials.compare(b, user, trial) returns y {
+    identical(x, y)
+  }
+
+  if access.vote_reader(a, user, trial.id) is some(reader) {
+    prove every number: Int {
+      if results.grades_under(a, reader, number) returns x
+          and results.grades_under(b, reader, number) returns y {
+        identical(x, y)
+      }
+    } by {
+      same_grades(a, b, user, reader, number)
+    }
+  }
+}
+
+proof fn same_retrial(a: State, b: State, user: User, id: Text, defect: Defect) {
+  require look_alike(a, b, user.id)
+  claim if retrials.retrial_of(a, user, id, defect) returns x
+      and retrials.retrial_of(b, user, id, defect) returns y {
+    identical(x, y)
+  }
+
+  if retrials.retrial_of(a, user, id, defect) returns _
+      and retrials.retrial_of(b, user, id, defect) returns _ {
+    prove identical(trials.of_defect(a, id), trials.of_defect(b, id))
+    prove every trial in trials.of_defect(a, id) {
+      identical(retrials.compare(a, user, trial), retrials.compare(b, user, trial))
+    } by {
+      same_comparison(a, b, user, trial)
+    }
+
+    filter_map_same(
+      trials.of_defect(a, id),
+      trial => retrials.compare(a, user, trial),
+      trial => retrials.compare(b, user, trial),
+    )
+  }
+}
+
+proof fn same_retrials(a: State, b: State, user: User) {
+  require look_alike(a, b, user.id)
+  claim if retrials.list(user, a) returns x and retrials.list(user, b) returns y { identical(x, y) }
+
+  prove every (id, defect) in retrials.latest_rewritten_first(a) {
+    if retrials.retrial_of(a, user, id, defect) returns x
+        and retrials.retrial_of(b, user, id, defect) returns y {
+      identical(x, y)
+    }
+  } by {
+    same_retrial(a, b, user, id, defect)
+  }
+}
+
+proof fn filter_map_same<T: Exact, U: Exact + Owned>(xs: [T], f: fn(T) -> U?, g: fn(T) -> U?) {
+  require every x in xs { identical(f(x), g(x)) }
+  claim identical(xs.filter_map(f), xs.filter_map(g))
+}
