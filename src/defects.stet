@@ -29,6 +29,10 @@ export mutation load_sample(_chief: Staff, edit db: State, edit tx: Tx) {
     fail calls.invalid("The sample can only be loaded into an empty guide.")
   }
 
+  insert_sample(edit db, edit tx)
+}
+
+fn insert_sample(edit db: State, edit tx: Tx) {
   for sample in sample_defects {
     defect_id = insert_defect(edit db, edit tx, Settings { name: sample.name }, sample.definitions)
     for text in sample.examples {
@@ -51,8 +55,12 @@ export mutation configure(
   defect = access.defect(db, id)
   settings = change.over(Settings { name: defect.name, panel: defect.panel })
   check_name_is_free(db, id, settings.name)
+  if settings.panel < defect.panel {
+    full = trials.full_at(db, id, settings.panel)
+    trials.close_all(edit db.examples, full)
+  }
+
   db.defects.put(id, Defect { ..defect, name: settings.name, panel: settings.panel })
-  if settings.panel < defect.panel { trials.close_all_full(edit db, id) }
   settings
 }
 

@@ -2,18 +2,24 @@
 // States that differ only in those. Nothing calls this code.
 part secrecy_lemmas
 
-import server/backend { User }
+import calls { Edit, Seen }
+import server/backend { Staff, Tx, User }
 import server/private_rows { Private, Reader }
+import ../share/grades { Definitions, Grade, Panel }
 import ./access
 import ./account
 import ./archive
+import ./corrections
+import ./defects { Settings }
 import ./examples
+import ./grading { Question }
 import ./guide
 import ./queue
 import ./report
 import ./results
 import ./retrials
-import ./state { Defect, State, Vote }
+import ./rewrites
+import ./state { Defect, ExampleText, Reason, State, Vote }
 import ./trials { Trial }
 
 // This doesn't call access.stet, or a mistake there would change the rule along with the code.
@@ -141,4 +147,91 @@ pub fn hidden_votes_change_no_reply(a: State, b: State, user: User, asked: Query
 fn are_alike<T, E>(a: State, b: State, ask: fn(State) -> T fails E) -> ProofOnly<Bool> {
   (first, second) = (outcome(() => ask(a)), outcome(() => ask(b)))
   proof_only(identical(first, second))
+}
+
+// ## Mutations
+
+// Every mutation of the guide, the examples or the votes. Add a case for each new one.
+pub type Mutation =
+  | add_example(defect_id: Text, text: ExampleText)
+  | give(seen: Seen<Question>, grade: Grade, reason: Reason)
+  | correct(id: Text, change: Edit<ExampleText>)
+  | withdraw(seen: Seen<Question>)
+
+// Those that take `Staff`.
+pub type ChiefMutation =
+  | add_defect(settings: Settings, definitions: Definitions)
+  | load_sample
+  | configure(id: Text, change: Edit<Settings>)
+  | publish(id: Text, change: Edit<Definitions>)
+  | set_archived(id: Text, is_archived: Bool)
+
+// Two States, and who makes a change to each.
+pub data Twins { a: State, b: State, user_id: Text, tx: Tx }
+
+pub fn hidden_votes_change_no_write(twins: Twins, user: User, sent: Mutation) -> ProofOnly<Bool>
+    fails nothing {
+  proved require look_alike(twins.a, twins.b, user.id) and twins.user_id == user.id
+  claim result
+
+  match sent {
+    :add_example(defect_id, text) =>
+      twins.act_alike((db, tx) => examples.add(user, edit db, edit tx, defect_id, text))
+    :give(seen, grade, reason) =>
+      twins.act_alike((db, _) => grading.give(user, edit db, seen, grade, reason))
+    :correct(id, change) =>
+      twins.act_alike((db, _) => corrections.correct(user, edit db, id, change))
+    :withdraw(seen) => twins.act_alike((db, _) => corrections.withdraw(user, edit db, seen))
+  }
+}
+
+pub fn hidden_votes_change_no_chief_write(
+  twins: Twins,
+  chief: Staff,
+  sent: ChiefMutation,
+) -> ProofOnly<Bool> fails nothing {
+  proved require look_alike(twins.a, twins.b, chief.id) and twins.user_id == chief.id
+  claim result
+
+  match sent {
+    :add_defect(settings, definitions) =>
+      twins.act_alike((db, tx) => defects.add(chief, edit db, edit tx, settings, definitions))
+    :load_sample => {
+      if twins.a.defects.size() == 0 { return proof_only(true) }  // There are no votes to hide yet.
+      twins.act_alike((db, tx) => defects.load_sample(chief, edit db, edit tx))
+    }
+    :configure(id, change) => {
+      proof same_full(twins.a, twins.b, chief.id, id)
+      twins.act_alike((db, _) => defects.configure(chief, edit db, id, change))
+    }
+    :publish(id, change) =>
+      twins.act_alike((db, tx) => rewrites.publish(chief, edit db, edit tx, id, change))
+    :set_archived(id, is_archived) =>
+      twins.act_alike((db, _) => archive.set_archived(chief, edit db, id, is_archived))
+  }
+}
+
+// She gets the same reply or refusal from both. They go on looking alike to her, unless she may now
+// see a vote that differs, so her later calls tell her nothing either.
+fn Twins.act_alike<T, E>(self, write: fn(edit State, edit Tx) -> T fails E) -> ProofOnly<Bool> {
+  (first, next_a, _) = after_write(copy @a, copy @tx, write)
+  (second, next_b, _) = after_write(copy @b, copy @tx, write)
+  proof_only(
+    identical(first, second)
+      and share_public_facts(next_a, next_b, @user_id)
+      and every key: (Text, Int, Text) {
+        if identical(@a.votes.row(key), @b.votes.row(key)) {
+          identical(next_a.votes.row(key), next_b.votes.row(key))
+        }
+      }
+  )
+}
+
+fn after_write<T, E>(
+  take db: State,
+  take tx: Tx,
+  write: fn(edit State, edit Tx) -> T fails E,
+) -> (Outcome<T, E>, State, Tx) {
+  reply = outcome(() => write(edit db, edit tx))
+  (reply, db, tx)
 }

@@ -313,6 +313,25 @@ proof fn same_retrials(a: State, b: State, user: User) {
   }
 }
 
+// ## Mutations
+
+proof fn same_full(a: State, b: State, user_id: Text, id: Text) {
+  require look_alike(a, b, user_id)
+  claim every panel: Panel {
+    if trials.full_at(a, id, panel) returns x and trials.full_at(b, id, panel) returns y {
+      identical(x, y)
+    }
+  } by {
+    if trials.of_defect(a, id) returns all_trials {
+      filter_same(
+        all_trials,
+        trial => trials.fills(a, trial.id, panel),
+        trial => trials.fills(b, trial.id, panel),
+      )
+    }
+  }
+}
+
 proof fn filter_map_same<T: Exact, U: Exact + Owned>(xs: [T], f: fn(T) -> U?, g: fn(T) -> U?) {
   require every x in xs { identical(f(x), g(x)) }
   claim identical(xs.filter_map(f), xs.filter_map(g))

@@ -1,6 +1,10 @@
 // A trial is an example under its defect's current wording. Nothing here looks inside a vote, so
 // anyone may know all of it.
-import ./state { Defect, Example, State }
+import server/store
+import ../share/grades { Panel }
+import ./state { Defect, Example, ExampleIndexes, State }
+
+pub type Examples = store.Table<Text, Example, store.InMemory, ExampleIndexes>
 
 pub data Trial { id: Text, example: Example, defect: Defect }
 
@@ -70,44 +74,47 @@ pub fn Trial.has_vote_by(self, db: State, user_id: Str) -> Bool {
 // Whether the votes agree makes no difference. If it did, an example that stayed open would tell
 // everyone that they don't.
 pub fn Trial.close_if_full(self, edit db: State) {
-  if @is_open() and @vote_count(db) >= @defect.panel {
-    db.examples.put(@id, Example { ..@example, closed_under: @wording_number() })
-  }
+  if @is_open() and @vote_count(db) >= @defect.panel { db.examples.put(@id, @closed_example()) }
 }
 
-pub fn close_all_full(edit db: State, defect_id: Str) {
+// Returns a defect's open examples that already have enough votes for this panel.
+pub fn full_at(db: State, defect_id: Str, panel: Panel) -> List<Trial> {
+  claim identical(result, of_defect(db, defect_id).filter(trial => fills(db, trial.id, panel)))
+  claim every trial in result {
+    is_as_saved(db, trial) and trial.example.defect_id == defect_id and fills(db, trial.id, panel)
+  }
+
   claim every id: Text {
-    if (old db).examples.row(id)?.defect_id == some(defect_id) { not is_overdue(db, id) }
-  }
-
-  spec start = db
-  ids = db.examples.all_with_key(it => it.defect, defect_id).keys()
-  for done, id in ids {
-    invariant every i in 0..done { not is_overdue(db, ids[i]) }
-    invariant every key: Text {
-      is_unchanged_or_closed(start, defect_id, key, db.examples.row(key))
+    if is_current_example(db, defect_id, id) and fills(db, id, panel) {
+      any trial in result { trial.id == id }
     }
-
-    if find(db, id) is some(trial) { trial.close_if_full(edit db) }
   }
+
+  of_defect(db, defect_id).filter(trial => trial.is_open() and trial.vote_count(db) >= panel)
 }
 
-// Its panel is full, and yet it's open.
-spec fn is_overdue(db: State, id: Text) -> Bool {
+pub spec fn fills(db: State, id: Text, panel: Int) -> Bool {
   db.examples.row(id) is some(example)
     and db.defects.row(example.defect_id) is some(defect)
-    and not example.is_withdrawn
-    and not defect.is_archived
     and example.closed_under != defect.wording.number
-    and db.votes.count_in(:under((id, defect.wording.number))) >= defect.panel
+    and db.votes.count_in(:under((id, defect.wording.number))) >= panel
 }
 
-// This is all that the loop above does to an example, which the proofs of `State.rules` rely on.
-spec fn is_unchanged_or_closed(start: State, defect_id: Text, id: Text, now: Example?) -> Bool {
-  identical(now, start.examples.row(id))
-    or (start.examples.row(id) is some(example)
-      and start.defects.row(example.defect_id) is some(defect)
-      and start.votes.count_in(:under((id, defect.wording.number))) >= defect.panel
-      and example.defect_id == defect_id
-      and identical(now, some(Example { ..example, closed_under: defect.wording.number })))
+// This is given no votes, so it closes the same examples whatever their grades are.
+pub fn close_all(edit examples: Examples, full: [Trial]) {
+  for done, trial in full {
+    invariant every key: Text {
+      if any it in full[..done] { it.id == key } {
+        any it in full[..done] {
+          it.id == key and identical(examples.row(key), some(it.closed_example()))
+        }
+      } else {
+        identical(examples.row(key), (old examples).row(key))
+      }
+    }
+
+    examples.put(trial.id, trial.closed_example())
+  }
 }
+
+fn Trial.closed_example(self) -> Example { Example { ..@example, closed_under: @wording_number() } }
