@@ -1,0 +1,142 @@
+// The proofs in secrecy.stet only cover the exports that they list. These scenes are played twice
+// on the whole server, with one secret changed. The outsiders then make every call, including any
+// that's added later, and a scene fails if they're sent anything different.
+import server/scenarios { TestClient }
+import server/two_worlds { Worlds }
+import ./firm { Firm, add_defect, add_example, give, giving, new_firm, question, rewrite }
+import ./main { play }
+import ./people
+
+with scenarios
+
+// Di's vote decides whether the example's graders agree so far.
+fn hide_last_vote(edit worlds: Worlds, firm: Firm, id: Str, outsiders: [TestClient]) {
+  _ = worlds.secretly_either(
+    owner: firm.di,
+    outsiders,
+    () => firm.di.post_call(giving(firm.di, id, :minor, "It's thin.")),
+    () => firm.di.post_call(giving(firm.di, id, :critical, "It has grown since May.")),
+  )
+
+  _ = firm.di.send(Server.examples.one(id))
+  for outsider in outsiders { make_awkward_calls(firm, outsider) }
+}
+
+// two_worlds can't make up these calls by itself.
+fn make_awkward_calls(firm: Firm, outsider: TestClient) {
+  entry = firm.di.send(Server.guide.entry(firm.cracks))
+  saved = Settings { name: entry.name, panel: entry.panel }
+  _ = outsider.post_call(Server.defects.configure(firm.cracks, Edit.of(saved, saved)))
+  _ = outsider.post_call(Server.defects.load_sample())
+  name = outsider.send(Server.account.me()).name
+  _ = outsider.post_call(Server.account.rename(Edit.of(name, name)))
+
+  firm.chief.send(Server.people.invite("Eve", "eve@example.com", :inspector))
+  _ = outsider.post_call(Server.people.withdraw(people.id_of(firm.chief, "eve")))
+}
+
+// No grade of hers can be accepted, so no route has to be left out.
+test "an author learns nothing by trying to grade her own example" {
+  set_time_limit(5m)
+  two_worlds.run(play, worlds => {
+    firm = new_firm(panel: 4)
+    id = firm.try_example(firm.cracks, "Thin.", [:minor, :minor])
+    hide_last_vote(edit worlds, firm, id, [firm.ann])
+    for grade in Grade.all {
+      expect firm.ann.post_call(giving(firm.ann, id, grade)).status() == 403
+    }
+  })
+}
+
+test "a grade from an out-of-date screen is refused alike, whatever the hidden grades" {
+  set_time_limit(5m)
+  two_worlds.run(
+    play,
+    worlds => {
+      firm = new_firm(panel: 4)
+      id = add_example(firm.ann, firm.cracks, "A 2 mm crack.")
+      old_text = question(firm.chief, id)
+      _ = firm.ann.send(Server.corrections.correct(id, Edit.of(old_text.text, "A 3 mm crack.")))
+      old_wording = question(firm.chief, id)
+      rewrite(firm.chief, firm.cracks, "A narrow crack.")
+      firm.grade(id, [:minor, :minor])
+      hide_last_vote(edit worlds, firm, id, [firm.chief])
+      for stale in [old_text, old_wording] {
+        for grade in Grade.all {
+          late = Server.grading.give(Seen.of(stale), grade, "")
+          expect firm.chief.send(late) fails e and e.code == "changed_elsewhere"
+        }
+      }
+    },
+    // With a fresh screen, that's how she's meant to find out.
+    except: ["POST /_calls/grading/give"],
+  )
+}
+
+test "grading one example tells her nothing about another" {
+  set_time_limit(5m)
+  two_worlds.run(
+    play,
+    worlds => {
+      firm = new_firm(panel: 4)
+      id = firm.try_example(firm.cracks, "Thin.", [:minor, :minor])
+      stays_open = firm.try_example(firm.cracks, "Wide.", [:serious])
+      closes = firm.try_example(firm.cracks, "Wet.", [:minor, :serious, :minor])
+      hide_last_vote(edit worlds, firm, id, [firm.chief, firm.ann])
+      for other in [stays_open, closes] { give(firm.chief, other, :minor) }
+      expect firm.chief.send(Server.report.overview()).disputed_count == 1
+    },
+    except: ["POST /_calls/grading/give"],
+  )
+}
+
+test "withdrawing an open example doesn't give its grades away" {
+  set_time_limit(5m)
+  two_worlds.run(play, worlds => {
+    firm = new_firm(panel: 4)
+    id = firm.try_example(firm.cracks, "Thin.", [:minor, :minor])
+    late_grade = giving(firm.chief, id, :minor)
+    hide_last_vote(edit worlds, firm, id, [firm.chief, firm.ann])
+    firm.chief.send(Server.corrections.withdraw(Seen.of(question(firm.chief, id))))
+    expect firm.chief.post_call(late_grade).status() == 404
+
+    // Three grades would now be a full panel.
+    smaller = Edit.of(Settings { name: "Cracks", panel: 4 }, Settings { name: "Cracks", panel: 3 })
+    _ = firm.chief.send(Server.defects.configure(firm.cracks, smaller))
+  })
+}
+
+test "archiving a defect doesn't give its open examples' grades away" {
+  set_time_limit(5m)
+  two_worlds.run(play, worlds => {
+    firm = new_firm(panel: 4)
+    _ = add_defect(firm.chief, "Damp")
+    id = firm.try_example(firm.cracks, "Thin.", [:minor, :minor])
+    late_grade = giving(firm.chief, id, :minor)
+    hide_last_vote(edit worlds, firm, id, [firm.chief, firm.ann])
+    for is_archived in [true, false, true] {
+      firm.chief.send(Server.archive.set_archived(firm.cracks, is_archived))
+      _ = firm.chief.send(Server.examples.list())
+    }
+
+    expect firm.chief.post_call(late_grade).status() == 404
+  })
+}
+
+test "nothing tells those who haven't graded an open example who wrote it or who has graded it" {
+  set_time_limit(5m)
+  two_worlds.run(
+    play,
+    worlds => {
+      firm = new_firm()
+      _ = worlds.secretly_either(
+        owner: firm.bo,
+        outsiders: [firm.di, firm.chief],
+        () => firm.cy.post_call(giving(firm.cy, add_example(firm.bo, firm.cracks), :minor)),
+        () => firm.bo.post_call(giving(firm.bo, add_example(firm.ann, firm.cracks), :minor)),
+      )
+      for outsider in [firm.di, firm.chief] { make_awkward_calls(firm, outsider) }
+    },
+    except: ["POST /_calls/grading/give"],
+  )
+}
