@@ -75,6 +75,7 @@ test "a smaller panel closes the examples that have enough grades, and a larger 
     tab.click("Settings")
     save_panel(tab, "9")
 
+    expect tab.is_visible("Wording 1. Each example needs 9 grades.")
     expect tab.texts(css(".examples .badge")) == ["Needs your grade", "Disputed", "Illustration"]
     expect tab.texts(css(".examples .sealed")) == ["2 of 9 grades in"]
     expect tab.texts(css(".illustration small")) == ["All 4 agreed"]

@@ -53,6 +53,21 @@ test "two splits out of three rank above one out of one" {
 
     tab = firm.chief.open_tab("/boundaries")
     expect tab.texts(css(".ranking .number")) == ["2 of 3", "1 of 1"]
+    expect tab.texts(css(".evidence"))
+      == ["Inspectors came down on both sides in 2 of 3 closed examples."]
+  })
+}
+
+test "between equal counts the larger share comes first, and isn't called a tie" {
+  play(() => {
+    firm = new_firm()
+    _ = firm.try_example(firm.cracks, "Split.", [:minor, :serious, :minor])
+    _ = firm.try_example(firm.cracks, "Agreed.", [:minor, :minor, :minor])
+    _ = firm.try_example(add_defect(firm.chief, "Damp"), "Wet.", [:minor, :serious, :minor])
+    tab = firm.chief.open_tab("/boundaries")
+    expect tab.texts(css(".ranking a")) == ["Damp", "Cracks"]
+    expect tab.texts(css(".evidence"))
+      == ["Inspectors came down on both sides in 1 of 1 closed example."]
   })
 }
 

@@ -108,6 +108,21 @@ test "an author waits for her example to close, and then sees how it came out" w
   })
 }
 
+test "the author is told how many grades it needs, and then how many it had" with test_tabs {
+  play(() => {
+    firm = new_firm(panel: 5)
+    id = firm.try_example(firm.cracks, "Thin.", [:minor, :minor, :minor, :minor])
+    tab = firm.ann.open_tab("/examples/{id}")
+    expect tab.is_visible("You'll see the grades once 5 colleagues have given theirs.")
+
+    smaller = Edit.of(Settings { name: "Cracks", panel: 5 }, Settings { name: "Cracks", panel: 3 })
+    _ = firm.chief.send(Server.defects.configure(firm.cracks, smaller))
+    wait(15s)
+    expect tab.texts(css(".outcome"))
+      == ["All 4 graded this minor, so it's an illustration in the guide."]
+  })
+}
+
 test "an inspector whose grade arrives after the last one is told so" with test_tabs {
   play(() => {
     firm = new_firm()

@@ -39,6 +39,22 @@ test "a rewrite takes one defect's illustrations out of the guide until they're 
   })
 }
 
+test "each screen gives the current wording's number" with test_tabs {
+  play(() => {
+    firm = new_firm(panel: 5)
+    id = add_example(firm.ann, firm.cracks)
+    for minor in ["A narrow crack.", "A dry crack."] { rewrite(firm.chief, firm.cracks, minor) }
+    (path, words) = each(
+      ("/", "Wording 3"),
+      ("/defects/{firm.cracks}", "Wording 3. Each example needs 5 grades."),
+      ("/defects/{firm.cracks}/rewrite", "This will be wording 4."),
+      ("/examples/{id}", "wording 3"),
+      ("/boundaries", "Cracks, wording 3"),
+    )
+    expect firm.chief.open_tab(path).is_visible(words)
+  })
+}
+
 test "grades under an earlier wording don't count toward an illustration" {
   play(() => {
     firm = new_firm()
