@@ -3,6 +3,7 @@ import server/scenarios { anonymous, wait }
 import ./account { joined, sign_in_by_form, signed_in }
 import ./firm { add_defect, give, new_firm }
 import ./main { play }
+import ./people
 
 test "only someone who has signed in sees the guide, and a sign-out clears every tab"
     with scenarios, test_tabs {
@@ -71,6 +72,26 @@ test "with a panel of four, three who agree aren't enough" with scenarios, test_
     } else {
       expect tab.count(css(".illustration")) == 0
     }
+  })
+}
+
+test "the grading screen shows the wording without its illustrations" with scenarios, test_tabs {
+  play(() => {
+    firm = new_firm()
+    _ = firm.try_example(firm.cracks, "Thin as a hair.", [:minor, :minor, :minor])
+    tab = firm.bo.open_tab("/examples/{firm.try_example(firm.cracks, "Wide.", [])}")
+    expect tab.is_visible("A hairline crack.") and not tab.screen().contains("Thin as a hair.")
+  })
+}
+
+test "the grade of someone who has been disabled still counts" with scenarios {
+  play(() => {
+    firm = new_firm()
+    id = firm.try_example(firm.cracks, "Thin.", [:minor])
+    firm.chief.send(Server.people.set_disabled(people.id_of(firm.chief, "bo"), true))
+    for grader in [firm.cy, firm.di] { give(grader, id, :minor) }
+    shown = firm.ann.send(Server.guide.entry(firm.cracks)).illustrations
+    expect shown.map(it => (it.text, it.grade_count)) == [("Thin.", 3)]
   })
 }
 
