@@ -10,8 +10,17 @@ pub fn waiting_for(db: State, user: User) -> List<Trial> {
   gradable = trials.all(db).filter(trial => access.grading_refusal(db, user, trial) is none)
 
   // The votes are counted before the sort, which lets secrecy.stet's proof follow it.
-  with_shortfalls = gradable.map(trial => (trial.defect.panel - trial.vote_count(db), copy trial))
-  with_shortfalls.sorted_by(((shortfall, _)) => shortfall).map(((_, trial)) => trial)
+  shortfalls = gradable.map(trial => trial.defect.panel - trial.vote_count(db))
+  by_shortfall(gradable, shortfalls)
+}
+
+// This moves each trial, since a copy of one has its defect's whole wording.
+fn by_shortfall(take gradable: List<Trial>, shortfalls: [Int]) -> List<Trial> {
+  var pairs = List<(Int, Trial)>(), ordered = List<Trial>()
+  for i, trial in take gradable { pairs.push((shortfalls[i], trial)) }
+  pairs.sort_by(((shortfall, _)) => shortfall)
+  for (_, trial) in take pairs { ordered.push(trial) }
+  ordered
 }
 
 export query list(user: User, db: State) -> List<Summary> {
