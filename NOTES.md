@@ -7,14 +7,15 @@ The brief is silent on these. Each says what the app does today.
 2. **May an inspector grade her own example?** No. The brief has colleagues grade it, and she knows more about it than the wording says. So she waits for it to close before she sees its grades, and a firm needs at least four people.
 3. **Does a rewrite hide the earlier grades again?** Yes. The example is open again, so all of its grades are hidden from anyone who hasn't graded it under the new wording. People may remember what they saw, and nothing can help that.
 4. **What is "the most disagreement"?** The most closed examples with grades on both sides of one boundary of one defect, under its current wording. Between equal counts, the larger share of that defect's closed examples comes first.
+5. **May a chief lower a panel in order to see an open example's grades?** Yes. With three grades in, she can lower the panel to three, which closes the example and shows its grades to everyone, and then raise it again. Nobody can grade it after that, so no grade is swayed.
 
 ## Rules that always hold
 1. Nobody sees the grades on an open example before giving her own. That includes the chief and the example's author, and any total that would give them away.
 2. A grade is final. Nobody can change it or remove it, and nobody grades an example twice under one wording.
 3. Nobody grades in someone else's name, or grades her own example.
-4. A grade is only given to an open example, under the current wording. It's refused if the example or the wording isn't the one that was on her screen.
+4. A grade is only given to an open example of a defect that's in the guide, under the current wording. It's refused if the example or the wording isn't the one that was on her screen.
 5. An example is an illustration only when at least three inspectors have graded it under the current wording and all of them agree.
-6. An example closes only with at least three grades, and only a new wording opens it again.
+6. An example closes exactly when its panel is full, which takes at least three grades. Only its last grade, or a chief who lowers the panel, closes it, and only a new wording opens it again.
 7. Nobody changes an example's words once it has been graded, or writes one in someone else's name.
 8. Only the chief changes the guide. A changed wording always gets a new number, and the earlier ones are kept as they were.
 

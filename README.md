@@ -19,22 +19,37 @@ Open http://127.0.0.1:8081, and sign in with those as the chief. Add a defect or
 Start reading at src/state.stet, which has the data and names the rules, and src/access.stet, which says who may see and do what. The screens are in site/src/, and share/ has what both sides use.
 
 ## What's proved
-These hold for every mutation, including any that's added later, and are also checked at each save:
-- A grade is never changed or removed. It's given in one's own name, on a colleague's open example, under the current wording.
-- An example closes only with at least three grades, and only a new wording opens it again.
-- Nobody writes an example in someone else's name, and its words never change once it has a grade.
-- Only a chief changes the guide. A changed wording gets the next number, and the earlier ones are kept.
+**Every change to the data** keeps these rules, including any mutation that's added later. They're also checked at each save, and no change may skip their proof.
+- A grade is never changed or removed. It's given in one's own name, on a colleague's open example, under the current wording, and never on a withdrawn example or an archived defect's.
+- An example closes only with a full panel, which is at least three grades, and it closes as soon as it has one. Only its last grader, or a chief who lowers the panel, closes it. Only a new wording opens it again.
+- Nobody writes an example in someone else's name, and its words never change once it has a grade. Before that only its author changes them. Only a chief withdraws a graded example, and nobody brings one back.
+- Only a chief changes the guide. A changed wording gets the next number, and the history has the earlier ones as they were, and no others.
 
-These are proved of the functions that decide them:
+These say nothing of rows that an earlier release saved, or that were edited by hand.
+
+**Hidden grades stay hidden.** Take someone from whom an example's grades are hidden, and change those grades, their reasons or who gave them (src/secrecy.stet).
+- Each query about the guide, the examples, the queue or the chief's figures gives her the same reply, or the same refusal.
+- So does each mutation of the guide, the examples or the grades, including giving a grade. Her later calls tell her nothing either, until she may see those grades.
 - One function lets code look inside an example's grades, and it does so only for someone who has graded the example under the current wording, or once it has closed.
-- An example counts as an illustration exactly when it has closed under the current wording, with at least three grades that all agree. The guide's entries have no others. That they list every one is only tested.
-- Three or more grades disagree exactly when a boundary splits them, and the boundary that's ranked first has the highest count. Working out those counts is only tested.
+
+The first two cover the queries and mutations that secrecy.stet lists, so a new one has to be added there. They leave out People, the mutations of accounts, loading the sample into an empty guide, how long a reply takes, and a call that panics.
+
+**These are proved of what a query returns or a mutation saves,** in terms of the saved rows:
+- A grade is accepted exactly when it's on a colleague's open example that she hasn't graded, and the example and the wording are still those on her screen. The grade and reason that she sent are saved, and no other grade changes.
+- The guide has each defect that isn't archived, in its current wording. Its illustrations are exactly its own examples that aren't withdrawn and have closed under that wording, with at least three grades that all agree. Each has its example's text, the agreed grade and the number of grades.
+- The chief's counts of open, agreed and disputed examples are right. So is each boundary's count of the closed examples that it splits, and no boundary that splits one is left out. More splits rank first, and between equal counts, the larger share.
+- Each rewritten defect is listed, with the latest rewrite first. Its counts for before and now are of the same examples, each under the current wording and the last earlier one under which it had three grades.
+- Only a chief is given those counts and comparisons.
+
+The proofs take the store's word for how its tables work, and the server library's for who is calling.
 
 ## What's only tested
-- That no reply gives hidden grades away by a total, a status or a refusal. Two tests change one hidden grade, and compare what outsiders are sent by every query and by most writes. They don't compare how long a reply takes.
-- That a fair grade is accepted, that an example closes when its panel is full, and that a grade is refused if the words on her screen have changed.
-- The chief's figures, the comparison of wordings, the order of the grading queue, archiving, accounts, and everything that the page draws.
+- That the running server gives no hidden grade away, by any route. Eight scenes change one secret and compare what outsiders are sent by every query and by most writes. They cover refused grades, grading another example, withdrawing, archiving and rewriting. One hides who wrote an example, which isn't proved.
+- Each example's status and its visible grades, the list of disputes, the order of the queue and of illustrations, that no illustration or boundary is listed twice, and that a fair correction, withdrawal, rewrite or archiving is accepted. Generated histories compare these, and the chief's figures, with a plain model.
+- The names and reasons beside the grades, the history of a wording, accounts, and everything that the page draws.
 - Several people acting at once, lost replies, restarts and disk failures.
+
+That only a chief sets someone else's name, and that no two defects have the same one, are checked at each save and tested.
 
 The app can't stop colleagues from conferring, or a chief from inviting a second account of her own. Whoever runs the server can read its files, which have every grade.
 

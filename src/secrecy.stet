@@ -61,6 +61,7 @@ spec fn look_alike(a: State, b: State, user_id: Text) -> Bool {
 // still true after any one hidden vote is replaced.
 pub fn with_other_vote(db: State, user: User, key: (Text, Int, Text), other: Vote) -> State {
   claim if not may_see(db, user.id, key.0) { look_alike(db, result, user.id) }
+  claim if db.votes.row(key) is not none { result.votes.row(key) == some(Private(key.0, other)) }
 
   var changed = copy db
   if db.votes.has(key) { changed.votes.put(key, Private(key.0, other)) }
@@ -75,7 +76,7 @@ fn outcome<T, E>(f: fn() -> T fails E) -> Outcome<T, E> {
 
 // ## Queries
 
-// Every query but `people.list`, which is given no State. Add a case for each new one.
+// Every query but `people.list`, which reads the store itself. Add a case for each new one.
 pub type Query =
   | me
   | archived
