@@ -7,7 +7,7 @@ The brief is silent on these. Each says what the app does today.
 2. **May an inspector grade her own example?** No. The brief has colleagues grade it, and she knows more about it than the wording says. So she waits for it to close before she sees its grades, and a firm needs at least four people.
 3. **Does a rewrite hide the earlier grades again?** Yes. The example is open again, so all of its grades are hidden from anyone who hasn't graded it under the new wording. People may remember what they saw, and nothing can help that.
 4. **What is "the most disagreement"?** The most closed examples with grades on both sides of one boundary of one defect, under its current wording. Between equal counts, the larger share of that defect's closed examples comes first.
-5. **May a chief lower a panel in order to see an open example's grades?** Yes. With three grades in, she can lower the panel to three, which closes the example and shows its grades to everyone, and then raise it again. Nobody can grade it after that, so no grade is swayed.
+5. **May a chief lower a panel in order to see an open example's grades?** Yes. With three grades in, she can lower the panel to three, which closes the example and shows its grades to everyone, and then raise it again. Nobody can then grade it under that wording, so no grade is swayed.
 
 ## Rules that always hold
 1. Nobody sees the grades on an open example before giving her own. That includes the chief and the example's author, and any total that would give them away.

@@ -30,7 +30,7 @@ These say nothing of rows that an earlier release saved, or that were edited by 
 **Hidden grades stay hidden.** Take someone from whom an example's grades are hidden, and change those grades, their reasons or who gave them (src/secrecy.stet).
 - Each query about the guide, the examples, the queue or the chief's figures gives her the same reply, or the same refusal.
 - So does each mutation of the guide, the examples or the grades, including giving a grade. Her later calls tell her nothing either, until she may see those grades.
-- One function lets code look inside an example's grades, and it does so only for someone who has graded the example under the current wording, or once it has closed.
+- One function lets code look inside an example's grades, and it does so only for someone who has graded the example under the current wording, or once it has closed. Other code could still test an exact guess with `==`, which the first two rule out.
 
 The first two cover the queries and mutations that secrecy.stet lists, so a new one has to be added there. They leave out People, the mutations of accounts, loading the sample into an empty guide, how long a reply takes, and a call that panics.
 
@@ -38,7 +38,7 @@ The first two cover the queries and mutations that secrecy.stet lists, so a new 
 - A grade is accepted exactly when it's on a colleague's open example that she hasn't graded, and the example and the wording are still those on her screen. The grade and reason that she sent are saved, and no other grade changes.
 - The guide has each defect that isn't archived, in its current wording. Its illustrations are exactly its own examples that aren't withdrawn and have closed under that wording, with at least three grades that all agree. Each has its example's text, the agreed grade and the number of grades.
 - The chief's counts of open, agreed and disputed examples are right. So is each boundary's count of the closed examples that it splits, and no boundary that splits one is left out. More splits rank first, and between equal counts, the larger share.
-- Each rewritten defect is listed, with the latest rewrite first. Its counts for before and now are of the same examples, each under the current wording and the last earlier one under which it had three grades.
+- Each rewritten defect in the guide is listed, with the latest rewrite first. Its counts for before and now are of the same examples, each under the current wording and the last earlier one under which it had three grades.
 - Only a chief is given those counts and comparisons.
 
 The proofs take the store's word for how its tables work, and the server library's for who is calling.
