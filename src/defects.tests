@@ -33,6 +33,15 @@ test "two defects can't have the same name" with scenarios {
   })
 }
 
+test "a stray space doesn't make a name that's taken into a new one" with scenarios {
+  play(() => {
+    chief = signed_in("chief")
+    _ = add_defect(chief, "Rising damp")
+    expect add_defect(chief, each("Rising  damp", "Rising\u{a0}damp")) fails e
+      and e.message == "There's already a defect with that name."
+  })
+}
+
 test "an inspector can't add a defect" with scenarios, test_tabs {
   play(() => {
     ann = joined("ann")

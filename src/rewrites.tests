@@ -98,6 +98,16 @@ test "a rewrite is refused if it changes no word, is out of date, or isn't the c
   })
 }
 
+test "pasting the same wording with a soft hyphen in it doesn't take the illustrations away" {
+  play(() => {
+    firm = new_firm()
+    _ = firm.try_example(firm.cracks, "Thin.", [:minor, :minor, :minor])
+    expect rewrite(firm.chief, firm.cracks, "A hair\u{ad}line crack.") fails e
+      and e.message.starts_with("That's the same wording.")
+    expect firm.ann.send(Server.guide.entry(firm.cracks)).illustrations.size == 1
+  })
+}
+
 test "a last grade that races a rewrite never makes an illustration of the new wording" {
   play(() => {
     firm = new_firm()
