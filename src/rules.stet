@@ -1,6 +1,19 @@
 // The rules that every change has to follow, whichever mutation made it. `State.rules` names each
-// of them. They go by the saved rows, and use none of the code that they judge.
+// of them. They go by the saved rows, and use none of the code that they judge. The exception is
+// reading.stet, which says what reads the same and has its own tests.
 part of state
+
+// Only new names are tested, so a defect can still be changed if it was saved with a name that
+// clashes.
+fn are_new_names_free(before: State, after: State) -> Bool {
+  after.defects.all_new_values(
+    before.defects,
+    defect => defect.name,
+    name => {
+      after.defects.all().values().count(defect => reading.is_same_name(defect.name, name)) == 1
+    },
+  )
+}
 
 // Votes go by the wording's number, so this is what makes "under the current wording" mean the
 // words that are in the guide now.
@@ -11,6 +24,16 @@ fn are_wordings_in_order(before: State, after: State) -> Bool {
     current == previous
       or (current.number == previous.number + 1
         and after.past_wordings.get((id, previous.number)) == previous)
+  })
+}
+
+// A new number takes the illustrations away, and lets everyone grade each example again.
+fn are_new_wordings_different(before: State, after: State) -> Bool {
+  after.defects.all_changes(before.defects, (_, old_defect, new_defect) => {
+    previous = old_defect?.wording else return true
+    current = new_defect?.wording else return true
+    current.number == previous.number
+      or not reading.is_same_wording(current.definitions, previous.definitions)
   })
 }
 

@@ -8,6 +8,7 @@ import server/private_rows { Private }
 import server/saved_state
 import server/store
 import ../share/grades { Definitions, Grade, Panel }
+import ./reading
 import ./roles { Role }
 
 // A form shows the message that follows each `where`.
@@ -105,11 +106,19 @@ pub State is saved_state.Stored {
     kept_guide = tx.keeps_rule("only the chief changes the guide", guide_is_unchanged or is_chief)
     proved require kept_guide
 
+    tx.guard_rule("no two defects have the same name", are_new_names_free(before, after))
+
     kept_wordings = tx.keeps_rule(
       "a changed wording gets the next number, and the earlier ones are kept",
       are_wordings_in_order(before, after) and is_history_true(before, after),
     )
     proved require kept_wordings
+
+    kept_rewrites = tx.keeps_rule(
+      "a new wording doesn't read the same as the one that it replaces",
+      are_new_wordings_different(before, after),
+    )
+    proved require kept_rewrites
 
     is_own_example =
       examples.all_new_values(before.examples, example => example.author_id, id => id == tx.user_id)

@@ -171,9 +171,25 @@ test "a changed wording gets the next number, and the earlier ones are kept" {
   expect broken_rule("chief", db => db.past_wordings.put(key, wording(key.1))) == rule
 }
 
-fn reword(edit db: State, number: Int) {
+fn reword(edit db: State, number: Int, minor: Str = "Narrow") {
   db.past_wordings.put(("cracks", 2), wording(2))
-  _ = db.defects.update("cracks", defect => { defect.wording = wording(number, minor: "Narrow") })
+  _ = db.defects.update("cracks", defect => { defect.wording = wording(number, minor: minor) })
+}
+
+test "a new wording doesn't read the same as the one that it replaces" {
+  minor = each("Hairline", " Hairline\n", "Hair\u{ad}line")
+  expect broken_rule("chief", db => reword(edit db, 3, minor: minor))
+    == "a new wording doesn't read the same as the one that it replaces"
+}
+
+test "no two defects have the same name" {
+  twin = Defect { name: each("Cracks", " CRACKS", "Cra\u{ad}cks"), panel: 3, wording: wording(1) }
+  expect broken_rule("chief", db => db.defects.put("twin", twin))
+    == "no two defects have the same name"
+
+  var clashing = sample_state()
+  clashing.defects.put("twin", twin)
+  expect broken_rule_from(clashing, "chief", db => set_panel(edit db, 4)) is none
 }
 
 test "only its author changes an example, before it's graded, though the chief may withdraw it" {

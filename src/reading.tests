@@ -1,0 +1,95 @@
+// Types one phrase in many ways that all read alike, and sends it to each mutation that compares
+// text. The answers come from which phrase it is, and not from reading.stet.
+import calls { Edit }
+import server/scenarios
+import ../share/grades { Grade }
+import ./account { signed_in }
+import ./defects { Settings }
+import ./firm { add_defect, first_wording }
+import ./main { play }
+import ./rewrites
+
+with scenarios
+
+// Each reads differently from the others, though only just.
+table Phrase   | words: Str {
+  one_and_half | "Façade 1 1/2"
+  eleven       | "Façade 11/2"
+  no_accent    | "Facade 1 1/2"
+  under        | "Façade <1 1/2"
+  over         | "Façade >1 1/2"
+}
+
+table Gap  | typed: Str {
+  single   | " "
+  double   | "  "
+  no_break | "\u{a0}"
+  thin     | "\u{2009}"
+  tab      | "\t"
+  new_line | "\r\n"
+}
+
+table Invisible | typed: Str {
+  nothing       | ""
+  soft_hyphen   | "\u{ad}"
+  zero_width    | "\u{200b}"
+  direction     | "\u{200e}"
+  byte_order    | "\u{feff}"
+}
+
+data Typing { gap: Gap, invisible: Invisible, is_padded: Bool, is_accent_apart: Bool }
+
+fn Typing.of(self, phrase: Phrase) -> Text {
+  var text = phrase.words.replace(" ", @gap.typed).replace("de", "{@invisible.typed}de")
+  if @is_accent_apart { text = text.replace("ç", "c\u{327}") }
+  if @is_padded { "{@invisible.typed}{@gap.typed}{text}{@gap.typed}" } else { text }
+}
+
+test "a name is refused just when another defect's reads the same, whatever its capitals" (
+  phrase: Phrase,
+  first: Typing,
+  second: Typing,
+  is_shouted: Bool,
+  is_rename: Bool,
+) {
+  play(() => {
+    chief = signed_in("chief")
+    _ = add_defect(chief, first.of(phrase))
+    for other in Phrase.all {
+      name = if is_shouted { unicode.upper(second.of(other)) } else { second.of(other) }
+      reply = if is_rename {
+        change = Edit.of(Settings { name: other.name }, Settings { name })
+        chief.post_call(Server.defects.configure(add_defect(chief, other.name), change))
+      } else {
+        chief.post_call(Server.defects.add(Settings { name }, first_wording))
+      }
+
+      expect reply.status() == if other == phrase { 400 } else { 200 }
+    }
+  })
+}
+
+fn wording_with(grade: Grade, text: Str) -> Definitions {
+  match grade {
+    :minor => Definitions { ..first_wording, minor: text }
+    :serious => Definitions { ..first_wording, serious: text }
+    :critical => Definitions { ..first_wording, critical: text }
+  }
+}
+
+test "a rewrite is refused just when it reads the same as the current wording" (
+  phrase: Phrase,
+  first: Typing,
+  second: Typing,
+  grade: Grade,
+) {
+  play(() => {
+    (chief, current) = (signed_in("chief"), wording_with(grade, first.of(phrase)))
+    for other in Phrase.all {
+      id = chief.send(Server.defects.add(Settings { name: other.name }, current))
+      change = Edit.of(current, wording_with(grade, second.of(other)))
+      reply = chief.post_call(Server.rewrites.publish(id, change))
+      expect reply.status() == if other == phrase { 400 } else { 200 }
+    }
+  })
+}
