@@ -27,12 +27,12 @@ The brief is silent on these. Each says what the app does today.
 ## Other rules that a user would notice
 - Everyone can see how many grades an open example has. Who wrote it, who graded it and their reasons are shown only with the grades.
 - The grading screen shows the wording without its illustrations.
-- A rewrite sends all of that defect's examples back for grading, and its illustrations leave the guide until they're agreed again. A rewrite that changes nothing but spacing is refused.
+- A rewrite sends all of that defect's examples back for grading, and its illustrations leave the guide until they're agreed again. A rewrite is refused if it reads the same, with only more or less space between its words, or invisible characters. Splitting or joining words counts as a change, since "1 1/2" isn't "11/2".
+- Two defects can't have names that read the same in that way, whatever their capitals. Renaming one isn't a new wording.
 - Minor against critical counts as a disagreement at both boundaries.
 - The chief's figures count only closed examples. A rewrite is judged on those that have closed under it, and each is compared with the last earlier wording under which it had at least three grades.
 - The examples that are nearest to closing are offered for grading first, and then the oldest.
 - A panel is three to nine inspectors. Lowering it closes the examples that already have enough grades, and raising it reopens none.
 - A withdrawn example leaves the guide, the lists and the figures for good.
 - An archived defect and its examples leave the guide, the lists and the figures, and can't be graded, until the chief restores it.
-- Two defects can't have the same name, whatever its capitals. Renaming one isn't a new wording.
 - The grades of someone who has been disabled still count.

@@ -1,9 +1,9 @@
 // What the chief does to the guide.
 import calls { Edit }
-import unicode
 import server/backend { Staff, Tx }
 import ../share/grades { Definitions, Panel }
 import ./access
+import ./reading
 import ./sample_guide { sample_defects }
 import ./state { Defect, Example, State, Wording }
 import ./trials
@@ -54,7 +54,7 @@ export mutation configure(
 ) -> Settings {
   defect = access.defect(db, id)
   settings = change.over(Settings { name: defect.name, panel: defect.panel })
-  check_name_is_free(db, id, settings.name)
+  if settings.name != defect.name { check_name_is_free(db, id, settings.name) }
   if settings.panel < defect.panel {
     full = trials.full_at(db, id, settings.panel)
     trials.close_all(edit db.examples, full)
@@ -78,8 +78,9 @@ fn insert_defect(
 }
 
 fn check_name_is_free(db: State, id: Str, name: Str) {
-  (holder_id, holder) = db.defects.find(it => it.name, unicode.name_key(name)) else return
-  if holder_id == id { return }
+  others = db.defects.all().to_list().filter(((other_id, _)) => other_id != id)
+  (_, holder) =
+    others.first_where(((_, other)) => reading.is_same_name(other.name, name)) else return
   kind = if holder.is_archived { "an archived defect" } else { "a defect" }
   fail calls.invalid("There's already {kind} with that name.", field: "name")
 }

@@ -42,6 +42,15 @@ test "a stray space doesn't make a name that's taken into a new one" with scenar
   })
 }
 
+test "the chief can respell a defect's own name" with scenarios {
+  play(() => {
+    (chief, saved) = (signed_in("chief"), Settings { name: "rising  damp" })
+    change = Edit.of(saved, Settings { name: "Rising damp" })
+    expect chief.send(Server.defects.configure(add_defect(chief, saved.name), change)).name
+      == "Rising damp"
+  })
+}
+
 test "an inspector can't add a defect" with scenarios, test_tabs {
   play(() => {
     ann = joined("ann")

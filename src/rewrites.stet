@@ -1,9 +1,9 @@
 // Rewriting a defect's definitions.
 import calls { Edit }
-import unicode
 import server/backend { Staff, Tx }
-import ../share/grades { Definitions, Grade }
+import ../share/grades { Definitions }
 import ./access
+import ./reading
 import ./state { Defect, State, Wording }
 
 // The new number is all that it takes to reopen the defect's examples.
@@ -17,7 +17,7 @@ export mutation publish(
   defect = access.defect(db, id)
   current = defect.wording
   definitions = change.over(current.definitions)
-  if have_same_words(definitions, current.definitions) {
+  if reading.is_same_wording(definitions, current.definitions) {
     fail calls.invalid(
       "That's the same wording. Change a definition before you have it tried again."
     )
@@ -33,11 +33,4 @@ export mutation publish(
   db.past_wordings.insert((id, current.number), current)
   db.defects.put(id, Defect { ..defect, wording })
   definitions
-}
-
-fn have_same_words(a: Definitions, b: Definitions) -> Bool {
-  Grade.all.all(grade => {
-    (first, second) = (a.of_grade(grade), b.of_grade(grade))
-    unicode.words(first) == unicode.words(second)
-  })
 }

@@ -2,6 +2,7 @@ import tasks
 import test_tabs { css }
 import server/scenarios { Reply, wait }
 import server/two_worlds
+import ../share/grades { Grade }
 import ./firm { Firm, add_defect, add_example, first_wording, give, giving, new_firm, rewrite }
 import ./main { play }
 import ./examples

@@ -2,7 +2,6 @@
 // synced to a log on disk before the reply is sent.
 part rules
 
-import unicode
 import server/members
 import server/private_rows { Private }
 import server/saved_state
@@ -28,14 +27,6 @@ pub type Reason = Text where it.char_count() <= 300, "Keep your reason to 300 ch
 pub data Wording { number: Int, definitions: Definitions, author_id: Text, written: Moment }
 
 pub data Defect { name: DefectName, panel: Panel, wording: Wording, is_archived: Bool = false }
-
-pub data DefectIndexes { name: store.Index<Text> }
-
-pub DefectIndexes is store.Indexes<Text, Defect> {
-  fn add_keys(edit self, _id: Text, defect: Defect) {
-    @name.add_unique(unicode.name_key(defect.name))
-  }
-}
 
 pub data Example {
   defect_id: Text,
@@ -63,7 +54,7 @@ pub type State {
   pub names: store.Table<Text, UserName> = store.Table(),
 
   // These two are by id.
-  pub defects: store.Table<Text, Defect, store.InMemory, DefectIndexes> = store.Table(),
+  pub defects: store.Table<Text, Defect> = store.Table(),
   pub examples: store.Table<Text, Example, store.InMemory, ExampleIndexes> = store.Table(),
 
   // The wordings that have been replaced, by defect and number.
