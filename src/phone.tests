@@ -1,9 +1,13 @@
 // Inspectors read the guide on site, on a phone. These scenes need a layout, so they use Chromium.
+import calls { Edit }
 import test_tabs { css }
 import server/scenarios
+import ../share/grades { Grade }
 import ./account { signed_in }
-import ./firm { add_defect }
+import ./firm { add_defect, add_example, give, new_firm, rewrite }
 import ./main { play }
+import ./people
+import ./archive
 
 with scenarios, test_tabs
 
@@ -13,5 +17,52 @@ test "a defect with a long name fits a phone" {
     tab = chief.open_tab("/defects/{add_defect(chief, "Spalling/delamination/honeycombing")}")
     tab.resize(360, 740)
     expect not tab.overflows_horizontally(css("html"))
+  })
+}
+
+test "every screen fits a phone, with all that people type at its longest and in one word" {
+  set_time_limit(5m)
+  play(() => {
+    firm = new_firm()
+    for person in [copy firm.chief, copy firm.ann, copy firm.bo] {
+      name = person.send(Server.account.me()).name
+      _ = person.send(Server.account.rename(Edit.of(name, "M".repeat(100))))
+    }
+
+    firm.chief.send(Server.people.invite("M".repeat(100), "{"m".repeat(64)}@example.com", :chief))
+    defect = add_defect(firm.chief, "W".repeat(80))
+    archived = add_defect(firm.chief, "H".repeat(80))
+    firm.chief.send(Server.archive.set_archived(archived, true))
+
+    // It's disputed under two wordings, so that the earlier round and the retrial are drawn too.
+    disputed = add_example(firm.ann, defect, "W".repeat(500))
+    for letter in ["M", "W"] {
+      rewrite(firm.chief, defect, letter.repeat(600))
+      for (grader, grade) in [
+        (firm.bo, Grade.minor),
+        (firm.cy, Grade.serious),
+        (firm.di, Grade.critical),
+      ] {
+        give(grader, disputed, grade, "W".repeat(300))
+      }
+    }
+
+    _ = firm.try_example(defect, "W".repeat(500), [:minor, :minor, :minor])
+    open = add_example(firm.ann, defect, "W".repeat(500))
+    paths: List<Text> = [
+      "/", "/?search={"Z".repeat(80)}", "/grade", "/examples", "/boundaries", "/people", "/account",
+      "/defects/{defect}", "/defects/{defect}?tab=history", "/defects/{defect}/rewrite",
+      "/examples/{disputed}", "/examples/{open}",
+    ]
+
+    tab = firm.chief.open_tab("/")
+    tab.resize(360, 740)
+    var too_wide = List<Text>()
+    for path in paths {
+      tab.visit(path)
+      if tab.overflows_horizontally(css("html")) { too_wide.push(path) }
+    }
+
+    expect too_wide == []
   })
 }
