@@ -13,6 +13,10 @@
   --dispute-tint: light-dark(#f1eafa, #2a2139);
 }
 
+/* Anything that people type may be one long word. A table sizes its columns by whole words. */
+main { overflow-wrap: anywhere }
+table { overflow-wrap: normal }
+
 :is(h1, h2) > a { color: inherit; text-decoration: none }
 :is(h1, h2) > a:hover { text-decoration: underline }
 nav .badge {
@@ -52,7 +56,7 @@ nav .badge {
 }
 .wording h3, .wording label { color: var(--ink); font-size: 1rem; font-weight: 650 }
 .wording textarea { min-height: 8rem; color: var(--foreground); font-weight: normal }
-.definition { white-space: pre-line; overflow-wrap: anywhere }
+.definition { white-space: pre-line }
 .illustration {
   display: grid;
   gap: 0.375rem;
@@ -155,7 +159,6 @@ td .example-text { display: block; padding-block: 0.375rem }
   padding: 0.5rem 0.625rem;
   border-radius: var(--radius);
   background: var(--card);
-  overflow-wrap: anywhere;
 }
 .votes li > div { align-self: center }
 .votes p { color: var(--muted-foreground) }
@@ -164,7 +167,6 @@ td .example-text { display: block; padding-block: 0.375rem }
   display: grid;
   grid-template-columns: 4.5rem minmax(0, 1fr);
   margin: 0;
-  overflow-wrap: anywhere;
 }
 .vote-lines strong { color: var(--ink) }
 
