@@ -44,7 +44,7 @@ The first two cover the queries and mutations that secrecy.stet lists, so a new 
 The proofs take the store's word for how its tables work, and the server library's for who is calling.
 
 ## What's only tested
-- That the running server gives no hidden grade away, by any route. Eight scenes change one secret and compare what outsiders are sent by every query and by most writes. They cover refused grades, grading another example, withdrawing, archiving and rewriting. One hides who wrote an example, which isn't proved.
+- That the running server gives no hidden grade away, by any route. Nine scenes change one secret and compare what outsiders are sent by every query and by most writes. They cover refused grades, guessed grades, grading another example, withdrawing, archiving and rewriting. One hides who wrote an example, which isn't proved.
 - Each example's status and its visible grades, the list of disputes, the order of the queue and of illustrations, that no illustration or boundary is listed twice, and that a fair correction, withdrawal, rewrite or archiving is accepted. Generated histories compare these, and the chief's figures, with a plain model.
 - The names and reasons beside the grades, the history of a wording, accounts, and everything that the page draws.
 - Several people acting at once, lost replies, restarts and disk failures.

@@ -73,6 +73,28 @@ test "a grade from an out-of-date screen is refused alike, whatever the hidden g
   )
 }
 
+// Code with no Reader can still compare a sealed vote with a guess, or with another vote. That only
+// works if it has the reason right, so here nobody gives one.
+test "grades that have no reasons can't be guessed, or compared with each other" {
+  set_time_limit(5m)
+  (agreed, other) = each((Grade.minor, Grade.serious), (:serious, :critical), (:critical, :minor))
+  two_worlds.run(
+    play,
+    worlds => {
+      firm = new_firm(panel: 4)
+      id = firm.try_example(firm.cracks, "Thin.", [agreed, agreed])
+      _ = worlds.secretly_either(
+        owner: firm.di,
+        outsiders: [firm.ann, firm.chief],
+        () => firm.di.post_call(giving(firm.di, id, agreed)),
+        () => firm.di.post_call(giving(firm.di, id, other)),
+      )
+      for outsider in [firm.ann, firm.chief] { make_awkward_calls(firm, outsider) }
+    },
+    except: ["POST /_calls/grading/give"],
+  )
+}
+
 test "grading one example tells her nothing about another" {
   set_time_limit(5m)
   two_worlds.run(
