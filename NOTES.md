@@ -7,17 +7,24 @@ The brief is silent on these. Each says what the app does today.
 2. **May an inspector grade her own example?** No. The brief has colleagues grade it, and she knows more about it than the wording says. So she waits for it to close before she sees its grades, and a firm needs at least four people.
 3. **Does a rewrite hide the earlier grades again?** Yes. The example is open again, so all of its grades are hidden from anyone who hasn't graded it under the new wording. People may remember what they saw, and nothing can help that.
 4. **What is "the most disagreement"?** The most closed examples with grades on both sides of one boundary of one defect, under its current wording. Between equal counts, the larger share of that defect's closed examples comes first.
-5. **May a chief lower a panel in order to see an open example's grades?** Yes. With three grades in, she can lower the panel to three, which closes the example and shows its grades to everyone, and then raise it again. Nobody can then grade it under that wording, so no grade is swayed.
+5. **May a chief lower a panel in order to see an open example's grades?** Yes. With three grades in, she can lower the panel to three, which closes the example and shows its grades to everyone, and then raise it again. Nobody can then grade it under that wording. But after any rewrite she can, knowing what the others gave. The alternative is for a lower panel to close only the examples that she has graded or wrote.
+6. **May a chief go back to an earlier wording?** Yes, and it counts as a new one. So two rewrites let everyone grade again under the very same words, having seen the first grades, and the old illustrations don't come back. The alternative is to refuse it, or to bring back that wording's grades.
+7. **May two people have the same name?** Yes, and each chooses her own. An inspector who calls herself "Cy", "Chief inspector" or "You" has her grades and examples shown under that name, old ones included. The counts aren't affected, and People shows the chief each address. The alternative is unique names, or names that only a chief sets.
+8. **Is a rewrite judged fairly if the panel has changed?** The app compares the grades whatever their number. Fewer graders split less often, so a rewrite can be called "Clearer" just because the panel was lowered. The alternative is to compare only rounds of the same size.
+9. **What if a panel is larger than the firm can fill?** It's accepted with no warning, and its examples stay open until the chief lowers it or invites more people.
+10. **Should the printed guide have every illustration?** It has each grade's oldest two, and doesn't say that there are more. On screen the rest are folded away, even one that a search has matched.
+11. **Should Enter give a final grade?** It does once a grade is chosen, as in any form, even from the field for a reason. The alternative is to ask first.
+12. **May one inspector write any number of examples?** Yes. A flood of them would fill everyone's queue, and the chief could only withdraw them one at a time, or archive the defect.
 
 ## Rules that always hold
 1. Nobody sees the grades on an open example before giving her own. That includes the chief and the example's author, and any total that would give them away.
 2. A grade is final. Nobody can change it or remove it, and nobody grades an example twice under one wording.
-3. Nobody grades in someone else's name, or grades her own example.
+3. Nobody has a grade saved as someone else's, or grades her own example.
 4. A grade is only given to an open example of a defect that's in the guide, under the current wording. It's refused if the example or the wording isn't the one that was on her screen.
 5. An example is an illustration only when at least three inspectors have graded it under the current wording and all of them agree.
 6. An example closes exactly when its panel is full, which takes at least three grades. Only its last grade, or a chief who lowers the panel, closes it, and only a new wording opens it again.
-7. Nobody changes an example's words once it has been graded, or writes one in someone else's name.
-8. Only the chief changes the guide. A changed wording always gets a new number, and the earlier ones are kept as they were.
+7. Nobody changes an example's words once it has been graded, or has one saved as someone else's.
+8. Only the chief changes the guide. A changed wording always gets a new number, one that reads the same never does, and the earlier ones are kept as they were.
 
 ## Who may do what
 - **A visitor** sees only the forms to sign in and to reset a password. Nobody joins without an invitation, since a second account would be a way to see grades early.

@@ -5,7 +5,7 @@ A site inspectors' defect guide that tests its own definitions. Inspectors inven
 It's a web page and its server, written in Stet. NOTES.md has the rules, and what was decided where the brief is silent.
 
 ## Starting it
-You need Stet, and Node 22.15 or later.
+You need Stet, and Node 22.15 or later. Some of the tests need Chromium.
 
     ADMIN_EMAIL=you@example.com ADMIN_PASSWORD=… stet run --watch
 
@@ -20,19 +20,19 @@ Start reading at src/state.stet, which has the data and names the rules, and src
 
 ## What's proved
 **Every change to the data** keeps these rules, including any mutation that's added later. They're also checked at each save, and no change may skip their proof.
-- A grade is never changed or removed. It's given in one's own name, on a colleague's open example, under the current wording, and never on a withdrawn example or an archived defect's.
+- A grade is never changed or removed. It's saved under the account that gave it, on a colleague's open example, under the current wording, and never on a withdrawn example or an archived defect's.
 - An example closes only with a full panel, which is at least three grades, and it closes as soon as it has one. Only its last grader, or a chief who lowers the panel, closes it. Only a new wording opens it again.
-- Nobody writes an example in someone else's name, and its words never change once it has a grade. Before that only its author changes them. Only a chief withdraws a graded example, and nobody brings one back.
-- Only a chief changes the guide. A changed wording gets the next number, and the history has the earlier ones as they were, and no others.
+- An example is saved under the account that wrote it, and its words never change once it has a grade. Before that only its author changes them. Only a chief withdraws a graded example, and nobody brings one back.
+- Only a chief changes the guide. A changed wording gets the next number, and the history has the earlier ones as they were, and no others. A wording that reads the same as the current one gets no new number. Telling what reads the same is only tested.
 
-These say nothing of rows that an earlier release saved, or that were edited by hand.
+These say nothing of rows that an earlier release saved, or that were edited by hand. Nor do they cover the name that's shown for an account, which its owner may set to anything, even a colleague's.
 
 **Hidden grades stay hidden.** Take someone from whom an example's grades are hidden, and change those grades, their reasons or who gave them (src/secrecy.stet).
 - Each query about the guide, the examples, the queue or the chief's figures gives her the same reply, or the same refusal.
 - So does each mutation of the guide, the examples or the grades, including giving a grade. Her later calls tell her nothing either, until she may see those grades.
 - One function lets code look inside an example's grades, and it does so only for someone who has graded the example under the current wording, or once it has closed. Other code could still test an exact guess with `==`, which the first two rule out.
 
-The first two cover the queries and mutations that secrecy.stet lists, so a new one has to be added there. They leave out People, the mutations of accounts, loading the sample into an empty guide, how long a reply takes, and a call that panics.
+The first two cover the queries and mutations that secrecy.stet lists, so a new one has to be added there. Until then only the scenes below check it, and they could miss a guess at a grade with its reason. They leave out People, the mutations of accounts, loading the sample into an empty guide, how long a reply takes, and a call that panics.
 
 **These are proved of what a query returns or a mutation saves,** in terms of the saved rows:
 - A grade is accepted exactly when it's on a colleague's open example that she hasn't graded, and the example and the wording are still those on her screen. The grade and reason that she sent are saved, and no other grade changes.
@@ -46,7 +46,7 @@ The proofs take the store's word for how its tables work, and the server library
 ## What's only tested
 - That the running server gives no hidden grade away, by any route. Nine scenes change one secret and compare what outsiders are sent by every query and by most writes. They cover refused grades, guessed grades, grading another example, withdrawing, archiving and rewriting. One hides who wrote an example, which isn't proved.
 - Each example's status and its visible grades, the list of disputes, the order of the queue and of illustrations, that no illustration or boundary is listed twice, and that a fair correction, withdrawal, rewrite or archiving is accepted. Generated histories compare these, and the chief's figures, with a plain model.
-- The names and reasons beside the grades, the history of a wording, accounts, and everything that the page draws.
+- The names and reasons beside the grades, the history of a wording, accounts, and everything that the page draws, including that each screen fits a phone.
 - Several people acting at once, lost replies, restarts and disk failures.
 
 That only a chief sets someone else's name, and that no two defects have the same one, are checked at each save and tested.
