@@ -3,18 +3,10 @@
 ## Open questions
 The brief is silent on these. Each says what the app does today.
 
-1. **When does an example stop being open?** When it has as many grades as its defect's *panel*, which is three unless the chief asks for more. It closes whether or not they agree, since staying open only after a disagreement would give the grades away.
-2. **May an inspector grade her own example?** No. The brief has colleagues grade it, and she knows more about it than the wording says. So she waits for it to close before she sees its grades, and a firm needs at least four people.
-3. **Does a rewrite hide the earlier grades again?** Yes. The example is open again, so all of its grades are hidden from anyone who hasn't graded it under the new wording. People may remember what they saw, and nothing can help that.
-4. **What is "the most disagreement"?** The most closed examples with grades on both sides of one boundary of one defect, under its current wording. Between equal counts, the larger share of that defect's closed examples comes first.
-5. **May a chief lower a panel in order to see an open example's grades?** Yes. With three grades in, she can lower the panel to three, which closes the example and shows its grades to everyone, and then raise it again. Nobody can then grade it under that wording. But after any rewrite she can, knowing what the others gave. The alternative is for a lower panel to close only the examples that she has graded or wrote.
-6. **May a chief go back to an earlier wording?** Yes, and it counts as a new one. So two rewrites let everyone grade again under the very same words, having seen the first grades, and the old illustrations don't come back. The alternative is to refuse it, or to bring back that wording's grades.
 7. **May two people have the same name?** Yes, and each chooses her own. An inspector who calls herself "Cy", "Chief inspector" or "You" has her grades and examples shown under that name, old ones included. The counts aren't affected, and People shows the chief each address. The alternative is unique names, or names that only a chief sets.
 8. **Is a rewrite judged fairly if the panel has changed?** The app compares the grades whatever their number. Fewer graders split less often, so a rewrite can be called "Clearer" just because the panel was lowered. The alternative is to compare only rounds of the same size.
 9. **What if a panel is larger than the firm can fill?** It's accepted with no warning, and its examples stay open until the chief lowers it or invites more people.
 10. **Should the printed guide have every illustration?** It has each grade's oldest two, and doesn't say that there are more. On screen the rest are folded away, even one that a search has matched.
-11. **Should Enter give a final grade?** It does once a grade is chosen, as in any form, even from the field for a reason. The alternative is to ask first.
-12. **May one inspector write any number of examples?** Yes. A flood of them would fill everyone's queue, and the chief could only withdraw them one at a time, or archive the defect.
 
 ## Rules that always hold
 1. Nobody sees the grades on an open example before giving her own. That includes the chief and the example's author, and any total that would give them away.
@@ -32,14 +24,21 @@ The brief is silent on these. Each says what the app does today.
 - **A chief inspector** does all of that, and also adds, rewrites and archives defects, withdraws any example, sees which boundaries cause disagreement, and invites and disables people. There may be several, and each can demote or disable the others.
 
 ## Other rules that a user would notice
+- An example is open until it has as many grades as its defect's *panel*. It then closes whether or not they agree, since staying open only after a disagreement would give the grades away.
+- An author doesn't grade her own example, so she sees its grades when it closes, and a firm needs at least four people.
+- One inspector may write any number of examples.
+- Once a grade is chosen, Enter gives it, even from the field for a reason.
 - Everyone can see how many grades an open example has. Who wrote it, who graded it and their reasons are shown only with the grades.
 - The grading screen shows the wording without its illustrations.
 - A rewrite sends all of that defect's examples back for grading, and its illustrations leave the guide until they're agreed again. A rewrite is refused if it reads the same, with only more or less space between its words, or invisible characters. Splitting or joining words counts as a change, since "1 1/2" isn't "11/2".
-- Two defects can't have names that read the same in that way, whatever their capitals. Renaming one isn't a new wording.
+- After a rewrite, all of an example's grades are hidden again from anyone who hasn't graded it under the new wording, until it closes.
+- Going back to an earlier wording is a fresh trial, like any other rewrite. Everyone may grade again, and that wording's old illustrations don't come back.
+- Two defects can't have names that read the same, apart from those spaces and characters or their capitals. Renaming one isn't a new wording.
+- The boundary with the most disagreement has the most closed examples with grades on both sides of it, under its defect's current wording. Between equal counts, the larger share of that defect's closed examples comes first.
 - Minor against critical counts as a disagreement at both boundaries.
 - The chief's figures count only closed examples. A rewrite is judged on those that have closed under it, and each is compared with the last earlier wording under which it had at least three grades.
 - The examples that are nearest to closing are offered for grading first, and then the oldest.
-- A panel is three to nine inspectors. Lowering it closes the examples that already have enough grades, and raising it reopens none.
+- A panel is three inspectors, unless the chief asks for up to nine. Lowering it closes the examples that already have enough grades, and raising it reopens none. Those are closed like any other, so everyone sees their grades, including the chief who lowered it.
 - A withdrawn example leaves the guide, the lists and the figures for good.
 - An archived defect and its examples leave the guide, the lists and the figures, and can't be graded, until the chief restores it.
 - The grades of someone who has been disabled still count.

@@ -139,6 +139,16 @@ test "an inspector whose grade arrives after the last one is told so" with test_
   })
 }
 
+test "Enter gives the grade that she has chosen" with test_tabs {
+  play(() => {
+    firm = new_firm()
+    tab = firm.bo.open_tab("/examples/{add_example(firm.ann, firm.cracks)}")
+    tab.click("Serious")
+    tab.press_in(css("input[name=reason]"), "enter")
+    expect tab.texts(css(".grade-serious .votes strong")) == ["You"]
+  })
+}
+
 test "a grade counts once, whatever the network does" with test_tabs {
   play(() => {
     firm = new_firm()

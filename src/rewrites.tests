@@ -67,6 +67,23 @@ test "grades under an earlier wording don't count toward an illustration" {
   })
 }
 
+test "going back to an earlier wording is a fresh trial" {
+  play(() => {
+    firm = new_firm()
+    id = firm.try_example(firm.cracks, "Thin.", [:minor, :minor, :minor])
+    for minor in ["A narrow crack.", "A hairline crack."] {
+      rewrite(firm.chief, firm.cracks, minor)
+    }
+
+    entry = firm.ann.send(Server.guide.entry(firm.cracks))
+    expect entry.definitions == first_wording and entry.illustrations.is_empty()
+
+    firm.grade(id, [:serious, :serious, :serious])
+    expect firm.ann.send(Server.guide.entry(firm.cracks)).illustrations.map(it => it.grade)
+      == [:serious]
+  })
+}
+
 test "a grade that was chosen under the old wording is refused, and she's told why" with test_tabs {
   play(() => {
     firm = new_firm()
