@@ -75,3 +75,9 @@ pub fn rewrite(chief: TestClient, defect_id: Str, minor: Str) {
     minor,
   })))
 }
+
+pub fn set_panel(chief: TestClient, defect_id: Str, panel: Panel) {
+  entry = chief.send(Server.guide.entry(defect_id))
+  saved = Settings { name: entry.name, panel: entry.panel }
+  _ = chief.send(Server.defects.configure(defect_id, Edit.of(saved, Settings { ..saved, panel })))
+}

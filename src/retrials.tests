@@ -1,7 +1,8 @@
 import test_tabs { css }
 import server/scenarios { wait }
-import ./firm { add_defect, give, new_firm, rewrite }
+import ./firm { add_defect, give, new_firm, rewrite, set_panel }
 import ./main { play }
+import ./guide
 
 with scenarios, test_tabs
 
@@ -44,6 +45,45 @@ test "an example is compared with the last wording under which it had three grad
     tab = firm.chief.open_tab("/boundaries")
     expect tab.texts(css(".retrial small")) == ["1 split before, 0 now", "0 split before, 0 now"]
     expect tab.texts(css(".retrial .badge")) == ["Clearer", "No change"]
+  })
+}
+
+test "a rewrite isn't called clearer because a lower panel left out whoever disagreed" {
+  play(() => {
+    firm = new_firm(panel: 4)
+    id = firm.try_example(firm.cracks, "A.", [:minor, :minor, :minor, :serious])
+    rewrite(firm.chief, firm.cracks, "A narrow crack.")
+    set_panel(firm.chief, firm.cracks, 3)
+    firm.grade(id, [:minor, :minor, :minor])
+    expect firm.ann.send(Server.guide.entry(firm.cracks)).illustrations.size == 1
+
+    tab = firm.chief.open_tab("/boundaries")
+    expect tab.texts(css(".retrial .badge")) == [] and tab.count(css(".retrial li")) == 0
+    expect tab.texts(css(".retrial p")) == [
+      "1 example has been tried again.",
+      "0 were compared. 1 was left out, since the numbers of grades before and now differ.",
+    ]
+  })
+}
+
+test "an example with more grades than before is left out of the verdict, but not the ranking" {
+  play(() => {
+    firm = new_firm()
+    a = firm.try_example(firm.cracks, "A.", [:minor, :minor, :serious])
+    b = firm.try_example(firm.cracks, "B.", [:minor, :minor, :serious])
+    rewrite(firm.chief, firm.cracks, "A narrow crack.")
+    firm.grade(a, [:minor, :minor, :minor])
+    set_panel(firm.chief, firm.cracks, 4)
+    firm.grade(b, [:minor, :minor, :minor, :serious])
+
+    tab = firm.chief.open_tab("/boundaries")
+    expect tab.texts(css(".retrial small")) == ["1 split before, 0 now", "0 split before, 0 now"]
+    expect tab.texts(css(".retrial .badge")) == ["Clearer", "No change"]
+    expect tab.texts(css(".retrial p")) == [
+      "2 examples have been tried again.",
+      "1 was compared. 1 was left out, since the numbers of grades before and now differ.",
+    ]
+    expect tab.texts(css(".ranking .number")) == ["1 of 2"]
   })
 }
 
