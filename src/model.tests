@@ -303,8 +303,9 @@ fn Game.compare_retrials(self) {
   shown = @client(:chief).send(Server.retrials.list())
   expect shown.map(it => it.defect_id) == latest_first.map(topic => @ids[Int(topic)])
   for i, topic in latest_first {
-    pairs = @model.closed(topic)
+    retried = @model.closed(topic)
       .filter_map(case => some((try @model.earlier_levels(case), @model.levels(case))))
+    pairs = retried.filter(((before, now)) => before.size == now.size)
     expect shown[i].compared_count == pairs.size
     expect shown[i].open_count
       == @model.listed().count(case => case.topic == topic and not case.is_closed)

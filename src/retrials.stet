@@ -22,7 +22,9 @@ pub data Retrial {
 }
 
 // One example's grades under an earlier wording, and under the current one.
-pub data Comparison { before: List<Grade>, now: List<Grade> }
+pub type Comparison { before: List<Grade>, now: List<Grade> }
+  // Fewer graders split less often, whatever the wording.
+  claim @before.size == @now.size
 
 // Returns the defects that have been rewritten, with the latest rewrite first.
 export query list(user: User, db: State) -> List<Retrial> {
@@ -79,20 +81,20 @@ pub fn retrial_of(db: State, user: User, defect_id: Str, defect: Defect) -> Retr
 fn compare_all(db: State, user: User, all_trials: [Trial]) -> List<Comparison> {
   spec are_saved = every trial in all_trials { trials.is_as_saved(db, trial) }
   claim if are_saved {
-    result.size == all_trials.count(trial => is_retried(db, trial))
+    result.size == all_trials.count(trial => is_compared(db, trial))
   }
 
   claim if are_saved {
     every boundary: Boundary {
       result.count(comparison => boundary.splits(comparison.before))
-        == all_trials.count(trial => is_retried(db, trial) and was_split(db, trial, boundary))
+        == all_trials.count(trial => is_compared(db, trial) and was_split(db, trial, boundary))
     }
   }
 
   claim if are_saved {
     every boundary: Boundary {
       result.count(comparison => boundary.splits(comparison.now))
-        == all_trials.count(trial => is_retried(db, trial) and is_split_now(db, trial, boundary))
+        == all_trials.count(trial => is_compared(db, trial) and is_split_now(db, trial, boundary))
     }
   }
 
@@ -100,7 +102,7 @@ fn compare_all(db: State, user: User, all_trials: [Trial]) -> List<Comparison> {
 }
 
 pub fn compare(db: State, user: User, trial: Trial) -> Comparison? {
-  claim if trials.is_as_saved(db, trial) { (result is not none) == is_retried(db, trial) }
+  claim if trials.is_as_saved(db, trial) { (result is not none) == is_compared(db, trial) }
   claim if trials.is_as_saved(db, trial) and result is some(comparison) {
     every boundary: Boundary {
       boundary.splits(comparison.before) == was_split(db, trial, boundary)
@@ -144,7 +146,7 @@ spec fn is_true_retrial(db: State, retrial: Retrial) -> Bool {
     and defect.wording.number > 1
     and retrial.defect == defect.name
     and retrial.wording_number == defect.wording.number
-    and retrial.compared_count == all_trials.count(trial => is_retried(db, trial))
+    and retrial.compared_count == all_trials.count(trial => is_compared(db, trial))
     and retrial.open_count == all_trials.count(trial => not trials.is_closed(trial))
     and retrial.shifts.size == 2
     and is_true_shift(db, all_trials, :minor_serious, retrial.shifts[0])
@@ -155,23 +157,31 @@ spec fn is_true_retrial(db: State, retrial: Retrial) -> Bool {
 spec fn is_true_shift(db: State, all_trials: [Trial], boundary: Boundary, shift: Shift) -> Bool {
   shift.boundary == boundary
     and shift.before
-      == all_trials.count(trial => is_retried(db, trial) and was_split(db, trial, boundary))
+      == all_trials.count(trial => is_compared(db, trial) and was_split(db, trial, boundary))
     and shift.now
-      == all_trials.count(trial => is_retried(db, trial) and is_split_now(db, trial, boundary))
+      == all_trials.count(trial => is_compared(db, trial) and is_split_now(db, trial, boundary))
 }
 
-spec fn is_retried(db: State, trial: Trial) -> Bool {
-  trials.is_closed(trial)
-    and any number in 1..trial.defect.wording.number { has_three_votes(db, trial, number) }
-}
-
-// The boundary split it under the last earlier wording under which it had three grades.
-spec fn was_split(db: State, trial: Trial, boundary: Boundary) -> Bool {
+// It has closed with as many grades as it had when it was last tried.
+spec fn is_compared(db: State, trial: Trial) -> Bool {
   current = trial.defect.wording.number
-  any number in 1..current {
-    has_three_votes(db, trial, number)
-      and (every later in number + 1..current { not has_three_votes(db, trial, later) })
-      and results.is_split(db, trial.id, number, boundary)
+  trials.is_closed(trial) and any number in 1..current {
+    was_last_tried_under(db, trial, number)
+      and db.votes.count_in(:under((trial.id, number)))
+        == db.votes.count_in(:under((trial.id, current)))
+  }
+}
+
+spec fn was_split(db: State, trial: Trial, boundary: Boundary) -> Bool {
+  any number in 1..trial.defect.wording.number {
+    was_last_tried_under(db, trial, number) and results.is_split(db, trial.id, number, boundary)
+  }
+}
+
+// That's the last earlier wording under which it had three grades.
+spec fn was_last_tried_under(db: State, trial: Trial, number: Int) -> Bool {
+  has_three_votes(db, trial, number) and every later in number + 1..trial.defect.wording.number {
+    not has_three_votes(db, trial, later)
   }
 }
 
