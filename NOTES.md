@@ -4,7 +4,6 @@
 The brief is silent on these. Each says what the app does today.
 
 7. **May two people have the same name?** Yes, and each chooses her own. An inspector who calls herself "Cy", "Chief inspector" or "You" has her grades and examples shown under that name, old ones included. The counts aren't affected, and People shows the chief each address. The alternative is unique names, or names that only a chief sets.
-8. **Is a rewrite judged fairly if the panel has changed?** The app compares the grades whatever their number. Fewer graders split less often, so a rewrite can be called "Clearer" just because the panel was lowered. The alternative is to compare only rounds of the same size.
 9. **What if a panel is larger than the firm can fill?** It's accepted with no warning, and its examples stay open until the chief lowers it or invites more people.
 10. **Should the printed guide have every illustration?** It has each grade's oldest two, and doesn't say that there are more. On screen the rest are folded away, even one that a search has matched.
 
@@ -17,6 +16,7 @@ The brief is silent on these. Each says what the app does today.
 6. An example closes exactly when its panel is full, which takes at least three grades. Only its last grade, or a chief who lowers the panel, closes it, and only a new wording opens it again.
 7. Nobody changes an example's words once it has been graded, or has one saved as someone else's.
 8. Only the chief changes the guide. A changed wording always gets a new number, one that reads the same never does, and the earlier ones are kept as they were.
+9. A rewrite is judged only on examples that have the same number of grades before and after.
 
 ## Who may do what
 - **A visitor** sees only the forms to sign in and to reset a password. Nobody joins without an invitation, since a second account would be a way to see grades early.
@@ -36,7 +36,7 @@ The brief is silent on these. Each says what the app does today.
 - Two defects can't have names that read the same, apart from those spaces and characters or their capitals. Renaming one isn't a new wording.
 - The boundary with the most disagreement has the most closed examples with grades on both sides of it, under its defect's current wording. Between equal counts, the larger share of that defect's closed examples comes first.
 - Minor against critical counts as a disagreement at both boundaries.
-- The chief's figures count only closed examples. A rewrite is judged on those that have closed under it, and each is compared with the last earlier wording under which it had at least three grades.
+- The chief's figures count only closed examples. A rewrite is judged on those that have closed under it, and each is compared with the last earlier wording under which it had at least three grades. If it had more or fewer grades then than now, it's left out, and the card says how many were. It still counts in the ranking of boundaries.
 - The examples that are nearest to closing are offered for grading first, and then the oldest.
 - A panel is three inspectors, unless the chief asks for up to nine. Lowering it closes the examples that already have enough grades, and raising it reopens none. Those are closed like any other, so everyone sees their grades, including the chief who lowered it.
 - A withdrawn example leaves the guide, the lists and the figures for good.

@@ -38,7 +38,7 @@ The first two cover the queries and mutations that secrecy.stet lists, so a new 
 - A grade is accepted exactly when it's on a colleague's open example that she hasn't graded, and the example and the wording are still those on her screen. The grade and reason that she sent are saved, and no other grade changes.
 - The guide has each defect that isn't archived, in its current wording. Its illustrations are exactly its own examples that aren't withdrawn and have closed under that wording, with at least three grades that all agree. Each has its example's text, the agreed grade and the number of grades.
 - The chief's counts of open, agreed and disputed examples are right. So is each boundary's count of the closed examples that it splits, and no boundary that splits one is left out. More splits rank first, and between equal counts, the larger share.
-- Each rewritten defect in the guide is listed, with the latest rewrite first. Its counts for before and now are of the same examples, each under the current wording and the last earlier one under which it had three grades.
+- Each rewritten defect in the guide is listed, with the latest rewrite first. Its counts for before and now are of the same examples, each under the current wording and the last earlier one under which it had three grades. Those are just the examples that have as many grades now as then, and the count of those that are left out is right.
 - Only a chief is given those counts and comparisons.
 
 The proofs take the store's word for how its tables work, and the server library's for who is calling.

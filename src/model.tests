@@ -307,6 +307,7 @@ fn Game.compare_retrials(self) {
       .filter_map(case => some((try @model.earlier_levels(case), @model.levels(case))))
     pairs = retried.filter(((before, now)) => before.size == now.size)
     expect shown[i].compared_count == pairs.size
+    expect shown[i].left_out_count == retried.size - pairs.size
     expect shown[i].open_count
       == @model.listed().count(case => case.topic == topic and not case.is_closed)
     for boundary in 0..2 {

@@ -17,6 +17,7 @@ pub data Retrial {
   defect: Text,
   wording_number: Int,
   compared_count: Int,
+  left_out_count: Int,
   open_count: Int,
   shifts: List<Shift>,
 }
@@ -69,6 +70,7 @@ pub fn retrial_of(db: State, user: User, defect_id: Str, defect: Defect) -> Retr
     defect: defect.name,
     wording_number: defect.wording.number,
     compared_count: comparisons.size,
+    left_out_count: all_trials.count(trial => has_other_count(db, trial)),
     open_count: all_trials.count(trial => trial.is_open()),
     shifts: Boundary.all.map(boundary => Shift {
       boundary,
@@ -115,13 +117,22 @@ pub fn compare(db: State, user: User, trial: Trial) -> Comparison? {
     }
   }
 
-  if trial.is_open() { return none }
+  if trial.is_open() or has_other_count(db, trial) { return none }
   reader = try access.vote_reader(db, user, trial.id)
   earlier = try last_tried_number(db, trial)
   Comparison {
     before: results.grades_under(db, reader, earlier),
     now: results.grades_under(db, reader, trial.wording_number()),
   }
+}
+
+// Returns whether it has closed with more or fewer grades than it had when it was last tried.
+pub fn has_other_count(db: State, trial: Trial) -> Bool {
+  claim result == is_left_out(db, trial)
+
+  if trial.is_open() { return false }
+  earlier = last_tried_number(db, trial) else return false
+  db.votes.count_under((trial.id, earlier)) != trial.vote_count(db)
 }
 
 // This skips a wording that was replaced before it had three grades, as one with a typo might be.
@@ -147,6 +158,7 @@ spec fn is_true_retrial(db: State, retrial: Retrial) -> Bool {
     and retrial.defect == defect.name
     and retrial.wording_number == defect.wording.number
     and retrial.compared_count == all_trials.count(trial => is_compared(db, trial))
+    and retrial.left_out_count == all_trials.count(trial => is_left_out(db, trial))
     and retrial.open_count == all_trials.count(trial => not trials.is_closed(trial))
     and retrial.shifts.size == 2
     and is_true_shift(db, all_trials, :minor_serious, retrial.shifts[0])
@@ -170,6 +182,13 @@ spec fn is_compared(db: State, trial: Trial) -> Bool {
       and db.votes.count_in(:under((trial.id, number)))
         == db.votes.count_in(:under((trial.id, current)))
   }
+}
+
+// It has been tried again, and isn't compared.
+spec fn is_left_out(db: State, trial: Trial) -> Bool {
+  trials.is_closed(trial)
+    and (any number in 1..trial.defect.wording.number { has_three_votes(db, trial, number) })
+    and not is_compared(db, trial)
 }
 
 spec fn was_split(db: State, trial: Trial, boundary: Boundary) -> Bool {

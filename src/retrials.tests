@@ -87,6 +87,21 @@ test "an example with more grades than before is left out of the verdict, but no
   })
 }
 
+test "an example that's left out isn't compared with a still earlier wording instead" {
+  play(() => {
+    firm = new_firm()
+    id = firm.try_example(firm.cracks, "Thin.", [:minor, :minor, :serious])
+    rewrite(firm.chief, firm.cracks, "A narrow crack.")
+    set_panel(firm.chief, firm.cracks, 4)
+    firm.grade(id, [:minor, :minor, :minor, :minor])
+    rewrite(firm.chief, firm.cracks, "A dry crack.")
+    set_panel(firm.chief, firm.cracks, 3)
+    firm.grade(id, [:minor, :minor, :minor])
+    expect firm.chief.send(Server.retrials.list()).map(it => (it.compared_count, it.left_out_count))
+      == [(0, 1)]
+  })
+}
+
 test "the latest rewrite is listed first" {
   play(() => {
     firm = new_firm()

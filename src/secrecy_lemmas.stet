@@ -275,6 +275,11 @@ proof fn same_comparison(a: State, b: State, user: User, trial: Trial) {
   }
 }
 
+proof fn same_left_out(a: State, b: State, user: User, trial: Trial) {
+  require look_alike(a, b, user.id)
+  claim retrials.has_other_count(a, trial) == retrials.has_other_count(b, trial)
+}
+
 proof fn same_retrial(a: State, b: State, user: User, id: Text, defect: Defect) {
   require look_alike(a, b, user.id)
   claim if retrials.retrial_of(a, user, id, defect) returns x
@@ -295,6 +300,17 @@ proof fn same_retrial(a: State, b: State, user: User, id: Text, defect: Defect) 
       trials.of_defect(a, id),
       trial => retrials.compare(a, user, trial),
       trial => retrials.compare(b, user, trial),
+    )
+    prove every trial in trials.of_defect(a, id) {
+      retrials.has_other_count(a, trial) == retrials.has_other_count(b, trial)
+    } by {
+      same_left_out(a, b, user, trial)
+    }
+
+    count_same(
+      trials.of_defect(a, id),
+      trial => retrials.has_other_count(a, trial),
+      trial => retrials.has_other_count(b, trial),
     )
   }
 }

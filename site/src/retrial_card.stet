@@ -2,6 +2,8 @@
 import ../../src/retrials { Retrial, Shift }
 
 pub view RetrialCard(retrial: Retrial) {
+  live retried_count = retrial.compared_count + retrial.left_out_count
+
   <div class="card stack retrial">
     <hgroup>
       <h3>
@@ -10,13 +12,20 @@ pub view RetrialCard(retrial: Retrial) {
         </a>
       </h3>
       <p>
-        "{retrial.compared_count.with_noun("example has", "examples have")} been tried again"
+        "{@retried_count.with_noun("example has", "examples have")} been tried again"
         if retrial.open_count > 0 {
           ", and {retrial.open_count.with_noun("is", "are")} still open"
         }
         "."
       </p>
     </hgroup>
+    if retrial.left_out_count > 0 {
+      <p class="muted">
+        "{retrial.compared_count.with_noun("was", "were")} compared. "
+        "{retrial.left_out_count.with_noun("was", "were")} left out, "
+        "since the numbers of grades before and now differ."
+      </p>
+    }
     if retrial.compared_count > 0 {
       <ul class="list">
         for shift in retrial.shifts { <ShiftRow shift={shift}/> }
