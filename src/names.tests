@@ -1,0 +1,94 @@
+// A grade is shown under its grader's name, so nobody may take a name that reads like another's.
+import calls { Edit }
+import test_tabs { css }
+import server/scenarios { TestClient, checkpoint, consistently, kill, start }
+import ./account { joined, mailed_code, signed_in }
+import ./firm { new_firm }
+import ./main { play }
+import ./people { id_of }
+
+with scenarios
+
+const taken = "Someone else already has that name."
+const reserved = "Choose another name, since each person sees her own grades under “You”."
+
+fn rename(person: TestClient, name: Str) {
+  current = person.send(Server.account.me()).name
+  expect person.send(Server.account.rename(Edit.of(current, name))) == name
+}
+
+fn invite(chief: TestClient, name: Str, login: Str) {
+  chief.send(Server.people.invite(name, "{login}@example.com", :inspector))
+}
+
+fn all_names(chief: TestClient) -> List<Text> {
+  chief.send(Server.people.list()).map(person => person.name).sorted()
+}
+
+test "Bo can't take a colleague's name or be called You, but can respell her own" {
+  play(() => {
+    firm = new_firm()
+    for name in ["Cy", " cY ", "C\u{200b}y", "Chief inspector"] {
+      expect rename(firm.bo, name) fails e and e.message == taken
+    }
+
+    expect rename(firm.bo, "you") fails e and e.message == reserved
+    for name in ["BO", "Cy B"] { rename(firm.bo, name) }
+    firm.chief.send(Server.people.set_disabled(id_of(firm.chief, "di"), true))
+    expect rename(firm.bo, "Di") fails e and e.message == taken
+    expect all_names(firm.chief) == ["Ann", "Chief inspector", "Cy", "Cy B", "Di"]
+  })
+}
+
+test "an invitation needs a free name, and holds it until it's withdrawn" {
+  play(() => {
+    (firm, since) = (new_firm(), checkpoint())
+    expect invite(firm.chief, "Ann", "other") fails e and e.message == taken
+    expect invite(firm.chief, "You", "other") fails e and e.message == reserved
+    expect all_names(firm.chief) == ["Ann", "Bo", "Chief inspector", "Cy", "Di"]
+
+    for _ in 0..2 {
+      before = checkpoint()
+      invite(firm.chief, "Eve", "eve")
+      _ = mailed_code("eve", before)
+    }
+
+    expect consistently(20s, () => since.outgoing_calls("MAIL other@example.com").is_empty())
+    expect rename(firm.bo, "Eve") fails e and e.message == taken
+    firm.chief.send(Server.people.withdraw(id_of(firm.chief, "eve")))
+    rename(firm.bo, "Eve")
+  })
+}
+
+test "each form says at the field why a name is refused" with test_tabs {
+  play(() => {
+    (chief, _) = (signed_in("chief"), joined("Cy"))
+    (name, why) = each(("cy", taken), ("You", reserved))
+    tab = chief.open_tab("/account")
+    tab.type("The name beside your grades", name)
+    tab.click("Change name")
+    expect tab.attribute("The name beside your grades", "aria-invalid") == "true"
+    expect tab.has_text(css("form > div", text: "The name beside your grades"), why)
+
+    tab.click("People")
+    tab.type("Their name", name)
+    tab.type("Their email", "other@example.com")
+    tab.click("Invite")
+    expect tab.attribute("Their name", "aria-invalid") == "true"
+    expect tab.has_text(css("form > div", text: "Their name"), why)
+  })
+}
+
+test "a chief who is added at start-up gets a free name" {
+  play(() => {
+    chief = signed_in("chief")
+    invite(chief, "chief  INSPECTOR 3", "eve")
+    for login in ["second", "third"] {
+      kill()
+      start(["ADMIN_EMAIL={login}@example.com"])
+    }
+
+    expect signed_in("second").send(Server.account.me()).name == "Chief inspector 2"
+    expect signed_in("third").send(Server.account.me()).name == "Chief inspector 4"
+  })
+}
