@@ -3,10 +3,11 @@
 import calls { Edit }
 import server/scenarios
 import ../share/grades { Grade }
-import ./account { signed_in }
+import ./account { joined, signed_in }
 import ./defects { Settings }
 import ./firm { add_defect, first_wording }
 import ./main { play }
+import ./people { id_of }
 import ./rewrites
 
 with scenarios
@@ -62,6 +63,38 @@ test "a name is refused just when another defect's reads the same, whatever its 
         chief.post_call(Server.defects.configure(add_defect(chief, other.name), change))
       } else {
         chief.post_call(Server.defects.add(Settings { name }, first_wording))
+      }
+
+      expect reply.status() == if other == phrase { 400 } else { 200 }
+    }
+  })
+}
+
+// How a person comes by a name.
+type Naming = rename | new_invitation | second_invitation
+
+test "a person's name is refused just when someone else's reads the same" (
+  phrase: Phrase,
+  first: Typing,
+  second: Typing,
+  is_shouted: Bool,
+  is_holder_disabled: Bool,
+) {
+  naming = each(Naming.rename, :new_invitation, :second_invitation)
+  play(() => {
+    (chief, bo) = (signed_in("chief"), joined("Bo"))
+    chief.send(Server.people.invite(first.of(phrase), "holder@example.com", :inspector))
+    chief.send(Server.people.set_disabled(id_of(chief, "holder"), is_holder_disabled))
+    chief.send(Server.people.invite("Eve", "eve@example.com", :inspector))
+    for other in Phrase.all {
+      name = if is_shouted { unicode.upper(second.of(other)) } else { second.of(other) }
+      reply = match naming {
+        :rename =>
+          bo.post_call(Server.account.rename(Edit.of(bo.send(Server.account.me()).name, name)))
+        :new_invitation =>
+          chief.post_call(Server.people.invite(name, "{other.name}@example.com", :inspector))
+        :second_invitation =>
+          chief.post_call(Server.people.invite(name, "eve@example.com", :inspector))
       }
 
       expect reply.status() == if other == phrase { 400 } else { 200 }

@@ -3,6 +3,18 @@
 // reading.stet, which says what reads the same and has its own tests.
 part of state
 
+// A respelling makes no new clash, so it's allowed even to someone whose saved name has one.
+fn are_new_user_names_free(before: State, after: State) -> Bool {
+  after.names.all_changes(before.names, (id, old_name, new_name) => {
+    name = new_name else return true
+    if old_name is some(previous) and reading.is_same_name(previous, name) { return true }
+    not reading.is_same_name(reader_name, name)
+      and after.names.all()
+        .to_list()
+        .all(((other_id, other)) => { other_id == id or not reading.is_same_name(other, name) })
+  })
+}
+
 // Only new names are tested, so a defect can still be changed if it was saved with a name that
 // clashes.
 fn are_new_names_free(before: State, after: State) -> Bool {

@@ -7,6 +7,7 @@ import server/private_rows { Private }
 import server/saved_state
 import server/store
 import ../share/grades { Definitions, Grade, Panel }
+import ../share/reader { reader_name }
 import ./reading
 import ./roles { Role }
 
@@ -91,6 +92,12 @@ pub State is saved_state.Stored {
 
     only_own_name = names.all_changes(before.names, (member_id, _, _) => member_id == tx.user_id)
     tx.guard_rule("only the chief can set someone else's name", only_own_name or is_chief)
+
+    kept_names = tx.keeps_rule(
+      "nobody is given a name that reads like someone else's, or like the reader's own",
+      are_new_user_names_free(before, after),
+    )
+    proved require kept_names
 
     guide_is_unchanged = defects.all_changes(before.defects, (_, _, _) => false)
       and past_wordings.all_changes(before.past_wordings, (_, _, _) => false)

@@ -69,6 +69,31 @@ test "only the chief can set someone else's name" {
     == "only the chief can set someone else's name"
 }
 
+test "nobody is given a name that reads like someone else's, or like the reader's own" {
+  rule = "nobody is given a name that reads like someone else's, or like the reader's own"
+  var named = sample_state()
+  for (id, name) in [("bo", "Bo"), ("cy", "Cy"), ("twin", "Cy"), ("di", "You")] {
+    named.names.put(id, name)
+  }
+
+  for (id, name) in [("bo", " cY"), ("new", "B\u{ad}o"), ("cy", "Bo")] {
+    expect broken_rule_from(named, "chief", db => db.names.put(id, name)) == rule
+  }
+
+  expect broken_rule("bo", db => db.names.put("bo", "YOU")) == rule
+  expect broken_rule("chief", db => {
+    for id in ["eve", "fay"] { db.names.put(id, "Eve") }
+  }) == rule
+
+  for (id, name) in [
+    ("bo", "BO"), ("new", "Eve"), ("twin", "CY"), ("twin", "Cy B"), ("di", "you"),
+  ] {
+    expect broken_rule_from(named, "chief", db => db.names.put(id, name)) is none
+  }
+
+  expect broken_rule_from(named, "chief", db => db.names.remove("twin")) is none
+}
+
 test "only the chief changes the guide" {
   rule = "only the chief changes the guide"
   (id, number) = each(("cracks", 2), ("damp", 1))

@@ -1,5 +1,6 @@
 // Who gave which grade, and why.
 import avatar { Avatar }
+import ../../share/reader { reader_name }
 import ../../src/results { ShownVote }
 
 pub view VoteList(votes: List<ShownVote>) {
@@ -34,5 +35,5 @@ pub view VoteLines(votes: List<ShownVote>) {
 }
 
 fn grader_name(vote: ShownVote) -> Text {
-  if vote.is_mine { "You" } else { vote.grader }
+  if vote.is_mine { reader_name } else { vote.grader }
 }
