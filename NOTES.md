@@ -3,7 +3,6 @@
 ## Open questions
 The brief is silent on these. Each says what the app does today.
 
-7. **May two people have the same name?** Yes, and each chooses her own. An inspector who calls herself "Cy", "Chief inspector" or "You" has her grades and examples shown under that name, old ones included. The counts aren't affected, and People shows the chief each address. The alternative is unique names, or names that only a chief sets.
 9. **What if a panel is larger than the firm can fill?** It's accepted with no warning, and its examples stay open until the chief lowers it or invites more people.
 10. **Should the printed guide have every illustration?** It has each grade's oldest two, and doesn't say that there are more. On screen the rest are folded away, even one that a search has matched.
 
@@ -17,6 +16,7 @@ The brief is silent on these. Each says what the app does today.
 7. Nobody changes an example's words once it has been graded, or has one saved as someone else's.
 8. Only the chief changes the guide. A changed wording always gets a new number, one that reads the same never does, and the earlier ones are kept as they were.
 9. A rewrite is judged only on examples that have the same number of grades before and after.
+10. No change gives anyone a name that reads like someone else's, or like "You".
 
 ## Who may do what
 - **A visitor** sees only the forms to sign in and to reset a password. Nobody joins without an invitation, since a second account would be a way to see grades early.
@@ -34,6 +34,9 @@ The brief is silent on these. Each says what the app does today.
 - After a rewrite, all of an example's grades are hidden again from anyone who hasn't graded it under the new wording, until it closes.
 - Going back to an earlier wording is a fresh trial, like any other rewrite. Everyone may grade again, and that wording's old illustrations don't come back.
 - Two defects can't have names that read the same, apart from those spaces and characters or their capitals. Renaming one isn't a new wording.
+- People's names are compared as defects' are. Invited and disabled people count, and withdrawing an invitation frees its name. A refusal says why at the field, and doesn't say who has the name.
+- Anyone may respell her own name, and an invitation may be sent again under its name. People whose names already clash, or read as "You", keep them, may respell them and can still work. Once one has taken another name, she can't go back while it clashes.
+- A chief who is added at start-up is "Chief inspector", or else the first that's free of "Chief inspector 2", "Chief inspector 3" and so on.
 - The boundary with the most disagreement has the most closed examples with grades on both sides of it, under its defect's current wording. Between equal counts, the larger share of that defect's closed examples comes first.
 - Minor against critical counts as a disagreement at both boundaries.
 - The chief's figures count only closed examples. A rewrite is judged on those that have closed under it, and each is compared with the last earlier wording under which it had at least three grades. If it had more or fewer grades then than now, it's left out, and the card says how many were. It still counts in the ranking of boundaries.

@@ -24,8 +24,11 @@ Start reading at src/state.stet, which has the data and names the rules, and src
 - An example closes only with a full panel, which is at least three grades, and it closes as soon as it has one. Only its last grader, or a chief who lowers the panel, closes it. Only a new wording opens it again.
 - An example is saved under the account that wrote it, and its words never change once it has a grade. Before that only its author changes them. Only a chief withdraws a graded example, and nobody brings one back.
 - Only a chief changes the guide. A changed wording gets the next number, and the history has the earlier ones as they were, and no others. A wording that reads the same as the current one gets no new number. Telling what reads the same is only tested.
+- Nobody is given a name that reads like someone else's, or like "You", unless it reads like the one that she has already. Here too, telling what reads the same is only tested, and so is that a free name is accepted.
 
-These say nothing of rows that an earlier release saved, or that were edited by hand. Nor do they cover the name that's shown for an account, which its owner may set to anything, even a colleague's.
+These say nothing of rows that an earlier release saved, or that were edited by hand, so two people who had the same name still do.
+
+Names read the same if they differ only in capitals, in how much space is around their words, in invisible characters or in how an accent was typed. Letters that merely look alike count as different. So "Cy" with a Cyrillic "С", "Dl" beside "DI", or "yC" that's marked to be drawn from right to left can still pass for a colleague. People shows a chief each name with its address.
 
 **Hidden grades stay hidden.** Take someone from whom an example's grades are hidden, and change those grades, their reasons or who gave them (src/secrecy.stet).
 - Each query about the guide, the examples, the queue or the chief's figures gives her the same reply, or the same refusal.

@@ -85,6 +85,7 @@ details .illustration { margin-top: 0.5rem }
 .wording > * > h3, .history h3 { margin: 0 }
 .history > li { display: grid; grid-template-columns: minmax(0, 1fr); gap: 0.375rem }
 .side-card { align-self: start }
+fieldset[name=name] { gap: 0.375rem; padding: 0; border: 0 }
 
 /* Examples. */
 .example-text { white-space: pre-line; overflow-wrap: anywhere }

@@ -1,5 +1,6 @@
 // A grade is shown under its grader's name, so nobody may take a name that reads like another's.
 import calls { Edit }
+import tasks
 import test_tabs { css }
 import server/scenarios { TestClient, checkpoint, consistently, kill, start }
 import ./account { joined, mailed_code, signed_in }
@@ -14,7 +15,7 @@ const reserved = "Choose another name, since each person sees her own grades und
 
 fn rename(person: TestClient, name: Str) {
   current = person.send(Server.account.me()).name
-  expect person.send(Server.account.rename(Edit.of(current, name))) == name
+  _ = person.send(Server.account.rename(Edit.of(current, name)))
 }
 
 fn invite(chief: TestClient, name: Str, login: Str) {
@@ -67,15 +68,29 @@ test "each form says at the field why a name is refused" with test_tabs {
     tab = chief.open_tab("/account")
     tab.type("The name beside your grades", name)
     tab.click("Change name")
-    expect tab.attribute("The name beside your grades", "aria-invalid") == "true"
-    expect tab.has_text(css("form > div", text: "The name beside your grades"), why)
+    expect tab.is_focused("The name beside your grades")
+    expect tab.texts(css("fieldset[aria-invalid=true] .field-error")) == [why]
 
     tab.click("People")
     tab.type("Their name", name)
     tab.type("Their email", "other@example.com")
     tab.click("Invite")
     expect tab.attribute("Their name", "aria-invalid") == "true"
-    expect tab.has_text(css("form > div", text: "Their name"), why)
+    expect tab.texts(css("label + .field-error")) == [why]
+  })
+}
+
+test "of two renames and an invitation that race for a name, just one gets it" {
+  play(() => {
+    (chief, bo, cy) = (signed_in("chief"), joined("Bo"), joined("Cy"))
+    racing = [
+      bo.new_call(Server.account.rename(Edit.of("Bo", "Eve"))),
+      cy.new_call(Server.account.rename(Edit.of("Cy", "EVE"))),
+      chief.new_call(Server.people.invite("eve", "eve@example.com", :inspector)),
+    ]
+    replies = simulate(only: [], () => tasks.map_index(racing.size, i => racing[i].send()))
+    expect replies.map(reply => reply.status()).sorted() == [200, 400, 400]
+    expect all_names(chief).count(name => name.lower_ascii() == "eve") == 1
   })
 }
 

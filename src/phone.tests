@@ -24,9 +24,9 @@ test "every screen fits a phone, with all that people type at its longest and in
   set_time_limit(5m)
   play(() => {
     firm = new_firm()
-    for person in [copy firm.chief, copy firm.ann, copy firm.bo] {
+    for i, person in [copy firm.chief, copy firm.ann, copy firm.bo] {
       name = person.send(Server.account.me()).name
-      _ = person.send(Server.account.rename(Edit.of(name, "M".repeat(100))))
+      _ = person.send(Server.account.rename(Edit.of(name, "{"M".repeat(99)}{i}")))
     }
 
     firm.chief.send(Server.people.invite("M".repeat(100), "{"m".repeat(64)}@example.com", :chief))

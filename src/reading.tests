@@ -102,6 +102,9 @@ test "a person's name is refused just when someone else's reads the same" (
   })
 }
 
+// README.md gives this limit.
+expect not is_same_name("Cy", each("\u{421}y", "\u{202e}yC")) and not is_same_name("DI", "Dl")
+
 fn wording_with(grade: Grade, text: Str) -> Definitions {
   match grade {
     :minor => Definitions { ..first_wording, minor: text }

@@ -26,7 +26,10 @@ view NameForm(name: account.UserName) {
       toasts.show("Your name has been changed.", kind: :success)
     }
   >
-    <Field label="The name beside your grades" value={edit @draft} required autocomplete="name"/>
+    // A draft of one text has no named field, so a refusal finds its place by this name.
+    <fieldset name="name">
+      <Field label="The name beside your grades" value={edit @draft} required autocomplete="name"/>
+    </fieldset>
     <button>"Change name"</button>
   </form>
 }
