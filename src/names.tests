@@ -2,11 +2,13 @@
 import calls { Edit }
 import tasks
 import test_tabs { css }
-import server/scenarios { TestClient, checkpoint, consistently, kill, start }
+import server/scenarios { TestClient, anonymous, checkpoint, consistently, kill, start }
 import ./account { joined, mailed_code, signed_in }
-import ./firm { new_firm }
-import ./main { play }
+import ./firm { give, new_firm }
+import ./main { play, play_on }
 import ./people { id_of }
+import ./examples
+import ./reset
 
 with scenarios
 
@@ -106,4 +108,35 @@ test "a chief who is added at start-up gets a free name" {
     expect signed_in("second").send(Server.account.me()).name == "Chief inspector 2"
     expect signed_in("third").send(Server.account.me()).name == "Chief inspector 4"
   })
+}
+
+// The last release that allowed it saved this firm, in which Bo has renamed herself "Cy". Ann has
+// written one example of Cracks.
+const old_header: [u8] = embed "../test/two_named_cy/state.0"
+const old_log: [u8] = embed "../test/two_named_cy/state.1"
+const old_end: [u8] = embed "../test/two_named_cy/state.end"
+
+// A scene can't check a password that the real server saved, so she chooses it again.
+fn signed_in_afresh(login: Str) -> TestClient {
+  since = checkpoint()
+  anonymous().send(Server.reset.send_link("{login}@example.com"))
+  anonymous().send(Server.reset.set_password(mailed_code(login, since), "a-password"))
+  signed_in(login)
+}
+
+test "two people who were saved with one name can both grade, and either can change it" {
+  play_on(
+    [("data/state.0", old_header), ("data/state.1", old_log), ("data/state.end", old_end)],
+    () => {
+      twins = [signed_in_afresh("bo"), signed_in_afresh("cy")]
+      id = copy twins[0].send(Server.examples.list())[0].id
+      for twin in twins { give(twin, id, :minor) }
+      shown = twins[0].send(Server.examples.one(id)).results else panic("she has graded it")
+      expect shown.rounds[0].votes.map(vote => vote.grader) == ["Cy", "Cy"]
+
+      leaver = twins[each(0, 1)]
+      for name in ["CY", "Cy B"] { rename(leaver, name) }
+      expect rename(leaver, "Cy") fails e and e.message == taken
+    },
+  )
 }

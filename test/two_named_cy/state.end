@@ -1,0 +1,2 @@
+
+770676816 16336 30 2 4614
