@@ -1,4 +1,4 @@
-import test_tabs { css, open_tab }
+import test_tabs { BrowserTab, css, open_tab }
 import server/scenarios { anonymous, wait }
 import ./account { joined, sign_in_by_form, signed_in }
 import ./firm { add_defect, give, new_firm }
@@ -106,5 +106,36 @@ test "a grade's illustrations after the first two are folded away" with scenario
     expect tab.is_visible("Two.") and not tab.is_visible("Three.")
     tab.click("1 more")
     expect tab.texts(css(".grade-minor .example-text")) == ["One.", "Two.", "Three."]
+  })
+}
+
+// Cracks has three minor illustrations, and only the newest mentions a lintel.
+fn open_guide_with_lintel() -> BrowserTab {
+  firm = new_firm()
+  for text in ["One.", "Two.", "Over a lintel."] {
+    _ = firm.try_example(firm.cracks, text, [:minor, :minor, :minor])
+  }
+
+  firm.ann.open_tab("/")
+}
+
+test "a search shows the illustration that it matches, without a click" with scenarios, test_tabs {
+  play(() => {
+    tab = open_guide_with_lintel()
+    tab.type("Search the guide", "LINTEL")
+    expect tab.is_visible("Over a lintel.") and not tab.is_visible("1 more")
+    tab.type("Search the guide", each("", " ", "hairline"))
+    expect not tab.is_visible("Over a lintel.") and tab.is_visible("1 more")
+  })
+}
+
+test "the printed guide has the oldest two illustrations, and says how many more there are"
+    with scenarios, test_tabs {
+  play(() => {
+    tab = open_guide_with_lintel()
+    expect not tab.screen().contains("in the app")
+    tab.set_printing(true)
+    expect tab.texts(css(".example-text")) == ["One.", "Two."]
+    expect tab.is_visible("1 more is in the app.")
   })
 }
