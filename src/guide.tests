@@ -139,3 +139,56 @@ test "the printed guide has the oldest two illustrations, and says how many more
     expect tab.is_visible("1 more is in the app.")
   })
 }
+
+data Agreed { grade: Grade, is_match: Bool }
+
+test "a search shows each match at once, and every other illustration is shown or counted" (
+  all_agreed: [Agreed; 9],
+) with scenarios, test_tabs {
+  set_time_limit(5m)
+  play(() => {
+    firm = new_firm()
+    var written = List<(Agreed, Text)>()
+    for i, agreed in all_agreed {
+      text: Text = if agreed.is_match { "Façade {i}." } else { "Wall {i}." }
+      _ = firm.try_example(firm.cracks, text, List.filled(3, agreed.grade))
+      written.push((agreed, text))
+    }
+
+    tab = firm.ann.open_tab("/")
+    tab.type("Search the guide", " FACADE ")
+    if not all_agreed.any(it => it.is_match) { return }
+    for grade in Grade.all {
+      own = written.filter(((agreed, _)) => agreed.grade == grade)
+      cards = css(".grade-{grade.name} .example-text")
+      shown = tab.texts(cards)
+      for i, (agreed, text) in own { expect shown.has(text) == (agreed.is_match or i < 2) }
+      if shown.size < own.size {
+        tab.click(css(".grade-{grade.name} summary", text: "{own.size - shown.size} more"))
+      }
+
+      expect tab.texts(cards).sorted() == own.map(((_, text)) => text).sorted()
+    }
+  })
+}
+
+test "on paper each grade has its oldest two and counts the rest, whatever the screen shows"
+    with scenarios, test_tabs {
+  set_time_limit(5m)
+  play(() => {
+    firm = new_firm()
+    for (grade, count) in [(Grade.minor, 5), (:serious, 2), (:critical, 3)] {
+      for number in 1..=count {
+        _ = firm.try_example(firm.cracks, "{grade.label} {number}.", List.filled(3, grade))
+      }
+    }
+
+    tab = firm.ann.open_tab(each("/", "/?search=4", "/defects/{firm.cracks}"))
+    if each(false, true) { tab.click(css(".grade-minor summary")) }
+    tab.set_printing(true)
+    expect tab.texts(css(".wording .example-text"))
+      == ["Minor 1.", "Minor 2.", "Serious 1.", "Serious 2.", "Critical 1.", "Critical 2."]
+    expect Grade.all.map(grade => tab.texts(css(".wording .grade-{grade.name} > small")))
+      == [["3 more are in the app."], [], ["1 more is in the app."]]
+  })
+}
