@@ -4,7 +4,6 @@
 The brief is silent on these. Each says what the app does today.
 
 9. **What if a panel is larger than the firm can fill?** It's accepted with no warning, and its examples stay open until the chief lowers it or invites more people.
-10. **Should the printed guide have every illustration?** It has each grade's oldest two, and doesn't say that there are more. On screen the rest are folded away, even one that a search has matched.
 
 ## Rules that always hold
 1. Nobody sees the grades on an open example before giving her own. That includes the chief and the example's author, and any total that would give them away.
@@ -29,6 +28,7 @@ The brief is silent on these. Each says what the app does today.
 - One inspector may write any number of examples.
 - Once a grade is chosen, Enter gives it, even from the field for a reason.
 - Everyone can see how many grades an open example has. Who wrote it, who graded it and their reasons are shown only with the grades.
+- The guide shows each grade's oldest two illustrations and any that a search matches, and folds the rest away. On paper it has just the oldest two, even during a search, and a grade that has more says how many more are in the app.
 - The grading screen shows the wording without its illustrations.
 - A rewrite sends all of that defect's examples back for grading, and its illustrations leave the guide until they're agreed again. A rewrite is refused if it reads the same, with only more or less space between its words, or invisible characters. Splitting or joining words counts as a change, since "1 1/2" isn't "11/2".
 - After a rewrite, all of an example's grades are hidden again from anyone who hasn't graded it under the new wording, until it closes.

@@ -182,6 +182,10 @@ td .example-text { display: block; padding-block: 0.375rem }
   .brand span { display: none }
 }
 
+@media screen {
+  .print-only { display: none }
+}
+
 @media print {
   .screen-only { display: none }
   .entry { break-inside: avoid }

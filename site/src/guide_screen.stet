@@ -40,17 +40,17 @@ view GuideScreen(edit search: Text = "") at "/" in Shell {
   } else if @found.is_empty() {
     <Empty title="Nothing matches">"No defect mentions “{@search}”."</Empty>
   }
-  for entry in @found { <GuideEntry entry={entry}/> }
+  for entry in @found { <GuideEntry entry={entry} search={@search.trim()}/> }
   if not @archived.is_empty() { <ArchiveList archived={@archived}/> }
 }
 
 fn mentions(entry: Entry, search: Str) -> Bool {
   text_search.contains(entry.name, search)
     or Grade.all.any(grade => text_search.contains(entry.definitions.of_grade(grade), search))
-    or entry.illustrations.any(illustration => text_search.contains(illustration.text, search))
+    or entry.illustrations.any(illustration => wording.is_match(illustration, search))
 }
 
-view GuideEntry(entry: Entry) {
+view GuideEntry(entry: Entry, search: Str) {
   <section class="entry">
     <header>
       <h2><a href="/defects/{entry.id}">{entry.name}</a></h2>
@@ -64,7 +64,7 @@ view GuideEntry(entry: Entry) {
         "Write an example"
       </a>
     </header>
-    <IllustratedWording entry={entry}/>
+    <IllustratedWording entry={entry} search={search}/>
   </section>
 }
 

@@ -1,5 +1,6 @@
 // How grades and their definitions are drawn, wherever they appear.
 import icons { Icon }
+import text_search
 import extra/diff_view
 import extra/prose_diff
 import ../../share/grades { Definitions, Grade }
@@ -19,18 +20,19 @@ pub view WordingColumns(definitions: Definitions, below: view(Grade)) {
 }
 
 // A defect's wording, with the examples that everyone graded alike.
-pub view IllustratedWording(entry: Entry) {
+pub view IllustratedWording(entry: Entry, search: Str = "") {
   <WordingColumns definitions={entry.definitions}>
     view below(grade) {
-      <Illustrations all={entry.illustrations.filter(it => it.grade == grade)}/>
+      <Illustrations all={entry.illustrations.filter(it => it.grade == grade)} search={search}/>
     }
   </WordingColumns>
 }
 
-// Any beyond this many are folded away, so that a well-tried guide stays quick to read on site.
+// Any beyond this many are folded away, so that a well-tried guide stays quick to read on site. A
+// search brings out those that it matches. On paper they're only counted.
 const unfolded_count = 2
 
-view Illustrations(all: List<Illustration>) {
+view Illustrations(all: List<Illustration>, search: Str) {
   if all.is_empty() {
     <small class="muted screen-only">"No example has been agreed yet."</small>
   }
@@ -38,13 +40,23 @@ view Illustrations(all: List<Illustration>) {
     <IllustrationCard illustration={illustration}/>
   }
   if all.size > unfolded_count {
-    <details class="screen-only">
-      <summary>"{all.size - unfolded_count} more"</summary>
-      for i, illustration in all if i >= unfolded_count {
-        <IllustrationCard illustration={illustration}/>
-      }
-    </details>
+    later = all[unfolded_count..]
+    for illustration in later if is_match(illustration, search) {
+      <div class="screen-only"><IllustrationCard illustration={illustration}/></div>
+    }
+    folded = later.filter(illustration => not is_match(illustration, search))
+    if not folded.is_empty() {
+      <details class="screen-only">
+        <summary>"{folded.size} more"</summary>
+        for illustration in folded { <IllustrationCard illustration={illustration}/> }
+      </details>
+    }
+    <small class="muted print-only">"{later.size.with_noun("more is", "more are")} in the app."</small>
   }
+}
+
+pub fn is_match(illustration: Illustration, search: Str) -> Bool {
+  not search.is_empty() and text_search.contains(illustration.text, search)
 }
 
 view IllustrationCard(illustration: Illustration) {
