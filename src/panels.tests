@@ -1,11 +1,13 @@
 // The warning that a chief gets when the firm is too small for a defect's panel.
 import test_tabs { BrowserTab, css }
-import server/scenarios { anonymous, checkpoint, wait }
-import ./account { mailed_code }
-import ./firm { new_firm, set_panel }
+import server/scenarios { TestClient, anonymous, checkpoint, wait }
+import ../share/grades { Panel }
+import ./account { joined, mailed_code, signed_in }
+import ./firm { add_defect, add_example, giving, new_firm, set_panel }
 import ./main { play }
 import ./people { id_of }
 import ./reset
+import ./examples
 
 with scenarios, test_tabs
 
@@ -38,5 +40,44 @@ test "the chief is warned for as long as the firm can't fill a panel" {
     expect warnings(office) == []
     firm.chief.send(Server.people.set_disabled(id_of(firm.chief, "di"), true))
     expect warnings(office) == too_few(6, 5)
+  })
+}
+
+type Standing = working | invited | invited_and_disabled | disabled | enabled_again
+
+// The answer comes from trying an example, and not from counting people.
+test "the chief is warned just when an example stays open after everyone has graded it" (
+  colleagues: [Standing; 7],
+  panel: Panel,
+) {
+  set_time_limit(5m)
+  play(() => {
+    chief = signed_in("chief")
+    defect_id = add_defect(chief, "Cracks", panel)
+    id = add_example(chief, defect_id)
+    var graders = List<TestClient>()
+    for i, standing in colleagues {
+      name: Text = "colleague{i}"
+      if standing is :invited | :invited_and_disabled {
+        chief.send(Server.people.invite(name, "{name}@example.com", :inspector))
+      } else {
+        _ = joined(name)
+      }
+
+      if standing is :invited_and_disabled | :disabled | :enabled_again {
+        chief.send(Server.people.set_disabled(id_of(chief, name), true))
+      }
+
+      if standing is :enabled_again {
+        chief.send(Server.people.set_disabled(id_of(chief, name), false))
+      }
+
+      if standing is :working | :enabled_again { graders.push(signed_in(name)) }
+    }
+
+    shown = warnings(chief.open_tab("/defects/{defect_id}"))
+    for grader in graders { _ = grader.post_call(giving(grader, id, :minor)) }
+    is_stuck = chief.send(Server.examples.one(id)).summary.status is :waiting
+    expect shown == if is_stuck { too_few(panel + 1, graders.size + 1) } else { [] }
   })
 }
