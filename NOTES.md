@@ -1,9 +1,7 @@
 # Notes
 
 ## Open questions
-The brief is silent on these. Each says what the app does today.
-
-9. **What if a panel is larger than the firm can fill?** It's accepted with no warning, and its examples stay open until the chief lowers it or invites more people.
+None.
 
 ## Rules that always hold
 1. Nobody sees the grades on an open example before giving her own. That includes the chief and the example's author, and any total that would give them away.
@@ -42,6 +40,7 @@ The brief is silent on these. Each says what the app does today.
 - The chief's figures count only closed examples. A rewrite is judged on those that have closed under it, and each is compared with the last earlier wording under which it had at least three grades. If it had more or fewer grades then than now, it's left out, and the card says how many were. It still counts in the ranking of boundaries.
 - The examples that are nearest to closing are offered for grading first, and then the oldest.
 - A panel is three inspectors, unless the chief asks for up to nine. Lowering it closes the examples that already have enough grades, and raising it reopens none. Those are closed like any other, so everyone sees their grades, including the chief who lowered it.
+- A panel that the firm can't fill is accepted. On that defect's page a chief is warned whenever its panel is at least the number of people who have joined and aren't disabled. She's told how many people it takes, counting the author, and how many there are.
 - A withdrawn example leaves the guide, the lists and the figures for good.
 - An archived defect and its examples leave the guide, the lists and the figures, and can't be graded, until the chief restores it.
 - The grades of someone who has been disabled still count.

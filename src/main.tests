@@ -5,7 +5,8 @@ import ./account { joined }  // so that stet eval has it
 // Starts the server and runs a scene.
 pub fn play(scene: fn()) { play_on([], scene) }
 
-// The same, on a disk that starts with these files. Put any settings that the server needs here, as in "LIMIT=5".
+// The same, on a disk that starts with these files. Put any settings that the server needs here, as
+// in "LIMIT=5".
 pub fn play_on(files: [(Str, [u8])], scene: fn()) {
   settings: [Str] = [
     "ADMIN_EMAIL=chief@example.com",

@@ -5,7 +5,7 @@ import ../share/grades { Panel }
 import ./account { joined, mailed_code, signed_in }
 import ./firm { add_defect, add_example, giving, new_firm, set_panel }
 import ./main { play }
-import ./people { id_of }
+import ./people { id_of, invited }
 import ./reset
 import ./examples
 
@@ -19,7 +19,7 @@ fn warnings(tab: BrowserTab) -> List<Text> {
 
 fn too_few(needed: Int, present: Int) -> List<Text> {
   [
-    "An example of this defect takes {needed} people to close, counting its author, and the firm has {present}. Those who are disabled or haven't joined yet don't count.",
+    "There are too few people. An example of this defect takes {needed} people to close, counting its author, and the firm has {present}. Those who are disabled or haven't joined yet don't count.",
   ]
 }
 
@@ -40,6 +40,17 @@ test "the chief is warned for as long as the firm can't fill a panel" {
     expect warnings(office) == []
     firm.chief.send(Server.people.set_disabled(id_of(firm.chief, "di"), true))
     expect warnings(office) == too_few(6, 5)
+  })
+}
+
+test "a chief who is demoted keeps her page, without the warning" {
+  play(() => {
+    ((ann, ann_id), chief) = (invited("Ann", :chief), signed_in("chief"))
+    tab = ann.open_tab("/defects/{add_defect(chief, "Cracks")}")
+    expect warnings(tab) == too_few(4, 2)
+    chief.send(Server.people.set_role(ann_id, :inspector))
+    expect warnings(tab) == [] and tab.texts(css("h1")) == ["Cracks"]
+    expect tab.texts(css("#notices")).all(notice => notice.is_empty())
   })
 }
 

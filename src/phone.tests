@@ -4,7 +4,7 @@ import test_tabs { css }
 import server/scenarios
 import ../share/grades { Grade }
 import ./account { signed_in }
-import ./firm { add_defect, add_example, give, new_firm, rewrite }
+import ./firm { add_defect, add_example, give, new_firm, rewrite, set_panel }
 import ./main { play }
 import ./people
 import ./archive
@@ -55,6 +55,7 @@ test "every screen fits a phone, with all that people type at its longest and in
       "/examples/{disputed}", "/examples/{open}",
     ]
 
+    set_panel(firm.chief, defect, 9)  // so that its page has the warning
     tab = firm.chief.open_tab("/")
     tab.resize(360, 740)
     var too_wide = List<Text>()

@@ -10,6 +10,7 @@ import ../../src/guide { Entry }
 import ./defect_settings { SettingsDialog }
 import ./example_list { ExampleList }
 import ./layout { Empty, Shell }
+import ./panel_warning { PanelWarning }
 import ./wording { IllustratedWording }
 import ./wording_history { WordingHistory }
 
@@ -32,6 +33,7 @@ view DefectScreen(id: Text, edit tab: Tab = :examples) at "/defects/{id}" in She
     </hgroup>
     if @me.is_chief { <ChiefActions entry={@entry}/> }
   </header>
+  if @me.is_chief { <PanelWarning panel={@entry.panel}/> }
   <IllustratedWording entry={@entry}/>
   <tabs.Tabs
     id="about"

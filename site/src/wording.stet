@@ -51,7 +51,9 @@ view Illustrations(all: List<Illustration>, search: Str) {
         for illustration in folded { <IllustrationCard illustration={illustration}/> }
       </details>
     }
-    <small class="muted print-only">"{later.size.with_noun("more is", "more are")} in the app."</small>
+    <small class="muted print-only">
+      "{later.size.with_noun("more is", "more are")} in the app."
+    </small>
   }
 }
 
