@@ -1,5 +1,8 @@
 // Proves that no reply depends on the grades that are hidden from its reader, by comparing two
 // States that differ only in those. Nothing calls this code.
+//
+// Each case of Query, Mutation and ChiefMutation is named for an export's file and name, and its
+// arm calls that export. secrecy.tests fails if the server has a route with no case.
 part secrecy_lemmas
 
 import calls { Edit, Seen }
@@ -76,69 +79,73 @@ fn outcome<T, E>(f: fn() -> T fails E) -> Outcome<T, E> {
 
 // ## Queries
 
-// Every query but `people.list`, which reads the store itself. Add a case for each new one.
 pub type Query =
-  | me
-  | archived
-  | all_examples
-  | examples_of(defect_id: Text)
-  | example(id: Text)
-  | entries
-  | entry(id: Text)
-  | history(id: Text)
-  | waiting
-  | backlog
-  | overview
-  | disputes(defect_id: Text)
-  | rewritten
+  | account_me
+  | archive_list
+  | examples_list
+  | examples_of_defect
+  | examples_one
+  | guide_entries
+  | guide_entry
+  | guide_history
+  | queue_list
+  | queue_backlog
+  | report_overview
+  | report_disputes
+  | retrials_list
 
 // She gets the same reply from both, or the same refusal.
-pub fn hidden_votes_change_no_reply(a: State, b: State, user: User, asked: Query) -> ProofOnly<Bool>
-    fails nothing {
+pub fn hidden_votes_change_no_reply(
+  a: State,
+  b: State,
+  user: User,
+  asked: Query,
+  id: Text,
+) -> ProofOnly<Bool> fails nothing {
   proved require look_alike(a, b, user.id)
   claim result
 
   match asked {
-    :me => are_alike(a, b, db => account.me(user, db))
-    :archived => are_alike(a, b, db => archive.list(user, db))
-    :all_examples => {
+    :account_me => are_alike(a, b, db => account.me(user, db))
+    :archive_list => are_alike(a, b, db => archive.list(user, db))
+    :examples_list => {
       proof same_examples(a, b, user)
       are_alike(a, b, db => examples.list(user, db))
     }
-    :examples_of(id) => {
+    :examples_of_defect => {
       proof same_examples_of(a, b, user, id)
       are_alike(a, b, db => examples.of_defect(user, db, id))
     }
-    :example(id) => {
+    :examples_one => {
       proof same_example(a, b, user, id)
       are_alike(a, b, db => examples.one(user, db, id))
     }
-    :entries => {
+    :guide_entries => {
       proof same_entries(a, b, user)
       are_alike(a, b, db => guide.entries(user, db))
     }
-    :entry(id) => {
+    :guide_entry => {
       proof same_entry_by_id(a, b, user, id)
       are_alike(a, b, db => guide.entry(user, db, id))
     }
-    :history(id) => are_alike(a, b, db => guide.history(user, db, id))
-    :waiting => {
+    :guide_history => are_alike(a, b, db => guide.history(user, db, id))
+    :queue_list => {
       proof same_queue(a, b, user)
       are_alike(a, b, db => queue.list(user, db))
     }
-    :backlog => {
+    :queue_backlog => {
       proof same_waiting(a, b, user)
       are_alike(a, b, db => queue.backlog(user, db))
     }
-    :overview => {
+    :report_overview => {
       proof same_overview(a, b, user)
       are_alike(a, b, db => report.overview(user, db))
     }
-    :disputes(id) => {
+    :report_disputes => {
       proof same_disputes(a, b, user, id)
       are_alike(a, b, db => report.disputes(user, db, id))
     }
-    :rewritten => {
+    :retrials_list => {
       proof same_retrials(a, b, user)
       are_alike(a, b, db => retrials.list(user, db))
     }
@@ -152,37 +159,52 @@ fn are_alike<T, E>(a: State, b: State, ask: fn(State) -> T fails E) -> ProofOnly
 
 // ## Mutations
 
-// Every mutation of the guide, the examples or the votes. Add a case for each new one.
-pub type Mutation =
-  | add_example(defect_id: Text, text: ExampleText)
-  | give(seen: Seen<Question>, grade: Grade, reason: Reason)
-  | correct(id: Text, change: Edit<ExampleText>)
-  | withdraw(seen: Seen<Question>)
+pub type Mutation = examples_add | grading_give | corrections_correct | corrections_withdraw
 
 // Those that take `Staff`.
 pub type ChiefMutation =
-  | add_defect(settings: Settings, definitions: Definitions)
-  | load_sample
-  | configure(id: Text, change: Edit<Settings>)
-  | publish(id: Text, change: Edit<Definitions>)
-  | set_archived(id: Text, is_archived: Bool)
+  | defects_add
+  | defects_load_sample
+  | defects_configure
+  | rewrites_publish
+  | archive_set_archived
+
+// All that a mutation may be sent. Give each of its parameters a different one of these.
+pub data Arguments {
+  id: Text,
+  text: ExampleText,
+  text_change: Edit<ExampleText>,
+  seen: Seen<Question>,
+  grade: Grade,
+  reason: Reason,
+  settings: Settings,
+  settings_change: Edit<Settings>,
+  definitions: Definitions,
+  definitions_change: Edit<Definitions>,
+  is_on: Bool,
+}
 
 // Two States, and who makes a change to each.
 pub data Twins { a: State, b: State, user_id: Text, tx: Tx }
 
-pub fn hidden_votes_change_no_write(twins: Twins, user: User, sent: Mutation) -> ProofOnly<Bool>
-    fails nothing {
+pub fn hidden_votes_change_no_write(
+  twins: Twins,
+  user: User,
+  sent: Mutation,
+  given: Arguments,
+) -> ProofOnly<Bool> fails nothing {
   proved require look_alike(twins.a, twins.b, user.id) and twins.user_id == user.id
   claim result
 
   match sent {
-    :add_example(defect_id, text) =>
-      twins.act_alike((db, tx) => examples.add(user, edit db, edit tx, defect_id, text))
-    :give(seen, grade, reason) =>
-      twins.act_alike((db, _) => grading.give(user, edit db, seen, grade, reason))
-    :correct(id, change) =>
-      twins.act_alike((db, _) => corrections.correct(user, edit db, id, change))
-    :withdraw(seen) => twins.act_alike((db, _) => corrections.withdraw(user, edit db, seen))
+    :examples_add =>
+      twins.act_alike((db, tx) => examples.add(user, edit db, edit tx, given.id, given.text))
+    :grading_give =>
+      twins.act_alike((db, _) => grading.give(user, edit db, given.seen, given.grade, given.reason))
+    :corrections_correct =>
+      twins.act_alike((db, _) => corrections.correct(user, edit db, given.id, given.text_change))
+    :corrections_withdraw =>
+      twins.act_alike((db, _) => corrections.withdraw(user, edit db, given.seen))
   }
 }
 
@@ -190,25 +212,28 @@ pub fn hidden_votes_change_no_chief_write(
   twins: Twins,
   chief: Staff,
   sent: ChiefMutation,
+  given: Arguments,
 ) -> ProofOnly<Bool> fails nothing {
   proved require look_alike(twins.a, twins.b, chief.id) and twins.user_id == chief.id
   claim result
 
   match sent {
-    :add_defect(settings, definitions) =>
-      twins.act_alike((db, tx) => defects.add(chief, edit db, edit tx, settings, definitions))
-    :load_sample => {
+    :defects_add => twins.act_alike(
+      (db, tx) => defects.add(chief, edit db, edit tx, given.settings, given.definitions)
+    )
+    :defects_load_sample => {
       if twins.a.defects.size() == 0 { return proof_only(true) }  // There are no votes to hide yet.
       twins.act_alike((db, tx) => defects.load_sample(chief, edit db, edit tx))
     }
-    :configure(id, change) => {
-      proof same_full(twins.a, twins.b, chief.id, id)
-      twins.act_alike((db, _) => defects.configure(chief, edit db, id, change))
+    :defects_configure => {
+      proof same_full(twins.a, twins.b, chief.id, given.id)
+      twins.act_alike((db, _) => defects.configure(chief, edit db, given.id, given.settings_change))
     }
-    :publish(id, change) =>
-      twins.act_alike((db, tx) => rewrites.publish(chief, edit db, edit tx, id, change))
-    :set_archived(id, is_archived) =>
-      twins.act_alike((db, _) => archive.set_archived(chief, edit db, id, is_archived))
+    :rewrites_publish => twins.act_alike(
+      (db, tx) => rewrites.publish(chief, edit db, edit tx, given.id, given.definitions_change)
+    )
+    :archive_set_archived =>
+      twins.act_alike((db, _) => archive.set_archived(chief, edit db, given.id, given.is_on))
   }
 }
 

@@ -1,13 +1,39 @@
-// The proofs in secrecy.stet only cover the exports that they list. These scenes are played twice
-// on the whole server, with one secret changed. The outsiders then make every call, including any
-// that's added later, and a scene fails if they're sent anything different.
-import server/scenarios { TestClient }
+import server/scenarios { TestClient, served_routes }
 import server/two_worlds { Worlds }
 import ./firm { Firm, add_defect, add_example, give, giving, new_firm, question, rewrite }
 import ./main { play }
 import ./people
 
 with scenarios
+
+// ## What the proofs cover
+
+fn proved_cases() -> List<Text> {
+  Query.all.map(it => Text(it.name))
+    + Mutation.all.map(it => Text(it.name))
+    + ChiefMutation.all.map(it => Text(it.name))
+}
+
+// "POST /_calls/guide/entry" is the case `guide_entry`.
+fn case_for(route: Str) -> Text {
+  (route.strip_prefix("POST /_calls/") else route).replace("/", "_")
+}
+
+test "the proofs cover every route that the server has" {
+  play(() => {
+    routes: List<Text> = served_routes().map(((method, path)) => "{method} {path}")
+    not_covered = routes.filter(route => not proved_cases().has(case_for(route)))
+    expect not_covered == []
+
+    // No case is left over, or stands for two routes.
+    expect routes.map(route => case_for(route)).sorted() == proved_cases().sorted()
+  })
+}
+
+// ## The running server
+
+// These scenes are played twice, with one secret changed. The outsiders then make every call,
+// including any that's added later, and a scene fails if they're sent anything different.
 
 // Di's vote decides whether the example's graders agree so far.
 fn hide_last_vote(edit worlds: Worlds, firm: Firm, id: Str, outsiders: [TestClient]) {
