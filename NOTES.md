@@ -4,7 +4,7 @@
 None.
 
 ## Rules that always hold
-1. Nobody sees the grades on an open example before giving her own. That includes the chief and the example's author, and any total that would give them away.
+1. Nobody sees the grades on an open example before giving her own, whatever is added later. That includes the chief and the example's author, and any total that would give them away.
 2. A grade is final. Nobody can change it or remove it, and nobody grades an example twice under one wording.
 3. Nobody has a grade saved as someone else's, or grades her own example.
 4. A grade is only given to an open example of a defect that's in the guide, under the current wording. It's refused if the example or the wording isn't the one that was on her screen.

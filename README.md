@@ -11,10 +11,11 @@ You need Stet, and Node 22.15 or later. Some of the tests need Chromium.
 
 Open http://127.0.0.1:8081, and sign in with those as the chief. Add a defect or load the sample guide, whose wording is only for trying the app. Then invite at least three inspectors under People. `stet run` prints their invitations in place of mailing them.
 
-    stet prove             # proves the claims
-    stet test --scripts    # runs the tests, and opens the built page in Chromium
-    stet accept            # records the saved types, after they change
-    stet release           # writes the server, with the page in it, to out/
+    stet prove               # proves the claims
+    stet test --scripts      # runs the tests, and opens the built page in Chromium
+    slow/planted_exports.sh  # checks that the checks refuse a new export that leaks
+    stet accept              # records the saved types, after they change
+    stet release             # writes the server, with the page in it, to out/
 
 Start reading at src/state.stet, which has the data and names the rules, and src/access.stet, which says who may see and do what. The screens are in site/src/, and share/ has what both sides use.
 
@@ -31,11 +32,13 @@ These say nothing of rows that an earlier release saved, or that were edited by 
 Names read the same if they differ only in capitals, in how much space is around their words, in invisible characters or in how an accent was typed. Letters that merely look alike count as different. So "Cy" with a Cyrillic "С", "Dl" beside "DI", or "yC" that's marked to be drawn from right to left can still pass for a colleague. People shows a chief each name with its address.
 
 **Hidden grades stay hidden.** Take someone from whom an example's grades are hidden, and change those grades, their reasons or who gave them (src/secrecy.stet).
-- Each query about the guide, the examples, the queue or the chief's figures gives her the same reply, or the same refusal.
-- So does each mutation of the guide, the examples or the grades, including giving a grade. Her later calls tell her nothing either, until she may see those grades.
+- Each query but the list of People gives her the same reply, or the same refusal.
+- So does each mutation but those for inviting, joining, signing in and out, and passwords. That includes giving a grade. Her later calls tell her nothing either, until she may see those grades.
 - One function lets code look inside an example's grades, and it does so only for someone who has graded the example under the current wording, or once it has closed. Other code could still test an exact guess with `==`, which the first two rule out.
 
-The first two cover the queries and mutations that secrecy.stet lists, so a new one has to be added there. Until then only the scenes below check it, and they could miss a guess at a grade with its reason. They leave out People, the mutations of accounts, loading the sample into an empty guide, how long a reply takes, and a call that panics.
+A test fails for any route that the server has, including a query or mutation that's added later, unless it has a case in those proofs or src/secrecy.tests names it as an exception, with its reason. Nothing is proved of the exceptions, and if one were changed to guess at a grade with its reason, the scenes below could miss it. It takes a reader to see that each case calls the export that it's named for, with any arguments.
+
+The proofs leave out loading the sample into an empty guide, how long a reply takes, a call that panics, and mail or other work in the background. Nor would they stop a new mutation from copying grades that its own caller may see to where others can read them, which is left to the scenes.
 
 **These are proved of what a query returns or a mutation saves,** in terms of the saved rows:
 - A grade is accepted exactly when it's on a colleague's open example that she hasn't graded, and the example and the wording are still those on her screen. The grade and reason that she sent are saved, and no other grade changes.
@@ -49,7 +52,8 @@ The proofs take the store's word for how its tables work, and the server library
 ## What's only tested
 - That the running server gives no hidden grade away, by any route. Nine scenes change one secret and compare what outsiders are sent by every query and by most writes. They cover refused grades, guessed grades, grading another example, withdrawing, archiving and rewriting. One hides who wrote an example, which isn't proved.
 - Each example's status and its visible grades, the list of disputes, the order of the queue and of illustrations, that no illustration or boundary is listed twice, and that a fair correction, withdrawal, rewrite or archiving is accepted. Generated histories compare these, and the chief's figures, with a plain model.
-- The names and reasons beside the grades, the history of a wording, accounts, and everything that the page draws, including that each screen fits a phone.
+- The names and reasons beside the grades, the history of a wording, accounts, and everything that the page draws, including what a search shows, the printed guide, the warning about a panel, and that each screen fits a phone.
+- That a store from before names had to differ still opens, and that its two people named "Cy" can work.
 - Several people acting at once, lost replies, restarts and disk failures.
 
 That only a chief sets someone else's name, and that no two defects have the same one, are checked at each save and tested.

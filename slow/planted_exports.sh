@@ -1,6 +1,6 @@
 #!/bin/sh
 # Adds exports that nobody has proved anything about to a copy of the project, and fails unless the
-# checks refuse each of them. It takes a few minutes, so the gate doesn't run it.
+# checks refuse each of them. It runs all the tests again, so the gate leaves it out.
 set -eu
 cd "$(dirname "$0")/.."
 copy=$(mktemp -d)
@@ -42,5 +42,19 @@ for name in has_vote do_nothing; do
     exit 1
   fi
 done
+
+# Giving has_vote its case mustn't help, since it's a real leak.
+add_line src/secrecy.stet '^import .\/guide$' 'import ./guesses'
+add_line src/secrecy.stet '| account_me$' '  | guesses_has_vote'
+add_line src/secrecy.stet ':account_me =>' \
+  '    :guesses_has_vote => are_alike(a, b, db => guesses.has_vote(user, db, given.id, given.grade))'
+stet check --fix > /dev/null
+
+if stet prove hidden_votes_change_no_reply > prove.log 2>&1 \
+  || ! grep -q '^src/secrecy.stet:.*\(not proved\|is false\|is broken\)' prove.log; then
+  cat prove.log
+  echo "FAILED: the proof doesn't refuse has_vote."
+  exit 1
+fi
 
 echo "The checks refuse each planted export."

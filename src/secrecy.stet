@@ -1,8 +1,9 @@
 // Proves that no reply depends on the grades that are hidden from its reader, by comparing two
 // States that differ only in those. Nothing calls this code.
 //
-// Each case of Query, Mutation and ChiefMutation is named for an export's file and name, and its
-// arm calls that export. secrecy.tests fails if the server has a route with no case.
+// Each case of Query and of the three kinds of Mutation is named for an export's file and name, and
+// its arm calls that export. secrecy.tests fails for any route that has no case, unless it's listed
+// there as an exception.
 part secrecy_lemmas
 
 import calls { Edit, Seen }
@@ -17,12 +18,14 @@ import ./defects { Settings }
 import ./examples
 import ./grading { Question }
 import ./guide
+import ./people
 import ./queue
 import ./report
 import ./results
 import ./retrials
 import ./rewrites
-import ./state { Defect, ExampleText, Reason, State, Vote }
+import ./roles { Role }
+import ./state { Defect, ExampleText, Reason, State, UserName, Vote }
 import ./trials { Trial }
 
 // This doesn't call access.stet, or a mistake there would change the rule along with the code.
@@ -77,6 +80,24 @@ fn outcome<T, E>(f: fn() -> T fails E) -> Outcome<T, E> {
   :replied(f() catch refusal { return :refused(refusal) })
 }
 
+// All that an export may be sent. Pass a different one of these for each of its parameters, and
+// never a constant, or the proof covers only some of its calls.
+pub data Arguments {
+  id: Text,
+  text: ExampleText,
+  text_change: Edit<ExampleText>,
+  seen: Seen<Question>,
+  grade: Grade,
+  reason: Reason,
+  settings: Settings,
+  settings_change: Edit<Settings>,
+  definitions: Definitions,
+  definitions_change: Edit<Definitions>,
+  name_change: Edit<UserName>,
+  role: Role,
+  is_on: Bool,
+}
+
 // ## Queries
 
 pub type Query =
@@ -100,7 +121,7 @@ pub fn hidden_votes_change_no_reply(
   b: State,
   user: User,
   asked: Query,
-  id: Text,
+  given: Arguments,
 ) -> ProofOnly<Bool> fails nothing {
   proved require look_alike(a, b, user.id)
   claim result
@@ -113,22 +134,22 @@ pub fn hidden_votes_change_no_reply(
       are_alike(a, b, db => examples.list(user, db))
     }
     :examples_of_defect => {
-      proof same_examples_of(a, b, user, id)
-      are_alike(a, b, db => examples.of_defect(user, db, id))
+      proof same_examples_of(a, b, user, given.id)
+      are_alike(a, b, db => examples.of_defect(user, db, given.id))
     }
     :examples_one => {
-      proof same_example(a, b, user, id)
-      are_alike(a, b, db => examples.one(user, db, id))
+      proof same_example(a, b, user, given.id)
+      are_alike(a, b, db => examples.one(user, db, given.id))
     }
     :guide_entries => {
       proof same_entries(a, b, user)
       are_alike(a, b, db => guide.entries(user, db))
     }
     :guide_entry => {
-      proof same_entry_by_id(a, b, user, id)
-      are_alike(a, b, db => guide.entry(user, db, id))
+      proof same_entry_by_id(a, b, user, given.id)
+      are_alike(a, b, db => guide.entry(user, db, given.id))
     }
-    :guide_history => are_alike(a, b, db => guide.history(user, db, id))
+    :guide_history => are_alike(a, b, db => guide.history(user, db, given.id))
     :queue_list => {
       proof same_queue(a, b, user)
       are_alike(a, b, db => queue.list(user, db))
@@ -142,8 +163,8 @@ pub fn hidden_votes_change_no_reply(
       are_alike(a, b, db => report.overview(user, db))
     }
     :report_disputes => {
-      proof same_disputes(a, b, user, id)
-      are_alike(a, b, db => report.disputes(user, db, id))
+      proof same_disputes(a, b, user, given.id)
+      are_alike(a, b, db => report.disputes(user, db, given.id))
     }
     :retrials_list => {
       proof same_retrials(a, b, user)
@@ -159,9 +180,14 @@ fn are_alike<T, E>(a: State, b: State, ask: fn(State) -> T fails E) -> ProofOnly
 
 // ## Mutations
 
-pub type Mutation = examples_add | grading_give | corrections_correct | corrections_withdraw
+pub type Mutation =
+  | account_rename
+  | examples_add
+  | grading_give
+  | corrections_correct
+  | corrections_withdraw
 
-// Those that take `Staff`.
+// These two are for those that take `Staff`.
 pub type ChiefMutation =
   | defects_add
   | defects_load_sample
@@ -169,20 +195,7 @@ pub type ChiefMutation =
   | rewrites_publish
   | archive_set_archived
 
-// All that a mutation may be sent. Give each of its parameters a different one of these.
-pub data Arguments {
-  id: Text,
-  text: ExampleText,
-  text_change: Edit<ExampleText>,
-  seen: Seen<Question>,
-  grade: Grade,
-  reason: Reason,
-  settings: Settings,
-  settings_change: Edit<Settings>,
-  definitions: Definitions,
-  definitions_change: Edit<Definitions>,
-  is_on: Bool,
-}
+pub type PeopleMutation = people_withdraw | people_set_role | people_set_disabled
 
 // Two States, and who makes a change to each.
 pub data Twins { a: State, b: State, user_id: Text, tx: Tx }
@@ -197,6 +210,7 @@ pub fn hidden_votes_change_no_write(
   claim result
 
   match sent {
+    :account_rename => twins.act_alike((db, _) => account.rename(user, edit db, given.name_change))
     :examples_add =>
       twins.act_alike((db, tx) => examples.add(user, edit db, edit tx, given.id, given.text))
     :grading_give =>
@@ -237,13 +251,35 @@ pub fn hidden_votes_change_no_chief_write(
   }
 }
 
-// She gets the same reply or refusal from both. They go on looking alike to her, unless she may now
-// see a vote that differs, so her later calls tell her nothing either.
+pub fn hidden_votes_change_no_account(
+  twins: Twins,
+  chief: Staff,
+  sent: PeopleMutation,
+  given: Arguments,
+) -> ProofOnly<Bool> fails nothing {
+  proved require look_alike(twins.a, twins.b, chief.id) and twins.user_id == chief.id
+  claim result
+
+  match sent {
+    :people_withdraw =>
+      twins.act_alike((db, tx) => people.withdraw(chief, edit db, edit tx, given.id))
+    :people_set_role =>
+      twins.act_alike((db, tx) => people.set_role(chief, edit db, edit tx, given.id, given.role))
+    :people_set_disabled => twins.act_alike(
+      (db, tx) => people.set_disabled(chief, edit db, edit tx, given.id, given.is_on)
+    )
+  }
+}
+
+// She gets the same reply or refusal from both, and the accounts change alike. They go on looking
+// alike to her, unless she may now see a vote that differs, so her later calls tell her nothing
+// either.
 fn Twins.act_alike<T, E>(self, write: fn(edit State, edit Tx) -> T fails E) -> ProofOnly<Bool> {
-  (first, next_a, _) = after_write(copy @a, copy @tx, write)
-  (second, next_b, _) = after_write(copy @b, copy @tx, write)
+  (first, next_a, tx_a) = after_write(copy @a, copy @tx, write)
+  (second, next_b, tx_b) = after_write(copy @b, copy @tx, write)
   proof_only(
     identical(first, second)
+      and identical(tx_a, tx_b)
       and share_public_facts(next_a, next_b, @user_id)
       and every key: (Text, Int, Text) {
         if identical(@a.votes.row(key), @b.votes.row(key)) {

@@ -8,10 +8,58 @@ with scenarios
 
 // ## What the proofs cover
 
+type Why = Text where not it.is_blank(), "Say why the proofs needn't cover it."
+data Exception { route: Text, why: Why }
+
+// A proof can only call a function of the State that it's given, and these aren't that.
+const exceptions: List<Exception> = [
+  Exception {
+    route: "POST /_calls/people/list",
+    why: "It reads the store itself, for the accounts and their names alone.",
+  },
+  Exception {
+    route: "POST /_calls/people/invite",
+    why: "It reads the mail settings, and its change touches only one account and the names.",
+  },
+  Exception {
+    route: "POST /_calls/account/join",
+    why: "It's switched off, and would only add an account and its name.",
+  },
+  Exception {
+    route: "POST /_calls/account/sign_in",
+    why: "It only checks a password, and starts a session.",
+  },
+  Exception {
+    route: "POST /_calls/account/change_password",
+    why: "It changes only her own password, and reads no table of ours.",
+  },
+  Exception {
+    route: "POST /_calls/reset/send_link",
+    why: "It only mails a link, and reads no table of ours.",
+  },
+  Exception {
+    route: "POST /_calls/reset/set_password",
+    why: "It only sets a password, and reads no table of ours.",
+  },
+  Exception {
+    route: "POST /_calls/session",
+    why: "It's the library's, and says who is signed in.",
+  },
+  Exception { route: "POST /_calls/sign_out", why: "It's the library's, and ends a session." },
+  Exception {
+    route: "POST /_calls/live",
+    why: "It's the library's, and runs the other queries again as their caller.",
+  },
+  Exception { route: "GET /*", why: "It draws the page from the other queries, as its reader." },
+  Exception { route: "GET /assets/*", why: "It sends the page's built files." },
+  Exception { route: "GET /healthz", why: "It reads no table." },
+]
+
 fn proved_cases() -> List<Text> {
   Query.all.map(it => Text(it.name))
     + Mutation.all.map(it => Text(it.name))
     + ChiefMutation.all.map(it => Text(it.name))
+    + PeopleMutation.all.map(it => Text(it.name))
 }
 
 // "POST /_calls/guide/entry" is the case `guide_entry`.
@@ -19,14 +67,16 @@ fn case_for(route: Str) -> Text {
   (route.strip_prefix("POST /_calls/") else route).replace("/", "_")
 }
 
-test "the proofs cover every route that the server has" {
+test "each route has a case in secrecy.stet's proofs, or is an exception with a reason" {
   play(() => {
-    routes: List<Text> = served_routes().map(((method, path)) => "{method} {path}")
-    not_covered = routes.filter(route => not proved_cases().has(case_for(route)))
+    served: List<Text> = served_routes().map(((method, path)) => "{method} {path}")
+    to_prove = served.filter(route => not exceptions.any(it => it.route == route))
+    not_covered = to_prove.filter(route => not proved_cases().has(case_for(route)))
     expect not_covered == []
 
-    // No case is left over, or stands for two routes.
-    expect routes.map(route => case_for(route)).sorted() == proved_cases().sorted()
+    // Nothing is left over for a later route to inherit, and no case stands for two.
+    expect exceptions.filter(it => not served.has(it.route)) == []
+    expect to_prove.map(route => case_for(route)).sorted() == proved_cases().sorted()
   })
 }
 
