@@ -4,7 +4,7 @@ import calls
 import server/backend { User }
 import server/private_rows { Reader }
 import ./roles
-import ./state { Defect, Example, State }
+import ./state { Defect, Example, State, Wording }
 import ./trials { Trial }
 
 pub fn is_chief(user: User) -> Bool { roles.with_rank(user.role) is :chief }
@@ -33,6 +33,11 @@ pub fn defects(db: State) -> List<(Text, Defect)> {
 pub fn archived_defects(db: State, user: User) -> List<(Text, Defect)> {
   if not is_chief(user) { return [] }
   db.defects.all().to_list().filter(((_, found)) => found.is_archived)
+}
+
+// Returns the wordings that a defect has had in the guide, newest first.
+pub fn wordings(db: State, id: Str, found: Defect) -> List<Wording> {
+  [found.wording] + db.past_wordings.all().under(id).values().reversed()
 }
 
 // Every inspector may read every example.
@@ -106,8 +111,8 @@ pub fn vote_reader(db: State, user: User, example_id: Str) -> Reader? {
       and not example.is_withdrawn
       and db.defects.row(example.defect_id) is some(graded_defect)
       and not graded_defect.is_archived
-      and (example.closed_under == graded_defect.wording.number
-        or db.votes.row((example_id, graded_defect.wording.number, user.id)) is not none))
+      and (example.closed_under == graded_defect.wording.serial
+        or db.votes.row((example_id, graded_defect.wording.serial, user.id)) is not none))
   claim if result is some(reader) { reader.owner == example_id }
 
   found = try trials.find(db, example_id)

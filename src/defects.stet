@@ -72,7 +72,7 @@ fn insert_defect(
 ) -> Text {
   id = tx.new_id()
   check_name_is_free(db, id, settings.name)
-  wording = Wording { number: 1, definitions, author_id: tx.user_id, written: tx.now }
+  wording = Wording { number: 1, serial: 1, definitions, author_id: tx.user_id, written: tx.now }
   db.defects.insert(id, Defect { name: settings.name, panel: settings.panel, wording })
   id
 }

@@ -31,8 +31,8 @@ pub Summary is fields.Fields
 pub fn summary_of(db: State, user: User, trial: Trial) -> Summary {
   // Not even an open example's status tells her anything before she has graded it.
   claim if trials.is_as_saved(db, trial)
-      and trial.example.closed_under != trial.defect.wording.number
-      and db.votes.row((trial.id, trial.defect.wording.number, user.id)) is none {
+      and trial.example.closed_under != trial.defect.wording.serial
+      and db.votes.row((trial.id, trial.defect.wording.serial, user.id)) is none {
     result.grades.is_empty() and result.status is :to_grade | :waiting
   }
 

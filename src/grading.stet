@@ -16,7 +16,7 @@ pub fn question_for(trial: Trial) -> Question {
   Question {
     example_id: trial.id,
     text: trial.example.text,
-    wording_number: trial.wording_number(),
+    wording_number: trial.defect.wording.number,
     definitions: trial.defect.wording.definitions,
   }
 }
@@ -31,13 +31,13 @@ export mutation give(
   reason: Reason = "",
 ) {
   spec asked = seen.value
+  spec key = (asked.example_id, serial_asked(old db, asked) else 0, user.id)
   claim succeeds == may_answer(old db, user.id, asked)
   claim if succeeds {
-    db.votes.row((asked.example_id, asked.wording_number, user.id))
-      == some(Private(asked.example_id, Vote { grade, reason }))
+    db.votes.row(key) == some(Private(asked.example_id, Vote { grade, reason }))
   }
 
-  claim db.votes.differs_only_at((old db).votes, (asked.example_id, asked.wording_number, user.id))
+  claim db.votes.differs_only_at((old db).votes, key)
 
   trial = access.trial_to_grade(db, user, seen.value.example_id)
   seen.check_unchanged(
@@ -46,7 +46,7 @@ export mutation give(
   )
 
   vote = Private(trial.id, Vote { grade, reason })
-  db.votes.insert((trial.id, trial.wording_number(), user.id), vote)
+  db.votes.insert((trial.id, trial.serial(), user.id), vote)
   trial.close_if_full(edit db)
 }
 
@@ -58,9 +58,14 @@ spec fn may_answer(db: State, user_id: Text, asked: Question) -> Bool {
     and not example.is_withdrawn
     and not defect.is_archived
     and example.author_id != user_id
-    and example.closed_under != defect.wording.number
-    and db.votes.row((asked.example_id, defect.wording.number, user_id)) is none
+    and example.closed_under != defect.wording.serial
+    and db.votes.row((asked.example_id, defect.wording.serial, user_id)) is none
     and asked.text == example.text
     and asked.wording_number == defect.wording.number
     and asked.definitions == defect.wording.definitions
+}
+
+spec fn serial_asked(db: State, asked: Question) -> Int? {
+  example = try db.examples.row(asked.example_id)
+  db.defects.row(example.defect_id)?.wording.serial
 }

@@ -121,9 +121,7 @@ pub data Revision { key number: Int, definitions: Definitions, author: Text, wri
 
 // Returns a defect's wordings, newest first.
 export query history(_user: User, db: State, id: Text) -> List<Revision> {
-  var wordings = db.past_wordings.all().under(id).values()
-  wordings.push(access.defect(db, id).wording)
-  wordings.reversed().map(wording => Revision {
+  access.wordings(db, id, access.defect(db, id)).map(wording => Revision {
     number: wording.number,
     definitions: wording.definitions,
     author: account.name_of(db, wording.author_id),

@@ -117,7 +117,7 @@ const old_log: [u8] = embed "../test/two_named_cy/state.1"
 const old_end: [u8] = embed "../test/two_named_cy/state.end"
 
 // A scene can't check a password that the real server saved, so she chooses it again.
-fn signed_in_afresh(login: Str) -> TestClient {
+pub fn signed_in_afresh(login: Str) -> TestClient {
   since = checkpoint()
   anonymous().send(Server.reset.send_link("{login}@example.com"))
   anonymous().send(Server.reset.set_password(mailed_code(login, since), "a-password"))

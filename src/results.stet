@@ -13,44 +13,44 @@ import ./trials { Trial }
 pub fn rows_under(
   db: State,
   example_id: Str,
-  number: Int,
+  serial: Int,
 ) -> List<((Text, Int, Text), Private<Vote>)> {
-  claim result.size == db.votes.count_in(:under((example_id, number)))
+  claim result.size == db.votes.count_in(:under((example_id, serial)))
   claim every row in result {
     row.0.0 == example_id
-      and row.0.1 == number
-      and identical(db.votes.row((example_id, number, row.0.2)), some(row.1))
+      and row.0.1 == serial
+      and identical(db.votes.row((example_id, serial, row.0.2)), some(row.1))
   }
 
   claim every grader_id: Text {
-    if db.votes.row((example_id, number, grader_id)) is some(stored) {
+    if db.votes.row((example_id, serial, grader_id)) is some(stored) {
       any row in result { row.0.2 == grader_id and identical(row.1, stored) }
     }
   }
 
   claim result.strictly_sorted((a, b) => a.0.2 < b.0.2)
 
-  db.votes.all().under((example_id, number)).to_list()
+  db.votes.all().under((example_id, serial)).to_list()
 }
 
 // Returns the grades that an example was given under one wording.
-pub fn grades_under(db: State, reader: Reader, number: Int) -> List<Grade> {
-  claim result.size == db.votes.count_in(:under((reader.owner, number)))
+pub fn grades_under(db: State, reader: Reader, serial: Int) -> List<Grade> {
+  claim result.size == db.votes.count_in(:under((reader.owner, serial)))
   claim every grade: Grade {
-    (every given in result { given == grade }) == are_all_for(db, reader.owner, number, grade)
+    (every given in result { given == grade }) == are_all_for(db, reader.owner, serial, grade)
   }
 
   claim every grade: Grade {
-    result.has(grade) == is_any_for(db, reader.owner, number, grade)
+    result.has(grade) == is_any_for(db, reader.owner, serial, grade)
   }
 
-  rows = rows_under(db, reader.owner, number)
+  rows = rows_under(db, reader.owner, serial)
   given = rows.map(
     ((_, stored)) => stored.read(reader)?.grade else panic("a vote's owner is its example")
   )
 
   prove every grader_id: Text {
-    if db.votes.row((reader.owner, number, grader_id)) is some(stored) {
+    if db.votes.row((reader.owner, serial, grader_id)) is some(stored) {
       stored.read(private_rows.read_as(reader.owner)) is some(vote) and given.has(vote.grade)
     }
   }
@@ -58,26 +58,26 @@ pub fn grades_under(db: State, reader: Reader, number: Int) -> List<Grade> {
   given
 }
 
-spec fn are_all_for(db: State, example_id: Text, number: Int, grade: Grade) -> Bool {
+spec fn are_all_for(db: State, example_id: Text, serial: Int, grade: Grade) -> Bool {
   every grader_id: Text {
-    if db.votes.row((example_id, number, grader_id)) is some(stored) {
+    if db.votes.row((example_id, serial, grader_id)) is some(stored) {
       stored.read(private_rows.read_as(example_id))?.grade == some(grade)
     }
   }
 }
 
-spec fn is_any_for(db: State, example_id: Text, number: Int, grade: Grade) -> Bool {
+spec fn is_any_for(db: State, example_id: Text, serial: Int, grade: Grade) -> Bool {
   any grader_id: Text {
-    db.votes.row((example_id, number, grader_id)) is some(stored)
+    db.votes.row((example_id, serial, grader_id)) is some(stored)
       and stored.read(private_rows.read_as(example_id))?.grade == some(grade)
   }
 }
 
 // Under that wording, the example has saved votes on both sides of the boundary.
-pub spec fn is_split(db: State, example_id: Text, number: Int, boundary: Boundary) -> Bool {
-  has_minor = is_any_for(db, example_id, number, :minor)
-  has_serious = is_any_for(db, example_id, number, :serious)
-  has_critical = is_any_for(db, example_id, number, :critical)
+pub spec fn is_split(db: State, example_id: Text, serial: Int, boundary: Boundary) -> Bool {
+  has_minor = is_any_for(db, example_id, serial, :minor)
+  has_serious = is_any_for(db, example_id, serial, :serious)
+  has_critical = is_any_for(db, example_id, serial, :critical)
   match boundary {
     :minor_serious => has_minor and (has_serious or has_critical)
     :serious_critical => has_critical and (has_minor or has_serious)
@@ -85,7 +85,7 @@ pub spec fn is_split(db: State, example_id: Text, number: Int, boundary: Boundar
 }
 
 pub spec fn is_split_now(db: State, trial: Trial, boundary: Boundary) -> Bool {
-  is_split(db, trial.id, trial.defect.wording.number, boundary)
+  is_split(db, trial.id, trial.defect.wording.serial, boundary)
 }
 
 pub spec fn is_agreed(db: State, trial: Trial) -> Bool {
@@ -103,7 +103,7 @@ pub fn visible_grades(db: State, user: User, trial: Trial) -> List<Grade> {
   }
 
   reader = access.vote_reader(db, user, trial.id) else return []
-  grades_under(db, reader, trial.wording_number())
+  grades_under(db, reader, trial.serial())
 }
 
 // Returns the grade that this example illustrates in the guide, if it's an illustration. That's
@@ -124,9 +124,9 @@ pub fn illustrated_grade(db: State, user: User, trial: Trial) -> Grade? {
 pub spec fn has_closed_in_agreement(db: State, example_id: Text, grade: Grade) -> Bool {
   db.examples.row(example_id) is some(example)
     and db.defects.row(example.defect_id) is some(defect)
-    and example.closed_under == defect.wording.number
-    and db.votes.count_in(:under((example_id, defect.wording.number))) >= 3
-    and are_all_for(db, example_id, defect.wording.number, grade)
+    and example.closed_under == defect.wording.serial
+    and db.votes.count_in(:under((example_id, defect.wording.serial))) >= 3
+    and are_all_for(db, example_id, defect.wording.serial, grade)
 }
 
 pub data ShownVote { key grader_id: Text, grader: Text, is_mine: Bool, grade: Grade, reason: Text }
@@ -141,16 +141,16 @@ pub data Results { author: Text, rounds: List<Round> }
 pub fn in_full(db: State, user: User, trial: Trial) -> Results? {
   reader = try access.vote_reader(db, user, trial.id)
   var rounds = List<Round>()
-  for number in reverse 1..=trial.wording_number() {
-    votes = shown_votes(db, user, reader, number)
-    if not votes.is_empty() { rounds.push(Round { wording_number: number, votes }) }
+  for wording in access.wordings(db, trial.example.defect_id, trial.defect) {
+    votes = shown_votes(db, user, reader, wording.serial)
+    if not votes.is_empty() { rounds.push(Round { wording_number: wording.number, votes }) }
   }
 
   Results { author: account.name_of(db, trial.example.author_id), rounds }
 }
 
-pub fn shown_votes(db: State, user: User, reader: Reader, number: Int) -> List<ShownVote> {
-  votes = rows_under(db, reader.owner, number).map((((_, _, grader_id), stored)) => {
+pub fn shown_votes(db: State, user: User, reader: Reader, serial: Int) -> List<ShownVote> {
+  votes = rows_under(db, reader.owner, serial).map((((_, _, grader_id), stored)) => {
     vote = stored.read(reader) else panic("a vote's owner is its example")
     grader = account.name_of(db, grader_id)
     ShownVote {

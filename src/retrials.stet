@@ -119,10 +119,10 @@ pub fn compare(db: State, user: User, trial: Trial) -> Comparison? {
 
   if trial.is_open() or has_other_count(db, trial) { return none }
   reader = try access.vote_reader(db, user, trial.id)
-  earlier = try last_tried_number(db, trial)
+  earlier = try last_tried_serial(db, trial)
   Comparison {
     before: results.grades_under(db, reader, earlier),
-    now: results.grades_under(db, reader, trial.wording_number()),
+    now: results.grades_under(db, reader, trial.serial()),
   }
 }
 
@@ -131,18 +131,18 @@ pub fn has_other_count(db: State, trial: Trial) -> Bool {
   claim result == is_left_out(db, trial)
 
   if trial.is_open() { return false }
-  earlier = last_tried_number(db, trial) else return false
+  earlier = last_tried_serial(db, trial) else return false
   db.votes.count_under((trial.id, earlier)) != trial.vote_count(db)
 }
 
 // This skips a wording that was replaced before it had three grades, as one with a typo might be.
-pub fn last_tried_number(db: State, trial: Trial) -> Int? {
-  spec current = trial.defect.wording.number
-  claim if result is some(number) { 1 <= number < current and has_three_votes(db, trial, number) }
+pub fn last_tried_serial(db: State, trial: Trial) -> Int? {
+  spec current = trial.defect.wording.serial
+  claim if result is some(serial) { 1 <= serial < current and has_three_votes(db, trial, serial) }
   claim every later in (result else 0) + 1..current { not has_three_votes(db, trial, later) }
 
-  for number in reverse 1..trial.wording_number() {
-    if db.votes.count_under((trial.id, number)) >= 3 { return number }
+  for serial in reverse 1..trial.serial() {
+    if db.votes.count_under((trial.id, serial)) >= 3 { return serial }
   }
 
   none
@@ -176,10 +176,10 @@ spec fn is_true_shift(db: State, all_trials: [Trial], boundary: Boundary, shift:
 
 // It has closed with as many grades as it had when it was last tried.
 spec fn is_compared(db: State, trial: Trial) -> Bool {
-  current = trial.defect.wording.number
-  trials.is_closed(trial) and any number in 1..current {
-    was_last_tried_under(db, trial, number)
-      and db.votes.count_in(:under((trial.id, number)))
+  current = trial.defect.wording.serial
+  trials.is_closed(trial) and any serial in 1..current {
+    was_last_tried_under(db, trial, serial)
+      and db.votes.count_in(:under((trial.id, serial)))
         == db.votes.count_in(:under((trial.id, current)))
   }
 }
@@ -187,23 +187,23 @@ spec fn is_compared(db: State, trial: Trial) -> Bool {
 // It has been tried again, and isn't compared.
 spec fn is_left_out(db: State, trial: Trial) -> Bool {
   trials.is_closed(trial)
-    and (any number in 1..trial.defect.wording.number { has_three_votes(db, trial, number) })
+    and (any serial in 1..trial.defect.wording.serial { has_three_votes(db, trial, serial) })
     and not is_compared(db, trial)
 }
 
 spec fn was_split(db: State, trial: Trial, boundary: Boundary) -> Bool {
-  any number in 1..trial.defect.wording.number {
-    was_last_tried_under(db, trial, number) and results.is_split(db, trial.id, number, boundary)
+  any serial in 1..trial.defect.wording.serial {
+    was_last_tried_under(db, trial, serial) and results.is_split(db, trial.id, serial, boundary)
   }
 }
 
 // That's the last earlier wording under which it had three grades.
-spec fn was_last_tried_under(db: State, trial: Trial, number: Int) -> Bool {
-  has_three_votes(db, trial, number) and every later in number + 1..trial.defect.wording.number {
+spec fn was_last_tried_under(db: State, trial: Trial, serial: Int) -> Bool {
+  has_three_votes(db, trial, serial) and every later in serial + 1..trial.defect.wording.serial {
     not has_three_votes(db, trial, later)
   }
 }
 
-spec fn has_three_votes(db: State, trial: Trial, number: Int) -> Bool {
-  db.votes.count_in(:under((trial.id, number))) >= 3
+spec fn has_three_votes(db: State, trial: Trial, serial: Int) -> Bool {
+  db.votes.count_in(:under((trial.id, serial))) >= 3
 }

@@ -6,7 +6,7 @@ import ./access
 import ./reading
 import ./state { Defect, State, Wording }
 
-// The new number is all that it takes to reopen the defect's examples.
+// The new serial is all that it takes to reopen the defect's examples.
 export mutation publish(
   _chief: Staff,
   edit db: State,
@@ -25,6 +25,7 @@ export mutation publish(
 
   wording = Wording {
     number: current.number + 1,
+    serial: current.serial + 1,
     definitions,
     author_id: tx.user_id,
     written: tx.now,

@@ -27,7 +27,7 @@ fn are_new_names_free(before: State, after: State) -> Bool {
   )
 }
 
-// Votes go by the wording's number, so this is what makes "under the current wording" mean the
+// Votes go by the wording's serial, so this is what makes "under the current wording" mean the
 // words that are in the guide now.
 fn are_wordings_in_order(before: State, after: State) -> Bool {
   after.defects.all_changes(before.defects, (id, old_defect, new_defect) => {
@@ -35,6 +35,7 @@ fn are_wordings_in_order(before: State, after: State) -> Bool {
     previous = old_defect?.wording else return current.number == 1
     current == previous
       or (current.number == previous.number + 1
+        and current.serial > previous.serial
         and after.past_wordings.get((id, previous.number)) == previous)
   })
 }
@@ -76,29 +77,29 @@ fn are_amendments_allowed(before: State, after: State, user_id: Str, is_chief: B
 
 fn are_new_votes_fair(before: State, after: State, user_id: Str) -> Bool {
   after.votes.all_changes(before.votes, (key, _, vote) => {
-    (example_id, number, grader_id) = key
+    (example_id, serial, grader_id) = key
     example = before.examples.get(example_id) else return false
     defect = before.defects.get(example.defect_id) else return false
     grader_id == user_id
       and example.author_id != user_id
       and not example.is_withdrawn
       and not defect.is_archived
-      and number == defect.wording.number
-      and example.closed_under != number
+      and serial == defect.wording.serial
+      and example.closed_under != serial
       and vote?.owner == example_id
   })
 }
 
-// Since `closed_under` can only become the current number, an example can't be reopened for people
+// Since `closed_under` can only become the current serial, an example can't be reopened for people
 // who have seen its grades.
 fn are_closings_in_order(before: State, after: State) -> Bool {
   after.examples.all_changes(before.examples, (id, old_example, new_example) => {
     example = new_example else return true
-    number = example.closed_under
-    if number == (old_example?.closed_under else 0) { return true }
+    serial = example.closed_under
+    if serial == (old_example?.closed_under else 0) { return true }
     defect = after.defects.get(example.defect_id) else return false
-    vote_count = after.votes.count_under((id, number))
-    number == defect.wording.number and vote_count >= defect.panel and vote_count >= 3
+    vote_count = after.votes.count_under((id, serial))
+    serial == defect.wording.serial and vote_count >= defect.panel and vote_count >= 3
   })
 }
 
@@ -134,6 +135,6 @@ fn is_full_and_open(db: State, id: Str) -> Bool {
   example = db.examples.get(id) else return false
   defect = db.defects.get(example.defect_id) else return false
   not example.is_withdrawn
-    and example.closed_under != defect.wording.number
-    and db.votes.count_under((id, defect.wording.number)) >= defect.panel
+    and example.closed_under != defect.wording.serial
+    and db.votes.count_under((id, defect.wording.serial)) >= defect.panel
 }

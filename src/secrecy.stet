@@ -34,8 +34,8 @@ spec fn may_see(db: State, user_id: Text, example_id: Text) -> Bool {
     and db.defects.row(example.defect_id) is some(defect)
     and not example.is_withdrawn
     and not defect.is_archived
-    and (example.closed_under == defect.wording.number
-      or db.votes.row((example_id, defect.wording.number, user_id)) is not none)
+    and (example.closed_under == defect.wording.serial
+      or db.votes.row((example_id, defect.wording.serial, user_id)) is not none)
 }
 
 // They have the same guide and examples, and each example has as many votes in both, and hers in
@@ -50,8 +50,8 @@ spec fn share_public_facts(a: State, b: State, user_id: Text) -> Bool {
       a.votes.count_in(:under(round)) == b.votes.count_in(:under(round))
     })
     and (every id: Text {
-      every number: Int {
-        (a.votes.row((id, number, user_id)) is none) == (b.votes.row((id, number, user_id)) is none)
+      every serial: Int {
+        (a.votes.row((id, serial, user_id)) is none) == (b.votes.row((id, serial, user_id)) is none)
       }
     })
 }

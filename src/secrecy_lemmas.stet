@@ -2,35 +2,35 @@
 // States, from the stored votes up to the queries.
 part of secrecy
 
-proof fn same_rows(a: State, b: State, user: User, id: Text, number: Int) {
+proof fn same_rows(a: State, b: State, user: User, id: Text, serial: Int) {
   require look_alike(a, b, user.id), may_see(a, user.id, id)
-  claim identical(results.rows_under(a, id, number), results.rows_under(b, id, number))
+  claim identical(results.rows_under(a, id, serial), results.rows_under(b, id, serial))
 
   same_members_sorted(
-    results.rows_under(a, id, number),
-    results.rows_under(b, id, number),
+    results.rows_under(a, id, serial),
+    results.rows_under(b, id, serial),
     (x, y) => x.0.2 < y.0.2,
   )
 }
 
-proof fn same_grades(a: State, b: State, user: User, reader: Reader, number: Int) {
+proof fn same_grades(a: State, b: State, user: User, reader: Reader, serial: Int) {
   require look_alike(a, b, user.id), may_see(a, user.id, reader.owner)
-  claim if results.grades_under(a, reader, number) returns x
-      and results.grades_under(b, reader, number) returns y {
+  claim if results.grades_under(a, reader, serial) returns x
+      and results.grades_under(b, reader, serial) returns y {
     identical(x, y)
   }
 
-  same_rows(a, b, user, reader.owner, number)
+  same_rows(a, b, user, reader.owner, serial)
 }
 
-proof fn same_votes(a: State, b: State, user: User, reader: Reader, number: Int) {
+proof fn same_votes(a: State, b: State, user: User, reader: Reader, serial: Int) {
   require look_alike(a, b, user.id), may_see(a, user.id, reader.owner)
-  claim if results.shown_votes(a, user, reader, number) returns x
-      and results.shown_votes(b, user, reader, number) returns y {
+  claim if results.shown_votes(a, user, reader, serial) returns x
+      and results.shown_votes(b, user, reader, serial) returns y {
     identical(x, y)
   }
 
-  same_rows(a, b, user, reader.owner, number)
+  same_rows(a, b, user, reader.owner, serial)
 }
 
 proof fn same_visible(a: State, b: State, user: User, trial: Trial) {
@@ -41,7 +41,7 @@ proof fn same_visible(a: State, b: State, user: User, trial: Trial) {
   }
 
   if access.vote_reader(a, user, trial.id) is some(reader) {
-    same_grades(a, b, user, reader, trial.wording_number())
+    same_grades(a, b, user, reader, trial.serial())
   }
 }
 
@@ -52,13 +52,13 @@ proof fn same_results(a: State, b: State, user: User, trial: Trial) {
   }
 
   if access.vote_reader(a, user, trial.id) is some(reader) {
-    prove every number: Int {
-      if results.shown_votes(a, user, reader, number) returns x
-          and results.shown_votes(b, user, reader, number) returns y {
+    prove every serial: Int {
+      if results.shown_votes(a, user, reader, serial) returns x
+          and results.shown_votes(b, user, reader, serial) returns y {
         identical(x, y)
       }
     } by {
-      same_votes(a, b, user, reader, number)
+      same_votes(a, b, user, reader, serial)
     }
   }
 }
@@ -231,7 +231,7 @@ proof fn same_dispute(a: State, b: State, user: User, trial: Trial) {
 
   same_visible(a, b, user, trial)
   if access.vote_reader(a, user, trial.id) is some(reader) {
-    same_votes(a, b, user, reader, trial.wording_number())
+    same_votes(a, b, user, reader, trial.serial())
   }
 }
 
@@ -264,13 +264,13 @@ proof fn same_comparison(a: State, b: State, user: User, trial: Trial) {
   }
 
   if access.vote_reader(a, user, trial.id) is some(reader) {
-    prove every number: Int {
-      if results.grades_under(a, reader, number) returns x
-          and results.grades_under(b, reader, number) returns y {
+    prove every serial: Int {
+      if results.grades_under(a, reader, serial) returns x
+          and results.grades_under(b, reader, serial) returns y {
         identical(x, y)
       }
     } by {
-      same_grades(a, b, user, reader, number)
+      same_grades(a, b, user, reader, serial)
     }
   }
 }

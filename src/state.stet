@@ -24,8 +24,35 @@ pub type ExampleText = Text
 
 pub type Reason = Text where it.char_count() <= 300, "Keep your reason to 300 characters."
 
-// One version of a defect's definitions. The first is number 1.
-pub data Wording { number: Int, definitions: Definitions, author_id: Text, written: Moment }
+// One version of a defect's definitions.
+pub data Wording {
+  // What people call it. The first is number 1.
+  number: Int,
+
+  // What its grades are filed under. A defect never gives the same serial to other words.
+  serial: Int,
+  definitions: Definitions,
+  author_id: Text,
+  written: Moment,
+}
+
+pub Wording is store.Row {
+  version = 2
+  fn upgrade(take old: WordingV1) -> Wording {
+    Wording {
+      number: old.number,
+      serial: old.number,
+      definitions: old.definitions,
+      author_id: old.author_id,
+      written: old.written,
+    }
+  }
+}
+
+// A wording from before there were drafts, when grades were filed under its number.
+data WordingV1 { number: Int, definitions: Definitions, author_id: Text, written: Moment }
+
+pub WordingV1 is store.Row
 
 pub data Defect { name: DefectName, panel: Panel, wording: Wording, is_archived: Bool = false }
 
@@ -36,8 +63,8 @@ pub data Example {
   written: Moment,
   is_withdrawn: Bool = false,
 
-  // The number of the last wording under which its grading closed, or 0. It's open whenever that
-  // isn't the current number, so a rewrite reopens a defect's examples without touching them.
+  // The serial of the last wording under which its grading closed, or 0. It's open whenever that
+  // isn't the current serial, so a rewrite reopens a defect's examples without touching them.
   closed_under: Int = 0,
 }
 
@@ -61,7 +88,7 @@ pub type State {
   // The wordings that have been replaced, by defect and number.
   pub past_wordings: store.Table<(Text, Int), Wording> = store.Table(),
 
-  // By example, wording number and grader, so nobody can have two. A vote's owner is its example.
+  // By example, serial and grader, so nobody can have two. A vote's owner is its example.
   pub votes: store.Table<(Text, Int, Text), Private<Vote>> = store.Table(),
 }
 

@@ -3,7 +3,7 @@
 
 fn wording(number: Int, minor: Str = "Hairline") -> Wording {
   definitions = Definitions { minor, serious: "Open", critical: "Moving" }
-  Wording { number, definitions, author_id: "chief", written: Moment.epoch() }
+  Wording { number, serial: number, definitions, author_id: "chief", written: Moment.epoch() }
 }
 
 fn example_by(author_id: Str) -> Example {
@@ -14,14 +14,14 @@ fn put_vote(
   edit db: State,
   example_id: Str,
   grader_id: Str,
-  number: Int = 2,
+  serial: Int = 2,
   grade: Grade = :minor,
 ) {
-  db.votes.put((example_id, number, grader_id), Private(example_id, Vote { grade, reason: "" }))
+  db.votes.put((example_id, serial, grader_id), Private(example_id, Vote { grade, reason: "" }))
 }
 
-fn set_closed_under(edit db: State, id: Str, number: Int) {
-  _ = db.examples.update(id, example => { example.closed_under = number })
+fn set_closed_under(edit db: State, id: Str, serial: Int) {
+  _ = db.examples.update(id, example => { example.closed_under = serial })
 }
 
 fn set_panel(edit db: State, panel: Panel) {
@@ -121,7 +121,7 @@ test "a grade is one's own, on a colleague's open example, under the current wor
   expect broken_rule("ann", db => put_vote(edit db, "open", "ann")) == rule
   expect broken_rule("eve", db => put_vote(edit db, each("closed", "withdrawn", "missing"), "eve"))
     == rule
-  expect broken_rule("di", db => put_vote(edit db, "open", "di", number: each(1, 3))) == rule
+  expect broken_rule("di", db => put_vote(edit db, "open", "di", serial: each(1, 3))) == rule
 
   // Whoever may see the closed example's grades could read this one.
   misfiled = Private("closed", Vote { grade: :minor, reason: "" })

@@ -24,7 +24,7 @@ pub spec fn is_as_saved(db: State, trial: Trial) -> Bool {
 }
 
 pub spec fn is_closed(trial: Trial) -> Bool {
-  trial.example.closed_under == trial.defect.wording.number
+  trial.example.closed_under == trial.defect.wording.serial
 }
 
 // Returns every trial, oldest first.
@@ -61,14 +61,14 @@ pub spec fn is_current_example(db: State, defect_id: Text, id: Text) -> Bool {
     and db.defects.row(defect_id)?.is_archived == some(false)
 }
 
-pub fn Trial.wording_number(self) -> Int { @defect.wording.number }
+pub fn Trial.serial(self) -> Int { @defect.wording.serial }
 
-pub fn Trial.is_open(self) -> Bool { @example.closed_under != @wording_number() }
+pub fn Trial.is_open(self) -> Bool { @example.closed_under != @serial() }
 
-pub fn Trial.vote_count(self, db: State) -> Int { db.votes.count_under((@id, @wording_number())) }
+pub fn Trial.vote_count(self, db: State) -> Int { db.votes.count_under((@id, @serial())) }
 
 pub fn Trial.has_vote_by(self, db: State, user_id: Str) -> Bool {
-  db.votes.has((@id, @wording_number(), user_id))
+  db.votes.has((@id, @serial(), user_id))
 }
 
 // Whether the votes agree makes no difference. If it did, an example that stayed open would tell
@@ -96,8 +96,8 @@ pub fn full_at(db: State, defect_id: Str, panel: Panel) -> List<Trial> {
 pub spec fn fills(db: State, id: Text, panel: Int) -> Bool {
   db.examples.row(id) is some(example)
     and db.defects.row(example.defect_id) is some(defect)
-    and example.closed_under != defect.wording.number
-    and db.votes.count_in(:under((id, defect.wording.number))) >= panel
+    and example.closed_under != defect.wording.serial
+    and db.votes.count_in(:under((id, defect.wording.serial))) >= panel
 }
 
 // This is given no votes, so it closes the same examples whatever their grades are.
@@ -117,4 +117,4 @@ pub fn close_all(edit examples: Examples, full: [Trial]) {
   }
 }
 
-fn Trial.closed_example(self) -> Example { Example { ..@example, closed_under: @wording_number() } }
+fn Trial.closed_example(self) -> Example { Example { ..@example, closed_under: @serial() } }

@@ -1,0 +1,51 @@
+// Opens a store that the last release without drafts saved. Cracks is in wording 2. "Thin." was
+// disputed under wording 1 and is now agreed, and "Wide." was agreed and now has only Bo's grade.
+import server/scenarios { kill, start }
+import ./examples
+import ./firm { Firm, give }
+import ./guide
+import ./main { play_on }
+import ./names { signed_in_afresh }
+import ./retrials
+
+with scenarios
+
+const old_header: [u8] = embed "../test/before_drafts/state.0"
+const old_log: [u8] = embed "../test/before_drafts/state.1"
+const old_end: [u8] = embed "../test/before_drafts/state.end"
+
+fn play_old_firm(scene: fn(Firm)) {
+  play_on(
+    [("data/state.0", old_header), ("data/state.1", old_log), ("data/state.end", old_end)],
+    () => {
+      chief = signed_in_afresh("chief")
+      cracks = copy chief.send(Server.guide.entries())[0].id
+      scene(Firm {
+        chief,
+        ann: signed_in_afresh("ann"),
+        bo: signed_in_afresh("bo"),
+        cy: signed_in_afresh("cy"),
+        di: signed_in_afresh("di"),
+        cracks,
+      })
+    },
+  )
+}
+
+test "grades that were saved before there were drafts stay with their wordings" {
+  play_old_firm(firm => {
+    entry = firm.ann.send(Server.guide.entry(firm.cracks))
+    expect entry.wording_number == 2 and entry.illustrations.map(it => it.text) == ["Thin."]
+    shift = firm.chief.send(Server.retrials.list())[0].shifts[0]
+    expect shift.before == 1 and shift.now == 0
+
+    wide = copy firm.ann.send(Server.examples.list())[0].id
+    expect give(firm.bo, wide, :minor) fails e and e.kind is :forbidden
+    give(firm.cy, wide, :minor)
+    kill()
+    start([])
+    shown = firm.cy.send(Server.examples.one(wide)).results else panic("she has graded it")
+    expect shown.rounds.map(round => (round.wording_number, round.votes.map(vote => vote.grade)))
+      == [(2, [:critical, :minor]), (1, [:serious, :serious, :serious])]
+  })
+}

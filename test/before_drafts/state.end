@@ -1,0 +1,2 @@
+
+72729473 16463 41 2 4614
