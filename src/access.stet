@@ -4,7 +4,7 @@ import calls
 import server/backend { User }
 import server/private_rows { Reader }
 import ./roles
-import ./state { Defect, Example, State, Wording }
+import ./state { Defect, Example, State, Vote, Wording }
 import ./trials { Trial }
 
 pub fn is_chief(user: User) -> Bool { roles.with_rank(user.role) is :chief }
@@ -102,9 +102,13 @@ pub fn trial_to_amend(db: State, user: User, id: Str, amendment: Amendment) -> T
   found
 }
 
-// Returns what's needed to look inside an example's votes, under any wording, or none if they're
-// hidden from her. main.stet claims that there's no other way to get one.
-pub fn vote_reader(db: State, user: User, example_id: Str) -> Reader? {
+// Opens one example's votes under one wording, and no others.
+pub type RoundReader { pub readonly example_id: Text, pub readonly serial: Int, reader: Reader }
+  claim @reader.owner == @example_id
+
+// Returns none if those votes are hidden from her. main.stet claims that there's no other way to
+// look inside them.
+pub fn vote_reader(db: State, user: User, example_id: Str, serial: Int) -> RoundReader? {
   // She sees them just when the example has closed or she has graded it, under the current wording.
   claim (result is not none)
     == (db.examples.row(example_id) is some(example)
@@ -113,9 +117,16 @@ pub fn vote_reader(db: State, user: User, example_id: Str) -> Reader? {
       and not graded_defect.is_archived
       and (example.closed_under == graded_defect.wording.serial
         or db.votes.row((example_id, graded_defect.wording.serial, user.id)) is not none))
-  claim if result is some(reader) { reader.owner == example_id }
+  claim if result is some(reader) { reader.example_id == example_id and reader.serial == serial }
 
   found = try trials.find(db, example_id)
   if found.is_open() and not found.has_vote_by(db, user.id) { return none }
-  private_rows.read_as(example_id)
+  RoundReader { example_id, serial, reader: private_rows.read_as(example_id) }
+}
+
+// Returns what `show` makes of each grader's id and vote.
+pub fn RoundReader.votes<T: Owned>(self, db: State, show: fn(Str, Vote) -> T) -> List<T> {
+  trials.rows_under(db, @example_id, @serial).map((((_, _, grader_id), stored)) => {
+    show(grader_id, stored.read(@reader) else panic("a vote's owner is its example"))
+  })
 }

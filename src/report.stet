@@ -147,8 +147,7 @@ export query disputes(user: User, db: State, defect_id: Text) -> List<Dispute> {
 
 pub fn as_dispute(db: State, user: User, trial: Trial) -> Dispute? {
   if trial.is_open() or results.illustrated_grade(db, user, trial) is not none { return none }
-  reader = try access.vote_reader(db, user, trial.id)
-  votes = results.shown_votes(db, user, reader, trial.serial())
+  votes = try results.shown_votes(db, user, trial.id, trial.serial())
   Dispute { example_id: trial.id, text: trial.example.text, votes }
 }
 

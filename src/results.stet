@@ -1,57 +1,30 @@
-// What an example's grades come to. Each of these takes the user or her Reader, so it gives nothing
+// What an example's grades come to. Each of these takes the user or her reader, so it gives nothing
 // away while the grades are hidden from her.
 import server/backend { User }
-import server/private_rows { Private, Reader }
+import server/private_rows
 import ../share/boundaries { Boundary }
 import ../share/grades { Grade, agreed_grade }
-import ./access
+import ./access { RoundReader }
 import ./account
-import ./state { State, Vote }
+import ./state { State }
 import ./trials { Trial }
 
-// Returns an example's votes under one wording, still sealed.
-pub fn rows_under(
-  db: State,
-  example_id: Str,
-  serial: Int,
-) -> List<((Text, Int, Text), Private<Vote>)> {
-  claim result.size == db.votes.count_in(:under((example_id, serial)))
-  claim every row in result {
-    row.0.0 == example_id
-      and row.0.1 == serial
-      and identical(db.votes.row((example_id, serial, row.0.2)), some(row.1))
-  }
-
-  claim every grader_id: Text {
-    if db.votes.row((example_id, serial, grader_id)) is some(stored) {
-      any row in result { row.0.2 == grader_id and identical(row.1, stored) }
-    }
-  }
-
-  claim result.strictly_sorted((a, b) => a.0.2 < b.0.2)
-
-  db.votes.all().under((example_id, serial)).to_list()
-}
-
 // Returns the grades that an example was given under one wording.
-pub fn grades_under(db: State, reader: Reader, serial: Int) -> List<Grade> {
-  claim result.size == db.votes.count_in(:under((reader.owner, serial)))
+pub fn grades_under(db: State, reader: RoundReader) -> List<Grade> {
+  spec id = reader.example_id
+  claim result.size == db.votes.count_in(:under((id, reader.serial)))
   claim every grade: Grade {
-    (every given in result { given == grade }) == are_all_for(db, reader.owner, serial, grade)
+    (every given in result { given == grade }) == are_all_for(db, id, reader.serial, grade)
   }
 
   claim every grade: Grade {
-    result.has(grade) == is_any_for(db, reader.owner, serial, grade)
+    result.has(grade) == is_any_for(db, id, reader.serial, grade)
   }
 
-  rows = rows_under(db, reader.owner, serial)
-  given = rows.map(
-    ((_, stored)) => stored.read(reader)?.grade else panic("a vote's owner is its example")
-  )
-
+  given = reader.votes(db, (_, vote) => vote.grade)
   prove every grader_id: Text {
-    if db.votes.row((reader.owner, serial, grader_id)) is some(stored) {
-      stored.read(private_rows.read_as(reader.owner)) is some(vote) and given.has(vote.grade)
+    if db.votes.row((id, reader.serial, grader_id)) is some(stored) {
+      stored.read(private_rows.read_as(id)) is some(vote) and given.has(vote.grade)
     }
   }
 
@@ -102,8 +75,8 @@ pub fn visible_grades(db: State, user: User, trial: Trial) -> List<Grade> {
     every boundary: Boundary { boundary.splits(result) == is_split_now(db, trial, boundary) }
   }
 
-  reader = access.vote_reader(db, user, trial.id) else return []
-  grades_under(db, reader, trial.serial())
+  reader = access.vote_reader(db, user, trial.id, trial.serial()) else return []
+  grades_under(db, reader)
 }
 
 // Returns the grade that this example illustrates in the guide, if it's an illustration. That's
@@ -139,19 +112,19 @@ pub data Round { key wording_number: Int, votes: List<ShownVote> }
 pub data Results { author: Text, rounds: List<Round> }
 
 pub fn in_full(db: State, user: User, trial: Trial) -> Results? {
-  reader = try access.vote_reader(db, user, trial.id)
   var rounds = List<Round>()
   for wording in access.wordings(db, trial.example.defect_id, trial.defect) {
-    votes = shown_votes(db, user, reader, wording.serial)
+    votes = try shown_votes(db, user, trial.id, wording.serial)
     if not votes.is_empty() { rounds.push(Round { wording_number: wording.number, votes }) }
   }
 
   Results { author: account.name_of(db, trial.example.author_id), rounds }
 }
 
-pub fn shown_votes(db: State, user: User, reader: Reader, serial: Int) -> List<ShownVote> {
-  votes = rows_under(db, reader.owner, serial).map((((_, _, grader_id), stored)) => {
-    vote = stored.read(reader) else panic("a vote's owner is its example")
+// Returns none if they're hidden from her.
+pub fn shown_votes(db: State, user: User, example_id: Str, serial: Int) -> List<ShownVote>? {
+  reader = try access.vote_reader(db, user, example_id, serial)
+  votes = reader.votes(db, (grader_id, vote) => {
     grader = account.name_of(db, grader_id)
     ShownVote {
       grader_id,

@@ -118,11 +118,10 @@ pub fn compare(db: State, user: User, trial: Trial) -> Comparison? {
   }
 
   if trial.is_open() or has_other_count(db, trial) { return none }
-  reader = try access.vote_reader(db, user, trial.id)
   earlier = try last_tried_serial(db, trial)
   Comparison {
-    before: results.grades_under(db, reader, earlier),
-    now: results.grades_under(db, reader, trial.serial()),
+    before: results.grades_under(db, try access.vote_reader(db, user, trial.id, earlier)),
+    now: results.grades_under(db, try access.vote_reader(db, user, trial.id, trial.serial())),
   }
 }
 

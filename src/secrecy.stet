@@ -8,7 +8,7 @@ part secrecy_lemmas
 
 import calls { Edit, Seen }
 import server/backend { Staff, Tx, User }
-import server/private_rows { Private, Reader }
+import server/private_rows { Private }
 import ../share/grades { Definitions, Grade, Panel }
 import ./access
 import ./account

@@ -4,33 +4,35 @@ part of secrecy
 
 proof fn same_rows(a: State, b: State, user: User, id: Text, serial: Int) {
   require look_alike(a, b, user.id), may_see(a, user.id, id)
-  claim identical(results.rows_under(a, id, serial), results.rows_under(b, id, serial))
+  claim identical(trials.rows_under(a, id, serial), trials.rows_under(b, id, serial))
 
   same_members_sorted(
-    results.rows_under(a, id, serial),
-    results.rows_under(b, id, serial),
+    trials.rows_under(a, id, serial),
+    trials.rows_under(b, id, serial),
     (x, y) => x.0.2 < y.0.2,
   )
 }
 
-proof fn same_grades(a: State, b: State, user: User, reader: Reader, serial: Int) {
-  require look_alike(a, b, user.id), may_see(a, user.id, reader.owner)
-  claim if results.grades_under(a, reader, serial) returns x
-      and results.grades_under(b, reader, serial) returns y {
+proof fn same_grades(a: State, b: State, user: User, id: Text, serial: Int) {
+  require look_alike(a, b, user.id)
+  claim identical(access.vote_reader(a, user, id, serial), access.vote_reader(b, user, id, serial))
+  claim if access.vote_reader(a, user, id, serial) is some(reader)
+      and results.grades_under(a, reader) returns x
+      and results.grades_under(b, reader) returns y {
     identical(x, y)
   }
 
-  same_rows(a, b, user, reader.owner, serial)
+  if access.vote_reader(a, user, id, serial) is not none { same_rows(a, b, user, id, serial) }
 }
 
-proof fn same_votes(a: State, b: State, user: User, reader: Reader, serial: Int) {
-  require look_alike(a, b, user.id), may_see(a, user.id, reader.owner)
-  claim if results.shown_votes(a, user, reader, serial) returns x
-      and results.shown_votes(b, user, reader, serial) returns y {
+proof fn same_votes(a: State, b: State, user: User, id: Text, serial: Int) {
+  require look_alike(a, b, user.id)
+  claim if results.shown_votes(a, user, id, serial) returns x
+      and results.shown_votes(b, user, id, serial) returns y {
     identical(x, y)
   }
 
-  same_rows(a, b, user, reader.owner, serial)
+  if access.vote_reader(a, user, id, serial) is not none { same_rows(a, b, user, id, serial) }
 }
 
 proof fn same_visible(a: State, b: State, user: User, trial: Trial) {
@@ -40,9 +42,7 @@ proof fn same_visible(a: State, b: State, user: User, trial: Trial) {
     identical(x, y)
   }
 
-  if access.vote_reader(a, user, trial.id) is some(reader) {
-    same_grades(a, b, user, reader, trial.serial())
-  }
+  same_grades(a, b, user, trial.id, trial.serial())
 }
 
 proof fn same_results(a: State, b: State, user: User, trial: Trial) {
@@ -51,15 +51,13 @@ proof fn same_results(a: State, b: State, user: User, trial: Trial) {
     identical(x, y)
   }
 
-  if access.vote_reader(a, user, trial.id) is some(reader) {
-    prove every serial: Int {
-      if results.shown_votes(a, user, reader, serial) returns x
-          and results.shown_votes(b, user, reader, serial) returns y {
-        identical(x, y)
-      }
-    } by {
-      same_votes(a, b, user, reader, serial)
+  prove every serial: Int {
+    if results.shown_votes(a, user, trial.id, serial) returns x
+        and results.shown_votes(b, user, trial.id, serial) returns y {
+      identical(x, y)
     }
+  } by {
+    same_votes(a, b, user, trial.id, serial)
   }
 }
 
@@ -230,9 +228,7 @@ proof fn same_dispute(a: State, b: State, user: User, trial: Trial) {
   }
 
   same_visible(a, b, user, trial)
-  if access.vote_reader(a, user, trial.id) is some(reader) {
-    same_votes(a, b, user, reader, trial.serial())
-  }
+  same_votes(a, b, user, trial.id, trial.serial())
 }
 
 proof fn same_disputes(a: State, b: State, user: User, id: Text) {
@@ -263,15 +259,9 @@ proof fn same_comparison(a: State, b: State, user: User, trial: Trial) {
     identical(x, y)
   }
 
-  if access.vote_reader(a, user, trial.id) is some(reader) {
-    prove every serial: Int {
-      if results.grades_under(a, reader, serial) returns x
-          and results.grades_under(b, reader, serial) returns y {
-        identical(x, y)
-      }
-    } by {
-      same_grades(a, b, user, reader, serial)
-    }
+  same_grades(a, b, user, trial.id, trial.serial())
+  if retrials.last_tried_serial(a, trial) is some(earlier) {
+    same_grades(a, b, user, trial.id, earlier)
   }
 }
 

@@ -1,8 +1,9 @@
 // A trial is an example under its defect's current wording. Nothing here looks inside a vote, so
 // anyone may know all of it.
+import server/private_rows { Private }
 import server/store
 import ../share/grades { Panel }
-import ./state { Defect, Example, ExampleIndexes, State }
+import ./state { Defect, Example, ExampleIndexes, State, Vote }
 
 pub type Examples = store.Table<Text, Example, store.InMemory, ExampleIndexes>
 
@@ -69,6 +70,30 @@ pub fn Trial.vote_count(self, db: State) -> Int { db.votes.count_under((@id, @se
 
 pub fn Trial.has_vote_by(self, db: State, user_id: Str) -> Bool {
   db.votes.has((@id, @serial(), user_id))
+}
+
+// Returns an example's votes under one wording, still sealed.
+pub fn rows_under(
+  db: State,
+  example_id: Str,
+  serial: Int,
+) -> List<((Text, Int, Text), Private<Vote>)> {
+  claim result.size == db.votes.count_in(:under((example_id, serial)))
+  claim every row in result {
+    row.0.0 == example_id
+      and row.0.1 == serial
+      and identical(db.votes.row((example_id, serial, row.0.2)), some(row.1))
+  }
+
+  claim every grader_id: Text {
+    if db.votes.row((example_id, serial, grader_id)) is some(stored) {
+      any row in result { row.0.2 == grader_id and identical(row.1, stored) }
+    }
+  }
+
+  claim result.strictly_sorted((a, b) => a.0.2 < b.0.2)
+
+  db.votes.all().under((example_id, serial)).to_list()
 }
 
 // Whether the votes agree makes no difference. If it did, an example that stayed open would tell
