@@ -40,6 +40,12 @@ pub fn wordings(db: State, id: Str, found: Defect) -> List<Wording> {
   [found.wording] + db.past_wordings.all().under(id).values().reversed()
 }
 
+// Returns the draft that was on her screen, if it's still on trial.
+pub fn draft(found: Defect, serial: Int) -> Wording {
+  if found.draft is some(on_trial) and on_trial.serial == serial { return on_trial }
+  fail calls.not_found("That draft is no longer on trial.")
+}
+
 // Every inspector may read every example.
 pub fn trial(db: State, id: Str) -> Trial {
   trials.find(db, id) else fail calls.not_found(

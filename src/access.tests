@@ -2,7 +2,7 @@ import server/access_test { Customer }
 import server/scenarios { anonymous }
 import server/two_worlds
 import ./account { joined, signed_in }
-import ./firm { add_defect, add_example }
+import ./firm { add_defect, add_example, start_draft }
 import ./main { play }
 import ./people { invited }
 
@@ -15,6 +15,7 @@ test "each route keeps users apart" with scenarios {
     :shared("/_calls/reset/*"),
     :shared("/_calls/guide/*"),
     :shared("/_calls/archive/list"),
+    :shared("/_calls/drafts/on_trial"),
     :shared("/_calls/examples/list"),
     :shared("/_calls/examples/of_defect"),
     :shared("/_calls/examples/one"),
@@ -48,12 +49,13 @@ fn set_up_users(name: Str) -> Customer {
   defect_id = add_defect(chief, "Cracks of {name}", panel: 4)
   _ = add_example(user, defect_id, "A crack by {name}.")
   _ = add_example(chief, defect_id, "A crack for {name} to grade.")
+  _ = start_draft(chief, add_defect(chief, "Damp of {name}"))
   Customer {
     people: [user],
     staff: [copy chief],
     staff_only: [
       "/_calls/people/*", "/_calls/defects/*", "/_calls/archive/set_archived", "/_calls/report/*",
-      "/_calls/retrials/*", "/_calls/rewrites/*",
+      "/_calls/retrials/*", "/_calls/rewrites/*", "/_calls/drafts/start", "/_calls/drafts/drop",
     ],
     refused: [(signed_out, "/_calls/account/me")],
     leavers: [(leaver, chief.new_call(Server.people.set_disabled(leaver_id, true)))],

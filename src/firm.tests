@@ -4,6 +4,7 @@ import server/scenarios { TestClient }
 import ../share/grades { Definitions, Grade, Panel }
 import ./account { joined, signed_in }
 import ./defects { Settings }
+import ./drafts { DraftId }
 import ./examples
 import ./grading { Question }
 import ./guide
@@ -74,6 +75,18 @@ pub fn rewrite(chief: TestClient, defect_id: Str, minor: Str) {
     ..current,
     minor,
   })))
+}
+
+// Starts a draft that has a new definition of minor, and returns it as a screen would have it.
+pub fn start_draft(
+  chief: TestClient,
+  defect_id: Str,
+  minor: Str = "A faint crack.",
+) -> Seen<DraftId> {
+  current = chief.send(Server.guide.entry(defect_id)).definitions
+  change = Edit.of(current, Definitions { ..current, minor })
+  _ = chief.send(Server.drafts.start(defect_id, change))
+  Seen.of(chief.send(Server.drafts.on_trial(defect_id)) else panic("it has just been started"))
 }
 
 pub fn set_panel(chief: TestClient, defect_id: Str, panel: Panel) {

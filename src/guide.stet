@@ -117,12 +117,24 @@ pub fn as_illustration(db: State, user: User, trial: Trial) -> Illustration? {
   }
 }
 
-pub data Revision { key number: Int, definitions: Definitions, author: Text, written: Moment }
+// A dropped draft has the number that it would have got.
+pub data Revision {
+  key serial: Int,
+  number: Int,
+  is_dropped: Bool,
+  definitions: Definitions,
+  author: Text,
+  written: Moment,
+}
 
-// Returns a defect's wordings, newest first.
+// Returns a defect's wordings and its dropped drafts, newest first.
 export query history(_user: User, db: State, id: Text) -> List<Revision> {
-  access.wordings(db, id, access.defect(db, id)).map(wording => Revision {
+  wordings = access.wordings(db, id, access.defect(db, id))
+  dropped = db.dropped_drafts.all().under(id).values()
+  (wordings + dropped).sorted_by(wording => -wording.serial).map(wording => Revision {
+    serial: wording.serial,
     number: wording.number,
+    is_dropped: db.dropped_drafts.has((id, wording.serial)),
     definitions: wording.definitions,
     author: account.name_of(db, wording.author_id),
     written: wording.written,

@@ -6,6 +6,7 @@ import ./account_mail
 import ./archive
 import ./corrections
 import ./defects
+import ./drafts
 import ./examples
 import ./grading
 import ./guide
@@ -30,6 +31,7 @@ pub fn add(edit router: backend.Router) {
   archive.add_routes(edit router)
   corrections.add_routes(edit router)
   defects.add_routes(edit router)
+  drafts.add_routes(edit router)
   examples.add_routes(edit router)
   grading.add_routes(edit router)
   guide.add_routes(edit router)

@@ -27,15 +27,12 @@ fn are_new_names_free(before: State, after: State) -> Bool {
   )
 }
 
-// Votes go by the wording's serial, so this is what makes "under the current wording" mean the
-// words that are in the guide now.
 fn are_wordings_in_order(before: State, after: State) -> Bool {
   after.defects.all_changes(before.defects, (id, old_defect, new_defect) => {
     current = new_defect?.wording else return false
     previous = old_defect?.wording else return current.number == 1
     current == previous
       or (current.number == previous.number + 1
-        and current.serial > previous.serial
         and after.past_wordings.get((id, previous.number)) == previous)
   })
 }
@@ -59,6 +56,57 @@ fn is_history_true(before: State, after: State) -> Bool {
       and new_wording == replaced
       and number == replaced.number
       and after.defects.get(defect_id)?.wording != replaced
+  })
+}
+
+fn are_drafts_in_order(before: State, after: State) -> Bool {
+  after.defects.all_changes(before.defects, (id, old_defect, new_defect) => {
+    current = new_defect else return true
+    previous = old_defect else return current.draft is none
+    match (previous.draft, current.draft) {
+      (none, none) => true
+      (none, some(started)) =>
+        not reading.is_same_wording(started.definitions, current.wording.definitions)
+      (some(draft), some(kept)) => kept == draft and current.wording == previous.wording
+      (some(draft), none) => if current.wording == previous.wording {
+        after.dropped_drafts.get((id, draft.serial)) == draft
+      } else {
+        current.wording.serial == draft.serial and current.wording.definitions == draft.definitions
+      }
+    }
+  })
+}
+
+// A dropped draft stays dropped, and nothing else is listed as one.
+fn are_dropped_drafts_true(before: State, after: State) -> Bool {
+  after.dropped_drafts.all_changes(before.dropped_drafts, (key, old_draft, new_draft) => {
+    (defect_id, serial) = key
+    previous = before.defects.get(defect_id) else return false
+    current = after.defects.get(defect_id) else return false
+    draft = previous.draft else return false
+    old_draft is none
+      and new_draft == draft
+      and serial == draft.serial
+      and current.draft is none
+      and current.wording == previous.wording
+  })
+}
+
+// Votes go by serial, so this is what makes a grade count only for the words that its grader read.
+fn are_serials_new(before: State, after: State) -> Bool {
+  after.defects.all_changes(before.defects, (_, old_defect, new_defect) => {
+    previous = old_defect else return true
+    current = new_defect else return true
+    if previous.draft is not none { return current.last_draft == previous.last_draft }
+
+    highest = max(previous.wording.serial, previous.last_draft)
+    is_reworded = current.wording != previous.wording
+    if current.draft is some(started) {
+      not is_reworded and started.serial > highest and current.last_draft == started.serial
+    } else {
+      current.last_draft == previous.last_draft
+        and (not is_reworded or current.wording.serial > highest)
+    }
   })
 }
 

@@ -1,7 +1,7 @@
 // Proves that no reply depends on the grades that are hidden from its reader, by comparing two
 // States that differ only in those. Nothing calls this code.
 //
-// Each case of Query and of the three kinds of Mutation is named for an export's file and name, and
+// Each case of Query and of the four kinds of Mutation is named for an export's file and name, and
 // its arm calls that export. secrecy.tests fails for any route that has no case, unless it's listed
 // there as an exception.
 part secrecy_lemmas
@@ -15,6 +15,7 @@ import ./account
 import ./archive
 import ./corrections
 import ./defects { Settings }
+import ./drafts { DraftId }
 import ./examples
 import ./grading { Question }
 import ./guide
@@ -45,6 +46,7 @@ spec fn share_public_facts(a: State, b: State, user_id: Text) -> Bool {
     and identical(a.defects, b.defects)
     and identical(a.examples, b.examples)
     and identical(a.past_wordings, b.past_wordings)
+    and identical(a.dropped_drafts, b.dropped_drafts)
     and (every id: Text { a.votes.count_in(:under(id)) == b.votes.count_in(:under(id)) })
     and (every round: (Text, Int) {
       a.votes.count_in(:under(round)) == b.votes.count_in(:under(round))
@@ -87,6 +89,7 @@ pub data Arguments {
   text: ExampleText,
   text_change: Edit<ExampleText>,
   seen: Seen<Question>,
+  seen_draft: Seen<DraftId>,
   grade: Grade,
   reason: Reason,
   settings: Settings,
@@ -103,6 +106,7 @@ pub data Arguments {
 pub type Query =
   | account_me
   | archive_list
+  | drafts_on_trial
   | examples_list
   | examples_of_defect
   | examples_one
@@ -129,6 +133,7 @@ pub fn hidden_votes_change_no_reply(
   match asked {
     :account_me => are_alike(a, b, db => account.me(user, db))
     :archive_list => are_alike(a, b, db => archive.list(user, db))
+    :drafts_on_trial => are_alike(a, b, db => drafts.on_trial(user, db, given.id))
     :examples_list => {
       proof same_examples(a, b, user)
       are_alike(a, b, db => examples.list(user, db))
@@ -187,13 +192,15 @@ pub type Mutation =
   | corrections_correct
   | corrections_withdraw
 
-// These two are for those that take `Staff`.
+// These three are for those that take `Staff`.
 pub type ChiefMutation =
   | defects_add
   | defects_load_sample
   | defects_configure
   | rewrites_publish
   | archive_set_archived
+
+pub type DraftMutation = drafts_start | drafts_drop
 
 pub type PeopleMutation = people_withdraw | people_set_role | people_set_disabled
 
@@ -248,6 +255,23 @@ pub fn hidden_votes_change_no_chief_write(
     )
     :archive_set_archived =>
       twins.act_alike((db, _) => archive.set_archived(chief, edit db, given.id, given.is_on))
+  }
+}
+
+pub fn hidden_votes_change_no_draft(
+  twins: Twins,
+  chief: Staff,
+  sent: DraftMutation,
+  given: Arguments,
+) -> ProofOnly<Bool> fails nothing {
+  proved require look_alike(twins.a, twins.b, twins.user_id)
+  claim result
+
+  match sent {
+    :drafts_start => twins.act_alike(
+      (db, tx) => drafts.start(chief, edit db, edit tx, given.id, given.definitions_change)
+    )
+    :drafts_drop => twins.act_alike((db, _) => drafts.drop(chief, edit db, given.seen_draft))
   }
 }
 

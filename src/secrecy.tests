@@ -59,6 +59,7 @@ fn proved_cases() -> List<Text> {
   Query.all.map(it => Text(it.name))
     + Mutation.all.map(it => Text(it.name))
     + ChiefMutation.all.map(it => Text(it.name))
+    + DraftMutation.all.map(it => Text(it.name))
     + PeopleMutation.all.map(it => Text(it.name))
 }
 

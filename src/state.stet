@@ -24,9 +24,9 @@ pub type ExampleText = Text
 
 pub type Reason = Text where it.char_count() <= 300, "Keep your reason to 300 characters."
 
-// One version of a defect's definitions.
+// One version of a defect's definitions, in the guide or as a draft.
 pub data Wording {
-  // What people call it. The first is number 1.
+  // What people call it. The first is number 1, and a draft has the one that it would get.
   number: Int,
 
   // What its grades are filed under. A defect never gives the same serial to other words.
@@ -54,7 +54,18 @@ data WordingV1 { number: Int, definitions: Definitions, author_id: Text, written
 
 pub WordingV1 is store.Row
 
-pub data Defect { name: DefectName, panel: Panel, wording: Wording, is_archived: Bool = false }
+pub data Defect {
+  name: DefectName,
+  panel: Panel,
+  wording: Wording,
+  is_archived: Bool = false,
+
+  // The draft that's on trial. It keeps its serial if it's adopted, so its grades go with it.
+  draft: Wording? = none,
+
+  // The serial of the latest draft, whatever became of it, or 0.
+  last_draft: Int = 0,
+}
 
 pub data Example {
   defect_id: Text,
@@ -88,6 +99,9 @@ pub type State {
   // The wordings that have been replaced, by defect and number.
   pub past_wordings: store.Table<(Text, Int), Wording> = store.Table(),
 
+  // By defect and serial.
+  pub dropped_drafts: store.Table<(Text, Int), Wording> = store.Table(),
+
   // By example, serial and grader, so nobody can have two. A vote's owner is its example.
   pub votes: store.Table<(Text, Int, Text), Private<Vote>> = store.Table(),
 }
@@ -114,7 +128,7 @@ pub State is saved_state.Stored {
   // This runs after every change, whichever mutation, job or sign-up made it. If a rule is broken,
   // nothing is saved. Each `proved require` has `stet prove` show that no mutation can break one.
   fn rules(before: State, after: State, edit tx: saved_state.Tx) {
-    State { names, defects, examples, past_wordings, votes } = after
+    State { names, defects, examples, past_wordings, dropped_drafts, votes } = after
     is_chief = tx.role >= Role.chief.rank()
 
     only_own_name = names.all_changes(before.names, (member_id, _, _) => member_id == tx.user_id)
@@ -128,6 +142,7 @@ pub State is saved_state.Stored {
 
     guide_is_unchanged = defects.all_changes(before.defects, (_, _, _) => false)
       and past_wordings.all_changes(before.past_wordings, (_, _, _) => false)
+      and dropped_drafts.all_changes(before.dropped_drafts, (_, _, _) => false)
     kept_guide = tx.keeps_rule("only the chief changes the guide", guide_is_unchanged or is_chief)
     proved require kept_guide
 
@@ -144,6 +159,18 @@ pub State is saved_state.Stored {
       are_new_wordings_different(before, after),
     )
     proved require kept_rewrites
+
+    kept_drafts = tx.keeps_rule(
+      "a draft has new words, and stays as it is until it's adopted or the history has it as dropped",
+      are_drafts_in_order(before, after) and are_dropped_drafts_true(before, after),
+    )
+    proved require kept_drafts
+
+    kept_serials = tx.keeps_rule(
+      "new words get a new serial, so that no earlier grade counts for them",
+      are_serials_new(before, after),
+    )
+    proved require kept_serials
 
     is_own_example =
       examples.all_new_values(before.examples, example => example.author_id, id => id == tx.user_id)

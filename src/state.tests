@@ -239,3 +239,85 @@ test "only its author changes an example, before it's graded, though the chief m
 
   expect broken_rule("chief", db => db.examples.remove("open")) == rule
 }
+
+// ## Drafts
+
+fn draft(serial: Int = 4, minor: Str = "Faint") -> Wording {
+  Wording { ..wording(3, minor: minor), serial }
+}
+
+fn edit_cracks(edit db: State, change: fn(edit Defect)) { _ = db.defects.update("cracks", change) }
+
+fn start_draft(edit db: State, started: Wording) {
+  edit_cracks(edit db, defect => {
+    defect.draft = started
+    defect.last_draft = started.serial
+  })
+}
+
+// Here Cracks has had a draft, with serial 3, and it was dropped.
+fn sample_after_drop() -> State {
+  var sample = sample_state()
+  sample.dropped_drafts.insert(("cracks", 3), draft(serial: 3))
+  edit_cracks(edit sample, defect => { defect.last_draft = 3 })
+  sample
+}
+
+// Here a second draft is on trial, with serial 4.
+fn sample_with_draft() -> State {
+  var sample = sample_after_drop()
+  start_draft(edit sample, draft())
+  sample
+}
+
+fn publish(edit db: State, published: Wording) {
+  db.past_wordings.put(("cracks", 2), wording(2))
+  edit_cracks(edit db, defect => {
+    defect.wording = published
+    defect.draft = none
+  })
+}
+
+test "a draft has new words, and stays as it is until it's adopted or the history has it as dropped" {
+  rule =
+    "a draft has new words, and stays as it is until it's adopted or the history has it as dropped"
+  expect broken_rule("chief", db => start_draft(edit db, draft())) is none
+  expect broken_rule("ann", db => start_draft(edit db, draft()))
+    == "only the chief changes the guide"
+  expect broken_rule("chief", db => start_draft(edit db, draft(minor: " Hairline"))) == rule
+
+  drafting = sample_with_draft()
+  expect broken_rule_from(drafting, "chief", db => publish(edit db, draft())) is none
+  for other in [draft(minor: "Dry"), draft(serial: 5)] {
+    expect broken_rule_from(drafting, "chief", db => start_draft(edit db, other)) == rule
+    expect broken_rule_from(drafting, "chief", db => publish(edit db, other)) == rule
+  }
+
+  expect broken_rule_from(drafting, "chief", db => reword(edit db, 3)) == rule
+  expect broken_rule_from(drafting, "chief", db => db.dropped_drafts.remove(("cracks", 3))) == rule
+  for (is_ended, is_listed) in [(true, true), (true, false), (false, true)] {
+    broken = broken_rule_from(drafting, "chief", db => {
+      if is_ended {
+        edit_cracks(edit db, defect => { defect.draft = none })
+      }
+
+      if is_listed { db.dropped_drafts.put(("cracks", 4), draft()) }
+    })
+
+    expect if is_ended and is_listed { broken is none } else { broken == rule }
+  }
+}
+
+test "new words get a new serial, so that no earlier grade counts for them" {
+  rule = "new words get a new serial, so that no earlier grade counts for them"
+  (sample, used) = (sample_after_drop(), draft(serial: each(1, 2, 3)))
+  expect broken_rule_from(sample, "chief", db => start_draft(edit db, draft())) is none
+  expect broken_rule_from(sample, "chief", db => publish(edit db, draft())) is none
+  expect broken_rule_from(sample, "chief", db => start_draft(edit db, used)) == rule
+  expect broken_rule_from(sample, "chief", db => publish(edit db, used)) == rule
+  for before in [copy sample, sample_with_draft()] {
+    expect broken_rule_from(before, "chief", db => edit_cracks(edit db, it => {
+      it.last_draft = 0
+    })) == rule
+  }
+}
