@@ -4,6 +4,7 @@ import calls
 import server/backend { User }
 import server/private_rows { Reader }
 import ./roles
+import ./secrecy { may_see }
 import ./state { Defect, Example, State, Vote, Wording }
 import ./trials { Trial }
 
@@ -40,10 +41,12 @@ pub fn wordings(db: State, id: Str, found: Defect) -> List<Wording> {
   [found.wording] + db.past_wordings.all().under(id).values().reversed()
 }
 
+const draft_is_over = "That draft is no longer on trial."
+
 // Returns the draft that was on her screen, if it's still on trial.
 pub fn draft(found: Defect, serial: Int) -> Wording {
   if found.draft is some(on_trial) and on_trial.serial == serial { return on_trial }
-  fail calls.not_found("That draft is no longer on trial.")
+  fail calls.not_found(draft_is_over)
 }
 
 // Every inspector may read every example.
@@ -51,6 +54,15 @@ pub fn trial(db: State, id: Str) -> Trial {
   trials.find(db, id) else fail calls.not_found(
     "That example isn't here. It may have been withdrawn, or its defect archived."
   )
+}
+
+pub fn under_draft(take found: Trial) -> Trial {
+  if found.defect.draft is none { fail calls.not_found(draft_is_over) }
+  if not found.has_joined_draft() {
+    fail calls.not_found("This example has to close under the current wording first.")
+  }
+
+  found.latest()
 }
 
 // Returns why she may not grade this example, or none if she may. Lists ask this too, so the page
@@ -71,8 +83,14 @@ table grading_rules(is_author: Bool, has_graded: Bool, is_open: Bool) -> Str? {
   _    | _    | true  => none
 }
 
-pub fn trial_to_grade(db: State, user: User, id: Str) -> Trial {
-  found = trial(db, id)
+// `draft_serial` is that of the draft on her screen, or none if she read the guide's wording.
+pub fn trial_to_grade(db: State, user: User, id: Str, draft_serial: Int?) -> Trial {
+  var found = trial(db, id)
+  if draft_serial is some(serial) {
+    _ = draft(found.defect, serial)
+    found = under_draft(found)
+  }
+
   if grading_refusal(db, user, found) is some(reason) { fail calls.forbidden(reason) }
   found
 }
@@ -108,25 +126,20 @@ pub fn trial_to_amend(db: State, user: User, id: Str, amendment: Amendment) -> T
   found
 }
 
-// Opens one example's votes under one wording, and no others.
+// Opens one example's votes under one wording or draft, and no others.
 pub type RoundReader { pub readonly example_id: Text, pub readonly serial: Int, reader: Reader }
   claim @reader.owner == @example_id
 
 // Returns none if those votes are hidden from her. main.stet claims that there's no other way to
 // look inside them.
 pub fn vote_reader(db: State, user: User, example_id: Str, serial: Int) -> RoundReader? {
-  // She sees them just when the example has closed or she has graded it, under the current wording.
-  claim (result is not none)
-    == (db.examples.row(example_id) is some(example)
-      and not example.is_withdrawn
-      and db.defects.row(example.defect_id) is some(graded_defect)
-      and not graded_defect.is_archived
-      and (example.closed_under == graded_defect.wording.serial
-        or db.votes.row((example_id, graded_defect.wording.serial, user.id)) is not none))
+  claim (result is not none) == may_see(db, user.id, example_id, serial)
   claim if result is some(reader) { reader.example_id == example_id and reader.serial == serial }
 
   found = try trials.find(db, example_id)
-  if found.is_open() and not found.has_vote_by(db, user.id) { return none }
+  deciding = if found.defect.draft?.serial == serial { found.latest() } else { found }
+  if deciding.is_open() and not deciding.has_vote_by(db, user.id) { return none }
+  if serial != deciding.serial() and not deciding.is_earlier_wording(db, serial) { return none }
   RoundReader { example_id, serial, reader: private_rows.read_as(example_id) }
 }
 

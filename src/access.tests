@@ -19,6 +19,7 @@ test "each route keeps users apart" with scenarios {
     :shared("/_calls/examples/list"),
     :shared("/_calls/examples/of_defect"),
     :shared("/_calls/examples/one"),
+    :shared("/_calls/examples/under_draft"),
     :shared("/_calls/examples/add"),
     :shared("/_calls/grading/*"),
     :shared("/_calls/queue/*"),

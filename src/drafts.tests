@@ -1,6 +1,10 @@
+import calls { Seen }
 import test_tabs { css }
 import server/scenarios { wait }
-import ./firm { new_firm, rewrite, start_draft }
+import ./firm { give, give_in_draft, giving_in_draft, new_firm, rewrite, start_draft, to_grade }
+import ./grading { Question }
+import ./report
+import ./retrials
 import ./main { play }
 import ./examples
 import ./guide
@@ -48,5 +52,114 @@ test "the history lists a dropped draft's words, and compares no wording with th
       == ["A short crack.", "A faint crack."]
     expect tab.texts(css("del")) == ["dry", "hairline", "hairline"]
     expect tab.texts(css("ins")) == ["short", "dry", "faint"]
+  })
+}
+
+// ## Grading
+
+test "an example is tried under the draft once it has closed under the current wording" {
+  play(() => {
+    firm = new_firm()
+    six = firm.draft_with_six_examples()
+    closed: List<Text> = ["A", "B", "C", "D", "E"].map(text => "{text} (draft)")
+    expect to_grade(firm.cy) == ["F"] + closed
+    expect to_grade(firm.bo) == closed and to_grade(firm.ann) == []
+    expect firm.in_guide() == (1, ["A minor", "C critical", "D serious", "E minor"])
+
+    asked = firm.cy.send(Server.examples.under_draft(six.a)).question
+    early =
+      Server.grading.give(Seen.of(Question { ..asked, example_id: six.f, text: "F" }), :minor, "")
+    for grader in [firm.bo, firm.cy, firm.chief] {
+      expect grader.send(early) fails e
+        and e.message == "This example has to close under the current wording first."
+    }
+
+    for grader in [firm.cy, firm.di] { give(grader, six.f, :minor) }
+    expect firm.in_guide().1.has("F minor")
+    for grader in [firm.bo, firm.cy, firm.di, firm.chief] {
+      expect to_grade(grader) == closed + ["F (draft)"]
+    }
+
+    firm.cy.send(early)
+  })
+}
+
+test "a draft's grades change nothing in the guide, the lists or the chief's figures" {
+  play(() => {
+    firm = new_firm()
+    six = firm.draft_with_six_examples()
+    entries = firm.chief.send(Server.guide.entries())
+    summaries = firm.chief.send(Server.examples.list())
+    disputes = firm.chief.send(Server.report.disputes(firm.cracks))
+    firm.hold_trial(six)
+    expect firm.chief.send(Server.guide.entries()) == entries
+    expect firm.chief.send(Server.examples.list()) == summaries
+    expect firm.chief.send(Server.report.disputes(firm.cracks)) == disputes
+    expect firm.chief.send(Server.retrials.list()).is_empty()
+
+    overview = firm.chief.send(Server.report.overview())
+    expect (overview.agreed_count, overview.disputed_count, overview.open_count) == (4, 1, 1)
+    expect overview.findings.map(it => (it.boundary, it.split_count, it.closed_count))
+      == [(:minor_serious, 1, 5)]
+  })
+}
+
+test "a round under a draft is blind, and is graded once each and never by the author" {
+  play(() => {
+    firm = new_firm()
+    six = firm.draft_with_six_examples()
+    firm.hold_trial(six)
+    for outsider in [firm.ann, firm.cy, firm.chief] {
+      detail = outsider.send(Server.examples.one(six.e))
+      round = detail.draft else panic("E has joined the draft")
+      expect round.summary.grade_count == 1 and round.summary.panel == 3
+      expect round.votes.is_empty() and round.summary.grades.is_empty()
+      expect detail.summary.grades == [:minor, :minor, :minor]
+    }
+
+    for (grader, id) in [(firm.bo, six.e), (firm.ann, six.e), (firm.chief, six.d)] {
+      expect give_in_draft(grader, id, :minor) fails e and e.kind is :forbidden
+    }
+
+    give_in_draft(firm.cy, six.e, :minor)
+    votes = firm.cy.send(Server.examples.under_draft(six.e)).votes
+    expect votes.map(it => (it.grader, it.grade, it.reason))
+      == [("Bo", :serious, "Too wide."), ("Cy", :minor, "")]
+    expect firm.ann.send(Server.examples.under_draft(six.d)).votes.map(it => it.grade)
+      == [:serious, :serious, :critical]
+  })
+}
+
+test "a dropped draft's grades are never shown or counted again, even if its words return" {
+  play(() => {
+    firm = new_firm()
+    six = firm.draft_with_six_examples()
+    firm.hold_trial(six)
+    late_grade = giving_in_draft(firm.cy, six.e, :serious)
+    firm.chief.send(Server.drafts.drop(six.draft))
+    expect firm.in_guide() == (1, ["A minor", "C critical", "D serious", "E minor"])
+    expect to_grade(firm.cy) == ["F"]
+    for id in [six.d, six.e] {
+      expect firm.bo.send(Server.examples.one(id)).draft is none
+      expect firm.bo.send(Server.examples.under_draft(id)) fails e and e.message == is_over
+    }
+
+    second = start_draft(firm.chief, firm.cracks)
+    expect firm.cy.send(late_grade) fails e and e.message == is_over
+    expect firm.chief.send(Server.drafts.drop(six.draft)) fails e and e.message == is_over
+    for id in [six.d, six.e] {
+      summary = firm.bo.send(Server.examples.under_draft(id)).summary
+      expect summary.status is :to_grade and summary.grade_count == 0
+    }
+
+    // B was split under wording 1, and agreed under the first draft.
+    firm.chief.send(Server.drafts.drop(second))
+    rewrite(firm.chief, firm.cracks, "A faint crack.")
+    expect firm.in_guide() == (2, [])
+    firm.grade(six.b, [:minor, :minor, :minor])
+    expect firm.chief.send(Server.retrials.list())[0].shifts[0].before == 1
+    shown = firm.bo.send(Server.examples.one(six.b)).results else panic("B has closed")
+    expect shown.rounds.map(round => (round.wording_number, round.votes.map(vote => vote.grade)))
+      == [(2, [:minor, :minor, :minor]), (1, [:minor, :minor, :serious])]
   })
 }

@@ -4,7 +4,7 @@ import server/backend { Tx, User }
 import ../share/grades { Grade }
 import ./access
 import ./grading { Question }
-import ./results { Results }
+import ./results { Results, ShownVote }
 import ./state { Example, State }
 import ./trials { Trial }
 
@@ -24,6 +24,9 @@ pub data Summary {
   grade_count: Int,
   panel: Int,
   grades: List<Grade>,
+
+  // Whether the status and the grades are those of its round under a draft.
+  is_draft: Bool,
 }
 
 pub Summary is fields.Fields
@@ -31,7 +34,7 @@ pub Summary is fields.Fields
 pub fn summary_of(db: State, user: User, trial: Trial) -> Summary {
   // Not even an open example's status tells her anything before she has graded it.
   claim if trials.is_as_saved(db, trial)
-      and trial.example.closed_under != trial.defect.wording.serial
+      and trial.example.closed_under < trial.defect.wording.serial
       and db.votes.row((trial.id, trial.defect.wording.serial, user.id)) is none {
     result.grades.is_empty() and result.status is :to_grade | :waiting
   }
@@ -46,6 +49,7 @@ pub fn summary_of(db: State, user: User, trial: Trial) -> Summary {
     grade_count: trial.vote_count(db),
     panel: trial.defect.panel,
     grades: results.visible_grades(db, user, trial),
+    is_draft: trial.is_draft,
   }
 }
 
@@ -70,6 +74,7 @@ pub data Detail {
   summary: Summary,
   question: Question,
   results: Results?,
+  draft: DraftRound?,
   may_correct: Bool,
   may_withdraw: Bool,
 }
@@ -80,8 +85,25 @@ export query one(user: User, db: State, id: Text) -> Detail {
     summary: summary_of(db, user, trial),
     question: grading.question_for(trial),
     results: results.in_full(db, user, trial),
+    draft: if trial.has_joined_draft() { draft_round(db, user, trial.latest()) } else { none },
     may_correct: access.amendment_refusal(db, user, trial, :correct) is none,
     may_withdraw: access.amendment_refusal(db, user, trial, :withdraw) is none,
+  }
+}
+
+// An example under a draft, with nothing of how it was graded before. `votes` is empty while
+// they're hidden from her.
+pub data DraftRound { summary: Summary, question: Question, votes: List<ShownVote> }
+
+export query under_draft(user: User, db: State, id: Text) -> DraftRound {
+  draft_round(db, user, access.under_draft(access.trial(db, id)))
+}
+
+pub fn draft_round(db: State, user: User, trial: Trial) -> DraftRound {
+  DraftRound {
+    summary: summary_of(db, user, trial),
+    question: grading.question_for(trial),
+    votes: results.shown_votes(db, user, trial.id, trial.serial()) else [],
   }
 }
 

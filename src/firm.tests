@@ -8,6 +8,7 @@ import ./drafts { DraftId }
 import ./examples
 import ./grading { Question }
 import ./guide
+import ./queue
 import ./rewrites
 
 pub const first_wording = Definitions {
@@ -77,6 +78,14 @@ pub fn rewrite(chief: TestClient, defect_id: Str, minor: Str) {
   })))
 }
 
+pub fn set_panel(chief: TestClient, defect_id: Str, panel: Panel) {
+  entry = chief.send(Server.guide.entry(defect_id))
+  saved = Settings { name: entry.name, panel: entry.panel }
+  _ = chief.send(Server.defects.configure(defect_id, Edit.of(saved, Settings { ..saved, panel })))
+}
+
+// ## Drafts
+
 // Starts a draft that has a new definition of minor, and returns it as a screen would have it.
 pub fn start_draft(
   chief: TestClient,
@@ -89,8 +98,57 @@ pub fn start_draft(
   Seen.of(chief.send(Server.drafts.on_trial(defect_id)) else panic("it has just been started"))
 }
 
-pub fn set_panel(chief: TestClient, defect_id: Str, panel: Panel) {
-  entry = chief.send(Server.guide.entry(defect_id))
-  saved = Settings { name: entry.name, panel: entry.panel }
-  _ = chief.send(Server.defects.configure(defect_id, Edit.of(saved, Settings { ..saved, panel })))
+// Has her read the example under its draft, and returns the call that would grade it.
+pub fn giving_in_draft(
+  grader: TestClient,
+  id: Str,
+  grade: Grade,
+  reason: Str = "",
+) -> ExportCall<()> {
+  Server.grading.give(Seen.of(grader.send(Server.examples.under_draft(id)).question), grade, reason)
+}
+
+pub fn give_in_draft(grader: TestClient, id: Str, grade: Grade, reason: Str = "") {
+  grader.send(giving_in_draft(grader, id, grade, reason))
+}
+
+pub fn Firm.grade_in_draft(self, id: Str, given: [Grade]) {
+  graders = [copy @bo, copy @cy, copy @di, copy @chief]
+  for i, grade in given { give_in_draft(graders[i], id, grade) }
+}
+
+// The ids of six examples, whose texts are "A" to "F", and the draft that they're tried under.
+pub data Drafted { a: Text, b: Text, c: Text, d: Text, e: Text, f: Text, draft: Seen<DraftId> }
+
+pub fn Firm.draft_with_six_examples(self) -> Drafted {
+  Drafted {
+    a: @try_example(@cracks, "A", [:minor, :minor, :minor]),
+    b: @try_example(@cracks, "B", [:minor, :minor, :serious]),
+    c: @try_example(@cracks, "C", [:critical, :critical, :critical]),
+    d: @try_example(@cracks, "D", [:serious, :serious, :serious]),
+    e: @try_example(@cracks, "E", [:minor, :minor, :minor]),
+    f: @try_example(@cracks, "F", [:minor]),
+    draft: start_draft(@chief, @cracks),
+  }
+}
+
+// Adopting would then keep A, gain B, move C and lose D, and E awaits grades.
+pub fn Firm.hold_trial(self, six: Drafted) {
+  @grade_in_draft(six.a, [:minor, :minor, :minor])
+  @grade_in_draft(six.b, [:serious, :serious, :serious])
+  @grade_in_draft(six.c, [:serious, :serious, :serious])
+  @grade_in_draft(six.d, [:serious, :serious, :critical])
+  give_in_draft(@bo, six.e, :serious, "Too wide.")
+}
+
+// Returns her queue, as in ["F", "A (draft)"].
+pub fn to_grade(grader: TestClient) -> List<Text> {
+  grader.send(Server.queue.list())
+    .map(it => if it.is_draft { "{it.text} (draft)" } else { it.text })
+}
+
+// Returns the number of Cracks' wording and its illustrations, as in (1, ["A minor"]).
+pub fn Firm.in_guide(self) -> (Int, List<Text>) {
+  entry = @ann.send(Server.guide.entry(@cracks))
+  (entry.wording_number, entry.illustrations.map(it => "{it.text} {it.grade.name}"))
 }

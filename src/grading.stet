@@ -4,20 +4,29 @@ import server/backend { User }
 import server/private_rows { Private }
 import ../share/grades { Definitions, Grade }
 import ./access
-import ./state { State, Vote }
+import ./state { State, Vote, Wording }
 import ./trials { Trial }
 
 pub type Reason = state.Reason
 
 // All that an inspector reads in order to grade an example.
-pub data Question { example_id: Text, text: Text, wording_number: Int, definitions: Definitions }
+pub data Question {
+  example_id: Text,
+  text: Text,
+  wording_number: Int,
+  definitions: Definitions,
+
+  // This is none unless the definitions are a draft's.
+  draft_serial: Int? = none,
+}
 
 pub fn question_for(trial: Trial) -> Question {
   Question {
     example_id: trial.id,
     text: trial.example.text,
     wording_number: trial.defect.wording.number,
-    definitions: trial.defect.wording.definitions,
+    definitions: trial.wording().definitions,
+    draft_serial: if trial.is_draft { trial.serial() } else { none },
   }
 }
 
@@ -31,7 +40,7 @@ export mutation give(
   reason: Reason = "",
 ) {
   spec asked = seen.value
-  spec key = (asked.example_id, serial_asked(old db, asked) else 0, user.id)
+  spec key = (asked.example_id, wording_asked(old db, asked)?.serial else 0, user.id)
   claim succeeds == may_answer(old db, user.id, asked)
   claim if succeeds {
     db.votes.row(key) == some(Private(asked.example_id, Vote { grade, reason }))
@@ -39,7 +48,7 @@ export mutation give(
 
   claim db.votes.differs_only_at((old db).votes, key)
 
-  trial = access.trial_to_grade(db, user, seen.value.example_id)
+  trial = access.trial_to_grade(db, user, seen.value.example_id, seen.value.draft_serial)
   seen.check_unchanged(
     question_for(trial),
     message: "The example or its wording has changed. Read it again before you grade it.",
@@ -50,22 +59,26 @@ export mutation give(
   trial.close_if_full(edit db)
 }
 
-// It's a colleague's open example that she hasn't graded, and its words and the wording are still
-// the ones that she read.
+// It's an open round of a colleague's example that she hasn't graded, and its words and the wording
+// or draft are still the ones that she read.
 spec fn may_answer(db: State, user_id: Text, asked: Question) -> Bool {
   db.examples.row(asked.example_id) is some(example)
     and db.defects.row(example.defect_id) is some(defect)
+    and wording_asked(db, asked) is some(wording)
     and not example.is_withdrawn
     and not defect.is_archived
     and example.author_id != user_id
-    and example.closed_under != defect.wording.serial
-    and db.votes.row((asked.example_id, defect.wording.serial, user_id)) is none
+    and example.closed_under < wording.serial
+    and (asked.draft_serial is none or example.closed_under >= defect.wording.serial)
+    and db.votes.row((asked.example_id, wording.serial, user_id)) is none
     and asked.text == example.text
     and asked.wording_number == defect.wording.number
-    and asked.definitions == defect.wording.definitions
+    and asked.definitions == wording.definitions
 }
 
-spec fn serial_asked(db: State, asked: Question) -> Int? {
+spec fn wording_asked(db: State, asked: Question) -> Wording? {
   example = try db.examples.row(asked.example_id)
-  db.defects.row(example.defect_id)?.wording.serial
+  defect = try db.defects.row(example.defect_id)
+  if asked.draft_serial is none { return defect.wording }
+  if defect.draft?.serial == asked.draft_serial { defect.draft } else { none }
 }

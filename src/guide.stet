@@ -66,7 +66,8 @@ spec fn is_true_illustration(db: State, defect_id: Text, shown: Illustration) ->
   illustrates(db, defect_id, shown.example_id, shown.grade)
     and db.examples.row(shown.example_id) is some(example)
     and shown.text == example.text
-    and shown.grade_count == db.votes.count_in(:under((shown.example_id, example.closed_under)))
+    and db.defects.row(defect_id) is some(defect)
+    and shown.grade_count == db.votes.count_in(:under((shown.example_id, defect.wording.serial)))
 }
 
 spec fn illustrates(db: State, defect_id: Text, example_id: Text, grade: Grade) -> Bool {

@@ -7,7 +7,7 @@ import ./trials { Trial }
 
 // Those that are nearest to closing come first, and then the oldest.
 pub fn waiting_for(db: State, user: User) -> List<Trial> {
-  gradable = trials.all(db).filter(trial => access.grading_refusal(db, user, trial) is none)
+  gradable = trials.all_latest(db).filter(trial => access.grading_refusal(db, user, trial) is none)
 
   // The votes are counted before the sort, which lets secrecy.stet's proof follow it.
   shortfalls = gradable.map(trial => trial.defect.panel - trial.vote_count(db))
@@ -27,9 +27,13 @@ export query list(user: User, db: State) -> List<Summary> {
   waiting_for(db, user).map(trial => examples.summary_of(db, user, trial))
 }
 
-pub data Backlog { count: Int, next_id: Text? }
+pub data Backlog { count: Int, next_id: Text?, is_next_draft: Bool }
 
 export query backlog(user: User, db: State) -> Backlog {
   waiting = waiting_for(db, user)
-  Backlog { count: waiting.size, next_id: waiting.first()?.id }
+  Backlog {
+    count: waiting.size,
+    next_id: waiting.first()?.id,
+    is_next_draft: waiting.first()?.is_draft == true,
+  }
 }

@@ -65,7 +65,7 @@ pub spec fn is_agreed(db: State, trial: Trial) -> Bool {
   any grade: Grade { has_closed_in_agreement(db, trial.id, grade) }
 }
 
-// Returns the grades under the current wording, or an empty list while they're hidden.
+// Returns the trial's grades, or an empty list while they're hidden.
 pub fn visible_grades(db: State, user: User, trial: Trial) -> List<Grade> {
   claim if trials.is_as_saved(db, trial) and trials.is_closed(trial) {
     (agreed_grade(result) is not none) == is_agreed(db, trial)
@@ -97,7 +97,7 @@ pub fn illustrated_grade(db: State, user: User, trial: Trial) -> Grade? {
 pub spec fn has_closed_in_agreement(db: State, example_id: Text, grade: Grade) -> Bool {
   db.examples.row(example_id) is some(example)
     and db.defects.row(example.defect_id) is some(defect)
-    and example.closed_under == defect.wording.serial
+    and example.closed_under >= defect.wording.serial
     and db.votes.count_in(:under((example_id, defect.wording.serial))) >= 3
     and are_all_for(db, example_id, defect.wording.serial, grade)
 }

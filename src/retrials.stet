@@ -134,14 +134,17 @@ pub fn has_other_count(db: State, trial: Trial) -> Bool {
   db.votes.count_under((trial.id, earlier)) != trial.vote_count(db)
 }
 
-// This skips a wording that was replaced before it had three grades, as one with a typo might be.
+// This skips dropped drafts, and a wording that was replaced before it had three grades, as one
+// with a typo might be.
 pub fn last_tried_serial(db: State, trial: Trial) -> Int? {
   spec current = trial.defect.wording.serial
   claim if result is some(serial) { 1 <= serial < current and has_three_votes(db, trial, serial) }
   claim every later in (result else 0) + 1..current { not has_three_votes(db, trial, later) }
 
   for serial in reverse 1..trial.serial() {
-    if db.votes.count_under((trial.id, serial)) >= 3 { return serial }
+    if db.votes.count_under((trial.id, serial)) >= 3 and trial.is_earlier_wording(db, serial) {
+      return serial
+    }
   }
 
   none
@@ -203,6 +206,8 @@ spec fn was_last_tried_under(db: State, trial: Trial, serial: Int) -> Bool {
   }
 }
 
+// A dropped draft's votes never count.
 spec fn has_three_votes(db: State, trial: Trial, serial: Int) -> Bool {
   db.votes.count_in(:under((trial.id, serial))) >= 3
+    and db.dropped_drafts.row((trial.example.defect_id, serial)) is none
 }

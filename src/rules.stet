@@ -123,6 +123,13 @@ fn are_amendments_allowed(before: State, after: State, user_id: Str, is_chief: B
   })
 }
 
+// An example is graded under the current wording until it closes, and then under any draft.
+fn open_serial(defect: Defect, closed_under: Int) -> Int? {
+  if closed_under < defect.wording.serial { return defect.wording.serial }
+  serial = try defect.draft?.serial
+  if closed_under < serial { serial } else { none }
+}
+
 fn are_new_votes_fair(before: State, after: State, user_id: Str) -> Bool {
   after.votes.all_changes(before.votes, (key, _, vote) => {
     (example_id, serial, grader_id) = key
@@ -132,22 +139,22 @@ fn are_new_votes_fair(before: State, after: State, user_id: Str) -> Bool {
       and example.author_id != user_id
       and not example.is_withdrawn
       and not defect.is_archived
-      and serial == defect.wording.serial
-      and example.closed_under != serial
+      and open_serial(defect, example.closed_under) == serial
       and vote?.owner == example_id
   })
 }
 
-// Since `closed_under` can only become the current serial, an example can't be reopened for people
-// who have seen its grades.
+// Since `closed_under` can only become the serial of its open round, an example can't be reopened
+// for people who have seen its grades, or close under a draft before it has under the wording.
 fn are_closings_in_order(before: State, after: State) -> Bool {
   after.examples.all_changes(before.examples, (id, old_example, new_example) => {
     example = new_example else return true
     serial = example.closed_under
-    if serial == (old_example?.closed_under else 0) { return true }
+    closed_before = old_example?.closed_under else 0
+    if serial == closed_before { return true }
     defect = after.defects.get(example.defect_id) else return false
     vote_count = after.votes.count_under((id, serial))
-    serial == defect.wording.serial and vote_count >= defect.panel and vote_count >= 3
+    open_serial(defect, closed_before) == serial and vote_count >= defect.panel and vote_count >= 3
   })
 }
 
@@ -171,18 +178,26 @@ fn is_panel_lowered(before: State, after: State, defect_id: Str) -> Bool {
 // An example that could stay open with a full panel might do so only when its grades differ, and so
 // give them away.
 fn are_full_panels_closed(before: State, after: State) -> Bool {
-  after.votes.all_changes(before.votes, (key, _, _) => not is_full_and_open(after, key.0))
+  after.votes.all_changes(before.votes, (key, _, _) => not is_full_and_open(after, key.0, key.1))
     and after.defects.all_changes(before.defects, (defect_id, _, _) => {
       if not is_panel_lowered(before, after, defect_id) { return true }
       ids = after.examples.all_with_key(it => it.defect, defect_id).keys()
-      ids.all(id => not is_full_and_open(after, id))
+      ids.all(id => not is_left_open(before, after, id))
     })
 }
 
-fn is_full_and_open(db: State, id: Str) -> Bool {
+// The round that was open before this change is full, and still open.
+fn is_left_open(before: State, after: State, id: Str) -> Bool {
+  example = before.examples.get(id) else return false
+  defect = after.defects.get(example.defect_id) else return false
+  serial = open_serial(defect, example.closed_under) else return false
+  is_full_and_open(after, id, serial)
+}
+
+fn is_full_and_open(db: State, id: Str, serial: Int) -> Bool {
   example = db.examples.get(id) else return false
   defect = db.defects.get(example.defect_id) else return false
   not example.is_withdrawn
-    and example.closed_under != defect.wording.serial
-    and db.votes.count_under((id, defect.wording.serial)) >= defect.panel
+    and example.closed_under < serial
+    and db.votes.count_under((id, serial)) >= defect.panel
 }

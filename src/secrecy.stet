@@ -29,14 +29,19 @@ import ./roles { Role }
 import ./state { Defect, ExampleText, Reason, State, UserName, Vote }
 import ./trials { Trial }
 
-// This doesn't call access.stet, or a mistake there would change the rule along with the code.
-spec fn may_see(db: State, user_id: Text, example_id: Text) -> Bool {
-  db.examples.row(example_id) is some(example)
-    and db.defects.row(example.defect_id) is some(defect)
-    and not example.is_withdrawn
+// Whether she may see an example's votes under that serial. An earlier wording's go with the
+// current one's, and a dropped draft's are never seen. This doesn't call access.stet, or a mistake
+// there would change the rule along with the code.
+pub spec fn may_see(db: State, user_id: Text, example_id: Text, serial: Int) -> Bool {
+  example = db.examples.row(example_id) else return false
+  defect = db.defects.row(example.defect_id) else return false
+  is_earlier =
+    serial < defect.wording.serial and db.dropped_drafts.row((example.defect_id, serial)) is none
+  round = if is_earlier { defect.wording.serial } else { serial }
+  not example.is_withdrawn
     and not defect.is_archived
-    and (example.closed_under == defect.wording.serial
-      or db.votes.row((example_id, defect.wording.serial, user_id)) is not none)
+    and (round == defect.wording.serial or defect.draft?.serial == some(round))
+    and (example.closed_under >= round or db.votes.row((example_id, round, user_id)) is not none)
 }
 
 // They have the same guide and examples, and each example has as many votes in both, and hers in
@@ -61,14 +66,14 @@ spec fn share_public_facts(a: State, b: State, user_id: Text) -> Bool {
 // They differ only in votes that are hidden from her.
 spec fn look_alike(a: State, b: State, user_id: Text) -> Bool {
   share_public_facts(a, b, user_id) and every key: (Text, Int, Text) {
-    if may_see(a, user_id, key.0) { identical(a.votes.row(key), b.votes.row(key)) }
+    if may_see(a, user_id, key.0, key.1) { identical(a.votes.row(key), b.votes.row(key)) }
   }
 }
 
 // If `look_alike` asked for too much, the proofs below would say nothing. So this shows that it's
 // still true after any one hidden vote is replaced.
 pub fn with_other_vote(db: State, user: User, key: (Text, Int, Text), other: Vote) -> State {
-  claim if not may_see(db, user.id, key.0) { look_alike(db, result, user.id) }
+  claim if not may_see(db, user.id, key.0, key.1) { look_alike(db, result, user.id) }
   claim if db.votes.row(key) is not none { result.votes.row(key) == some(Private(key.0, other)) }
 
   var changed = copy db
@@ -110,6 +115,7 @@ pub type Query =
   | examples_list
   | examples_of_defect
   | examples_one
+  | examples_under_draft
   | guide_entries
   | guide_entry
   | guide_history
@@ -146,6 +152,7 @@ pub fn hidden_votes_change_no_reply(
       proof same_example(a, b, user, given.id)
       are_alike(a, b, db => examples.one(user, db, given.id))
     }
+    :examples_under_draft => are_alike(a, b, db => examples.under_draft(user, db, given.id))
     :guide_entries => {
       proof same_entries(a, b, user)
       are_alike(a, b, db => guide.entries(user, db))

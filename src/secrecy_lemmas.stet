@@ -3,7 +3,7 @@
 part of secrecy
 
 proof fn same_rows(a: State, b: State, user: User, id: Text, serial: Int) {
-  require look_alike(a, b, user.id), may_see(a, user.id, id)
+  require look_alike(a, b, user.id), may_see(a, user.id, id, serial)
   claim identical(trials.rows_under(a, id, serial), trials.rows_under(b, id, serial))
 
   same_members_sorted(
@@ -108,7 +108,7 @@ proof fn same_waiting(a: State, b: State, user: User) {
   }
 
   filter_same(
-    trials.all(a),
+    trials.all_latest(a),
     trial => access.grading_refusal(a, user, trial) is none,
     trial => access.grading_refusal(b, user, trial) is none,
   )

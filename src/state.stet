@@ -65,7 +65,7 @@ pub data Defect {
 
   // The serial of the latest draft, whatever became of it, or 0.
   last_draft: Int = 0,
-}
+} where if draft is some(on_trial) { on_trial.serial > wording.serial } else { true }
 
 pub data Example {
   defect_id: Text,
@@ -74,8 +74,9 @@ pub data Example {
   written: Moment,
   is_withdrawn: Bool = false,
 
-  // The serial of the last wording under which its grading closed, or 0. It's open whenever that
-  // isn't the current serial, so a rewrite reopens a defect's examples without touching them.
+  // The serial of the last wording or draft under which its grading closed, or 0. It's open under
+  // any higher serial, so a rewrite reopens a defect's examples without touching them. Closing
+  // under a draft raises it, and the example stays closed under the current wording.
   closed_under: Int = 0,
 }
 
@@ -187,7 +188,7 @@ pub State is saved_state.Stored {
     proved require kept_final
 
     kept_fair_votes = tx.keeps_rule(
-      "a grade is one's own, on a colleague's open example, under the current wording",
+      "a grade is one's own, on a colleague's open example, under the current wording or draft",
       are_new_votes_fair(before, after, tx.user_id),
     )
     proved require kept_fair_votes

@@ -114,8 +114,8 @@ test "a grade is final" {
   expect broken_rule(user_id, db => db.votes.remove(("open", 2, "bo"))) == rule
 }
 
-test "a grade is one's own, on a colleague's open example, under the current wording" {
-  rule = "a grade is one's own, on a colleague's open example, under the current wording"
+test "a grade is one's own, on a colleague's open example, under the current wording or draft" {
+  rule = "a grade is one's own, on a colleague's open example, under the current wording or draft"
   expect broken_rule("di", db => put_vote(edit db, "fresh", "di")) is none
   expect broken_rule("chief", db => put_vote(edit db, "open", "di")) == rule
   expect broken_rule("ann", db => put_vote(edit db, "open", "ann")) == rule
@@ -273,8 +273,8 @@ fn sample_with_draft() -> State {
 fn publish(edit db: State, published: Wording) {
   db.past_wordings.put(("cracks", 2), wording(2))
   edit_cracks(edit db, defect => {
-    defect.wording = published
     defect.draft = none
+    defect.wording = published
   })
 }
 
@@ -313,11 +313,43 @@ test "new words get a new serial, so that no earlier grade counts for them" {
   (sample, used) = (sample_after_drop(), draft(serial: each(1, 2, 3)))
   expect broken_rule_from(sample, "chief", db => start_draft(edit db, draft())) is none
   expect broken_rule_from(sample, "chief", db => publish(edit db, draft())) is none
-  expect broken_rule_from(sample, "chief", db => start_draft(edit db, used)) == rule
+  expect broken_rule_from(sample, "chief", db => start_draft(edit db, draft(serial: 3))) == rule
   expect broken_rule_from(sample, "chief", db => publish(edit db, used)) == rule
   for before in [copy sample, sample_with_draft()] {
     expect broken_rule_from(before, "chief", db => edit_cracks(edit db, it => {
       it.last_draft = 0
     })) == rule
   }
+}
+
+test "only an example that has closed is graded under a draft, and only under the one on trial" {
+  rule = "a grade is one's own, on a colleague's open example, under the current wording or draft"
+  drafting = sample_with_draft()
+  expect broken_rule_from(drafting, "bo", db => put_vote(edit db, "closed", "bo", serial: 4))
+    is none
+  (grader, id, serial) =
+    each(("bo", "open", 4), ("ann", "closed", 4), ("bo", "closed", 3), ("eve", "closed", 2))
+  expect broken_rule_from(drafting, grader, db => put_vote(edit db, id, grader, serial: serial))
+    == rule
+}
+
+test "a round under a draft closes just when its panel is full" {
+  too_soon = "an example closes only with a full panel, and only a new wording opens it again"
+  too_late = "an example closes as soon as its panel is full"
+  var sample = sample_with_draft()
+  for grader in ["bo", "cy"] { put_vote(edit sample, "closed", grader, serial: 4) }
+  expect broken_rule_from(sample, "chief", db => set_closed_under(edit db, "closed", 4)) == too_soon
+  expect broken_rule_from(sample, "di", db => put_vote(edit db, "closed", "di", serial: 4))
+    == too_late
+
+  set_panel(edit sample, 4)
+  put_vote(edit sample, "closed", "di", serial: 4)
+  expect broken_rule_from(sample, "chief", db => set_panel(edit db, 3)) == too_late
+  expect broken_rule_from(sample, "chief", db => {
+    set_panel(edit db, 3)
+    set_closed_under(edit db, "closed", 4)
+  }) is none
+
+  set_closed_under(edit sample, "closed", 4)
+  expect broken_rule_from(sample, "chief", db => set_closed_under(edit db, "closed", 2)) == too_soon
 }

@@ -1,13 +1,14 @@
-// A trial is an example under its defect's current wording. Nothing here looks inside a vote, so
-// anyone may know all of it.
+// A trial is an example under its defect's current wording, or under its draft. Nothing here looks
+// inside a vote, so anyone may know all of it.
 import server/private_rows { Private }
 import server/store
 import ../share/grades { Panel }
-import ./state { Defect, Example, ExampleIndexes, State, Vote }
+import ./state { Defect, Example, ExampleIndexes, State, Vote, Wording }
 
 pub type Examples = store.Table<Text, Example, store.InMemory, ExampleIndexes>
 
-pub data Trial { id: Text, example: Example, defect: Defect }
+// Only `Trial.latest` gives one that's under a draft.
+pub data Trial { id: Text, example: Example, defect: Defect, is_draft: Bool = false }
 
 // Returns none if the example is withdrawn or its defect is archived, which leaves it out of
 // everything.
@@ -17,19 +18,26 @@ pub fn find(db: State, id: Str) -> Trial? {
   if example.is_withdrawn or defect.is_archived { none } else { Trial { id, example, defect } }
 }
 
+// It's made of the saved rows, and is under the current wording.
 pub spec fn is_as_saved(db: State, trial: Trial) -> Bool {
   identical(db.examples.row(trial.id), some(trial.example))
     and identical(db.defects.row(trial.example.defect_id), some(trial.defect))
     and not trial.example.is_withdrawn
     and not trial.defect.is_archived
+    and not trial.is_draft
 }
 
 pub spec fn is_closed(trial: Trial) -> Bool {
-  trial.example.closed_under == trial.defect.wording.serial
+  trial.example.closed_under >= trial.defect.wording.serial
 }
 
 // Returns every trial, oldest first.
 pub fn all(db: State) -> List<Trial> { db.examples.all().keys().filter_map(id => find(db, id)) }
+
+// The same, with each example that has joined a draft under that draft.
+pub fn all_latest(db: State) -> List<Trial> {
+  db.examples.all().keys().filter_map(id => some((try find(db, id)).latest()))
+}
 
 // Returns a defect's trials, oldest first.
 pub fn of_defect(db: State, defect_id: Str) -> List<Trial> {
@@ -62,9 +70,28 @@ pub spec fn is_current_example(db: State, defect_id: Text, id: Text) -> Bool {
     and db.defects.row(defect_id)?.is_archived == some(false)
 }
 
-pub fn Trial.serial(self) -> Int { @defect.wording.serial }
+// An example joins its defect's draft once it has closed under the current wording.
+pub fn Trial.has_joined_draft(self) -> Bool {
+  @defect.draft is not none and @example.closed_under >= @defect.wording.serial
+}
 
-pub fn Trial.is_open(self) -> Bool { @example.closed_under != @serial() }
+// Returns its trial under the draft if it has joined one. No other trial of it can be open.
+pub fn Trial.latest(take self) -> Trial {
+  is_draft = @has_joined_draft()
+  Trial { ..self, is_draft }
+}
+
+pub fn Trial.wording(self) -> read Wording {
+  if @is_draft and @defect.draft is some(draft) { draft } else { @defect.wording }
+}
+
+pub fn Trial.serial(self) -> Int { @wording().serial }
+
+pub fn Trial.is_earlier_wording(self, db: State, serial: Int) -> Bool {
+  serial < @defect.wording.serial and not db.dropped_drafts.has((@example.defect_id, serial))
+}
+
+pub fn Trial.is_open(self) -> Bool { @example.closed_under < @serial() }
 
 pub fn Trial.vote_count(self, db: State) -> Int { db.votes.count_under((@id, @serial())) }
 
@@ -72,7 +99,7 @@ pub fn Trial.has_vote_by(self, db: State, user_id: Str) -> Bool {
   db.votes.has((@id, @serial(), user_id))
 }
 
-// Returns an example's votes under one wording, still sealed.
+// Returns an example's votes under one wording or draft, still sealed.
 pub fn rows_under(
   db: State,
   example_id: Str,
@@ -99,14 +126,20 @@ pub fn rows_under(
 // Whether the votes agree makes no difference. If it did, an example that stayed open would tell
 // everyone that they don't.
 pub fn Trial.close_if_full(self, edit db: State) {
-  if @is_open() and @vote_count(db) >= @defect.panel { db.examples.put(@id, @closed_example()) }
+  if @would_close(db, @defect.panel) { db.examples.put(@id, @closed_example()) }
 }
 
-// Returns a defect's open examples that already have enough votes for this panel.
+// Returns a defect's open trials that already have enough votes for this panel.
 pub fn full_at(db: State, defect_id: Str, panel: Panel) -> List<Trial> {
-  claim identical(result, of_defect(db, defect_id).filter(trial => fills(db, trial.id, panel)))
+  claim identical(
+    result,
+    of_defect(db, defect_id).filter(trial => fills(db, trial.id, panel)).map(it => it.latest()),
+  )
   claim every trial in result {
-    is_as_saved(db, trial) and trial.example.defect_id == defect_id and fills(db, trial.id, panel)
+    is_as_saved(db, Trial { ..trial, is_draft: false })
+      and trial.is_draft == trial.has_joined_draft()
+      and trial.example.defect_id == defect_id
+      and fills(db, trial.id, panel)
   }
 
   claim every id: Text {
@@ -115,14 +148,24 @@ pub fn full_at(db: State, defect_id: Str, panel: Panel) -> List<Trial> {
     }
   }
 
-  of_defect(db, defect_id).filter(trial => trial.is_open() and trial.vote_count(db) >= panel)
+  full = of_defect(db, defect_id).filter(trial => trial.latest().would_close(db, panel))
+  full.map(trial => trial.latest())
+}
+
+fn Trial.would_close(self, db: State, panel: Int) -> Bool {
+  @is_open() and @vote_count(db) >= panel
 }
 
 pub spec fn fills(db: State, id: Text, panel: Int) -> Bool {
   db.examples.row(id) is some(example)
     and db.defects.row(example.defect_id) is some(defect)
-    and example.closed_under != defect.wording.serial
-    and db.votes.count_in(:under((id, defect.wording.serial))) >= panel
+    and if example.closed_under < defect.wording.serial {
+      db.votes.count_in(:under((id, defect.wording.serial))) >= panel
+    } else {
+      defect.draft is some(draft)
+        and example.closed_under < draft.serial
+        and db.votes.count_in(:under((id, draft.serial))) >= panel
+    }
 }
 
 // This is given no votes, so it closes the same examples whatever their grades are.
