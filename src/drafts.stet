@@ -4,7 +4,7 @@ import server/backend { Staff, Tx, User }
 import ../share/grades { Definitions }
 import ./access
 import ./rewrites
-import ./state { Defect, State }
+import ./state { Defect, State, Wording }
 
 // A draft never changes, and a later one has another serial even if it has the same words.
 pub data DraftId { defect_id: Text, serial: Int }
@@ -25,6 +25,18 @@ export mutation start(
   draft = rewrites.next_wording(defect, change, tx.user_id, tx.now)
   db.defects.put(id, Defect { ..defect, draft, last_draft: draft.serial })
   draft.definitions
+}
+
+// The wording has the draft's serial, so each example's round under the draft is now its round
+// under the wording, whether it's closed, partly graded or not begun.
+export mutation adopt(_chief: Staff, edit db: State, edit tx: Tx, seen: Seen<DraftId>) {
+  DraftId { defect_id, serial } = seen.value
+  defect = access.defect(db, defect_id)
+  (current, draft) = (defect.wording, access.draft(defect, serial))
+  rewrites.check_differs(draft.definitions, current)  // A later release may read them alike.
+  wording = Wording { ..draft, number: current.number + 1, written: tx.now }
+  db.past_wordings.insert((defect_id, current.number), current)
+  db.defects.put(defect_id, Defect { ..defect, wording, draft: none })
 }
 
 // Its votes stay, since they're final, but nothing opens them again.

@@ -1,8 +1,10 @@
 import calls { Seen }
+import tasks
 import test_tabs { css }
 import server/scenarios { wait }
 import ./firm { give, give_in_draft, giving_in_draft, new_firm, rewrite, start_draft, to_grade }
 import ./grading { Question }
+import ./people { invited }
 import ./report
 import ./retrials
 import ./main { play }
@@ -20,6 +22,7 @@ test "only a chief starts or ends a draft, and no other new wording is taken whi
     _ = firm.try_example(firm.cracks, "Thin.", [:minor, :minor, :minor])
     expect start_draft(firm.ann, firm.cracks) fails e and e.kind is :forbidden
     draft = start_draft(firm.chief, firm.cracks)
+    expect firm.ann.send(Server.drafts.adopt(draft)) fails e and e.kind is :forbidden
     expect firm.ann.send(Server.drafts.drop(draft)) fails e and e.kind is :forbidden
     expect start_draft(firm.chief, firm.cracks, "A dry crack.") fails e and e.message == has_draft
     expect rewrite(firm.chief, firm.cracks, "A dry crack.") fails e and e.message == has_draft
@@ -146,6 +149,7 @@ test "a dropped draft's grades are never shown or counted again, even if its wor
 
     second = start_draft(firm.chief, firm.cracks)
     expect firm.cy.send(late_grade) fails e and e.message == is_over
+    expect firm.chief.send(Server.drafts.adopt(six.draft)) fails e and e.message == is_over
     expect firm.chief.send(Server.drafts.drop(six.draft)) fails e and e.message == is_over
     for id in [six.d, six.e] {
       summary = firm.bo.send(Server.examples.under_draft(id)).summary
@@ -153,13 +157,93 @@ test "a dropped draft's grades are never shown or counted again, even if its wor
     }
 
     // B was split under wording 1, and agreed under the first draft.
-    firm.chief.send(Server.drafts.drop(second))
-    rewrite(firm.chief, firm.cracks, "A faint crack.")
+    is_adopted = each(true, false)
+    if is_adopted {
+      firm.chief.send(Server.drafts.adopt(second))
+    } else {
+      firm.chief.send(Server.drafts.drop(second))
+      rewrite(firm.chief, firm.cracks, "A faint crack.")
+    }
+
     expect firm.in_guide() == (2, [])
     firm.grade(six.b, [:minor, :minor, :minor])
     expect firm.chief.send(Server.retrials.list())[0].shifts[0].before == 1
     shown = firm.bo.send(Server.examples.one(six.b)).results else panic("B has closed")
     expect shown.rounds.map(round => (round.wording_number, round.votes.map(vote => vote.grade)))
       == [(2, [:minor, :minor, :minor]), (1, [:minor, :minor, :serious])]
+  })
+}
+
+// ## Adopting
+
+test "an adopted draft is the next wording, and its rounds go on as they stood" {
+  play(() => {
+    firm = new_firm()
+    six = firm.draft_with_six_examples()
+    firm.hold_trial(six)
+    late_grade = giving_in_draft(firm.cy, six.e, :serious)
+    wait(48h)
+    (other_chief, _) = invited("Eve", :chief)
+    other_chief.send(Server.drafts.adopt(six.draft))
+    expect firm.in_guide() == (2, ["A minor", "B serious", "C serious"])
+    [adopted, first] = firm.ann.send(Server.guide.history(firm.cracks)) else panic("there are two")
+    expect adopted.definitions.minor == "A faint crack." and adopted.author == "Chief inspector"
+    expect adopted.written - first.written >= 48h
+
+    expect firm.bo.send(Server.examples.list())[..3].map(it => (it.text, it.status, it.grade_count))
+      == [("F", :to_grade, 0), ("E", :waiting, 1), ("D", :disputed, 3)]
+    expect give(firm.bo, six.e, :serious) fails e and e.kind is :forbidden
+    hidden = firm.cy.send(Server.examples.one(six.e))
+    expect hidden.results is none and hidden.draft is none and hidden.summary.grades.is_empty()
+    expect firm.cy.send(late_grade) fails e and e.message == is_over
+
+    card = copy firm.chief.send(Server.retrials.list())[0]
+    expect (card.compared_count, card.left_out_count, card.open_count) == (4, 0, 2)
+    expect card.shifts.map(it => (it.before, it.now)) == [(1, 0), (0, 1)]
+
+    for grader in [firm.cy, firm.di] { give(grader, six.e, :serious) }
+    expect firm.in_guide() == (2, ["A minor", "B serious", "C serious", "E serious"])
+  })
+}
+
+test "when a last grade, an adoption and a drop race, the draft ends once and the guide agrees" {
+  play(() => {
+    firm = new_firm()
+    id = firm.try_example(firm.cracks, "A", [:minor, :minor, :minor])
+    draft = start_draft(firm.chief, firm.cracks)
+    firm.grade_in_draft(id, [:serious, :serious])
+    (other_chief, _) = invited("Eve", :chief)
+    last_grade = giving_in_draft(firm.di, id, :serious)
+    replies = simulate(only: [], () => tasks.map_index(3, i => match i {
+      0 => firm.di.post_call(last_grade)
+      1 => firm.chief.post_call(Server.drafts.adopt(draft))
+      else => other_chief.post_call(Server.drafts.drop(draft))
+    }))
+
+    expect replies.all(reply => reply.status() is 200 | 404)
+    [is_graded, is_adopted, is_dropped] =
+      replies.map(reply => reply.status() == 200) else panic("three")
+    expect is_adopted != is_dropped
+    expect firm.in_guide()
+      == if is_dropped {
+        (1, ["A minor"])
+      } else if is_graded {
+        (2, ["A serious"])
+      } else {
+        (2, [])
+      }
+  })
+}
+
+test "a draft is adopted once, even if the server crashes or its disk fails" {
+  play(() => {
+    firm = new_firm()
+    id = firm.try_example(firm.cracks, "A", [:minor, :minor, :minor])
+    call = Server.drafts.adopt(start_draft(firm.chief, firm.cracks))
+    firm.grade_in_draft(id, [:serious, :serious, :serious])
+    chief = firm.chief.with_header("idempotency-key", "adoption")
+    _ = simulate(() => chief.post_call(call))
+    chief.send(call)
+    expect firm.in_guide() == (2, ["A serious"])
   })
 }

@@ -1,8 +1,9 @@
 // Opens a store that the last release without drafts saved. Cracks is in wording 2. "Thin." was
 // disputed under wording 1 and is now agreed, and "Wide." was agreed and now has only Bo's grade.
 import server/scenarios { kill, start }
+import ./drafts
 import ./examples
-import ./firm { Firm, give }
+import ./firm { Firm, give, start_draft, to_grade }
 import ./guide
 import ./main { play_on }
 import ./names { signed_in_afresh }
@@ -47,5 +48,16 @@ test "grades that were saved before there were drafts stay with their wordings" 
     shown = firm.cy.send(Server.examples.one(wide)).results else panic("she has graded it")
     expect shown.rounds.map(round => (round.wording_number, round.votes.map(vote => vote.grade)))
       == [(2, [:critical, :minor]), (1, [:serious, :serious, :serious])]
+  })
+}
+
+test "a draft can be tried on them, and adopted" {
+  play_old_firm(firm => {
+    draft = start_draft(firm.chief, firm.cracks)
+    expect to_grade(firm.cy) == ["Wide.", "Thin. (draft)"]
+    firm.grade_in_draft(firm.ann.send(Server.examples.list())[1].id, [:serious, :serious, :serious])
+    expect firm.in_guide() == (2, ["Thin. minor"])
+    firm.chief.send(Server.drafts.adopt(draft))
+    expect firm.in_guide() == (3, ["Thin. serious"])
   })
 }

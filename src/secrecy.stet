@@ -207,7 +207,7 @@ pub type ChiefMutation =
   | rewrites_publish
   | archive_set_archived
 
-pub type DraftMutation = drafts_start | drafts_drop
+pub type DraftMutation = drafts_start | drafts_adopt | drafts_drop
 
 pub type PeopleMutation = people_withdraw | people_set_role | people_set_disabled
 
@@ -278,6 +278,8 @@ pub fn hidden_votes_change_no_draft(
     :drafts_start => twins.act_alike(
       (db, tx) => drafts.start(chief, edit db, edit tx, given.id, given.definitions_change)
     )
+    :drafts_adopt =>
+      twins.act_alike((db, tx) => drafts.adopt(chief, edit db, edit tx, given.seen_draft))
     :drafts_drop => twins.act_alike((db, _) => drafts.drop(chief, edit db, given.seen_draft))
   }
 }
