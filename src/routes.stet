@@ -8,6 +8,7 @@ import ./corrections
 import ./defects
 import ./drafts
 import ./examples
+import ./forecasts
 import ./grading
 import ./guide
 import ./people
@@ -33,6 +34,7 @@ pub fn add(edit router: backend.Router) {
   defects.add_routes(edit router)
   drafts.add_routes(edit router)
   examples.add_routes(edit router)
+  forecasts.add_routes(edit router)
   grading.add_routes(edit router)
   guide.add_routes(edit router)
   people.add_routes(edit router)

@@ -17,6 +17,7 @@ import ./corrections
 import ./defects { Settings }
 import ./drafts { DraftId }
 import ./examples
+import ./forecasts
 import ./grading { Question }
 import ./guide
 import ./people
@@ -116,6 +117,8 @@ pub type Query =
   | examples_of_defect
   | examples_one
   | examples_under_draft
+  | forecasts_list
+  | forecasts_of_defect
   | guide_entries
   | guide_entry
   | guide_history
@@ -153,6 +156,8 @@ pub fn hidden_votes_change_no_reply(
       are_alike(a, b, db => examples.one(user, db, given.id))
     }
     :examples_under_draft => are_alike(a, b, db => examples.under_draft(user, db, given.id))
+    :forecasts_list => are_alike(a, b, db => forecasts.list(user, db))
+    :forecasts_of_defect => are_alike(a, b, db => forecasts.of_defect(user, db, given.id))
     :guide_entries => {
       proof same_entries(a, b, user)
       are_alike(a, b, db => guide.entries(user, db))
