@@ -124,6 +124,7 @@ td .example-text { display: block; padding-block: 0.375rem }
 .status-to_grade { background: var(--primary); color: var(--primary-foreground) }
 .status-illustration { background: var(--selected); color: var(--primary-text) }
 .status-disputed { background: var(--dispute-tint); color: var(--dispute) }
+.badge.draft { border: 1px dashed currentColor; background: none; color: var(--primary-text) }
 .sealed {
   display: inline-flex;
   align-items: center;

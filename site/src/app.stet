@@ -6,6 +6,7 @@ import ./layout { Layout }
 import ./account_screen
 import ./boundaries_screen
 import ./defect_screen
+import ./draft_round_screen
 import ./example_screen
 import ./examples_screen
 import ./guide_screen

@@ -1,9 +1,11 @@
 // One example. An inspector grades it here, and then sees how her colleagues did.
 import icons { Icon }
-import ../../src/examples { Detail, Summary }
+import ../../share/grades { Definitions }
+import ../../src/examples { DraftRound, Summary }
 import ../../src/queue { Backlog }
+import ../../src/results { ShownVote }
 import ./example_actions { ExampleActions }
-import ./grade_form { GradeForm }
+import ./grade_form { GradeForm, grading_address }
 import ./layout { Shell }
 import ./tally { StatusBadge, in_words, progress }
 import ./votes { VoteLines, VoteList }
@@ -40,9 +42,10 @@ view ExampleScreen(id: Text) at "/examples/{id}" in Shell {
   if @summary.status is :to_grade {
     <GradeForm question={@detail.question}/>
   } else {
-    <Outcome detail={@detail}/>
+    <Outcome summary={@summary} definitions={@detail.question.definitions} votes={@detail.results?.rounds.first()?.votes else []}/>
     <NextStep backlog={@backlog}/>
   }
+  if @detail.draft is some(round) { <UnderDraft round={round}/> }
   if @detail.results is some(results) {
     for round in results.rounds if round.wording_number != @detail.question.wording_number {
       <section class="earlier-round">
@@ -53,10 +56,28 @@ view ExampleScreen(id: Text) at "/examples/{id}" in Shell {
   }
 }
 
-view NextStep(backlog: Backlog) {
+// She grades it on another screen, which doesn't show how it was graded before.
+view UnderDraft(round: DraftRound) {
+  <section class="draft-round">
+    <h2>"Under the draft that's on trial"</h2>
+    <div class="row">
+      if round.summary.status is :to_grade | :waiting {
+        <span>"{round.summary.grade_count} of {round.summary.panel} draft grades in"</span>
+      } else {
+        <span>"Closed with {round.summary.grade_count} draft grades"</span>
+      }
+      if round.summary.status is :to_grade {
+        <a class="button" href={grading_address(round.summary.id, true)}>"Grade it under the draft"</a>
+      }
+    </div>
+    if not round.votes.is_empty() { <VoteLines votes={round.votes}/> }
+  </section>
+}
+
+pub view NextStep(backlog: Backlog) {
   <div class="row">
     if backlog.next_id is some(next_id) {
-      <a class="button primary" href="/examples/{next_id}">
+      <a class="button primary" href={grading_address(next_id, backlog.is_next_draft)}>
         "Next example" <Icon name={icons.arrow_right}/>
       </a>
       <span class="muted">"{backlog.count.with_noun("more is", "more are")} waiting for you."</span>
@@ -67,13 +88,11 @@ view NextStep(backlog: Backlog) {
   </div>
 }
 
-view Outcome(detail: Detail) {
-  live votes = detail.results?.rounds.first()?.votes else []
-
-  <p class="outcome" role="status">{outcome_text(detail.summary)}</p>
-  <WordingColumns definitions={detail.question.definitions}>
+pub view Outcome(summary: Summary, definitions: Definitions, votes: List<ShownVote>) {
+  <p class="outcome" role="status">{outcome_text(summary)}</p>
+  <WordingColumns definitions={definitions}>
     view below(grade) {
-      <VoteList votes={@votes.filter(vote => vote.grade == grade)}/>
+      <VoteList votes={votes.filter(vote => vote.grade == grade)}/>
     }
   </WordingColumns>
 }
@@ -82,6 +101,8 @@ fn outcome_text(summary: Summary) -> Text {
   first = summary.grades.first()
     else return "You'll see the grades once {summary.panel} colleagues have given theirs."
   match summary.status {
+    :illustration if summary.is_draft =>
+      "All {summary.grade_count} graded this {first.name} under the draft."
     :illustration =>
       "All {summary.grade_count} graded this {first.name}, so it's an illustration in the guide."
     :disputed => "The same words led to different grades: {in_words(summary.grades)}."

@@ -4,13 +4,18 @@ import icons { Icon }
 import ../../share/grades { Grade }
 import ../../src/grading { Question }
 
+pub fn grading_address(example_id: Str, is_draft: Bool) -> Href {
+  if is_draft { "/examples/{example_id}/draft" } else { "/examples/{example_id}" }
+}
+
 pub view GradeForm(question: Question) {
   // If the example or its wording changes while she's here, her next press is stopped.
   live decision = calls.deciding_on(question)
+  live words = if question.draft_serial is none { "wording" } else { "draft" }
 
   <form class="grade-form full-width" on.submit={await Server.grading.give(@decision.seen, form)}>
     <fieldset name="grade">
-      <legend>"Going only by this wording, which grade is it?"</legend>
+      <legend>"Going only by this {@words}, which grade is it?"</legend>
       <div class="wording">
         for grade in Grade.all {
           <label class="choice grade-{grade.name}">

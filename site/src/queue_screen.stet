@@ -1,8 +1,9 @@
 // The examples that are waiting for this inspector's grade.
 import icons { Icon }
 import ../../src/queue
+import ./grade_form { grading_address }
 import ./layout { Empty, Shell }
-import ./tally { Tally }
+import ./tally { DraftBadge, Tally }
 
 view QueueScreen() at "/grade" in Shell {
   live waiting = await Server.queue.list()
@@ -14,7 +15,7 @@ view QueueScreen() at "/grade" in Shell {
       <p>"It's the wording that's being tested, not you. Go by what it says, and don't confer."</p>
     </hgroup>
     if @waiting.first() is some(first) {
-      <a class="button primary" href="/examples/{first.id}">
+      <a class="button primary" href={grading_address(first.id, first.is_draft)}>
         "Start grading" <Icon name={icons.arrow_right}/>
       </a>
     }
@@ -29,9 +30,10 @@ view QueueScreen() at "/grade" in Shell {
   <ul class="examples">
     for summary in @waiting {
       <li>
-        <a class="example-text" href="/examples/{summary.id}">{summary.text}</a>
+        <a class="example-text" href={grading_address(summary.id, summary.is_draft)}>{summary.text}</a>
         <div class="row">
           <small class="muted">{summary.defect}</small>
+          if summary.is_draft { <DraftBadge/> }
           <span class="end"><Tally summary={summary}/></span>
         </div>
       </li>

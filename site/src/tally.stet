@@ -14,6 +14,8 @@ pub view StatusBadge(status: Status) {
   <span class="badge status-{status.name}">{status_label(status)}</span>
 }
 
+pub view DraftBadge() { <span class="badge draft">"Draft"</span> }
+
 // The grades if she may see them, and otherwise how many there are.
 pub view Tally(summary: Summary) {
   if summary.grades.is_empty() {
