@@ -81,6 +81,9 @@ details .illustration { margin-top: 0.5rem }
 }
 .changes dt { color: var(--ink); font-weight: 650 }
 .changes dd { margin: 0 }
+.choices { display: grid; gap: 0.5rem; margin: 0 }
+.choices dt { font-weight: 600 }
+.choices dd { margin: 0; color: var(--muted-foreground) }
 .history { display: grid; gap: 1.75rem; margin: 0; padding: 0; list-style: none }
 .wording > * > h3, .history h3 { margin: 0 }
 .history > li { display: grid; grid-template-columns: minmax(0, 1fr); gap: 0.375rem }

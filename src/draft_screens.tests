@@ -7,6 +7,38 @@ import ./main { play }
 
 with scenarios, test_tabs
 
+// ## Starting
+
+test "trying a draft is the main choice, and everyone is told on the defect's page alone" {
+  play(() => {
+    firm = new_firm()
+    _ = firm.try_example(firm.cracks, "Thin.", [:minor, :minor, :minor])
+    site = firm.ann.open_tab("/")
+    guide_before = site.screen()
+    office = firm.chief.open_tab("/defects/{firm.cracks}/rewrite")
+    expect office.texts(css("button.primary")) == ["Try it as a draft"]
+    office.type("Minor", "A  hairline crack.")
+    office.click("Try it as a draft")
+    expect office.has_text(css("form"), "That's the same wording.")
+    office.type("Minor", "A faint crack.")
+    office.click("Try it as a draft")
+    expect office.is_visible("Wording 1. Each example needs 3 grades.")
+
+    site.reload()
+    expect site.screen() == guide_before and not site.received_text().contains("faint crack")
+    site.click("Cracks")
+    expect site.texts(css(".draft-notice"))
+      == ["A draft is on trial. Go on using wording 1 on site, unless the draft is adopted."]
+
+    office.click("Rewrite")
+    expect office.has_text(css(".alert"), "A draft is already on trial.")
+    expect office.value("Minor") == "A hairline crack."
+    office.type("Minor", "A dry crack.")
+    office.click(each("Try it as a draft", "Publish and try again"))
+    expect office.has_text(css("form"), "Adopt it or drop it first.")
+  })
+}
+
 // ## Grading
 
 test "her list and the grading screen mark a draft, and say nothing of the earlier grades" {

@@ -5,6 +5,7 @@ import widgets/tabs
 import widgets/toasts
 import ../../src/account
 import ../../src/archive
+import ../../src/drafts
 import ../../src/examples { Summary }
 import ../../src/guide { Entry }
 import ./defect_settings { SettingsDialog }
@@ -24,6 +25,7 @@ view DefectScreen(id: Text, edit tab: Tab = :examples) at "/defects/{id}" in She
   live entry = await Server.guide.entry(id)
   live summaries = await Server.examples.of_defect(id)
   live revisions = await Server.guide.history(id)
+  live on_trial = await Server.drafts.on_trial(id)
 
   <title>{@entry.name}</title>
   <header>
@@ -34,6 +36,14 @@ view DefectScreen(id: Text, edit tab: Tab = :examples) at "/defects/{id}" in She
     if @me.is_chief { <ChiefActions entry={@entry}/> }
   </header>
   if @me.is_chief { <PanelWarning panel={@entry.panel}/> }
+  if @on_trial is not none {
+    <p class="alert primary screen-only draft-notice" role="status">
+      <span>
+        <strong>"A draft is on trial. "</strong>
+        "Go on using wording {@entry.wording_number} on site, unless the draft is adopted."
+      </span>
+    </p>
+  }
   <IllustratedWording entry={@entry}/>
   <tabs.Tabs
     id="about"

@@ -1,8 +1,10 @@
-// Where the chief rewrites a defect's definitions, and sends its examples back to be tried.
+// Where the chief rewrites a defect's definitions, to be tried as a draft or published at once.
+import calls { Edit }
 import editing { Draft }
 import router
 import widgets/toasts
-import ../../share/grades { Definition, Grade }
+import ../../share/grades { Definition, Definitions, Grade }
+import ../../src/drafts
 import ../../src/examples
 import ../../src/guide { Entry }
 import ../../src/report
@@ -13,6 +15,7 @@ import ./wording { WordingChanges }
 
 view RewriteScreen(id: Text) at "/defects/{id}/rewrite" in Shell {
   live disputes = await Server.report.disputes(id)
+  live on_trial = await Server.drafts.on_trial(id)
   live entry = await Server.guide.entry(id)
   live summaries = await Server.examples.of_defect(id)
 
@@ -23,22 +26,44 @@ view RewriteScreen(id: Text) at "/defects/{id}/rewrite" in Shell {
       <p>"This will be wording {@entry.wording_number + 1}."</p>
     </hgroup>
   </header>
+  if @on_trial is not none {
+    <p class="alert primary" role="status">
+      <span>
+        <strong>"A draft is already on trial. "</strong>
+        <a href="/defects/{id}">"Adopt it or drop it"</a>
+        " before you rewrite this again."
+      </span>
+    </p>
+  }
   <RewriteForm entry={@entry} example_count={@summaries.size}/>
   <DisputeList disputes={@disputes}/>
 }
 
+type Choice = draft | publish
+
 view RewriteForm(entry: Entry, example_count: Int) {
   var draft = Draft.of(entry.definitions)
+
+  fn send(change: Edit<Definitions>, choice: Choice) {
+    match choice {
+      :draft => {
+        _ = await Server.drafts.start(entry.id, change)
+        toasts.show("The draft is on trial.", kind: :success)
+      }
+      :publish => {
+        _ = await Server.rewrites.publish(entry.id, change)
+        toasts.show("The new wording is in the guide.", kind: :success)
+      }
+    }
+
+    router.push("/defects/{entry.id}")
+  }
 
   <form
     class="full-width"
     edits={edit @draft}
     key={entry.id}
-    on.submit={
-      await Server.rewrites.publish(entry.id, form)
-      toasts.show("The new wording is in the guide.", kind: :success)
-      router.push("/defects/{entry.id}")
-    }
+    on.submit={await send(form)}
   >
     <div class="wording">
       <DefinitionField grade={:minor} text={edit @draft.minor}/>
@@ -48,10 +73,20 @@ view RewriteForm(entry: Entry, example_count: Int) {
     if @draft.value() is some(typed) {
       <WordingChanges before={entry.definitions} after={typed}/>
     }
+    <dl class="choices">
+      <div>
+        <dt>"If you try it as a draft"</dt>
+        <dd>"Closed examples are graded again, and the guide stays as it is until you adopt it."</dd>
+      </div>
+      <div>
+        <dt>"If you publish it at once"</dt>
+        <dd class="consequence">{consequence(example_count, entry.illustrations.size)}</dd>
+      </div>
+    </dl>
     <footer>
-      <span class="muted consequence">{consequence(example_count, entry.illustrations.size)}</span>
       <button type="button" on.click={router.push("/defects/{entry.id}")}>"Cancel"</button>
-      <button class="primary">"Publish and try again"</button>
+      <button name="choice" value="publish">"Publish and try again"</button>
+      <button name="choice" value="draft" class="primary">"Try it as a draft"</button>
     </footer>
   </form>
 }
