@@ -1,8 +1,9 @@
 import test_tabs { css }
 import server/scenarios { wait }
+import ../share/grades { Grade }
 import ./drafts
 import ./examples
-import ./firm { give_in_draft, new_firm, start_draft }
+import ./firm { give_in_draft, new_firm, set_panel, start_draft }
 import ./main { play }
 
 with scenarios, test_tabs
@@ -123,5 +124,128 @@ test "a grade that she chose under one draft isn't given under whatever has take
     expect tab.has_text(css("body"), "That draft is no longer on trial.")
     detail = firm.cy.send(Server.examples.one(six.a))
     expect (detail.draft?.summary else detail.summary).grade_count == 0
+  })
+}
+
+// ## Judging, adopting and dropping
+
+test "a chief sees the draft's figures on Boundaries and the defect's page, and an inspector doesn't" {
+  play(() => {
+    firm = new_firm()
+    firm.hold_trial(firm.draft_with_six_examples())
+    path = each("/boundaries", "/defects/{firm.cracks}")
+    tab = firm.chief.open_tab(path)
+    expect tab.texts(css("del")) == ["hairline"] and tab.texts(css("ins")) == ["faint"]
+    expect tab.is_visible("4 examples have closed under the draft, and 1 is open.")
+    expect tab.texts(css(".draft-card .list small"))
+      == ["1 split before, 0 now", "0 split before, 1 now"]
+    expect tab.texts(css(".draft-card .badge")) == ["Clearer", "Less clear"]
+    expect tab.texts(css(".effects :is(h5, a, small)")) == [
+      "Moved to another grade: 1",
+      "C",
+      "from critical to serious",
+      "Lost to a dispute: 1",
+      "D",
+      "now serious",
+      "Gained: 1",
+      "B",
+      "as serious",
+      "Kept: 1",
+      "A",
+      "as minor",
+      "Awaiting grades, and out of the guide until agreed: 1",
+      "E",
+      "now minor",
+    ]
+
+    expect tab.texts(css(".stands-out a")) == ["C"]
+    expect firm.ann.open_tab(path).count(css(".draft-card")) == 0
+  })
+}
+
+test "there's no verdict while every closed example is left out" {
+  play(() => {
+    firm = new_firm()
+    six = firm.draft_with_six_examples()
+    set_panel(firm.chief, firm.cracks, 4)
+    firm.grade_in_draft(six.b, [:serious, :serious, :serious, :serious])
+    tab = firm.chief.open_tab("/boundaries")
+    expect tab.has_text(css(".draft-card"), "0 were compared. 1 was left out,")
+    expect tab.count(css(".draft-card .badge")) == 0 and tab.count(css(".stands-out")) == 0
+    expect tab.texts(css(".effect-gained a")) == ["B"]
+    expect tab.texts(css(".effect-awaiting a")) == ["A", "C", "D", "E"]
+  })
+}
+
+test "adopting is confirmed with the five counts" {
+  play(() => {
+    firm = new_firm()
+    _ = start_draft(firm.chief, firm.cracks)
+    agreed: List<Grade> = [:minor, :minor, :minor]
+    split: List<Grade> = [:minor, :minor, :serious]
+    histories: List<(List<Grade>, List<Grade>)> = [
+      (agreed, [:serious, :serious, :serious]),
+      (agreed, split),
+      (split, agreed),
+      (agreed, agreed),
+      (agreed, []),
+    ]
+
+    for i, (before, now) in histories {
+      for _ in 0..=i {
+        firm.grade_in_draft(firm.try_example(firm.cracks, "Thin.", before), now)
+      }
+    }
+
+    tab = firm.chief.open_tab("/boundaries")
+    tab.click("Adopt the draft of Cracks")
+    expect tab.is_visible("Adopt this draft as wording 2?")
+    expect tab.is_visible(
+      "Illustrations: 1 moved to another grade; 2 lost to a dispute; 3 gained; 4 kept; 5 awaiting grades, and out of the guide until agreed."
+    )
+
+    tab.click("Cancel")
+    expect firm.in_guide().0 == 1
+    tab.click("Adopt the draft of Cracks")
+    tab.click("Adopt it")
+    expect tab.is_visible("Wording 2 is in the guide.") and firm.in_guide().1.size == 1 + 3 + 4
+    expect tab.count(css(".draft-card")) == 0 and tab.is_visible("Cracks, wording 2")
+  })
+}
+
+test "dropping is confirmed too" {
+  play(() => {
+    firm = new_firm()
+    _ = start_draft(firm.chief, firm.cracks)
+    tab = firm.chief.open_tab("/defects/{firm.cracks}?tab=history")
+    tab.click("Drop the draft of Cracks")
+    tab.click("Cancel")
+    expect not tab.is_visible("Dropped draft")
+    tab.click("Drop the draft of Cracks")
+    tab.click("Drop it")
+    expect tab.is_visible("Dropped draft") and tab.count(css(".draft-card, .draft-notice")) == 0
+  })
+}
+
+test "an answer about one draft doesn't end the one that has replaced it meanwhile" {
+  play(() => {
+    firm = new_firm()
+    first = start_draft(firm.chief, firm.cracks)
+    tab = firm.chief.open_tab(each("/boundaries", "/defects/{firm.cracks}"))
+    verb = each("Adopt", "Drop")
+    tab.click("{verb} the draft of Cracks")
+    firm.chief.send(Server.drafts.drop(first))
+    has_seen_it_go = each(false, true)
+    if has_seen_it_go { wait(15s) }
+    second = start_draft(firm.chief, firm.cracks)
+    wait(15s)
+    if has_seen_it_go {
+      expect not tab.is_visible("{verb} it")
+    } else {
+      tab.click("{verb} it")
+      expect tab.has_text(css("body"), "has changed since")
+    }
+
+    expect firm.chief.send(Server.drafts.on_trial(firm.cracks)) == second.value
   })
 }

@@ -1,7 +1,9 @@
 // Shows the chief where the wording is failing, and what to rewrite next.
 import icons { Icon }
+import ../../src/forecasts
 import ../../src/report { Finding, Overview }
 import ../../src/retrials
+import ./draft_card { DraftCard }
 import ./layout { Empty, Shell }
 import ./retrial_card { RetrialCard }
 
@@ -9,6 +11,7 @@ view BoundariesScreen() at "/boundaries" in Shell {
   live overview = await Server.report.overview()
   live most_closed = @overview.findings.map(finding => finding.closed_count).max() else 1
   live rewritten = await Server.retrials.list()
+  live on_trial = await Server.forecasts.list()
 
   <title>"Boundaries"</title>
   <header>
@@ -41,6 +44,12 @@ view BoundariesScreen() at "/boundaries" in Shell {
     <Empty title="No example has closed yet">
       "Disagreements will show here as the grades come in."
     </Empty>
+  }
+  if not @on_trial.is_empty() {
+    <section>
+      <h2>"Drafts on trial"</h2>
+      for forecast in @on_trial key forecast.draft.defect_id { <DraftCard forecast={forecast}/> }
+    </section>
   }
   if not @rewritten.is_empty() {
     <section>

@@ -9,6 +9,7 @@ import ../../src/drafts
 import ../../src/examples { Summary }
 import ../../src/guide { Entry }
 import ./defect_settings { SettingsDialog }
+import ./draft_card { DraftOfDefect }
 import ./example_list { ExampleList }
 import ./layout { Empty, Shell }
 import ./panel_warning { PanelWarning }
@@ -45,6 +46,7 @@ view DefectScreen(id: Text, edit tab: Tab = :examples) at "/defects/{id}" in She
     </p>
   }
   <IllustratedWording entry={@entry}/>
+  if @me.is_chief and @on_trial is not none { <DraftOfDefect defect_id={id}/> }
   <tabs.Tabs
     id="about"
     aria-label="About this defect"

@@ -19,19 +19,23 @@ pub view RetrialCard(retrial: Retrial) {
         "."
       </p>
     </hgroup>
-    if retrial.left_out_count > 0 {
-      <p class="muted">
-        "{retrial.compared_count.with_noun("was", "were")} compared. "
-        "{retrial.left_out_count.with_noun("was", "were")} left out, "
-        "since the numbers of grades before and now differ."
-      </p>
-    }
-    if retrial.compared_count > 0 {
-      <ul class="list">
-        for shift in retrial.shifts { <ShiftRow shift={shift}/> }
-      </ul>
-    }
+    <Verdicts compared_count={retrial.compared_count} left_out_count={retrial.left_out_count} shifts={retrial.shifts}/>
   </div>
+}
+
+pub view Verdicts(compared_count: Int, left_out_count: Int, shifts: List<Shift>) {
+  if left_out_count > 0 {
+    <p class="muted">
+      "{compared_count.with_noun("was", "were")} compared. "
+      "{left_out_count.with_noun("was", "were")} left out, "
+      "since the numbers of grades before and now differ."
+    </p>
+  }
+  if compared_count > 0 {
+    <ul class="list">
+      for shift in shifts { <ShiftRow shift={shift}/> }
+    </ul>
+  }
 }
 
 view ShiftRow(shift: Shift) {
