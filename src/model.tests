@@ -4,6 +4,8 @@ import calls { Edit, Seen }
 import server/scenarios { TestClient, wait }
 import ../share/grades { Definitions, Grade }
 import ./defects { Settings }
+import ./drafts { DraftId }
+import ./forecasts { Effect }
 import ./examples { Status }
 import ./firm { add_defect, add_example, first_wording, new_firm }
 import ./grading { Question }
@@ -24,7 +26,17 @@ type Place = Int where 0 <= it <= 5
 
 // ## The model
 
-data Topical { panel: Int = 3, wording: Int = 1, is_archived: Bool = false, reworded_at: Int = 0 }
+data Topical {
+  panel: Int = 3,
+  wording: Int = 1,
+  is_archived: Bool = false,
+  reworded_at: Int = 0,
+  has_draft: Bool = false,
+
+  // What the server called its latest draft, which a screen may still have after it has ended.
+  draft_serial: Int = 0,
+}
+
 data Ballot { wording: Int, person: Person, level: Int }
 
 data Case {
@@ -35,6 +47,10 @@ data Case {
   ballots: List<Ballot> = [],
   is_closed: Bool = false,
   is_withdrawn: Bool = false,
+
+  // These are moved to `ballots` if the draft is adopted, and thrown away if it's dropped.
+  draft_ballots: List<Ballot> = [],
+  is_draft_closed: Bool = false,
 }
 
 data Model { topics: List<Topical> = [Topical {}, Topical {}], cases: List<Case> = [] }
@@ -78,7 +94,8 @@ fn Model.may_withdraw(self, person: Person, case: Case) -> Bool {
 }
 
 fn Model.missing_count(self, case: Case) -> Int {
-  @topics[Int(case.topic)].panel - @levels(case).size
+  given = if case.is_closed { case.draft_levels() } else { @levels(case) }
+  @topics[Int(case.topic)].panel - given.size
 }
 
 fn Model.is_agreed(self, case: Case) -> Bool { case.is_closed and Set.of(@levels(case)).size == 1 }
@@ -87,6 +104,34 @@ fn Model.status_for(self, person: Person, case: Case) -> Status {
   if @may_grade(person, case) { return :to_grade }
   if not case.is_closed { return :waiting }
   if @is_agreed(case) { :illustration } else { :disputed }
+}
+
+fn Model.is_in_draft(self, case: Case) -> Bool {
+  @is_listed(case) and case.is_closed and @topics[Int(case.topic)].has_draft
+}
+
+fn Case.draft_levels(self) -> List<Int> { @draft_ballots.map(ballot => ballot.level).sorted() }
+
+fn Case.shows_draft_to(self, person: Person) -> Bool {
+  @is_draft_closed or @draft_ballots.any(ballot => ballot.person == person)
+}
+
+fn Model.may_grade_draft(self, person: Person, case: Case) -> Bool {
+  @is_in_draft(case) and case.author != person and not case.shows_draft_to(person)
+}
+
+fn Model.effect(self, case: Case) -> Effect? {
+  (was_agreed, from, levels) = (@is_agreed(case), Grade.all[@levels(case)[0]], case.draft_levels())
+  if not case.is_draft_closed {
+    return if was_agreed { :awaiting(from) } else { none }
+  }
+
+  if Set.of(levels).size > 1 {
+    return if was_agreed { :lost(from) } else { none }
+  }
+
+  to = Grade.all[levels[0]]
+  if not was_agreed { :gained(to) } else if from == to { :kept(to) } else { :moved(from, to) }
 }
 
 // Boundary 0 is between grades 0 and 1.
@@ -114,6 +159,8 @@ type Change =
   | set_panel(Topic, is_large: Bool)
   | reword(Topic)
   | set_archived(Topic, Bool)
+
+type DraftMove = start | adopt | drop
 
 // `ids` are the defects'.
 type Game { clients: List<TestClient>, ids: List<Text>, model: Model = Model {}, step: Int = 0 }
@@ -155,9 +202,11 @@ fn Game.grade(edit self, grading: Grading) {
   }
 }
 
+// She tries it under the latest draft and under the current wording, and at most one is accepted.
 fn Game.give(edit self, person: Person, place: Place, grade: Grade) {
   at = place % @model.cases.size
   case = copy @model.cases[at]
+  @give_in_draft(person, at, grade)
   is_allowed = @model.may_grade(person, case)
   expect (@client(person).send(Server.grading.give(@seen(case), grade, "")) succeeds) == is_allowed
   if is_allowed {
@@ -171,9 +220,68 @@ fn Game.give(edit self, person: Person, place: Place, grade: Grade) {
   }
 }
 
+fn Game.give_in_draft(edit self, person: Person, at: Int, grade: Grade) {
+  case = copy @model.cases[at]
+  wording = @model.wording(case) + 1
+  seen = Seen.of(Question {
+    ..@seen(case).value,
+    definitions: definitions(wording),
+    draft_serial: @model.topics[Int(case.topic)].draft_serial,
+  })
+
+  is_allowed = @model.may_grade_draft(person, case)
+  expect (@client(person).send(Server.grading.give(seen, grade, "")) succeeds) == is_allowed
+  if is_allowed {
+    @model.cases[at].draft_ballots.push(Ballot { wording, person, level: Int(grade) })
+    @close_full()
+  }
+}
+
+// Every draft of one wording has the same words, and so has the rewrite that may follow them.
+fn Game.move_draft(edit self, topic: Topic, move: DraftMove) {
+  @step += 1
+  wait(1m)
+  (chief, defect_id) = (@client(:chief), copy @ids[Int(topic)])
+  Topical { wording, is_archived, has_draft, draft_serial, .. } = copy @model.topics[Int(topic)]
+  seen = Seen.of(DraftId { defect_id, serial: draft_serial })
+  rewrite = Edit.of(definitions(wording), definitions(wording + 1))
+  is_accepted = match move {
+    :start => chief.send(Server.drafts.start(defect_id, rewrite)) succeeds
+    :adopt => chief.send(Server.drafts.adopt(seen)) succeeds
+    :drop => chief.send(Server.drafts.drop(seen)) succeeds
+  }
+
+  expect is_accepted == (not is_archived and has_draft == (move != :start))
+  if not is_accepted { return }
+  edit topical = @model.topics[Int(topic)]
+  topical.has_draft = move is :start
+  if move is :start {
+    topical.draft_serial =
+      chief.send(Server.drafts.on_trial(defect_id))?.serial else panic("it has begun")
+    return
+  }
+
+  if move is :adopt {
+    (topical.wording, topical.reworded_at) = (wording + 1, @step)
+  }
+
+  for edit case in @model.cases {
+    if case.topic != topic { continue }
+    if move is :adopt {
+      case.ballots.extend(case.draft_ballots)
+      case.is_closed = case.is_draft_closed
+    }
+
+    case.draft_ballots.clear()
+    case.is_draft_closed = false
+  }
+}
+
 fn Game.close_full(edit self) {
   for at in 0..@model.cases.size {
-    if @model.missing_count(@model.cases[at]) <= 0 { @model.cases[at].is_closed = true }
+    if @model.missing_count(@model.cases[at]) > 0 { continue }
+    edit case = @model.cases[at]
+    if case.is_closed { case.is_draft_closed = true } else { case.is_closed = true }
   }
 }
 
@@ -214,10 +322,11 @@ fn Game.make(edit self, change: Change) {
       @close_full()
     }
     :reword(topic) => {
-      Topical { wording, is_archived, .. } = @model.topics[Int(topic)]
+      Topical { wording, is_archived, has_draft, .. } = @model.topics[Int(topic)]
+      is_refused = is_archived or has_draft
       rewrite = Edit.of(definitions(wording), definitions(wording + 1))
-      expect (chief.send(Server.rewrites.publish(@ids[Int(topic)], rewrite)) fails _) == is_archived
-      if is_archived { return }
+      expect (chief.send(Server.rewrites.publish(@ids[Int(topic)], rewrite)) fails _) == is_refused
+      if is_refused { return }
       @model.topics[Int(topic)].wording += 1
       @model.topics[Int(topic)].reworded_at = @step
       for edit case in @model.cases {
@@ -246,9 +355,19 @@ fn Game.compare_lists(self, person: Person) {
     expect shown[i].grades.map(grade => Int(grade)).sorted() == if may_see { levels } else { [] }
   }
 
-  waiting = listed.filter(case => @model.may_grade(person, case))
-  expect client.send(Server.queue.list()).map(it => it.id)
-    == waiting.sorted_by(case => @model.missing_count(case)).map(case => case.id)
+  waiting =
+    listed.filter(case => @model.may_grade(person, case) or @model.may_grade_draft(person, case))
+  expect client.send(Server.queue.list()).map(it => (it.id, it.is_draft))
+    == waiting.sorted_by(case => @model.missing_count(case)).map(case => (case.id, case.is_closed))
+}
+
+fn Game.compare_draft_rounds(self, person: Person) {
+  for case in @model.cases.filter(it => @model.is_in_draft(it)) {
+    round = @client(person).send(Server.examples.one(case.id)).draft else panic("it has joined")
+    expect round.summary.grade_count == case.draft_ballots.size
+    expect round.votes.map(vote => Int(vote.grade)).sorted()
+      == if case.shows_draft_to(person) { case.draft_levels() } else { [] }
+  }
 }
 
 fn Model.in_guide(self) -> List<Topic> {
@@ -318,14 +437,39 @@ fn Game.compare_retrials(self) {
   }
 }
 
+fn Game.compare_forecasts(self) {
+  drafting = @model.in_guide().filter(topic => @model.topics[Int(topic)].has_draft)
+  shown = @client(:chief).send(Server.forecasts.list())
+  expect shown.map(it => it.draft.defect_id) == drafting.map(topic => @ids[Int(topic)])
+  for i, topic in drafting {
+    joined = @model.closed(topic)
+    closed = joined
+      .filter(case => case.is_draft_closed)
+      .map(case => (@model.levels(case), case.draft_levels()))
+    pairs = closed.filter(((before, now)) => before.size == now.size)
+    expect shown[i].closed_count == closed.size and shown[i].open_count == joined.size - closed.size
+    expect shown[i].left_out_count == closed.size - pairs.size
+    for boundary in 0..2 {
+      shift = shown[i].shifts[boundary]
+      expect shift.before == pairs.count(((before, _)) => straddles(before, boundary))
+      expect shift.now == pairs.count(((_, now)) => straddles(now, boundary))
+    }
+
+    expect shown[i].affected.map(it => (it.example_id, it.effect))
+      == joined.filter_map(case => some((case.id, try @model.effect(case))))
+  }
+}
+
 fn Game.compare(self) {
   for person in Person.all {
     @compare_lists(person)
+    @compare_draft_rounds(person)
     @compare_guide(person)
   }
 
   @compare_overview()
   @compare_retrials()
+  @compare_forecasts()
 }
 
 // If each kind of move were as likely as the others, few examples would close between changes.
@@ -343,6 +487,32 @@ test "the lists, the guide and the chief's figures are what a plain model says" 
         game.make(change)
         game.compare()
       }
+    }
+  })
+}
+
+data DraftSpell { gradings: [Grading; 4], change: Change, topic: Topic, move: DraftMove }
+
+// Most examples have closed at the start, and both defects have a draft.
+test "they're what it says while drafts are tried, adopted and dropped" (
+  first_grades: [[Grade; 5]; 4],
+  spells: [DraftSpell; 6],
+) with scenarios {
+  set_time_limit(5m)
+  play(() => {
+    var game = new_game()
+    for place in 0..4 {
+      given = first_grades[place]
+      game.grade(if place < 2 { :everyone(place, given) } else { :everyone_alike(place, given[0]) })
+    }
+
+    for topic in Topic.all { game.move_draft(topic, :start) }
+    for spell in spells {
+      for grading in spell.gradings { game.grade(grading) }
+      game.make(spell.change)
+      game.compare()
+      game.move_draft(spell.topic, spell.move)
+      game.compare()
     }
   })
 }
