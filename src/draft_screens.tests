@@ -40,6 +40,17 @@ test "trying a draft is the main choice, and everyone is told on the defect's pa
   })
 }
 
+test "neither the printed guide nor a defect's printed page has anything of a draft" {
+  play(() => {
+    firm = new_firm()
+    firm.hold_trial(firm.draft_with_six_examples())
+    tab = firm.chief.open_tab(each("/", "/defects/{firm.cracks}"))
+    tab.set_printing(true)
+    expect tab.is_visible("A hairline crack.")
+    for word in ["draft", "Draft", "faint"] { expect not tab.screen().contains(word) }
+  })
+}
+
 // ## Grading
 
 test "her list and the grading screen mark a draft, and say nothing of the earlier grades" {

@@ -4,10 +4,13 @@ import test_tabs { css }
 import server/scenarios
 import ../share/grades { Grade }
 import ./account { signed_in }
-import ./firm { add_defect, add_example, give, new_firm, rewrite, set_panel }
+import ./firm {
+  add_defect, add_example, give, give_in_draft, new_firm, rewrite, set_panel, start_draft,
+}
 import ./main { play }
 import ./people
 import ./archive
+import ./drafts
 
 with scenarios, test_tabs
 
@@ -47,12 +50,30 @@ test "every screen fits a phone, with all that people type at its longest and in
       }
     }
 
-    _ = firm.try_example(defect, "W".repeat(500), [:minor, :minor, :minor])
+    moved = firm.try_example(defect, "W".repeat(500), [:minor, :minor, :minor])
+    firm.chief.send(Server.drafts.drop(start_draft(firm.chief, defect, "D".repeat(600))))
+    _ = start_draft(firm.chief, defect, "M".repeat(600))
+    for grader in [firm.bo, firm.cy, firm.di] {
+      give_in_draft(grader, moved, :critical, "W".repeat(300))
+    }
+
     open = add_example(firm.ann, defect, "W".repeat(500))
     paths: List<Text> = [
-      "/", "/?search={"Z".repeat(80)}", "/grade", "/examples", "/boundaries", "/people", "/account",
-      "/defects/{defect}", "/defects/{defect}?tab=history", "/defects/{defect}/rewrite",
-      "/examples/{disputed}", "/examples/{open}",
+      "/",
+      "/?search={"Z".repeat(80)}",
+      "/grade",
+      "/examples",
+      "/boundaries",
+      "/people",
+      "/account",
+      "/defects/{defect}",
+      "/defects/{defect}?tab=history",
+      "/defects/{defect}/rewrite",
+      "/examples/{disputed}",
+      "/examples/{open}",
+      "/examples/{moved}",
+      "/examples/{moved}/draft",
+      "/examples/{disputed}/draft",
     ]
 
     set_panel(firm.chief, defect, 9)  // so that its page has the warning
@@ -65,5 +86,8 @@ test "every screen fits a phone, with all that people type at its longest and in
     }
 
     expect too_wide == []
+    tab.visit("/boundaries")
+    tab.click("Adopt the draft of {"W".repeat(80)}")
+    expect not tab.overflows_horizontally(css("dialog"))
   })
 }

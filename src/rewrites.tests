@@ -3,8 +3,11 @@ import test_tabs { css }
 import server/scenarios { Reply, wait }
 import server/two_worlds
 import ../share/grades { Grade }
-import ./firm { Firm, add_defect, add_example, first_wording, give, giving, new_firm, rewrite }
+import ./firm {
+  Firm, add_defect, add_example, first_wording, give, giving, new_firm, rewrite, start_draft,
+}
 import ./main { play }
+import ./drafts
 import ./examples
 import ./guide
 
@@ -196,6 +199,9 @@ test "nothing tells those who haven't graded a reopened example how it came out 
         () => close_and_reopen(firm, id, :minor),
         () => close_and_reopen(firm, id, :critical),
       )
+
+      // The test can't make up the call that starts a draft.
+      firm.chief.send(Server.drafts.drop(start_draft(firm.chief, firm.cracks)))
     },
     except: ["POST /_calls/grading/give"],
   )

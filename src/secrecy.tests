@@ -1,6 +1,9 @@
 import server/scenarios { TestClient, served_routes }
 import server/two_worlds { Worlds }
-import ./firm { Firm, add_defect, add_example, give, giving, new_firm, question, rewrite }
+import ./firm {
+  Firm, add_defect, add_example, give, giving, giving_in_draft, new_firm, question, rewrite,
+  start_draft,
+}
 import ./main { play }
 import ./people
 
@@ -235,6 +238,38 @@ test "nothing tells those who haven't graded an open example who wrote it or who
         () => firm.bo.post_call(giving(firm.bo, add_example(firm.ann, firm.cracks), :minor)),
       )
       for outsider in [firm.di, firm.chief] { make_awkward_calls(firm, outsider) }
+    },
+    except: ["POST /_calls/grading/give"],
+  )
+}
+
+type Ending = still_on_trial | adopted | dropped
+
+// Di's vote decides whether the illustration would be kept.
+test "an open round's draft grades stay hidden, even if the draft is adopted or dropped" {
+  set_time_limit(5m)
+  ending = each(Ending.still_on_trial, :adopted, :dropped)
+  two_worlds.run(
+    play,
+    worlds => {
+      firm = new_firm()
+      id = firm.try_example(firm.cracks, "Thin.", [:minor, :minor, :minor])
+      draft = start_draft(firm.chief, firm.cracks)
+      firm.grade_in_draft(id, [:minor])
+      _ = worlds.secretly_either(
+        owner: firm.di,
+        outsiders: [firm.ann, firm.cy, firm.chief],
+        () => firm.di.post_call(giving_in_draft(firm.di, id, :minor)),
+        () => firm.di.post_call(giving_in_draft(firm.di, id, :serious, "Too wide.")),
+      )
+
+      _ = firm.di.send(Server.examples.one(id))
+      make_awkward_calls(firm, firm.chief)
+      match ending {
+        :still_on_trial => {}
+        :adopted => firm.chief.send(Server.drafts.adopt(draft))
+        :dropped => firm.chief.send(Server.drafts.drop(draft))
+      }
     },
     except: ["POST /_calls/grading/give"],
   )

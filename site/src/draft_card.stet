@@ -12,7 +12,9 @@ import ./wording { WordingChanges }
 pub view DraftOfDefect(defect_id: Text) {
   live reply = Server.forecasts.of_defect(defect_id)
 
-  if @reply is some(some(forecast)) { <div class="screen-only"><DraftCard forecast={forecast}/></div> }
+  if @reply is some(some(forecast)) {
+    <div class="screen-only"><DraftCard forecast={forecast}/></div>
+  }
 }
 
 pub view DraftCard(forecast: Forecast) {
@@ -72,7 +74,11 @@ pub view DraftCard(forecast: Forecast) {
       <button class="end" aria-label="Drop the draft of {forecast.defect}" on.click={await drop()}>
         "Drop the draft"
       </button>
-      <button class="primary" aria-label="Adopt the draft of {forecast.defect}" on.click={await adopt()}>
+      <button
+        class="primary"
+        aria-label="Adopt the draft of {forecast.defect}"
+        on.click={await adopt()}
+      >
         "Adopt the draft"
       </button>
     </div>

@@ -3,11 +3,11 @@ import ../../share/grades { Grade }
 import ../../src/forecasts { Affected, Effect }
 
 table Group | title: Str {
-  moved    | "Moved to another grade"
-  lost     | "Lost to a dispute"
-  gained   | "Gained"
-  kept     | "Kept"
-  awaiting | "Awaiting grades, and out of the guide until agreed"
+  moved     | "Moved to another grade"
+  lost      | "Lost to a dispute"
+  gained    | "Gained"
+  kept      | "Kept"
+  awaiting  | "Awaiting grades, and out of the guide until agreed"
 }
 
 table group_of(effect: Effect) -> Group {
@@ -51,7 +51,9 @@ view AffectedRow(example: Affected) {
     <a class="example-text" href="/examples/{example.example_id}">{example.text}</a>
     <small>
       match example.effect {
-        :moved(from, to) => { "from " <GradeName grade={from}/> " to " <GradeName grade={to}/> }
+        :moved(from, to) => {
+          "from " <GradeName grade={from}/> " to " <GradeName grade={to}/>
+        }
         :lost(grade) | :awaiting(grade) => { "now " <GradeName grade={grade}/> }
         :gained(grade) | :kept(grade) => { "as " <GradeName grade={grade}/> }
       }

@@ -42,7 +42,11 @@ view ExampleScreen(id: Text) at "/examples/{id}" in Shell {
   if @summary.status is :to_grade {
     <GradeForm question={@detail.question}/>
   } else {
-    <Outcome summary={@summary} definitions={@detail.question.definitions} votes={@detail.results?.rounds.first()?.votes else []}/>
+    <Outcome
+      summary={@summary}
+      definitions={@detail.question.definitions}
+      votes={@detail.results?.rounds.first()?.votes else []}
+    />
     <NextStep backlog={@backlog}/>
   }
   if @detail.draft is some(round) { <UnderDraft round={round}/> }
@@ -67,7 +71,9 @@ view UnderDraft(round: DraftRound) {
         <span>"Closed with {round.summary.grade_count} draft grades"</span>
       }
       if round.summary.status is :to_grade {
-        <a class="button" href={grading_address(round.summary.id, true)}>"Grade it under the draft"</a>
+        <a class="button" href={grading_address(round.summary.id, true)}>
+          "Grade it under the draft"
+        </a>
       }
     </div>
     if not round.votes.is_empty() { <VoteLines votes={round.votes}/> }

@@ -30,7 +30,9 @@ view QueueScreen() at "/grade" in Shell {
   <ul class="examples">
     for summary in @waiting {
       <li>
-        <a class="example-text" href={grading_address(summary.id, summary.is_draft)}>{summary.text}</a>
+        <a class="example-text" href={grading_address(summary.id, summary.is_draft)}>
+          {summary.text}
+        </a>
         <div class="row">
           <small class="muted">{summary.defect}</small>
           if summary.is_draft { <DraftBadge/> }

@@ -19,7 +19,11 @@ pub view RetrialCard(retrial: Retrial) {
         "."
       </p>
     </hgroup>
-    <Verdicts compared_count={retrial.compared_count} left_out_count={retrial.left_out_count} shifts={retrial.shifts}/>
+    <Verdicts
+      compared_count={retrial.compared_count}
+      left_out_count={retrial.left_out_count}
+      shifts={retrial.shifts}
+    />
   </div>
 }
 

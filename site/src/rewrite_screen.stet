@@ -59,12 +59,7 @@ view RewriteForm(entry: Entry, example_count: Int) {
     router.push("/defects/{entry.id}")
   }
 
-  <form
-    class="full-width"
-    edits={edit @draft}
-    key={entry.id}
-    on.submit={await send(form)}
-  >
+  <form class="full-width" edits={edit @draft} key={entry.id} on.submit={await send(form)}>
     <div class="wording">
       <DefinitionField grade={:minor} text={edit @draft.minor}/>
       <DefinitionField grade={:serious} text={edit @draft.serious}/>
@@ -76,7 +71,9 @@ view RewriteForm(entry: Entry, example_count: Int) {
     <dl class="choices">
       <div>
         <dt>"If you try it as a draft"</dt>
-        <dd>"Closed examples are graded again, and the guide stays as it is until you adopt it."</dd>
+        <dd>
+          "Closed examples are graded again, and the guide stays as it is until you adopt it."
+        </dd>
       </div>
       <div>
         <dt>"If you publish it at once"</dt>
