@@ -157,7 +157,7 @@ test "a chief sees the draft's figures on Boundaries and the defect's page, and 
       "from critical to serious",
       "Lost to a dispute: 1",
       "D",
-      "now serious",
+      "in the guide as serious",
       "Gained: 1",
       "B",
       "as serious",
@@ -166,7 +166,7 @@ test "a chief sees the draft's figures on Boundaries and the defect's page, and 
       "as minor",
       "Awaiting grades, and out of the guide until agreed: 1",
       "E",
-      "now minor",
+      "in the guide as minor",
     ]
 
     expect tab.texts(css(".stands-out a")) == ["C"]

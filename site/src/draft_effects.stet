@@ -54,7 +54,7 @@ view AffectedRow(example: Affected) {
         :moved(from, to) => {
           "from " <GradeName grade={from}/> " to " <GradeName grade={to}/>
         }
-        :lost(grade) | :awaiting(grade) => { "now " <GradeName grade={grade}/> }
+        :lost(grade) | :awaiting(grade) => { "in the guide as " <GradeName grade={grade}/> }
         :gained(grade) | :kept(grade) => { "as " <GradeName grade={grade}/> }
       }
     </small>
