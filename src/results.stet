@@ -112,13 +112,17 @@ pub data Round { key wording_number: Int, votes: List<ShownVote> }
 pub data Results { author: Text, rounds: List<Round> }
 
 pub fn in_full(db: State, user: User, trial: Trial) -> Results? {
-  var rounds = List<Round>()
-  for wording in access.wordings(db, trial.example.defect_id, trial.defect) {
-    votes = try shown_votes(db, user, trial.id, wording.serial)
-    if not votes.is_empty() { rounds.push(Round { wording_number: wording.number, votes }) }
-  }
+  _ = try access.vote_reader(db, user, trial.id, trial.serial())
+  rounds = access.wordings(db, trial.example.defect_id, trial.defect).map(wording => Round {
+    wording_number: wording.number,
+    votes: shown_votes(db, user, trial.id, wording.serial)
+      else panic("she may see every wording's"),
+  })
 
-  Results { author: account.name_of(db, trial.example.author_id), rounds }
+  Results {
+    author: account.name_of(db, trial.example.author_id),
+    rounds: rounds.filter(round => not round.votes.is_empty()),
+  }
 }
 
 // Returns none if they're hidden from her.

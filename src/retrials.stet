@@ -127,7 +127,7 @@ pub fn compare(db: State, user: User, trial: Trial) -> Comparison? {
 
 // Returns whether it has closed with more or fewer grades than it had when it was last tried.
 pub fn has_other_count(db: State, trial: Trial) -> Bool {
-  claim result == is_left_out(db, trial)
+  claim if not trial.is_draft { result == is_left_out(db, trial) }
 
   if trial.is_open() { return false }
   earlier = last_tried_serial(db, trial) else return false

@@ -39,9 +39,11 @@ pub spec fn may_see(db: State, user_id: Text, example_id: Text, serial: Int) -> 
   is_earlier =
     serial < defect.wording.serial and db.dropped_drafts.row((example.defect_id, serial)) is none
   round = if is_earlier { defect.wording.serial } else { serial }
+  is_in_draft =
+    defect.draft?.serial == some(round) and example.closed_under >= defect.wording.serial
   not example.is_withdrawn
     and not defect.is_archived
-    and (round == defect.wording.serial or defect.draft?.serial == some(round))
+    and (round == defect.wording.serial or is_in_draft)
     and (example.closed_under >= round or db.votes.row((example_id, round, user_id)) is not none)
 }
 
@@ -155,9 +157,18 @@ pub fn hidden_votes_change_no_reply(
       proof same_example(a, b, user, given.id)
       are_alike(a, b, db => examples.one(user, db, given.id))
     }
-    :examples_under_draft => are_alike(a, b, db => examples.under_draft(user, db, given.id))
-    :forecasts_list => are_alike(a, b, db => forecasts.list(user, db))
-    :forecasts_of_defect => are_alike(a, b, db => forecasts.of_defect(user, db, given.id))
+    :examples_under_draft => {
+      proof same_under_draft(a, b, user, given.id)
+      are_alike(a, b, db => examples.under_draft(user, db, given.id))
+    }
+    :forecasts_list => {
+      proof same_forecasts(a, b, user)
+      are_alike(a, b, db => forecasts.list(user, db))
+    }
+    :forecasts_of_defect => {
+      proof same_forecast_by_id(a, b, user, given.id)
+      are_alike(a, b, db => forecasts.of_defect(user, db, given.id))
+    }
     :guide_entries => {
       proof same_entries(a, b, user)
       are_alike(a, b, db => guide.entries(user, db))

@@ -98,7 +98,31 @@ proof fn same_example(a: State, b: State, user: User, id: Text) {
   }
 
   same_summaries(a, b, user)
-  if trials.find(a, id) is some(trial) { same_results(a, b, user, trial) }
+  if trials.find(a, id) is some(trial) {
+    same_results(a, b, user, trial)
+    same_draft_round(a, b, user, trial.latest())
+  }
+}
+
+proof fn same_draft_round(a: State, b: State, user: User, trial: Trial) {
+  require look_alike(a, b, user.id)
+  claim if examples.draft_round(a, user, trial) returns x
+      and examples.draft_round(b, user, trial) returns y {
+    identical(x, y)
+  }
+
+  same_summaries(a, b, user)
+  same_votes(a, b, user, trial.id, trial.serial())
+}
+
+proof fn same_under_draft(a: State, b: State, user: User, id: Text) {
+  require look_alike(a, b, user.id)
+  claim if examples.under_draft(user, a, id) returns x
+      and examples.under_draft(user, b, id) returns y {
+    identical(x, y)
+  }
+
+  if trials.find(a, id) is some(trial) { same_draft_round(a, b, user, trial.latest()) }
 }
 
 proof fn same_waiting(a: State, b: State, user: User) {
@@ -253,12 +277,13 @@ proof fn same_disputes(a: State, b: State, user: User, id: Text) {
 }
 
 proof fn same_comparison(a: State, b: State, user: User, trial: Trial) {
-  require look_alike(a, b, user.id)
+  require look_alike(a, b, user.id), not trial.is_draft
   claim if retrials.compare(a, user, trial) returns x
       and retrials.compare(b, user, trial) returns y {
     identical(x, y)
   }
 
+  same_left_out(a, b, user, trial)
   same_grades(a, b, user, trial.id, trial.serial())
   if retrials.last_tried_serial(a, trial) is some(earlier) {
     same_grades(a, b, user, trial.id, earlier)
@@ -266,7 +291,8 @@ proof fn same_comparison(a: State, b: State, user: User, trial: Trial) {
 }
 
 proof fn same_left_out(a: State, b: State, user: User, trial: Trial) {
-  require look_alike(a, b, user.id)
+  require look_alike(a, b, user.id), not trial.is_draft
+  claim retrials.last_tried_serial(a, trial) == retrials.last_tried_serial(b, trial)
   claim retrials.has_other_count(a, trial) == retrials.has_other_count(b, trial)
 }
 
@@ -316,6 +342,68 @@ proof fn same_retrials(a: State, b: State, user: User) {
     }
   } by {
     same_retrial(a, b, user, id, defect)
+  }
+}
+
+proof fn same_retest(a: State, b: State, user: User, trial: Trial) {
+  require look_alike(a, b, user.id)
+  claim if forecasts.retest_of(a, user, trial) returns x
+      and forecasts.retest_of(b, user, trial) returns y {
+    identical(x, y)
+  }
+
+  same_visible(a, b, user, trial)
+  same_visible(a, b, user, trial.latest())
+}
+
+proof fn same_forecast(a: State, b: State, user: User, id: Text, defect: Defect) {
+  require look_alike(a, b, user.id)
+  claim if forecasts.forecast_of(a, user, id, defect) returns x
+      and forecasts.forecast_of(b, user, id, defect) returns y {
+    identical(x, y)
+  }
+
+  prove every trial: Trial {
+    if forecasts.retest_of(a, user, trial) returns x
+        and forecasts.retest_of(b, user, trial) returns y {
+      identical(x, y)
+    }
+  } by {
+    same_retest(a, b, user, trial)
+  }
+}
+
+proof fn same_forecast_by_id(a: State, b: State, user: User, id: Text) {
+  require look_alike(a, b, user.id)
+  claim if forecasts.of_defect(user, a, id) returns x
+      and forecasts.of_defect(user, b, id) returns y {
+    identical(x, y)
+  }
+
+  if a.defects.row(id) is some(defect) { same_forecast(a, b, user, id, defect) }
+}
+
+proof fn same_forecasts(a: State, b: State, user: User) {
+  require look_alike(a, b, user.id)
+  claim if forecasts.list(user, a) returns x and forecasts.list(user, b) returns y {
+    identical(x, y)
+  }
+
+  if forecasts.list(user, a) returns _ and forecasts.list(user, b) returns _ {
+    prove every (id, defect) in access.defects(a) {
+      identical(
+        forecasts.forecast_of(a, user, id, defect),
+        forecasts.forecast_of(b, user, id, defect),
+      )
+    } by {
+      same_forecast(a, b, user, id, defect)
+    }
+
+    filter_map_same(
+      access.defects(a),
+      ((id, defect)) => forecasts.forecast_of(a, user, id, defect),
+      ((id, defect)) => forecasts.forecast_of(b, user, id, defect),
+    )
   }
 }
 
