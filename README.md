@@ -45,6 +45,8 @@ The proofs leave out loading the sample into an empty guide, how long a reply ta
 **These are proved of what a query returns or a mutation saves,** in terms of the saved rows:
 - A grade is accepted exactly when it's in an open round of a colleague's example that she hasn't graded, and the example and the wording or draft are still those on her screen. The grade and reason that she sent are saved, and no other grade changes.
 - The guide has each defect that isn't archived, in its current wording. Its illustrations are exactly its own examples that aren't withdrawn and have closed under that wording, with at least three grades that all agree. Each has its example's text, the agreed grade and the number of grades.
+- Starting a draft, grading under it and dropping it change nothing that the guide is made from: the wordings, the examples, whether they've closed, and their grades under the current wording.
+- Only the draft on her screen is adopted or dropped, and only while it's on trial and its defect isn't archived. Adopting makes its words the wording, dated from then, and changes no grade or closing. An example that was open under it then has all its grades hidden from anyone who hadn't graded that round. Dropping lets nobody see a grade that she couldn't before, and hides that draft's from everyone.
 - The chief's counts of open, agreed and disputed examples are right. So is each boundary's count of the closed examples that it splits, and no boundary that splits one is left out. More splits rank first, and between equal counts, the larger share.
 - Each rewritten defect in the guide is listed, with the latest rewrite first. Its counts for before and now are of the same examples, each under the current wording and the last earlier one under which it had three grades, which is never a dropped draft. Those are just the examples that have as many grades now as then, and the count of those that are left out is right.
 - Only a chief is given those counts and comparisons.

@@ -4,6 +4,7 @@ import server/backend { User }
 import server/private_rows { Private }
 import ../share/grades { Definitions, Grade }
 import ./access
+import ./guide
 import ./state { State, Vote, Wording }
 import ./trials { Trial }
 
@@ -47,6 +48,7 @@ export mutation give(
   }
 
   claim db.votes.differs_only_at((old db).votes, key)
+  claim if asked.draft_serial is not none { guide.has_same_sources(old db, db) }
 
   trial = access.trial_to_grade(db, user, seen.value.example_id, seen.value.draft_serial)
   seen.check_unchanged(

@@ -5,7 +5,7 @@ import ../share/grades { Definitions, Grade, Panel }
 import ./access
 import ./account
 import ./results
-import ./state { Defect, DefectName, State }
+import ./state { Defect, DefectName, Example, State }
 import ./trials { Trial }
 
 pub data Illustration { key example_id: Text, text: Text, grade: Grade, grade_count: Int }
@@ -73,6 +73,31 @@ spec fn is_true_illustration(db: State, defect_id: Text, shown: Illustration) ->
 spec fn illustrates(db: State, defect_id: Text, example_id: Text, grade: Grade) -> Bool {
   trials.is_current_example(db, defect_id, example_id)
     and results.has_closed_in_agreement(db, example_id, grade)
+}
+
+// They agree on all that the guide is made from, and may differ in their drafts and those rounds.
+pub spec fn has_same_sources(a: State, b: State) -> Bool {
+  every id: Text { is_same_defect(a, b, id) and is_same_example(a, b, id) }
+}
+
+spec fn is_same_defect(a: State, b: State, id: Text) -> Bool {
+  x = a.defects.row(id) else return b.defects.row(id) is none
+  y = b.defects.row(id) else return false
+  x.name == y.name
+    and x.panel == y.panel
+    and x.wording == y.wording
+    and x.is_archived == y.is_archived
+}
+
+spec fn is_same_example(a: State, b: State, id: Text) -> Bool {
+  x = a.examples.row(id) else return b.examples.row(id) is none
+  y = b.examples.row(id) else return false
+  serial = a.defects.row(x.defect_id)?.wording.serial else return x == y
+  x == Example { ..y, closed_under: x.closed_under }
+    and (x.closed_under >= serial) == (y.closed_under >= serial)
+    and every grader_id: Text {
+      identical(a.votes.row((id, serial, grader_id)), b.votes.row((id, serial, grader_id)))
+    }
 }
 
 pub fn entry_for(db: State, user: User, id: Str, defect: Defect) -> Entry {
