@@ -57,7 +57,17 @@ export mutation configure(
   if settings.name != defect.name { check_name_is_free(db, id, settings.name) }
   if settings.panel < defect.panel {
     full = trials.full_at(db, id, settings.panel)
+    spec unclosed = db
     trials.close_all(edit db.examples, full)
+    prove every trial in full {
+      trials.is_closing(unclosed, id, trial.id, trial.closed_example(), settings.panel)
+    }
+
+    prove every key: Text {
+      identical(db.examples.row(key), unclosed.examples.row(key))
+        or (db.examples.row(key) is some(closed)
+          and trials.is_closing(unclosed, id, key, closed, settings.panel))
+    }
   }
 
   db.defects.put(id, Defect { ..defect, name: settings.name, panel: settings.panel })

@@ -31,7 +31,7 @@ pub fn grades_under(db: State, reader: RoundReader) -> List<Grade> {
   given
 }
 
-spec fn are_all_for(db: State, example_id: Text, serial: Int, grade: Grade) -> Bool {
+pub spec fn are_all_for(db: State, example_id: Text, serial: Int, grade: Grade) -> Bool {
   every grader_id: Text {
     if db.votes.row((example_id, serial, grader_id)) is some(stored) {
       stored.read(private_rows.read_as(example_id))?.grade == some(grade)

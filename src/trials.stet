@@ -168,6 +168,22 @@ pub spec fn fills(db: State, id: Text, panel: Int) -> Bool {
     }
 }
 
+// `closed` is that defect's example with its open round closed, and the round fills this panel.
+pub spec fn is_closing(db: State, defect_id: Text, id: Text, closed: Example, panel: Int) -> Bool {
+  example = db.examples.row(id) else return false
+  defect = db.defects.row(defect_id) else return false
+  serial = closed.closed_under
+  example.defect_id == defect_id
+    and identical(closed, Example { ..example, closed_under: serial })
+    and example.closed_under < serial
+    and db.votes.count_in(:under((id, serial))) >= panel
+    and if example.closed_under < defect.wording.serial {
+      serial == defect.wording.serial
+    } else {
+      defect.draft?.serial == some(serial)
+    }
+}
+
 // This is given no votes, so it closes the same examples whatever their grades are.
 pub fn close_all(edit examples: Examples, full: [Trial]) {
   for done, trial in full {
@@ -185,4 +201,4 @@ pub fn close_all(edit examples: Examples, full: [Trial]) {
   }
 }
 
-fn Trial.closed_example(self) -> Example { Example { ..@example, closed_under: @serial() } }
+pub fn Trial.closed_example(self) -> Example { Example { ..@example, closed_under: @serial() } }
