@@ -49,13 +49,14 @@ The proofs leave out loading the sample into an empty guide, how long a reply ta
 - Only the draft on her screen is adopted or dropped, and only while it's on trial and its defect isn't archived. Adopting makes its words the wording, dated from then, and changes no grade or closing. An example that was open under it then has all its grades hidden from anyone who hadn't graded that round. Dropping lets nobody see a grade that she couldn't before, and hides that draft's from everyone.
 - The chief's counts of open, agreed and disputed examples are right. So is each boundary's count of the closed examples that it splits, and no boundary that splits one is left out. More splits rank first, and between equal counts, the larger share.
 - Each rewritten defect in the guide is listed, with the latest rewrite first. Its counts for before and now are of the same examples, each under the current wording and the last earlier one under which it had three grades, which is never a dropped draft. Those are just the examples that have as many grades now as then, and the count of those that are left out is right.
+- A draft's counts of closed, open and left-out examples are right. So are each boundary's splits, which are of just the closed examples that have as many grades under both. Its lists have exactly the illustrations that would be moved, lost, gained or kept, or that await grades, each with the right grades.
 - Only a chief is given those counts and comparisons.
 
 The proofs take the store's word for how its tables work, and the server library's for who is calling.
 
 ## What's only tested
 - That the running server gives no hidden grade away, by any route. Ten scenes change one secret and compare what outsiders are sent by every query and by most writes. They cover refused grades, guessed grades, grading another example, withdrawing, archiving, rewriting, and a draft that's on trial, adopted or dropped. One hides who wrote an example, which isn't proved.
-- A draft's figures, and what adopting it would do. Generated histories compare these with a plain model.
+- That Boundaries has every draft with its own words, and that a draft's lists have each example once, oldest first.
 - Each example's status and its visible grades, under a draft too, the list of disputes, the order of the queue and of illustrations, that no illustration or boundary is listed twice, and that a fair correction, withdrawal, rewrite, draft, adoption or archiving is accepted. Generated histories compare these, and the chief's figures, with a plain model.
 - The names and reasons beside the grades, the history of a wording, accounts, and everything that the page draws, including what a search shows, the printed guide, the warning about a panel, and that each screen fits a phone.
 - That a store from before names had to differ still opens, and that its two people named "Cy" can work. So does one from before there were drafts, with each grade under its own wording.

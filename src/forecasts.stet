@@ -7,6 +7,7 @@ import ./access
 import ./drafts { DraftId }
 import ./results
 import ./retrials { Shift }
+import ./roles { Role }
 import ./state { Defect, State }
 import ./trials { Trial }
 
@@ -36,19 +37,41 @@ pub data Forecast {
 
 // Returns one for each draft that's on trial, with the oldest defect first.
 export query list(user: User, db: State) -> List<Forecast> {
+  claim succeeds == (user.role >= Role.chief.rank())
+  claim if succeeds {
+    every forecast in result { is_true_forecast(db, forecast) }
+  }
+
   access.check_may_see_report(user)
   access.defects(db).filter_map(((id, defect)) => forecast_of(db, user, id, defect))
 }
 
 export query of_defect(user: User, db: State, defect_id: Text) -> Forecast? {
+  claim if succeeds { user.role >= Role.chief.rank() }
+  claim if succeeds {
+    if result is some(forecast) {
+      forecast.draft.defect_id == defect_id and is_true_forecast(db, forecast)
+    } else {
+      db.defects.row(defect_id)?.draft is none
+    }
+  }
+
   access.check_may_see_report(user)
   forecast_of(db, user, defect_id, access.defect(db, defect_id))
 }
 
 pub fn forecast_of(db: State, user: User, defect_id: Str, defect: Defect) -> Forecast? {
+  claim (result is none) == (defect.draft is none)
+  claim if result is some(forecast) {
+    forecast.draft.defect_id == defect_id and is_true_forecast(db, forecast)
+  }
+
   draft = try defect.draft
-  retests = in_draft(db, defect_id).map(trial => retest_of(db, user, trial))
+  joined = in_draft(db, defect_id)
+  retests = retest_all(db, user, joined)
   closed_count = retests.count(retest => retest.now is not none)
+  affected = retests.filter_map(retest => retest.as_affected())
+  prove are_true_effects(db, joined, affected)
   Forecast {
     draft: DraftId { defect_id, serial: draft.serial },
     defect: defect.name,
@@ -59,18 +82,66 @@ pub fn forecast_of(db: State, user: User, defect_id: Str, defect: Defect) -> For
     open_count: retests.size - closed_count,
     left_out_count: closed_count - retests.count(retest => retest.is_compared()),
     shifts: Boundary.all.map(boundary => shift_at(boundary, retests)),
-    affected: retests.filter_map(retest => retest.as_affected()),
+    affected,
   }
 }
 
 pub fn in_draft(db: State, defect_id: Str) -> List<Trial> {
+  claim identical(result, trials.of_defect(db, defect_id).filter(trial => is_in_draft(trial)))
+  claim have_joined(db, result)
+
   trials.of_defect(db, defect_id).filter(trial => trial.has_joined_draft())
+}
+
+fn retest_all(db: State, user: User, joined: [Trial]) -> List<Retest> {
+  claim result.size == joined.size
+  claim if have_joined(db, joined) {
+    result.count(retest => retest.now is not none) == joined.count(trial => has_closed(trial))
+  }
+
+  claim if have_joined(db, joined) {
+    result.count(retest => retest.is_compared())
+      == joined.count(trial => is_like_for_like(db, trial))
+  }
+
+  claim if have_joined(db, joined) {
+    every boundary: Boundary {
+      is_true_shift(db, joined, boundary, shift_at(boundary, result))
+    }
+  }
+
+  claim if have_joined(db, joined) {
+    every i in 0..joined.size {
+      result[i].example_id == joined[i].id
+        and result[i].text == joined[i].example.text
+        and result[i].effect() == true_effect(db, joined[i])
+    }
+  }
+
+  joined.map(trial => retest_of(db, user, trial))
 }
 
 // One example's grades under the current wording, and under the draft once that round has closed.
 pub type Retest { example_id: Text, text: Text, before: List<Grade>, now: List<Grade>? }
 
 pub fn retest_of(db: State, user: User, trial: Trial) -> Retest {
+  spec has_joined = trials.is_as_saved(db, trial) and is_in_draft(trial)
+  claim result.example_id == trial.id and result.text == trial.example.text
+  claim if has_joined { (result.now is not none) == has_closed(trial) }
+  claim if has_joined { result.is_compared() == is_like_for_like(db, trial) }
+  claim if has_joined { result.effect() == true_effect(db, trial) }
+  claim if has_joined {
+    every boundary: Boundary {
+      boundary.splits(result.before) == results.is_split_now(db, trial, boundary)
+    }
+  }
+
+  claim if has_joined and result.now is some(now) {
+    every boundary: Boundary {
+      boundary.splits(now) == is_split_by_draft(db, trial, boundary)
+    }
+  }
+
   drafted = trial.latest()
   Retest {
     example_id: trial.id,
@@ -104,4 +175,82 @@ fn Retest.effect(self) -> Effect? {
     (none, some(to)) => :gained(to)
     (none, none) => none
   }
+}
+
+// ## What the figures mean, in terms of the saved rows
+
+spec fn is_true_forecast(db: State, forecast: Forecast) -> Bool {
+  joined = trials.of_defect(db, forecast.draft.defect_id).filter(trial => is_in_draft(trial))
+  forecast.closed_count == joined.count(trial => has_closed(trial))
+    and forecast.open_count == joined.size - forecast.closed_count
+    and forecast.left_out_count
+      == forecast.closed_count - joined.count(trial => is_like_for_like(db, trial))
+    and forecast.shifts.size == 2
+    and is_true_shift(db, joined, :minor_serious, forecast.shifts[0])
+    and is_true_shift(db, joined, :serious_critical, forecast.shifts[1])
+    and are_true_effects(db, joined, forecast.affected)
+}
+
+// Both counts are of the same examples.
+spec fn is_true_shift(db: State, joined: [Trial], boundary: Boundary, shift: Shift) -> Bool {
+  shift.boundary == boundary
+    and shift.before
+      == joined.count(it => is_like_for_like(db, it) and results.is_split_now(db, it, boundary))
+    and shift.now
+      == joined.count(it => is_like_for_like(db, it) and is_split_by_draft(db, it, boundary))
+}
+
+spec fn are_true_effects(db: State, joined: [Trial], affected: [Affected]) -> Bool {
+  (every shown in affected {
+    any trial in joined { describes(db, shown, trial) }
+  })
+    and every trial in joined {
+      true_effect(db, trial) is none or any shown in affected { describes(db, shown, trial) }
+    }
+}
+
+spec fn describes(db: State, shown: Affected, trial: Trial) -> Bool {
+  shown.example_id == trial.id
+    and shown.text == trial.example.text
+    and true_effect(db, trial) == some(shown.effect)
+}
+
+spec fn true_effect(db: State, trial: Trial) -> Effect? {
+  in_guide = agreed_under(db, trial.id, trial.defect.wording.serial)
+  if has_closed(trial) and agreed_under(db, trial.id, draft_serial(trial)) is some(to) {
+    from = in_guide else return :gained(to)
+    return if from == to { :kept(to) } else { :moved(from, to) }
+  }
+
+  if has_closed(trial) { :lost(try in_guide) } else { :awaiting(try in_guide) }
+}
+
+spec fn agreed_under(db: State, example_id: Text, serial: Int) -> Grade? {
+  if db.votes.count_in(:under((example_id, serial))) < 3 { return none }
+  if results.are_all_for(db, example_id, serial, :minor) { return :minor }
+  if results.are_all_for(db, example_id, serial, :serious) { return :serious }
+  if results.are_all_for(db, example_id, serial, :critical) { :critical } else { none }
+}
+
+spec fn have_joined(db: State, joined: [Trial]) -> Bool {
+  every trial in joined { trials.is_as_saved(db, trial) and is_in_draft(trial) }
+}
+
+spec fn is_in_draft(trial: Trial) -> Bool {
+  trial.defect.draft is not none and trials.is_closed(trial)
+}
+
+// This is only asked of an example that's in a draft.
+spec fn draft_serial(trial: Trial) -> Int { trial.defect.draft?.serial else 0 }
+
+spec fn has_closed(trial: Trial) -> Bool { trial.example.closed_under >= draft_serial(trial) }
+
+spec fn is_like_for_like(db: State, trial: Trial) -> Bool {
+  has_closed(trial)
+    and db.votes.count_in(:under((trial.id, draft_serial(trial))))
+      == db.votes.count_in(:under((trial.id, trial.defect.wording.serial)))
+}
+
+spec fn is_split_by_draft(db: State, trial: Trial, boundary: Boundary) -> Bool {
+  results.is_split(db, trial.id, draft_serial(trial), boundary)
 }
