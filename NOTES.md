@@ -1,7 +1,7 @@
 # Notes
 
 ## Open questions
-None.
+- Should the tallies on People wait for a grade that's still hidden from the chief? The ticket counts every grade under a current wording as it comes in, but a chief could then read an open example's grades off the tallies, which rule 1 forbids. So they wait: an open example counts only for a chief who has graded it, as in the ticket's case 3, and two chiefs can see different tallies until it closes.
 
 ## Rules that always hold
 1. Nobody sees the grades on an open example before giving her own, whatever is added later. That includes the chief and the example's author, and any total that would give them away. The same goes for an open round under a draft, even once the draft is adopted or dropped.
@@ -17,11 +17,13 @@ None.
 11. Until it's adopted, a draft and its grades change nothing in the guide, and count in no figure but the draft's own.
 12. A draft's words never change, and don't read the same as the current wording. While a defect has one, it gets no other draft and no other new wording.
 13. A dropped draft uses up no wording number, and the history keeps its words. Its grades stay saved, and are never shown or counted again, even if the same words return.
+14. Only a chief gets the tallies of people's grades.
+15. A grade counts in the tallies once at most, and only for the person who gave it.
 
 ## Who may do what
 - **A visitor** sees only the forms to sign in and to reset a password. Nobody joins without an invitation, since a second account would be a way to see grades early.
 - **An inspector** reads the guide and its earlier wordings, writes examples, and grades her colleagues'. She may correct or withdraw her own example until its first grade.
-- **A chief inspector** does all of that, and also adds, rewrites and archives defects, starts, judges, adopts and drops any draft, withdraws any example, sees which boundaries cause disagreement, and invites and disables people. There may be several, and each can demote or disable the others.
+- **A chief inspector** does all of that, and also adds, rewrites and archives defects, starts, judges, adopts and drops any draft, withdraws any example, sees which boundaries cause disagreement and a tally of each person's grades, and invites and disables people. There may be several, and each can demote or disable the others.
 
 ## Other rules that a user would notice
 - An example is open until it has as many grades as its defect's *panel*. It then closes whether or not they agree, since staying open only after a disagreement would give the grades away.
@@ -40,13 +42,20 @@ None.
 - A chief who is added at start-up is "Chief inspector", or else the first that's free of "Chief inspector 2", "Chief inspector 3" and so on.
 - The boundary with the most disagreement has the most closed examples with grades on both sides of it, under its defect's current wording. Between equal counts, the larger share of that defect's closed examples comes first.
 - Minor against critical counts as a disagreement at both boundaries.
-- The chief's figures count only closed examples. A rewrite is judged on those that have closed under it, and each is compared with the last earlier wording under which it had at least three grades. If it had more or fewer grades then than now, it's left out, and the card says how many were. It still counts in the ranking of boundaries.
+- The figures on Boundaries count only closed examples. A rewrite is judged on those that have closed under it, and each is compared with the last earlier wording under which it had at least three grades. If it had more or fewer grades then than now, it's left out, and the card says how many were. It still counts in the ranking of boundaries.
 - The examples that are nearest to closing are offered for grading first, and then the oldest.
 - A panel is three inspectors, unless the chief asks for up to nine. Lowering it closes the examples that already have enough grades, and raising it reopens none. Those are closed like any other, so everyone sees their grades, including the chief who lowered it.
 - A panel that the firm can't fill is accepted. On that defect's page a chief is warned whenever its panel is at least the number of people who have joined and aren't disabled. She's told how many people it takes, counting the author, and how many there are.
 - A withdrawn example leaves the guide, the lists, the figures and any draft's trial for good.
 - An archived defect and its examples leave the guide, the lists and the figures, and can't be graded, until the chief restores it. Meanwhile its draft can't be graded, adopted or dropped.
 - The grades of someone who has been disabled still count.
+
+### Tallies
+- People has a tally under the name of everyone who has joined, including chiefs and disabled people. It says how many minor, serious and critical grades she has given, and how often she was the odd one out, higher and lower. With nothing to count it says "No grades to count".
+- She's the odd one out on an example when at least two others have graded it, they all gave the same grade, and hers differs, by one step or two. On an open example a later grade can undo that.
+- The tallies count the grades under each defect's current wording, across the guide, so a draft's count once it's adopted. They change as grades come in, without reloading.
+- They count only the grades that the chief who is looking may see: those of closed examples, and of open ones that she has graded. Any other is left out altogether, so it doesn't show who has graded it either.
+- To grade tells inspectors that a chief sees a tally of each person's grades.
 
 ### Drafts
 - Trying a draft is the rewrite screen's main choice. The defect's page tells everyone that one is on trial, except on paper.
