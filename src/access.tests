@@ -57,7 +57,7 @@ fn set_up_users(name: Str) -> Customer {
     staff_only: [
       "/_calls/people/*", "/_calls/defects/*", "/_calls/archive/set_archived", "/_calls/report/*",
       "/_calls/retrials/*", "/_calls/rewrites/*", "/_calls/drafts/start", "/_calls/drafts/adopt",
-      "/_calls/drafts/drop", "/_calls/forecasts/*",
+      "/_calls/drafts/drop", "/_calls/forecasts/*", "/_calls/graders/*",
     ],
     refused: [(signed_out, "/_calls/account/me")],
     leavers: [(leaver, chief.new_call(Server.people.set_disabled(leaver_id, true)))],

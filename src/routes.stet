@@ -9,6 +9,7 @@ import ./defects
 import ./drafts
 import ./examples
 import ./forecasts
+import ./graders
 import ./grading
 import ./guide
 import ./people
@@ -35,6 +36,7 @@ pub fn add(edit router: backend.Router) {
   drafts.add_routes(edit router)
   examples.add_routes(edit router)
   forecasts.add_routes(edit router)
+  graders.add_routes(edit router)
   grading.add_routes(edit router)
   guide.add_routes(edit router)
   people.add_routes(edit router)

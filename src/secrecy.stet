@@ -18,6 +18,7 @@ import ./defects { Settings }
 import ./drafts { DraftId }
 import ./examples
 import ./forecasts
+import ./graders
 import ./grading { Question }
 import ./guide
 import ./people
@@ -121,6 +122,7 @@ pub type Query =
   | examples_under_draft
   | forecasts_list
   | forecasts_of_defect
+  | graders_tallies
   | guide_entries
   | guide_entry
   | guide_history
@@ -168,6 +170,10 @@ pub fn hidden_votes_change_no_reply(
     :forecasts_of_defect => {
       proof same_forecast_by_id(a, b, user, given.id)
       are_alike(a, b, db => forecasts.of_defect(user, db, given.id))
+    }
+    :graders_tallies => {
+      proof same_grader_tallies(a, b, user)
+      are_alike(a, b, db => graders.tallies(user, db))
     }
     :guide_entries => {
       proof same_entries(a, b, user)

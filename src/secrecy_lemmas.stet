@@ -407,6 +407,34 @@ proof fn same_forecasts(a: State, b: State, user: User) {
   }
 }
 
+proof fn same_marks(a: State, b: State, user: User, trial: Trial) {
+  require look_alike(a, b, user.id)
+  claim if graders.visible_marks(a, user, trial) returns x
+      and graders.visible_marks(b, user, trial) returns y {
+    identical(x, y)
+  }
+
+  if access.vote_reader(a, user, trial.id, trial.serial()) is not none {
+    same_rows(a, b, user, trial.id, trial.serial())
+  }
+}
+
+proof fn same_grader_tallies(a: State, b: State, user: User) {
+  require look_alike(a, b, user.id)
+  claim if graders.tallies(user, a) returns x and graders.tallies(user, b) returns y {
+    identical(x, y)
+  }
+
+  prove every trial: Trial {
+    if graders.visible_marks(a, user, trial) returns x
+        and graders.visible_marks(b, user, trial) returns y {
+      identical(x, y)
+    }
+  } by {
+    same_marks(a, b, user, trial)
+  }
+}
+
 // ## Mutations
 
 proof fn same_full(a: State, b: State, user_id: Text, id: Text) {
