@@ -90,6 +90,11 @@ details .illustration { margin-top: 0.5rem }
 .side-card { align-self: start }
 fieldset[name=name] { gap: 0.375rem; padding: 0; border: 0 }
 
+/* People. */
+.people > li { align-items: flex-start; column-gap: 0.5rem }
+.people > li > .badge { margin-top: 0.125rem }
+.grader-tally { margin-top: 0.25rem; font-size: 0.8125rem }
+
 /* Examples. */
 .example-text { white-space: pre-line; overflow-wrap: anywhere }
 .disputes .example-text { font: 1.0625rem/1.45 var(--font-example) }
@@ -179,6 +184,9 @@ td .example-text { display: block; padding-block: 0.375rem }
   .wording { grid-template-columns: minmax(0, 1fr) }
   .full-width > footer > span { flex: 1 1 100% }
   #write { order: -1 }
+
+  /* A person's buttons stay together, below her tally. */
+  .people > li:has(button) > div { flex-basis: calc(100% - 3rem) }
 }
 
 /* On a tablet, the chief's links need the room that the name would take. */

@@ -8,6 +8,7 @@ import ./firm { give, new_firm }
 import ./main { play, play_on }
 import ./people { id_of }
 import ./examples
+import ./graders
 import ./reset
 
 with scenarios
@@ -133,6 +134,11 @@ test "two people who were saved with one name can both grade, and either can cha
       for twin in twins { give(twin, id, :minor) }
       shown = twins[0].send(Server.examples.one(id)).results else panic("she has graded it")
       expect shown.rounds[0].votes.map(vote => vote.grader) == ["Cy", "Cy"]
+
+      chief = signed_in_afresh("chief")
+      give(chief, id, :serious)
+      tallies = chief.send(Server.graders.tallies())
+      for login in ["bo", "cy"] { expect tallies.get(id_of(chief, login))?.minor == 1 }
 
       leaver = twins[each(0, 1)]
       for name in ["CY", "Cy B"] { rename(leaver, name) }

@@ -1,12 +1,14 @@
 // The chief's list of accounts. For anyone else the query is refused, and they get the error page.
 import avatar { Avatar }
 import widgets/toasts
+import ../../src/graders { GraderTally }
 import ../../src/people { Person }
 import ../../src/roles { Role }
 import ./layout { Field, Shell }
 
 view PeopleScreen() at "/people" in Shell {
   live everyone = await Server.people.list()
+  live tallies = await Server.graders.tallies()
 
   <title>"People"</title>
   <header>
@@ -15,9 +17,15 @@ view PeopleScreen() at "/people" in Shell {
       <p>"An example needs at least three graders besides its author."</p>
     </hgroup>
   </header>
+  <p class="muted">
+    "Tallies count grades under the current wordings, on examples that have closed or that you've "
+    "graded. The odd one out graded higher or lower while two or more others all agreed."
+  </p>
   <div class="columns" style.--column-width="20rem">
-    <ul class="list wide">
-      for person in @everyone { <PersonRow person={person}/> }
+    <ul class="list wide people">
+      for person in @everyone {
+        <PersonRow person={person} tally={@tallies.get(person.id)}/>
+      }
     </ul>
     <InvitationForm/>
   </div>
@@ -48,10 +56,14 @@ view InvitationForm() {
   </form>
 }
 
-view PersonRow(person: Person) {
+view PersonRow(person: Person, tally: GraderTally?) {
   <li tabindex="-1">
     <Avatar name={person.name} aria-hidden="true"/>
-    <div>{person.name} <small>{person.email}</small></div>
+    <div>
+      {person.name}
+      <small>{person.email}</small>
+      if not person.is_invited { <TallyLines tally={tally}/> }
+    </div>
     if person.role is :chief { <span class="badge primary">"Chief"</span> }
     if person.is_invited { <span class="badge">"Invited"</span> }
     if person.is_disabled { <span class="badge">"Disabled"</span> }
@@ -84,4 +96,15 @@ view PersonRow(person: Person) {
       }
     }
   </li>
+}
+
+view TallyLines(tally: GraderTally?) {
+  <div class="grader-tally">
+    if tally is some(counts) {
+      <div>"{counts.minor} minor, {counts.serious} serious, {counts.critical} critical"</div>
+      <div>"Odd one out: {counts.higher} higher, {counts.lower} lower"</div>
+    } else {
+      <div class="muted">"No grades to count"</div>
+    }
+  </div>
 }
