@@ -42,3 +42,10 @@ test "she works through her examples, and no choice carries over to the next" {
     expect tab.is_visible("Nothing is waiting for you")
   })
 }
+
+test "she's told that a chief sees a tally, and to go by the wording alone" {
+  play(() => {
+    expect new_firm().bo.open_tab("/grade").texts(css("hgroup p"))
+      == ["A chief sees a tally of each person's grades. Go by the wording, and don't confer."]
+  })
+}

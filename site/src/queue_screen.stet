@@ -12,7 +12,7 @@ view QueueScreen() at "/grade" in Shell {
   <header>
     <hgroup>
       <h1>"To grade"</h1>
-      <p>"It's the wording that's being tested, not you. Go by what it says, and don't confer."</p>
+      <p>"A chief sees a tally of each person's grades. Go by the wording, and don't confer."</p>
     </hgroup>
     if @waiting.first() is some(first) {
       <a class="button primary" href={grading_address(first.id, first.is_draft)}>
