@@ -8,8 +8,10 @@ import ./drafts { DraftId }
 import ./forecasts { Effect }
 import ./examples { Status }
 import ./firm { add_defect, add_example, first_wording, new_firm }
+import ./graders
 import ./grading { Question }
 import ./main { play }
+import ./people { id_of }
 import ./corrections
 import ./rewrites
 import ./archive
@@ -143,6 +145,22 @@ fn straddles(levels: [Int], boundary: Int) -> Bool {
 fn Model.earlier_levels(self, case: Case) -> List<Int>? {
   rounds = List.filled_by(@wording(case) - 1, i => case.levels(i + 1))
   copy rounds.last_where(levels => levels.size >= 3)
+}
+
+// Returns her counts of minor, serious, critical, higher and lower, as the chief should get them.
+fn Model.tally(self, person: Person) -> List<Int> {
+  var counts = List.filled(5, 0)
+  for case in @listed().filter(it => it.is_closed or @has_graded(:chief, it)) {
+    current = case.ballots.filter(ballot => ballot.wording == @wording(case))
+    hers = current.first_where(ballot => ballot.person == person) else continue
+    others = current.filter(ballot => ballot.person != person).map(ballot => ballot.level)
+    counts[hers.level] += 1
+    if others.size >= 2 and Set.of(others).size == 1 and hers.level != others[0] {
+      counts[if hers.level > others[0] { 3 } else { 4 }] += 1
+    }
+  }
+
+  counts
 }
 
 // ## Making each move in both
@@ -460,6 +478,17 @@ fn Game.compare_forecasts(self) {
   }
 }
 
+fn Game.compare_tallies(self) {
+  chief = @client(:chief)
+  graded = Person.all.filter(person => @model.tally(person).sum() > 0)
+  shown = chief.send(Server.graders.tallies())
+  expect shown.size == graded.size
+  for person in graded {
+    got = shown.get(id_of(chief, person.name)) else panic("she has grades to count")
+    expect @model.tally(person) == [got.minor, got.serious, got.critical, got.higher, got.lower]
+  }
+}
+
 fn Game.compare(self) {
   for person in Person.all {
     @compare_lists(person)
@@ -470,6 +499,7 @@ fn Game.compare(self) {
   @compare_overview()
   @compare_retrials()
   @compare_forecasts()
+  @compare_tallies()
 }
 
 // If each kind of move were as likely as the others, few examples would close between changes.
