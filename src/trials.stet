@@ -32,7 +32,18 @@ pub spec fn is_closed(trial: Trial) -> Bool {
 }
 
 // Returns every trial, oldest first.
-pub fn all(db: State) -> List<Trial> { db.examples.all().keys().filter_map(id => find(db, id)) }
+pub fn all(db: State) -> List<Trial> {
+  claim every trial in result { is_as_saved(db, trial) }
+  claim every id: Text {
+    if db.examples.row(id) is some(example) and is_current_example(db, example.defect_id, id) {
+      any trial in result { trial.id == id }
+    }
+  }
+
+  claim result.all_distinct(trial => trial.id)
+
+  db.examples.all().keys().filter_map(id => find(db, id))
+}
 
 // The same, with each example that has joined a draft under that draft.
 pub fn all_latest(db: State) -> List<Trial> {
