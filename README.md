@@ -1,6 +1,6 @@
 # Defects We Grade Alike
 
-A site inspectors' defect guide that tests its own definitions. Inspectors invent short examples, and their colleagues grade each one from the guide's wording, without seeing each other's answers. An example that they all grade alike becomes an illustration in the guide. The chief inspector sees which boundary between grades splits the most examples, and the graders' reasons. She rewrites it as a draft, and the same examples are tried again while the guide stays as it is. She sees whether that helped, and which illustrations would change, and then adopts the draft or drops it. She can also publish a rewrite at once.
+A site inspectors' defect guide that tests its own definitions. Inspectors invent short examples, and their colleagues grade each one from the guide's wording, without seeing each other's answers. An example that they all grade alike becomes an illustration in the guide. The chief inspector sees which boundary between grades splits the most examples, and the graders' reasons. She rewrites it as a draft, and the same examples are tried again while the guide stays as it is. She sees whether that helped, and which illustrations would change, and then adopts the draft or drops it. She can also publish a rewrite at once. In case it's a grader and not the wording, People shows her a tally of each person's grades, and how often each was the odd one out.
 
 It's a web page and its server, written in Stet. NOTES.md has the rules, and what was decided where the brief is silent.
 
@@ -50,14 +50,16 @@ The proofs leave out loading the sample into an empty guide, how long a reply ta
 - The chief's counts of open, agreed and disputed examples are right. So is each boundary's count of the closed examples that it splits, and no boundary that splits one is left out. More splits rank first, and between equal counts, the larger share.
 - Each rewritten defect in the guide is listed, with the latest rewrite first. Its counts for before and now are of the same examples, each under the current wording and the last earlier one under which it had three grades, which is never a dropped draft. Those are just the examples that have as many grades now as then, and the count of those that are left out is right.
 - A draft's counts of closed, open and left-out examples are right. So are each boundary's splits, which are of just the closed examples that have as many grades under both. Its lists have exactly the illustrations that would be moved, lost, gained or kept, or that await grades, each with the right grades.
-- Only a chief is given those counts and comparisons.
+- Each person's tally has just her own grades under the current wordings, once each, and the right number of times that she was the odd one out, higher and lower. It counts the examples that have closed or that the chief who asks has graded, and none that's withdrawn or whose defect is archived. Someone with nothing to count is left out of the reply.
+- Only a chief is given those counts, comparisons and tallies.
 
 The proofs take the store's word for how its tables work, and the server library's for who is calling.
 
 ## What's only tested
 - That the running server gives no hidden grade away, by any route. Ten scenes change one secret and compare what outsiders are sent by every query and by most writes. They cover refused grades, guessed grades, grading another example, withdrawing, archiving, rewriting, and a draft that's on trial, adopted or dropped. One hides who wrote an example, which isn't proved.
 - That Boundaries has every draft with its own words, and that a draft's lists have each example once, oldest first.
-- Each example's status and its visible grades, under a draft too, the list of disputes, the order of the queue and of illustrations, that no illustration or boundary is listed twice, and that a fair correction, withdrawal, rewrite, draft, adoption or archiving is accepted. Generated histories compare these, and the chief's figures, with a plain model.
+- Each example's status and its visible grades, under a draft too, the list of disputes, the order of the queue and of illustrations, that no illustration or boundary is listed twice, and that a fair correction, withdrawal, rewrite, draft, adoption or archiving is accepted. Generated histories compare these, the chief's figures and the tallies with a plain model.
+- That People puts each tally under the right name, gives none to someone who's only invited, and keeps up without reloading.
 - The names and reasons beside the grades, the history of a wording, accounts, and everything that the page draws, including what a search shows, the printed guide, the warning about a panel, and that each screen fits a phone.
 - That a store from before names had to differ still opens, and that its two people named "Cy" can work. So does one from before there were drafts, with each grade under its own wording.
 - Several people acting at once, lost replies, restarts and disk failures.
