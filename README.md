@@ -20,40 +20,46 @@ Open http://127.0.0.1:8081, and sign in with those as the chief. Add a defect or
 Start reading at src/state.stet, which has the data and names the rules, and src/access.stet, which says who may see and do what. The screens are in site/src/, and share/ has what both sides use.
 
 ## What's proved
-**Every change to the data** keeps these rules, including any mutation that's added later. They're also checked at each save, and no change may skip their proof.
-- A grade is never changed or removed. It's saved under the account that gave it, in an open round of a colleague's example, and never on a withdrawn example or an archived defect's. That round is under the current wording, or once the example has closed there, under the draft that's on trial.
-- A round closes only with a full panel, which is at least three grades, and it closes as soon as it has one. Only its last grader, or a chief who lowers the panel, closes it. Only a new wording opens an example again.
-- An example is saved under the account that wrote it, and its words never change once it has a grade. Before that only its author changes them. Only a chief withdraws a graded example, and nobody brings one back.
-- Only a chief changes the guide. A changed wording gets the next number, and the history has the earlier ones as they were, and no others. A wording that reads the same as the current one gets no new number. Telling what reads the same is only tested.
+A *round* is the grading of one example under one wording or draft. It's open until it has as many grades as its defect's *panel*, and then it closes.
+
+The proofs are about the server. What the page draws and sends is only tested. They take the store's word for how its tables work, and the server library's for who is calling.
+
+**Every change to the data** keeps these rules, including any kind of change that's added later. They're also checked at each save. They say nothing of data that an earlier release saved, or that was edited by hand, so two people who had the same name still do.
+- A grade is never changed or removed. It's saved under the account that gave it, in an open round of a colleague's example, and never on a withdrawn example or an archived defect's.
+- An example is graded under the current wording until it closes there, and only then under the draft that's on trial.
+- A round closes as soon as its panel is full, and never before. That takes at least three grades. Only its last grader, or a chief who lowers the panel, closes it. Only a new wording opens an example again.
+- An example is saved under the account that wrote it. Only its author changes its words, and nobody does once it has a grade. Only a chief withdraws a graded example, and nobody brings one back.
+- Only a chief adds or changes a defect, a wording or a draft. A changed wording gets the next number, and one that reads the same gets none. The history has the earlier wordings as they were, and no others.
 - A draft doesn't read the same as the current wording, and never changes. While it's on trial, its defect gets no other draft or wording. It ends either as the next wording, or in the history as dropped, where it stays.
-- Grades are filed under a serial. An adopted draft keeps its own, and any other new wording or draft gets a higher one than the defect's wording and its latest draft had. So no grade comes to count for other words, and a dropped draft's never count again.
-- Nobody is given a name that reads like someone else's, or like "You", unless it reads like the one that she has already. Here too, telling what reads the same is only tested, and so is that a free name is accepted.
+- A grade stays with the wording or draft that it was given under. A draft's grades go with it if it's adopted, and never count again if it's dropped.
+- Nobody is given a name that reads like someone else's, or like "You", though she may respell the one that she has. That a free name is accepted is only tested.
 
-These say nothing of rows that an earlier release saved, or that were edited by hand, so two people who had the same name still do.
+Telling what *reads the same* is only tested. It ignores how much space is around words, how an accent was typed, most invisible characters, and in a name, capitals. It misses a few blank characters, the Turkish capitals of "i" and "ı", and look-alikes, such as "Cy" with a Cyrillic "С", "Dl" beside "DI", or "yC" drawn from right to left. So someone can still pass for a colleague, or for "You". People shows a chief each name with its address.
 
-Names read the same if they differ only in capitals, in how much space is around their words, in invisible characters or in how an accent was typed. Letters that merely look alike count as different. So "Cy" with a Cyrillic "С", "Dl" beside "DI", or "yC" that's marked to be drawn from right to left can still pass for a colleague. People shows a chief each name with its address.
+**An open round's grades are hidden from anyone who hasn't graded it** (src/secrecy.stet). She can see how many there are, but not the grades, their reasons or who gave them.
+- Whatever those are, she gets the same reply or refusal to all that she asks or does. That includes asking for a chief's figures and tallies, and giving a grade. Her later calls tell her nothing either, until she may see those grades.
+- An earlier wording's grades are hidden whenever the current wording's are, and a dropped draft's are hidden from everyone.
+- Dropping a draft lets nobody see a grade that she couldn't before. If it's adopted while an example is open under it, all of that example's grades are hidden from anyone who hadn't graded that round.
 
-**Hidden grades stay hidden.** Take someone from whom a round's grades are hidden, under a wording or a draft, and change those grades, their reasons or who gave them (src/secrecy.stet).
-- Each query but the list of People gives her the same reply, or the same refusal.
-- So does each mutation but those for inviting, joining, signing in and out, and passwords. That includes giving a grade. Her later calls tell her nothing either, until she may see those grades.
-- One function lets code look inside grades, a round at a time. It opens a wording's round only for someone who has graded the example under the current wording, or once it has closed there. It opens a draft's only while that's on trial, for someone who has graded that round or once it has closed. Other code could still test an exact guess with `==`, which the first two rule out.
+This doesn't make a draft's graders blind to the past. An example has closed under the current wording before it's tried under a draft, so they can all read those grades first.
 
-A test fails for any route that the server has, including a query or mutation that's added later, unless it has a case in those proofs or src/secrecy.tests names it as an exception, with its reason. Nothing is proved of the exceptions, and if one were changed to guess at a grade with its reason, the scenes below could miss it. It takes a reader to see that each case calls the export that it's named for, with any arguments.
+Those proofs leave out these:
+- The list of accounts on People, inviting, joining, signing in and out, passwords, and loading the sample into an empty guide.
+- How long a reply takes, a call that panics, and mail or other work in the background.
+- A call that's added later, and copies grades that its caller may see to where others can read them.
 
-The proofs leave out loading the sample into an empty guide, how long a reply takes, a call that panics, and mail or other work in the background. Nor would they stop a new mutation from copying grades that its own caller may see to where others can read them, which is left to the scenes.
+A test fails for any new route until it has a case in those proofs, or src/secrecy.tests names it as an exception, with a reason. Nothing checks that a case calls the route that it's named for, with any arguments. Nothing is proved of an exception, and the tests could miss one that guessed at a grade with its reason.
 
-**These are proved of what a query returns or a mutation saves,** in terms of the saved rows:
-- A grade is accepted exactly when it's in an open round of a colleague's example that she hasn't graded, and the example and the wording or draft are still those on her screen. The grade and reason that she sent are saved, and no other grade changes.
+**The server's answers are right** in these ways:
+- A grade is accepted exactly when it's in an open round of a colleague's example that she hasn't graded, and the example and the wording or draft that her page sent are still the current ones. Her grade and reason are saved, and no other grade changes. It isn't proved that her page sends the words that she read when she chose the grade, and REVIEWS.md has two cases where it doesn't.
 - The guide has each defect that isn't archived, in its current wording. Its illustrations are exactly its own examples that aren't withdrawn and have closed under that wording, with at least three grades that all agree. Each has its example's text, the agreed grade and the number of grades.
 - Starting a draft, grading under it and dropping it change nothing that the guide is made from: the wordings, the examples, whether they've closed, and their grades under the current wording.
-- Only the draft on her screen is adopted or dropped, and only while it's on trial and its defect isn't archived. Adopting makes its words the wording, dated from then, and changes no grade or closing. An example that was open under it then has all its grades hidden from anyone who hadn't graded that round. Dropping lets nobody see a grade that she couldn't before, and hides that draft's from everyone.
+- Only the draft that her page names is adopted or dropped, and only while it's on trial and its defect isn't archived. Adopting makes its words the wording, dated from then. It changes no grade, and closes no round.
 - The chief's counts of open, agreed and disputed examples are right. So is each boundary's count of the closed examples that it splits, and no boundary that splits one is left out. More splits rank first, and between equal counts, the larger share.
-- Each rewritten defect in the guide is listed, with the latest rewrite first. Its counts for before and now are of the same examples, each under the current wording and the last earlier one under which it had three grades, which is never a dropped draft. Those are just the examples that have as many grades now as then, and the count of those that are left out is right.
-- A draft's counts of closed, open and left-out examples are right. So are each boundary's splits, which are of just the closed examples that have as many grades under both. Its lists have exactly the illustrations that would be moved, lost, gained or kept, or that await grades, each with the right grades.
-- Each person's tally has just her own grades under the current wordings, once each, and the right number of times that she was the odd one out, higher and lower. It counts the examples that have closed or that the chief who asks has graded, and none that's withdrawn or whose defect is archived. Someone with nothing to count is left out of the reply.
-- Only a chief is given those counts, comparisons and tallies.
-
-The proofs take the store's word for how its tables work, and the server library's for who is calling.
+- Each rewritten defect in the guide is listed, with the latest rewrite first. Its splits before and now are counted on the same examples: the closed ones that have as many grades now as before. "Before" is the last earlier wording under which the example had three grades, and is never a dropped draft. The count of examples that are left out is right.
+- A draft's counts of closed, open and left-out examples are right. So are each boundary's splits, counted on the closed examples that have as many grades under the draft as under the wording. Its lists have exactly the illustrations that would be moved, lost, gained or kept, or that await grades, each with the right grades.
+- Each person's tally has just her own grades under the current wordings, once each, and the right number of times that she was the odd one out, higher and lower. It counts the examples that have closed or that the chief who asks has graded, and none that's withdrawn or whose defect is archived. Someone with nothing to count has no figures.
+- Only a chief is given those counts, comparisons and tallies. An inspector could still work them out from the grades that she may see.
 
 ## What's only tested
 - That the running server gives no hidden grade away, by any route. Ten scenes change one secret and compare what outsiders are sent by every query and by most writes. They cover refused grades, guessed grades, grading another example, withdrawing, archiving, rewriting, and a draft that's on trial, adopted or dropped. One hides who wrote an example, which isn't proved.
