@@ -50,3 +50,52 @@ README.md or NOTES.md names each of these, and each was seen.
 - **Look-alike names pass for a colleague.** "Cy" with a Cyrillic "С", and "yC" marked as right-to-left, were both drawn as "Cy" beside the real Cy's grade. Only a chief can check an address, and not from that screen.
 - **Two chiefs can see different tallies,** until an example that only one has graded closes. That's the open question in NOTES.md.
 - **The data folder has graders' reasons as plain text,** which matters if whoever runs the server also grades.
+
+## 2027-01-09, a second review, at e437360
+
+No code has changed since the review above, so its bugs stand. This one looked where that didn't.
+
+### What was tried
+- **The built page in Chromium.** Two people at one browser, Back after a sign-out, Back on a slow or dead network, plain HTTP, double clicks on People, printing to PDF, 30 odd texts as names, wordings and filters, and the marked changes for rewrites such as "1.5" to "15". Nine windows showing at once over plain HTTP delayed a grade by 21 s, and nine tabs didn't.
+- **Size in a browser,** with its processor slowed four times, and a draft on every defect. With 1,000 examples each list opened within 2 s. With 5,000, To grade took 7 s, Boundaries 3.5 s, and each letter of a search in the guide 0.7 s.
+- **Running a release.** A data file that's cut short, damaged or missing, a linked data folder, two servers on one folder, and six changes of ADMIN_EMAIL. A mail relay that refuses, defers or hangs, with a kill meanwhile. An upgrade from before drafts, with old tabs open.
+- **Forms and accounts, in scenes.** Each form's limits, typing that's interrupted, an edit that meets another chief's after a new sign-in, and invitations that are resent, disabled or expired, or opened in a colleague's browser.
+- **Not tried:** `out/backup`, `stet deploy docker` and the verifying in `stet release --verify`, whose tools aren't in this copy of Stet.
+
+No hidden grade was given away, nothing saved was lost, and no figure was wrong.
+
+### Bugs, worst first
+
+**1. After Back with no signal, a grade that she chose for other words is saved with no warning.** This is a third way to bug 1 above, and needs no ended session or lost reply. In a new firm, Ann writes "A 2 mm crack."
+1. Bo opens it, chooses Minor, which reads "A hairline crack.", and goes to Guide.
+2. She loses her signal and presses Back. The form returns, with Minor chosen.
+3. The chief publishes Minor as "No crack at all."
+4. Her signal returns, and she presses "Give my final grade".
+
+*Right answer:* she's told that the words have changed, or has to choose again, which is the point of rule 4. She has to choose again if she's online when she presses Back, and she's told if she loses her signal without leaving the form.
+
+*What it did:* it drew wording 2 around her old choice, with no message, and saved Minor under wording 2 at the first press. That was seen in a scene, and in Chromium with the built server. In scenes it does the same if step 3 is Ann correcting the example to "A 20 mm crack.", or on a draft's screen, the chief dropping the draft and starting another.
+
+```sh
+stet eval src/main.stet <<'EOF'
+import ./firm { new_firm, add_example, rewrite }
+f = new_firm(); a = add_example(f.ann, f.cracks, "A 2 mm crack."); t = f.bo.open_tab("/examples/{a}"); t.click("Minor")
+  t.click("Guide"); t.set_network(:offline); t.back(); wait(5s); rewrite(f.chief, f.cracks, "No crack at all."); t.set_network(:ok); wait(1m)
+    t.click("Give my final grade"); wait(2s)
+EOF
+```
+
+**2. A trial that's put online as README.md says can't invite anyone.** "Putting it online" says of mail, "To print it instead, as for a trial, set SMTP=log." Start out/main with `STET_BEHIND_PROXY=none HOSTS=nas.lan SMTP=log` and a first chief, and have her invite someone.
+
+*Right answer:* the invitation is printed, or else README.md says that this works only on one's own machine. *What it did:* the server started, and refused the invitation with "This site can't send email yet." So nobody can join, and no example can close. Its log says that SMTP=log "is only for development on this machine". It's the same with `STET_BEHIND_PROXY=https`, SITE_URL and MAIL_FROM.
+
+### For the owner to decide
+Each of these was seen. NOTES.md allows the first three, and doesn't settle the rest.
+- **One press can take away a defect's illustrations for good.** The chief deletes a full stop and presses "Publish and try again", which is beside the main button. The form says what that will do, but doesn't ask, as dropping and adopting do. The illustrations and the defect's share of the tallies go, and putting the full stop back doesn't restore them.
+- **Adopting can move an illustration that the question said wouldn't move.** The dialog says "0 moved to another grade", and 1 awaiting grades. The last draft grade arrives while it's open, she confirms, and an illustration of Minor is now one of Critical.
+- **Withdrawing an example changes a draft's verdict.** With one split before and one now, the card says "No change". The chief withdraws the example that the draft split, and it says "Clearer", so the verdict can be picked.
+- **A search prints as if it were the whole guide.** With ten defects and a search that matches one, the paper has that one under "Defect guide", and nothing says that there was a search.
+- **The same words can illustrate two grades.** Ann writes "A 2 mm crack." twice, and one is agreed as minor and the other as serious. The guide has both, and Boundaries says "No boundary is in dispute".
+- **A disabled chief's invitations still work.** Xa invites another address as a chief, and is then disabled. That link still joins, and the new chief can disable the first. People lists the invitation, but not who sent it.
+- **The search on Examples skips two of the columns that it shows.** "Disputed" finds those rows, but "minor" doesn't find one that says "3 minor". "You" misses her own examples, and finds her colleagues' that say "Needs your grade".
+- **The guide puts an accented initial after Z,** as in Cracks, Efflorescence, Zinc, Écaillage.
