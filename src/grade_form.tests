@@ -1,47 +1,73 @@
 // A grade is final, so a choice mustn't be saved for words that have changed since she made it.
-import calls { Edit }
-import test_tabs { BrowserTab }
+import calls { Edit, Seen }
+import test_tabs { BrowserTab, css }
 import server/scenarios { wait }
 import ./account { sign_in_by_form, signed_in }
 import ./corrections
-import ./drafts
+import ./drafts { DraftId }
 import ./examples
-import ./firm { add_example, give, new_firm, rewrite, start_draft }
+import ./firm { Firm, add_example, give, new_firm, rewrite, start_draft }
 import ./main { play }
 
 with scenarios, test_tabs
 
 const give_button = "Give my final grade"
 
-fn is_told(tab: BrowserTab) -> Bool { tab.screen().contains("has changed") }
+fn is_told(tab: BrowserTab) -> Bool { tab.screen().contains("has changed since") }
 
-// The ways in which Bo's tab can miss a change while her choice stays in the form.
-type Absence = ended_session | back_offline | lost_reply
+// What Bo's tab may be doing when the words change, with her choice in its form.
+type Absence =
+  | connected
+  | hidden
+  | offline
+  | ended_session
+  | on_guide
+  | on_another_page
+  | back_offline
+  | lost_reply
 
 fn while_away(tab: BrowserTab, absence: Absence, meanwhile: fn()) {
   match absence {
+    :connected => {}
+    :hidden => tab.hide()
+    :offline => tab.set_network(:offline)
     :ended_session => {
       _ = signed_in("bo").post_call(Server.account.change_password("a-password", "a-new-password"))
-      wait(1m)
     }
+    :on_guide => tab.click("Guide")
+    :on_another_page => tab.visit("/account")
     :back_offline => {
       tab.click("Guide")
       tab.set_network(:offline)
       tab.back()
-      wait(5s)
     }
     :lost_reply => {
       tab.set_network(:lost_reply(1))
       tab.click(give_button)
       tab.set_network(:offline)
-      wait(10s)
     }
   }
 
+  wait(if absence is :ended_session { 1m } else { 10s })
   meanwhile()
-  tab.set_network(:ok)
-  if absence is :ended_session { sign_in_by_form(tab, "bo", "a-new-password") }
+  match absence {
+    :connected => {}
+    :hidden => tab.show()
+    :offline | :back_offline | :lost_reply => tab.set_network(:ok)
+    :ended_session => sign_in_by_form(tab, "bo", "a-new-password")
+    :on_guide | :on_another_page => tab.back()
+  }
+
   wait(1m)
+}
+
+fn correct(firm: Firm, id: Str) {
+  _ = firm.ann.send(Server.corrections.correct(id, Edit.of("A 2 mm crack.", "A 20 mm crack.")))
+}
+
+fn replace_draft(firm: Firm, draft: Seen<DraftId>) {
+  firm.chief.send(Server.drafts.drop(draft))
+  _ = start_draft(firm.chief, firm.cracks, "No crack at all.")
 }
 
 test "a choice that she made before a rewrite that her tab missed isn't saved under it" {
@@ -73,14 +99,7 @@ test "nor is one that she made before a correction, or under a draft that has be
     tab = firm.bo.open_tab(if is_in_draft { "/examples/{id}/draft" } else { "/examples/{id}" })
     tab.click("Minor")
     while_away(tab, :back_offline, () => {
-      if is_in_draft {
-        firm.chief.send(Server.drafts.drop(draft))
-        _ = start_draft(firm.chief, firm.cracks, "No crack at all.")
-      } else {
-        _ = firm.ann.send(
-          Server.corrections.correct(id, Edit.of("A 2 mm crack.", "A 20 mm crack."))
-        )
-      }
+      if is_in_draft { replace_draft(firm, draft) } else { correct(firm, id) }
     })
 
     tab.click(give_button)
@@ -101,5 +120,55 @@ test "a colleague's grade isn't a change to the words" {
     expect not is_told(tab)
     tab.click(give_button)
     expect tab.is_visible("2 of 3 grades in") and not is_told(tab)
+  })
+}
+
+type Change = colleague_grades | correction | rewrite | other_draft
+
+// What she does once her tab has caught up. The page puts back what was in its form.
+type Afterwards = stay | reload | leave_and_come_back
+
+test "whatever her tab was doing, a choice is saved only for the words that it was made for" {
+  set_time_limit(5m)
+  absence = Absence.all[each(0..Absence.all.size)]
+  change = each(Change.colleague_grades, :correction, :rewrite, :other_draft)
+  afterwards = each(Afterwards.stay, :reload, :leave_and_come_back)
+
+  // Once her own grade is saved, only new definitions give her the form again.
+  if absence is :lost_reply and change is :colleague_grades | :correction { return }
+  play(() => {
+    firm = new_firm()
+    id = add_example(firm.ann, firm.cracks, "A 2 mm crack.")
+    draft = if change is :other_draft { some(start_draft(firm.chief, firm.cracks)) } else { none }
+    if draft is not none { firm.grade(id, [:minor, :minor, :minor]) }
+    tab = firm.bo.open_tab(if draft is none { "/examples/{id}" } else { "/examples/{id}/draft" })
+    tab.click("Minor")
+    tab.type("Which words decided it? (optional)", "Hairline.")
+    while_away(tab, absence, () => match change {
+      :colleague_grades => give(firm.cy, id, :minor)
+      :correction => correct(firm, id)
+      :rewrite => rewrite(firm.chief, firm.cracks, "No crack at all.")
+      :other_draft => replace_draft(firm, draft else panic("it was started above"))
+    })
+
+    match afterwards {
+      :stay => {}
+      :reload => tab.reload()
+      :leave_and_come_back => {
+        tab.click("Guide")
+        tab.back()
+      }
+    }
+
+    if change is :colleague_grades {
+      expect not is_told(tab)
+    } else {
+      tab.click(give_button)
+      expect tab.is_visible("0 of 3 grades in")
+    }
+
+    tab.click("Serious")
+    tab.click(give_button)
+    expect tab.texts(css(".grade-serious .votes strong")) == ["You"]
   })
 }
