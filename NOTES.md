@@ -19,6 +19,7 @@
 13. A dropped draft uses up no wording number, and the history keeps its words. Its grades stay saved, and are never shown or counted again, even if the same words return.
 14. Only a chief gets the tallies of people's grades.
 15. A grade counts in the tallies once at most, and only for the person who gave it.
+16. Her choice of grade is never saved for words that changed after she made it.
 
 ## Who may do what
 - **A visitor** sees only the forms to sign in and to reset a password. Nobody joins without an invitation, since a second account would be a way to see grades early.
@@ -30,6 +31,7 @@
 - An author doesn't grade her own example, so she sees its grades when it closes, and a firm needs at least four people.
 - One inspector may write any number of examples.
 - Once a grade is chosen, Enter gives it, even from the field for a reason.
+- If the example, the wording or the draft changes, the grading form starts over and she has to choose again. A reason that she had typed is quoted in a notice. If the form was on her screen meanwhile, it also says that the words have changed.
 - Everyone can see how many grades an open example has. Who wrote it, who graded it and their reasons are shown only with the grades.
 - The guide shows each grade's oldest two illustrations and any that a search matches, and folds the rest away. On paper it has just the oldest two, even during a search, and a grade that has more says how many more are in the app.
 - The grading screen shows the wording without its illustrations.

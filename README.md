@@ -51,7 +51,7 @@ Those proofs leave out these:
 A test fails for any new route until it has a case in those proofs, or src/secrecy.tests names it as an exception, with a reason. Nothing checks that a case calls the route that it's named for, with any arguments. Nothing is proved of an exception, and the tests could miss one that guessed at a grade with its reason.
 
 **The server's answers are right** in these ways:
-- A grade is accepted exactly when it's in an open round of a colleague's example that she hasn't graded, and the example and the wording or draft that her page sent are still the current ones. Her grade and reason are saved, and no other grade changes. It isn't proved that her page sends the words that she read when she chose the grade, and REVIEWS.md has two cases where it doesn't.
+- A grade is accepted exactly when it's in an open round of a colleague's example that she hasn't graded, and the example and the wording or draft that her page sent are still the current ones. Her grade and reason are saved, and no other grade changes. That her page sends the words that she chose the grade for is only tested.
 - The guide has each defect that isn't archived, in its current wording. Its illustrations are exactly its own examples that aren't withdrawn and have closed under that wording, with at least three grades that all agree. Each has its example's text, the agreed grade and the number of grades.
 - Starting a draft, grading under it and dropping it change nothing that the guide is made from: the wordings, the examples, whether they've closed, and their grades under the current wording.
 - Only the draft that her page names is adopted or dropped, and only while it's on trial and its defect isn't archived. Adopting makes its words the wording, dated from then. It changes no grade, and closes no round.
@@ -68,6 +68,7 @@ A test fails for any new route until it has a case in those proofs, or src/secre
 - That People puts each tally under the right name, gives none to someone who's only invited, and keeps up without reloading.
 - The names and reasons beside the grades, the history of a wording, accounts, and everything that the page draws, including what a search shows, the printed guide, the warning about a panel, and that each screen fits a phone.
 - That a store from before names had to differ still opens, and that its two people named "Cy" can work. So does one from before there were drafts, with each grade under its own wording.
+- That she has to choose her grade again if the words change, even while her tab is hidden, offline, signed out or on another screen, and after Back or a reload.
 - Several people acting at once, lost replies, restarts and disk failures.
 
 That only a chief sets someone else's name, and that no two defects have the same one, are checked at each save and tested.

@@ -80,7 +80,7 @@ test "a choice that she made before a rewrite that her tab missed isn't saved un
     while_away(tab, absence, () => rewrite(firm.chief, firm.cracks, "No crack at all."))
     expect tab.is_visible("No crack at all.")
     if each(true, false) { tab.click(give_button) }
-    expect tab.is_visible("0 of 3 grades in") and is_told(tab)
+    expect tab.is_visible("0 of 3 grades in") and not tab.is_checked("Minor")
 
     tab.click("Minor")
     tab.click(give_button)
@@ -103,7 +103,7 @@ test "nor is one that she made before a correction, or under a draft that has be
     })
 
     tab.click(give_button)
-    expect tab.is_visible("0 of 3 grades in") and is_told(tab)
+    expect tab.is_visible("0 of 3 grades in") and not tab.is_checked("Minor")
     tab.click("Minor")
     tab.click(give_button)
     expect tab.is_visible("1 of 3 grades in")
@@ -120,6 +120,21 @@ test "a colleague's grade isn't a change to the words" {
     expect not is_told(tab)
     tab.click(give_button)
     expect tab.is_visible("2 of 3 grades in") and not is_told(tab)
+  })
+}
+
+test "a form that stays on her screen says that its words have changed, even before she chooses" {
+  play(() => {
+    firm = new_firm()
+    tab = firm.bo.open_tab("/examples/{add_example(firm.ann, firm.cracks)}")
+    if each(true, false) { tab.click("Minor") }
+    while_away(tab, each(:connected, :hidden, :offline), () => {
+      rewrite(firm.chief, firm.cracks, "No crack at all.")
+    })
+
+    expect is_told(tab)
+    tab.click("Serious")
+    expect is_told(tab)
   })
 }
 

@@ -99,6 +99,7 @@ test "a grade that was chosen under the old wording is refused, and she's told w
     wait(15s)
     tab.click("Give my final grade")
     expect tab.has_text(css("body"), "has changed since") and tab.is_visible("0 of 3 grades in")
+    tab.click("Minor")
     tab.click("Give my final grade")
     expect tab.is_visible("1 of 3 grades in")
   })

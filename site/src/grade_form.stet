@@ -1,5 +1,5 @@
 // The form in which an inspector grades an example. It shows the wording and nothing else.
-import calls
+import calls { Seen }
 import icons { Icon }
 import ../../share/grades { Grade }
 import ../../src/grading { Question }
@@ -9,11 +9,16 @@ pub fn grading_address(example_id: Str, is_draft: Bool) -> Href {
 }
 
 pub view GradeForm(question: Question) {
-  // If the example or its wording changes while she's here, her next press is stopped.
-  live decision = calls.deciding_on(question)
+  var first_shown = question
   live words = if question.draft_serial is none { "wording" } else { "draft" }
 
-  <form class="grade-form full-width" on.submit={await Server.grading.give(@decision.seen, form)}>
+  // The key ties her choice to the words. The form starts over when they change, however the page
+  // hears of that, and Back or a reload only puts a choice into a form that has the same key.
+  <form
+    class="grade-form full-width"
+    key={question}
+    on.submit={await Server.grading.give(Seen.of(question), form)}
+  >
     <fieldset name="grade">
       <legend>"Going only by this {@words}, which grade is it?"</legend>
       <div class="wording">
@@ -41,6 +46,11 @@ pub view GradeForm(question: Question) {
       "Which words decided it? (optional)"
       <input name="reason" autocomplete="off" placeholder="Say if you had to guess at a word"/>
     </label>
+    if question != @first_shown {
+      <p class="alert primary" role="alert">
+        "The example or its {@words} has changed since you opened it. Read it again, and then choose a grade."
+      </p>
+    }
     <footer>
       <span class="sealed">
         <Icon name={icons.lock}/>
