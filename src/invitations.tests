@@ -50,3 +50,98 @@ test "disabling or demoting a chief withdraws the invitations that she sent last
     expect signed_in("wen").send(Server.account.me()).name == "Wen"
   })
 }
+
+// ## Generated histories, against a plain model
+
+type Sender = xa | vi
+type Guest = yo | zed | eve
+
+type Step =
+  | send(Sender, Guest, Role)
+  | first_chief_sends(Guest)
+  | accept(Guest)
+  | disable_guest(Guest)
+
+// What the first chief does to another.
+type Ruling = disable | enable | demote | promote
+
+// Sending is the likeliest step, so that a ruling usually has something to withdraw.
+data Spell { sent: (Sender, Guest, Role), steps: [Step; 2], ruled: (Sender, Ruling) }
+
+data Standing { is_disabled: Bool = false, is_demoted: Bool = false }
+
+// `sender` is none for the first chief.
+data Invited { sender: Sender?, code: Text, has_joined: Bool = false, is_disabled: Bool = false }
+
+type Office {
+  first: TestClient,
+  standings: List<Standing> = [Standing {}, Standing {}],
+  guests: Map<Guest, Invited> = Map(),
+  every_code: List<Text> = [],
+}
+
+fn Office.send(edit self, sender: Sender?, guest: Guest, role: Role) {
+  if sender is some(chief) and @standings[Int(chief)] != Standing {} { return }
+  if @guests.get(guest) is some(it) and (it.has_joined or it.is_disabled) { return }
+  code = invite(signed_in(sender?.name else "chief"), guest.name, role)
+  @guests[guest] = Invited { sender, code }
+  @every_code.push(code)
+}
+
+fn Office.take_step(edit self, step: Step) {
+  match step {
+    :send(sender, guest, role) => @send(sender, guest, role)
+    :first_chief_sends(guest) => @send(none, guest, :chief)
+    :accept(guest) => if edit @guests.get(guest) is some(it) and not it.is_disabled {
+      if not it.has_joined { expect joins_by(it.code) }
+      it.has_joined = true
+    }
+    :disable_guest(guest) => if edit @guests.get(guest) is some(it) {
+      @first.send(Server.people.set_disabled(id_of(@first, guest.name), true))
+      it.is_disabled = true
+    }
+  }
+}
+
+fn Office.rule(edit self, sender: Sender, ruling: Ruling) {
+  id = id_of(@first, sender.name)
+  @first.send(match ruling {
+    :disable => Server.people.set_disabled(id, true)
+    :enable => Server.people.set_disabled(id, false)
+    :demote => Server.people.set_role(id, :inspector)
+    :promote => Server.people.set_role(id, :chief)
+  })
+
+  match ruling {
+    :disable | :enable => @standings[Int(sender)].is_disabled = ruling is :disable
+    :demote | :promote => @standings[Int(sender)].is_demoted = ruling is :demote
+  }
+
+  if ruling is :disable | :demote {
+    @guests.retain((_, it) => it.has_joined or it.sender != some(sender))
+  }
+}
+
+test "a link works just until it's replaced, or its sender stops being a chief" (
+  spells: [Spell; 5],
+) {
+  set_time_limit(5m)
+  play(() => {
+    var office = Office { first: signed_in("chief") }
+    for sender in Sender.all { _ = invited(sender.name, :chief) }
+    for spell in spells {
+      office.send(spell.sent.0, spell.sent.1, spell.sent.2)
+      for step in spell.steps { office.take_step(step) }
+      office.rule(spell.ruled.0, spell.ruled.1)
+      listed: List<Text> = ["Chief inspector", "xa", "vi"]
+      expect all_names(office.first)
+        == (listed + office.guests.keys().map(guest => Text(guest.name))).sorted()
+    }
+
+    for code in office.every_code {
+      is_live = office.guests.any((_, it) => it.code == code and not it.is_disabled)
+      if office.guests.any((_, it) => it.code == code and it.has_joined) { continue }
+      expect joins_by(code) == is_live
+    }
+  })
+}
