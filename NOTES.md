@@ -20,6 +20,7 @@
 14. Only a chief gets the tallies of people's grades.
 15. A grade counts in the tallies once at most, and only for the person who gave it.
 16. Her choice of grade is never saved for words that changed after she made it.
+17. Once a chief is disabled or demoted, nobody joins by an invitation that she's known to have sent last.
 
 ## Who may do what
 - **A visitor** sees only the forms to sign in and to reset a password. Nobody joins without an invitation, since a second account would be a way to see grades early.
@@ -51,6 +52,8 @@
 - A withdrawn example leaves the guide, the lists, the figures and any draft's trial for good.
 - An archived defect and its examples leave the guide, the lists and the figures, and can't be graded, until the chief restores it. Meanwhile its draft can't be graded, adopted or dropped.
 - The grades of someone who has been disabled still count.
+- Disabling or demoting a chief withdraws each unaccepted invitation that she was the last to send, whatever its role, and even if it has expired or been disabled. That ends its link, and frees its name and address. Whoever did it is told how many were withdrawn, if any. Restoring her brings none back, and people who have joined stay.
+- Only inviting someone counts as sending. Changing an invited person's role doesn't, and nor does her asking for a new link.
 
 ### Tallies
 - People has a tally under the name of everyone who has joined, including chiefs and disabled people. It says how many minor, serious and critical grades she has given, and how often she was the odd one out, higher and lower. With nothing to count it says "No grades to count".

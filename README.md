@@ -69,9 +69,12 @@ A test fails for any new route until it has a case in those proofs, or src/secre
 - The names and reasons beside the grades, the history of a wording, accounts, and everything that the page draws, including what a search shows, the printed guide, the warning about a panel, and that each screen fits a phone.
 - That a store from before names had to differ still opens, and that its two people named "Cy" can work. So does one from before there were drafts, with each grade under its own wording.
 - That she has to choose her grade again if the words change, even while her tab is hidden, offline, signed out or on another screen, and after Back or a reload.
+- That disabling or demoting a chief withdraws just the unaccepted invitations that she sent last, and says how many. Generated histories compare that with a plain model.
 - Several people acting at once, lost replies, restarts and disk failures.
 
-That only a chief sets someone else's name, and that no two defects have the same one, are checked at each save and tested.
+That only a chief sets someone else's name, that no two defects have the same one, and that no invitation outlasts its last sender's time as a chief, are checked at each save and tested.
+
+An invitation that was sent before the app recorded senders has no known sender, so disabling or demoting a chief leaves it as it is. Delete it on People, or send it again to make it yours.
 
 The app can't stop colleagues from conferring, or a chief from inviting a second account of her own. Whoever runs the server can read its files, which have every grade.
 
@@ -84,6 +87,6 @@ Stet's pages are experimental, and `stet doc KNOWN.pages` lists their known bugs
 For a hosting service, run `stet release --verify --target x86_64-linux-gnu` and then `stet deploy docker`, which adds a Dockerfile and out/backup. Ship everything in out/, and give it these settings. `stet doc DEPLOY BACKUPS` has the rest.
 - HOST=0.0.0.0 serves other machines, and PORT is 8080 by default. HOSTS lists the names that people call it by, separated by commas, such as notes.example.com or a router's nas.lan or nas.fritz.box. The server refuses any other, apart from an address or a local name such as localhost.
 - STET_BEHIND_PROXY=https says that a proxy in front of it handles TLS. With no proxy, as on a local network, set it to `none`. Passwords and cookies then travel unencrypted.
-- DATA is the folder that it saves in, which has to be on a disk that lasts. After the first start, set DATA_THERE=1, so that it won't start empty if that disk is missing. Back it up with `out/backup --from FOLDER --to NEW_FOLDER`, and never with cp. Do so before you upgrade from a release that has no drafts, since that one can't open the data afterwards.
+- DATA is the folder that it saves in, which has to be on a disk that lasts. After the first start, set DATA_THERE=1, so that it won't start empty if that disk is missing. Back it up with `out/backup --from FOLDER --to NEW_FOLDER`, and never with cp. Do so before you upgrade from a release that has no drafts, or doesn't record who sent an invitation, since those can't open the data afterwards.
 - ADMIN_EMAIL and ADMIN_PASSWORD add the first chief inspector. Use an address that's yours, since its mail can reset the password. If no chief can sign in, a new address adds another.
 - SMTP is the mail relay's HOST:PORT, and SMTP_LOGIN is user:password@HOST if it needs a login. MAIL_FROM is the sender's address, and SITE_URL is where a mail's links lead. Without mail nobody can be invited. To print it instead, as for a trial, set SMTP=log.

@@ -21,7 +21,7 @@ test "only a chief gets the tallies, and only while she is one" {
   play(() => {
     (firm, (eve, eve_id)) = (new_firm(), invited("Eve", :chief))
     expect sent_to(eve) == []
-    firm.chief.send(Server.people.set_role(eve_id, :inspector))
+    _ = firm.chief.send(Server.people.set_role(eve_id, :inspector))
     for inspector in [copy firm.ann, eve] {
       expect inspector.send(Server.graders.tallies()) fails e and e.kind is :forbidden
     }

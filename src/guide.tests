@@ -88,7 +88,7 @@ test "the grade of someone who has been disabled still counts" with scenarios {
   play(() => {
     firm = new_firm()
     id = firm.try_example(firm.cracks, "Thin.", [:minor])
-    firm.chief.send(Server.people.set_disabled(people.id_of(firm.chief, "bo"), true))
+    _ = firm.chief.send(Server.people.set_disabled(people.id_of(firm.chief, "bo"), true))
     for grader in [firm.cy, firm.di] { give(grader, id, :minor) }
     shown = firm.ann.send(Server.guide.entry(firm.cracks)).illustrations
     expect shown.map(it => (it.text, it.grade_count)) == [("Thin.", 3)]

@@ -1,8 +1,11 @@
 // An invitation is only as good as the chief who sent it last.
+import tasks
 import test_tabs { css }
-import server/scenarios { TestClient, anonymous, checkpoint, kill, start }
+import server/scenarios { TestClient, anonymous, becomes_true, checkpoint, kill, start }
 import ./account { mailed_code, signed_in }
 import ./main { play }
+import ./names { signed_in_afresh }
+import ./old_data { play_before_blanks }
 import ./people { id_of, invited }
 import ./reset
 import ./roles { Role }
@@ -48,6 +51,50 @@ test "disabling or demoting a chief withdraws the invitations that she sent last
     expect all_names(first) == ["Chief inspector", "Eve", "Wen", "Xa", "Zed"]
     expect joins_by(invite(first, "Yo")) and joins_by(for_zed) and joins_by(for_eve)
     expect signed_in("wen").send(Server.account.me()).name == "Wen"
+  })
+}
+
+test "she's told how many were withdrawn, and nothing if none was" with test_tabs {
+  play(() => {
+    (first, (xa, _), _) = (signed_in("chief"), invited("Xa", :chief), invited("Vi", :chief))
+    for name in ["Yo", "Zed", "Eve"] { _ = invite(xa, name) }
+    first.send(Server.people.withdraw(id_of(first, "eve")))
+    tab = first.open_tab("/people")
+    tab.click("Disable vi@example.com")
+    expect not tab.screen().contains("withdrawn")
+    tab.set_network(:lost_reply(1))
+    tab.click("Disable xa@example.com")
+    expect becomes_true(
+      20s,
+      () => tab.is_visible("2 invitations that Xa sent have been withdrawn."),
+    )
+  })
+}
+
+test "no invitation of hers is left, even if one is sent and one accepted as she's removed" {
+  play(() => {
+    (first, (xa, xa_id)) = (signed_in("chief"), invited("Xa", :chief))
+    removal =
+      each(Server.people.set_disabled(xa_id, true), Server.people.set_role(xa_id, :inspector))
+    racing = [
+      anonymous().new_call(Server.reset.set_password(invite(xa, "Yo", :chief), "a-password")),
+      xa.new_call(Server.people.invite("Zed", "zed@example.com", :chief)),
+      first.new_call(removal),
+    ]
+    replies = simulate(only: [], () => tasks.map_index(racing.size, i => racing[i].send()))
+    everyone = first.send(Server.people.list())
+    expect replies[2].status() == 200 and not everyone.any(it => it.is_invited)
+    expect everyone.any(it => it.name == "Yo") == (replies[0].status() == 200)
+  })
+}
+
+test "an invitation from before senders were recorded stays, until someone sends it again" {
+  play_before_blanks(() => {
+    (first, xa) = (signed_in_afresh("chief"), signed_in_afresh("xa"))
+    is_sent_again = each(false, true)
+    if is_sent_again { _ = invite(xa, "Yo") }
+    expect first.send(Server.people.set_disabled(id_of(first, "xa"), true)) == Int(is_sent_again)
+    expect all_names(first).has("Yo") == not is_sent_again
   })
 }
 
@@ -97,7 +144,7 @@ fn Office.take_step(edit self, step: Step) {
       it.has_joined = true
     }
     :disable_guest(guest) => if edit @guests.get(guest) is some(it) {
-      @first.send(Server.people.set_disabled(id_of(@first, guest.name), true))
+      _ = @first.send(Server.people.set_disabled(id_of(@first, guest.name), true))
       it.is_disabled = true
     }
   }
@@ -105,7 +152,7 @@ fn Office.take_step(edit self, step: Step) {
 
 fn Office.rule(edit self, sender: Sender, ruling: Ruling) {
   id = id_of(@first, sender.name)
-  @first.send(match ruling {
+  told_count = @first.send(match ruling {
     :disable => Server.people.set_disabled(id, true)
     :enable => Server.people.set_disabled(id, false)
     :demote => Server.people.set_role(id, :inspector)
@@ -117,9 +164,12 @@ fn Office.rule(edit self, sender: Sender, ruling: Ruling) {
     :demote | :promote => @standings[Int(sender)].is_demoted = ruling is :demote
   }
 
+  count_before = @guests.size
   if ruling is :disable | :demote {
     @guests.retain((_, it) => it.has_joined or it.sender != some(sender))
   }
+
+  expect told_count == count_before - @guests.size
 }
 
 test "a link works just until it's replaced, or its sender stops being a chief" (

@@ -38,7 +38,7 @@ test "Bo can't take a colleague's name or be called You, but can respell her own
 
     expect rename(firm.bo, "you") fails e and e.message == reserved
     for name in ["BO", "Cy B"] { rename(firm.bo, name) }
-    firm.chief.send(Server.people.set_disabled(id_of(firm.chief, "di"), true))
+    _ = firm.chief.send(Server.people.set_disabled(id_of(firm.chief, "di"), true))
     expect rename(firm.bo, "Di") fails e and e.message == taken
     expect all_names(firm.chief) == ["Ann", "Chief inspector", "Cy", "Cy B", "Di"]
   })

@@ -1,5 +1,4 @@
-// Opens a store that the last release without drafts saved. Cracks is in wording 2. "Thin." was
-// disputed under wording 1 and is now agreed, and "Wide." was agreed and now has only Bo's grade.
+// Opens stores that earlier releases saved.
 import server/scenarios { kill, start }
 import ./drafts
 import ./examples
@@ -11,10 +10,14 @@ import ./retrials
 
 with scenarios
 
+// ## From before there were drafts
+
 const old_header: [u8] = embed "../test/before_drafts/state.0"
 const old_log: [u8] = embed "../test/before_drafts/state.1"
 const old_end: [u8] = embed "../test/before_drafts/state.end"
 
+// Cracks is in wording 2. "Thin." was disputed under wording 1 and is now agreed, and "Wide." was
+// agreed and now has only Bo's grade.
 fn play_old_firm(scene: fn(Firm)) {
   play_on(
     [("data/state.0", old_header), ("data/state.1", old_log), ("data/state.end", old_end)],
@@ -60,4 +63,20 @@ test "a draft can be tried on them, and adopted" {
     firm.chief.send(Server.drafts.adopt(draft))
     expect firm.in_guide() == (3, ["Thin. serious"])
   })
+}
+
+// ## From before invitations had senders, and while blank characters passed for text
+
+const blanks_header: [u8] = embed "../test/blank_texts/state.0"
+const blanks_log: [u8] = embed "../test/blank_texts/state.1"
+const blanks_end: [u8] = embed "../test/blank_texts/state.end"
+
+// Xa is a second chief, and has invited Yo. Bo's name and Ann's example of Cracks are each only a
+// soft hyphen, and so are a second defect's name and its Critical. Di is "Cy" and a third defect is
+// "Cracks", each followed by U+FFFC. That defect's draft only adds U+2800 to Minor.
+pub fn play_before_blanks(scene: fn()) {
+  play_on(
+    [("data/state.0", blanks_header), ("data/state.1", blanks_log), ("data/state.end", blanks_end)],
+    scene,
+  )
 }

@@ -38,7 +38,7 @@ test "the chief is warned for as long as the firm can't fill a panel" {
     expect warnings(office) == too_few(6, 5)
     anonymous().send(Server.reset.set_password(mailed_code("eve", since), "a-password"))
     expect warnings(office) == []
-    firm.chief.send(Server.people.set_disabled(id_of(firm.chief, "di"), true))
+    _ = firm.chief.send(Server.people.set_disabled(id_of(firm.chief, "di"), true))
     expect warnings(office) == too_few(6, 5)
   })
 }
@@ -48,7 +48,7 @@ test "a chief who is demoted keeps her page, without the warning" {
     ((ann, ann_id), chief) = (invited("Ann", :chief), signed_in("chief"))
     tab = ann.open_tab("/defects/{add_defect(chief, "Cracks")}")
     expect warnings(tab) == too_few(4, 2)
-    chief.send(Server.people.set_role(ann_id, :inspector))
+    _ = chief.send(Server.people.set_role(ann_id, :inspector))
     expect warnings(tab) == [] and tab.texts(css("h1")) == ["Cracks"]
     expect tab.texts(css("#notices")).all(notice => notice.is_empty())
   })
@@ -76,11 +76,11 @@ test "the chief is warned just when an example stays open after everyone has gra
       }
 
       if standing is :invited_and_disabled | :disabled | :enabled_again {
-        chief.send(Server.people.set_disabled(id_of(chief, name), true))
+        _ = chief.send(Server.people.set_disabled(id_of(chief, name), true))
       }
 
       if standing is :enabled_again {
-        chief.send(Server.people.set_disabled(id_of(chief, name), false))
+        _ = chief.send(Server.people.set_disabled(id_of(chief, name), false))
       }
 
       if standing is :working | :enabled_again { graders.push(signed_in(name)) }

@@ -52,7 +52,7 @@ test "an inspector can't invite anyone, or change an account" with scenarios {
 test "a chief can disable another, even the first, but not herself" with scenarios {
   play(() => {
     ((ann, ann_id), first) = (invited("ann", :chief), signed_in("chief"))
-    ann.send(Server.people.set_disabled(id_of(ann, "chief"), true))
+    _ = ann.send(Server.people.set_disabled(id_of(ann, "chief"), true))
     expect first.send(Server.people.list()) fails e and e.kind is :signed_out
     expect ann.send(Server.people.set_disabled(ann_id, true)) fails e and e.kind is :forbidden
   })

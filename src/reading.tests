@@ -84,7 +84,7 @@ test "a person's name is refused just when someone else's reads the same" (
   play(() => {
     (chief, bo) = (signed_in("chief"), joined("Bo"))
     chief.send(Server.people.invite(first.of(phrase), "holder@example.com", :inspector))
-    chief.send(Server.people.set_disabled(id_of(chief, "holder"), is_holder_disabled))
+    _ = chief.send(Server.people.set_disabled(id_of(chief, "holder"), is_holder_disabled))
     chief.send(Server.people.invite("Eve", "eve@example.com", :inspector))
     for other in Phrase.all {
       name = if is_shouted { unicode.upper(second.of(other)) } else { second.of(other) }

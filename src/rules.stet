@@ -15,6 +15,18 @@ fn are_new_user_names_free(before: State, after: State) -> Bool {
   })
 }
 
+// A sender is recorded as herself, and isn't forgotten while the invitation could be accepted.
+fn are_inviters_true(before: State, after: State, accounts: members.Members, user_id: Str) -> Bool {
+  after.inviters.all_changes(before.inviters, (id, _, new_inviter) => {
+    inviter_id = new_inviter else return accounts.get(id)?.invited != true
+    inviter_id == user_id
+  })
+}
+
+fn is_serving_chief(accounts: members.Members, id: Str) -> Bool {
+  accounts.get(id) is some(member) and member.role >= Role.chief.rank() and not member.disabled
+}
+
 // Only new names are tested, so a defect can still be changed if it was saved with a name that
 // clashes.
 fn are_new_names_free(before: State, after: State) -> Bool {

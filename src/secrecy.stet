@@ -48,10 +48,11 @@ pub spec fn may_see(db: State, user_id: Text, example_id: Text, serial: Int) -> 
     and (example.closed_under >= round or db.votes.row((example_id, round, user_id)) is not none)
 }
 
-// They have the same guide and examples, and each example has as many votes in both, and hers in
-// both or in neither. The grades, the reasons and the other graders may all differ.
+// They have the same people, guide and examples, and each example has as many votes in both, and
+// hers in both or in neither. The grades, the reasons and the other graders may all differ.
 spec fn share_public_facts(a: State, b: State, user_id: Text) -> Bool {
   identical(a.names, b.names)
+    and identical(a.inviters, b.inviters)
     and identical(a.defects, b.defects)
     and identical(a.examples, b.examples)
     and identical(a.past_wordings, b.past_wordings)

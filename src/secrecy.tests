@@ -22,7 +22,7 @@ const exceptions: List<Exception> = [
   },
   Exception {
     route: "POST /_calls/people/invite",
-    why: "It reads the mail settings, and its change touches only one account and the names.",
+    why: "It reads the mail settings, and its change touches only one account, its sender and the names.",
   },
   Exception {
     route: "POST /_calls/account/join",
@@ -42,7 +42,7 @@ const exceptions: List<Exception> = [
   },
   Exception {
     route: "POST /_calls/reset/set_password",
-    why: "It only sets a password, and reads no table of ours.",
+    why: "It only sets a password, and forgets who sent her invitation.",
   },
   Exception {
     route: "POST /_calls/session",

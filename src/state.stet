@@ -93,6 +93,10 @@ pub type State {
   // By user id. Show these to others, and not email addresses.
   pub names: store.Table<Text, UserName> = store.Table(),
 
+  // The id of the chief who last sent each unaccepted invitation, by its user id. Those that were
+  // sent before this was recorded have no row.
+  pub inviters: store.Table<Text, Text> = store.Table(),
+
   // These two are by id.
   pub defects: store.Table<Text, Defect> = store.Table(),
   pub examples: store.Table<Text, Example, store.InMemory, ExampleIndexes> = store.Table(),
@@ -129,7 +133,7 @@ pub State is saved_state.Stored {
   // This runs after every change, whichever mutation, job or sign-up made it. If a rule is broken,
   // nothing is saved. Each `proved require` has `stet prove` show that no mutation can break one.
   fn rules(before: State, after: State, edit tx: saved_state.Tx) {
-    State { names, defects, examples, past_wordings, dropped_drafts, votes } = after
+    State { names, inviters, defects, examples, past_wordings, dropped_drafts, votes } = after
     is_chief = tx.role >= Role.chief.rank()
 
     only_own_name = names.all_changes(before.names, (member_id, _, _) => member_id == tx.user_id)
@@ -140,6 +144,12 @@ pub State is saved_state.Stored {
       are_new_user_names_free(before, after),
     )
     proved require kept_names
+
+    tx.guard_rule(
+      "an invitation lasts only while its last sender is a chief who isn't disabled",
+      are_inviters_true(before, after, tx.members, tx.user_id)
+        and inviters.all().values().all(id => is_serving_chief(tx.members, id)),
+    )
 
     guide_is_unchanged = defects.all_changes(before.defects, (_, _, _) => false)
       and past_wordings.all_changes(before.past_wordings, (_, _, _) => false)

@@ -94,6 +94,33 @@ test "nobody is given a name that reads like someone else's, or like the reader'
   expect broken_rule_from(named, "chief", db => db.names.remove("twin")) is none
 }
 
+// What a change does to the sender of an invitation that's left open.
+type Slip = nothing | disabled | demoted | forgotten | misattributed
+
+test "an invitation lasts only while its last sender is a chief who isn't disabled" {
+  rule = "an invitation lasts only while its last sender is a chief who isn't disabled"
+  var tx = saved_state.fake_tx("chief", Moment.epoch(), Role.chief.rank())
+  xa = members.add_account(edit tx, "xa@example.com", members.no_password(), database).id
+  yo = members.add_account(edit tx, "yo@example.com", members.no_password(), database).id
+  members.set_role(edit tx, xa, Role.chief.rank(), members.allowed_by_app(), database)
+  var before = sample_state()
+  before.inviters.put(yo, xa)
+  var after = copy before
+  slip = each(Slip.nothing, :disabled, :demoted, :forgotten, :misattributed)
+  match slip {
+    :nothing => {}
+    :disabled => members.disable(edit tx, xa, members.allowed_by_app(), database)
+    :demoted =>
+      members.set_role(edit tx, xa, Role.inspector.rank(), members.allowed_by_app(), database)
+    :forgotten => after.inviters.remove(yo)
+    :misattributed => after.inviters.put("zed", xa)
+  }
+
+  saved_state.run_rules(before, after, edit tx)
+  broken = tx.broken_rule.map(error => "{error.text()}")
+  expect if slip is :nothing { broken is none } else { broken == rule }
+}
+
 test "only the chief changes the guide" {
   rule = "only the chief changes the guide"
   (id, number) = each(("cracks", 2), ("damp", 1))

@@ -57,6 +57,13 @@ view InvitationForm() {
 }
 
 view PersonRow(person: Person, tally: GraderTally?) {
+  fn tell_of_withdrawn(count: Int) {
+    if count == 0 { return }
+    invitations = count.with_noun("invitation", "invitations")
+    verb = if count == 1 { "has" } else { "have" }
+    toasts.show("{invitations} that {person.name} sent {verb} been withdrawn.")
+  }
+
   <li tabindex="-1">
     <Avatar name={person.name} aria-hidden="true"/>
     <div>
@@ -72,7 +79,7 @@ view PersonRow(person: Person, tally: GraderTally?) {
         <button
           class="ghost small"
           aria-label="Make {person.email} {role.name}"
-          on.click={await Server.people.set_role(person.id, role)}
+          on.click={tell_of_withdrawn(await Server.people.set_role(person.id, role))}
         >
           "Make {role.name}"
         </button>
@@ -81,7 +88,7 @@ view PersonRow(person: Person, tally: GraderTally?) {
       <button
         class="ghost small"
         aria-label="{verb} {person.email}"
-        on.click={await Server.people.set_disabled(person.id, not person.is_disabled)}
+        on.click={tell_of_withdrawn(await Server.people.set_disabled(person.id, not person.is_disabled))}
       >
         {verb}
       </button>
