@@ -43,6 +43,32 @@ test "a rewrite takes one defect's illustrations out of the guide until they're 
   })
 }
 
+test "publishing asks first, and cancelling saves nothing and keeps her typing" with test_tabs {
+  play(() => {
+    firm = new_firm()
+    _ = firm.try_example(firm.cracks, "A", [:minor, :minor, :minor])
+    _ = add_example(firm.ann, firm.cracks, "B")
+    tab = firm.chief.open_tab("/defects/{firm.cracks}/rewrite")
+    tab.type("Minor", "A hairline crack")
+    tab.click("Publish and try again")
+    expect firm.in_guide() == (1, ["A minor"])
+    expect tab.is_visible(
+      "2 examples will go back for grading, and 1 illustration will leave the guide until agreed again. This can't be undone."
+    )
+
+    tab.click("Cancel")
+    expect firm.in_guide() == (1, ["A minor"]) and tab.value("Minor") == "A hairline crack"
+    tab.click("Publish and try again")
+    tab.click("Publish it")
+    expect firm.in_guide() == (2, []) and tab.address() == "/defects/{firm.cracks}"
+
+    tab.visit("/defects/{add_defect(firm.chief, "Damp")}/rewrite")
+    tab.type("Minor", "A stain.")
+    tab.click("Publish and try again")
+    expect tab.is_visible("Wording 2. Each example needs 3 grades.")
+  })
+}
+
 test "each screen gives the current wording's number" with test_tabs {
   play(() => {
     firm = new_firm(panel: 5)
