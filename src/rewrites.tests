@@ -1,12 +1,15 @@
+import calls { Seen }
 import tasks
 import test_tabs { css }
 import server/scenarios { Reply, wait }
 import server/two_worlds
 import ../share/grades { Grade }
 import ./firm {
-  Firm, add_defect, add_example, first_wording, give, giving, new_firm, rewrite, start_draft,
+  Firm, add_defect, add_example, first_wording, give, giving, new_firm, question, rewrite,
+  start_draft,
 }
 import ./main { play }
+import ./corrections
 import ./drafts
 import ./examples
 import ./guide
@@ -66,6 +69,54 @@ test "publishing asks first, and cancelling saves nothing and keeps her typing" 
     tab.type("Minor", "A stain.")
     tab.click("Publish and try again")
     expect tab.is_visible("Wording 2. Each example needs 3 grades.")
+  })
+}
+
+type Fate = ungraded | half_graded | agreed | disputed | withdrawn | of_another_defect
+
+fn add_with_fate(firm: Firm, damp: Str, fate: Fate) {
+  given: List<Grade> = match fate {
+    :ungraded => []
+    :half_graded => [:minor, :minor]
+    :disputed => [:minor, :minor, :serious]
+    :agreed | :withdrawn | :of_another_defect => [:minor, :minor, :minor]
+  }
+
+  id = firm.try_example(if fate is :of_another_defect { damp } else { firm.cracks }, "A", given)
+  if fate is :withdrawn {
+    firm.chief.send(Server.corrections.withdraw(Seen.of(question(firm.chief, id))))
+  }
+}
+
+// Her tab doesn't hear of the `unheard` examples before she presses.
+test "no example goes back for grading until she has agreed to the counts as they stood" (
+  heard: [Fate?; 3],
+  unheard: [Fate?; 2],
+  is_sure: Bool,
+) with test_tabs {
+  set_time_limit(5m)
+  play(() => {
+    firm = new_firm()
+    damp = add_defect(firm.chief, "Damp")
+    for fate in heard.filter_map(it => it) { add_with_fate(firm, damp, fate) }
+    tab = firm.chief.open_tab("/defects/{firm.cracks}/rewrite")
+    tab.type("Minor", "A narrow crack.")
+    tab.set_network(:offline)
+    for fate in unheard.filter_map(it => it) { add_with_fate(firm, damp, fate) }
+    tab.set_network(:ok)
+    tab.click("Publish and try again")
+
+    fates = heard.filter_map(it => it) + unheard.filter_map(it => it)
+    at_stake = fates.count(fate => fate is not :withdrawn | :of_another_defect)
+    expect firm.in_guide().0 == if at_stake == 0 { 2 } else { 1 }
+    if at_stake == 0 { return }
+
+    add_with_fate(firm, damp, :agreed)
+    wait(15s)
+    expect tab.has_text(css("dialog"), "{at_stake} example")
+    expect tab.has_text(css("dialog"), "and {fates.count(fate => fate is :agreed)} illustration")
+    if is_sure { tab.click("Publish it") } else { tab.press("escape") }
+    expect firm.in_guide().0 == if is_sure { 2 } else { 1 }
   })
 }
 
