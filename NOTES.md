@@ -37,6 +37,7 @@
 - The guide shows each grade's oldest two illustrations and any that a search matches, and folds the rest away. On paper it has just the oldest two, even during a search, and a grade that has more says how many more are in the app.
 - The grading screen shows the wording without its illustrations.
 - A rewrite that's published at once sends all of that defect's examples back for grading, and its illustrations leave the guide until they're agreed again. A rewrite is refused if it reads the same, with only more or less space between its words, or invisible characters. Splitting or joining words counts as a change, since "1 1/2" isn't "11/2".
+- Publishing at once is confirmed, unless the defect has no examples apart from withdrawn ones. The question says how many examples will go back for grading and how many illustrations will leave, as they stood at her press, and that it can't be undone. Cancelling saves nothing and keeps her typing. Starting a draft asks nothing.
 - After a rewrite, all of an example's grades are hidden again from anyone who hasn't graded it under the new wording, until it closes.
 - Going back to an earlier wording is a fresh trial, like any other rewrite. Everyone may grade again, and that wording's old illustrations don't come back.
 - Two defects can't have names that read the same, apart from those spaces and characters or their capitals. Renaming one isn't a new wording.

@@ -66,7 +66,7 @@ A test fails for any new route until it has a case in those proofs, or src/secre
 - That Boundaries has every draft with its own words, and that a draft's lists have each example once, oldest first.
 - Each example's status and its visible grades, under a draft too, the list of disputes, the order of the queue and of illustrations, that no illustration or boundary is listed twice, and that a fair correction, withdrawal, rewrite, draft, adoption or archiving is accepted. Generated histories compare these, the chief's figures and the tallies with a plain model.
 - That People puts each tally under the right name, gives none to someone who's only invited, and keeps up without reloading.
-- The names and reasons beside the grades, the history of a wording, accounts, and everything that the page draws, including what a search shows, the printed guide, the warning about a panel, and that each screen fits a phone.
+- The names and reasons beside the grades, the history of a wording, accounts, and everything that the page draws, including what a search shows, the printed guide, the warning about a panel, the question before a rewrite is published, and that each screen fits a phone.
 - That a store from before names had to differ still opens, and that its two people named "Cy" can work. So does one from before there were drafts, with each grade under its own wording.
 - That she has to choose her grade again if the words change, even while her tab is hidden, offline, signed out or on another screen, and after Back or a reload.
 - That disabling or demoting a chief withdraws just the unaccepted invitations that she sent last, and says how many. Generated histories compare that with a plain model.

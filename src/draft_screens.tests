@@ -35,7 +35,13 @@ test "trying a draft is the main choice, and everyone is told on the defect's pa
     expect office.has_text(css(".alert"), "A draft is already on trial.")
     expect office.value("Minor") == "A hairline crack."
     office.type("Minor", "A dry crack.")
-    office.click(each("Try it as a draft", "Publish and try again"))
+    if each(true, false) {
+      office.click("Try it as a draft")
+    } else {
+      office.click("Publish and try again")
+      office.click("Publish it")
+    }
+
     expect office.has_text(css("form"), "Adopt it or drop it first.")
   })
 }

@@ -89,5 +89,8 @@ test "every screen fits a phone, with all that people type at its longest and in
     tab.visit("/boundaries")
     tab.click("Adopt the draft of {"W".repeat(80)}")
     expect not tab.overflows_horizontally(css("dialog"))
+    tab.visit("/defects/{defect}/rewrite")
+    tab.click("Publish and try again")
+    expect not tab.overflows_horizontally(css("dialog"))
   })
 }

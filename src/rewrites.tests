@@ -33,6 +33,7 @@ test "a rewrite takes one defect's illustrations out of the guide until they're 
     office.type("Minor", "A narrow crack.")
     expect office.texts(css("del")) == ["hairline"] and office.texts(css("ins")) == ["narrow"]
     office.click("Publish and try again")
+    office.click("Publish it")
     expect office.texts(css(".examples .sealed")) == ["0 of 3 grades in", "0 of 3 grades in"]
 
     expect office.is_visible("Wording 2. Each example needs 3 grades.")

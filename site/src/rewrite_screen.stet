@@ -2,6 +2,7 @@
 import calls { Edit }
 import editing { Draft }
 import router
+import widgets/dialog
 import widgets/toasts
 import ../../share/grades { Definition, Definitions, Grade }
 import ../../src/drafts
@@ -44,6 +45,19 @@ type Choice = draft | publish
 view RewriteForm(entry: Entry, example_count: Int) {
   var draft = Draft.of(entry.definitions)
 
+  // The screen may be behind, so this asks the server what's at stake.
+  fn confirm_publishing() -> Bool {
+    summaries = await Server.examples.of_defect(entry.id)
+    if summaries.is_empty() { return true }
+    illustration_count = summaries.count(summary => summary.status is :illustration)
+    await dialog.confirm(
+      "Publish this wording at once?",
+      detail: "{regrading(summaries.size)}, and {leaving(illustration_count)}. This can't be undone.",
+      accept: "Publish it",
+      is_destructive: true,
+    )
+  }
+
   fn send(change: Edit<Definitions>, choice: Choice) {
     match choice {
       :draft => {
@@ -51,6 +65,7 @@ view RewriteForm(entry: Entry, example_count: Int) {
         toasts.show("The draft is on trial.", kind: :success)
       }
       :publish => {
+        if not await confirm_publishing() { return }
         _ = await Server.rewrites.publish(entry.id, change)
         toasts.show("The new wording is in the guide.", kind: :success)
       }
@@ -96,7 +111,14 @@ view DefinitionField(grade: Grade, edit text: Draft<Definition>) {
 
 fn consequence(example_count: Int, illustration_count: Int) -> Text {
   if example_count == 0 { return "There are no examples to try it on yet." }
-  regraded = "{example_count.with_noun("example", "examples")} will go back for grading"
-  if illustration_count == 0 { return "{regraded}." }
-  "{regraded}, and {illustration_count.with_noun("illustration", "illustrations")} will leave the guide until agreed again."
+  if illustration_count == 0 { return "{regrading(example_count)}." }
+  "{regrading(example_count)}, and {leaving(illustration_count)}."
+}
+
+fn regrading(example_count: Int) -> Text {
+  "{example_count.with_noun("example", "examples")} will go back for grading"
+}
+
+fn leaving(illustration_count: Int) -> Text {
+  "{illustration_count.with_noun("illustration", "illustrations")} will leave the guide until agreed again"
 }
