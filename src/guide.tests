@@ -1,7 +1,7 @@
 import test_tabs { BrowserTab, css, open_tab }
 import server/scenarios { anonymous, wait }
 import ./account { joined, sign_in_by_form, signed_in }
-import ./firm { add_defect, give, new_firm }
+import ./firm { add_defect, give, new_firm, rewrite }
 import ./main { play }
 import ./people
 
@@ -126,6 +126,27 @@ test "a search shows the illustration that it matches, without a click" with sce
     expect tab.is_visible("Over a lintel.") and not tab.is_visible("1 more")
     tab.type("Search the guide", each("", " ", "hairline"))
     expect not tab.is_visible("Over a lintel.") and tab.is_visible("1 more")
+  })
+}
+
+test "a search finds words as they're drawn, however they were spaced" with scenarios, test_tabs {
+  play(() => {
+    firm = new_firm()
+    rewrite(firm.chief, firm.cracks, "A crack up to 3  mm\nwide.")
+    for text in ["One.", "Two.", "A crack over  a lintel."] {
+      _ = firm.try_example(firm.cracks, text, [:minor, :minor, :minor])
+    }
+
+    tab = firm.di.open_tab("/")
+    for search in ["3 mm", "MM WIDE", "up   to"] {
+      tab.type("Search the guide", search)
+      expect tab.texts(css(".entry h2")) == ["Cracks"]
+    }
+
+    tab.type("Search the guide", "3mm")
+    expect tab.is_visible("Nothing matches")
+    tab.type("Search the guide", "over a lintel")
+    expect tab.texts(css(".example-text")) == ["One.", "Two.", "A crack over a lintel."]
   })
 }
 
