@@ -1,11 +1,12 @@
-// Types one phrase in many ways that all read alike, and sends it to each mutation that compares
-// text. The answers come from which phrase it is, and not from reading.stet.
+// Types one phrase in many ways that all read alike, and gives it to the search and to each
+// mutation that compares text. The answers come from which phrase it is, and not from reading.stet.
 import calls { Edit }
+import test_tabs { css }
 import server/scenarios
 import ../share/grades { Grade }
 import ./account { joined, signed_in }
 import ./defects { Settings }
-import ./firm { add_defect, first_wording }
+import ./firm { add_defect, first_wording, new_firm }
 import ./main { play }
 import ./people { id_of }
 import ./rewrites
@@ -126,6 +127,41 @@ test "a rewrite is refused just when it reads the same as the current wording" (
       change = Edit.of(current, wording_with(grade, second.of(other)))
       reply = chief.post_call(Server.rewrites.publish(id, change))
       expect reply.status() == if other == phrase { 400 } else { 200 }
+    }
+  })
+}
+
+// Where the guide's search looks.
+type Haystack = name | definition | folded_illustration
+
+test "a search finds just the phrases that read the same, apart from accents" (
+  phrase: Phrase,
+  written: Typing,
+  searched: Typing,
+  grade: Grade,
+) with test_tabs {
+  set_time_limit(5m)
+  haystack = each(Haystack.name, :definition, :folded_illustration)
+  play(() => {
+    (firm, text) = (new_firm(), "A {written.of(phrase)} gap")
+    match haystack {
+      :name => _ = add_defect(firm.chief, text)
+      :definition => _ =
+        firm.chief.send(Server.defects.add(Settings { name: "Gaps" }, wording_with(grade, text)))
+      :folded_illustration => for example in ["One.", "Two.", text] {
+        _ = firm.try_example(firm.cracks, example, List.filled(3, grade))
+      }
+    }
+
+    tab = firm.bo.open_tab("/")
+    for other in Phrase.all {
+      // A search field holds only one line.
+      tab.type("Search the guide", searched.of(other).replace("\r\n", " "))
+      is_found = other.words.replace("ç", "c") == phrase.words.replace("ç", "c")
+      expect tab.count(css(".entry")) == Int(is_found)
+      if is_found and haystack is :folded_illustration {
+        expect tab.texts(css(".example-text")).size == 3
+      }
     }
   })
 }
