@@ -5,7 +5,6 @@ import server/scenarios { wait }
 import ./account { sign_in_by_form, signed_in }
 import ./corrections
 import ./drafts { DraftId }
-import ./examples
 import ./firm { Firm, add_example, give, new_firm, rewrite, start_draft }
 import ./main { play }
 

@@ -17,7 +17,10 @@ pub view GradeForm(question: Question) {
   <form
     class="grade-form full-width"
     key={question}
-    on.submit={await Server.grading.give(Seen.of(question), form)}
+    on.submit={
+      // allow(unchecked-edit): a change clears her choice, and the alert below tells her of it.
+      await Server.grading.give(Seen.of(question), form)
+    }
   >
     <fieldset name="grade">
       <legend>"Going only by this {@words}, which grade is it?"</legend>

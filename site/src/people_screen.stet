@@ -88,7 +88,9 @@ view PersonRow(person: Person, tally: GraderTally?) {
       <button
         class="ghost small"
         aria-label="{verb} {person.email}"
-        on.click={tell_of_withdrawn(await Server.people.set_disabled(person.id, not person.is_disabled))}
+        on.click={tell_of_withdrawn(
+          await Server.people.set_disabled(person.id, not person.is_disabled)
+        )}
       >
         {verb}
       </button>
