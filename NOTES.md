@@ -35,6 +35,7 @@
 - If the example, the wording or the draft changes, the grading form starts over and she has to choose again. A reason that she had typed is quoted in a notice. If the form was on her screen meanwhile, it also says that the words have changed.
 - Everyone can see how many grades an open example has. Who wrote it, who graded it and their reasons are shown only with the grades.
 - The guide shows each grade's oldest two illustrations and any that a search matches, and folds the rest away. On paper it has just the oldest two, even during a search, and a grade that has more says how many more are in the app.
+- The guide's search looks in names, definitions and illustrations, and ignores capitals and accents. In both the search and the text, any run of spaces or line breaks counts as one space, and invisible characters as nothing. A gap still counts, so "3mm" doesn't find "3 mm".
 - The grading screen shows the wording without its illustrations.
 - A rewrite that's published at once sends all of that defect's examples back for grading, and its illustrations leave the guide until they're agreed again. A rewrite is refused if it reads the same, with only more or less space between its words, or invisible characters. Splitting or joining words counts as a change, since "1 1/2" isn't "11/2".
 - Publishing at once is confirmed, unless the defect has no examples apart from withdrawn ones. The question says how many examples will go back for grading and how many illustrations will leave, as they stood at her press, and that it can't be undone. Cancelling saves nothing and keeps her typing. Starting a draft asks nothing.

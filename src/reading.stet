@@ -1,6 +1,7 @@
 // Compares text as a person reads it, and not by how it was typed or pasted.
 import unicode
 import ../share/grades { Definitions }
+import ../share/spacing
 
 pub fn is_same_name(a: Str, b: Str) -> Bool {
   unicode.name_key(as_read(a)) == unicode.name_key(as_read(b))
@@ -12,14 +13,5 @@ pub fn is_same_wording(a: Definitions, b: Definitions) -> Bool {
     and as_read(a.critical) == as_read(b.critical)
 }
 
-// Drops invisible characters, spells each accented letter one way, and puts one space between
-// words. Whether there's a gap still counts, since "1 1/2" isn't "11/2".
-fn as_read(text: Str) -> Text {
-  var visible = ""
-  for c in text.chars {
-    if not unicode.is_default_ignorable(c) { visible.push_char(c) }
-  }
-
-  composed = unicode.nfc(visible)
-  unicode.words(composed).join(" ")
-}
+// This also spells each accented letter one way.
+fn as_read(text: Str) -> Text { unicode.nfc(spacing.as_seen(text)) }

@@ -1,19 +1,23 @@
 // The first screen is the guide itself.
 import icons { Icon }
-import text_search
 import ../../share/grades { Grade }
 import ../../src/account
 import ../../src/archive { Archived }
 import ../../src/defects
 import ../../src/guide { Entry }
 import ./layout { Empty, Shell }
-import ./wording { IllustratedWording }
+import ./wording { IllustratedWording, as_searched }
 
 view GuideScreen(edit search: Text = "") at "/" in Shell {
   live me = await Server.account.me()
   live entries = await Server.guide.entries()
   live archived = await Server.archive.list()
-  live found = @entries.filter(entry => mentions(entry, @search.trim()))
+  live phrase = as_searched(@search)
+  live is_searching = not @phrase.is_empty()
+
+  // This is worked out when a search begins, and not at each letter.
+  live texts = Map.of(@entries, it => (it.id, if @is_searching { searched_text(it) } else { "" }))
+  live found = @entries.filter(entry => @texts[entry.id].contains(@phrase))
 
   <title>"Defect guide"</title>
   <header>
@@ -40,14 +44,15 @@ view GuideScreen(edit search: Text = "") at "/" in Shell {
   } else if @found.is_empty() {
     <Empty title="Nothing matches">"No defect mentions “{@search}”."</Empty>
   }
-  for entry in @found { <GuideEntry entry={entry} search={@search.trim()}/> }
+  for entry in @found { <GuideEntry entry={entry} search={@phrase}/> }
   if not @archived.is_empty() { <ArchiveList archived={@archived}/> }
 }
 
-fn mentions(entry: Entry, search: Str) -> Bool {
-  text_search.contains(entry.name, search)
-    or Grade.all.any(grade => text_search.contains(entry.definitions.of_grade(grade), search))
-    or entry.illustrations.any(illustration => wording.is_match(illustration, search))
+// A search has no line break, so it can't match across two of the parts.
+fn searched_text(entry: Entry) -> Text {
+  definitions = Grade.all.map(grade => entry.definitions.of_grade(grade))
+  parts = [Text(entry.name)] + definitions + entry.illustrations.map(it => it.text)
+  parts.map(part => as_searched(part)).join("\n")
 }
 
 view GuideEntry(entry: Entry, search: Str) {

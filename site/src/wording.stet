@@ -4,6 +4,7 @@ import text_search
 import extra/diff_view
 import extra/prose_diff
 import ../../share/grades { Definitions, Grade }
+import ../../share/spacing
 import ../../src/guide { Entry, Illustration }
 
 // The three definitions side by side. `below` draws whatever goes under each.
@@ -41,10 +42,12 @@ view Illustrations(all: List<Illustration>, search: Str) {
   }
   if all.size > unfolded_count {
     later = all[unfolded_count..]
-    for illustration in later if is_match(illustration, search) {
+    matches = later.filter(illustration => is_match(illustration, search))
+    match_ids = Set.of(matches.map(illustration => illustration.example_id))
+    for illustration in matches {
       <div class="screen-only"><IllustrationCard illustration={illustration}/></div>
     }
-    folded = later.filter(illustration => not is_match(illustration, search))
+    folded = later.filter(illustration => not match_ids.has(illustration.example_id))
     if not folded.is_empty() {
       <details class="screen-only">
         <summary>"{folded.size} more"</summary>
@@ -57,9 +60,12 @@ view Illustrations(all: List<Illustration>, search: Str) {
   }
 }
 
-pub fn is_match(illustration: Illustration, search: Str) -> Bool {
-  not search.is_empty() and text_search.contains(illustration.text, search)
+fn is_match(illustration: Illustration, search: Str) -> Bool {
+  not search.is_empty() and as_searched(illustration.text).contains(search)
 }
+
+// Both a search and the text that it looks in are put in this form.
+pub fn as_searched(text: Str) -> Text { text_search.fold(spacing.as_seen(text)) }
 
 view IllustrationCard(illustration: Illustration) {
   <a class="illustration" href="/examples/{illustration.example_id}">
