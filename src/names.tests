@@ -16,7 +16,7 @@ with scenarios
 const taken = "Someone else already has that name."
 const reserved = "Choose another name, since each person sees her own grades under “You”."
 
-fn rename(person: TestClient, name: Str) {
+pub fn rename(person: TestClient, name: Str) {
   current = person.send(Server.account.me()).name
   _ = person.send(Server.account.rename(Edit.of(current, name)))
 }
