@@ -1,6 +1,8 @@
 // Characters that draw nothing mustn't pass for text, or make one text differ from another.
 import calls { Edit }
+import test_tabs { BrowserTab, css }
 import server/scenarios
+import ./account { signed_in }
 import ./corrections
 import ./firm { add_defect, add_example, first_wording, new_firm, rewrite, start_draft }
 import ./main { play }
@@ -43,5 +45,50 @@ test "a text that's only a blank character is refused as blank" {
     expect firm.ann.send(Server.corrections.correct(id, Edit.of("A", blank))) fails e
       and e.message == no_example
     rename(firm.bo, "Anne-Ma\u{ad}rie")
+  })
+}
+
+// Each field that takes a name, a definition or an example.
+table Field      | path: Str                 | label: Str                       | button: Str {
+  own_name       | "/account"                | "The name beside your grades"    | "Change name"
+  invited_name   | "/people"                 | "Their name"                     | "Invite"
+  new_name       | "/defects/new"            | "Name"                           | "Add to the guide"
+  new_definition | "/defects/new"            | "Serious"                        | "Add to the guide"
+  changed_name   | "/defects/DEFECT"         | "Name"                           | "Save"
+  published      | "/defects/DEFECT/rewrite" | "Minor"                          | "Publish and try again"
+  drafted        | "/defects/DEFECT/rewrite" | "Critical"                       | "Try it as a draft"
+  example        | "/defects/DEFECT"         | "What would the inspector find?" | "Send for grading"
+  correction     | "/examples/EXAMPLE"       | "Example"                        | "Save"
+}
+
+// Returns the messages that the form shows at its fields.
+fn send_in(tab: BrowserTab, field: Field, text: Str) -> List<Text> {
+  tab.type(field.label, text)
+  tab.click(field.button)
+  expect tab.is_focused(field.label)
+  tab.texts(css(".field-error"))
+}
+
+test "each form refuses blank characters at the field, in the words that it has for a space"
+    with test_tabs {
+  field = Field.all[each(0..Field.all.size)]
+  play(() => {
+    chief = signed_in("chief")
+    example = add_example(chief, add_defect(chief, "Damp"))
+    tab = chief.open_tab(
+      field.path.replace("DEFECT", add_defect(chief, "Cracks")).replace("EXAMPLE", example)
+    )
+    match field {
+      :invited_name => tab.type("Their email", "eve@example.com")
+      :new_name | :new_definition => for label in ["Name", "Minor", "Serious", "Critical"] {
+        tab.type(label, "Rust")
+      }
+      :changed_name => tab.click("Settings")
+      :correction => tab.click("Correct")
+      else => {}
+    }
+
+    for_blank = send_in(tab, field, "\u{ad}\u{a0}\u{fffc}\u{2800}")
+    expect for_blank.size == 1 and for_blank == send_in(tab, field, " ")
   })
 }

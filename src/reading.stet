@@ -13,5 +13,8 @@ pub fn is_same_wording(a: Definitions, b: Definitions) -> Bool {
     and as_read(a.critical) == as_read(b.critical)
 }
 
+// It has only spaces and invisible characters.
+pub fn is_blank(text: Str) -> Bool { spacing.as_seen(text).is_empty() }
+
 // This also spells each accented letter one way.
 fn as_read(text: Str) -> Text { unicode.nfc(spacing.as_seen(text)) }

@@ -29,6 +29,7 @@ table Gap  | typed: Str {
   thin     | "\u{2009}"
   tab      | "\t"
   new_line | "\r\n"
+  braille  | "\u{2800}"
 }
 
 table Invisible | typed: Str {
@@ -37,6 +38,21 @@ table Invisible | typed: Str {
   zero_width    | "\u{200b}"
   direction     | "\u{200e}"
   byte_order    | "\u{feff}"
+  filler        | "\u{3164}"
+  annotation    | "\u{fff9}"
+  object        | "\u{fffc}"
+}
+
+// This tries each of them, which the generated tests might not.
+test "every gap is one space, and every invisible character is nothing" {
+  for gap in Gap.all {
+    for invisible in Invisible.all {
+      blank: Text = "{gap.typed}{invisible.typed}{gap.typed}"
+      expect is_blank(blank) and not is_blank("{blank}.")
+      expect is_same_name("{blank}3{blank}m{invisible.typed}m{blank}", "3 mm")
+      expect not is_same_name("3{blank}mm", "3mm")
+    }
+  }
 }
 
 data Typing { gap: Gap, invisible: Invisible, is_padded: Bool, is_accent_apart: Bool }

@@ -145,6 +145,12 @@ pub State is saved_state.Stored {
     )
     proved require kept_names
 
+    kept_texts = tx.keeps_rule(
+      "no name, definition or example is given blank text",
+      are_new_texts_readable(before, after),
+    )
+    proved require kept_texts
+
     tx.guard_rule(
       "an invitation lasts only while its last sender is a chief who isn't disabled",
       are_inviters_true(before, after, tx.members, tx.user_id)

@@ -94,6 +94,23 @@ test "nobody is given a name that reads like someone else's, or like the reader'
   expect broken_rule_from(named, "chief", db => db.names.remove("twin")) is none
 }
 
+test "no name, definition or example is given blank text" {
+  (rule, blank) = ("no name, definition or example is given blank text", " \u{ad}")
+  expect broken_rule("bo", db => db.names.put("bo", blank)) == rule
+  expect broken_rule("ann", db => db.examples.put("new", Example {
+    ..example_by("ann"),
+    text: blank,
+  })) == rule
+
+  expect broken_rule("chief", db => edit_cracks(edit db, it => { it.name = blank })) == rule
+  expect broken_rule("chief", db => reword(edit db, 3, minor: blank)) == rule
+  expect broken_rule("chief", db => start_draft(edit db, draft(minor: blank))) == rule
+
+  var saved_blank = sample_after_drop()
+  start_draft(edit saved_blank, draft(minor: blank))
+  expect broken_rule_from(saved_blank, "chief", db => publish(edit db, draft(minor: blank))) is none
+}
+
 // What a change does to the sender of an invitation that's left open.
 type Slip = nothing | disabled | demoted | forgotten | misattributed
 
