@@ -21,6 +21,7 @@
 15. A grade counts in the tallies once at most, and only for the person who gave it.
 16. Her choice of grade is never saved for words that changed after she made it.
 17. Once a chief is disabled or demoted, nobody joins by an invitation that she's known to have sent last.
+18. No change gives a person's name, a defect's name, a definition or an example text that has only spaces and invisible characters.
 
 ## Who may do what
 - **A visitor** sees only the forms to sign in and to reset a password. Nobody joins without an invitation, since a second account would be a way to see grades early.
@@ -40,6 +41,8 @@
 - A rewrite that's published at once sends all of that defect's examples back for grading, and its illustrations leave the guide until they're agreed again. A rewrite is refused if it reads the same, with only more or less space between its words, or invisible characters. Splitting or joining words counts as a change, since "1 1/2" isn't "11/2".
 - Publishing at once is confirmed, unless the defect has no examples apart from withdrawn ones. The question says how many examples will go back for grading and how many illustrations will leave, as they stood at her press, and that it can't be undone. Cancelling saves nothing and keeps her typing. Starting a draft asks nothing.
 - After a rewrite, all of an example's grades are hidden again from anyone who hasn't graded it under the new wording, until it closes.
+- The invisible characters are those that Unicode says to ignore, such as a soft hyphen, and U+FFF9 to U+FFFC. The blank braille cell, U+2800, is a space. Text that has nothing else gets the same message as a blank field.
+- Text that was saved blank still works. A defect's panel can change while its name is blank, a rewrite may leave a blank definition as it is, and a draft that has one can be adopted. A saved draft that now reads the same as the wording can only be dropped.
 - Going back to an earlier wording is a fresh trial, like any other rewrite. Everyone may grade again, and that wording's old illustrations don't come back.
 - Two defects can't have names that read the same, apart from those spaces and characters or their capitals. Renaming one isn't a new wording.
 - People's names are compared as defects' are. Invited and disabled people count, and withdrawing an invitation frees its name. A refusal says why at the field, and doesn't say who has the name.

@@ -33,8 +33,9 @@ The proofs are about the server. What the page draws and sends is only tested. T
 - A draft doesn't read the same as the current wording, and never changes. While it's on trial, its defect gets no other draft or wording. It ends either as the next wording, or in the history as dropped, where it stays.
 - A grade stays with the wording or draft that it was given under. A draft's grades go with it if it's adopted, and never count again if it's dropped.
 - Nobody is given a name that reads like someone else's, or like "You", though she may respell the one that she has. That a free name is accepted is only tested.
+- No person's name, defect's name, definition or example is given blank text. A new wording or draft may keep a definition that was already saved blank.
 
-Telling what *reads the same* is only tested. It ignores how much space is around words, how an accent was typed, most invisible characters, and in a name, capitals. It misses a few blank characters, the Turkish capitals of "i" and "ı", and look-alikes, such as "Cy" with a Cyrillic "С", "Dl" beside "DI", or "yC" drawn from right to left. So someone can still pass for a colleague, or for "You". People shows a chief each name with its address.
+Telling what's *blank*, or *reads the same*, is only tested. It ignores how much space is around words, how an accent was typed, the invisible characters that NOTES.md lists, and in a name, capitals. It misses the Turkish capitals of "i" and "ı", and look-alikes, such as "Cy" with a Cyrillic "С", "Dl" beside "DI", or "yC" drawn from right to left. So someone can still pass for a colleague, or for "You". People shows a chief each name with its address.
 
 **An open round's grades are hidden from anyone who hasn't graded it** (src/secrecy.stet). She can see how many there are, but not the grades, their reasons or who gave them.
 - Whatever those are, she gets the same reply or refusal to all that she asks or does. That includes asking for a chief's figures and tallies, and giving a grade. Her later calls tell her nothing either, until she may see those grades.
@@ -67,7 +68,7 @@ A test fails for any new route until it has a case in those proofs, or src/secre
 - Each example's status and its visible grades, under a draft too, the list of disputes, the order of the queue and of illustrations, that no illustration or boundary is listed twice, and that a fair correction, withdrawal, rewrite, draft, adoption or archiving is accepted. Generated histories compare these, the chief's figures and the tallies with a plain model.
 - That People puts each tally under the right name, gives none to someone who's only invited, and keeps up without reloading.
 - The names and reasons beside the grades, the history of a wording, accounts, and everything that the page draws, including what a search shows, the printed guide, the warning about a panel, the question before a rewrite is published, and that each screen fits a phone.
-- That a store from before names had to differ still opens, and that its two people named "Cy" can work. So does one from before there were drafts, with each grade under its own wording.
+- That a store from before names had to differ still opens, and that its two people named "Cy" can work. So does one from before there were drafts, with each grade under its own wording, and one that has blank names, a blank definition and a blank example.
 - That she has to choose her grade again if the words change, even while her tab is hidden, offline, signed out or on another screen, and after Back or a reload.
 - That disabling or demoting a chief withdraws just the unaccepted invitations that she sent last, and says how many. Generated histories compare that with a plain model.
 - Several people acting at once, lost replies, restarts and disk failures.

@@ -26,6 +26,9 @@ type Kind = visible | gap | invisible
 fn kind_of(c: Char) -> Kind {
   match c {
     '!'..='~' => :visible  // This only saves time, since a search goes through the whole guide.
+    // Unicode doesn't count these as ignorable or as a space, but a browser draws nothing for them.
+    '\u{fff9}'..='\u{fffc}' => :invisible  // The marks for an annotation or an embedded object.
+    '\u{2800}' => :gap  // The braille cell that has no dots.
     _ if unicode.is_default_ignorable(c) => :invisible
     _ if c.is_space() => :gap
     else => :visible

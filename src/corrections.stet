@@ -2,6 +2,7 @@
 import calls { Edit, Seen }
 import server/backend { User }
 import ./access
+import ./blanks
 import ./grading { Question }
 import ./state { Example, State }
 
@@ -15,6 +16,7 @@ export mutation correct(
 ) -> ExampleText {
   trial = access.trial_to_amend(db, user, id, :correct)
   text = change.over(trial.example.text)
+  blanks.check_example(text)
   db.examples.put(id, Example { ..trial.example, text })
   text
 }

@@ -3,6 +3,7 @@ import calls { Edit }
 import server/backend { Staff, Tx }
 import ../share/grades { Definitions, Panel }
 import ./access
+import ./blanks
 import ./reading
 import ./sample_guide { sample_defects }
 import ./state { Defect, Example, State, Wording }
@@ -54,7 +55,7 @@ export mutation configure(
 ) -> Settings {
   defect = access.defect(db, id)
   settings = change.over(Settings { name: defect.name, panel: defect.panel })
-  if settings.name != defect.name { check_name_is_free(db, id, settings.name) }
+  if settings.name != defect.name { check_name(db, id, settings.name) }
   if settings.panel < defect.panel {
     full = trials.full_at(db, id, settings.panel)
     spec unclosed = db
@@ -81,13 +82,15 @@ fn insert_defect(
   definitions: Definitions,
 ) -> Text {
   id = tx.new_id()
-  check_name_is_free(db, id, settings.name)
+  check_name(db, id, settings.name)
+  blanks.check_definitions(definitions)
   wording = Wording { number: 1, serial: 1, definitions, author_id: tx.user_id, written: tx.now }
   db.defects.insert(id, Defect { name: settings.name, panel: settings.panel, wording })
   id
 }
 
-fn check_name_is_free(db: State, id: Str, name: Str) {
+fn check_name(db: State, id: Str, name: Str) {
+  blanks.check_defect_name(name)
   others = db.defects.all().to_list().filter(((other_id, _)) => other_id != id)
   (_, holder) =
     others.first_where(((_, other)) => reading.is_same_name(other.name, name)) else return

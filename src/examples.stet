@@ -3,6 +3,7 @@ import fields
 import server/backend { Tx, User }
 import ../share/grades { Grade }
 import ./access
+import ./blanks
 import ./grading { Question }
 import ./results { Results, ShownVote }
 import ./state { Example, State }
@@ -116,6 +117,7 @@ export mutation add(
   text: ExampleText,
 ) -> Text {
   _ = access.defect(db, defect_id)
+  blanks.check_example(text)
   id = tx.new_id()
   db.examples.insert(id, Example { defect_id, author_id: user.id, text, written: tx.now })
   id

@@ -1,9 +1,9 @@
 // The guide as inspectors read it.
-import unicode
 import server/backend { User }
 import ../share/grades { Definitions, Grade, Panel }
 import ./access
 import ./account
+import ./reading
 import ./results
 import ./state { Defect, DefectName, Example, State }
 import ./trials { Trial }
@@ -30,7 +30,7 @@ export query entries(user: User, db: State) -> List<Entry> {
   }
 
   all_entries = access.defects(db).map(((id, defect)) => entry_for(db, user, id, defect))
-  all_entries.sorted_by(it => unicode.name_key(it.name))
+  all_entries.sorted_by(it => reading.name_key(it.name))
 }
 
 export query entry(user: User, db: State, id: Text) -> Entry {

@@ -1,11 +1,13 @@
 // People's names. A grade is shown under its grader's, so no two may read the same.
 import calls
 import ../share/reader { reader_name }
+import ./blanks
 import ./reading
 import ./state { State, UserName }
 
 // Saves her name, or refuses it. She may always respell the one that she has.
 pub fn set(edit db: State, id: Str, name: UserName) {
+  blanks.check_user_name(name)
   is_respelling = db.names.get(id) is some(current) and reading.is_same_name(current, name)
   if not is_respelling and refusal(db, name) is some(why) { fail calls.invalid(why, field: "name") }
   db.names.put(id, name)

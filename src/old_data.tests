@@ -1,11 +1,15 @@
 // Opens stores that earlier releases saved.
+import calls { Edit, Seen }
+import test_tabs { css }
 import server/scenarios { kill, start }
+import ./corrections
+import ./defects { Settings }
 import ./drafts
 import ./examples
-import ./firm { Firm, give, start_draft, to_grade }
+import ./firm { Firm, give, rewrite, set_panel, start_draft, to_grade }
 import ./guide
 import ./main { play_on }
-import ./names { signed_in_afresh }
+import ./names { rename, signed_in_afresh }
 import ./retrials
 
 with scenarios
@@ -79,4 +83,43 @@ pub fn play_before_blanks(scene: fn()) {
     [("data/state.0", blanks_header), ("data/state.1", blanks_log), ("data/state.end", blanks_end)],
     scene,
   )
+}
+
+test "someone whose saved name is blank can grade a blank example, and take a proper name"
+    with test_tabs {
+  play_before_blanks(() => {
+    tab = signed_in_afresh("bo").open_tab("/grade")
+    tab.click("Start grading")
+    tab.click("Minor")
+    tab.click("Give my final grade")
+    expect tab.is_visible("1 of 3 grades in")
+    tab.visit("/account")
+    tab.type("The name beside your grades", "Bo")
+    tab.click("Change name")
+    tab.reload()
+    expect tab.value("The name beside your grades") == "Bo"
+  })
+}
+
+test "the other texts that were saved blank, or that now read alike, still work" {
+  play_before_blanks(() => {
+    (chief, ann, di) = (signed_in_afresh("chief"), signed_in_afresh("ann"), signed_in_afresh("di"))
+    example = copy ann.send(Server.examples.list())[0].id
+    _ = ann.send(Server.corrections.correct(example, Edit.of("\u{ad}", "A 2 mm crack.")))
+    give(di, example, :minor)
+    rename(di, "Di")
+
+    entries = chief.send(Server.guide.entries())
+    expect entries.map(entry => entry.name) == ["\u{ad}", "Cracks", "Cracks\u{fffc}"]
+    (nameless, twin) = (copy entries[0].id, copy entries[2].id)
+    for id in [nameless, twin] { set_panel(chief, id, 4) }
+    rewrite(chief, nameless, "A stain.")
+    naming = Edit.of(Settings { name: "\u{ad}", panel: 4 }, Settings { name: "Damp", panel: 4 })
+    _ = chief.send(Server.defects.configure(nameless, naming))
+
+    draft = Seen.of(chief.send(Server.drafts.on_trial(twin)) else panic("it was saved with one"))
+    expect chief.send(Server.drafts.adopt(draft)) fails e
+      and e.message.starts_with("That's the same wording.")
+    chief.send(Server.drafts.drop(draft))
+  })
 }

@@ -3,9 +3,9 @@ import unicode
 import ../share/grades { Definitions }
 import ../share/spacing
 
-pub fn is_same_name(a: Str, b: Str) -> Bool {
-  unicode.name_key(as_read(a)) == unicode.name_key(as_read(b))
-}
+pub fn is_same_name(a: Str, b: Str) -> Bool { name_key(a) == name_key(b) }
+
+pub fn name_key(name: Str) -> Text { unicode.name_key(as_read(name)) }
 
 pub fn is_same_wording(a: Definitions, b: Definitions) -> Bool {
   as_read(a.minor) == as_read(b.minor)

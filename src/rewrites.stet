@@ -3,6 +3,7 @@ import calls { Edit }
 import server/backend { Staff, Tx }
 import ../share/grades { Definitions }
 import ./access
+import ./blanks
 import ./reading
 import ./state { Defect, State, Wording }
 
@@ -34,6 +35,7 @@ pub fn next_wording(
 
   current = defect.wording
   definitions = change.over(current.definitions)
+  blanks.check_definitions(definitions, saved: current.definitions)
   check_differs(definitions, current)
   Wording {
     number: current.number + 1,

@@ -60,9 +60,13 @@ view CorrectionDialog(id: Text, text: corrections.ExampleText, on.close) {
       }
     >
       <h2>"Correct your example"</h2>
-      <label>
-        "Example" <textarea class="example-field" value={edit @draft} required autofocus></textarea>
-      </label>
+      // A draft of one text has no named field, so a refusal finds its place by this name.
+      <fieldset name="text">
+        <label>
+          "Example"
+          <textarea class="example-field" value={edit @draft} required autofocus></textarea>
+        </label>
+      </fieldset>
       <p class="muted">"You can change it until a colleague grades it."</p>
       <footer>
         <button type="button" on.click={on.close()}>"Cancel"</button>
