@@ -1,10 +1,9 @@
 // Refuses text that has only spaces and invisible characters, in the words that its type has for a
 // blank. The types can't do this, since such text was once saved, and has to open and be edited.
+// names.stet does the same for people's names.
 import calls
 import ../share/grades { Definitions, Grade }
 import ./reading
-
-pub fn check_user_name(name: Str) { check(name, "name", "Enter a name of up to 100 characters.") }
 
 pub fn check_defect_name(name: Str) {
   check(name, "name", "Name the defect in up to 80 characters.")
@@ -16,6 +15,10 @@ pub fn check_example(text: Str) {
 
 // A definition that she has left as it was in `saved` isn't refused.
 pub fn check_definitions(typed: Definitions, saved: Definitions? = none) {
+  claim succeeds == every grade: Grade {
+    not reading.is_blank(typed.of_grade(grade)) or saved?.of_grade(grade) == typed.of_grade(grade)
+  }
+
   for grade in Grade.all {
     text = typed.of_grade(grade)
     if saved?.of_grade(grade) == text { continue }

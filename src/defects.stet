@@ -1,7 +1,7 @@
 // What the chief does to the guide.
 import calls { Edit }
 import server/backend { Staff, Tx }
-import ../share/grades { Definitions, Panel }
+import ../share/grades { Definitions, Grade, Panel }
 import ./access
 import ./blanks
 import ./reading
@@ -35,8 +35,13 @@ export mutation load_sample(_chief: Staff, edit db: State, edit tx: Tx) {
 
 fn insert_sample(edit db: State, edit tx: Tx) {
   for sample in sample_defects {
+    invariant has_only_new_examples(old db, db, tx.user_id) and has_only_new_defects(old db, db)
+
     defect_id = insert_defect(edit db, edit tx, Settings { name: sample.name }, sample.definitions)
     for text in sample.examples {
+      invariant has_only_new_examples(old db, db, tx.user_id)
+
+      blanks.check_example(text)
       db.examples.insert(tx.new_id(), Example {
         defect_id,
         author_id: tx.user_id,
@@ -44,6 +49,32 @@ fn insert_sample(edit db: State, edit tx: Tx) {
         written: tx.now,
       })
     }
+  }
+}
+
+// Each example is as it was, or else is hers, new and open.
+spec fn has_only_new_examples(before: State, after: State, user_id: Text) -> Bool {
+  every id: Text {
+    identical(after.examples.row(id), before.examples.row(id))
+      or (before.examples.row(id) is none
+        and after.examples.row(id) is some(example)
+        and example.author_id == user_id
+        and example.closed_under == 0
+        and not reading.is_blank(example.text))
+  }
+}
+
+// Each defect is as it was, or else is new and has no blank text.
+spec fn has_only_new_defects(before: State, after: State) -> Bool {
+  every id: Text {
+    identical(after.defects.row(id), before.defects.row(id))
+      or (before.defects.row(id) is none
+        and after.defects.row(id) is some(defect)
+        and defect.draft is none
+        and not reading.is_blank(defect.name)
+        and every grade: Grade {
+          not reading.is_blank(defect.wording.definitions.of_grade(grade))
+        })
   }
 }
 

@@ -6,6 +6,7 @@
 import server/backend { After, Staff, Tx }
 import server/members
 import server/password_reset
+import server/store
 import ./account
 import ./account { UserName }
 import ./account_mail
@@ -71,15 +72,14 @@ Invitation is backend.Change {
 
 // Removes someone who hasn't accepted, which ends their link and frees their address and name.
 export mutation withdraw(staff: Staff, edit db: State, edit tx: Tx, id: Text) {
-  members.withdraw_invitation(edit tx, id, members.as_staff(staff), database)
-  db.names.remove(id)
-  db.inviters.remove(id)
+  withdraw_one(staff, edit db.names, edit db.inviters, edit tx, id)
 }
 
 // Returns how many invitations that withdrew.
 export mutation set_role(staff: Staff, edit db: State, edit tx: Tx, id: Text, role: Role) -> Int {
   members.set_role(edit tx, id, role.rank(), members.as_staff(staff), database)
-  if role is :chief { 0 } else { withdraw_sent_by(staff, edit db, edit tx, id) }
+  if role is :chief { return 0 }
+  withdraw_sent_by(staff, edit db.names, edit db.inviters, edit tx, id)
 }
 
 // For someone who has left. They're signed out and can't sign in, and their rows stay. Returns how
@@ -97,12 +97,37 @@ export mutation set_disabled(
   }
 
   members.disable(edit tx, id, members.as_staff(staff), database)
-  withdraw_sent_by(staff, edit db, edit tx, id)
+  withdraw_sent_by(staff, edit db.names, edit db.inviters, edit tx, id)
 }
 
-// Otherwise a chief who has been removed could come back by a link that she had sent.
-fn withdraw_sent_by(staff: Staff, edit db: State, edit tx: Tx, chief_id: Str) -> Int {
-  sent = db.inviters.all().to_list().filter(((_, inviter_id)) => inviter_id == chief_id)
-  for (id, _) in sent { withdraw(staff, edit db, edit tx, id) }
+type Names = store.Table<Text, UserName>
+type Inviters = store.Table<Text, Text>
+
+// Otherwise a chief who has been removed could come back by a link that she had sent. This is given
+// no votes, so it withdraws the same invitations whatever their grades are.
+fn withdraw_sent_by(
+  staff: Staff,
+  edit all_names: Names,
+  edit inviters: Inviters,
+  edit tx: Tx,
+  chief_id: Str,
+) -> Int {
+  sent = inviters.all().to_list().filter(((_, inviter_id)) => inviter_id == chief_id)
+  for (id, _) in sent {
+    withdraw_one(staff, edit all_names, edit inviters, edit tx, id)
+  }
+
   sent.size
+}
+
+fn withdraw_one(
+  staff: Staff,
+  edit all_names: Names,
+  edit inviters: Inviters,
+  edit tx: Tx,
+  id: Str,
+) {
+  members.withdraw_invitation(edit tx, id, members.as_staff(staff), database)
+  all_names.remove(id)
+  inviters.remove(id)
 }
