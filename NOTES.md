@@ -1,7 +1,7 @@
 # Notes
 
 ## Open questions
-- Should the tallies on People wait for a grade that's still hidden from the chief? The ticket counts every grade under a current wording as it comes in, but a chief could then read an open example's grades off the tallies, which rule 1 forbids. So they wait: an open example counts only for a chief who has graded it, as in the ticket's case 3, and two chiefs can see different tallies until it closes.
+None.
 
 ## Rules that always hold
 1. Nobody sees the grades on an open example before giving her own, whatever is added later. That includes the chief and the example's author, and any total that would give them away. The same goes for an open round under a draft, even once the draft is adopted or dropped.
@@ -64,7 +64,7 @@
 - People has a tally under the name of everyone who has joined, including chiefs and disabled people. It says how many minor, serious and critical grades she has given, and how often she was the odd one out, higher and lower. With nothing to count it says "No grades to count".
 - She's the odd one out on an example when at least two others have graded it, they all gave the same grade, and hers differs, by one step or two. On an open example a later grade can undo that.
 - The tallies count the grades under each defect's current wording, across the guide, so a draft's count once it's adopted. They change as grades come in, without reloading.
-- They count only the grades that the chief who is looking may see: those of closed examples, and of open ones that she has graded. Any other is left out altogether, so it doesn't show who has graded it either.
+- They count only the grades that the chief who is looking may see: those of closed examples, and of open ones that she has graded. Any other is left out altogether, so it doesn't show who has graded it either. Two chiefs may therefore see different tallies until it closes.
 - To grade tells inspectors that a chief sees a tally of each person's grades.
 
 ### Drafts
