@@ -73,7 +73,7 @@ A test fails for any new route until it has a case in those proofs, or src/secre
 - That disabling or demoting a chief withdraws just the unaccepted invitations that she sent last, and says how many. Generated histories compare that with a plain model.
 - Several people acting at once, lost replies, restarts and disk failures.
 
-That only a chief sets someone else's name, that no two defects have the same one, and that no invitation outlasts its last sender's time as a chief, are checked at each save and tested.
+That only a chief sets someone else's name, that no two defects have the same one, and that no invitation outlasts its recorded sender's time as a chief, are checked at each save and tested.
 
 An invitation that was sent before the app recorded senders has no known sender, so disabling or demoting a chief leaves it as it is. Delete it on People, or send it again to make it yours.
 
