@@ -116,7 +116,7 @@ test "a colleague's grade isn't a change to the words" {
     tab = firm.bo.open_tab("/examples/{id}")
     tab.click("Minor")
     while_away(tab, each(:ended_session, :back_offline), () => give(firm.cy, id, :serious))
-    expect not is_told(tab)
+    expect not tab.screen().contains("changed")
     tab.click(give_button)
     expect tab.is_visible("2 of 3 grades in") and not is_told(tab)
   })

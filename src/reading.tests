@@ -147,9 +147,7 @@ test "a rewrite is refused just when it reads the same as the current wording" (
   })
 }
 
-// Where the guide's search looks.
-type Haystack = name | definition | folded_illustration
-
+// One defect has the phrase in its name, one in a definition and one in a folded illustration.
 test "a search finds just the phrases that read the same, apart from accents" (
   phrase: Phrase,
   written: Typing,
@@ -157,16 +155,12 @@ test "a search finds just the phrases that read the same, apart from accents" (
   grade: Grade,
 ) with test_tabs {
   set_time_limit(5m)
-  haystack = each(Haystack.name, :definition, :folded_illustration)
   play(() => {
     (firm, text) = (new_firm(), "A {written.of(phrase)} gap")
-    match haystack {
-      :name => _ = add_defect(firm.chief, text)
-      :definition => _ =
-        firm.chief.send(Server.defects.add(Settings { name: "Gaps" }, wording_with(grade, text)))
-      :folded_illustration => for example in ["One.", "Two.", text] {
-        _ = firm.try_example(firm.cracks, example, List.filled(3, grade))
-      }
+    _ = add_defect(firm.chief, text)
+    _ = firm.chief.send(Server.defects.add(Settings { name: "Gaps" }, wording_with(grade, text)))
+    for example in ["One.", "Two.", text] {
+      _ = firm.try_example(firm.cracks, example, List.filled(3, grade))
     }
 
     tab = firm.bo.open_tab("/")
@@ -174,10 +168,8 @@ test "a search finds just the phrases that read the same, apart from accents" (
       // A search field holds only one line.
       tab.type("Search the guide", searched.of(other).replace("\r\n", " "))
       is_found = other.words.replace("ç", "c") == phrase.words.replace("ç", "c")
-      expect tab.count(css(".entry")) == Int(is_found)
-      if is_found and haystack is :folded_illustration {
-        expect tab.texts(css(".example-text")).size == 3
-      }
+      counts = (tab.count(css(".entry")), tab.texts(css(".example-text")).size)
+      expect counts == if is_found { (3, 3) } else { (0, 0) }
     }
   })
 }
