@@ -33,7 +33,7 @@ None.
 - An author doesn't grade her own example, so she sees its grades when it closes, and a firm needs at least four people.
 - One inspector may write any number of examples.
 - Once a grade is chosen, Enter gives it, even from the field for a reason.
-- If the example, the wording or the draft changes, the grading form starts over and she has to choose again. A reason that she had typed is quoted in a notice. If the form was on her screen meanwhile, it also says that the words have changed.
+- If the example, the wording or the draft changes, the grading form starts over and she has to choose again. A reason that she had typed is quoted in a notice. The form also says that the words have changed, except that after Back, a reload or a new sign-in it may just be empty.
 - Everyone can see how many grades an open example has. Who wrote it, who graded it and their reasons are shown only with the grades.
 - The guide shows each grade's oldest two illustrations and any that a search matches, and folds the rest away. On paper it has just the oldest two, even during a search, and a grade that has more says how many more are in the app.
 - The guide's search looks in names, definitions and illustrations, and ignores capitals and accents. In both the search and the text, any run of spaces or line breaks counts as one space, and invisible characters as nothing. A gap still counts, so "3mm" doesn't find "3 mm".
