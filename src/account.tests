@@ -1,7 +1,8 @@
 // Scenes get their users from `joined` and `signed_in`, and from people.tests.
-import test_tabs { BrowserTab, open_tab }
+import test_tabs { BrowserTab, css, open_tab }
 import server/scenarios {
-  Checkpoint, Reply, TestClient, anonymous, as_user, becomes_true, checkpoint, last_as_reply,
+  Checkpoint, Reply, TestClient, anonymous, as_user, becomes_true, checkpoint, consistently,
+  last_as_reply,
 }
 import ./main { play }
 import ./people { invited }
@@ -61,6 +62,27 @@ test "nobody joins without the code that was mailed to their address" with scena
     code = if anyone_may_join { mailed_code("ann", since) } else { "" }
     refusal = if anyone_may_join { "That code is wrong" } else { "You need an invitation" }
     expect post_join("bo", code).contains(refusal)
+    expect anonymous().send(Server.account.sign_in("bo@example.com", "a-password")) fails _
+  })
+}
+
+test "a visitor can only sign in, and is told to ask for an invitation" with scenarios, test_tabs {
+  play(() => {
+    tab = open_tab("/")
+    expect tab.is_visible("New here? Ask your chief inspector for an invitation.")
+    expect tab.texts(css("main :is(a, button)")) == ["Sign in", "Forgot your password?"]
+  })
+}
+
+test "a request to join is refused, with or without a code, and nothing is mailed" with scenarios {
+  play(() => {
+    since = checkpoint()
+    for code in [none, some(Text("")), some(Text("k7qm-2x9d-ht4b"))] {
+      reply = post_join("bo", code)
+      expect reply.status() == 403 and reply.contains("You need an invitation to join.")
+    }
+
+    expect consistently(20s, () => since.outgoing_calls("MAIL bo@example.com").is_empty())
     expect anonymous().send(Server.account.sign_in("bo@example.com", "a-password")) fails _
   })
 }

@@ -33,3 +33,16 @@ test "an archived defect leaves everything, and is restored as it was" {
     expect site.texts(css(".sealed")) == ["1 of 3 grades in"]
   })
 }
+
+test "an archived defect keeps its name" {
+  play(() => {
+    firm = new_firm()
+    tab = firm.chief.open_tab("/defects/{firm.cracks}")
+    tab.click("Archive")
+    tab.click("Add a defect")
+    for label in ["Name", "Minor", "Serious", "Critical"] { tab.type(label, "CRACKS") }
+    tab.click("Add to the guide")
+    expect tab.is_focused("Name")
+    expect tab.texts(css(".field-error")) == ["There's already an archived defect with that name."]
+  })
+}

@@ -61,6 +61,26 @@ table Field      | path: Str                 | label: Str                       
   correction     | "/examples/EXAMPLE"       | "Example"                        | "Save"
 }
 
+// Opens its form as the chief, with any other fields filled in.
+fn open_form(field: Field) -> BrowserTab {
+  chief = signed_in("chief")
+  example = add_example(chief, add_defect(chief, "Damp"))
+  tab = chief.open_tab(
+    field.path.replace("DEFECT", add_defect(chief, "Cracks")).replace("EXAMPLE", example)
+  )
+  match field {
+    :invited_name => tab.type("Their email", "eve@example.com")
+    :new_name | :new_definition => for label in ["Name", "Minor", "Serious", "Critical"] {
+      tab.type(label, "Rust")
+    }
+    :changed_name => tab.click("Settings")
+    :correction => tab.click("Correct")
+    else => {}
+  }
+
+  tab
+}
+
 // Returns the messages that the form shows at its fields.
 fn send_in(tab: BrowserTab, field: Field, text: Str) -> List<Text> {
   tab.type(field.label, text)
@@ -73,22 +93,25 @@ test "each form refuses blank characters at the field, in the words that it has 
     with test_tabs {
   field = Field.all[each(0..Field.all.size)]
   play(() => {
-    chief = signed_in("chief")
-    example = add_example(chief, add_defect(chief, "Damp"))
-    tab = chief.open_tab(
-      field.path.replace("DEFECT", add_defect(chief, "Cracks")).replace("EXAMPLE", example)
-    )
-    match field {
-      :invited_name => tab.type("Their email", "eve@example.com")
-      :new_name | :new_definition => for label in ["Name", "Minor", "Serious", "Critical"] {
-        tab.type(label, "Rust")
-      }
-      :changed_name => tab.click("Settings")
-      :correction => tab.click("Correct")
-      else => {}
-    }
-
+    tab = open_form(field)
     for_blank = send_in(tab, field, "\u{ad}\u{a0}\u{fffc}\u{2800}")
     expect for_blank.size == 1 and for_blank == send_in(tab, field, " ")
+  })
+}
+
+test "a text is accepted at its limit in characters, and refused at one more" with test_tabs {
+  (field, limit, refusal) = each(
+    (Field.own_name, 100, "Enter a name of up to 100 characters."),
+    (Field.new_name, 80, "Name the defect in up to 80 characters."),
+    (Field.new_definition, 600, "Describe this grade in up to 600 characters."),
+    (Field.example, 500, "Describe the example in up to 500 characters."),
+  )
+  play(() => {
+    tab = open_form(field)
+    expect send_in(tab, field, "\u{e9}".repeat(limit + 1)) == [refusal]
+    tab.type(field.label, "\u{e9}".repeat(limit))
+    tab.click(field.button)
+    expect tab.count(css(".field-error")) == 0
+    expect tab.received_text().contains("\u{e9}".repeat(limit))
   })
 }

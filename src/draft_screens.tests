@@ -1,9 +1,11 @@
+import calls { Seen }
 import test_tabs { css }
 import server/scenarios { wait }
 import ../share/grades { Grade }
+import ./corrections
 import ./drafts
 import ./examples
-import ./firm { give_in_draft, new_firm, set_panel, start_draft }
+import ./firm { give_in_draft, new_firm, question, set_panel, start_draft }
 import ./main { play }
 
 with scenarios, test_tabs
@@ -191,6 +193,36 @@ test "there's no verdict while every closed example is left out" {
     expect tab.count(css(".draft-card .badge")) == 0 and tab.count(css(".stands-out")) == 0
     expect tab.texts(css(".effect-gained a")) == ["B"]
     expect tab.texts(css(".effect-awaiting a")) == ["A", "C", "D", "E"]
+  })
+}
+
+test "a draft's verdicts are its rewrite's once it's adopted, and a withdrawal changes them" {
+  play(() => {
+    firm = new_firm()
+    a = firm.try_example(firm.cracks, "A", [:minor, :minor, :serious])
+    b = firm.try_example(firm.cracks, "B", [:minor, :minor, :minor])
+    draft = start_draft(firm.chief, firm.cracks)
+    firm.grade_in_draft(a, [:serious, :serious, :serious])
+    firm.grade_in_draft(b, [:minor, :minor, :critical])
+    tab = firm.chief.open_tab("/boundaries")
+    verdicts = tab.texts(css(".draft-card .list li"))
+    expect verdicts == [
+      "Between minor and serious 1 split before, 1 now No change",
+      "Between serious and critical 0 split before, 1 now Less clear",
+    ]
+
+    if each(true, false) {
+      firm.chief.send(Server.drafts.adopt(draft))
+      wait(15s)
+      expect tab.is_visible("Cracks, wording 2") and tab.texts(css(".retrial li")) == verdicts
+    } else {
+      firm.chief.send(Server.corrections.withdraw(Seen.of(question(firm.chief, b))))
+      wait(15s)
+      expect tab.texts(css(".draft-card .list li")) == [
+        "Between minor and serious 1 split before, 0 now Clearer",
+        "Between serious and critical 0 split before, 0 now No change",
+      ]
+    }
   })
 }
 

@@ -137,6 +137,20 @@ test "a form that stays on her screen says that its words have changed, even bef
   })
 }
 
+test "a reason is accepted at 300 characters, and refused at one more" {
+  play(() => {
+    firm = new_firm()
+    tab = firm.bo.open_tab("/examples/{add_example(firm.ann, firm.cracks)}")
+    tab.click("Minor")
+    tab.type("Which words decided it? (optional)", "\u{e9}".repeat(301))
+    tab.click(give_button)
+    expect tab.texts(css(".field-error")) == ["Keep your reason to 300 characters."]
+    tab.type("Which words decided it? (optional)", "\u{e9}".repeat(300))
+    tab.click(give_button)
+    expect tab.texts(css(".votes p")) == ["\u{e9}".repeat(300)]
+  })
+}
+
 type Change = colleague_grades | correction | rewrite | other_draft
 
 // What she does once her tab has caught up. The page puts back what was in its form.

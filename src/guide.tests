@@ -150,6 +150,22 @@ test "a search finds words as they're drawn, however they were spaced" with scen
   })
 }
 
+test "a search doesn't run from one text into the next, and an invisible one is no search"
+    with scenarios, test_tabs {
+  play(() => {
+    tab = new_firm().ann.open_tab("/")
+    for (search, found_count) in [
+      ("hairline crack", 1),
+      ("crack. A crack", 0),
+      ("Cracks A hairline", 0),
+      ("\u{ad}", 1),
+    ] {
+      tab.type("Search the guide", search)
+      expect tab.count(css(".entry")) == found_count
+    }
+  })
+}
+
 test "the printed guide has the oldest two illustrations, and says how many more there are"
     with scenarios, test_tabs {
   play(() => {

@@ -81,6 +81,17 @@ test "an open example isn't counted, even if the chief has seen its grades" {
   })
 }
 
+test "if every closed example was graded alike, she's told to ask for harder ones" {
+  play(() => {
+    firm = new_firm()
+    _ = firm.try_example(firm.cracks, "Agreed.", [:minor, :minor, :minor])
+    tab = firm.chief.open_tab("/boundaries")
+    expect tab.texts(css(".stats > div")) == ["Graded alike 1", "Disputed 0", "Still open 0"]
+    expect tab.texts(css(".empty > *"))
+      == ["No boundary is in dispute", "Ask for examples that are closer to the line."]
+  })
+}
+
 test "a tie is called a tie, and a rewrite clears the old wording's disputes" {
   play(() => {
     firm = new_firm()

@@ -73,6 +73,20 @@ test "publishing asks first, and cancelling saves nothing and keeps her typing" 
   })
 }
 
+test "with no illustration to lose, only the question counts them" with test_tabs {
+  play(() => {
+    firm = new_firm()
+    _ = add_example(firm.ann, firm.cracks)
+    tab = firm.chief.open_tab("/defects/{firm.cracks}/rewrite")
+    tab.type("Minor", "A narrow crack.")
+    expect tab.texts(css(".consequence")) == ["1 example will go back for grading."]
+    tab.click("Publish and try again")
+    expect tab.is_visible(
+      "1 example will go back for grading, and 0 illustrations will leave the guide until agreed again. This can't be undone."
+    )
+  })
+}
+
 type Fate = ungraded | half_graded | agreed | disputed | withdrawn | of_another_defect
 
 fn add_with_fate(firm: Firm, damp: Str, fate: Fate) {
