@@ -6,7 +6,7 @@ import server/private_rows { Reader }
 import ./roles
 import ./secrecy { may_see }
 import ./state { Defect, Example, State, Vote, Wording }
-import ./trials { Trial }
+import ./rounds { Round }
 
 pub fn is_chief(user: User) -> Bool { roles.with_rank(user.role) is :chief }
 
@@ -50,13 +50,13 @@ pub fn draft(found: Defect, serial: Int) -> Wording {
 }
 
 // Every inspector may read every example.
-pub fn trial(db: State, id: Str) -> Trial {
-  trials.find(db, id) else fail calls.not_found(
+pub fn round(db: State, id: Str) -> Round {
+  rounds.find(db, id) else fail calls.not_found(
     "That example isn't here. It may have been withdrawn, or its defect archived."
   )
 }
 
-pub fn under_draft(take found: Trial) -> Trial {
+pub fn under_draft(take found: Round) -> Round {
   if found.defect.draft is none { fail calls.not_found(draft_is_over) }
   if not found.has_joined_draft() {
     fail calls.not_found("This example has to close under the current wording first.")
@@ -67,7 +67,7 @@ pub fn under_draft(take found: Trial) -> Trial {
 
 // Returns why she may not grade this example, or none if she may. Lists ask this too, so the page
 // offers only what the server would allow.
-pub fn grading_refusal(db: State, user: User, found: Trial) -> Str? {
+pub fn grading_refusal(db: State, user: User, found: Round) -> Str? {
   grading_rules(
     is_author: is_author(user, found.example),
     has_graded: found.has_vote_by(db, user.id),
@@ -84,8 +84,8 @@ table grading_rules(is_author: Bool, has_graded: Bool, is_open: Bool) -> Str? {
 }
 
 // `draft_serial` is that of the draft on her screen, or none if she read the guide's wording.
-pub fn trial_to_grade(db: State, user: User, id: Str, draft_serial: Int?) -> Trial {
-  var found = trial(db, id)
+pub fn round_to_grade(db: State, user: User, id: Str, draft_serial: Int?) -> Round {
+  var found = round(db, id)
   if draft_serial is some(serial) {
     _ = draft(found.defect, serial)
     found = under_draft(found)
@@ -98,12 +98,12 @@ pub fn trial_to_grade(db: State, user: User, id: Str, draft_serial: Int?) -> Tri
 pub type Amendment = correct | withdraw
 
 // Returns why she may not do that to this example, or none if she may.
-pub fn amendment_refusal(db: State, user: User, found: Trial, amendment: Amendment) -> Str? {
+pub fn amendment_refusal(db: State, user: User, found: Round, amendment: Amendment) -> Str? {
   amendment_rules(
     amendment,
     by_chief: is_chief(user),
     by_author: is_author(user, found.example),
-    is_graded: db.votes.count_under(found.id) > 0,
+    is_graded: db.votes.count_under(found.example_id) > 0,
   )
 }
 
@@ -120,8 +120,8 @@ table amendment_rules(
   :withdraw | false | true  | true  => "This example has been graded, so only the chief can withdraw it."
 }
 
-pub fn trial_to_amend(db: State, user: User, id: Str, amendment: Amendment) -> Trial {
-  found = trial(db, id)
+pub fn round_to_amend(db: State, user: User, id: Str, amendment: Amendment) -> Round {
+  found = round(db, id)
   if amendment_refusal(db, user, found, amendment) is some(reason) { fail calls.forbidden(reason) }
   found
 }
@@ -136,7 +136,7 @@ pub fn vote_reader(db: State, user: User, example_id: Str, serial: Int) -> Round
   claim (result is not none) == may_see(db, user.id, example_id, serial)
   claim if result is some(reader) { reader.example_id == example_id and reader.serial == serial }
 
-  found = try trials.find(db, example_id)
+  found = try rounds.find(db, example_id)
   deciding = if found.defect.draft?.serial == serial { found.latest() } else { found }
   if deciding.is_open() and not deciding.has_vote_by(db, user.id) { return none }
   if serial != deciding.serial() and not deciding.is_earlier_wording(db, serial) { return none }
@@ -145,7 +145,7 @@ pub fn vote_reader(db: State, user: User, example_id: Str, serial: Int) -> Round
 
 // Returns what `show` makes of each grader's id and vote.
 pub fn RoundReader.votes<T: Owned>(self, db: State, show: fn(Str, Vote) -> T) -> List<T> {
-  trials.rows_under(db, @example_id, @serial).map((((_, _, grader_id), stored)) => {
+  rounds.rows_under(db, @example_id, @serial).map((((_, _, grader_id), stored)) => {
     show(grader_id, stored.read(@reader) else panic("a vote's owner is its example"))
   })
 }

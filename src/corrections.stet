@@ -14,16 +14,16 @@ export mutation correct(
   id: Text,
   change: Edit<ExampleText>,
 ) -> ExampleText {
-  trial = access.trial_to_amend(db, user, id, :correct)
-  text = change.over(trial.example.text)
+  round = access.round_to_amend(db, user, id, :correct)
+  text = change.over(round.example.text)
   blanks.check_example(text)
-  db.examples.put(id, Example { ..trial.example, text })
+  db.examples.put(id, Example { ..round.example, text })
   text
 }
 
 // The row stays, since its grades are final.
 export mutation withdraw(user: User, edit db: State, seen: Seen<Question>) {
-  trial = access.trial_to_amend(db, user, seen.value.example_id, :withdraw)
-  seen.check_unchanged(grading.question_for(trial))
-  db.examples.put(trial.id, Example { ..trial.example, is_withdrawn: true })
+  round = access.round_to_amend(db, user, seen.value.example_id, :withdraw)
+  seen.check_unchanged(grading.question_for(round))
+  db.examples.put(round.example_id, Example { ..round.example, is_withdrawn: true })
 }

@@ -7,7 +7,7 @@ import ./blanks
 import ./reading
 import ./sample_guide { sample_defects }
 import ./state { Defect, Example, State, Wording }
-import ./trials
+import ./rounds
 
 pub type DefectName = state.DefectName
 
@@ -88,17 +88,17 @@ export mutation configure(
   settings = change.over(Settings { name: defect.name, panel: defect.panel })
   if settings.name != defect.name { check_name(db, id, settings.name) }
   if settings.panel < defect.panel {
-    full = trials.full_at(db, id, settings.panel)
+    full = rounds.full_at(db, id, settings.panel)
     spec unclosed = db
-    trials.close_all(edit db.examples, full)
-    prove every trial in full {
-      trials.is_closing(unclosed, id, trial.id, trial.closed_example(), settings.panel)
+    rounds.close_all(edit db.examples, full)
+    prove every round in full {
+      rounds.is_closing(unclosed, id, round.example_id, round.closed_example(), settings.panel)
     }
 
     prove every key: Text {
       identical(db.examples.row(key), unclosed.examples.row(key))
         or (db.examples.row(key) is some(closed)
-          and trials.is_closing(unclosed, id, key, closed, settings.panel))
+          and rounds.is_closing(unclosed, id, key, closed, settings.panel))
     }
   }
 

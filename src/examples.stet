@@ -7,7 +7,7 @@ import ./blanks
 import ./grading { Question }
 import ./results { Results, ShownVote }
 import ./state { Example, State }
-import ./trials { Trial }
+import ./rounds { Round }
 
 pub type ExampleText = state.ExampleText
 
@@ -32,42 +32,42 @@ pub data Summary {
 
 pub Summary is fields.Fields
 
-pub fn summary_of(db: State, user: User, trial: Trial) -> Summary {
+pub fn summary_of(db: State, user: User, round: Round) -> Summary {
   // Not even an open example's status tells her anything before she has graded it.
-  claim if trials.is_as_saved(db, trial)
-      and trial.example.closed_under < trial.defect.wording.serial
-      and db.votes.row((trial.id, trial.defect.wording.serial, user.id)) is none {
+  claim if rounds.is_as_saved(db, round)
+      and round.example.closed_under < round.defect.wording.serial
+      and db.votes.row((round.example_id, round.defect.wording.serial, user.id)) is none {
     result.grades.is_empty() and result.status is :to_grade | :waiting
   }
 
   Summary {
-    id: trial.id,
-    text: trial.example.text,
-    defect_id: trial.example.defect_id,
-    defect: trial.defect.name,
-    status: status_of(db, user, trial),
-    is_mine: access.is_author(user, trial.example),
-    grade_count: trial.vote_count(db),
-    panel: trial.defect.panel,
-    grades: results.visible_grades(db, user, trial),
-    is_draft: trial.is_draft,
+    id: round.example_id,
+    text: round.example.text,
+    defect_id: round.example.defect_id,
+    defect: round.defect.name,
+    status: status_of(db, user, round),
+    is_mine: access.is_author(user, round.example),
+    grade_count: round.vote_count(db),
+    panel: round.defect.panel,
+    grades: results.visible_grades(db, user, round),
+    is_draft: round.is_draft,
   }
 }
 
-fn status_of(db: State, user: User, trial: Trial) -> Status {
-  if access.grading_refusal(db, user, trial) is none { return :to_grade }
-  if trial.is_open() { return :waiting }
-  if results.illustrated_grade(db, user, trial) is none { :disputed } else { :illustration }
+fn status_of(db: State, user: User, round: Round) -> Status {
+  if access.grading_refusal(db, user, round) is none { return :to_grade }
+  if round.is_open() { return :waiting }
+  if results.illustrated_grade(db, user, round) is none { :disputed } else { :illustration }
 }
 
 // Returns every example, newest first.
 export query list(user: User, db: State) -> List<Summary> {
-  trials.all(db).reversed().map(trial => summary_of(db, user, trial))
+  rounds.all(db).reversed().map(round => summary_of(db, user, round))
 }
 
 // Returns a defect's examples, newest first.
 export query of_defect(user: User, db: State, defect_id: Text) -> List<Summary> {
-  trials.of_defect(db, defect_id).reversed().map(trial => summary_of(db, user, trial))
+  rounds.of_defect(db, defect_id).reversed().map(round => summary_of(db, user, round))
 }
 
 // An example as its own screen shows it to one inspector.
@@ -75,36 +75,36 @@ pub data Detail {
   summary: Summary,
   question: Question,
   results: Results?,
-  draft: DraftRound?,
+  draft: DraftDetail?,
   may_correct: Bool,
   may_withdraw: Bool,
 }
 
 export query one(user: User, db: State, id: Text) -> Detail {
-  trial = access.trial(db, id)
+  round = access.round(db, id)
   Detail {
-    summary: summary_of(db, user, trial),
-    question: grading.question_for(trial),
-    results: results.in_full(db, user, trial),
-    draft: if trial.has_joined_draft() { draft_round(db, user, trial.latest()) } else { none },
-    may_correct: access.amendment_refusal(db, user, trial, :correct) is none,
-    may_withdraw: access.amendment_refusal(db, user, trial, :withdraw) is none,
+    summary: summary_of(db, user, round),
+    question: grading.question_for(round),
+    results: results.in_full(db, user, round),
+    draft: if round.has_joined_draft() { draft_detail(db, user, round.latest()) } else { none },
+    may_correct: access.amendment_refusal(db, user, round, :correct) is none,
+    may_withdraw: access.amendment_refusal(db, user, round, :withdraw) is none,
   }
 }
 
 // An example under a draft, with nothing of how it was graded before. `votes` is empty while
 // they're hidden from her.
-pub data DraftRound { summary: Summary, question: Question, votes: List<ShownVote> }
+pub data DraftDetail { summary: Summary, question: Question, votes: List<ShownVote> }
 
-export query under_draft(user: User, db: State, id: Text) -> DraftRound {
-  draft_round(db, user, access.under_draft(access.trial(db, id)))
+export query under_draft(user: User, db: State, id: Text) -> DraftDetail {
+  draft_detail(db, user, access.under_draft(access.round(db, id)))
 }
 
-pub fn draft_round(db: State, user: User, trial: Trial) -> DraftRound {
-  DraftRound {
-    summary: summary_of(db, user, trial),
-    question: grading.question_for(trial),
-    votes: results.shown_votes(db, user, trial.id, trial.serial()) else [],
+pub fn draft_detail(db: State, user: User, round: Round) -> DraftDetail {
+  DraftDetail {
+    summary: summary_of(db, user, round),
+    question: grading.question_for(round),
+    votes: results.shown_votes(db, user, round.example_id, round.serial()) else [],
   }
 }
 

@@ -9,7 +9,7 @@ import ./results
 import ./retrials { Shift }
 import ./roles { Role }
 import ./state { Defect, State }
-import ./trials { Trial }
+import ./rounds { Round }
 
 // What adopting would do to an example's place in the guide.
 pub type Effect =
@@ -86,22 +86,22 @@ pub fn forecast_of(db: State, user: User, defect_id: Str, defect: Defect) -> For
   }
 }
 
-pub fn in_draft(db: State, defect_id: Str) -> List<Trial> {
-  claim identical(result, trials.of_defect(db, defect_id).filter(trial => is_in_draft(trial)))
+pub fn in_draft(db: State, defect_id: Str) -> List<Round> {
+  claim identical(result, rounds.of_defect(db, defect_id).filter(round => is_in_draft(round)))
   claim have_joined(db, result)
 
-  trials.of_defect(db, defect_id).filter(trial => trial.has_joined_draft())
+  rounds.of_defect(db, defect_id).filter(round => round.has_joined_draft())
 }
 
-fn retest_all(db: State, user: User, joined: [Trial]) -> List<Retest> {
+fn retest_all(db: State, user: User, joined: [Round]) -> List<Retest> {
   claim result.size == joined.size
   claim if have_joined(db, joined) {
-    result.count(retest => retest.now is not none) == joined.count(trial => has_closed(trial))
+    result.count(retest => retest.now is not none) == joined.count(round => has_closed(round))
   }
 
   claim if have_joined(db, joined) {
     result.count(retest => retest.is_compared())
-      == joined.count(trial => is_like_for_like(db, trial))
+      == joined.count(round => is_like_for_like(db, round))
   }
 
   claim if have_joined(db, joined) {
@@ -112,41 +112,41 @@ fn retest_all(db: State, user: User, joined: [Trial]) -> List<Retest> {
 
   claim if have_joined(db, joined) {
     every i in 0..joined.size {
-      result[i].example_id == joined[i].id
+      result[i].example_id == joined[i].example_id
         and result[i].text == joined[i].example.text
         and result[i].effect() == true_effect(db, joined[i])
     }
   }
 
-  joined.map(trial => retest_of(db, user, trial))
+  joined.map(round => retest_of(db, user, round))
 }
 
 // One example's grades under the current wording, and under the draft once that round has closed.
 pub type Retest { example_id: Text, text: Text, before: List<Grade>, now: List<Grade>? }
 
-pub fn retest_of(db: State, user: User, trial: Trial) -> Retest {
-  spec has_joined = trials.is_as_saved(db, trial) and is_in_draft(trial)
-  claim result.example_id == trial.id and result.text == trial.example.text
-  claim if has_joined { (result.now is not none) == has_closed(trial) }
-  claim if has_joined { result.is_compared() == is_like_for_like(db, trial) }
-  claim if has_joined { result.effect() == true_effect(db, trial) }
+pub fn retest_of(db: State, user: User, round: Round) -> Retest {
+  spec has_joined = rounds.is_as_saved(db, round) and is_in_draft(round)
+  claim result.example_id == round.example_id and result.text == round.example.text
+  claim if has_joined { (result.now is not none) == has_closed(round) }
+  claim if has_joined { result.is_compared() == is_like_for_like(db, round) }
+  claim if has_joined { result.effect() == true_effect(db, round) }
   claim if has_joined {
     every boundary: Boundary {
-      boundary.splits(result.before) == results.is_split_now(db, trial, boundary)
+      boundary.splits(result.before) == results.is_split_now(db, round, boundary)
     }
   }
 
   claim if has_joined and result.now is some(now) {
     every boundary: Boundary {
-      boundary.splits(now) == is_split_by_draft(db, trial, boundary)
+      boundary.splits(now) == is_split_by_draft(db, round, boundary)
     }
   }
 
-  drafted = trial.latest()
+  drafted = round.latest()
   Retest {
-    example_id: trial.id,
-    text: trial.example.text,
-    before: results.visible_grades(db, user, trial),
+    example_id: round.example_id,
+    text: round.example.text,
+    before: results.visible_grades(db, user, round),
     now: if drafted.is_open() { none } else { results.visible_grades(db, user, drafted) },
   }
 }
@@ -180,11 +180,11 @@ fn Retest.effect(self) -> Effect? {
 // ## What the figures mean, in terms of the saved rows
 
 spec fn is_true_forecast(db: State, forecast: Forecast) -> Bool {
-  joined = trials.of_defect(db, forecast.draft.defect_id).filter(trial => is_in_draft(trial))
-  forecast.closed_count == joined.count(trial => has_closed(trial))
+  joined = rounds.of_defect(db, forecast.draft.defect_id).filter(round => is_in_draft(round))
+  forecast.closed_count == joined.count(round => has_closed(round))
     and forecast.open_count == joined.size - forecast.closed_count
     and forecast.left_out_count
-      == forecast.closed_count - joined.count(trial => is_like_for_like(db, trial))
+      == forecast.closed_count - joined.count(round => is_like_for_like(db, round))
     and forecast.shifts.size == 2
     and is_true_shift(db, joined, :minor_serious, forecast.shifts[0])
     and is_true_shift(db, joined, :serious_critical, forecast.shifts[1])
@@ -192,7 +192,7 @@ spec fn is_true_forecast(db: State, forecast: Forecast) -> Bool {
 }
 
 // Both counts are of the same examples.
-spec fn is_true_shift(db: State, joined: [Trial], boundary: Boundary, shift: Shift) -> Bool {
+spec fn is_true_shift(db: State, joined: [Round], boundary: Boundary, shift: Shift) -> Bool {
   shift.boundary == boundary
     and shift.before
       == joined.count(it => is_like_for_like(db, it) and results.is_split_now(db, it, boundary))
@@ -200,29 +200,29 @@ spec fn is_true_shift(db: State, joined: [Trial], boundary: Boundary, shift: Shi
       == joined.count(it => is_like_for_like(db, it) and is_split_by_draft(db, it, boundary))
 }
 
-spec fn are_true_effects(db: State, joined: [Trial], affected: [Affected]) -> Bool {
+spec fn are_true_effects(db: State, joined: [Round], affected: [Affected]) -> Bool {
   (every shown in affected {
-    any trial in joined { describes(db, shown, trial) }
+    any round in joined { describes(db, shown, round) }
   })
-    and every trial in joined {
-      true_effect(db, trial) is none or any shown in affected { describes(db, shown, trial) }
+    and every round in joined {
+      true_effect(db, round) is none or any shown in affected { describes(db, shown, round) }
     }
 }
 
-spec fn describes(db: State, shown: Affected, trial: Trial) -> Bool {
-  shown.example_id == trial.id
-    and shown.text == trial.example.text
-    and true_effect(db, trial) == some(shown.effect)
+spec fn describes(db: State, shown: Affected, round: Round) -> Bool {
+  shown.example_id == round.example_id
+    and shown.text == round.example.text
+    and true_effect(db, round) == some(shown.effect)
 }
 
-spec fn true_effect(db: State, trial: Trial) -> Effect? {
-  in_guide = agreed_under(db, trial.id, trial.defect.wording.serial)
-  if has_closed(trial) and agreed_under(db, trial.id, draft_serial(trial)) is some(to) {
+spec fn true_effect(db: State, round: Round) -> Effect? {
+  in_guide = agreed_under(db, round.example_id, round.defect.wording.serial)
+  if has_closed(round) and agreed_under(db, round.example_id, draft_serial(round)) is some(to) {
     from = in_guide else return :gained(to)
     return if from == to { :kept(to) } else { :moved(from, to) }
   }
 
-  if has_closed(trial) { :lost(try in_guide) } else { :awaiting(try in_guide) }
+  if has_closed(round) { :lost(try in_guide) } else { :awaiting(try in_guide) }
 }
 
 spec fn agreed_under(db: State, example_id: Text, serial: Int) -> Grade? {
@@ -232,25 +232,25 @@ spec fn agreed_under(db: State, example_id: Text, serial: Int) -> Grade? {
   if results.are_all_for(db, example_id, serial, :critical) { :critical } else { none }
 }
 
-spec fn have_joined(db: State, joined: [Trial]) -> Bool {
-  every trial in joined { trials.is_as_saved(db, trial) and is_in_draft(trial) }
+spec fn have_joined(db: State, joined: [Round]) -> Bool {
+  every round in joined { rounds.is_as_saved(db, round) and is_in_draft(round) }
 }
 
-spec fn is_in_draft(trial: Trial) -> Bool {
-  trial.defect.draft is not none and trials.is_closed(trial)
+spec fn is_in_draft(round: Round) -> Bool {
+  round.defect.draft is not none and rounds.is_closed(round)
 }
 
 // This is only asked of an example that's in a draft.
-spec fn draft_serial(trial: Trial) -> Int { trial.defect.draft?.serial else 0 }
+spec fn draft_serial(round: Round) -> Int { round.defect.draft?.serial else 0 }
 
-spec fn has_closed(trial: Trial) -> Bool { trial.example.closed_under >= draft_serial(trial) }
+spec fn has_closed(round: Round) -> Bool { round.example.closed_under >= draft_serial(round) }
 
-spec fn is_like_for_like(db: State, trial: Trial) -> Bool {
-  has_closed(trial)
-    and db.votes.count_in(:under((trial.id, draft_serial(trial))))
-      == db.votes.count_in(:under((trial.id, trial.defect.wording.serial)))
+spec fn is_like_for_like(db: State, round: Round) -> Bool {
+  has_closed(round)
+    and db.votes.count_in(:under((round.example_id, draft_serial(round))))
+      == db.votes.count_in(:under((round.example_id, round.defect.wording.serial)))
 }
 
-spec fn is_split_by_draft(db: State, trial: Trial, boundary: Boundary) -> Bool {
-  results.is_split(db, trial.id, draft_serial(trial), boundary)
+spec fn is_split_by_draft(db: State, round: Round, boundary: Boundary) -> Bool {
+  results.is_split(db, round.example_id, draft_serial(round), boundary)
 }

@@ -6,7 +6,7 @@ import ../share/grades { Definitions, Grade }
 import ./access
 import ./guide
 import ./state { State, Vote, Wording }
-import ./trials { Trial }
+import ./rounds { Round }
 
 pub type Reason = state.Reason
 
@@ -21,13 +21,13 @@ pub data Question {
   draft_serial: Int? = none,
 }
 
-pub fn question_for(trial: Trial) -> Question {
+pub fn question_for(round: Round) -> Question {
   Question {
-    example_id: trial.id,
-    text: trial.example.text,
-    wording_number: trial.defect.wording.number,
-    definitions: trial.wording().definitions,
-    draft_serial: if trial.is_draft { trial.serial() } else { none },
+    example_id: round.example_id,
+    text: round.example.text,
+    wording_number: round.defect.wording.number,
+    definitions: round.wording().definitions,
+    draft_serial: if round.is_draft { round.serial() } else { none },
   }
 }
 
@@ -50,15 +50,15 @@ export mutation give(
   claim db.votes.differs_only_at((old db).votes, key)
   claim if asked.draft_serial is not none { guide.has_same_sources(old db, db) }
 
-  trial = access.trial_to_grade(db, user, seen.value.example_id, seen.value.draft_serial)
+  round = access.round_to_grade(db, user, seen.value.example_id, seen.value.draft_serial)
   seen.check_unchanged(
-    question_for(trial),
+    question_for(round),
     message: "The example or its wording has changed. Read it again before you grade it.",
   )
 
-  vote = Private(trial.id, Vote { grade, reason })
-  db.votes.insert((trial.id, trial.serial(), user.id), vote)
-  trial.close_if_full(edit db)
+  vote = Private(round.example_id, Vote { grade, reason })
+  db.votes.insert((round.example_id, round.serial(), user.id), vote)
+  round.close_if_full(edit db)
 }
 
 // It's an open round of a colleague's example that she hasn't graded, and its words and the wording

@@ -6,7 +6,7 @@ import ./account
 import ./reading
 import ./results
 import ./state { Defect, DefectName, Example, State }
-import ./trials { Trial }
+import ./rounds { Round }
 
 pub data Illustration { key example_id: Text, text: Text, grade: Grade, grade_count: Int }
 
@@ -71,7 +71,7 @@ spec fn is_true_illustration(db: State, defect_id: Text, shown: Illustration) ->
 }
 
 spec fn illustrates(db: State, defect_id: Text, example_id: Text, grade: Grade) -> Bool {
-  trials.is_current_example(db, defect_id, example_id)
+  rounds.is_current_example(db, defect_id, example_id)
     and results.has_closed_in_agreement(db, example_id, grade)
 }
 
@@ -121,25 +121,28 @@ pub fn illustrations_of(db: State, user: User, defect_id: Str) -> List<Illustrat
   claim has_every_illustration(db, defect_id, result)
 
   // secrecy.stet's proof can follow this in two steps, but not as one `filter_map`.
-  candidates = trials.of_defect(db, defect_id).map(trial => as_illustration(db, user, trial))
+  candidates = rounds.of_defect(db, defect_id).map(round => as_illustration(db, user, round))
   candidates.filter_map(candidate => candidate)
 }
 
-pub fn as_illustration(db: State, user: User, trial: Trial) -> Illustration? {
-  claim if trials.is_as_saved(db, trial) {
+pub fn as_illustration(db: State, user: User, round: Round) -> Illustration? {
+  claim if rounds.is_as_saved(db, round) {
     if result is some(shown) {
-      shown.example_id == trial.id and is_true_illustration(db, trial.example.defect_id, shown)
+      shown.example_id == round.example_id
+        and is_true_illustration(db, round.example.defect_id, shown)
     } else {
-      every grade: Grade { not results.has_closed_in_agreement(db, trial.id, grade) }
+      every grade: Grade {
+        not results.has_closed_in_agreement(db, round.example_id, grade)
+      }
     }
   }
 
-  grade = try results.illustrated_grade(db, user, trial)
+  grade = try results.illustrated_grade(db, user, round)
   Illustration {
-    example_id: trial.id,
-    text: trial.example.text,
+    example_id: round.example_id,
+    text: round.example.text,
     grade,
-    grade_count: trial.vote_count(db),
+    grade_count: round.vote_count(db),
   }
 }
 

@@ -3,28 +3,28 @@ import server/backend { User }
 import ./access
 import ./examples { Summary }
 import ./state { State }
-import ./trials { Trial }
+import ./rounds { Round }
 
 // Those that are nearest to closing come first, and then the oldest.
-pub fn waiting_for(db: State, user: User) -> List<Trial> {
-  gradable = trials.all_latest(db).filter(trial => access.grading_refusal(db, user, trial) is none)
+pub fn waiting_for(db: State, user: User) -> List<Round> {
+  gradable = rounds.all_latest(db).filter(round => access.grading_refusal(db, user, round) is none)
 
   // The votes are counted before the sort, which lets secrecy.stet's proof follow it.
-  shortfalls = gradable.map(trial => trial.defect.panel - trial.vote_count(db))
+  shortfalls = gradable.map(round => round.defect.panel - round.vote_count(db))
   by_shortfall(gradable, shortfalls)
 }
 
-// This moves each trial, since a copy of one has its defect's whole wording.
-fn by_shortfall(take gradable: List<Trial>, shortfalls: [Int]) -> List<Trial> {
-  var pairs = List<(Int, Trial)>(), ordered = List<Trial>()
-  for i, trial in take gradable { pairs.push((shortfalls[i], trial)) }
+// This moves each round, since a copy of one has its defect's whole wording.
+fn by_shortfall(take gradable: List<Round>, shortfalls: [Int]) -> List<Round> {
+  var pairs = List<(Int, Round)>(), ordered = List<Round>()
+  for i, round in take gradable { pairs.push((shortfalls[i], round)) }
   pairs.sort_by(((shortfall, _)) => shortfall)
-  for (_, trial) in take pairs { ordered.push(trial) }
+  for (_, round) in take pairs { ordered.push(round) }
   ordered
 }
 
 export query list(user: User, db: State) -> List<Summary> {
-  waiting_for(db, user).map(trial => examples.summary_of(db, user, trial))
+  waiting_for(db, user).map(round => examples.summary_of(db, user, round))
 }
 
 pub data Backlog { count: Int, next_id: Text?, is_next_draft: Bool }
@@ -33,7 +33,7 @@ export query backlog(user: User, db: State) -> Backlog {
   waiting = waiting_for(db, user)
   Backlog {
     count: waiting.size,
-    next_id: waiting.first()?.id,
+    next_id: waiting.first()?.example_id,
     is_next_draft: waiting.first()?.is_draft == true,
   }
 }

@@ -7,7 +7,7 @@ import ./access
 import ./results { ShownVote, is_agreed, is_split_now }
 import ./roles { Role }
 import ./state { Defect, State }
-import ./trials { Trial, is_closed }
+import ./rounds { Round, is_closed }
 
 // One boundary of one defect. It splits `split_count` of the defect's `closed_count` examples.
 pub data Finding {
@@ -82,14 +82,14 @@ pub fn tally_of(db: State, user: User, defect_id: Str, defect: Defect) -> Overvi
 
   claim has_findings_of(db, defect_id, result.findings)
 
-  all_trials = trials.of_defect(db, defect_id)
-  closed = all_trials.filter(trial => not trial.is_open())
-  prove identical(closed, closed_trials(db, defect_id))
-  prove every trial in closed { trials.is_as_saved(db, trial) and is_closed(trial) }
+  all_rounds = rounds.of_defect(db, defect_id)
+  closed = all_rounds.filter(round => not round.is_open())
+  prove identical(closed, closed_rounds(db, defect_id))
+  prove every round in closed { rounds.is_as_saved(db, round) and is_closed(round) }
   outcomes = outcomes_of(db, user, closed)
   agreed_count = outcomes.count(given => agreed_grade(given) is not none)
   Overview {
-    open_count: all_trials.size - closed.size,
+    open_count: all_rounds.size - closed.size,
     agreed_count,
     disputed_count: closed.size - agreed_count,
     findings: findings_for(defect_id, defect, outcomes),
@@ -97,22 +97,22 @@ pub fn tally_of(db: State, user: User, defect_id: Str, defect: Defect) -> Overvi
 }
 
 // Returns the grades of each closed example.
-fn outcomes_of(db: State, user: User, closed: [Trial]) -> List<List<Grade>> {
-  spec are_closed = every trial in closed { trials.is_as_saved(db, trial) and is_closed(trial) }
+fn outcomes_of(db: State, user: User, closed: [Round]) -> List<List<Grade>> {
+  spec are_closed = every round in closed { rounds.is_as_saved(db, round) and is_closed(round) }
   claim result.size == closed.size
   claim if are_closed {
     result.count(given => agreed_grade(given) is not none)
-      == closed.count(trial => is_agreed(db, trial))
+      == closed.count(round => is_agreed(db, round))
   }
 
   claim if are_closed {
     every boundary: Boundary {
       result.count(given => boundary.splits(given))
-        == closed.count(trial => is_split_now(db, trial, boundary))
+        == closed.count(round => is_split_now(db, round, boundary))
     }
   }
 
-  closed.map(trial => results.visible_grades(db, user, trial))
+  closed.map(round => results.visible_grades(db, user, round))
 }
 
 fn findings_for(defect_id: Str, defect: Defect, outcomes: [List<Grade>]) -> List<Finding> {
@@ -142,35 +142,35 @@ pub data Dispute { key example_id: Text, text: Text, votes: List<ShownVote> }
 
 export query disputes(user: User, db: State, defect_id: Text) -> List<Dispute> {
   access.check_may_see_report(user)
-  trials.of_defect(db, defect_id).filter_map(trial => as_dispute(db, user, trial))
+  rounds.of_defect(db, defect_id).filter_map(round => as_dispute(db, user, round))
 }
 
-pub fn as_dispute(db: State, user: User, trial: Trial) -> Dispute? {
-  if trial.is_open() or results.illustrated_grade(db, user, trial) is not none { return none }
-  votes = try results.shown_votes(db, user, trial.id, trial.serial())
-  Dispute { example_id: trial.id, text: trial.example.text, votes }
+pub fn as_dispute(db: State, user: User, round: Round) -> Dispute? {
+  if round.is_open() or results.illustrated_grade(db, user, round) is not none { return none }
+  votes = try results.shown_votes(db, user, round.example_id, round.serial())
+  Dispute { example_id: round.example_id, text: round.example.text, votes }
 }
 
 // ## What the figures mean, in terms of the saved rows
 
 spec fn open_total(db: State, defect_id: Text) -> Int {
-  trials.of_defect(db, defect_id).count(trial => not is_closed(trial))
+  rounds.of_defect(db, defect_id).count(round => not is_closed(round))
 }
 
-spec fn closed_trials(db: State, defect_id: Text) -> [Trial] {
-  trials.of_defect(db, defect_id).filter(trial => is_closed(trial))
+spec fn closed_rounds(db: State, defect_id: Text) -> [Round] {
+  rounds.of_defect(db, defect_id).filter(round => is_closed(round))
 }
 
 spec fn agreed_total(db: State, defect_id: Text) -> Int {
-  closed_trials(db, defect_id).count(trial => is_agreed(db, trial))
+  closed_rounds(db, defect_id).count(round => is_agreed(db, round))
 }
 
 spec fn disputed_total(db: State, defect_id: Text) -> Int {
-  closed_trials(db, defect_id).size - agreed_total(db, defect_id)
+  closed_rounds(db, defect_id).size - agreed_total(db, defect_id)
 }
 
 spec fn split_total(db: State, defect_id: Text, boundary: Boundary) -> Int {
-  closed_trials(db, defect_id).count(trial => is_split_now(db, trial, boundary))
+  closed_rounds(db, defect_id).count(round => is_split_now(db, round, boundary))
 }
 
 spec fn is_true_finding(db: State, finding: Finding) -> Bool {
@@ -179,7 +179,7 @@ spec fn is_true_finding(db: State, finding: Finding) -> Bool {
     and finding.definitions == defect.wording.definitions
     and finding.split_count == split_total(db, finding.defect_id, finding.boundary)
     and finding.split_count > 0
-    and finding.closed_count == closed_trials(db, finding.defect_id).size
+    and finding.closed_count == closed_rounds(db, finding.defect_id).size
 }
 
 spec fn has_findings_of(db: State, defect_id: Text, findings: [Finding]) -> Bool {

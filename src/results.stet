@@ -7,7 +7,7 @@ import ../share/grades { Grade, agreed_grade }
 import ./access { RoundReader }
 import ./account
 import ./state { State }
-import ./trials { Trial }
+import ./rounds { Round }
 
 // Returns the grades that an example was given under one wording.
 pub fn grades_under(db: State, reader: RoundReader) -> List<Grade> {
@@ -57,39 +57,39 @@ pub spec fn is_split(db: State, example_id: Text, serial: Int, boundary: Boundar
   }
 }
 
-pub spec fn is_split_now(db: State, trial: Trial, boundary: Boundary) -> Bool {
-  is_split(db, trial.id, trial.defect.wording.serial, boundary)
+pub spec fn is_split_now(db: State, round: Round, boundary: Boundary) -> Bool {
+  is_split(db, round.example_id, round.defect.wording.serial, boundary)
 }
 
-pub spec fn is_agreed(db: State, trial: Trial) -> Bool {
-  any grade: Grade { has_closed_in_agreement(db, trial.id, grade) }
+pub spec fn is_agreed(db: State, round: Round) -> Bool {
+  any grade: Grade { has_closed_in_agreement(db, round.example_id, grade) }
 }
 
-// Returns the trial's grades, or an empty list while they're hidden.
-pub fn visible_grades(db: State, user: User, trial: Trial) -> List<Grade> {
-  claim if trials.is_as_saved(db, trial) and trials.is_closed(trial) {
-    (agreed_grade(result) is not none) == is_agreed(db, trial)
+// Returns the round's grades, or an empty list while they're hidden.
+pub fn visible_grades(db: State, user: User, round: Round) -> List<Grade> {
+  claim if rounds.is_as_saved(db, round) and rounds.is_closed(round) {
+    (agreed_grade(result) is not none) == is_agreed(db, round)
   }
 
-  claim if trials.is_as_saved(db, trial) and trials.is_closed(trial) {
-    every boundary: Boundary { boundary.splits(result) == is_split_now(db, trial, boundary) }
+  claim if rounds.is_as_saved(db, round) and rounds.is_closed(round) {
+    every boundary: Boundary { boundary.splits(result) == is_split_now(db, round, boundary) }
   }
 
-  reader = access.vote_reader(db, user, trial.id, trial.serial()) else return []
+  reader = access.vote_reader(db, user, round.example_id, round.serial()) else return []
   grades_under(db, reader)
 }
 
 // Returns the grade that this example illustrates in the guide, if it's an illustration. That's
 // worked out each time, so there's no saved answer that a rewrite could leave behind.
-pub fn illustrated_grade(db: State, user: User, trial: Trial) -> Grade? {
-  claim if trials.is_as_saved(db, trial) {
+pub fn illustrated_grade(db: State, user: User, round: Round) -> Grade? {
+  claim if rounds.is_as_saved(db, round) {
     every grade: Grade {
-      (result == some(grade)) == has_closed_in_agreement(db, trial.id, grade)
+      (result == some(grade)) == has_closed_in_agreement(db, round.example_id, grade)
     }
   }
 
-  if trial.is_open() { return none }
-  agreed_grade(visible_grades(db, user, trial))
+  if round.is_open() { return none }
+  agreed_grade(visible_grades(db, user, round))
 }
 
 // The brief's rule, in terms of the saved rows. The example has closed under the current wording,
@@ -104,24 +104,25 @@ pub spec fn has_closed_in_agreement(db: State, example_id: Text, grade: Grade) -
 
 pub data ShownVote { key grader_id: Text, grader: Text, is_mine: Bool, grade: Grade, reason: Text }
 
-// The votes under one wording.
-pub data Round { key wording_number: Int, votes: List<ShownVote> }
+// The votes of an example's round under one wording.
+pub data RoundVotes { key wording_number: Int, votes: List<ShownVote> }
 
 // Knowing who wrote an example could sway its graders, so that's hidden along with the grades.
 // `rounds` has the newest wording first.
-pub data Results { author: Text, rounds: List<Round> }
+pub data Results { author: Text, rounds: List<RoundVotes> }
 
-pub fn in_full(db: State, user: User, trial: Trial) -> Results? {
-  _ = try access.vote_reader(db, user, trial.id, trial.serial())
-  rounds = access.wordings(db, trial.example.defect_id, trial.defect).map(wording => Round {
-    wording_number: wording.number,
-    votes: shown_votes(db, user, trial.id, wording.serial)
-      else panic("she may see every wording's"),
-  })
+pub fn in_full(db: State, user: User, round: Round) -> Results? {
+  _ = try access.vote_reader(db, user, round.example_id, round.serial())
+  by_wording = access.wordings(db, round.example.defect_id, round.defect)
+    .map(wording => RoundVotes {
+      wording_number: wording.number,
+      votes: shown_votes(db, user, round.example_id, wording.serial)
+        else panic("she may see every wording's"),
+    })
 
   Results {
-    author: account.name_of(db, trial.example.author_id),
-    rounds: rounds.filter(round => not round.votes.is_empty()),
+    author: account.name_of(db, round.example.author_id),
+    rounds: by_wording.filter(it => not it.votes.is_empty()),
   }
 }
 

@@ -7,7 +7,7 @@ import ./access
 import ./results { is_split_now }
 import ./roles { Role }
 import ./state { Defect, State }
-import ./trials { Trial }
+import ./rounds { Round }
 
 // How many of the compared examples a boundary split before, and how many it splits now.
 pub data Shift { key boundary: Boundary, before: Int, now: Int }
@@ -63,15 +63,15 @@ pub fn retrial_of(db: State, user: User, defect_id: Str, defect: Defect) -> Retr
     is_true_retrial(db, result)
   }
 
-  all_trials = trials.of_defect(db, defect_id)
-  comparisons = compare_all(db, user, all_trials)
+  all_rounds = rounds.of_defect(db, defect_id)
+  comparisons = compare_all(db, user, all_rounds)
   Retrial {
     defect_id,
     defect: defect.name,
     wording_number: defect.wording.number,
     compared_count: comparisons.size,
-    left_out_count: all_trials.count(trial => has_other_count(db, trial)),
-    open_count: all_trials.count(trial => trial.is_open()),
+    left_out_count: all_rounds.count(round => has_other_count(db, round)),
+    open_count: all_rounds.count(round => round.is_open()),
     shifts: Boundary.all.map(boundary => Shift {
       boundary,
       before: comparisons.count(comparison => boundary.splits(comparison.before)),
@@ -80,69 +80,73 @@ pub fn retrial_of(db: State, user: User, defect_id: Str, defect: Defect) -> Retr
   }
 }
 
-fn compare_all(db: State, user: User, all_trials: [Trial]) -> List<Comparison> {
-  spec are_saved = every trial in all_trials { trials.is_as_saved(db, trial) }
+fn compare_all(db: State, user: User, all_rounds: [Round]) -> List<Comparison> {
+  spec are_saved = every round in all_rounds { rounds.is_as_saved(db, round) }
   claim if are_saved {
-    result.size == all_trials.count(trial => is_compared(db, trial))
+    result.size == all_rounds.count(round => is_compared(db, round))
   }
 
   claim if are_saved {
     every boundary: Boundary {
       result.count(comparison => boundary.splits(comparison.before))
-        == all_trials.count(trial => is_compared(db, trial) and was_split(db, trial, boundary))
+        == all_rounds.count(round => is_compared(db, round) and was_split(db, round, boundary))
     }
   }
 
   claim if are_saved {
     every boundary: Boundary {
       result.count(comparison => boundary.splits(comparison.now))
-        == all_trials.count(trial => is_compared(db, trial) and is_split_now(db, trial, boundary))
+        == all_rounds.count(round => is_compared(db, round) and is_split_now(db, round, boundary))
     }
   }
 
-  all_trials.filter_map(trial => compare(db, user, trial))
+  all_rounds.filter_map(round => compare(db, user, round))
 }
 
-pub fn compare(db: State, user: User, trial: Trial) -> Comparison? {
-  claim if trials.is_as_saved(db, trial) { (result is not none) == is_compared(db, trial) }
-  claim if trials.is_as_saved(db, trial) and result is some(comparison) {
+pub fn compare(db: State, user: User, round: Round) -> Comparison? {
+  claim if rounds.is_as_saved(db, round) { (result is not none) == is_compared(db, round) }
+  claim if rounds.is_as_saved(db, round) and result is some(comparison) {
     every boundary: Boundary {
-      boundary.splits(comparison.before) == was_split(db, trial, boundary)
+      boundary.splits(comparison.before) == was_split(db, round, boundary)
     }
   }
 
-  claim if trials.is_as_saved(db, trial) and result is some(comparison) {
+  claim if rounds.is_as_saved(db, round) and result is some(comparison) {
     every boundary: Boundary {
-      boundary.splits(comparison.now) == is_split_now(db, trial, boundary)
+      boundary.splits(comparison.now) == is_split_now(db, round, boundary)
     }
   }
 
-  if trial.is_open() or has_other_count(db, trial) { return none }
-  earlier = try last_tried_serial(db, trial)
+  if round.is_open() or has_other_count(db, round) { return none }
+  earlier = try last_tried_serial(db, round)
   Comparison {
-    before: results.grades_under(db, try access.vote_reader(db, user, trial.id, earlier)),
-    now: results.grades_under(db, try access.vote_reader(db, user, trial.id, trial.serial())),
+    before: results.grades_under(db, try access.vote_reader(db, user, round.example_id, earlier)),
+    now: results.grades_under(
+      db,
+      try access.vote_reader(db, user, round.example_id, round.serial()),
+    ),
   }
 }
 
 // Returns whether it has closed with more or fewer grades than it had when it was last tried.
-pub fn has_other_count(db: State, trial: Trial) -> Bool {
-  claim if not trial.is_draft { result == is_left_out(db, trial) }
+pub fn has_other_count(db: State, round: Round) -> Bool {
+  claim if not round.is_draft { result == is_left_out(db, round) }
 
-  if trial.is_open() { return false }
-  earlier = last_tried_serial(db, trial) else return false
-  db.votes.count_under((trial.id, earlier)) != trial.vote_count(db)
+  if round.is_open() { return false }
+  earlier = last_tried_serial(db, round) else return false
+  db.votes.count_under((round.example_id, earlier)) != round.vote_count(db)
 }
 
 // This skips dropped drafts, and a wording that was replaced before it had three grades, as one
 // with a typo might be.
-pub fn last_tried_serial(db: State, trial: Trial) -> Int? {
-  spec current = trial.defect.wording.serial
-  claim if result is some(serial) { 1 <= serial < current and has_three_votes(db, trial, serial) }
-  claim every later in (result else 0) + 1..current { not has_three_votes(db, trial, later) }
+pub fn last_tried_serial(db: State, round: Round) -> Int? {
+  spec current = round.defect.wording.serial
+  claim if result is some(serial) { 1 <= serial < current and has_three_votes(db, round, serial) }
+  claim every later in (result else 0) + 1..current { not has_three_votes(db, round, later) }
 
-  for serial in reverse 1..trial.serial() {
-    if db.votes.count_under((trial.id, serial)) >= 3 and trial.is_earlier_wording(db, serial) {
+  for serial in reverse 1..round.serial() {
+    if db.votes.count_under((round.example_id, serial)) >= 3
+        and round.is_earlier_wording(db, serial) {
       return serial
     }
   }
@@ -153,61 +157,62 @@ pub fn last_tried_serial(db: State, trial: Trial) -> Int? {
 // ## What the figures mean, in terms of the saved rows
 
 spec fn is_true_retrial(db: State, retrial: Retrial) -> Bool {
-  all_trials = trials.of_defect(db, retrial.defect_id)
+  all_rounds = rounds.of_defect(db, retrial.defect_id)
   db.defects.row(retrial.defect_id) is some(defect)
     and not defect.is_archived
     and defect.wording.number > 1
     and retrial.defect == defect.name
     and retrial.wording_number == defect.wording.number
-    and retrial.compared_count == all_trials.count(trial => is_compared(db, trial))
-    and retrial.left_out_count == all_trials.count(trial => is_left_out(db, trial))
-    and retrial.open_count == all_trials.count(trial => not trials.is_closed(trial))
+    and retrial.compared_count == all_rounds.count(round => is_compared(db, round))
+    and retrial.left_out_count == all_rounds.count(round => is_left_out(db, round))
+    and retrial.open_count == all_rounds.count(round => not rounds.is_closed(round))
     and retrial.shifts.size == 2
-    and is_true_shift(db, all_trials, :minor_serious, retrial.shifts[0])
-    and is_true_shift(db, all_trials, :serious_critical, retrial.shifts[1])
+    and is_true_shift(db, all_rounds, :minor_serious, retrial.shifts[0])
+    and is_true_shift(db, all_rounds, :serious_critical, retrial.shifts[1])
 }
 
 // Both counts are of the same examples.
-spec fn is_true_shift(db: State, all_trials: [Trial], boundary: Boundary, shift: Shift) -> Bool {
+spec fn is_true_shift(db: State, all_rounds: [Round], boundary: Boundary, shift: Shift) -> Bool {
   shift.boundary == boundary
     and shift.before
-      == all_trials.count(trial => is_compared(db, trial) and was_split(db, trial, boundary))
+      == all_rounds.count(round => is_compared(db, round) and was_split(db, round, boundary))
     and shift.now
-      == all_trials.count(trial => is_compared(db, trial) and is_split_now(db, trial, boundary))
+      == all_rounds.count(round => is_compared(db, round) and is_split_now(db, round, boundary))
 }
 
 // It has closed with as many grades as it had when it was last tried.
-spec fn is_compared(db: State, trial: Trial) -> Bool {
-  current = trial.defect.wording.serial
-  trials.is_closed(trial) and any serial in 1..current {
-    was_last_tried_under(db, trial, serial)
-      and db.votes.count_in(:under((trial.id, serial)))
-        == db.votes.count_in(:under((trial.id, current)))
+spec fn is_compared(db: State, round: Round) -> Bool {
+  current = round.defect.wording.serial
+  rounds.is_closed(round) and any serial in 1..current {
+    was_last_tried_under(db, round, serial)
+      and db.votes.count_in(:under((round.example_id, serial)))
+        == db.votes.count_in(:under((round.example_id, current)))
   }
 }
 
 // It has been tried again, and isn't compared.
-spec fn is_left_out(db: State, trial: Trial) -> Bool {
-  trials.is_closed(trial)
-    and (any serial in 1..trial.defect.wording.serial { has_three_votes(db, trial, serial) })
-    and not is_compared(db, trial)
+spec fn is_left_out(db: State, round: Round) -> Bool {
+  rounds.is_closed(round)
+    and (any serial in 1..round.defect.wording.serial { has_three_votes(db, round, serial) })
+    and not is_compared(db, round)
 }
 
-spec fn was_split(db: State, trial: Trial, boundary: Boundary) -> Bool {
-  any serial in 1..trial.defect.wording.serial {
-    was_last_tried_under(db, trial, serial) and results.is_split(db, trial.id, serial, boundary)
+spec fn was_split(db: State, round: Round, boundary: Boundary) -> Bool {
+  any serial in 1..round.defect.wording.serial {
+    was_last_tried_under(db, round, serial)
+      and results.is_split(db, round.example_id, serial, boundary)
   }
 }
 
 // That's the last earlier wording under which it had three grades.
-spec fn was_last_tried_under(db: State, trial: Trial, serial: Int) -> Bool {
-  has_three_votes(db, trial, serial) and every later in serial + 1..trial.defect.wording.serial {
-    not has_three_votes(db, trial, later)
+spec fn was_last_tried_under(db: State, round: Round, serial: Int) -> Bool {
+  has_three_votes(db, round, serial) and every later in serial + 1..round.defect.wording.serial {
+    not has_three_votes(db, round, later)
   }
 }
 
 // A dropped draft's votes never count.
-spec fn has_three_votes(db: State, trial: Trial, serial: Int) -> Bool {
-  db.votes.count_in(:under((trial.id, serial))) >= 3
-    and db.dropped_drafts.row((trial.example.defect_id, serial)) is none
+spec fn has_three_votes(db: State, round: Round, serial: Int) -> Bool {
+  db.votes.count_in(:under((round.example_id, serial))) >= 3
+    and db.dropped_drafts.row((round.example.defect_id, serial)) is none
 }

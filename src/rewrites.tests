@@ -162,7 +162,7 @@ test "grades under an earlier wording don't count toward an illustration" {
   })
 }
 
-test "going back to an earlier wording is a fresh trial" {
+test "going back to an earlier wording starts a fresh round" {
   play(() => {
     firm = new_firm()
     id = firm.try_example(firm.cracks, "Thin.", [:minor, :minor, :minor])

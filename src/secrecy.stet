@@ -29,7 +29,7 @@ import ./retrials
 import ./rewrites
 import ./roles { Role }
 import ./state { Defect, ExampleText, Reason, State, UserName, Vote }
-import ./trials { Trial }
+import ./rounds { Round }
 
 // Whether she may see an example's votes under that serial. An earlier wording's go with the
 // current one's, and a dropped draft's are never seen. This doesn't call access.stet, or a mistake
@@ -39,13 +39,14 @@ pub spec fn may_see(db: State, user_id: Text, example_id: Text, serial: Int) -> 
   defect = db.defects.row(example.defect_id) else return false
   is_earlier =
     serial < defect.wording.serial and db.dropped_drafts.row((example.defect_id, serial)) is none
-  round = if is_earlier { defect.wording.serial } else { serial }
+  deciding = if is_earlier { defect.wording.serial } else { serial }
   is_in_draft =
-    defect.draft?.serial == some(round) and example.closed_under >= defect.wording.serial
+    defect.draft?.serial == some(deciding) and example.closed_under >= defect.wording.serial
   not example.is_withdrawn
     and not defect.is_archived
-    and (round == defect.wording.serial or is_in_draft)
-    and (example.closed_under >= round or db.votes.row((example_id, round, user_id)) is not none)
+    and (deciding == defect.wording.serial or is_in_draft)
+    and (example.closed_under >= deciding
+      or db.votes.row((example_id, deciding, user_id)) is not none)
 }
 
 // They have the same people, guide and examples, and each example has as many votes in both, and

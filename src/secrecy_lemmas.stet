@@ -4,11 +4,11 @@ part of secrecy
 
 proof fn same_rows(a: State, b: State, user: User, id: Text, serial: Int) {
   require look_alike(a, b, user.id), may_see(a, user.id, id, serial)
-  claim identical(trials.rows_under(a, id, serial), trials.rows_under(b, id, serial))
+  claim identical(rounds.rows_under(a, id, serial), rounds.rows_under(b, id, serial))
 
   same_members_sorted(
-    trials.rows_under(a, id, serial),
-    trials.rows_under(b, id, serial),
+    rounds.rows_under(a, id, serial),
+    rounds.rows_under(b, id, serial),
     (x, y) => x.0.2 < y.0.2,
   )
 }
@@ -35,29 +35,29 @@ proof fn same_votes(a: State, b: State, user: User, id: Text, serial: Int) {
   if access.vote_reader(a, user, id, serial) is not none { same_rows(a, b, user, id, serial) }
 }
 
-proof fn same_visible(a: State, b: State, user: User, trial: Trial) {
+proof fn same_visible(a: State, b: State, user: User, round: Round) {
   require look_alike(a, b, user.id)
-  claim if results.visible_grades(a, user, trial) returns x
-      and results.visible_grades(b, user, trial) returns y {
+  claim if results.visible_grades(a, user, round) returns x
+      and results.visible_grades(b, user, round) returns y {
     identical(x, y)
   }
 
-  same_grades(a, b, user, trial.id, trial.serial())
+  same_grades(a, b, user, round.example_id, round.serial())
 }
 
-proof fn same_results(a: State, b: State, user: User, trial: Trial) {
+proof fn same_results(a: State, b: State, user: User, round: Round) {
   require look_alike(a, b, user.id)
-  claim if results.in_full(a, user, trial) returns x and results.in_full(b, user, trial) returns y {
+  claim if results.in_full(a, user, round) returns x and results.in_full(b, user, round) returns y {
     identical(x, y)
   }
 
   prove every serial: Int {
-    if results.shown_votes(a, user, trial.id, serial) returns x
-        and results.shown_votes(b, user, trial.id, serial) returns y {
+    if results.shown_votes(a, user, round.example_id, serial) returns x
+        and results.shown_votes(b, user, round.example_id, serial) returns y {
       identical(x, y)
     }
   } by {
-    same_votes(a, b, user, trial.id, serial)
+    same_votes(a, b, user, round.example_id, serial)
   }
 }
 
@@ -65,13 +65,13 @@ proof fn same_results(a: State, b: State, user: User, trial: Trial) {
 
 proof fn same_summaries(a: State, b: State, user: User) {
   require look_alike(a, b, user.id)
-  claim every trial: Trial {
-    if examples.summary_of(a, user, trial) returns x
-        and examples.summary_of(b, user, trial) returns y {
+  claim every round: Round {
+    if examples.summary_of(a, user, round) returns x
+        and examples.summary_of(b, user, round) returns y {
       identical(x, y)
     }
   } by {
-    same_visible(a, b, user, trial)
+    same_visible(a, b, user, round)
   }
 }
 
@@ -98,21 +98,21 @@ proof fn same_example(a: State, b: State, user: User, id: Text) {
   }
 
   same_summaries(a, b, user)
-  if trials.find(a, id) is some(trial) {
-    same_results(a, b, user, trial)
-    same_draft_round(a, b, user, trial.latest())
+  if rounds.find(a, id) is some(round) {
+    same_results(a, b, user, round)
+    same_draft_detail(a, b, user, round.latest())
   }
 }
 
-proof fn same_draft_round(a: State, b: State, user: User, trial: Trial) {
+proof fn same_draft_detail(a: State, b: State, user: User, round: Round) {
   require look_alike(a, b, user.id)
-  claim if examples.draft_round(a, user, trial) returns x
-      and examples.draft_round(b, user, trial) returns y {
+  claim if examples.draft_detail(a, user, round) returns x
+      and examples.draft_detail(b, user, round) returns y {
     identical(x, y)
   }
 
   same_summaries(a, b, user)
-  same_votes(a, b, user, trial.id, trial.serial())
+  same_votes(a, b, user, round.example_id, round.serial())
 }
 
 proof fn same_under_draft(a: State, b: State, user: User, id: Text) {
@@ -122,7 +122,7 @@ proof fn same_under_draft(a: State, b: State, user: User, id: Text) {
     identical(x, y)
   }
 
-  if trials.find(a, id) is some(trial) { same_draft_round(a, b, user, trial.latest()) }
+  if rounds.find(a, id) is some(round) { same_draft_detail(a, b, user, round.latest()) }
 }
 
 proof fn same_waiting(a: State, b: State, user: User) {
@@ -132,11 +132,11 @@ proof fn same_waiting(a: State, b: State, user: User) {
   }
 
   filter_same(
-    trials.all_latest(a),
-    trial => access.grading_refusal(a, user, trial) is none,
-    trial => access.grading_refusal(b, user, trial) is none,
+    rounds.all_latest(a),
+    round => access.grading_refusal(a, user, round) is none,
+    round => access.grading_refusal(b, user, round) is none,
   )
-  prove every trial: Trial { trial.vote_count(a) == trial.vote_count(b) }
+  prove every round: Round { round.vote_count(a) == round.vote_count(b) }
 }
 
 proof fn same_queue(a: State, b: State, user: User) {
@@ -149,14 +149,14 @@ proof fn same_queue(a: State, b: State, user: User) {
 
 // ## The guide
 
-proof fn same_illustration(a: State, b: State, user: User, trial: Trial) {
+proof fn same_illustration(a: State, b: State, user: User, round: Round) {
   require look_alike(a, b, user.id)
-  claim if guide.as_illustration(a, user, trial) returns x
-      and guide.as_illustration(b, user, trial) returns y {
+  claim if guide.as_illustration(a, user, round) returns x
+      and guide.as_illustration(b, user, round) returns y {
     identical(x, y)
   }
 
-  same_visible(a, b, user, trial)
+  same_visible(a, b, user, round)
 }
 
 proof fn same_illustrations(a: State, b: State, user: User, id: Text) {
@@ -166,13 +166,13 @@ proof fn same_illustrations(a: State, b: State, user: User, id: Text) {
     identical(x, y)
   }
 
-  prove every trial: Trial {
-    if guide.as_illustration(a, user, trial) returns x
-        and guide.as_illustration(b, user, trial) returns y {
+  prove every round: Round {
+    if guide.as_illustration(a, user, round) returns x
+        and guide.as_illustration(b, user, round) returns y {
       identical(x, y)
     }
   } by {
-    same_illustration(a, b, user, trial)
+    same_illustration(a, b, user, round)
   }
 }
 
@@ -218,13 +218,13 @@ proof fn same_tally(a: State, b: State, user: User, id: Text, defect: Defect) {
     identical(x, y)
   }
 
-  prove every trial: Trial {
-    if results.visible_grades(a, user, trial) returns x
-        and results.visible_grades(b, user, trial) returns y {
+  prove every round: Round {
+    if results.visible_grades(a, user, round) returns x
+        and results.visible_grades(b, user, round) returns y {
       identical(x, y)
     }
   } by {
-    same_visible(a, b, user, trial)
+    same_visible(a, b, user, round)
   }
 }
 
@@ -244,15 +244,15 @@ proof fn same_overview(a: State, b: State, user: User) {
   }
 }
 
-proof fn same_dispute(a: State, b: State, user: User, trial: Trial) {
+proof fn same_dispute(a: State, b: State, user: User, round: Round) {
   require look_alike(a, b, user.id)
-  claim if report.as_dispute(a, user, trial) returns x
-      and report.as_dispute(b, user, trial) returns y {
+  claim if report.as_dispute(a, user, round) returns x
+      and report.as_dispute(b, user, round) returns y {
     identical(x, y)
   }
 
-  same_visible(a, b, user, trial)
-  same_votes(a, b, user, trial.id, trial.serial())
+  same_visible(a, b, user, round)
+  same_votes(a, b, user, round.example_id, round.serial())
 }
 
 proof fn same_disputes(a: State, b: State, user: User, id: Text) {
@@ -262,38 +262,38 @@ proof fn same_disputes(a: State, b: State, user: User, id: Text) {
   }
 
   if report.disputes(user, a, id) returns _ and report.disputes(user, b, id) returns _ {
-    prove every trial in trials.of_defect(a, id) {
-      identical(report.as_dispute(a, user, trial), report.as_dispute(b, user, trial))
+    prove every round in rounds.of_defect(a, id) {
+      identical(report.as_dispute(a, user, round), report.as_dispute(b, user, round))
     } by {
-      same_dispute(a, b, user, trial)
+      same_dispute(a, b, user, round)
     }
 
     filter_map_same(
-      trials.of_defect(a, id),
-      trial => report.as_dispute(a, user, trial),
-      trial => report.as_dispute(b, user, trial),
+      rounds.of_defect(a, id),
+      round => report.as_dispute(a, user, round),
+      round => report.as_dispute(b, user, round),
     )
   }
 }
 
-proof fn same_comparison(a: State, b: State, user: User, trial: Trial) {
-  require look_alike(a, b, user.id), not trial.is_draft
-  claim if retrials.compare(a, user, trial) returns x
-      and retrials.compare(b, user, trial) returns y {
+proof fn same_comparison(a: State, b: State, user: User, round: Round) {
+  require look_alike(a, b, user.id), not round.is_draft
+  claim if retrials.compare(a, user, round) returns x
+      and retrials.compare(b, user, round) returns y {
     identical(x, y)
   }
 
-  same_left_out(a, b, user, trial)
-  same_grades(a, b, user, trial.id, trial.serial())
-  if retrials.last_tried_serial(a, trial) is some(earlier) {
-    same_grades(a, b, user, trial.id, earlier)
+  same_left_out(a, b, user, round)
+  same_grades(a, b, user, round.example_id, round.serial())
+  if retrials.last_tried_serial(a, round) is some(earlier) {
+    same_grades(a, b, user, round.example_id, earlier)
   }
 }
 
-proof fn same_left_out(a: State, b: State, user: User, trial: Trial) {
-  require look_alike(a, b, user.id), not trial.is_draft
-  claim retrials.last_tried_serial(a, trial) == retrials.last_tried_serial(b, trial)
-  claim retrials.has_other_count(a, trial) == retrials.has_other_count(b, trial)
+proof fn same_left_out(a: State, b: State, user: User, round: Round) {
+  require look_alike(a, b, user.id), not round.is_draft
+  claim retrials.last_tried_serial(a, round) == retrials.last_tried_serial(b, round)
+  claim retrials.has_other_count(a, round) == retrials.has_other_count(b, round)
 }
 
 proof fn same_retrial(a: State, b: State, user: User, id: Text, defect: Defect) {
@@ -305,28 +305,28 @@ proof fn same_retrial(a: State, b: State, user: User, id: Text, defect: Defect) 
 
   if retrials.retrial_of(a, user, id, defect) returns _
       and retrials.retrial_of(b, user, id, defect) returns _ {
-    prove identical(trials.of_defect(a, id), trials.of_defect(b, id))
-    prove every trial in trials.of_defect(a, id) {
-      identical(retrials.compare(a, user, trial), retrials.compare(b, user, trial))
+    prove identical(rounds.of_defect(a, id), rounds.of_defect(b, id))
+    prove every round in rounds.of_defect(a, id) {
+      identical(retrials.compare(a, user, round), retrials.compare(b, user, round))
     } by {
-      same_comparison(a, b, user, trial)
+      same_comparison(a, b, user, round)
     }
 
     filter_map_same(
-      trials.of_defect(a, id),
-      trial => retrials.compare(a, user, trial),
-      trial => retrials.compare(b, user, trial),
+      rounds.of_defect(a, id),
+      round => retrials.compare(a, user, round),
+      round => retrials.compare(b, user, round),
     )
-    prove every trial in trials.of_defect(a, id) {
-      retrials.has_other_count(a, trial) == retrials.has_other_count(b, trial)
+    prove every round in rounds.of_defect(a, id) {
+      retrials.has_other_count(a, round) == retrials.has_other_count(b, round)
     } by {
-      same_left_out(a, b, user, trial)
+      same_left_out(a, b, user, round)
     }
 
     count_same(
-      trials.of_defect(a, id),
-      trial => retrials.has_other_count(a, trial),
-      trial => retrials.has_other_count(b, trial),
+      rounds.of_defect(a, id),
+      round => retrials.has_other_count(a, round),
+      round => retrials.has_other_count(b, round),
     )
   }
 }
@@ -345,15 +345,15 @@ proof fn same_retrials(a: State, b: State, user: User) {
   }
 }
 
-proof fn same_retest(a: State, b: State, user: User, trial: Trial) {
+proof fn same_retest(a: State, b: State, user: User, round: Round) {
   require look_alike(a, b, user.id)
-  claim if forecasts.retest_of(a, user, trial) returns x
-      and forecasts.retest_of(b, user, trial) returns y {
+  claim if forecasts.retest_of(a, user, round) returns x
+      and forecasts.retest_of(b, user, round) returns y {
     identical(x, y)
   }
 
-  same_visible(a, b, user, trial)
-  same_visible(a, b, user, trial.latest())
+  same_visible(a, b, user, round)
+  same_visible(a, b, user, round.latest())
 }
 
 proof fn same_forecast(a: State, b: State, user: User, id: Text, defect: Defect) {
@@ -363,13 +363,13 @@ proof fn same_forecast(a: State, b: State, user: User, id: Text, defect: Defect)
     identical(x, y)
   }
 
-  prove every trial: Trial {
-    if forecasts.retest_of(a, user, trial) returns x
-        and forecasts.retest_of(b, user, trial) returns y {
+  prove every round: Round {
+    if forecasts.retest_of(a, user, round) returns x
+        and forecasts.retest_of(b, user, round) returns y {
       identical(x, y)
     }
   } by {
-    same_retest(a, b, user, trial)
+    same_retest(a, b, user, round)
   }
 }
 
@@ -407,15 +407,15 @@ proof fn same_forecasts(a: State, b: State, user: User) {
   }
 }
 
-proof fn same_marks(a: State, b: State, user: User, trial: Trial) {
+proof fn same_marks(a: State, b: State, user: User, round: Round) {
   require look_alike(a, b, user.id)
-  claim if graders.visible_marks(a, user, trial) returns x
-      and graders.visible_marks(b, user, trial) returns y {
+  claim if graders.visible_marks(a, user, round) returns x
+      and graders.visible_marks(b, user, round) returns y {
     identical(x, y)
   }
 
-  if access.vote_reader(a, user, trial.id, trial.serial()) is not none {
-    same_rows(a, b, user, trial.id, trial.serial())
+  if access.vote_reader(a, user, round.example_id, round.serial()) is not none {
+    same_rows(a, b, user, round.example_id, round.serial())
   }
 }
 
@@ -425,13 +425,13 @@ proof fn same_grader_tallies(a: State, b: State, user: User) {
     identical(x, y)
   }
 
-  prove every trial: Trial {
-    if graders.visible_marks(a, user, trial) returns x
-        and graders.visible_marks(b, user, trial) returns y {
+  prove every round: Round {
+    if graders.visible_marks(a, user, round) returns x
+        and graders.visible_marks(b, user, round) returns y {
       identical(x, y)
     }
   } by {
-    same_marks(a, b, user, trial)
+    same_marks(a, b, user, round)
   }
 }
 
@@ -440,15 +440,15 @@ proof fn same_grader_tallies(a: State, b: State, user: User) {
 proof fn same_full(a: State, b: State, user_id: Text, id: Text) {
   require look_alike(a, b, user_id)
   claim every panel: Panel {
-    if trials.full_at(a, id, panel) returns x and trials.full_at(b, id, panel) returns y {
+    if rounds.full_at(a, id, panel) returns x and rounds.full_at(b, id, panel) returns y {
       identical(x, y)
     }
   } by {
-    if trials.of_defect(a, id) returns all_trials {
+    if rounds.of_defect(a, id) returns all_rounds {
       filter_same(
-        all_trials,
-        trial => trials.fills(a, trial.id, panel),
-        trial => trials.fills(b, trial.id, panel),
+        all_rounds,
+        round => rounds.fills(a, round.example_id, panel),
+        round => rounds.fills(b, round.example_id, panel),
       )
     }
   }

@@ -1,7 +1,7 @@
 // One example. An inspector grades it here, and then sees how her colleagues did.
 import icons { Icon }
 import ../../share/grades { Definitions }
-import ../../src/examples { DraftRound, Summary }
+import ../../src/examples { DraftDetail, Summary }
 import ../../src/queue { Backlog }
 import ../../src/results { ShownVote }
 import ./example_actions { ExampleActions }
@@ -61,7 +61,7 @@ view ExampleScreen(id: Text) at "/examples/{id}" in Shell {
 }
 
 // She grades it on another screen, which doesn't show how it was graded before.
-view UnderDraft(round: DraftRound) {
+view UnderDraft(round: DraftDetail) {
   <section class="draft-round">
     <h2>"Under the draft that's on trial"</h2>
     <div class="row">

@@ -1,5 +1,5 @@
-// A trial is an example under its defect's current wording, or under its draft. Nothing here looks
-// inside a vote, so anyone may know all of it.
+// A round is the grading of one example under its defect's current wording, or under its draft.
+// Nothing here looks inside a vote, so anyone may know all of it.
 import server/private_rows { Private }
 import server/store
 import ../share/grades { Panel }
@@ -7,62 +7,66 @@ import ./state { Defect, Example, ExampleIndexes, State, Vote, Wording }
 
 pub type Examples = store.Table<Text, Example, store.InMemory, ExampleIndexes>
 
-// Only `Trial.latest` gives one that's under a draft.
-pub data Trial { id: Text, example: Example, defect: Defect, is_draft: Bool = false }
+// Only `Round.latest` gives one that's under a draft.
+pub data Round { example_id: Text, example: Example, defect: Defect, is_draft: Bool = false }
 
 // Returns none if the example is withdrawn or its defect is archived, which leaves it out of
 // everything.
-pub fn find(db: State, id: Str) -> Trial? {
+pub fn find(db: State, id: Str) -> Round? {
   example = try db.examples.get(id)
   defect = try db.defects.get(example.defect_id)
-  if example.is_withdrawn or defect.is_archived { none } else { Trial { id, example, defect } }
+  if example.is_withdrawn or defect.is_archived {
+    none
+  } else {
+    Round { example_id: id, example, defect }
+  }
 }
 
 // It's made of the saved rows, and is under the current wording.
-pub spec fn is_as_saved(db: State, trial: Trial) -> Bool {
-  identical(db.examples.row(trial.id), some(trial.example))
-    and identical(db.defects.row(trial.example.defect_id), some(trial.defect))
-    and not trial.example.is_withdrawn
-    and not trial.defect.is_archived
-    and not trial.is_draft
+pub spec fn is_as_saved(db: State, round: Round) -> Bool {
+  identical(db.examples.row(round.example_id), some(round.example))
+    and identical(db.defects.row(round.example.defect_id), some(round.defect))
+    and not round.example.is_withdrawn
+    and not round.defect.is_archived
+    and not round.is_draft
 }
 
-pub spec fn is_closed(trial: Trial) -> Bool {
-  trial.example.closed_under >= trial.defect.wording.serial
+pub spec fn is_closed(round: Round) -> Bool {
+  round.example.closed_under >= round.defect.wording.serial
 }
 
-// Returns every trial, oldest first.
-pub fn all(db: State) -> List<Trial> {
-  claim every trial in result { is_as_saved(db, trial) }
+// Returns every round, oldest first.
+pub fn all(db: State) -> List<Round> {
+  claim every round in result { is_as_saved(db, round) }
   claim every id: Text {
     if db.examples.row(id) is some(example) and is_current_example(db, example.defect_id, id) {
-      any trial in result { trial.id == id }
+      any round in result { round.example_id == id }
     }
   }
 
-  claim result.all_distinct(trial => trial.id)
+  claim result.all_distinct(round => round.example_id)
 
   db.examples.all().keys().filter_map(id => find(db, id))
 }
 
 // The same, with each example that has joined a draft under that draft.
-pub fn all_latest(db: State) -> List<Trial> {
+pub fn all_latest(db: State) -> List<Round> {
   db.examples.all().keys().filter_map(id => some((try find(db, id)).latest()))
 }
 
-// Returns a defect's trials, oldest first.
-pub fn of_defect(db: State, defect_id: Str) -> List<Trial> {
-  claim every trial in result {
-    is_as_saved(db, trial) and trial.example.defect_id == defect_id
+// Returns a defect's rounds, oldest first.
+pub fn of_defect(db: State, defect_id: Str) -> List<Round> {
+  claim every round in result {
+    is_as_saved(db, round) and round.example.defect_id == defect_id
   }
 
   claim every id: Text {
     if is_current_example(db, defect_id, id) {
-      any trial in result { trial.id == id }
+      any round in result { round.example_id == id }
     }
   }
 
-  claim result.all_distinct(trial => trial.id)
+  claim result.all_distinct(round => round.example_id)
 
   ids = db.examples.all_with_key(it => it.defect, defect_id).keys()
   prove every id: Text {
@@ -82,32 +86,32 @@ pub spec fn is_current_example(db: State, defect_id: Text, id: Text) -> Bool {
 }
 
 // An example joins its defect's draft once it has closed under the current wording.
-pub fn Trial.has_joined_draft(self) -> Bool {
+pub fn Round.has_joined_draft(self) -> Bool {
   @defect.draft is not none and @example.closed_under >= @defect.wording.serial
 }
 
-// Returns its trial under the draft if it has joined one. No other trial of it can be open.
-pub fn Trial.latest(take self) -> Trial {
+// Returns its round under the draft if it has joined one. No other round of it can be open.
+pub fn Round.latest(take self) -> Round {
   is_draft = @has_joined_draft()
-  Trial { ..self, is_draft }
+  Round { ..self, is_draft }
 }
 
-pub fn Trial.wording(self) -> read Wording {
+pub fn Round.wording(self) -> read Wording {
   if @is_draft and @defect.draft is some(draft) { draft } else { @defect.wording }
 }
 
-pub fn Trial.serial(self) -> Int { @wording().serial }
+pub fn Round.serial(self) -> Int { @wording().serial }
 
-pub fn Trial.is_earlier_wording(self, db: State, serial: Int) -> Bool {
+pub fn Round.is_earlier_wording(self, db: State, serial: Int) -> Bool {
   serial < @defect.wording.serial and not db.dropped_drafts.has((@example.defect_id, serial))
 }
 
-pub fn Trial.is_open(self) -> Bool { @example.closed_under < @serial() }
+pub fn Round.is_open(self) -> Bool { @example.closed_under < @serial() }
 
-pub fn Trial.vote_count(self, db: State) -> Int { db.votes.count_under((@id, @serial())) }
+pub fn Round.vote_count(self, db: State) -> Int { db.votes.count_under((@example_id, @serial())) }
 
-pub fn Trial.has_vote_by(self, db: State, user_id: Str) -> Bool {
-  db.votes.has((@id, @serial(), user_id))
+pub fn Round.has_vote_by(self, db: State, user_id: Str) -> Bool {
+  db.votes.has((@example_id, @serial(), user_id))
 }
 
 // Returns an example's votes under one wording or draft, still sealed.
@@ -136,34 +140,36 @@ pub fn rows_under(
 
 // Whether the votes agree makes no difference. If it did, an example that stayed open would tell
 // everyone that they don't.
-pub fn Trial.close_if_full(self, edit db: State) {
-  if @would_close(db, @defect.panel) { db.examples.put(@id, @closed_example()) }
+pub fn Round.close_if_full(self, edit db: State) {
+  if @would_close(db, @defect.panel) { db.examples.put(@example_id, @closed_example()) }
 }
 
-// Returns a defect's open trials that already have enough votes for this panel.
-pub fn full_at(db: State, defect_id: Str, panel: Panel) -> List<Trial> {
+// Returns a defect's open rounds that already have enough votes for this panel.
+pub fn full_at(db: State, defect_id: Str, panel: Panel) -> List<Round> {
   claim identical(
     result,
-    of_defect(db, defect_id).filter(trial => fills(db, trial.id, panel)).map(it => it.latest()),
+    of_defect(db, defect_id)
+      .filter(round => fills(db, round.example_id, panel))
+      .map(it => it.latest()),
   )
-  claim every trial in result {
-    is_as_saved(db, Trial { ..trial, is_draft: false })
-      and trial.is_draft == trial.has_joined_draft()
-      and trial.example.defect_id == defect_id
-      and fills(db, trial.id, panel)
+  claim every round in result {
+    is_as_saved(db, Round { ..round, is_draft: false })
+      and round.is_draft == round.has_joined_draft()
+      and round.example.defect_id == defect_id
+      and fills(db, round.example_id, panel)
   }
 
   claim every id: Text {
     if is_current_example(db, defect_id, id) and fills(db, id, panel) {
-      any trial in result { trial.id == id }
+      any round in result { round.example_id == id }
     }
   }
 
-  full = of_defect(db, defect_id).filter(trial => trial.latest().would_close(db, panel))
-  full.map(trial => trial.latest())
+  full = of_defect(db, defect_id).filter(round => round.latest().would_close(db, panel))
+  full.map(round => round.latest())
 }
 
-fn Trial.would_close(self, db: State, panel: Int) -> Bool {
+fn Round.would_close(self, db: State, panel: Int) -> Bool {
   @is_open() and @vote_count(db) >= panel
 }
 
@@ -196,20 +202,20 @@ pub spec fn is_closing(db: State, defect_id: Text, id: Text, closed: Example, pa
 }
 
 // This is given no votes, so it closes the same examples whatever their grades are.
-pub fn close_all(edit examples: Examples, full: [Trial]) {
-  for done, trial in full {
+pub fn close_all(edit examples: Examples, full: [Round]) {
+  for done, round in full {
     invariant every key: Text {
-      if any it in full[..done] { it.id == key } {
+      if any it in full[..done] { it.example_id == key } {
         any it in full[..done] {
-          it.id == key and identical(examples.row(key), some(it.closed_example()))
+          it.example_id == key and identical(examples.row(key), some(it.closed_example()))
         }
       } else {
         identical(examples.row(key), (old examples).row(key))
       }
     }
 
-    examples.put(trial.id, trial.closed_example())
+    examples.put(round.example_id, round.closed_example())
   }
 }
 
-pub fn Trial.closed_example(self) -> Example { Example { ..@example, closed_under: @serial() } }
+pub fn Round.closed_example(self) -> Example { Example { ..@example, closed_under: @serial() } }
