@@ -6,7 +6,7 @@ import server/private_rows { Reader }
 import ./roles
 import ./secrecy { may_see }
 import ./state { Defect, Example, State, Vote, Wording }
-import ./rounds { Round }
+import ./rounds { CurrentRound, DraftRound, Round }
 
 pub fn is_chief(user: User) -> Bool { roles.with_rank(user.role) is :chief }
 
@@ -50,19 +50,16 @@ pub fn draft(found: Defect, serial: Int) -> Wording {
 }
 
 // Every inspector may read every example.
-pub fn round(db: State, id: Str) -> Round {
+pub fn current_round(db: State, id: Str) -> CurrentRound {
   rounds.find(db, id) else fail calls.not_found(
     "That example isn't here. It may have been withdrawn, or its defect archived."
   )
 }
 
-pub fn under_draft(take found: Round) -> Round {
+pub fn draft_round(take found: CurrentRound) -> DraftRound {
   if found.defect.draft is none { fail calls.not_found(draft_is_over) }
-  if not found.has_joined_draft() {
-    fail calls.not_found("This example has to close under the current wording first.")
-  }
-
-  found.latest()
+  rounds.under_draft(found)
+    else fail calls.not_found("This example has to close under the current wording first.")
 }
 
 // Returns why she may not grade this example, or none if she may. Lists ask this too, so the page
@@ -85,10 +82,12 @@ table grading_rules(is_author: Bool, has_graded: Bool, is_open: Bool) -> Str? {
 
 // `draft_serial` is that of the draft on her screen, or none if she read the guide's wording.
 pub fn round_to_grade(db: State, user: User, id: Str, draft_serial: Int?) -> Round {
-  var found = round(db, id)
-  if draft_serial is some(serial) {
-    _ = draft(found.defect, serial)
-    found = under_draft(found)
+  current = current_round(db, id)
+  found: Round = if draft_serial is some(serial) {
+    _ = draft(current.defect, serial)
+    draft_round(current)
+  } else {
+    current
   }
 
   if grading_refusal(db, user, found) is some(reason) { fail calls.forbidden(reason) }
@@ -98,7 +97,7 @@ pub fn round_to_grade(db: State, user: User, id: Str, draft_serial: Int?) -> Rou
 pub type Amendment = correct | withdraw
 
 // Returns why she may not do that to this example, or none if she may.
-pub fn amendment_refusal(db: State, user: User, found: Round, amendment: Amendment) -> Str? {
+pub fn amendment_refusal(db: State, user: User, found: CurrentRound, amendment: Amendment) -> Str? {
   amendment_rules(
     amendment,
     by_chief: is_chief(user),
@@ -120,8 +119,8 @@ table amendment_rules(
   :withdraw | false | true  | true  => "This example has been graded, so only the chief can withdraw it."
 }
 
-pub fn round_to_amend(db: State, user: User, id: Str, amendment: Amendment) -> Round {
-  found = round(db, id)
+pub fn round_to_amend(db: State, user: User, id: Str, amendment: Amendment) -> CurrentRound {
+  found = current_round(db, id)
   if amendment_refusal(db, user, found, amendment) is some(reason) { fail calls.forbidden(reason) }
   found
 }
@@ -137,7 +136,7 @@ pub fn vote_reader(db: State, user: User, example_id: Str, serial: Int) -> Round
   claim if result is some(reader) { reader.example_id == example_id and reader.serial == serial }
 
   found = try rounds.find(db, example_id)
-  deciding = if found.defect.draft?.serial == serial { found.latest() } else { found }
+  deciding = if found.defect.draft?.serial == serial { rounds.latest(found) } else { found }
   if deciding.is_open() and not deciding.has_vote_by(db, user.id) { return none }
   if serial != deciding.serial() and not deciding.is_earlier_wording(db, serial) { return none }
   RoundReader { example_id, serial, reader: private_rows.read_as(example_id) }

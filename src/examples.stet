@@ -1,13 +1,13 @@
 // The invented examples that inspectors write.
 import fields
 import server/backend { Tx, User }
-import ../share/grades { Grade }
+import ../share/grades { Grade, agreed_grade }
 import ./access
 import ./blanks
 import ./grading { Question }
 import ./results { Results, ShownVote }
 import ./state { Example, State }
-import ./rounds { Round }
+import ./rounds { DraftRound, Round }
 
 pub type ExampleText = state.ExampleText
 
@@ -35,29 +35,30 @@ pub Summary is fields.Fields
 pub fn summary_of(db: State, user: User, round: Round) -> Summary {
   // Not even an open example's status tells her anything before she has graded it.
   claim if rounds.is_as_saved(db, round)
-      and round.example.closed_under < round.defect.wording.serial
-      and db.votes.row((round.example_id, round.defect.wording.serial, user.id)) is none {
+      and round.example.closed_under < rounds.serial_of(round)
+      and db.votes.row((round.example_id, rounds.serial_of(round), user.id)) is none {
     result.grades.is_empty() and result.status is :to_grade | :waiting
   }
 
+  grades = results.visible_grades(db, user, round.example_id, round.serial())
   Summary {
     id: round.example_id,
     text: round.example.text,
     defect_id: round.example.defect_id,
     defect: round.defect.name,
-    status: status_of(db, user, round),
+    status: status_of(db, user, round, grades),
     is_mine: access.is_author(user, round.example),
     grade_count: round.vote_count(db),
     panel: round.defect.panel,
-    grades: results.visible_grades(db, user, round),
-    is_draft: round.is_draft,
+    grades,
+    is_draft: round.under is :draft,
   }
 }
 
-fn status_of(db: State, user: User, round: Round) -> Status {
+fn status_of(db: State, user: User, round: Round, given: [Grade]) -> Status {
   if access.grading_refusal(db, user, round) is none { return :to_grade }
   if round.is_open() { return :waiting }
-  if results.illustrated_grade(db, user, round) is none { :disputed } else { :illustration }
+  if agreed_grade(given) is none { :disputed } else { :illustration }
 }
 
 // Returns every example, newest first.
@@ -81,12 +82,12 @@ pub data Detail {
 }
 
 export query one(user: User, db: State, id: Text) -> Detail {
-  round = access.round(db, id)
+  round = access.current_round(db, id)
   Detail {
     summary: summary_of(db, user, round),
     question: grading.question_for(round),
     results: results.in_full(db, user, round),
-    draft: if round.has_joined_draft() { draft_detail(db, user, round.latest()) } else { none },
+    draft: rounds.under_draft(round).map(drafted => draft_detail(db, user, drafted)),
     may_correct: access.amendment_refusal(db, user, round, :correct) is none,
     may_withdraw: access.amendment_refusal(db, user, round, :withdraw) is none,
   }
@@ -97,10 +98,10 @@ export query one(user: User, db: State, id: Text) -> Detail {
 pub data DraftDetail { summary: Summary, question: Question, votes: List<ShownVote> }
 
 export query under_draft(user: User, db: State, id: Text) -> DraftDetail {
-  draft_detail(db, user, access.under_draft(access.round(db, id)))
+  draft_detail(db, user, access.draft_round(access.current_round(db, id)))
 }
 
-pub fn draft_detail(db: State, user: User, round: Round) -> DraftDetail {
+pub fn draft_detail(db: State, user: User, round: DraftRound) -> DraftDetail {
   DraftDetail {
     summary: summary_of(db, user, round),
     question: grading.question_for(round),

@@ -9,7 +9,7 @@ import ./results
 import ./retrials { Shift }
 import ./roles { Role }
 import ./state { Defect, State }
-import ./rounds { Round }
+import ./rounds { CurrentRound, DraftRound, Round, serial_of }
 
 // What adopting would do to an example's place in the guide.
 pub type Effect =
@@ -86,31 +86,31 @@ pub fn forecast_of(db: State, user: User, defect_id: Str, defect: Defect) -> For
   }
 }
 
-pub fn in_draft(db: State, defect_id: Str) -> List<Round> {
-  claim identical(result, rounds.of_defect(db, defect_id).filter(round => is_in_draft(round)))
-  claim have_joined(db, result)
+pub fn in_draft(db: State, defect_id: Str) -> List<DraftRound> {
+  claim identical(result, joined_rounds(db, defect_id))
+  claim are_as_saved(db, result)
 
-  rounds.of_defect(db, defect_id).filter(round => round.has_joined_draft())
+  rounds.of_defect(db, defect_id).filter_map(round => rounds.under_draft(round))
 }
 
-fn retest_all(db: State, user: User, joined: [Round]) -> List<Retest> {
+fn retest_all(db: State, user: User, joined: [DraftRound]) -> List<Retest> {
   claim result.size == joined.size
-  claim if have_joined(db, joined) {
+  claim if are_as_saved(db, joined) {
     result.count(retest => retest.now is not none) == joined.count(round => has_closed(round))
   }
 
-  claim if have_joined(db, joined) {
+  claim if are_as_saved(db, joined) {
     result.count(retest => retest.is_compared())
       == joined.count(round => is_like_for_like(db, round))
   }
 
-  claim if have_joined(db, joined) {
+  claim if are_as_saved(db, joined) {
     every boundary: Boundary {
       is_true_shift(db, joined, boundary, shift_at(boundary, result))
     }
   }
 
-  claim if have_joined(db, joined) {
+  claim if are_as_saved(db, joined) {
     every i in 0..joined.size {
       result[i].example_id == joined[i].example_id
         and result[i].text == joined[i].example.text
@@ -124,30 +124,30 @@ fn retest_all(db: State, user: User, joined: [Round]) -> List<Retest> {
 // One example's grades under the current wording, and under the draft once that round has closed.
 pub type Retest { example_id: Text, text: Text, before: List<Grade>, now: List<Grade>? }
 
-pub fn retest_of(db: State, user: User, round: Round) -> Retest {
-  spec has_joined = rounds.is_as_saved(db, round) and is_in_draft(round)
+pub fn retest_of(db: State, user: User, round: DraftRound) -> Retest {
+  spec is_saved = rounds.is_as_saved(db, round)
   claim result.example_id == round.example_id and result.text == round.example.text
-  claim if has_joined { (result.now is not none) == has_closed(round) }
-  claim if has_joined { result.is_compared() == is_like_for_like(db, round) }
-  claim if has_joined { result.effect() == true_effect(db, round) }
-  claim if has_joined {
+  claim if is_saved { (result.now is not none) == has_closed(round) }
+  claim if is_saved { result.is_compared() == is_like_for_like(db, round) }
+  claim if is_saved { result.effect() == true_effect(db, round) }
+  claim if is_saved {
     every boundary: Boundary {
-      boundary.splits(result.before) == results.is_split_now(db, round, boundary)
+      boundary.splits(result.before) == was_split(db, round, boundary)
     }
   }
 
-  claim if has_joined and result.now is some(now) {
+  claim if is_saved and result.now is some(now) {
     every boundary: Boundary {
       boundary.splits(now) == is_split_by_draft(db, round, boundary)
     }
   }
 
-  drafted = round.latest()
+  id = round.example_id
   Retest {
-    example_id: round.example_id,
+    example_id: id,
     text: round.example.text,
-    before: results.visible_grades(db, user, round),
-    now: if drafted.is_open() { none } else { results.visible_grades(db, user, drafted) },
+    before: results.visible_grades(db, user, id, round.defect.wording.serial),
+    now: if round.is_open() { none } else { results.visible_grades(db, user, id, round.serial()) },
   }
 }
 
@@ -180,7 +180,7 @@ fn Retest.effect(self) -> Effect? {
 // ## What the figures mean, in terms of the saved rows
 
 spec fn is_true_forecast(db: State, forecast: Forecast) -> Bool {
-  joined = rounds.of_defect(db, forecast.draft.defect_id).filter(round => is_in_draft(round))
+  joined = joined_rounds(db, forecast.draft.defect_id)
   forecast.closed_count == joined.count(round => has_closed(round))
     and forecast.open_count == joined.size - forecast.closed_count
     and forecast.left_out_count
@@ -192,15 +192,14 @@ spec fn is_true_forecast(db: State, forecast: Forecast) -> Bool {
 }
 
 // Both counts are of the same examples.
-spec fn is_true_shift(db: State, joined: [Round], boundary: Boundary, shift: Shift) -> Bool {
+spec fn is_true_shift(db: State, joined: [DraftRound], boundary: Boundary, shift: Shift) -> Bool {
   shift.boundary == boundary
-    and shift.before
-      == joined.count(it => is_like_for_like(db, it) and results.is_split_now(db, it, boundary))
+    and shift.before == joined.count(it => is_like_for_like(db, it) and was_split(db, it, boundary))
     and shift.now
       == joined.count(it => is_like_for_like(db, it) and is_split_by_draft(db, it, boundary))
 }
 
-spec fn are_true_effects(db: State, joined: [Round], affected: [Affected]) -> Bool {
+spec fn are_true_effects(db: State, joined: [DraftRound], affected: [Affected]) -> Bool {
   (every shown in affected {
     any round in joined { describes(db, shown, round) }
   })
@@ -209,15 +208,15 @@ spec fn are_true_effects(db: State, joined: [Round], affected: [Affected]) -> Bo
     }
 }
 
-spec fn describes(db: State, shown: Affected, round: Round) -> Bool {
+spec fn describes(db: State, shown: Affected, round: DraftRound) -> Bool {
   shown.example_id == round.example_id
     and shown.text == round.example.text
     and true_effect(db, round) == some(shown.effect)
 }
 
-spec fn true_effect(db: State, round: Round) -> Effect? {
+spec fn true_effect(db: State, round: DraftRound) -> Effect? {
   in_guide = agreed_under(db, round.example_id, round.defect.wording.serial)
-  if has_closed(round) and agreed_under(db, round.example_id, draft_serial(round)) is some(to) {
+  if has_closed(round) and agreed_under(db, round.example_id, serial_of(round)) is some(to) {
     from = in_guide else return :gained(to)
     return if from == to { :kept(to) } else { :moved(from, to) }
   }
@@ -232,25 +231,32 @@ spec fn agreed_under(db: State, example_id: Text, serial: Int) -> Grade? {
   if results.are_all_for(db, example_id, serial, :critical) { :critical } else { none }
 }
 
-spec fn have_joined(db: State, joined: [Round]) -> Bool {
-  every round in joined { rounds.is_as_saved(db, round) and is_in_draft(round) }
+spec fn are_as_saved(db: State, joined: [DraftRound]) -> Bool {
+  every round in joined { rounds.is_as_saved(db, round) }
 }
 
-spec fn is_in_draft(round: Round) -> Bool {
-  round.defect.draft is not none and rounds.is_closed(round)
+// Each example that has closed under the current wording has a round under the draft.
+spec fn joined_rounds(db: State, defect_id: Text) -> [DraftRound] {
+  rounds.of_defect(db, defect_id).filter_map(round => as_joined(round))
 }
 
-// This is only asked of an example that's in a draft.
-spec fn draft_serial(round: Round) -> Int { round.defect.draft?.serial else 0 }
+spec fn as_joined(round: CurrentRound) -> DraftRound? {
+  if round.defect.draft is none or not rounds.is_closed(round) { return none }
+  Round { ..round, under: :draft }
+}
 
-spec fn has_closed(round: Round) -> Bool { round.example.closed_under >= draft_serial(round) }
+spec fn has_closed(round: DraftRound) -> Bool { round.example.closed_under >= serial_of(round) }
 
-spec fn is_like_for_like(db: State, round: Round) -> Bool {
+spec fn is_like_for_like(db: State, round: DraftRound) -> Bool {
   has_closed(round)
-    and db.votes.count_in(:under((round.example_id, draft_serial(round))))
+    and db.votes.count_in(:under((round.example_id, serial_of(round))))
       == db.votes.count_in(:under((round.example_id, round.defect.wording.serial)))
 }
 
-spec fn is_split_by_draft(db: State, round: Round, boundary: Boundary) -> Bool {
-  results.is_split(db, round.example_id, draft_serial(round), boundary)
+spec fn was_split(db: State, round: DraftRound, boundary: Boundary) -> Bool {
+  results.is_split(db, round.example_id, round.defect.wording.serial, boundary)
+}
+
+spec fn is_split_by_draft(db: State, round: DraftRound, boundary: Boundary) -> Bool {
+  results.is_split(db, round.example_id, serial_of(round), boundary)
 }

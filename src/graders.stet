@@ -6,7 +6,7 @@ import ../share/grades { Grade }
 import ./access
 import ./roles { Role }
 import ./state { State }
-import ./rounds { Round }
+import ./rounds { CurrentRound }
 
 // `higher` and `lower` are how often she was the odd one out.
 pub data GraderTally {
@@ -67,7 +67,7 @@ export query tallies(user: User, db: State) -> Map<Text, GraderTally> {
 pub data Mark { grader_id: Text, grade: Grade }
 
 // Returns who gave which grade, or an empty list while that's hidden from her.
-pub fn visible_marks(db: State, user: User, round: Round) -> List<Mark> {
+pub fn visible_marks(db: State, user: User, round: CurrentRound) -> List<Mark> {
   claim if rounds.is_as_saved(db, round) {
     every grader_id: Text {
       every column: Column {
@@ -79,21 +79,24 @@ pub fn visible_marks(db: State, user: User, round: Round) -> List<Mark> {
 
   reader = access.vote_reader(db, user, round.example_id, round.serial()) else return []
   marks = reader.votes(db, (grader_id, vote) => Mark { grader_id, grade: vote.grade })
+  prove marks.size == db.votes.count_in(:under((round.example_id, round.defect.wording.serial)))
   prove marks.all_distinct(mark => mark.grader_id)
-  prove if not round.is_draft {
-    every mark in marks { saved_grade(db, round, mark.grader_id) == some(mark.grade) }
-  }
-
-  prove if not round.is_draft {
-    every grader_id: Text {
-      if saved_grade(db, round, grader_id) is not none {
-        any mark in marks { mark.grader_id == grader_id }
-      }
+  prove every mark in marks { saved_grade(db, round, mark.grader_id) == some(mark.grade) }
+  prove every grader_id: Text {
+    if saved_grade(db, round, grader_id) is not none {
+      any mark in marks { mark.grader_id == grader_id }
     }
   }
 
   prove every grader_id: Text {
     every column: Column { marked_count(marks, grader_id, column) <= 1 }
+  }
+
+  prove every grader_id: Text {
+    every grade: Grade {
+      (grade_of_the_rest(marks, grader_id) == some(grade))
+        == all_others_gave(db, round, grader_id, grade)
+    }
   }
 
   marks
@@ -173,7 +176,7 @@ spec fn figure(by_grader: Map<Text, GraderTally>, grader_id: Text, column: Colum
 spec fn is_counted(
   db: State,
   chief_id: Text,
-  round: Round,
+  round: CurrentRound,
   grader_id: Text,
   column: Column,
 ) -> Bool {
@@ -190,13 +193,13 @@ spec fn is_counted(
 }
 
 // Her grade under the current wording.
-spec fn saved_grade(db: State, round: Round, grader_id: Text) -> Grade? {
+spec fn saved_grade(db: State, round: CurrentRound, grader_id: Text) -> Grade? {
   stored = try db.votes.row((round.example_id, round.defect.wording.serial, grader_id))
   stored.read(private_rows.read_as(round.example_id))?.grade
 }
 
 // It has at least two grades besides hers, and each of those is `grade`.
-spec fn all_others_gave(db: State, round: Round, grader_id: Text, grade: Grade) -> Bool {
+spec fn all_others_gave(db: State, round: CurrentRound, grader_id: Text, grade: Grade) -> Bool {
   db.votes.count_in(:under((round.example_id, round.defect.wording.serial))) >= 3
     and every other_id: Text {
       if other_id != grader_id and saved_grade(db, round, other_id) is some(theirs) {
@@ -218,7 +221,12 @@ spec fn is_marked(marks: [Mark], mark: Mark, grader_id: Text, column: Column) ->
   }
 }
 
-proof fn counted_once_at_most(db: State, chief_id: Text, all_rounds: [Round], grader_id: Text) {
+proof fn counted_once_at_most(
+  db: State,
+  chief_id: Text,
+  all_rounds: [CurrentRound],
+  grader_id: Text,
+) {
   claim all_rounds.count(round => is_counted(db, chief_id, round, grader_id, :given(:minor)))
       + all_rounds.count(round => is_counted(db, chief_id, round, grader_id, :given(:serious)))
       + all_rounds.count(round => is_counted(db, chief_id, round, grader_id, :given(:critical)))

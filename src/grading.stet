@@ -27,7 +27,7 @@ pub fn question_for(round: Round) -> Question {
     text: round.example.text,
     wording_number: round.defect.wording.number,
     definitions: round.wording().definitions,
-    draft_serial: if round.is_draft { round.serial() } else { none },
+    draft_serial: if round.under is :draft { round.serial() } else { none },
   }
 }
 

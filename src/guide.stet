@@ -6,7 +6,7 @@ import ./account
 import ./reading
 import ./results
 import ./state { Defect, DefectName, Example, State }
-import ./rounds { Round }
+import ./rounds { CurrentRound }
 
 pub data Illustration { key example_id: Text, text: Text, grade: Grade, grade_count: Int }
 
@@ -125,7 +125,7 @@ pub fn illustrations_of(db: State, user: User, defect_id: Str) -> List<Illustrat
   candidates.filter_map(candidate => candidate)
 }
 
-pub fn as_illustration(db: State, user: User, round: Round) -> Illustration? {
+pub fn as_illustration(db: State, user: User, round: CurrentRound) -> Illustration? {
   claim if rounds.is_as_saved(db, round) {
     if result is some(shown) {
       shown.example_id == round.example_id

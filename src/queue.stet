@@ -34,6 +34,6 @@ export query backlog(user: User, db: State) -> Backlog {
   Backlog {
     count: waiting.size,
     next_id: waiting.first()?.example_id,
-    is_next_draft: waiting.first()?.is_draft == true,
+    is_next_draft: waiting.first()?.under == some(:draft),
   }
 }

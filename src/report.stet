@@ -7,7 +7,7 @@ import ./access
 import ./results { ShownVote, is_agreed, is_split_now }
 import ./roles { Role }
 import ./state { Defect, State }
-import ./rounds { Round, is_closed }
+import ./rounds { CurrentRound, is_closed }
 
 // One boundary of one defect. It splits `split_count` of the defect's `closed_count` examples.
 pub data Finding {
@@ -97,7 +97,7 @@ pub fn tally_of(db: State, user: User, defect_id: Str, defect: Defect) -> Overvi
 }
 
 // Returns the grades of each closed example.
-fn outcomes_of(db: State, user: User, closed: [Round]) -> List<List<Grade>> {
+fn outcomes_of(db: State, user: User, closed: [CurrentRound]) -> List<List<Grade>> {
   spec are_closed = every round in closed { rounds.is_as_saved(db, round) and is_closed(round) }
   claim result.size == closed.size
   claim if are_closed {
@@ -112,7 +112,7 @@ fn outcomes_of(db: State, user: User, closed: [Round]) -> List<List<Grade>> {
     }
   }
 
-  closed.map(round => results.visible_grades(db, user, round))
+  closed.map(round => results.current_grades(db, user, round))
 }
 
 fn findings_for(defect_id: Str, defect: Defect, outcomes: [List<Grade>]) -> List<Finding> {
@@ -145,7 +145,7 @@ export query disputes(user: User, db: State, defect_id: Text) -> List<Dispute> {
   rounds.of_defect(db, defect_id).filter_map(round => as_dispute(db, user, round))
 }
 
-pub fn as_dispute(db: State, user: User, round: Round) -> Dispute? {
+pub fn as_dispute(db: State, user: User, round: CurrentRound) -> Dispute? {
   if round.is_open() or results.illustrated_grade(db, user, round) is not none { return none }
   votes = try results.shown_votes(db, user, round.example_id, round.serial())
   Dispute { example_id: round.example_id, text: round.example.text, votes }
@@ -157,7 +157,7 @@ spec fn open_total(db: State, defect_id: Text) -> Int {
   rounds.of_defect(db, defect_id).count(round => not is_closed(round))
 }
 
-spec fn closed_rounds(db: State, defect_id: Text) -> [Round] {
+spec fn closed_rounds(db: State, defect_id: Text) -> [CurrentRound] {
   rounds.of_defect(db, defect_id).filter(round => is_closed(round))
 }
 

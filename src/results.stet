@@ -7,7 +7,7 @@ import ../share/grades { Grade, agreed_grade }
 import ./access { RoundReader }
 import ./account
 import ./state { State }
-import ./rounds { Round }
+import ./rounds { CurrentRound }
 
 // Returns the grades that an example was given under one wording.
 pub fn grades_under(db: State, reader: RoundReader) -> List<Grade> {
@@ -57,16 +57,22 @@ pub spec fn is_split(db: State, example_id: Text, serial: Int, boundary: Boundar
   }
 }
 
-pub spec fn is_split_now(db: State, round: Round, boundary: Boundary) -> Bool {
+pub spec fn is_split_now(db: State, round: CurrentRound, boundary: Boundary) -> Bool {
   is_split(db, round.example_id, round.defect.wording.serial, boundary)
 }
 
-pub spec fn is_agreed(db: State, round: Round) -> Bool {
+pub spec fn is_agreed(db: State, round: CurrentRound) -> Bool {
   any grade: Grade { has_closed_in_agreement(db, round.example_id, grade) }
 }
 
-// Returns the round's grades, or an empty list while they're hidden.
-pub fn visible_grades(db: State, user: User, round: Round) -> List<Grade> {
+// Returns an empty list while they're hidden from her.
+pub fn visible_grades(db: State, user: User, example_id: Str, serial: Int) -> List<Grade> {
+  reader = access.vote_reader(db, user, example_id, serial) else return []
+  grades_under(db, reader)
+}
+
+// The same, under the current wording.
+pub fn current_grades(db: State, user: User, round: CurrentRound) -> List<Grade> {
   claim if rounds.is_as_saved(db, round) and rounds.is_closed(round) {
     (agreed_grade(result) is not none) == is_agreed(db, round)
   }
@@ -75,13 +81,12 @@ pub fn visible_grades(db: State, user: User, round: Round) -> List<Grade> {
     every boundary: Boundary { boundary.splits(result) == is_split_now(db, round, boundary) }
   }
 
-  reader = access.vote_reader(db, user, round.example_id, round.serial()) else return []
-  grades_under(db, reader)
+  visible_grades(db, user, round.example_id, round.serial())
 }
 
 // Returns the grade that this example illustrates in the guide, if it's an illustration. That's
 // worked out each time, so there's no saved answer that a rewrite could leave behind.
-pub fn illustrated_grade(db: State, user: User, round: Round) -> Grade? {
+pub fn illustrated_grade(db: State, user: User, round: CurrentRound) -> Grade? {
   claim if rounds.is_as_saved(db, round) {
     every grade: Grade {
       (result == some(grade)) == has_closed_in_agreement(db, round.example_id, grade)
@@ -89,7 +94,7 @@ pub fn illustrated_grade(db: State, user: User, round: Round) -> Grade? {
   }
 
   if round.is_open() { return none }
-  agreed_grade(visible_grades(db, user, round))
+  agreed_grade(current_grades(db, user, round))
 }
 
 // The brief's rule, in terms of the saved rows. The example has closed under the current wording,
@@ -111,7 +116,7 @@ pub data RoundVotes { key wording_number: Int, votes: List<ShownVote> }
 // `rounds` has the newest wording first.
 pub data Results { author: Text, rounds: List<RoundVotes> }
 
-pub fn in_full(db: State, user: User, round: Round) -> Results? {
+pub fn in_full(db: State, user: User, round: CurrentRound) -> Results? {
   _ = try access.vote_reader(db, user, round.example_id, round.serial())
   by_wording = access.wordings(db, round.example.defect_id, round.defect)
     .map(wording => RoundVotes {

@@ -7,7 +7,7 @@ import ./access
 import ./results { is_split_now }
 import ./roles { Role }
 import ./state { Defect, State }
-import ./rounds { Round }
+import ./rounds { CurrentRound }
 
 // How many of the compared examples a boundary split before, and how many it splits now.
 pub data Shift { key boundary: Boundary, before: Int, now: Int }
@@ -80,7 +80,7 @@ pub fn retrial_of(db: State, user: User, defect_id: Str, defect: Defect) -> Retr
   }
 }
 
-fn compare_all(db: State, user: User, all_rounds: [Round]) -> List<Comparison> {
+fn compare_all(db: State, user: User, all_rounds: [CurrentRound]) -> List<Comparison> {
   spec are_saved = every round in all_rounds { rounds.is_as_saved(db, round) }
   claim if are_saved {
     result.size == all_rounds.count(round => is_compared(db, round))
@@ -103,7 +103,7 @@ fn compare_all(db: State, user: User, all_rounds: [Round]) -> List<Comparison> {
   all_rounds.filter_map(round => compare(db, user, round))
 }
 
-pub fn compare(db: State, user: User, round: Round) -> Comparison? {
+pub fn compare(db: State, user: User, round: CurrentRound) -> Comparison? {
   claim if rounds.is_as_saved(db, round) { (result is not none) == is_compared(db, round) }
   claim if rounds.is_as_saved(db, round) and result is some(comparison) {
     every boundary: Boundary {
@@ -129,8 +129,8 @@ pub fn compare(db: State, user: User, round: Round) -> Comparison? {
 }
 
 // Returns whether it has closed with more or fewer grades than it had when it was last tried.
-pub fn has_other_count(db: State, round: Round) -> Bool {
-  claim if not round.is_draft { result == is_left_out(db, round) }
+pub fn has_other_count(db: State, round: CurrentRound) -> Bool {
+  claim result == is_left_out(db, round)
 
   if round.is_open() { return false }
   earlier = last_tried_serial(db, round) else return false
@@ -139,7 +139,7 @@ pub fn has_other_count(db: State, round: Round) -> Bool {
 
 // This skips dropped drafts, and a wording that was replaced before it had three grades, as one
 // with a typo might be.
-pub fn last_tried_serial(db: State, round: Round) -> Int? {
+pub fn last_tried_serial(db: State, round: CurrentRound) -> Int? {
   spec current = round.defect.wording.serial
   claim if result is some(serial) { 1 <= serial < current and has_three_votes(db, round, serial) }
   claim every later in (result else 0) + 1..current { not has_three_votes(db, round, later) }
@@ -172,7 +172,12 @@ spec fn is_true_retrial(db: State, retrial: Retrial) -> Bool {
 }
 
 // Both counts are of the same examples.
-spec fn is_true_shift(db: State, all_rounds: [Round], boundary: Boundary, shift: Shift) -> Bool {
+spec fn is_true_shift(
+  db: State,
+  all_rounds: [CurrentRound],
+  boundary: Boundary,
+  shift: Shift,
+) -> Bool {
   shift.boundary == boundary
     and shift.before
       == all_rounds.count(round => is_compared(db, round) and was_split(db, round, boundary))
@@ -181,7 +186,7 @@ spec fn is_true_shift(db: State, all_rounds: [Round], boundary: Boundary, shift:
 }
 
 // It has closed with as many grades as it had when it was last tried.
-spec fn is_compared(db: State, round: Round) -> Bool {
+spec fn is_compared(db: State, round: CurrentRound) -> Bool {
   current = round.defect.wording.serial
   rounds.is_closed(round) and any serial in 1..current {
     was_last_tried_under(db, round, serial)
@@ -191,13 +196,13 @@ spec fn is_compared(db: State, round: Round) -> Bool {
 }
 
 // It has been tried again, and isn't compared.
-spec fn is_left_out(db: State, round: Round) -> Bool {
+spec fn is_left_out(db: State, round: CurrentRound) -> Bool {
   rounds.is_closed(round)
     and (any serial in 1..round.defect.wording.serial { has_three_votes(db, round, serial) })
     and not is_compared(db, round)
 }
 
-spec fn was_split(db: State, round: Round, boundary: Boundary) -> Bool {
+spec fn was_split(db: State, round: CurrentRound, boundary: Boundary) -> Bool {
   any serial in 1..round.defect.wording.serial {
     was_last_tried_under(db, round, serial)
       and results.is_split(db, round.example_id, serial, boundary)
@@ -205,14 +210,14 @@ spec fn was_split(db: State, round: Round, boundary: Boundary) -> Bool {
 }
 
 // That's the last earlier wording under which it had three grades.
-spec fn was_last_tried_under(db: State, round: Round, serial: Int) -> Bool {
+spec fn was_last_tried_under(db: State, round: CurrentRound, serial: Int) -> Bool {
   has_three_votes(db, round, serial) and every later in serial + 1..round.defect.wording.serial {
     not has_three_votes(db, round, later)
   }
 }
 
 // A dropped draft's votes never count.
-spec fn has_three_votes(db: State, round: Round, serial: Int) -> Bool {
+spec fn has_three_votes(db: State, round: CurrentRound, serial: Int) -> Bool {
   db.votes.count_in(:under((round.example_id, serial))) >= 3
     and db.dropped_drafts.row((round.example.defect_id, serial)) is none
 }

@@ -7,36 +7,52 @@ import ./state { Defect, Example, ExampleIndexes, State, Vote, Wording }
 
 pub type Examples = store.Table<Text, Example, store.InMemory, ExampleIndexes>
 
-// Only `Round.latest` gives one that's under a draft.
-pub data Round { example_id: Text, example: Example, defect: Defect, is_draft: Bool = false }
+pub type Words = current_wording | draft
+
+// A function that takes a Round works on either kind. One that needs a certain kind takes a
+// CurrentRound or a DraftRound.
+pub data Round { example_id: Text, example: Example, defect: Defect, under: Words }
+  where under is :current_wording or has_joined_draft(example, defect)
+
+pub type CurrentRound = Round where it.under is :current_wording
+pub type DraftRound = Round where it.under is :draft
+
+// An example joins its defect's draft once it has closed under the current wording.
+fn has_joined_draft(example: Example, defect: Defect) -> Bool {
+  defect.draft is not none and example.closed_under >= defect.wording.serial
+}
 
 // Returns none if the example is withdrawn or its defect is archived, which leaves it out of
 // everything.
-pub fn find(db: State, id: Str) -> Round? {
+pub fn find(db: State, id: Str) -> CurrentRound? {
   example = try db.examples.get(id)
   defect = try db.defects.get(example.defect_id)
-  if example.is_withdrawn or defect.is_archived {
-    none
-  } else {
-    Round { example_id: id, example, defect }
-  }
+  if example.is_withdrawn or defect.is_archived { return none }
+  Round { example_id: id, example, defect, under: :current_wording }
 }
 
-// It's made of the saved rows, and is under the current wording.
+// It's made of the saved rows, and isn't withdrawn or archived.
 pub spec fn is_as_saved(db: State, round: Round) -> Bool {
   identical(db.examples.row(round.example_id), some(round.example))
     and identical(db.defects.row(round.example.defect_id), some(round.defect))
     and not round.example.is_withdrawn
     and not round.defect.is_archived
-    and not round.is_draft
 }
 
-pub spec fn is_closed(round: Round) -> Bool {
+// The serial that its votes are filed under.
+pub spec fn serial_of(round: Round) -> Int {
+  match (round.under, round.defect.draft) {
+    (:draft, some(draft)) => draft.serial
+    else => round.defect.wording.serial
+  }
+}
+
+pub spec fn is_closed(round: CurrentRound) -> Bool {
   round.example.closed_under >= round.defect.wording.serial
 }
 
-// Returns every round, oldest first.
-pub fn all(db: State) -> List<Round> {
+// Returns one for each example, oldest first.
+pub fn all(db: State) -> List<CurrentRound> {
   claim every round in result { is_as_saved(db, round) }
   claim every id: Text {
     if db.examples.row(id) is some(example) and is_current_example(db, example.defect_id, id) {
@@ -51,11 +67,11 @@ pub fn all(db: State) -> List<Round> {
 
 // The same, with each example that has joined a draft under that draft.
 pub fn all_latest(db: State) -> List<Round> {
-  db.examples.all().keys().filter_map(id => some((try find(db, id)).latest()))
+  db.examples.all().keys().filter_map(id => some(latest(try find(db, id))))
 }
 
-// Returns a defect's rounds, oldest first.
-pub fn of_defect(db: State, defect_id: Str) -> List<Round> {
+// Returns one for each of a defect's examples, oldest first.
+pub fn of_defect(db: State, defect_id: Str) -> List<CurrentRound> {
   claim every round in result {
     is_as_saved(db, round) and round.example.defect_id == defect_id
   }
@@ -85,19 +101,23 @@ pub spec fn is_current_example(db: State, defect_id: Text, id: Text) -> Bool {
     and db.defects.row(defect_id)?.is_archived == some(false)
 }
 
-// An example joins its defect's draft once it has closed under the current wording.
-pub fn Round.has_joined_draft(self) -> Bool {
-  @defect.draft is not none and @example.closed_under >= @defect.wording.serial
+// Returns the same example's round under the draft, if it has joined one.
+pub fn under_draft(take round: CurrentRound) -> DraftRound? {
+  if not has_joined_draft(round.example, round.defect) { return none }
+  Round { ..round, under: :draft }
 }
 
-// Returns its round under the draft if it has joined one. No other round of it can be open.
-pub fn Round.latest(take self) -> Round {
-  is_draft = @has_joined_draft()
-  Round { ..self, is_draft }
+// Returns that one, or else the one that it's given. No other round of the example can be open.
+pub fn latest(take round: CurrentRound) -> Round {
+  if has_joined_draft(round.example, round.defect) {
+    Round { ..round, under: :draft }
+  } else {
+    round
+  }
 }
 
 pub fn Round.wording(self) -> read Wording {
-  if @is_draft and @defect.draft is some(draft) { draft } else { @defect.wording }
+  if @under is :draft and @defect.draft is some(draft) { draft } else { @defect.wording }
 }
 
 pub fn Round.serial(self) -> Int { @wording().serial }
@@ -150,11 +170,11 @@ pub fn full_at(db: State, defect_id: Str, panel: Panel) -> List<Round> {
     result,
     of_defect(db, defect_id)
       .filter(round => fills(db, round.example_id, panel))
-      .map(it => it.latest()),
+      .map(it => latest(it)),
   )
   claim every round in result {
-    is_as_saved(db, Round { ..round, is_draft: false })
-      and round.is_draft == round.has_joined_draft()
+    is_as_saved(db, round)
+      and (round.under is :draft) == has_joined_draft(round.example, round.defect)
       and round.example.defect_id == defect_id
       and fills(db, round.example_id, panel)
   }
@@ -165,8 +185,8 @@ pub fn full_at(db: State, defect_id: Str, panel: Panel) -> List<Round> {
     }
   }
 
-  full = of_defect(db, defect_id).filter(round => round.latest().would_close(db, panel))
-  full.map(round => round.latest())
+  full = of_defect(db, defect_id).filter(round => latest(round).would_close(db, panel))
+  full.map(round => latest(round))
 }
 
 fn Round.would_close(self, db: State, panel: Int) -> Bool {

@@ -29,7 +29,7 @@ import ./retrials
 import ./rewrites
 import ./roles { Role }
 import ./state { Defect, ExampleText, Reason, State, UserName, Vote }
-import ./rounds { Round }
+import ./rounds { CurrentRound, DraftRound, Round }
 
 // Whether she may see an example's votes under that serial. An earlier wording's go with the
 // current one's, and a dropped draft's are never seen. This doesn't call access.stet, or a mistake

@@ -35,17 +35,17 @@ proof fn same_votes(a: State, b: State, user: User, id: Text, serial: Int) {
   if access.vote_reader(a, user, id, serial) is not none { same_rows(a, b, user, id, serial) }
 }
 
-proof fn same_visible(a: State, b: State, user: User, round: Round) {
+proof fn same_visible(a: State, b: State, user: User, id: Text, serial: Int) {
   require look_alike(a, b, user.id)
-  claim if results.visible_grades(a, user, round) returns x
-      and results.visible_grades(b, user, round) returns y {
+  claim if results.visible_grades(a, user, id, serial) returns x
+      and results.visible_grades(b, user, id, serial) returns y {
     identical(x, y)
   }
 
-  same_grades(a, b, user, round.example_id, round.serial())
+  same_grades(a, b, user, id, serial)
 }
 
-proof fn same_results(a: State, b: State, user: User, round: Round) {
+proof fn same_results(a: State, b: State, user: User, round: CurrentRound) {
   require look_alike(a, b, user.id)
   claim if results.in_full(a, user, round) returns x and results.in_full(b, user, round) returns y {
     identical(x, y)
@@ -71,7 +71,7 @@ proof fn same_summaries(a: State, b: State, user: User) {
       identical(x, y)
     }
   } by {
-    same_visible(a, b, user, round)
+    same_visible(a, b, user, round.example_id, round.serial())
   }
 }
 
@@ -100,11 +100,11 @@ proof fn same_example(a: State, b: State, user: User, id: Text) {
   same_summaries(a, b, user)
   if rounds.find(a, id) is some(round) {
     same_results(a, b, user, round)
-    same_draft_detail(a, b, user, round.latest())
+    if rounds.under_draft(round) is some(drafted) { same_draft_detail(a, b, user, drafted) }
   }
 }
 
-proof fn same_draft_detail(a: State, b: State, user: User, round: Round) {
+proof fn same_draft_detail(a: State, b: State, user: User, round: DraftRound) {
   require look_alike(a, b, user.id)
   claim if examples.draft_detail(a, user, round) returns x
       and examples.draft_detail(b, user, round) returns y {
@@ -122,7 +122,9 @@ proof fn same_under_draft(a: State, b: State, user: User, id: Text) {
     identical(x, y)
   }
 
-  if rounds.find(a, id) is some(round) { same_draft_detail(a, b, user, round.latest()) }
+  if rounds.find(a, id) is some(round) and rounds.under_draft(round) is some(drafted) {
+    same_draft_detail(a, b, user, drafted)
+  }
 }
 
 proof fn same_waiting(a: State, b: State, user: User) {
@@ -149,14 +151,14 @@ proof fn same_queue(a: State, b: State, user: User) {
 
 // ## The guide
 
-proof fn same_illustration(a: State, b: State, user: User, round: Round) {
+proof fn same_illustration(a: State, b: State, user: User, round: CurrentRound) {
   require look_alike(a, b, user.id)
   claim if guide.as_illustration(a, user, round) returns x
       and guide.as_illustration(b, user, round) returns y {
     identical(x, y)
   }
 
-  same_visible(a, b, user, round)
+  same_visible(a, b, user, round.example_id, round.serial())
 }
 
 proof fn same_illustrations(a: State, b: State, user: User, id: Text) {
@@ -166,7 +168,7 @@ proof fn same_illustrations(a: State, b: State, user: User, id: Text) {
     identical(x, y)
   }
 
-  prove every round: Round {
+  prove every round: CurrentRound {
     if guide.as_illustration(a, user, round) returns x
         and guide.as_illustration(b, user, round) returns y {
       identical(x, y)
@@ -218,13 +220,13 @@ proof fn same_tally(a: State, b: State, user: User, id: Text, defect: Defect) {
     identical(x, y)
   }
 
-  prove every round: Round {
-    if results.visible_grades(a, user, round) returns x
-        and results.visible_grades(b, user, round) returns y {
+  prove every round: CurrentRound {
+    if results.current_grades(a, user, round) returns x
+        and results.current_grades(b, user, round) returns y {
       identical(x, y)
     }
   } by {
-    same_visible(a, b, user, round)
+    same_visible(a, b, user, round.example_id, round.serial())
   }
 }
 
@@ -244,14 +246,14 @@ proof fn same_overview(a: State, b: State, user: User) {
   }
 }
 
-proof fn same_dispute(a: State, b: State, user: User, round: Round) {
+proof fn same_dispute(a: State, b: State, user: User, round: CurrentRound) {
   require look_alike(a, b, user.id)
   claim if report.as_dispute(a, user, round) returns x
       and report.as_dispute(b, user, round) returns y {
     identical(x, y)
   }
 
-  same_visible(a, b, user, round)
+  same_visible(a, b, user, round.example_id, round.serial())
   same_votes(a, b, user, round.example_id, round.serial())
 }
 
@@ -276,8 +278,8 @@ proof fn same_disputes(a: State, b: State, user: User, id: Text) {
   }
 }
 
-proof fn same_comparison(a: State, b: State, user: User, round: Round) {
-  require look_alike(a, b, user.id), not round.is_draft
+proof fn same_comparison(a: State, b: State, user: User, round: CurrentRound) {
+  require look_alike(a, b, user.id)
   claim if retrials.compare(a, user, round) returns x
       and retrials.compare(b, user, round) returns y {
     identical(x, y)
@@ -290,8 +292,8 @@ proof fn same_comparison(a: State, b: State, user: User, round: Round) {
   }
 }
 
-proof fn same_left_out(a: State, b: State, user: User, round: Round) {
-  require look_alike(a, b, user.id), not round.is_draft
+proof fn same_left_out(a: State, b: State, user: User, round: CurrentRound) {
+  require look_alike(a, b, user.id)
   claim retrials.last_tried_serial(a, round) == retrials.last_tried_serial(b, round)
   claim retrials.has_other_count(a, round) == retrials.has_other_count(b, round)
 }
@@ -345,15 +347,15 @@ proof fn same_retrials(a: State, b: State, user: User) {
   }
 }
 
-proof fn same_retest(a: State, b: State, user: User, round: Round) {
+proof fn same_retest(a: State, b: State, user: User, round: DraftRound) {
   require look_alike(a, b, user.id)
   claim if forecasts.retest_of(a, user, round) returns x
       and forecasts.retest_of(b, user, round) returns y {
     identical(x, y)
   }
 
-  same_visible(a, b, user, round)
-  same_visible(a, b, user, round.latest())
+  same_visible(a, b, user, round.example_id, round.defect.wording.serial)
+  same_visible(a, b, user, round.example_id, round.serial())
 }
 
 proof fn same_forecast(a: State, b: State, user: User, id: Text, defect: Defect) {
@@ -363,7 +365,7 @@ proof fn same_forecast(a: State, b: State, user: User, id: Text, defect: Defect)
     identical(x, y)
   }
 
-  prove every round: Round {
+  prove every round: DraftRound {
     if forecasts.retest_of(a, user, round) returns x
         and forecasts.retest_of(b, user, round) returns y {
       identical(x, y)
@@ -407,7 +409,7 @@ proof fn same_forecasts(a: State, b: State, user: User) {
   }
 }
 
-proof fn same_marks(a: State, b: State, user: User, round: Round) {
+proof fn same_marks(a: State, b: State, user: User, round: CurrentRound) {
   require look_alike(a, b, user.id)
   claim if graders.visible_marks(a, user, round) returns x
       and graders.visible_marks(b, user, round) returns y {
@@ -425,7 +427,7 @@ proof fn same_grader_tallies(a: State, b: State, user: User) {
     identical(x, y)
   }
 
-  prove every round: Round {
+  prove every round: CurrentRound {
     if graders.visible_marks(a, user, round) returns x
         and graders.visible_marks(b, user, round) returns y {
       identical(x, y)
