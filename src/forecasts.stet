@@ -4,9 +4,9 @@ import server/backend { User }
 import ../share/boundaries { Boundary }
 import ../share/grades { Definitions, Grade, agreed_grade }
 import ./access
+import ./comparisons { Comparison, Shift }
 import ./drafts { DraftId }
 import ./results
-import ./retrials { Shift }
 import ./roles { Role }
 import ./state { Defect, State }
 import ./rounds { CurrentRound, DraftRound, Round, serial_of }
@@ -69,7 +69,8 @@ pub fn forecast_of(db: State, user: User, defect_id: Str, defect: Defect) -> For
   draft = try defect.draft
   joined = in_draft(db, defect_id)
   retests = retest_all(db, user, joined)
-  closed_count = retests.count(retest => retest.now is not none)
+  closed_count = retests.count(retest => retest.is_closed)
+  compared = comparisons_in(retests)
   affected = retests.filter_map(retest => retest.as_affected())
   prove are_true_effects(db, joined, affected)
   Forecast {
@@ -80,8 +81,8 @@ pub fn forecast_of(db: State, user: User, defect_id: Str, defect: Defect) -> For
     drafted: draft.definitions,
     closed_count,
     open_count: retests.size - closed_count,
-    left_out_count: closed_count - retests.count(retest => retest.is_compared()),
-    shifts: Boundary.all.map(boundary => shift_at(boundary, retests)),
+    left_out_count: closed_count - compared.size,
+    shifts: comparisons.shifts(compared),
     affected,
   }
 }
@@ -96,17 +97,16 @@ pub fn in_draft(db: State, defect_id: Str) -> List<DraftRound> {
 fn retest_all(db: State, user: User, joined: [DraftRound]) -> List<Retest> {
   claim result.size == joined.size
   claim if are_as_saved(db, joined) {
-    result.count(retest => retest.now is not none) == joined.count(round => has_closed(round))
+    result.count(retest => retest.is_closed) == joined.count(round => has_closed(round))
   }
 
   claim if are_as_saved(db, joined) {
-    result.count(retest => retest.is_compared())
-      == joined.count(round => is_like_for_like(db, round))
+    comparisons_in(result).size == joined.count(round => is_like_for_like(db, round))
   }
 
   claim if are_as_saved(db, joined) {
     every boundary: Boundary {
-      is_true_shift(db, joined, boundary, shift_at(boundary, result))
+      is_true_shift(db, joined, boundary, comparisons.shift_at(boundary, comparisons_in(result)))
     }
   }
 
@@ -114,61 +114,66 @@ fn retest_all(db: State, user: User, joined: [DraftRound]) -> List<Retest> {
     every i in 0..joined.size {
       result[i].example_id == joined[i].example_id
         and result[i].text == joined[i].example.text
-        and result[i].effect() == true_effect(db, joined[i])
+        and result[i].effect == true_effect(db, joined[i])
     }
   }
 
   joined.map(round => retest_of(db, user, round))
 }
 
-// One example's grades under the current wording, and under the draft once that round has closed.
-pub type Retest { example_id: Text, text: Text, before: List<Grade>, now: List<Grade>? }
+// What one example's round under the draft has shown. It has no comparison while it's open, or if
+// it's left out.
+pub type Retest {
+  example_id: Text,
+  text: Text,
+  is_closed: Bool,
+  effect: Effect?,
+  comparison: Comparison?,
+}
 
 pub fn retest_of(db: State, user: User, round: DraftRound) -> Retest {
   spec is_saved = rounds.is_as_saved(db, round)
   claim result.example_id == round.example_id and result.text == round.example.text
-  claim if is_saved { (result.now is not none) == has_closed(round) }
-  claim if is_saved { result.is_compared() == is_like_for_like(db, round) }
-  claim if is_saved { result.effect() == true_effect(db, round) }
+  claim result.is_closed == has_closed(round)
+  claim if is_saved { result.effect == true_effect(db, round) }
   claim if is_saved {
+    (result.comparison is not none) == is_like_for_like(db, round)
+  }
+
+  claim if is_saved and result.comparison is some(comparison) {
     every boundary: Boundary {
-      boundary.splits(result.before) == was_split(db, round, boundary)
+      boundary.splits(comparison.before) == was_split(db, round, boundary)
     }
   }
 
-  claim if is_saved and result.now is some(now) {
+  claim if is_saved and result.comparison is some(comparison) {
     every boundary: Boundary {
-      boundary.splits(now) == is_split_by_draft(db, round, boundary)
+      boundary.splits(comparison.now) == is_split_by_draft(db, round, boundary)
     }
   }
 
-  id = round.example_id
+  (id, is_closed) = (round.example_id, not round.is_open())
+  before = results.visible_grades(db, user, id, round.defect.wording.serial)
+  now = if is_closed { some(results.visible_grades(db, user, id, round.serial())) } else { none }
   Retest {
     example_id: id,
     text: round.example.text,
-    before: results.visible_grades(db, user, id, round.defect.wording.serial),
-    now: if round.is_open() { none } else { results.visible_grades(db, user, id, round.serial()) },
+    is_closed,
+    effect: effect_of(before, now),
+    comparison: if take now is some(given) { comparisons.between(before, given) } else { none },
   }
 }
 
-// Fewer graders split less often, whatever the wording.
-fn Retest.is_compared(self) -> Bool { @now?.size == @before.size }
-
-fn shift_at(boundary: Boundary, retests: [Retest]) -> Shift {
-  Shift {
-    boundary,
-    before: retests.count(it => it.is_compared() and boundary.splits(it.before)),
-    now: retests.count(it => it.is_compared() and it.now is some(now) and boundary.splits(now)),
-  }
-}
+fn comparisons_in(retests: [Retest]) -> List<Comparison> { retests.filter_map(it => it.comparison) }
 
 fn Retest.as_affected(self) -> Affected? {
-  Affected { example_id: @example_id, text: @text, effect: try @effect() }
+  Affected { example_id: @example_id, text: @text, effect: try @effect }
 }
 
-fn Retest.effect(self) -> Effect? {
-  illustrated = agreed_grade(@before)
-  now = @now else return :awaiting(try illustrated)
+// `drafted` is none while the round under the draft is open.
+fn effect_of(before: [Grade], drafted: List<Grade>?) -> Effect? {
+  illustrated = agreed_grade(before)
+  now = drafted else return :awaiting(try illustrated)
   match (illustrated, agreed_grade(now)) {
     (some(from), some(to)) => if from == to { :kept(from) } else { :moved(from, to) }
     (some(from), none) => :lost(from)

@@ -1,16 +1,13 @@
-// Whether a rewrite has helped. Each example is compared with itself, so a wording doesn't look
-// better just because the easy examples have closed first, or easier ones have been written since.
+// Shows the chief whether a rewrite has helped. Each example's grades under the current wording are
+// compared with those from when it was last tried.
 import server/backend { User }
 import ../share/boundaries { Boundary }
-import ../share/grades { Grade }
 import ./access
+import ./comparisons { Comparison, Shift }
 import ./results { is_split_now }
 import ./roles { Role }
 import ./state { Defect, State }
 import ./rounds { CurrentRound }
-
-// How many of the compared examples a boundary split before, and how many it splits now.
-pub data Shift { key boundary: Boundary, before: Int, now: Int }
 
 pub data Retrial {
   key defect_id: Text,
@@ -21,11 +18,6 @@ pub data Retrial {
   open_count: Int,
   shifts: List<Shift>,
 }
-
-// One example's grades under an earlier wording, and under the current one.
-pub type Comparison { before: List<Grade>, now: List<Grade> }
-  // Fewer graders split less often, whatever the wording.
-  claim @before.size == @now.size
 
 // Returns the defects that have been rewritten, with the latest rewrite first.
 export query list(user: User, db: State) -> List<Retrial> {
@@ -64,19 +56,15 @@ pub fn retrial_of(db: State, user: User, defect_id: Str, defect: Defect) -> Retr
   }
 
   all_rounds = rounds.of_defect(db, defect_id)
-  comparisons = compare_all(db, user, all_rounds)
+  compared = compare_all(db, user, all_rounds)
   Retrial {
     defect_id,
     defect: defect.name,
     wording_number: defect.wording.number,
-    compared_count: comparisons.size,
+    compared_count: compared.size,
     left_out_count: all_rounds.count(round => has_other_count(db, round)),
     open_count: all_rounds.count(round => round.is_open()),
-    shifts: Boundary.all.map(boundary => Shift {
-      boundary,
-      before: comparisons.count(comparison => boundary.splits(comparison.before)),
-      now: comparisons.count(comparison => boundary.splits(comparison.now)),
-    }),
+    shifts: comparisons.shifts(compared),
   }
 }
 
@@ -88,15 +76,7 @@ fn compare_all(db: State, user: User, all_rounds: [CurrentRound]) -> List<Compar
 
   claim if are_saved {
     every boundary: Boundary {
-      result.count(comparison => boundary.splits(comparison.before))
-        == all_rounds.count(round => is_compared(db, round) and was_split(db, round, boundary))
-    }
-  }
-
-  claim if are_saved {
-    every boundary: Boundary {
-      result.count(comparison => boundary.splits(comparison.now))
-        == all_rounds.count(round => is_compared(db, round) and is_split_now(db, round, boundary))
+      is_true_shift(db, all_rounds, boundary, comparisons.shift_at(boundary, result))
     }
   }
 
@@ -119,13 +99,10 @@ pub fn compare(db: State, user: User, round: CurrentRound) -> Comparison? {
 
   if round.is_open() or has_other_count(db, round) { return none }
   earlier = try last_tried_serial(db, round)
-  Comparison {
-    before: results.grades_under(db, try access.vote_reader(db, user, round.example_id, earlier)),
-    now: results.grades_under(
-      db,
-      try access.vote_reader(db, user, round.example_id, round.serial()),
-    ),
-  }
+  comparisons.between(
+    results.grades_under(db, try access.vote_reader(db, user, round.example_id, earlier)),
+    results.grades_under(db, try access.vote_reader(db, user, round.example_id, round.serial())),
+  )
 }
 
 // Returns whether it has closed with more or fewer grades than it had when it was last tried.
@@ -134,7 +111,10 @@ pub fn has_other_count(db: State, round: CurrentRound) -> Bool {
 
   if round.is_open() { return false }
   earlier = last_tried_serial(db, round) else return false
-  db.votes.count_under((round.example_id, earlier)) != round.vote_count(db)
+  not comparisons.are_comparable(
+    db.votes.count_under((round.example_id, earlier)),
+    round.vote_count(db),
+  )
 }
 
 // This skips dropped drafts, and a wording that was replaced before it had three grades, as one

@@ -5,7 +5,7 @@ import widgets/toasts
 import ../../src/drafts
 import ../../src/forecasts { Forecast }
 import ./draft_effects { EffectLists, counts_in_words }
-import ./retrial_card { Verdicts }
+import ./verdicts { Verdicts }
 import ./wording { WordingChanges }
 
 // This is for a chief, on the defect's page. On paper that's part of the guide, so it's left out.
