@@ -24,10 +24,7 @@ const exceptions: List<Exception> = [
     route: "POST /_calls/people/invite",
     why: "It reads the mail settings, and its change touches only one account, its sender and the names.",
   },
-  Exception {
-    route: "POST /_calls/account/join",
-    why: "It's switched off, and would only add an account and its name.",
-  },
+  Exception { route: "POST /_calls/account/join", why: "It refuses everyone, and reads nothing." },
   Exception {
     route: "POST /_calls/account/sign_in",
     why: "It only checks a password, and starts a session.",
