@@ -6,7 +6,7 @@ pub table Grade | label: Str {
   critical      | "Critical"
 }
 
-// A form shows the message that follows each `where`.
+// A form shows the message that follows each `where`, and src/blanks.stet takes its own from there.
 pub type Definition = Text
   where not it.is_blank() and it.char_count() <= 600, "Describe this grade in up to 600 characters."
 

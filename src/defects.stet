@@ -60,20 +60,20 @@ spec fn has_only_new_examples(before: State, after: State, user_id: Text) -> Boo
         and after.examples.row(id) is some(example)
         and example.author_id == user_id
         and example.closed_under == 0
-        and not reading.is_blank(example.text))
+        and not reading.shows_nothing(example.text))
   }
 }
 
-// Each defect is as it was, or else is new and has no blank text.
+// Each defect is as it was, or else is new and each of its texts shows something.
 spec fn has_only_new_defects(before: State, after: State) -> Bool {
   every id: Text {
     identical(after.defects.row(id), before.defects.row(id))
       or (before.defects.row(id) is none
         and after.defects.row(id) is some(defect)
         and defect.draft is none
-        and not reading.is_blank(defect.name)
+        and not reading.shows_nothing(defect.name)
         and every grade: Grade {
-          not reading.is_blank(defect.wording.definitions.of_grade(grade))
+          not reading.shows_nothing(defect.wording.definitions.of_grade(grade))
         })
   }
 }

@@ -1,14 +1,14 @@
 // People's names. A grade is shown under its grader's, so no two may read the same.
 import calls
 import ../share/reader { reader_name }
+import ./blanks
 import ./reading
 import ./state { State, UserName }
 
 // Saves her name, or refuses it. She may always respell the one that she has.
 pub fn set(edit db: State, id: Str, name: UserName) {
-  is_respelling = not reading.is_blank(name)
-    and db.names.get(id) is some(current)
-    and reading.is_same_name(current, name)
+  blanks.check_user_name(name)
+  is_respelling = db.names.get(id) is some(current) and reading.is_same_name(current, name)
   if not is_respelling and refusal(db, name) is some(why) { fail calls.invalid(why, field: "name") }
   db.names.put(id, name)
 }
@@ -27,7 +27,6 @@ pub fn for_new_chief(db: State) -> UserName {
 // Returns why nobody new may have this name, or none if it's free. Invited and disabled people have
 // names too.
 fn refusal(db: State, name: Str) -> Text? {
-  if reading.is_blank(name) { return "Enter a name of up to 100 characters." }
   if reading.is_same_name(reader_name, name) {
     return "Choose another name, since each person sees her own grades under “{reader_name}”."
   }

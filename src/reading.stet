@@ -13,8 +13,9 @@ pub fn is_same_wording(a: Definitions, b: Definitions) -> Bool {
     and as_read(a.critical) == as_read(b.critical)
 }
 
-// It has only spaces and invisible characters.
-pub fn is_blank(text: Str) -> Bool { spacing.as_seen(text).is_empty() }
+// It has only spaces and invisible characters. A text's own `is_blank` knows only of spaces, so a
+// soft hyphen shows nothing but isn't blank.
+pub fn shows_nothing(text: Str) -> Bool { spacing.as_seen(text).is_empty() }
 
 // This also spells each accented letter one way.
 fn as_read(text: Str) -> Text { unicode.nfc(spacing.as_seen(text)) }

@@ -48,7 +48,7 @@ test "every gap is one space, and every invisible character is nothing" {
   for gap in Gap.all {
     for invisible in Invisible.all {
       blank: Text = "{gap.typed}{invisible.typed}{gap.typed}"
-      expect is_blank(blank) and not is_blank("{blank}.")
+      expect shows_nothing(blank) and not shows_nothing("{blank}.")
       expect is_same_name("{blank}3{blank}m{invisible.typed}m{blank}", "3 mm")
       expect not is_same_name("3{blank}mm", "3mm")
     }

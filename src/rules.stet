@@ -17,24 +17,32 @@ fn are_new_user_names_free(before: State, after: State) -> Bool {
 
 // Only new text is tested, so whatever was saved blank still works.
 fn are_new_texts_readable(before: State, after: State) -> Bool {
-  after.names.all_new_values(before.names, name => name, name => not reading.is_blank(name))
+  after.names.all_new_values(before.names, name => name, name => not reading.shows_nothing(name))
     and after.examples.all_new_values(
       before.examples,
       it => it.text,
-      it => not reading.is_blank(it),
+      it => not reading.shows_nothing(it),
     )
-    and after.defects.all_new_values(before.defects, it => it.name, it => not reading.is_blank(it))
+    and after.defects.all_new_values(
+      before.defects,
+      it => it.name,
+      it => not reading.shows_nothing(it),
+    )
     and after.defects.all_changes(before.defects, (_, old_defect, new_defect) => {
       current = new_defect else return true
-      has_no_new_blank(current.wording, old_defect)
-        and if current.draft is some(draft) { has_no_new_blank(draft, old_defect) } else { true }
+      are_new_definitions_readable(current.wording, old_defect)
+        and if current.draft is some(draft) {
+          are_new_definitions_readable(draft, old_defect)
+        } else {
+          true
+        }
     })
 }
 
-fn has_no_new_blank(wording: Wording, previous: Defect?) -> Bool {
+fn are_new_definitions_readable(wording: Wording, previous: Defect?) -> Bool {
   Grade.all.all(grade => {
     text = wording.definitions.of_grade(grade)
-    if not reading.is_blank(text) { return true }
+    if not reading.shows_nothing(text) { return true }
     defect = previous else return false
     text == defect.wording.definitions.of_grade(grade)
       or (defect.draft is some(draft) and text == draft.definitions.of_grade(grade))

@@ -11,7 +11,7 @@ import ../share/reader { reader_name }
 import ./reading
 import ./roles { Role }
 
-// A form shows the message that follows each `where`.
+// A form shows the message that follows each `where`, and blanks.stet takes its own from there.
 pub type UserName = Text
   where not it.is_blank() and it.char_count() <= 100, "Enter a name of up to 100 characters."
 
