@@ -46,33 +46,33 @@ export query overview(user: User, db: State) -> Overview {
   claim if succeeds { is_ranked(result.findings) }
 
   access.check_may_see_report(user)
-  tallies = access.defects(db).map(((id, defect)) => tally_of(db, user, id, defect))
-  findings = tallies.flat_map(tally => tally.findings)
+  by_defect = access.defects(db).map(((id, defect)) => overview_of(db, user, id, defect))
+  findings = by_defect.flat_map(figures => figures.findings)
   prove every (id, defect) in access.defects(db) { identical(db.defects.row(id), some(defect)) }
-  prove every tally in tallies {
-    every finding in tally.findings { is_true_finding(db, finding) }
+  prove every figures in by_defect {
+    every finding in figures.findings { is_true_finding(db, finding) }
   }
 
   prove every finding in findings { is_true_finding(db, finding) }
-  prove every i in 0..tallies.size {
-    has_findings_of(db, access.defects(db)[i].0, tallies[i].findings)
+  prove every i in 0..by_defect.size {
+    has_findings_of(db, access.defects(db)[i].0, by_defect[i].findings)
   }
 
-  prove every tally in tallies {
-    every finding in tally.findings { findings.has(finding) }
+  prove every figures in by_defect {
+    every finding in figures.findings { findings.has(finding) }
   }
 
   prove every (id, _) in access.defects(db) { has_findings_of(db, id, findings) }
   Overview {
-    open_count: tallies.sum(tally => tally.open_count),
-    agreed_count: tallies.sum(tally => tally.agreed_count),
-    disputed_count: tallies.sum(tally => tally.disputed_count),
+    open_count: by_defect.sum(figures => figures.open_count),
+    agreed_count: by_defect.sum(figures => figures.agreed_count),
+    disputed_count: by_defect.sum(figures => figures.disputed_count),
     findings: worst_first(findings),
   }
 }
 
 // Returns the figures for one defect.
-pub fn tally_of(db: State, user: User, defect_id: Str, defect: Defect) -> Overview {
+pub fn overview_of(db: State, user: User, defect_id: Str, defect: Defect) -> Overview {
   claim result.open_count == open_total(db, defect_id)
   claim result.agreed_count == agreed_total(db, defect_id)
   claim result.disputed_count == disputed_total(db, defect_id)

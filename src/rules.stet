@@ -63,7 +63,7 @@ fn is_serving_chief(accounts: members.Members, id: Str) -> Bool {
 
 // Only new names are tested, so a defect can still be changed if it was saved with a name that
 // clashes.
-fn are_new_names_free(before: State, after: State) -> Bool {
+fn are_new_defect_names_free(before: State, after: State) -> Bool {
   after.defects.all_new_values(
     before.defects,
     defect => defect.name,

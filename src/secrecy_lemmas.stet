@@ -213,10 +213,10 @@ proof fn same_entries(a: State, b: State, user: User) {
 
 // ## The chief's figures
 
-proof fn same_tally(a: State, b: State, user: User, id: Text, defect: Defect) {
+proof fn same_overview_of(a: State, b: State, user: User, id: Text, defect: Defect) {
   require look_alike(a, b, user.id)
-  claim if report.tally_of(a, user, id, defect) returns x
-      and report.tally_of(b, user, id, defect) returns y {
+  claim if report.overview_of(a, user, id, defect) returns x
+      and report.overview_of(b, user, id, defect) returns y {
     identical(x, y)
   }
 
@@ -237,12 +237,12 @@ proof fn same_overview(a: State, b: State, user: User) {
   }
 
   prove every (id, defect) in access.defects(a) {
-    if report.tally_of(a, user, id, defect) returns x
-        and report.tally_of(b, user, id, defect) returns y {
+    if report.overview_of(a, user, id, defect) returns x
+        and report.overview_of(b, user, id, defect) returns y {
       identical(x, y)
     }
   } by {
-    same_tally(a, b, user, id, defect)
+    same_overview_of(a, b, user, id, defect)
   }
 }
 

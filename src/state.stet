@@ -163,7 +163,7 @@ pub State is saved_state.Stored {
     kept_guide = tx.keeps_rule("only the chief changes the guide", guide_is_unchanged or is_chief)
     proved require kept_guide
 
-    tx.guard_rule("no two defects have the same name", are_new_names_free(before, after))
+    tx.guard_rule("no two defects have the same name", are_new_defect_names_free(before, after))
 
     kept_wordings = tx.keeps_rule(
       "a changed wording gets the next number, and the earlier ones are kept",

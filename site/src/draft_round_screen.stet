@@ -2,9 +2,9 @@
 import ../../src/examples
 import ../../src/queue
 import ./example_screen { NextStep, Outcome }
+import ./example_status { DraftBadge, progress }
 import ./grade_form { GradeForm }
 import ./layout { Shell }
-import ./tally { DraftBadge, progress }
 
 view DraftRoundScreen(id: Text) at "/examples/{id}/draft" in Shell {
   live round = await Server.examples.under_draft(id)

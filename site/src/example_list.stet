@@ -1,6 +1,6 @@
 // How examples are listed.
 import ../../src/examples { Summary }
-import ./tally { StatusBadge, Tally }
+import ./example_status { StatusBadge, GradesOrProgress }
 
 pub view ExampleList(summaries: List<Summary>) {
   <ul class="examples">
@@ -10,7 +10,7 @@ pub view ExampleList(summaries: List<Summary>) {
         <div class="row">
           <StatusBadge status={summary.status}/>
           if summary.is_mine { <small class="muted">"Yours"</small> }
-          <span class="end"><Tally summary={summary}/></span>
+          <span class="end"><GradesOrProgress summary={summary}/></span>
         </div>
       </li>
     }

@@ -5,9 +5,9 @@ import ../../src/examples { DraftDetail, Summary }
 import ../../src/queue { Backlog }
 import ../../src/results { ShownVote }
 import ./example_actions { ExampleActions }
+import ./example_status { StatusBadge, in_words, progress }
 import ./grade_form { GradeForm, grading_address }
 import ./layout { Shell }
-import ./tally { StatusBadge, in_words, progress }
 import ./votes { VoteLines, VoteList }
 import ./wording { WordingColumns }
 

@@ -1,8 +1,8 @@
 // Every example in the guide, to search, filter and sort.
 import extra/data_table { DataTable, FilterOption, Query }
 import ../../src/examples { Status }
+import ./example_status { StatusBadge, GradesOrProgress, status_label }
 import ./layout { Shell }
-import ./tally { StatusBadge, Tally, status_label }
 
 fn columns() -> List<data_table.Column> {
   statuses =
@@ -61,7 +61,7 @@ view ExamplesScreen(
         "text" => <a class="row-link example-text" href="/examples/{summary.id}">{summary.text}</a>
         "is_mine" => if summary.is_mine { "You" } else { "A colleague" }
         "status" => <StatusBadge status={summary.status}/>
-        "grades" => <Tally summary={summary}/>
+        "grades" => <GradesOrProgress summary={summary}/>
         else => "{@table.cell_text(summary, field)}"
       }
     }

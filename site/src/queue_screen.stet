@@ -1,9 +1,9 @@
 // The examples that are waiting for this inspector's grade.
 import icons { Icon }
 import ../../src/queue
+import ./example_status { DraftBadge, GradesOrProgress }
 import ./grade_form { grading_address }
 import ./layout { Empty, Shell }
-import ./tally { DraftBadge, Tally }
 
 view QueueScreen() at "/grade" in Shell {
   live waiting = await Server.queue.list()
@@ -36,7 +36,7 @@ view QueueScreen() at "/grade" in Shell {
         <div class="row">
           <small class="muted">{summary.defect}</small>
           if summary.is_draft { <DraftBadge/> }
-          <span class="end"><Tally summary={summary}/></span>
+          <span class="end"><GradesOrProgress summary={summary}/></span>
         </div>
       </li>
     }

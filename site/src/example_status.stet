@@ -17,7 +17,7 @@ pub view StatusBadge(status: Status) {
 pub view DraftBadge() { <span class="badge draft">"Draft"</span> }
 
 // The grades if she may see them, and otherwise how many there are.
-pub view Tally(summary: Summary) {
+pub view GradesOrProgress(summary: Summary) {
   if summary.grades.is_empty() {
     <span class="sealed"><Icon name={icons.lock}/>{progress(summary)}</span>
   } else {
