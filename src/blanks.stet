@@ -1,12 +1,11 @@
 // Refuses new text that shows nothing. Each text's type has its limit and its message, but refuses
 // only what's blank, since text that shows nothing was once saved, and has to open and be edited.
+// names.stet does the same for people's names.
 import calls
 import json { Json }
 import ../share/grades { Definition, Definitions, Grade }
 import ./reading
-import ./state { DefectName, ExampleText, UserName }
-
-pub fn check_user_name(name: Str) { check(name, "name", message_of<UserName>) }
+import ./state { DefectName, ExampleText }
 
 pub fn check_defect_name(name: Str) { check(name, "name", message_of<DefectName>) }
 
@@ -32,5 +31,5 @@ fn check(text: Str, field: Str, message: Str) {
 
 // The message in T's `where`. That can't be a named constant, so the build gets it by having T
 // refuse an empty text.
-const message_of<T: Json + Owned>: Text =
+pub const message_of<T: Json + Owned>: Text =
   json.find_read_error<T>(`""`)?.public_message() else panic("the type has to refuse a blank")

@@ -7,8 +7,9 @@ import ./state { State, UserName }
 
 // Saves her name, or refuses it. She may always respell the one that she has.
 pub fn set(edit db: State, id: Str, name: UserName) {
-  blanks.check_user_name(name)
-  is_respelling = db.names.get(id) is some(current) and reading.is_same_name(current, name)
+  is_respelling = not reading.shows_nothing(name)
+    and db.names.get(id) is some(current)
+    and reading.is_same_name(current, name)
   if not is_respelling and refusal(db, name) is some(why) { fail calls.invalid(why, field: "name") }
   db.names.put(id, name)
 }
@@ -27,6 +28,7 @@ pub fn for_new_chief(db: State) -> UserName {
 // Returns why nobody new may have this name, or none if it's free. Invited and disabled people have
 // names too.
 fn refusal(db: State, name: Str) -> Text? {
+  if reading.shows_nothing(name) { return blanks.message_of<UserName> }
   if reading.is_same_name(reader_name, name) {
     return "Choose another name, since each person sees her own grades under “{reader_name}”."
   }
