@@ -1,9 +1,9 @@
 // Proves that no reply depends on the grades that are hidden from its reader, by comparing two
 // States that differ only in those. Nothing calls this code.
 //
-// Each case of Query and of the four kinds of Mutation is named for an export's file and name, and
-// its arm calls that export. secrecy.tests fails for any route that has no case, unless it's listed
-// there as an exception.
+// Each export has a case that's named for its file and name, and whose arm calls it. That's in
+// Query for a query, in ChiefMutation for a mutation that takes `Staff`, and otherwise in Mutation.
+// secrecy.tests fails for any route that has no case, unless it's listed there as an exception.
 part secrecy_lemmas
 
 import calls { Edit, Seen }
@@ -216,6 +216,7 @@ fn are_alike<T, E>(a: State, b: State, ask: fn(State) -> T fails E) -> ProofOnly
 
 // ## Mutations
 
+// Those that take `User`.
 pub type Mutation =
   | account_rename
   | examples_add
@@ -223,19 +224,21 @@ pub type Mutation =
   | corrections_correct
   | corrections_withdraw
 
-// These three are for those that take `Staff`.
+// Those that take `Staff`.
 pub type ChiefMutation =
   | defects_add
   | defects_load_sample
   | defects_configure
   | rewrites_publish
   | archive_set_archived
+  | drafts_start
+  | drafts_adopt
+  | drafts_drop
+  | people_withdraw
+  | people_set_role
+  | people_set_disabled
 
-pub type DraftMutation = drafts_start | drafts_adopt | drafts_drop
-
-pub type PeopleMutation = people_withdraw | people_set_role | people_set_disabled
-
-// Two States, and who makes a change to each.
+// Two States, who compares them, and the transaction that changes each.
 pub data Twins { a: State, b: State, user_id: Text, tx: Tx }
 
 pub fn hidden_votes_change_no_write(
@@ -260,13 +263,15 @@ pub fn hidden_votes_change_no_write(
   }
 }
 
+// None of these looks inside a vote, so this holds for anyone who compares the two, and not just
+// for the chief.
 pub fn hidden_votes_change_no_chief_write(
   twins: Twins,
   chief: Staff,
   sent: ChiefMutation,
   given: Arguments,
 ) -> ProofOnly<Bool> fails nothing {
-  proved require look_alike(twins.a, twins.b, chief.id) and twins.user_id == chief.id
+  proved require look_alike(twins.a, twins.b, twins.user_id)
   claim result
 
   match sent {
@@ -278,7 +283,7 @@ pub fn hidden_votes_change_no_chief_write(
       twins.act_alike((db, tx) => defects.load_sample(chief, edit db, edit tx))
     }
     :defects_configure => {
-      proof same_full(twins.a, twins.b, chief.id, given.id)
+      proof same_full(twins.a, twins.b, twins.user_id, given.id)
       twins.act_alike((db, _) => defects.configure(chief, edit db, given.id, given.settings_change))
     }
     :rewrites_publish => twins.act_alike(
@@ -286,38 +291,12 @@ pub fn hidden_votes_change_no_chief_write(
     )
     :archive_set_archived =>
       twins.act_alike((db, _) => archive.set_archived(chief, edit db, given.id, given.is_on))
-  }
-}
-
-pub fn hidden_votes_change_no_draft(
-  twins: Twins,
-  chief: Staff,
-  sent: DraftMutation,
-  given: Arguments,
-) -> ProofOnly<Bool> fails nothing {
-  proved require look_alike(twins.a, twins.b, twins.user_id)
-  claim result
-
-  match sent {
     :drafts_start => twins.act_alike(
       (db, tx) => drafts.start(chief, edit db, edit tx, given.id, given.definitions_change)
     )
     :drafts_adopt =>
       twins.act_alike((db, tx) => drafts.adopt(chief, edit db, edit tx, given.seen_draft))
     :drafts_drop => twins.act_alike((db, _) => drafts.drop(chief, edit db, given.seen_draft))
-  }
-}
-
-pub fn hidden_votes_change_no_account(
-  twins: Twins,
-  chief: Staff,
-  sent: PeopleMutation,
-  given: Arguments,
-) -> ProofOnly<Bool> fails nothing {
-  proved require look_alike(twins.a, twins.b, chief.id) and twins.user_id == chief.id
-  claim result
-
-  match sent {
     :people_withdraw =>
       twins.act_alike((db, tx) => people.withdraw(chief, edit db, edit tx, given.id))
     :people_set_role =>

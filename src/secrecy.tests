@@ -59,8 +59,6 @@ fn proved_cases() -> List<Text> {
   Query.all.map(it => Text(it.name))
     + Mutation.all.map(it => Text(it.name))
     + ChiefMutation.all.map(it => Text(it.name))
-    + DraftMutation.all.map(it => Text(it.name))
-    + PeopleMutation.all.map(it => Text(it.name))
 }
 
 // "POST /_calls/guide/entry" is the case `guide_entry`.
