@@ -1,10 +1,9 @@
 import server/access_test { Customer }
 import server/scenarios { anonymous }
 import server/two_worlds
-import ./account { joined, signed_in }
-import ./firm { add_defect, add_example, start_draft }
+import ./firm { add_defect, add_example, joined, joined_with_id, signed_in, start_draft }
 import ./main { play }
-import ./people { invited }
+import ./people
 
 // This fails if an inspector can change what's another's, or use what's only for the chief. It
 // finds each export by itself. What the whole firm is meant to share is listed here.
@@ -46,7 +45,7 @@ test "only the chief can tell what an inspector's email address is" with scenari
 fn set_up_users(name: Str) -> Customer {
   (user, signed_out, chief) = (joined(name), joined("old-{name}"), signed_in("chief"))
   expect signed_out.post("/_calls/sign_out", "").status() == 204
-  (leaver, leaver_id) = invited("left-{name}", :chief)
+  (leaver, leaver_id) = joined_with_id("left-{name}", :chief)
   defect_id = add_defect(chief, "Cracks of {name}", panel: 4)
   _ = add_example(user, defect_id, "A crack by {name}.")
   _ = add_example(chief, defect_id, "A crack for {name} to grade.")

@@ -2,12 +2,9 @@
 import calls { Edit }
 import test_tabs { BrowserTab, css }
 import server/scenarios
-import ./account { signed_in }
 import ./corrections
-import ./firm { add_defect, add_example, first_wording, new_firm, rewrite, start_draft }
+import ./firm { add_defect, add_example, invite, new_firm, rename, rewrite, signed_in, start_draft }
 import ./main { play }
-import ./names { rename }
-import ./people
 
 with scenarios
 
@@ -35,8 +32,7 @@ test "a text that's only a blank character is refused as blank" {
     no_name = "Enter a name of up to 100 characters."
     no_example = "Describe the example in up to 500 characters."
     expect rename(firm.bo, blank) fails e and e.message == no_name
-    expect firm.chief.send(Server.people.invite(blank, "eve@example.com", :inspector)) fails e
-      and e.message == no_name
+    expect invite(firm.chief, blank, login: "eve") fails e and e.message == no_name
     expect add_defect(firm.chief, blank) fails e
       and e.message == "Name the defect in up to 80 characters."
     expect rewrite(firm.chief, firm.cracks, blank) fails e

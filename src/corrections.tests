@@ -1,9 +1,9 @@
 import test_tabs { css }
 import server/scenarios { TestClient }
 import ./firm { add_example, giving, new_firm, question, rewrite }
+import ./guide
 import ./main { play }
 import ./queue
-import ./guide
 import ./report
 
 with scenarios

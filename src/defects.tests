@@ -1,7 +1,6 @@
 import test_tabs { BrowserTab, css }
 import server/scenarios { wait }
-import ./account { joined, signed_in }
-import ./firm { add_defect, give, new_firm }
+import ./firm { add_defect, give, joined, new_firm, signed_in }
 import ./main { play }
 import ./queue
 

@@ -2,14 +2,15 @@ import calls { Seen }
 import tasks
 import test_tabs { css }
 import server/scenarios { wait }
-import ./firm { give, give_in_draft, giving_in_draft, new_firm, rewrite, start_draft, to_grade }
+import ./examples
+import ./firm {
+  give, give_in_draft, giving_in_draft, joined, new_firm, rewrite, start_draft, to_grade,
+}
 import ./grading { Question }
-import ./people { invited }
+import ./guide
+import ./main { play }
 import ./report
 import ./retrials
-import ./main { play }
-import ./examples
-import ./guide
 
 with scenarios
 
@@ -183,7 +184,7 @@ test "an adopted draft is the next wording, and its rounds go on as they stood" 
     firm.hold_trial(six)
     late_grade = giving_in_draft(firm.cy, six.e, :serious)
     wait(48h)
-    (other_chief, _) = invited("Eve", :chief)
+    other_chief = joined("Eve", :chief)
     other_chief.send(Server.drafts.adopt(six.draft))
     expect firm.in_guide() == (2, ["A minor", "B serious", "C serious"])
     [adopted, first] = firm.ann.send(Server.guide.history(firm.cracks)) else panic("there are two")
@@ -212,7 +213,7 @@ test "when a last grade, an adoption and a drop race, the draft ends once and th
     id = firm.try_example(firm.cracks, "A", [:minor, :minor, :minor])
     draft = start_draft(firm.chief, firm.cracks)
     firm.grade_in_draft(id, [:serious, :serious])
-    (other_chief, _) = invited("Eve", :chief)
+    other_chief = joined("Eve", :chief)
     last_grade = giving_in_draft(firm.di, id, :serious)
     replies = simulate(only: [], () => tasks.map_index(3, i => match i {
       0 => firm.di.post_call(last_grade)

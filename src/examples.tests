@@ -1,7 +1,6 @@
 import test_tabs { css }
 import server/scenarios { kill, start, wait }
-import ./account { joined, signed_in }
-import ./firm { add_defect, add_example, new_firm }
+import ./firm { add_defect, add_example, joined, new_firm, signed_in }
 import ./main { play }
 
 test "an inspector writes examples, which are listed under their own defect, newest first"

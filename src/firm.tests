@@ -1,15 +1,83 @@
-// Helpers that set up a firm for the scenes.
+// The helpers that scenes share. One that only a single file needs stays in that file.
+//
+// `Server.FILE.NAME(…)` makes the call that the page would. A client's `send` sends it and returns
+// the result, or fails as it would on the page. `post_call` returns the whole reply.
 import calls { Edit, ExportCall, Seen }
-import server/scenarios { TestClient }
+import test_tabs { BrowserTab }
+import server/scenarios {
+  Checkpoint, TestClient, anonymous, as_user, becomes_true, checkpoint, last_as_reply,
+}
 import ../share/grades { Definitions, Grade, Panel }
-import ./account { joined, signed_in }
+import ./account
 import ./defects { Settings }
 import ./drafts { DraftId }
 import ./examples
 import ./grading { Question }
 import ./guide
+import ./people
 import ./queue
+import ./reset
 import ./rewrites
+import ./roles { Role }
+
+// ## People
+
+// A login is what comes before "@example.com". The settings in `play` add the chief, as "chief".
+pub fn signed_in(login: Str) -> TestClient {
+  signing_in = Server.account.sign_in("{login}@example.com", "a-password")
+  as_user(login).with_login(anonymous().post_call(signing_in))
+}
+
+pub fn sign_in_by_form(tab: BrowserTab, login: Str, password: Str) {
+  tab.type("Email", "{login}@example.com")
+  tab.type("Password", password)
+  tab.click("Sign in")
+}
+
+// Returns the code in the link that's mailed. Her login is her name, unless another is given.
+pub fn invite(chief: TestClient, name: Str, role: Role = :inspector, login: Str? = none) -> Text {
+  (since, mailbox) = (checkpoint(), (login else name).lower_ascii())
+  chief.send(Server.people.invite(name, "{mailbox}@example.com", role))
+  mailed_code(mailbox, since)
+}
+
+// Returns the code in the newest mail to her, which starts with a link that ends in it.
+pub fn mailed_code(login: Str, since: Checkpoint) -> Text {
+  to_her: Text = "MAIL {login}@example.com"
+  expect becomes_true(20s, () => not since.outgoing_calls(to_her).is_empty())
+  line = copy last_as_reply(since.outgoing_calls(to_her)).body.lines()[0]
+  Text(line.cut('#').1 else panic("the link has no code"))
+}
+
+// Uses a mailed link, which is also how an invitation is accepted.
+pub fn choose_password(code: Str) {
+  anonymous().send(Server.reset.set_password(code, "a-password"))
+}
+
+// Has the chief invite her, and returns her signed in, with her account's id.
+pub fn joined_with_id(name: Str, role: Role = :inspector) -> (TestClient, Text) {
+  (chief, login) = (signed_in("chief"), name.lower_ascii())
+  choose_password(invite(chief, name, role))
+  (signed_in(login), id_of(chief, login))
+}
+
+pub fn joined(name: Str, role: Role = :inspector) -> TestClient { joined_with_id(name, role).0 }
+
+pub fn id_of(chief: TestClient, login: Str) -> Text {
+  everyone = chief.send(Server.people.list())
+  copy (everyone.first_where(it => it.email == "{login}@example.com") else panic("not listed")).id
+}
+
+pub fn all_names(chief: TestClient) -> List<Text> {
+  chief.send(Server.people.list()).map(person => person.name).sorted()
+}
+
+pub fn rename(person: TestClient, name: Str) {
+  current = person.send(Server.account.me()).name
+  _ = person.send(Server.account.rename(Edit.of(current, name)))
+}
+
+// ## The guide and its examples
 
 pub const first_wording = Definitions {
   minor: "A hairline crack.",

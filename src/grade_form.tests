@@ -2,10 +2,12 @@
 import calls { Edit, Seen }
 import test_tabs { BrowserTab, css }
 import server/scenarios { wait }
-import ./account { sign_in_by_form, signed_in }
+import ./account
 import ./corrections
 import ./drafts { DraftId }
-import ./firm { Firm, add_example, give, new_firm, rewrite, start_draft }
+import ./firm {
+  Firm, add_example, give, new_firm, rewrite, sign_in_by_form, signed_in, start_draft,
+}
 import ./main { play }
 
 with scenarios, test_tabs

@@ -1,16 +1,15 @@
 // Reads the tallies on People, in a firm whose five examples are graded as `graded_firm` has them.
-import calls { Edit, Seen }
+import calls { Seen }
 import test_tabs { BrowserTab, css }
-import server/scenarios { anonymous, checkpoint, wait }
-import ./account { mailed_code }
-import ./corrections
+import server/scenarios { anonymous, wait }
 import ./archive
+import ./corrections
 import ./drafts
-import ./firm { Firm, add_defect, give, new_firm, question, rewrite, start_draft }
+import ./firm {
+  Firm, add_defect, choose_password, give, invite, new_firm, question, rename, rewrite, start_draft,
+}
 import ./graders
 import ./main { play }
-import ./reset
-import ./people
 
 with scenarios, test_tabs
 
@@ -143,16 +142,16 @@ test "a draft's grades count once it's adopted, and an earlier wording's don't" 
 
 test "a tally stays with someone who is disabled or renamed, and begins when she joins" {
   play(() => {
-    ((firm, _), since) = (graded_firm(), checkpoint())
+    (firm, _) = graded_firm()
     tab = firm.chief.open_tab("/people")
     tab.click("Disable di@example.com")
-    firm.chief.send(Server.people.invite("Eve", "eve@example.com", :inspector))
-    _ = firm.bo.send(Server.account.rename(Edit.of("Bo", "Bob")))
+    code = invite(firm.chief, "Eve")
+    rename(firm.bo, "Bob")
     expect shown(tab) == at_first
     rows = tab.texts(css(".list > li > div"))
     expect rows[2] == "Bob bo@example.com {at_first[2]}" and rows[5] == "Eve eve@example.com"
 
-    anonymous().send(Server.reset.set_password(mailed_code("Eve", since), "a-password"))
+    choose_password(code)
     expect shown(tab) == at_first + [nothing]
     for outsider in [copy firm.ann, anonymous()] {
       expect outsider.send(Server.graders.tallies()) fails _

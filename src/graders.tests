@@ -1,9 +1,11 @@
 import tasks
 import server/scenarios { TestClient, anonymous }
-import ./firm { add_example, give, giving, new_firm, set_panel, start_draft }
-import ./main { play }
 import ./drafts
-import ./people { id_of, invited }
+import ./firm {
+  add_example, give, giving, joined, joined_with_id, new_firm, set_panel, start_draft,
+}
+import ./main { play }
+import ./people
 
 with scenarios
 
@@ -19,7 +21,7 @@ fn sent_to(chief: TestClient) -> List<Text> {
 
 test "only a chief gets the tallies, and only while she is one" {
   play(() => {
-    (firm, (eve, eve_id)) = (new_firm(), invited("Eve", :chief))
+    (firm, (eve, eve_id)) = (new_firm(), joined_with_id("Eve", :chief))
     expect sent_to(eve) == []
     _ = firm.chief.send(Server.people.set_role(eve_id, :inspector))
     for inspector in [copy firm.ann, eve] {
@@ -43,7 +45,7 @@ test "two steps from the rest count once, and one colleague isn't enough to diff
 
 test "an open example counts only for a chief who has graded it, and for all once it closes" {
   play(() => {
-    (firm, (eve, _)) = (new_firm(panel: 5), invited("Eve", :chief))
+    (firm, eve) = (new_firm(panel: 5), joined("Eve", :chief))
     id = firm.try_example(firm.cracks, "Thin.", [:minor, :minor, :serious])
     expect sent_to(firm.chief) == [] and sent_to(eve) == []
 

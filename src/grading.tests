@@ -1,9 +1,8 @@
 import tasks
 import server/scenarios { anonymous, kill, start }
-import ./account { joined }
-import ./firm { add_example, give, giving, new_firm }
-import ./main { play }
 import ./examples
+import ./firm { add_example, give, giving, joined, new_firm }
+import ./main { play }
 
 with scenarios
 

@@ -1,7 +1,6 @@
 import test_tabs { BrowserTab, css, open_tab }
 import server/scenarios { anonymous, wait }
-import ./account { joined, sign_in_by_form, signed_in }
-import ./firm { add_defect, give, new_firm, rewrite }
+import ./firm { add_defect, give, id_of, joined, new_firm, rewrite, sign_in_by_form, signed_in }
 import ./main { play }
 import ./people
 
@@ -88,7 +87,7 @@ test "the grade of someone who has been disabled still counts" with scenarios {
   play(() => {
     firm = new_firm()
     id = firm.try_example(firm.cracks, "Thin.", [:minor])
-    _ = firm.chief.send(Server.people.set_disabled(people.id_of(firm.chief, "bo"), true))
+    _ = firm.chief.send(Server.people.set_disabled(id_of(firm.chief, "bo"), true))
     for grader in [firm.cy, firm.di] { give(grader, id, :minor) }
     shown = firm.ann.send(Server.guide.entry(firm.cracks)).illustrations
     expect shown.map(it => (it.text, it.grade_count)) == [("Thin.", 3)]

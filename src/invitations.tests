@@ -1,35 +1,23 @@
 // An invitation is only as good as the chief who sent it last.
 import tasks
 import test_tabs { css }
-import server/scenarios { TestClient, anonymous, becomes_true, checkpoint, kill, start }
-import ./account { mailed_code, signed_in }
+import server/scenarios { TestClient, anonymous, becomes_true, kill, start }
+import ./account
+import ./firm { all_names, choose_password, id_of, invite, joined, joined_with_id, signed_in }
 import ./main { play }
 import ./names { signed_in_afresh }
 import ./old_data { play_before_blanks }
-import ./people { id_of, invited }
+import ./people
 import ./reset
 import ./roles { Role }
 
 with scenarios
 
-// Returns the code in the link that's mailed.
-fn invite(chief: TestClient, name: Str, role: Role = :inspector) -> Text {
-  since = checkpoint()
-  chief.send(Server.people.invite(name, "{name.lower_ascii()}@example.com", role))
-  mailed_code(name, since)
-}
-
-fn joins_by(code: Str) -> Bool {
-  anonymous().send(Server.reset.set_password(code, "a-password")) succeeds
-}
-
-fn all_names(chief: TestClient) -> List<Text> {
-  chief.send(Server.people.list()).map(person => person.name).sorted()
-}
+fn joins_by(code: Str) -> Bool { choose_password(code) succeeds }
 
 test "disabling or demoting a chief withdraws the invitations that she sent last" with test_tabs {
   play(() => {
-    (first, (xa, _)) = (signed_in("chief"), invited("Xa", :chief))
+    (first, xa) = (signed_in("chief"), joined("Xa", :chief))
     expect joins_by(invite(xa, "Wen"))
     (for_yo, _) = (invite(xa, "Yo", :chief), invite(xa, "Zed"))
     (for_eve, for_zed) = (invite(first, "Eve"), invite(first, "Zed"))
@@ -56,7 +44,7 @@ test "disabling or demoting a chief withdraws the invitations that she sent last
 
 test "she's told how many were withdrawn, and nothing if none was" with test_tabs {
   play(() => {
-    (first, (xa, _), _) = (signed_in("chief"), invited("Xa", :chief), invited("Vi", :chief))
+    (first, xa, _) = (signed_in("chief"), joined("Xa", :chief), joined("Vi", :chief))
     for name in ["Yo", "Zed", "Eve"] { _ = invite(xa, name) }
     first.send(Server.people.withdraw(id_of(first, "eve")))
     tab = first.open_tab("/people")
@@ -73,7 +61,7 @@ test "she's told how many were withdrawn, and nothing if none was" with test_tab
 
 test "no invitation of hers is left, even if one is sent and one accepted as she's removed" {
   play(() => {
-    (first, (xa, xa_id)) = (signed_in("chief"), invited("Xa", :chief))
+    (first, (xa, xa_id)) = (signed_in("chief"), joined_with_id("Xa", :chief))
     removal =
       each(Server.people.set_disabled(xa_id, true), Server.people.set_role(xa_id, :inspector))
     racing = [
@@ -178,7 +166,7 @@ test "a link works just until it's replaced, or its sender stops being a chief" 
   set_time_limit(5m)
   play(() => {
     var office = Office { first: signed_in("chief") }
-    for sender in Sender.all { _ = invited(sender.name, :chief) }
+    for sender in Sender.all { _ = joined(sender.name, :chief) }
     for spell in spells {
       office.send(spell.sent.0, spell.sent.1, spell.sent.2)
       for step in spell.steps { office.take_step(step) }

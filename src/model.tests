@@ -3,22 +3,21 @@
 import calls { Edit, Seen }
 import server/scenarios { TestClient, wait }
 import ../share/grades { Definitions, Grade }
+import ./archive
+import ./corrections
 import ./defects { Settings }
 import ./drafts { DraftId }
-import ./forecasts { Effect }
 import ./examples { Status }
-import ./firm { add_defect, add_example, first_wording, new_firm }
+import ./firm { add_defect, add_example, first_wording, give, give_in_draft, id_of, new_firm }
+import ./forecasts { Effect }
 import ./graders
 import ./grading { Question }
-import ./main { play }
-import ./people { id_of }
-import ./corrections
-import ./rewrites
-import ./archive
-import ./queue
 import ./guide
+import ./main { play }
+import ./queue
 import ./report
 import ./retrials
+import ./rewrites
 
 type Person = ann | bo | cy | di | chief
 type Topic = cracks | damp

@@ -3,31 +3,20 @@ import calls { Edit }
 import tasks
 import test_tabs { css }
 import server/scenarios { TestClient, anonymous, checkpoint, consistently, kill, start }
-import ./account { joined, mailed_code, signed_in }
-import ./firm { give, new_firm }
-import ./main { play, play_on }
-import ./people { id_of }
+import ./account
 import ./examples
+import ./firm {
+  all_names, choose_password, give, id_of, invite, joined, mailed_code, new_firm, rename, signed_in,
+}
 import ./graders
+import ./main { play, play_on }
+import ./people
 import ./reset
 
 with scenarios
 
 const taken = "Someone else already has that name."
 const reserved = "Choose another name, since each person sees her own grades under “You”."
-
-pub fn rename(person: TestClient, name: Str) {
-  current = person.send(Server.account.me()).name
-  _ = person.send(Server.account.rename(Edit.of(current, name)))
-}
-
-fn invite(chief: TestClient, name: Str, login: Str) {
-  chief.send(Server.people.invite(name, "{login}@example.com", :inspector))
-}
-
-fn all_names(chief: TestClient) -> List<Text> {
-  chief.send(Server.people.list()).map(person => person.name).sorted()
-}
 
 test "Bo can't take a colleague's name or be called You, but can respell her own" {
   play(() => {
@@ -47,16 +36,11 @@ test "Bo can't take a colleague's name or be called You, but can respell her own
 test "an invitation needs a free name, and holds it until it's withdrawn" {
   play(() => {
     (firm, since) = (new_firm(), checkpoint())
-    expect invite(firm.chief, "Ann", "other") fails e and e.message == taken
-    expect invite(firm.chief, "You", "other") fails e and e.message == reserved
+    expect invite(firm.chief, "Ann", login: "other") fails e and e.message == taken
+    expect invite(firm.chief, "You", login: "other") fails e and e.message == reserved
     expect all_names(firm.chief) == ["Ann", "Bo", "Chief inspector", "Cy", "Di"]
 
-    for _ in 0..2 {
-      before = checkpoint()
-      invite(firm.chief, "Eve", "eve")
-      _ = mailed_code("eve", before)
-    }
-
+    for _ in 0..2 { _ = invite(firm.chief, "Eve") }
     expect consistently(20s, () => since.outgoing_calls("MAIL other@example.com").is_empty())
     expect rename(firm.bo, "Eve") fails e and e.message == taken
     firm.chief.send(Server.people.withdraw(id_of(firm.chief, "eve")))
@@ -100,7 +84,7 @@ test "of two renames and an invitation that race for a name, just one gets it" {
 test "a chief who is added at start-up gets a free name" {
   play(() => {
     chief = signed_in("chief")
-    invite(chief, "chief  INSPECTOR 3", "eve")
+    _ = invite(chief, "chief  INSPECTOR 3", login: "eve")
     for login in ["second", "third"] {
       kill()
       start(["ADMIN_EMAIL={login}@example.com"])
@@ -121,7 +105,7 @@ const old_end: [u8] = embed "../test/two_named_cy/state.end"
 pub fn signed_in_afresh(login: Str) -> TestClient {
   since = checkpoint()
   anonymous().send(Server.reset.send_link("{login}@example.com"))
-  anonymous().send(Server.reset.set_password(mailed_code(login, since), "a-password"))
+  choose_password(mailed_code(login, since))
   signed_in(login)
 }
 

@@ -1,15 +1,15 @@
 // Opens stores that earlier releases saved.
 import calls { Edit, Seen }
-import test_tabs { css }
+import test_tabs
 import server/scenarios { kill, start }
 import ./corrections
 import ./defects { Settings }
 import ./drafts
 import ./examples
-import ./firm { Firm, give, rewrite, set_panel, start_draft, to_grade }
+import ./firm { Firm, give, rename, rewrite, set_panel, start_draft, to_grade }
 import ./guide
 import ./main { play_on }
-import ./names { rename, signed_in_afresh }
+import ./names { signed_in_afresh }
 import ./retrials
 
 with scenarios

@@ -1,13 +1,14 @@
 // The warning that a chief gets when the firm is too small for a defect's panel.
 import test_tabs { BrowserTab, css }
-import server/scenarios { TestClient, anonymous, checkpoint, wait }
+import server/scenarios { TestClient, wait }
 import ../share/grades { Panel }
-import ./account { joined, mailed_code, signed_in }
-import ./firm { add_defect, add_example, giving, new_firm, set_panel }
-import ./main { play }
-import ./people { id_of, invited }
-import ./reset
 import ./examples
+import ./firm {
+  add_defect, add_example, choose_password, giving, id_of, invite, joined, joined_with_id, new_firm,
+  set_panel, signed_in,
+}
+import ./main { play }
+import ./people
 
 with scenarios, test_tabs
 
@@ -33,10 +34,9 @@ test "the chief is warned for as long as the firm can't fill a panel" {
     expect warnings(office) == too_few(6, 5)
     expect warnings(site) == [] and site.is_visible("Wording 1. Each example needs 5 grades.")
 
-    since = checkpoint()
-    firm.chief.send(Server.people.invite("Eve", "eve@example.com", :inspector))
+    code = invite(firm.chief, "Eve")
     expect warnings(office) == too_few(6, 5)
-    anonymous().send(Server.reset.set_password(mailed_code("eve", since), "a-password"))
+    choose_password(code)
     expect warnings(office) == []
     _ = firm.chief.send(Server.people.set_disabled(id_of(firm.chief, "di"), true))
     expect warnings(office) == too_few(6, 5)
@@ -45,7 +45,7 @@ test "the chief is warned for as long as the firm can't fill a panel" {
 
 test "a chief who is demoted keeps her page, without the warning" {
   play(() => {
-    ((ann, ann_id), chief) = (invited("Ann", :chief), signed_in("chief"))
+    ((ann, ann_id), chief) = (joined_with_id("Ann", :chief), signed_in("chief"))
     tab = ann.open_tab("/defects/{add_defect(chief, "Cracks")}")
     expect warnings(tab) == too_few(4, 2)
     _ = chief.send(Server.people.set_role(ann_id, :inspector))
@@ -70,7 +70,7 @@ test "the chief is warned just when an example stays open after everyone has gra
     for i, standing in colleagues {
       name: Text = "colleague{i}"
       if standing is :invited | :invited_and_disabled {
-        chief.send(Server.people.invite(name, "{name}@example.com", :inspector))
+        _ = invite(chief, name)
       } else {
         _ = joined(name)
       }

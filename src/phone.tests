@@ -1,16 +1,14 @@
 // Inspectors read the guide on site, on a phone. These scenes need a layout, so they use Chromium.
-import calls { Edit }
 import test_tabs { css }
 import server/scenarios
 import ../share/grades { Grade }
-import ./account { signed_in }
-import ./firm {
-  add_defect, add_example, give, give_in_draft, new_firm, rewrite, set_panel, start_draft,
-}
-import ./main { play }
-import ./people
 import ./archive
 import ./drafts
+import ./firm {
+  add_defect, add_example, give, give_in_draft, invite, new_firm, rename, rewrite, set_panel,
+  signed_in, start_draft,
+}
+import ./main { play }
 
 with scenarios, test_tabs
 
@@ -28,11 +26,10 @@ test "every screen fits a phone, with all that people type at its longest and in
   play(() => {
     firm = new_firm()
     for i, person in [copy firm.chief, copy firm.ann, copy firm.bo] {
-      name = person.send(Server.account.me()).name
-      _ = person.send(Server.account.rename(Edit.of(name, "{"M".repeat(99)}{i}")))
+      rename(person, "{"M".repeat(99)}{i}")
     }
 
-    firm.chief.send(Server.people.invite("M".repeat(100), "{"m".repeat(64)}@example.com", :chief))
+    _ = invite(firm.chief, "M".repeat(100), :chief, login: "m".repeat(64))
     defect = add_defect(firm.chief, "W".repeat(80))
     archived = add_defect(firm.chief, "H".repeat(80))
     firm.chief.send(Server.archive.set_archived(archived, true))

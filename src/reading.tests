@@ -4,11 +4,11 @@ import calls { Edit }
 import test_tabs { css }
 import server/scenarios
 import ../share/grades { Grade }
-import ./account { joined, signed_in }
+import ./account
 import ./defects { Settings }
-import ./firm { add_defect, first_wording, new_firm }
+import ./firm { add_defect, first_wording, id_of, invite, joined, new_firm, signed_in }
 import ./main { play }
-import ./people { id_of }
+import ./people
 import ./rewrites
 
 with scenarios
@@ -100,9 +100,9 @@ test "a person's name is refused just when someone else's reads the same" (
   naming = each(Naming.rename, :new_invitation, :second_invitation)
   play(() => {
     (chief, bo) = (signed_in("chief"), joined("Bo"))
-    chief.send(Server.people.invite(first.of(phrase), "holder@example.com", :inspector))
+    _ = invite(chief, first.of(phrase), login: "holder")
     _ = chief.send(Server.people.set_disabled(id_of(chief, "holder"), is_holder_disabled))
-    chief.send(Server.people.invite("Eve", "eve@example.com", :inspector))
+    _ = invite(chief, "Eve")
     for other in Phrase.all {
       name = if is_shouted { unicode.upper(second.of(other)) } else { second.of(other) }
       reply = match naming {

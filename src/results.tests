@@ -3,10 +3,10 @@ import test_tabs { css }
 import server/scenarios { TestClient, anonymous, wait }
 import server/two_worlds
 import ../share/grades { Grade }
-import ./firm { add_example, give, giving, new_firm }
-import ./main { play }
 import ./defects { Settings }
 import ./examples
+import ./firm { add_example, give, giving, new_firm }
+import ./main { play }
 
 with scenarios
 

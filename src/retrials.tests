@@ -1,8 +1,8 @@
 import test_tabs { css }
 import server/scenarios { wait }
 import ./firm { add_defect, give, new_firm, rewrite, set_panel }
-import ./main { play }
 import ./guide
+import ./main { play }
 
 with scenarios, test_tabs
 

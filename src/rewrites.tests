@@ -4,15 +4,15 @@ import test_tabs { css }
 import server/scenarios { Reply, wait }
 import server/two_worlds
 import ../share/grades { Grade }
+import ./corrections
+import ./drafts
+import ./examples
 import ./firm {
   Firm, add_defect, add_example, first_wording, give, giving, new_firm, question, rewrite,
   start_draft,
 }
-import ./main { play }
-import ./corrections
-import ./drafts
-import ./examples
 import ./guide
+import ./main { play }
 
 with scenarios
 

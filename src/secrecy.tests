@@ -1,8 +1,8 @@
 import server/scenarios { TestClient, served_routes }
 import server/two_worlds { Worlds }
 import ./firm {
-  Firm, add_defect, add_example, give, giving, giving_in_draft, new_firm, question, rewrite,
-  start_draft,
+  Firm, add_defect, add_example, give, giving, giving_in_draft, id_of, invite, new_firm, question,
+  rewrite, start_draft,
 }
 import ./main { play }
 import ./people
@@ -106,8 +106,8 @@ fn make_awkward_calls(firm: Firm, outsider: TestClient) {
   name = outsider.send(Server.account.me()).name
   _ = outsider.post_call(Server.account.rename(Edit.of(name, name)))
 
-  firm.chief.send(Server.people.invite("Eve", "eve@example.com", :inspector))
-  _ = outsider.post_call(Server.people.withdraw(people.id_of(firm.chief, "eve")))
+  _ = invite(firm.chief, "Eve")
+  _ = outsider.post_call(Server.people.withdraw(id_of(firm.chief, "eve")))
 }
 
 // No grade of hers can be accepted, so no route has to be left out.
