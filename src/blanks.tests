@@ -1,9 +1,9 @@
 // Characters that draw nothing mustn't pass for text, or make one text differ from another.
-import calls { Edit }
 import test_tabs { BrowserTab, css }
 import server/scenarios
-import ./corrections
-import ./firm { add_defect, add_example, invite, new_firm, rename, rewrite, signed_in, start_draft }
+import ./firm {
+  add_defect, add_example, correct_as, invite, new_firm, rename, rewrite, signed_in, start_draft,
+}
 import ./main { play }
 
 with scenarios
@@ -38,8 +38,7 @@ test "a text that's only a blank character is refused as blank" {
     expect rewrite(firm.chief, firm.cracks, blank) fails e
       and e.message == "Describe this grade in up to 600 characters."
     expect add_example(firm.ann, firm.cracks, blank) fails e and e.message == no_example
-    expect firm.ann.send(Server.corrections.correct(id, Edit.of("A", blank))) fails e
-      and e.message == no_example
+    expect correct_as(firm.ann, id, blank) fails e and e.message == no_example
     rename(firm.bo, "Anne-Ma\u{ad}rie")
   })
 }

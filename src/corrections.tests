@@ -1,20 +1,12 @@
 import test_tabs { css }
-import server/scenarios { TestClient }
-import ./firm { add_example, giving, new_firm, question, rewrite }
+import server/scenarios
+import ./firm { add_example, correct_as, giving, new_firm, rewrite, withdraw_as }
 import ./guide
 import ./main { play }
 import ./queue
 import ./report
 
 with scenarios
-
-fn correct_as(user: TestClient, id: Str, text: Str) {
-  _ = user.send(Server.corrections.correct(id, Edit.of(question(user, id).text, text)))
-}
-
-fn withdraw_as(user: TestClient, id: Str) {
-  user.send(Server.corrections.withdraw(Seen.of(question(user, id))))
-}
 
 test "an author corrects her example, and then withdraws it" with test_tabs {
   play(() => {

@@ -1,11 +1,9 @@
-import calls { Seen }
 import test_tabs { css }
 import server/scenarios { wait }
 import ../share/grades { Grade }
-import ./corrections
 import ./drafts
 import ./examples
-import ./firm { give_in_draft, new_firm, question, set_panel, start_draft }
+import ./firm { give_in_draft, new_firm, set_panel, start_draft, withdraw_as }
 import ./main { play }
 
 with scenarios, test_tabs
@@ -216,7 +214,7 @@ test "a draft's verdicts are its rewrite's once it's adopted, and a withdrawal c
       wait(15s)
       expect tab.is_visible("Cracks, wording 2") and tab.texts(css(".retrial li")) == verdicts
     } else {
-      firm.chief.send(Server.corrections.withdraw(Seen.of(question(firm.chief, b))))
+      withdraw_as(firm.chief, b)
       wait(15s)
       expect tab.texts(css(".draft-card .list li")) == [
         "Between minor and serious 1 split before, 0 now Clearer",

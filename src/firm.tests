@@ -9,6 +9,7 @@ import server/scenarios {
 }
 import ../share/grades { Definitions, Grade, Panel }
 import ./account
+import ./corrections
 import ./defects { Settings }
 import ./drafts { DraftId }
 import ./examples
@@ -113,6 +114,14 @@ pub fn add_example(author: TestClient, defect_id: Str, text: Str = "A crack over
 
 pub fn question(reader: TestClient, id: Str) -> Question {
   reader.send(Server.examples.one(id)).question
+}
+
+pub fn correct_as(user: TestClient, id: Str, text: Str) {
+  _ = user.send(Server.corrections.correct(id, Edit.of(question(user, id).text, text)))
+}
+
+pub fn withdraw_as(user: TestClient, id: Str) {
+  user.send(Server.corrections.withdraw(Seen.of(question(user, id))))
 }
 
 // Has her read the example, and returns the call that would grade it.

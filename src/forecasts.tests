@@ -1,9 +1,7 @@
-import calls { Seen }
 import server/scenarios { kill, start }
 import ./archive
-import ./corrections
 import ./examples
-import ./firm { Firm, give, giving_in_draft, new_firm, question, set_panel, to_grade }
+import ./firm { Firm, give, giving_in_draft, new_firm, set_panel, to_grade, withdraw_as }
 import ./main { play }
 
 with scenarios
@@ -74,7 +72,7 @@ test "a withdrawn example leaves the trial, and archiving suspends it, even acro
     six = firm.draft_with_six_examples()
     firm.hold_trial(six)
     for grader in [firm.cy, firm.di] { give(grader, six.f, :minor) }
-    firm.chief.send(Server.corrections.withdraw(Seen.of(question(firm.chief, six.c))))
+    withdraw_as(firm.chief, six.c)
     forecast = forecast_in(firm)
     expect forecast.counts() == (3, 2, 0)
     expect not forecast.affected.any(it => it.effect is :moved(_, _))

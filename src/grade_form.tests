@@ -1,12 +1,11 @@
 // A grade is final, so a choice mustn't be saved for words that have changed since she made it.
-import calls { Edit, Seen }
+import calls { Seen }
 import test_tabs { BrowserTab, css }
 import server/scenarios { wait }
 import ./account
-import ./corrections
 import ./drafts { DraftId }
 import ./firm {
-  Firm, add_example, give, new_firm, rewrite, sign_in_by_form, signed_in, start_draft,
+  Firm, add_example, correct_as, give, new_firm, rewrite, sign_in_by_form, signed_in, start_draft,
 }
 import ./main { play }
 
@@ -62,10 +61,6 @@ fn while_away(tab: BrowserTab, absence: Absence, meanwhile: fn()) {
   wait(1m)
 }
 
-fn correct(firm: Firm, id: Str) {
-  _ = firm.ann.send(Server.corrections.correct(id, Edit.of("A 2 mm crack.", "A 20 mm crack.")))
-}
-
 fn replace_draft(firm: Firm, draft: Seen<DraftId>) {
   firm.chief.send(Server.drafts.drop(draft))
   _ = start_draft(firm.chief, firm.cracks, "No crack at all.")
@@ -100,7 +95,11 @@ test "nor is one that she made before a correction, or under a draft that has be
     tab = firm.bo.open_tab(if is_in_draft { "/examples/{id}/draft" } else { "/examples/{id}" })
     tab.click("Minor")
     while_away(tab, :back_offline, () => {
-      if is_in_draft { replace_draft(firm, draft) } else { correct(firm, id) }
+      if is_in_draft {
+        replace_draft(firm, draft)
+      } else {
+        correct_as(firm.ann, id, "A 20 mm crack.")
+      }
     })
 
     tab.click(give_button)
@@ -176,7 +175,7 @@ test "whatever her tab was doing, a choice is saved only for the words that it w
     tab.type("Which words decided it? (optional)", "Hairline.")
     while_away(tab, absence, () => match change {
       :colleague_grades => give(firm.cy, id, :minor)
-      :correction => correct(firm, id)
+      :correction => correct_as(firm.ann, id, "A 20 mm crack.")
       :rewrite => rewrite(firm.chief, firm.cracks, "No crack at all.")
       :other_draft => replace_draft(firm, draft else panic("it was started above"))
     })

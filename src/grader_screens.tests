@@ -1,12 +1,11 @@
 // Reads the tallies on People, in a firm whose five examples are graded as `graded_firm` has them.
-import calls { Seen }
 import test_tabs { BrowserTab, css }
 import server/scenarios { anonymous, wait }
 import ./archive
-import ./corrections
 import ./drafts
 import ./firm {
-  Firm, add_defect, choose_password, give, invite, new_firm, question, rename, rewrite, start_draft,
+  Firm, add_defect, choose_password, give, invite, new_firm, rename, rewrite, start_draft,
+  withdraw_as,
 }
 import ./graders
 import ./main { play }
@@ -110,7 +109,7 @@ test "a withdrawn example is left out, and so is a defect while it's archived" {
   play(() => {
     (firm, b) = graded_firm()
     tab = firm.chief.open_tab("/people")
-    firm.chief.send(Server.corrections.withdraw(Seen.of(question(firm.chief, b))))
+    withdraw_as(firm.chief, b)
     without_b: List<Text> = [
       nothing,
       nothing,

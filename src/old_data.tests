@@ -2,11 +2,12 @@
 import calls { Edit, Seen }
 import test_tabs
 import server/scenarios { kill, start }
-import ./corrections
 import ./defects { Settings }
 import ./drafts
 import ./examples
-import ./firm { Firm, give, rename, rewrite, set_panel, start_draft, to_grade }
+import ./firm {
+  Firm, correct_as, give, question, rename, rewrite, set_panel, start_draft, to_grade,
+}
 import ./guide
 import ./main { play_on }
 import ./names { signed_in_afresh }
@@ -105,7 +106,8 @@ test "the other texts that were saved blank, or that now read alike, still work"
   play_before_blanks(() => {
     (chief, ann, di) = (signed_in_afresh("chief"), signed_in_afresh("ann"), signed_in_afresh("di"))
     example = copy ann.send(Server.examples.list())[0].id
-    _ = ann.send(Server.corrections.correct(example, Edit.of("\u{ad}", "A 2 mm crack.")))
+    expect question(ann, example).text == "\u{ad}"
+    correct_as(ann, example, "A 2 mm crack.")
     give(di, example, :minor)
     rename(di, "Di")
 

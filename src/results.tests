@@ -5,7 +5,7 @@ import server/two_worlds
 import ../share/grades { Grade }
 import ./defects { Settings }
 import ./examples
-import ./firm { add_example, give, giving, new_firm }
+import ./firm { add_example, give, giving, new_firm, set_panel }
 import ./main { play }
 
 with scenarios
@@ -115,8 +115,7 @@ test "the author is told how many grades it needs, and then how many it had" wit
     tab = firm.ann.open_tab("/examples/{id}")
     expect tab.is_visible("You'll see the grades once 5 colleagues have given theirs.")
 
-    smaller = Edit.of(Settings { name: "Cracks", panel: 5 }, Settings { name: "Cracks", panel: 3 })
-    _ = firm.chief.send(Server.defects.configure(firm.cracks, smaller))
+    set_panel(firm.chief, firm.cracks, 3)
     wait(15s)
     expect tab.texts(css(".outcome"))
       == ["All 4 graded this minor, so it's an illustration in the guide."]

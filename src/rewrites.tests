@@ -1,15 +1,13 @@
-import calls { Seen }
 import tasks
 import test_tabs { css }
 import server/scenarios { Reply, wait }
 import server/two_worlds
 import ../share/grades { Grade }
-import ./corrections
 import ./drafts
 import ./examples
 import ./firm {
-  Firm, add_defect, add_example, first_wording, give, giving, new_firm, question, rewrite,
-  start_draft,
+  Firm, add_defect, add_example, first_wording, give, giving, new_firm, rewrite, start_draft,
+  withdraw_as,
 }
 import ./guide
 import ./main { play }
@@ -98,9 +96,7 @@ fn add_with_fate(firm: Firm, damp: Str, fate: Fate) {
   }
 
   id = firm.try_example(if fate is :of_another_defect { damp } else { firm.cracks }, "A", given)
-  if fate is :withdrawn {
-    firm.chief.send(Server.corrections.withdraw(Seen.of(question(firm.chief, id))))
-  }
+  if fate is :withdrawn { withdraw_as(firm.chief, id) }
 }
 
 // Her tab doesn't hear of the `unheard` examples before she presses.

@@ -1,11 +1,11 @@
-// Plays generated histories of one example against a plain model of NOTES.md, and compares what
-// each person is shown after every step.
-import calls { Edit }
+// Plays generated histories of one example against a small model of NOTES.md. It adds three things
+// to model.tests. It compares what everyone is shown after each grade, and not after a batch. It
+// asks for the example's own screen, and not the list. And its larger panel is four, which the firm
+// can fill, so a round can close at a fourth grade.
 import server/scenarios
 import ../share/grades { Grade }
-import ./defects { Settings }
 import ./examples { Status }
-import ./firm { add_example, give, new_firm, rewrite }
+import ./firm { add_example, give, new_firm, rewrite, set_panel }
 import ./main { play }
 
 // Person 0 wrote the example.
@@ -53,12 +53,8 @@ test "everyone is shown what a plain model says" (spells: [Spell; 3]) with scena
           if model.may_grade(person) { model.votes[person] = grade }
         }
         :set_panel(is_large) => {
-          saved = Settings { name: "Cracks", panel: model.panel }
           model.panel = if is_large { 4 } else { 3 }
-          _ = firm.chief.send(Server.defects.configure(firm.cracks, Edit.of(saved, Settings {
-            ..saved,
-            panel: model.panel,
-          })))
+          set_panel(firm.chief, firm.cracks, model.panel)
         }
         :reword => {
           rewrite(firm.chief, firm.cracks, "A crack of up to {step} mm.")

@@ -1,8 +1,8 @@
 import server/scenarios { TestClient, served_routes }
 import server/two_worlds { Worlds }
 import ./firm {
-  Firm, add_defect, add_example, give, giving, giving_in_draft, id_of, invite, new_firm, question,
-  rewrite, start_draft,
+  Firm, add_defect, add_example, correct_as, give, giving, giving_in_draft, id_of, invite, new_firm,
+  question, rewrite, set_panel, start_draft, withdraw_as,
 }
 import ./main { play }
 import ./people
@@ -131,7 +131,7 @@ test "a grade from an out-of-date screen is refused alike, whatever the hidden g
       firm = new_firm(panel: 4)
       id = add_example(firm.ann, firm.cracks, "A 2 mm crack.")
       old_text = question(firm.chief, id)
-      _ = firm.ann.send(Server.corrections.correct(id, Edit.of(old_text.text, "A 3 mm crack.")))
+      correct_as(firm.ann, id, "A 3 mm crack.")
       old_wording = question(firm.chief, id)
       rewrite(firm.chief, firm.cracks, "A narrow crack.")
       firm.grade(id, [:minor, :minor])
@@ -194,12 +194,11 @@ test "withdrawing an open example doesn't give its grades away" {
     id = firm.try_example(firm.cracks, "Thin.", [:minor, :minor])
     late_grade = giving(firm.chief, id, :minor)
     hide_last_vote(edit worlds, firm, id, [firm.chief, firm.ann])
-    firm.chief.send(Server.corrections.withdraw(Seen.of(question(firm.chief, id))))
+    withdraw_as(firm.chief, id)
     expect firm.chief.post_call(late_grade).status() == 404
 
     // Three grades would now be a full panel.
-    smaller = Edit.of(Settings { name: "Cracks", panel: 4 }, Settings { name: "Cracks", panel: 3 })
-    _ = firm.chief.send(Server.defects.configure(firm.cracks, smaller))
+    set_panel(firm.chief, firm.cracks, 3)
   })
 }
 
