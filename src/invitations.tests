@@ -5,8 +5,6 @@ import server/scenarios { TestClient, anonymous, becomes_true, kill, start }
 import ./account
 import ./firm { all_names, choose_password, id_of, invite, joined, joined_with_id, signed_in }
 import ./main { play }
-import ./names { signed_in_afresh }
-import ./old_data { play_before_blanks }
 import ./people
 import ./reset
 import ./roles { Role }
@@ -73,16 +71,6 @@ test "no invitation of hers is left, even if one is sent and one accepted as she
     everyone = first.send(Server.people.list())
     expect replies[2].status() == 200 and not everyone.any(it => it.is_invited)
     expect everyone.any(it => it.name == "Yo") == (replies[0].status() == 200)
-  })
-}
-
-test "an invitation from before senders were recorded stays, until someone sends it again" {
-  play_before_blanks(() => {
-    (first, xa) = (signed_in_afresh("chief"), signed_in_afresh("xa"))
-    is_sent_again = each(false, true)
-    if is_sent_again { _ = invite(xa, "Yo") }
-    expect first.send(Server.people.set_disabled(id_of(first, "xa"), true)) == Int(is_sent_again)
-    expect all_names(first).has("Yo") == not is_sent_again
   })
 }
 

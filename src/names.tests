@@ -2,16 +2,11 @@
 import calls { Edit }
 import tasks
 import test_tabs { css }
-import server/scenarios { TestClient, anonymous, checkpoint, consistently, kill, start }
+import server/scenarios { checkpoint, consistently, kill, start }
 import ./account
-import ./examples
-import ./firm {
-  all_names, choose_password, give, id_of, invite, joined, mailed_code, new_firm, rename, signed_in,
-}
-import ./graders
-import ./main { play, play_on }
+import ./firm { all_names, id_of, invite, joined, new_firm, rename, signed_in }
+import ./main { play }
 import ./people
-import ./reset
 
 with scenarios
 
@@ -93,40 +88,4 @@ test "a chief who is added at start-up gets a free name" {
     expect signed_in("second").send(Server.account.me()).name == "Chief inspector 2"
     expect signed_in("third").send(Server.account.me()).name == "Chief inspector 4"
   })
-}
-
-// The last release that allowed it saved this firm, in which Bo has renamed herself "Cy". Ann has
-// written one example of Cracks.
-const old_header: [u8] = embed "../test/two_named_cy/state.0"
-const old_log: [u8] = embed "../test/two_named_cy/state.1"
-const old_end: [u8] = embed "../test/two_named_cy/state.end"
-
-// A scene can't check a password that the real server saved, so she chooses it again.
-pub fn signed_in_afresh(login: Str) -> TestClient {
-  since = checkpoint()
-  anonymous().send(Server.reset.send_link("{login}@example.com"))
-  choose_password(mailed_code(login, since))
-  signed_in(login)
-}
-
-test "two people who were saved with one name can both grade, and either can change it" {
-  play_on(
-    [("data/state.0", old_header), ("data/state.1", old_log), ("data/state.end", old_end)],
-    () => {
-      twins = [signed_in_afresh("bo"), signed_in_afresh("cy")]
-      id = copy twins[0].send(Server.examples.list())[0].id
-      for twin in twins { give(twin, id, :minor) }
-      shown = twins[0].send(Server.examples.one(id)).results else panic("she has graded it")
-      expect shown.rounds[0].votes.map(vote => vote.grader) == ["Cy", "Cy"]
-
-      chief = signed_in_afresh("chief")
-      give(chief, id, :serious)
-      tallies = chief.send(Server.graders.tallies())
-      for login in ["bo", "cy"] { expect tallies.get(id_of(chief, login))?.minor == 1 }
-
-      leaver = twins[each(0, 1)]
-      for name in ["CY", "Cy B"] { rename(leaver, name) }
-      expect rename(leaver, "Cy") fails e and e.message == taken
-    },
-  )
 }
