@@ -1,7 +1,9 @@
 // Characters that draw nothing mustn't pass for text, or make one text differ from another.
 import test_tabs { BrowserTab, css }
 import server/scenarios
-import ./firm { add_defect, add_example, correct_as, invite, new_firm, rename, rewrite, signed_in, start_draft }
+import ./firm {
+  add_defect, add_example, correct_as, invite, new_firm, rename, rewrite, signed_in, start_draft,
+}
 import ./main { play }
 
 with scenarios

@@ -3,7 +3,9 @@ import tasks
 import test_tabs { css }
 import server/scenarios { wait }
 import ./examples
-import ./firm { give, give_in_draft, giving_in_draft, joined, new_firm, rewrite, start_draft, to_grade }
+import ./firm {
+  give, give_in_draft, giving_in_draft, joined, new_firm, rewrite, start_draft, to_grade,
+}
 import ./grading { Question }
 import ./guide
 import ./main { play }

@@ -4,7 +4,9 @@ import test_tabs { BrowserTab, css }
 import server/scenarios { wait }
 import ./account
 import ./drafts { DraftId }
-import ./firm { Firm, add_example, correct_as, give, new_firm, rewrite, sign_in_by_form, signed_in, start_draft }
+import ./firm {
+  Firm, add_example, correct_as, give, new_firm, rewrite, sign_in_by_form, signed_in, start_draft,
+}
 import ./main { play }
 
 with scenarios, test_tabs

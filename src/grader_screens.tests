@@ -3,7 +3,10 @@ import test_tabs { BrowserTab, css }
 import server/scenarios { anonymous, wait }
 import ./archive
 import ./drafts
-import ./firm { Firm, add_defect, choose_password, give, invite, new_firm, rename, rewrite, start_draft, withdraw_as }
+import ./firm {
+  Firm, add_defect, choose_password, give, invite, new_firm, rename, rewrite, start_draft,
+  withdraw_as,
+}
 import ./graders
 import ./main { play }
 

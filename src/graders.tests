@@ -1,7 +1,9 @@
 import tasks
 import server/scenarios { TestClient, anonymous }
 import ./drafts
-import ./firm { add_example, give, giving, joined, joined_with_id, new_firm, set_panel, start_draft }
+import ./firm {
+  add_example, give, giving, joined, joined_with_id, new_firm, set_panel, start_draft,
+}
 import ./main { play }
 import ./people
 

@@ -3,7 +3,10 @@ import test_tabs { BrowserTab, css }
 import server/scenarios { TestClient, wait }
 import ../share/grades { Panel }
 import ./examples
-import ./firm { add_defect, add_example, choose_password, giving, id_of, invite, joined, joined_with_id, new_firm, set_panel, signed_in }
+import ./firm {
+  add_defect, add_example, choose_password, giving, id_of, invite, joined, joined_with_id, new_firm,
+  set_panel, signed_in,
+}
 import ./main { play }
 import ./people
 

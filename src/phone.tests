@@ -4,7 +4,10 @@ import server/scenarios
 import ../share/grades { Grade }
 import ./archive
 import ./drafts
-import ./firm { add_defect, add_example, give, give_in_draft, invite, new_firm, rename, rewrite, set_panel, signed_in, start_draft }
+import ./firm {
+  add_defect, add_example, give, give_in_draft, invite, new_firm, rename, rewrite, set_panel,
+  signed_in, start_draft,
+}
 import ./main { play }
 
 with scenarios, test_tabs

@@ -5,7 +5,10 @@ import server/two_worlds
 import ../share/grades { Grade }
 import ./drafts
 import ./examples
-import ./firm { Firm, add_defect, add_example, first_wording, give, giving, new_firm, rewrite, start_draft, withdraw_as }
+import ./firm {
+  Firm, add_defect, add_example, first_wording, give, giving, new_firm, rewrite, start_draft,
+  withdraw_as,
+}
 import ./guide
 import ./main { play }
 

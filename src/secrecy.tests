@@ -1,6 +1,9 @@
 import server/scenarios { TestClient, served_routes }
 import server/two_worlds { Worlds }
-import ./firm { Firm, add_defect, add_example, correct_as, give, giving, giving_in_draft, id_of, invite, new_firm, question, rewrite, set_panel, start_draft, withdraw_as }
+import ./firm {
+  Firm, add_defect, add_example, correct_as, give, giving, giving_in_draft, id_of, invite, new_firm,
+  question, rewrite, set_panel, start_draft, withdraw_as,
+}
 import ./main { play }
 import ./people
 
