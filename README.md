@@ -1,83 +1,73 @@
 # Defects We Grade Alike
 
-A site inspectors' defect guide that tests its own definitions. Inspectors invent short examples, and their colleagues grade each one from the guide's wording, without seeing each other's answers. An example that they all grade alike becomes an illustration in the guide. The chief inspector sees which boundary between grades splits the most examples, and the graders' reasons. She rewrites it as a draft, and the same examples are tried again while the guide stays as it is. She sees whether that helped, and which illustrations would change, and then adopts the draft or drops it. She can also publish a rewrite at once. In case it's a grader and not the wording, People shows her a tally of each person's grades, and how often each was the odd one out.
+This is a defect guide for a firm's site inspectors, and it tests its own definitions of minor, serious and critical. Inspectors invent short examples, and their colleagues grade each one from the guide's wording, without seeing each other's answers. An example that they all grade alike becomes an illustration in the guide.
 
-It's a web page and its server, written in Stet. NOTES.md has the rules, and what was decided where the brief is silent.
+The chief inspector sees which boundary between grades splits the most examples, and the graders' reasons. She can publish a rewrite at once, or put it on trial as a draft and see whether it helps before she adopts it. She also sees a tally of each person's grades, in case the trouble is a grader and not the wording.
 
-## Starting it
-You need Stet, and Node 22.15 or later. Some of the tests need Chromium.
+## Trying it
+You need Stet, and Node 22.15 or later. Run this in the project's folder. It saves its data in data/.
 
-    ADMIN_EMAIL=you@example.com ADMIN_PASSWORD=… stet run --watch
+    ADMIN_EMAIL=chief@example.com ADMIN_PASSWORD=try-the-guide stet run
 
-Open http://127.0.0.1:8081, and sign in with those as the chief. Add a defect or load the sample guide, whose wording is only for trying the app. Then invite at least three inspectors under People. `stet run` prints their invitations in place of mailing them.
-
-    stet prove               # proves the claims
-    stet test --scripts      # runs the tests, and opens the built page in Chromium
-    slow/planted_exports.sh  # checks that the checks refuse a new export that leaks
-    stet accept              # records the saved types, after they change
-    stet release             # writes the server, with the page in it, to out/
-
-Start reading at src/state.stet, which has the data and names the rules, and src/access.stet, which says who may see and do what. The screens are in site/src/, and share/ has what both sides use.
+1. Open http://127.0.0.1:8080, and sign in as the chief with that address and password. Press **Load the sample guide**, which has three defects and twelve examples. Its wording is only for trying the app.
+2. Under **People**, invite Ann at ann@example.com, Bo at bo@example.com and Cy at cy@example.com. No mail is sent. The terminal prints a link for each of them.
+3. Open Ann's link, and set her password to `try-the-guide`. Press **Sign in with it**, and sign in as ann@example.com.
+4. Under **To grade**, press **Start grading**. Choose **Minor** for the hairline crack, and press **Give my final grade**. Press **Next example**, and grade the 2 mm stepped crack **Minor** too.
+5. Repeat steps 3 and 4 as Bo and then as Cy, but have Cy grade the stepped crack **Serious**.
+6. Sign out, and sign in as the chief. The **Guide** now has the hairline crack as its first illustration. **Boundaries** has the first dispute, "Cracks in masonry: between minor and serious", and offers to rewrite it.
 
 ## What's proved
 A *round* is the grading of one example under one wording or draft. It's open until it has as many grades as its defect's *panel*, and then it closes.
 
-The proofs are about the server. What the page draws and sends is only tested. They take the store's word for how its tables work, and the server library's for who is calling.
+**Nobody sees the grades on an open example before giving her own, which is then final.** Until she grades an open round, the server's replies to her are the same whatever its grades and reasons are, and whoever gave them. No change alters or removes a grade.
 
-**Every change to the data** keeps these rules, including any kind of change that's added later. They're also checked at each save. They say nothing of data that an earlier release saved, or that was edited by hand, so two people who had the same name still do.
-- A grade is never changed or removed. It's saved under the account that gave it, in an open round of a colleague's example, and never on a withdrawn example or an archived defect's.
-- An example is graded under the current wording until it closes there, and only then under the draft that's on trial.
-- A round closes as soon as its panel is full, and never before. That takes at least three grades. Only its last grader, or a chief who lowers the panel, closes it. Only a new wording opens an example again.
-- An example is saved under the account that wrote it. Only its author changes its words, and nobody does once it has a grade. Only a chief withdraws a graded example, and nobody brings one back.
-- Only a chief adds or changes a defect, a wording or a draft. A changed wording gets the next number, and one that reads the same gets none. The history has the earlier wordings as they were, and no others.
-- A draft doesn't read the same as the current wording, and never changes. While it's on trial, its defect gets no other draft or wording. It ends either as the next wording, or in the history as dropped, where it stays.
-- A grade stays with the wording or draft that it was given under. A draft's grades go with it if it's adopted, and never count again if it's dropped.
-- Nobody is given a name that reads like someone else's, or like "You", though she may respell the one that she has. That a free name is accepted is only tested.
-- No person's name, defect's name, definition or example is given blank text. A new wording or draft may keep a definition that was already saved blank.
+**An example is an illustration only when at least three inspectors have graded it under the current wording and all of them agree.** The guide has exactly the examples that have closed that way, unless they're withdrawn or their defect is archived.
 
-Telling what's *blank*, or *reads the same*, is only tested. It ignores how much space is around words, how an accent was typed, the invisible characters that NOTES.md lists, and in a name, capitals. It misses the Turkish capitals of "i" and "ı", and look-alikes, such as "Cy" with a Cyrillic "С", "Dl" beside "DI", or "yC" drawn from right to left. So someone can still pass for a colleague, or for "You". People shows a chief each name with its address.
-
-**An open round's grades are hidden from anyone who hasn't graded it** (src/secrecy.stet). She can see how many there are, but not the grades, their reasons or who gave them.
-- Whatever those are, she gets the same reply or refusal to all that she asks or does. That includes asking for a chief's figures and tallies, and giving a grade. Her later calls tell her nothing either, until she may see those grades.
-- An earlier wording's grades are hidden whenever the current wording's are, and a dropped draft's are hidden from everyone.
-- Dropping a draft lets nobody see a grade that she couldn't before. If it's adopted while an example is open under it, all of that example's grades are hidden from anyone who hadn't graded that round.
-
-This doesn't make a draft's graders blind to the past. An example has closed under the current wording before it's tried under a draft, so they can all read those grades first.
-
-Those proofs leave out these:
-- The list of accounts on People, inviting, joining, signing in and out, passwords, and loading the sample into an empty guide.
-- How long a reply takes, a call that panics, and mail or other work in the background.
-- A call that's added later, and copies grades that its caller may see to where others can read them.
-
-A test fails for any new route until it has a case in those proofs, or src/secrecy.tests names it as an exception, with a reason. Nothing checks that a case calls the route that it's named for, with any arguments. Nothing is proved of an exception, and the tests could miss one that guessed at a grade with its reason.
-
-**The server's answers are right** in these ways:
-- A grade is accepted exactly when it's in an open round of a colleague's example that she hasn't graded, and the example and the wording or draft that her page sent are still the current ones. Her grade and reason are saved, and no other grade changes. That her page sends the words that she chose the grade for is only tested.
-- The guide has each defect that isn't archived, in its current wording. Its illustrations are exactly its own examples that aren't withdrawn and have closed under that wording, with at least three grades that all agree. Each has its example's text, the agreed grade and the number of grades.
-- Starting a draft, grading under it and dropping it change nothing that the guide is made from: the wordings, the examples, whether they've closed, and their grades under the current wording.
-- Only the draft that her page names is adopted or dropped, and only while it's on trial and its defect isn't archived. Adopting makes its words the wording, dated from then. It changes no grade, and closes no round.
-- The chief's counts of open, agreed and disputed examples are right. So is each boundary's count of the closed examples that it splits, and no boundary that splits one is left out. More splits rank first, and between equal counts, the larger share.
-- Each rewritten defect in the guide is listed, with the latest rewrite first. Its splits before and now are counted on the same examples: the closed ones that have as many grades now as before. "Before" is the last earlier wording under which the example had three grades, and is never a dropped draft. The count of examples that are left out is right.
-- A draft's counts of closed, open and left-out examples are right. So are each boundary's splits, counted on the closed examples that have as many grades under the draft as under the wording. Its lists have exactly the illustrations that would be moved, lost, gained or kept, or that await grades, each with the right grades.
-- Each person's tally has just her own grades under the current wordings, once each, and the right number of times that she was the odd one out, higher and lower. It counts the examples that have closed or that the chief who asks has graded, and none that's withdrawn or whose defect is archived. Someone with nothing to count has no figures.
-- Only a chief is given those counts, comparisons and tallies. An inspector could still work them out from the grades that she may see.
+These are proved too, and [Limits](#limits) says where all the proofs stop.
+- **Grading.** A grade is accepted exactly when it's her first in an open round of a colleague's example, and the words that her page sent are still current. A round closes just when its panel is full. A graded example's words never change.
+- **Wordings.** Only a chief changes a defect or its wording, and the history keeps the earlier wordings as they were.
+- **Drafts.** A draft's words never change, and it changes nothing in the guide until it's adopted. Its grades go with it then, and are hidden from everyone if it's dropped.
+- **The chief's figures.** Only a chief gets them. The counts of examples, the ranking of boundaries, the splits before and after a rewrite or a draft, a draft's effect on the illustrations and each person's tally all match the saved grades.
+- **Typed text.** Nobody gets a new name that reads like someone else's or like "You", and no new name, definition or example shows nothing. Telling which texts read alike or show nothing is only tested.
 
 ## What's only tested
-- That the running server gives no hidden grade away, by any route. Ten scenes change one secret and compare what outsiders are sent by every query and by most writes. They cover refused grades, guessed grades, grading another example, withdrawing, archiving, rewriting, and a draft that's on trial, adopted or dropped. One hides who wrote an example, which isn't proved.
-- That Boundaries has every draft with its own words, and that a draft's lists have each example once, oldest first.
-- Each example's status and its visible grades, under a draft too, the list of disputes, the order of the queue and of illustrations, that no illustration or boundary is listed twice, and that a fair correction, withdrawal, rewrite, draft, adoption or archiving is accepted. Generated histories compare these, the chief's figures and the tallies with a plain model.
-- That People puts each tally under the right name, gives none to someone who's only invited, and keeps up without reloading.
-- The names and reasons beside the grades, the history of a wording, accounts, and everything that the page draws, including what a search shows, the printed guide, the warning about a panel, the question before a rewrite is published, and that each screen fits a phone.
-- That a store from before names had to differ still opens, and that its two people named "Cy" can work. So does one from before there were drafts, with each grade under its own wording, and one that has blank names, a blank definition and a blank example.
-- That she has to choose her grade again if the words change, even while her tab is hidden, offline, signed out or on another screen, and after Back or a reload.
-- That disabling or demoting a chief withdraws just the unaccepted invitations that she sent last, and says how many. Generated histories compare that with a plain model.
-- Several people acting at once, lost replies, restarts and disk failures.
+- **The page.** Scenes check what it draws and sends, including searching, printing, fitting a phone, and that she has to choose her grade again if the words change.
+- **The other answers.** Generated histories compare statuses, lists and their order, and which changes are accepted, with plain models.
+- **Secrecy in the running server.** Scenes change one hidden grade, or an example's author, and compare what outsiders are sent.
+- **Accounts and invitations.** Three rules are also checked at each save: only a chief sets someone else's name, no two defects have the same name, and no invitation outlasts its sender's time as a chief.
+- **Failures and old data.** Scenes cover several people acting at once, lost replies, restarts, disk failures and three stores that earlier releases saved.
 
-That only a chief sets someone else's name, that no two defects have the same one, and that no invitation outlasts its recorded sender's time as a chief, are checked at each save and tested.
+## Limits
+Where the proofs stop:
+- They're about the server. They take the store's word for how its tables work, and the server library's for who is calling.
+- The rules about changes say nothing of data that an earlier release saved, or that was edited by hand. Two people who had the same name still do.
+- The proof of secrecy leaves out the list of accounts, inviting, joining, signing in and out, passwords, loading the sample into an empty guide, and the library's own routes. The tests could miss one of those that guessed at a grade with its reason.
+- It also leaves out how long a reply takes, a call that panics, mail or other work in the background, and a call that's added later and copies grades that its caller may see to where others can read them.
+- A test fails for a new route until it has a case in that proof, or is listed as an exception. Nothing checks that a case calls the route that it's named for, with any arguments.
 
-An invitation that was sent before the app recorded senders has no known sender, so disabling or demoting a chief leaves it as it is. Delete it on People, or send it again to make it yours.
+What people can still do:
+- Colleagues can confer, and a chief can invite a second account of her own. Whoever runs the server can read its files, which have every grade.
+- A draft's graders can read an example's grades under the current wording first, since it has closed there.
+- An inspector can work out the chief's figures from the grades that she may see.
+- Someone can pass for a colleague, or for "You". Comparing names misses the Turkish capitals of "i" and "ı", and look-alikes, such as "Cy" with a Cyrillic "С", "Dl" beside "DI", or "yC" drawn from right to left.
 
-The app can't stop colleagues from conferring, or a chief from inviting a second account of her own. Whoever runs the server can read its files, which have every grade.
+What may surprise you:
+- A verdict makes no allowance for chance, and withdrawing an example can change it.
+- The same words, written twice, can illustrate two grades.
+- A guide that's printed during a search has only the defects that match.
+- The search on Examples skips Written by and Grades.
+- A defect with an accented initial comes after Z.
+- An invitation from before the app recorded senders stays when its sender is disabled or demoted. Delete it on People, or send it again to make it yours.
+
+## Working on it
+It's a web page and its server, written in Stet. NOTES.md has the rules, and AGENTS.md says where a change goes. Start reading at src/state.stet, which has the data, src/rounds.stet, and src/access.stet, which says who may see and do what. The screens are in site/src/, and share/ has what both sides use.
+
+    stet run --watch         # serves it at http://127.0.0.1:8081, and follows your edits
+    stet prove               # proves the claims
+    stet test --scripts      # runs the tests, some of which need Chromium
+    slow/planted_exports.sh  # checks that the checks refuse a new export that leaks
+    stet accept              # records the saved types, after they change
+    stet release             # writes the server, with the page in it, to out/
 
 ## Ready-made parts
 The page uses Stet's look, data table, prose diff, dialogs, tabs, toasts, avatars and icons. It leaves the data table for People, which is the starter's list of accounts, for a draft's five lists of illustrations, which have a fixed order, and for the ranking of boundaries, which is a bar chart in a fixed order. It leaves the keyboard shortcuts, since the arrow keys already choose a grade, and a final one shouldn't be a single key press. No screen has enough buttons to need a menu.
