@@ -91,7 +91,13 @@ pub fn in_draft(db: State, defect_id: Str) -> List<DraftRound> {
   claim identical(result, joined_rounds(db, defect_id))
   claim are_as_saved(db, result)
 
-  rounds.of_defect(db, defect_id).filter_map(round => rounds.under_draft(round))
+  // This moves each round, since a copy of one has its defect's whole wording.
+  var joined = List<DraftRound>()
+  for round in take rounds.of_defect(db, defect_id) {
+    joined.push(rounds.under_draft(round) else continue)
+  }
+
+  joined
 }
 
 fn retest_all(db: State, user: User, joined: [DraftRound]) -> List<Retest> {

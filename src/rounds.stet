@@ -109,11 +109,13 @@ pub fn under_draft(take round: CurrentRound) -> DraftRound? {
 
 // Returns that one, or else the one that it's given. No other round of the example can be open.
 pub fn latest(take round: CurrentRound) -> Round {
-  if has_joined_draft(round.example, round.defect) {
-    Round { ..round, under: :draft }
+  under: Words = if has_joined_draft(round.example, round.defect) {
+    :draft
   } else {
-    round
+    :current_wording
   }
+
+  Round { ..round, under }
 }
 
 pub fn Round.wording(self) -> read Wording {
