@@ -24,7 +24,7 @@ A *round* is the grading of one example under one wording or draft. It's open un
 **An example is an illustration only when at least three inspectors have graded it under the current wording and all of them agree.** The guide has exactly the examples that have closed that way, unless they're withdrawn or their defect is archived.
 
 These are proved too, and [Limits](#limits) says where all the proofs stop.
-- **Grading.** A grade is accepted exactly when it's her first in an open round of a colleague's example, and the words that her page sent are still current. A round closes just when its panel is full. A graded example's words never change.
+- **Grading.** A grade is accepted exactly when it's her first in an open round of a colleague's example that isn't withdrawn or archived, and the words that her page sent are still current. A round closes just when its panel is full. A graded example's words never change.
 - **Wordings.** Only a chief changes a defect or its wording, and the history keeps the earlier wordings as they were.
 - **Drafts.** A draft's words never change, and it changes nothing in the guide until it's adopted. Its grades go with it then, and are hidden from everyone if it's dropped.
 - **The chief's figures.** Only a chief gets them. The counts of examples, the ranking of boundaries, the splits before and after a rewrite or a draft, a draft's effect on the illustrations and each person's tally all match the saved grades.
